@@ -25,6 +25,13 @@ pub fn Program.new() -> Program<C> { Program {} }
 
 pub fn Program.node(self, id: CodeId) -> read Node<C> { @nodes[u32(id)] }
 
+pub data Function { parameter: Str, body: CodeId }
+
+pub fn Program.function(self, id: CodeId) -> Function {
+  :function(parameter, body) = @node(id) else panic("a function's cell is made from a function")
+  Function { parameter, body }
+}
+
 pub fn Program.has_global(self, name: Str) -> Bool { @globals.has(name) }
 
 type Task<C: Owned> = load(Frozen<Term<C>>, CodeId) | leave(parameter: Text)

@@ -45,6 +45,13 @@ pub fn Heap.add(edit self, take cell: Cell<C>) -> CellId {
   id
 }
 
+// Returns the cell that has an argument's value, or none if it hasn't been evaluated yet.
+pub fn Heap.value_of(self, id: CellId) -> CellId? {
+  var at = id
+  while @cell(at) is :same_as(next) { at = next }
+  if @cell(at) is :suspended(_, _) | :running { none } else { at }
+}
+
 // Marks a suspended argument as being evaluated.
 pub fn Heap.start(edit self, id: CellId) {
   require @cell(id) is :suspended(_, _)
@@ -52,11 +59,11 @@ pub fn Heap.start(edit self, id: CellId) {
   @cells[u32(id)] = :running
 }
 
-// Records what a running argument came to.
-pub fn Heap.finish(edit self, id: CellId, value: CellId) {
+// Records that a running argument comes to `other`, which is a value or another running argument.
+pub fn Heap.finish(edit self, id: CellId, other: CellId) {
   require @cell(id) is :running
 
-  @cells[u32(id)] = :same_as(value)
+  @cells[u32(id)] = :same_as(other)
 }
 
 fn Heap.binding(self, env: EnvId) -> Binding { @bindings[u32(env)] }

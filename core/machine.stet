@@ -1,0 +1,153 @@
+// A call-by-need machine, which evaluates a cell to its outermost form, one small step at a time.
+// All of its state is in its fields and none on the call stack, so it can stop after any step.
+
+import ./code { CodeId, Loader, Program }
+import ./heap { CellId, EnvId, Heap, empty_env }
+import ./term { Term }
+
+// What the next step does.
+type Control = idle | load | evaluate(CodeId, EnvId) | force(CellId) | give(value: CellId)
+
+// What's waiting for a value.
+type Frame = apply_to(argument: CellId) | first | second | update(CellId)
+
+pub type Machine<C: Owned + Copy> {
+  pub readonly program: Program<C>,
+  pub readonly heap: Heap<C>,
+  loader: Loader<C>,
+  control: Control = :idle,
+  stack: List<Frame> = [],
+}
+
+pub fn Machine.new() -> Machine<C> {
+  Machine { program: Program.new(), heap: Heap.new(), loader: Loader.new() }
+}
+
+pub fn Machine.is_idle(self) -> Bool { @control is :idle }
+
+// Returns a cell for a term, which can be used once the machine is idle again.
+pub fn Machine.load(edit self, take term: Term<C>) -> CellId {
+  root = @loader.add(edit @program, Frozen.of(term))
+  @control = :load
+  @heap.add(:suspended(root, empty_env))
+}
+
+// Returns a cell's value if it has one. Otherwise it starts on the cell, which will have one when
+// the machine is next idle.
+pub fn Machine.demand(edit self, cell: CellId) -> CellId? {
+  require @is_idle()
+
+  value = @heap.value_of(cell)
+  if value is none { @control = :force(cell) }
+  value
+}
+
+pub fn Machine.add_parameter(edit self) -> CellId { @heap.add(:parameter) }
+
+// Returns a function's body with `argument` for its parameter, not yet evaluated.
+pub fn Machine.open(edit self, function: CodeId, env: EnvId, argument: CellId) -> CellId {
+  @heap.add(:suspended(@program.function(function).body, @heap.bind(env, argument)))
+}
+
+pub fn Machine.step(edit self) {
+  @control = match @control {
+    :idle => panic("only a machine that has work is stepped")
+    :load => {
+      @loader.step(edit @program)
+      if @loader.is_done() { :idle } else { :load }
+    }
+    :evaluate(code, env) => @evaluate(code, env)
+    :force(cell) => @force(cell)
+    :give(value) => @give(value)
+  }
+}
+
+fn Machine.evaluate(edit self, code: CodeId, env: EnvId) -> Control {
+  match @program.node(code) {
+    :local(position) => :force(@heap.look_up(env, position))
+    :global(_) => :give(@heap.add(:unknown(code)))
+    :constant(constant) => :give(@heap.add(:constant(constant)))
+    :function(_, body) => {
+      // A function that's applied at once needs no cell.
+      if @stack.last() is some(:apply_to(argument)) {
+        _ = @stack.pop()
+        return :evaluate(body, @heap.bind(env, argument))
+      }
+
+      :give(@heap.add(:function(code, env)))
+    }
+    :apply(callee, argument) => {
+      @stack.push(:apply_to(@suspend(argument, env)))
+      :evaluate(callee, env)
+    }
+    :pair(left, right) => :give(@heap.add(:pair(@suspend(left, env), @suspend(right, env))))
+    :first(whole) => {
+      @stack.push(:first)
+      :evaluate(whole, env)
+    }
+    :second(whole) => {
+      @stack.push(:second)
+      :evaluate(whole, env)
+    }
+  }
+}
+
+// Returns a cell for an argument, without evaluating it. A parameter that's passed on keeps its
+// cell.
+fn Machine.suspend(edit self, code: CodeId, env: EnvId) -> CellId {
+  if @program.node(code) is :local(position) { return @heap.look_up(env, position) }
+  @heap.add(:suspended(code, env))
+}
+
+fn Machine.force(edit self, cell: CellId) -> Control {
+  match @heap.cell(cell) {
+    :suspended(code, env) => {
+      @start(cell)
+      :evaluate(code, env)
+    }
+    :running => panic("an argument can't refer to itself")
+    :same_as(other) => :force(other)
+    else => :give(cell)
+  }
+}
+
+// Arranges for a suspended cell to get the value that's worked out next. If another cell is already
+// waiting for that value they share a frame, so that a loop doesn't grow the stack.
+fn Machine.start(edit self, cell: CellId) {
+  @heap.start(cell)
+  if @stack.last() is some(:update(waiting)) {
+    @heap.finish(cell, waiting)
+  } else {
+    @stack.push(:update(cell))
+  }
+}
+
+fn Machine.give(edit self, value: CellId) -> Control {
+  match @stack.pop() else { return :idle } {
+    :update(cell) => {
+      @heap.finish(cell, value)
+      :give(value)
+    }
+    :apply_to(argument) => {
+      if @heap.cell(value) is :function(function, env) {
+        return :evaluate(@program.function(function).body, @heap.bind(env, argument))
+      }
+
+      :give(@heap.add(:applied(value, argument)))
+    }
+    :first => {
+      if @heap.cell(value) is :pair(left, _) {
+        :force(left)
+      } else {
+        :give(@heap.add(:first_of(value)))
+      }
+    }
+    :second => {
+      if @heap.cell(value) is :pair(_, right) {
+        :force(right)
+      } else {
+        :give(@heap.add(:second_of(value)))
+      }
+    }
+  }
+}

@@ -1,0 +1,39 @@
+import ../demo/syntax
+
+fn Machine.settle(edit self) {
+  while not @is_idle() { @step() }
+}
+
+// Returns a machine that has just started to evaluate a term, and that term's cell.
+fn started(text: Str) -> (Machine<Int>, CellId) {
+  var machine = Machine<Int>.new()
+  root = machine.load(syntax.parse(text, word => word.to_int()))
+  machine.settle()
+  expect machine.demand(root) is none
+  (machine, root)
+}
+
+fn number_from(text: Str) -> Int? {
+  var (machine, root) = started(text)
+  machine.settle()
+  :constant(number) = machine.heap.cell(try machine.demand(root)) else return none
+  number
+}
+
+test number_from {
+  `(\x. \y. x) 1 2`                       => 1
+  `let id = \x. x; id id (id 3)`          => 3
+  `let p = (1, (2, 3)); p.2.1`            => 2
+  `(\x. 4) ((\w. w w) (\w. w w))`         => 4
+  `(5, (\w. w w) (\w. w w)).1`            => 5
+  `let x = 6; let f = \y. x; (\x. f 0) 7` => 6
+  `f 1`                                   => none
+}
+
+test "a loop that goes through a new argument each time doesn't grow the stack" {
+  var (machine, _) = started(`(\w. w w) (\w. (\next. next) (w w))`)
+  for _ in 0..1000 {
+    machine.step()
+    expect machine.stack.size <= 3
+  }
+}
