@@ -2,6 +2,9 @@
 
 pub module
 
+import ./core/job { Job }
+import ./core/machine { Machine }
+import ./core/reader { Reader }
 import ./core/term
 
 pub type Term<C: Owned> = term.Term<C>
@@ -26,3 +29,23 @@ pub fn pair<C: Owned>(take left: Term<C>, take right: Term<C>) -> Term<C> {
 pub fn first<C: Owned>(take whole: Term<C>) -> Term<C> { :first(Frozen.of(whole)) }
 
 pub fn second<C: Owned>(take whole: Term<C>) -> Term<C> { :second(Frozen.of(whole)) }
+
+pub type Fuel = job.Fuel
+pub type Outcome<Answer> = job.Outcome<Answer>
+
+// A job whose answer is a term. It's plain data, so a copy carries on independently.
+pub type Evaluation<C: Owned + Copy> { job: Job<C, Term<C>, Reader<C>> }
+
+// Starts to reduce a term everywhere, including inside its functions and pairs.
+pub fn normal_form<C: Owned + Copy>(take subject: Term<C>) -> Evaluation<C> {
+  var machine = Machine<C>.new()
+  root = machine.load(subject)
+  Evaluation { job: Job.new(machine, Reader<C>.new(root)) }
+}
+
+// Takes at most `fuel` more steps. If that's not enough it returns `:undecided`, and the next call
+// carries on from there. Once the job is done, each call returns the same answer for no fuel.
+pub fn Evaluation.run(edit self, fuel: Fuel) -> Outcome<Term<C>> { @job.run(fuel) }
+
+// The fuel that all of its runs have used.
+pub fn Evaluation.steps(self) -> Int { @job.steps }

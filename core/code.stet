@@ -32,6 +32,11 @@ pub fn Program.function(self, id: CodeId) -> Function {
   Function { parameter, body }
 }
 
+pub fn Program.global(self, id: CodeId) -> Str {
+  :global(name) = @node(id) else panic("an unknown is made from a global name")
+  name
+}
+
 pub fn Program.has_global(self, name: Str) -> Bool { @globals.has(name) }
 
 type Task<C: Owned> = load(Frozen<Term<C>>, CodeId) | leave(parameter: Text)

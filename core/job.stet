@@ -1,0 +1,44 @@
+// Runs the machine toward a goal, for as long as there's fuel.
+
+import ./machine { Machine }
+
+// What the machine is being used for. A goal takes a step whenever the machine is idle.
+pub trait Goal<C: Owned + Copy, Answer>: Owned + Copy {
+  answer(self) -> Answer?
+  step(edit self, edit machine: Machine<C>)
+}
+
+// A number of steps.
+pub type Fuel = Int where it >= 0
+
+pub type Outcome<Answer> = done(Answer) | undecided
+
+pub type Job<C: Owned + Copy, Answer: Owned + Copy, G: Goal<C, Answer>> {
+  machine: Machine<C>,
+  goal: G,
+  answer: Answer? = none,
+  pub readonly steps: Int = 0,
+}
+
+pub fn Job.new(take machine: Machine<C>, take goal: G) -> Job<C, Answer, G> {
+  Job { machine, goal }
+}
+
+pub fn Job.run(edit self, fuel: Fuel) -> Outcome<Answer> {
+  for _ in 0..fuel {
+    if @answer is not none { break }
+    @step()
+  }
+
+  if @answer is some(answer) { :done(answer) } else { :undecided }
+}
+
+fn Job.step(edit self) {
+  @steps += 1
+  if @machine.is_idle() {
+    @goal.step(edit @machine)
+    @answer = @goal.answer()
+  } else {
+    @machine.step()
+  }
+}

@@ -1,0 +1,26 @@
+// Chooses names for the parameters of a term that's being read back.
+
+pub type Scope {
+  // The parameters around the part that's being read.
+  pub readonly names: Set<Text> = Set(),
+  // The last number that was put after each name. It never goes down, so that a million nested
+  // parameters with one name don't each search from 1.
+  suffixes: Map<Text, Int> = Map(),
+}
+
+pub fn Scope.new() -> Scope { Scope {} }
+
+// Adds a parameter, which keeps the name that it wants if that would hide no other name.
+pub fn Scope.enter(edit self, wanted: Str, is_global: pure fn(Str) -> Bool) -> Text {
+  var name: Text = wanted
+  while @names.has(name) or is_global(name) {
+    edit suffix = @suffixes.get_or_insert(wanted, 0)
+    suffix += 1
+    name = "{wanted}{suffix}"
+  }
+
+  @names.add(name)
+  name
+}
+
+pub fn Scope.leave(edit self, name: Str) { @names.swap_remove(name) }

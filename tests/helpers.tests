@@ -1,0 +1,16 @@
+import normalize { Evaluation, Term }
+import ../demo/syntax
+
+// More fuel than any test's term needs, unless it never ends.
+pub const plenty = 100_000
+
+pub const forever = `((\w. w w) (\w. w w))`
+
+pub fn parsed(text: Str) -> Term<Int> { syntax.parse(text, word => word.to_int()) }
+
+pub fn shown(take job: Evaluation<Int>) -> Text {
+  var running = job
+  if running.run(plenty) is :done(term) { "{term}" } else { "undecided" }
+}
+
+pub fn normal(text: Str) -> Text { shown(normalize.normal_form(parsed(text))) }
