@@ -4,6 +4,7 @@ pub module
 
 import ./core/job { Job }
 import ./core/machine { Machine }
+import ./core/primitive
 import ./core/reader { Reader }
 import ./core/term
 
@@ -30,14 +31,18 @@ pub fn first<C: Owned>(take whole: Term<C>) -> Term<C> { :first(Frozen.of(whole)
 
 pub fn second<C: Owned>(take whole: Term<C>) -> Term<C> { :second(Frozen.of(whole)) }
 
+pub trait Primitive = primitive.Primitive
+pub type Operand<C: Owned> = primitive.Operand<C>
+pub type Reduction<C: Owned> = primitive.Reduction<C>
+
 pub type Fuel = job.Fuel
 pub type Outcome<Answer> = job.Outcome<Answer>
 
 // A job whose answer is a term. It's plain data, so a copy carries on independently.
-pub type Evaluation<C: Owned + Copy> { job: Job<C, Term<C>, Reader<C>> }
+pub type Evaluation<C: Primitive> { job: Job<C, Term<C>, Reader<C>> }
 
 // Starts to reduce a term everywhere, including inside its functions and pairs.
-pub fn normal_form<C: Owned + Copy>(take subject: Term<C>) -> Evaluation<C> {
+pub fn normal_form<C: Primitive>(take subject: Term<C>) -> Evaluation<C> {
   var machine = Machine<C>.new()
   root = machine.load(subject)
   Evaluation { job: Job.new(machine, Reader<C>.new(root)) }

@@ -8,10 +8,11 @@ pub type EnvId = distinct u32
 
 pub const empty_env = EnvId(0)
 
-// An argument is one cell, however many times it's used. It goes from `suspended` through `running`
+// An argument is one cell, however many times it's used. It goes from suspended through `running`
 // to `same_as`, and never back. The other cases are values, which never change.
 pub type Cell<C: Owned> =
   | suspended(CodeId, EnvId)
+  | suspended_call(callee: CellId, argument: CellId)
   | running
   | same_as(CellId)
   | function(CodeId, EnvId)
@@ -22,9 +23,12 @@ pub type Cell<C: Owned> =
   // Stands for a function's argument while its body is looked at.
   | parameter
   // These three can't be reduced, as in `f x` or `p.1` where f and p are unknown.
-  | applied(callee: CellId, argument: CellId)
+  | applied(callee: CellId, argument: CellId, Spine)
   | first_of(CellId)
   | second_of(CellId)
+
+// Describes `f a b` by its head, which is f, and its number of arguments.
+pub data Spine { head: CellId, size: u32 }
 
 // An environment is a linked list of arguments, which shares its tail with others. `jump` skips
 // ahead as in Myers's random-access stack, so a lookup takes logarithmic time.
@@ -49,12 +53,27 @@ pub fn Heap.add(edit self, take cell: Cell<C>) -> CellId {
 pub fn Heap.value_of(self, id: CellId) -> CellId? {
   var at = id
   while @cell(at) is :same_as(next) { at = next }
-  if @cell(at) is :suspended(_, _) | :running { none } else { at }
+  if @cell(at) is :suspended(_, _) | :suspended_call(_, _) | :running { none } else { at }
+}
+
+pub fn Heap.spine(self, value: CellId) -> Spine {
+  if @cell(value) is :applied(_, _, spine) { spine } else { Spine { head: value, size: 0 } }
+}
+
+// Returns one of an application's arguments, counting from 0 at the left.
+pub fn Heap.argument(self, application: CellId, position: Size) -> CellId {
+  var at = application
+  while @cell(at) is :applied(callee, argument, spine) {
+    if spine.size == position + 1 { return argument }
+    at = callee
+  }
+
+  panic("an operation named an argument that doesn't exist")
 }
 
 // Marks a suspended argument as being evaluated.
 pub fn Heap.start(edit self, id: CellId) {
-  require @cell(id) is :suspended(_, _)
+  require @cell(id) is :suspended(_, _) | :suspended_call(_, _)
 
   @cells[u32(id)] = :running
 }

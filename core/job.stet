@@ -1,9 +1,10 @@
 // Runs the machine toward a goal, for as long as there's fuel.
 
 import ./machine { Machine }
+import ./primitive { Primitive }
 
 // What the machine is being used for. A goal takes a step whenever the machine is idle.
-pub trait Goal<C: Owned + Copy, Answer>: Owned + Copy {
+pub trait Goal<C: Primitive, Answer>: Owned + Copy {
   answer(self) -> Answer?
   step(edit self, edit machine: Machine<C>)
 }
@@ -13,7 +14,7 @@ pub type Fuel = Int where it >= 0
 
 pub type Outcome<Answer> = done(Answer) | undecided
 
-pub type Job<C: Owned + Copy, Answer: Owned + Copy, G: Goal<C, Answer>> {
+pub type Job<C: Primitive, Answer: Owned + Copy, G: Goal<C, Answer>> {
   machine: Machine<C>,
   goal: G,
   answer: Answer? = none,

@@ -1,17 +1,24 @@
 // A call-by-need machine, which evaluates a cell to its outermost form, one small step at a time.
 // All of its state is in its fields and none on the call stack, so it can stop after any step.
 
+import ./call
 import ./code { CodeId, Loader, Program }
-import ./heap { CellId, EnvId, Heap, empty_env }
+import ./heap { CellId, EnvId, Heap, Spine, empty_env }
+import ./primitive { Primitive }
 import ./term { Term }
 
 // What the next step does.
 type Control = idle | load | evaluate(CodeId, EnvId) | force(CellId) | give(value: CellId)
 
 // What's waiting for a value.
-type Frame = apply_to(argument: CellId) | first | second | update(CellId)
+type Frame =
+  | apply_to(argument: CellId)
+  | first
+  | second
+  | update(CellId)
+  | call(application: CellId, next_position: u32)
 
-pub type Machine<C: Owned + Copy> {
+pub type Machine<C: Primitive> {
   pub readonly program: Program<C>,
   pub readonly heap: Heap<C>,
   loader: Loader<C>,
@@ -105,6 +112,11 @@ fn Machine.force(edit self, cell: CellId) -> Control {
       @start(cell)
       :evaluate(code, env)
     }
+    :suspended_call(callee, argument) => {
+      @start(cell)
+      @stack.push(:apply_to(argument))
+      :force(callee)
+    }
     :running => panic("an argument can't refer to itself")
     :same_as(other) => :force(other)
     else => :give(cell)
@@ -128,13 +140,8 @@ fn Machine.give(edit self, value: CellId) -> Control {
       @heap.finish(cell, value)
       :give(value)
     }
-    :apply_to(argument) => {
-      if @heap.cell(value) is :function(function, env) {
-        return :evaluate(@program.function(function).body, @heap.bind(env, argument))
-      }
-
-      :give(@heap.add(:applied(value, argument)))
-    }
+    :apply_to(argument) => @apply(value, argument)
+    :call(application, position) => @call(application, position)
     :first => {
       if @heap.cell(value) is :pair(left, _) {
         :force(left)
@@ -149,5 +156,37 @@ fn Machine.give(edit self, value: CellId) -> Control {
         :give(@heap.add(:second_of(value)))
       }
     }
+  }
+}
+
+fn Machine.apply(edit self, callee: CellId, argument: CellId) -> Control {
+  if @heap.cell(callee) is :function(function, env) {
+    return :evaluate(@program.function(function).body, @heap.bind(env, argument))
+  }
+
+  Spine { head, size } = @heap.spine(callee)
+  application = @heap.add(:applied(callee, argument, Spine { head, size: size + 1 }))
+  if @heap.cell(head) is :constant(operation) and operation.arity() == size + 1 {
+    @call(application, 0)
+  } else {
+    :give(application)
+  }
+}
+
+// Evaluates an operation's next strict argument, or reduces it if there are no more.
+fn Machine.call(edit self, application: CellId, from: u32) -> Control {
+  spine = @heap.spine(application)
+  :constant(operation) = @heap.cell(spine.head) else panic("only a constant is called")
+  for position in from..spine.size {
+    if operation.is_strict(position) {
+      @stack.push(:call(application, position + 1))
+      return :force(@heap.argument(application, position))
+    }
+  }
+
+  if call.reduce(edit @heap, copy operation, application) is some(result) {
+    :force(result)
+  } else {
+    :give(application)
   }
 }

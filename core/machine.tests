@@ -1,13 +1,13 @@
-import ../demo/syntax
+import ../tests/constants { Constant, parsed }
 
 fn Machine.settle(edit self) {
   while not @is_idle() { @step() }
 }
 
 // Returns a machine that has just started to evaluate a term, and that term's cell.
-fn started(text: Str) -> (Machine<Int>, CellId) {
-  var machine = Machine<Int>.new()
-  root = machine.load(syntax.parse(text, word => word.to_int()))
+fn started(text: Str) -> (Machine<Constant>, CellId) {
+  var machine = Machine<Constant>.new()
+  root = machine.load(parsed(text))
   machine.settle()
   expect machine.demand(root) is none
   (machine, root)
@@ -16,7 +16,7 @@ fn started(text: Str) -> (Machine<Int>, CellId) {
 fn number_from(text: Str) -> Int? {
   var (machine, root) = started(text)
   machine.settle()
-  :constant(number) = machine.heap.cell(try machine.demand(root)) else return none
+  :constant(:number(number)) = machine.heap.cell(try machine.demand(root)) else return none
   number
 }
 

@@ -4,6 +4,7 @@ import ./code { CodeId }
 import ./heap { CellId }
 import ./job { Goal }
 import ./machine { Machine }
+import ./primitive { Primitive }
 import ./scope { Scope }
 import ./term { Term }
 
@@ -24,7 +25,7 @@ pub type Reader<C: Owned> {
 
 pub fn Reader.new(root: CellId) -> Reader<C> { Reader { tasks: [:read(root)] } }
 
-pub Reader<C: Owned + Copy> is Goal<C, Term<C>> {
+pub Reader<C: Primitive> is Goal<C, Term<C>> {
   fn answer(self) -> Term<C>? {
     if @tasks.is_empty() { @results[0].value } else { none }
   }
@@ -38,7 +39,7 @@ pub Reader<C: Owned + Copy> is Goal<C, Term<C>> {
   }
 }
 
-fn Reader.read<C: Owned + Copy>(edit self, edit machine: Machine<C>, cell: CellId) {
+fn Reader.read<C: Primitive>(edit self, edit machine: Machine<C>, cell: CellId) {
   value = machine.demand(cell) else return @tasks.push(:read(cell))
   if @terms.get(value) is some(term) { return @results.push(term) }
 
@@ -51,11 +52,12 @@ fn Reader.read<C: Owned + Copy>(edit self, edit machine: Machine<C>, cell: CellI
       @tasks.push(:read(machine.open(function, env, parameter)))
     }
     :pair(left, right) => @plan(:pair, [:read(left), :read(right)])
-    :applied(callee, argument) => @plan(:apply, [:read(callee), :read(argument)])
+    :applied(callee, argument, _) => @plan(:apply, [:read(callee), :read(argument)])
     :first_of(whole) => @plan(:first, [:read(whole)])
     :second_of(whole) => @plan(:second, [:read(whole)])
     :parameter => panic("a parameter gets its term when it's made")
-    :suspended(_, _) | :running | :same_as(_) => panic("demand returns a value")
+    :suspended(_, _) | :suspended_call(_, _) | :running | :same_as(_) =>
+      panic("demand returns a value")
   }
 }
 
@@ -66,7 +68,7 @@ fn Reader.plan(edit self, take shape: Shape, parts: [Task]) {
 }
 
 // Starts a function, whose body has to be read next. Returns the cell for its parameter.
-fn Reader.enter<C: Owned + Copy>(edit self, edit machine: Machine<C>, function: CodeId) -> CellId {
+fn Reader.enter<C: Primitive>(edit self, edit machine: Machine<C>, function: CodeId) -> CellId {
   wanted = machine.program.function(function).parameter
   name = @scope.enter(wanted, name => machine.program.has_global(name))
   parameter = machine.add_parameter()

@@ -1,14 +1,12 @@
-import normalize { Evaluation, Term }
-import ../demo/syntax
+import normalize { Evaluation }
+import ./constants { Constant, parsed }
 
 // More fuel than any test's term needs, unless it never ends.
 pub const plenty = 100_000
 
 pub const forever = `((\w. w w) (\w. w w))`
 
-pub fn parsed(text: Str) -> Term<Int> { syntax.parse(text, word => word.to_int()) }
-
-pub fn shown(take job: Evaluation<Int>) -> Text {
+pub fn shown(take job: Evaluation<Constant>) -> Text {
   var running = job
   if running.run(plenty) is :done(term) { "{term}" } else { "undecided" }
 }

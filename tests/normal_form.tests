@@ -1,5 +1,6 @@
 import normalize
-import ./helpers { forever, normal, parsed, plenty }
+import ./constants { parsed }
+import ./helpers { forever, normal, plenty }
 
 test "terms are reduced inside functions, pairs and stuck applications" {
   expect normal(`\a. (\x. x) a`) == `\a. a`
