@@ -5,6 +5,7 @@ pub module
 import ./core/job { Job }
 import ./core/machine { Machine }
 import ./core/primitive
+import ./core/program { Library, Program }
 import ./core/reader { Reader }
 import ./core/term
 
@@ -35,6 +36,20 @@ pub trait Primitive = primitive.Primitive
 pub type Operand<C: Owned> = primitive.Operand<C>
 pub type Reduction<C: Owned> = primitive.Reduction<C>
 
+pub type AlreadyDefined = program.AlreadyDefined
+pub type Unfolding = program.Unfolding
+
+// The named terms that jobs may unfold. Starting a job doesn't copy them.
+pub type Definitions<C: Primitive> { library: Frozen<Library<C>> }
+
+pub fn Definitions.new() -> Definitions<C> { Definitions { library: Frozen.of(Library.new()) } }
+
+// The body may use any definition, including this one and those that are added later. A job that
+// has already started keeps the definitions that it started with.
+pub fn Definitions.define(edit self, title: Str, take body: Term<C>) fails AlreadyDefined {
+  @library.edit_value(library => library.define(title, body))
+}
+
 pub type Fuel = job.Fuel
 pub type Outcome<Answer> = job.Outcome<Answer>
 
@@ -42,8 +57,12 @@ pub type Outcome<Answer> = job.Outcome<Answer>
 pub type Evaluation<C: Primitive> { job: Job<C, Term<C>, Reader<C>> }
 
 // Starts to reduce a term everywhere, including inside its functions and pairs.
-pub fn normal_form<C: Primitive>(take subject: Term<C>) -> Evaluation<C> {
-  var machine = Machine<C>.new()
+pub fn Definitions.normal_form(
+  self,
+  take subject: Term<C>,
+  take unfold: Unfolding = :all,
+) -> Evaluation<C> {
+  var machine = Machine.new(Program.new(@library, unfold))
   root = machine.load(subject)
   Evaluation { job: Job.new(machine, Reader<C>.new(root)) }
 }

@@ -15,33 +15,26 @@ pub type Node<C: Owned> =
   | first(CodeId)
   | second(CodeId)
 
-pub type Program<C: Owned> {
+// Nodes whose ids run on from `start`.
+pub type Block<C: Owned> {
+  pub readonly start: CodeId,
   nodes: List<Node<C>> = [],
-  // Every name that the code uses and no parameter binds.
-  globals: Set<Text> = Set(),
+  // Every name that the nodes use and no parameter binds.
+  pub readonly globals: Set<Text> = Set(),
 }
 
-pub fn Program.new() -> Program<C> { Program {} }
+pub fn Block.new() -> Block<C> { Block { start: CodeId(0) } }
 
-pub fn Program.node(self, id: CodeId) -> read Node<C> { @nodes[u32(id)] }
+// Returns an empty block whose ids come after this one's.
+pub fn Block.next(self) -> Block<C> { Block { start: @end() } }
 
-pub data Function { parameter: Str, body: CodeId }
+fn Block.end(self) -> CodeId { @start + CodeId(u32(@nodes.size)) }
 
-pub fn Program.function(self, id: CodeId) -> Function {
-  :function(parameter, body) = @node(id) else panic("a function's cell is made from a function")
-  Function { parameter, body }
-}
-
-pub fn Program.global(self, id: CodeId) -> Str {
-  :global(name) = @node(id) else panic("an unknown is made from a global name")
-  name
-}
-
-pub fn Program.has_global(self, name: Str) -> Bool { @globals.has(name) }
+pub fn Block.node(self, id: CodeId) -> read Node<C> { @nodes[u32(id - @start)] }
 
 type Task<C: Owned> = load(Frozen<Term<C>>, CodeId) | leave(parameter: Text)
 
-// Adds terms to a Program, a node at a time. That lets a job charge fuel for it, which matters
+// Adds terms to a Block, a node at a time. That lets a job charge fuel for it, which matters
 // since a term that shares its parts can be exponentially larger than the memory it takes.
 pub type Loader<C: Owned> {
   tasks: List<Task<C>> = [],
@@ -55,18 +48,18 @@ pub fn Loader.new() -> Loader<C> { Loader {} }
 pub fn Loader.is_done(self) -> Bool { @tasks.is_empty() }
 
 // Returns where the term will be once the loader is done.
-pub fn Loader.add(edit self, edit program: Program<C>, take term: Frozen<Term<C>>) -> CodeId {
-  id = CodeId(u32(program.nodes.size))
-  program.nodes.push(:local(0))  // The task overwrites this.
+pub fn Loader.add(edit self, edit block: Block<C>, take term: Frozen<Term<C>>) -> CodeId {
+  id = block.end()
+  block.nodes.push(:local(0))  // The task overwrites this.
   @tasks.push(:load(term, id))
   id
 }
 
-pub fn Loader.step<C: Owned + Copy>(edit self, edit program: Program<C>) {
+pub fn Loader.step<C: Owned + Copy>(edit self, edit block: Block<C>) {
   match @tasks.pop() else panic("only a loader that has work is stepped") {
     :load(term, id) => {
-      node = @load(edit program, term.value)
-      program.nodes[u32(id)] = node
+      node = @load(edit block, term.value)
+      block.nodes[u32(id - block.start)] = node
     }
     :leave(parameter) => {
       _ = @binders.get_or_insert(parameter, []).pop()
@@ -75,14 +68,14 @@ pub fn Loader.step<C: Owned + Copy>(edit self, edit program: Program<C>) {
   }
 }
 
-fn Loader.load<C: Owned + Copy>(edit self, edit program: Program<C>, term: Term<C>) -> Node<C> {
+fn Loader.load<C: Owned + Copy>(edit self, edit block: Block<C>, term: Term<C>) -> Node<C> {
   match term {
     :name(name) => {
       if @binders.get(name) is some(depths) and depths.last() is some(depth) {
         return :local(@depth - depth)
       }
 
-      program.globals.add(name)
+      block.globals.add(name)
       :global(name)
     }
     :constant(constant) => :constant(constant)
@@ -90,11 +83,11 @@ fn Loader.load<C: Owned + Copy>(edit self, edit program: Program<C>, term: Term<
       @depth += 1
       @binders.get_or_insert(parameter, []).push(@depth)
       @tasks.push(:leave(parameter))
-      :function(parameter, @add(edit program, body))
+      :function(parameter, @add(edit block, body))
     }
-    :apply(callee, argument) => :apply(@add(edit program, callee), @add(edit program, argument))
-    :pair(left, right) => :pair(@add(edit program, left), @add(edit program, right))
-    :first(whole) => :first(@add(edit program, whole))
-    :second(whole) => :second(@add(edit program, whole))
+    :apply(callee, argument) => :apply(@add(edit block, callee), @add(edit block, argument))
+    :pair(left, right) => :pair(@add(edit block, left), @add(edit block, right))
+    :first(whole) => :first(@add(edit block, whole))
+    :second(whole) => :second(@add(edit block, whole))
   }
 }

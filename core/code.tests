@@ -2,19 +2,19 @@ import ../demo/syntax
 
 // Loads a term, and lists what its names became, from left to right.
 fn resolved(text: Str) -> Text {
-  var program = Program<Int>.new(), loader = Loader<Int>.new()
-  root = loader.add(edit program, Frozen.of(syntax.parse(text, word => word.to_int())))
-  while not loader.is_done() { loader.step(edit program) }
-  names_in(program, root).join(" ")
+  var block = Block<Int>.new(), loader = Loader<Int>.new()
+  root = loader.add(edit block, Frozen.of(syntax.parse(text, word => word.to_int())))
+  while not loader.is_done() { loader.step(edit block) }
+  names_in(block, root).join(" ")
 }
 
-fn names_in(program: Program<Int>, id: CodeId) -> List<Text> {
-  match program.node(id) {
+fn names_in(block: Block<Int>, id: CodeId) -> List<Text> {
+  match block.node(id) {
     :local(index) => ["{index}"]
-    :global(name) => if program.has_global(name) { [name] } else { ["unlisted"] }
+    :global(name) => if block.globals.has(name) { [name] } else { ["unlisted"] }
     :constant(_) => []
-    :function(_, part) | :first(part) | :second(part) => names_in(program, part)
-    :apply(left, right) | :pair(left, right) => names_in(program, left) + names_in(program, right)
+    :function(_, part) | :first(part) | :second(part) => names_in(block, part)
+    :apply(left, right) | :pair(left, right) => names_in(block, left) + names_in(block, right)
   }
 }
 

@@ -2,9 +2,10 @@
 // All of its state is in its fields and none on the call stack, so it can stop after any step.
 
 import ./call
-import ./code { CodeId, Loader, Program }
+import ./code { CodeId, Loader }
 import ./heap { CellId, EnvId, Heap, Spine, empty_env }
 import ./primitive { Primitive }
+import ./program { Program }
 import ./term { Term }
 
 // What the next step does.
@@ -22,19 +23,21 @@ pub type Machine<C: Primitive> {
   pub readonly program: Program<C>,
   pub readonly heap: Heap<C>,
   loader: Loader<C>,
+  // The one cell for each global name that's been met, so a definition is evaluated only once.
+  globals: Map<Text, CellId> = Map(),
   control: Control = :idle,
   stack: List<Frame> = [],
 }
 
-pub fn Machine.new() -> Machine<C> {
-  Machine { program: Program.new(), heap: Heap.new(), loader: Loader.new() }
+pub fn Machine.new(take program: Program<C>) -> Machine<C> {
+  Machine { program, heap: Heap.new(), loader: Loader.new() }
 }
 
 pub fn Machine.is_idle(self) -> Bool { @control is :idle }
 
 // Returns a cell for a term, which can be used once the machine is idle again.
 pub fn Machine.load(edit self, take term: Term<C>) -> CellId {
-  root = @loader.add(edit @program, Frozen.of(term))
+  root = @loader.add(edit @program.own, Frozen.of(term))
   @control = :load
   @heap.add(:suspended(root, empty_env))
 }
@@ -60,7 +63,7 @@ pub fn Machine.step(edit self) {
   @control = match @control {
     :idle => panic("only a machine that has work is stepped")
     :load => {
-      @loader.step(edit @program)
+      @loader.step(edit @program.own)
       if @loader.is_done() { :idle } else { :load }
     }
     :evaluate(code, env) => @evaluate(code, env)
@@ -72,7 +75,7 @@ pub fn Machine.step(edit self) {
 fn Machine.evaluate(edit self, code: CodeId, env: EnvId) -> Control {
   match @program.node(code) {
     :local(position) => :force(@heap.look_up(env, position))
-    :global(_) => :give(@heap.add(:unknown(code)))
+    :global(_) => :force(@global(code))
     :constant(constant) => :give(@heap.add(:constant(constant)))
     :function(_, body) => {
       // A function that's applied at once needs no cell.
@@ -106,6 +109,19 @@ fn Machine.suspend(edit self, code: CodeId, env: EnvId) -> CellId {
   @heap.add(:suspended(code, env))
 }
 
+fn Machine.global(edit self, code: CodeId) -> CellId {
+  name = @program.global(code)
+  if @globals.get(name) is some(cell) { return cell }
+
+  cell = @heap.add(match @program.unfold(name) {
+    some(body) => :suspended(body, empty_env)
+    none => :unknown(code)
+  })
+
+  @globals[name] = cell
+  cell
+}
+
 fn Machine.force(edit self, cell: CellId) -> Control {
   match @heap.cell(cell) {
     :suspended(code, env) => {
@@ -117,7 +133,8 @@ fn Machine.force(edit self, cell: CellId) -> Control {
       @stack.push(:apply_to(argument))
       :force(callee)
     }
-    :running => panic("an argument can't refer to itself")
+    // A definition needs its own value. That's a loop like any other, which uses up the fuel.
+    :running => :force(cell)
     :same_as(other) => :force(other)
     else => :give(cell)
   }

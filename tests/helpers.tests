@@ -1,4 +1,4 @@
-import normalize { Evaluation }
+import normalize { Definitions, Evaluation }
 import ./constants { Constant, parsed }
 
 // More fuel than any test's term needs, unless it never ends.
@@ -6,9 +6,20 @@ pub const plenty = 100_000
 
 pub const forever = `((\w. w w) (\w. w w))`
 
+// Each line is `name = term`.
+pub fn defined(lines: [Str] = []) -> Definitions<Constant> {
+  var definitions = Definitions<Constant>.new()
+  for line in lines {
+    (name, body) = line.cut_text(" = ")
+    definitions.define(name, parsed(body else panic("a line has an =")))
+  }
+
+  definitions
+}
+
 pub fn shown(take job: Evaluation<Constant>) -> Text {
   var running = job
   if running.run(plenty) is :done(term) { "{term}" } else { "undecided" }
 }
 
-pub fn normal(text: Str) -> Text { shown(normalize.normal_form(parsed(text))) }
+pub fn normal(text: Str) -> Text { shown(defined().normal_form(parsed(text))) }

@@ -1,6 +1,5 @@
-import normalize
 import ./constants { parsed }
-import ./helpers { forever, normal, plenty }
+import ./helpers { defined, forever, normal, plenty }
 
 test "terms are reduced inside functions, pairs and stuck applications" {
   expect normal(`\a. (\x. x) a`) == `\a. a`
@@ -31,12 +30,12 @@ test "a parameter is renamed if it would capture a name" {
 }
 
 test "a result shares its parts" {
-  var job = normalize.normal_form(parsed("let x = 0; " + "let x = (x, x); ".repeat(100) + "x"))
+  var job = defined().normal_form(parsed("let x = 0; " + "let x = (x, x); ".repeat(100) + "x"))
   expect job.run(plenty) is :done(:pair(:pair(_, _), :pair(_, _)))
 }
 
 test "a job that runs out of fuel carries on where it stopped" {
-  var whole = normalize.normal_form(parsed(`let two = \f. \x. f (f x); two two`))
+  var whole = defined().normal_form(parsed(`let two = \f. \x. f (f x); two two`))
   var paused = copy whole
   answer = whole.run(plenty)
   expect answer is :done(_)

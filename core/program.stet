@@ -1,0 +1,64 @@
+// All of a job's code: the caller's definitions, which jobs share, and the job's own terms.
+
+import ./code { Block, CodeId, Loader, Node }
+import ./term { Term }
+
+pub data AlreadyDefined { name: Text }
+
+AlreadyDefined is Shown {
+  fn text(self) -> Text { "{@name} is already defined" }
+}
+
+pub type Library<C: Owned> { block: Block<C>, bodies: Map<Text, CodeId> }
+
+pub fn Library.new() -> Library<C> { Library { block: Block.new(), bodies: Map() } }
+
+pub fn Library.define<C: Owned + Copy>(edit self, name: Str, take body: Term<C>) {
+  if @bodies.has(name) { fail AlreadyDefined { name } }
+
+  var loader = Loader<C>.new()
+  @bodies[name] = loader.add(edit @block, Frozen.of(body))
+  while not loader.is_done() { loader.step(edit @block) }
+}
+
+// Which definitions a job may replace with their bodies. The others are treated as unknowns.
+pub type Unfolding = all | only(Set<Text>) | except(Set<Text>)
+
+pub type Program<C: Owned> { library: Frozen<Library<C>>, unfolding: Unfolding, pub own: Block<C> }
+
+pub fn Program.new(take library: Frozen<Library<C>>, take unfolding: Unfolding) -> Program<C> {
+  own = library.block.next()
+  Program { library, unfolding, own }
+}
+
+pub fn Program.node(self, id: CodeId) -> read Node<C> {
+  if id < @own.start { @library.block.node(id) } else { @own.node(id) }
+}
+
+pub data Function { parameter: Str, body: CodeId }
+
+pub fn Program.function(self, id: CodeId) -> Function {
+  :function(parameter, body) = @node(id) else panic("a function's cell is made from a function")
+  Function { parameter, body }
+}
+
+pub fn Program.global(self, id: CodeId) -> Str {
+  :global(name) = @node(id) else panic("an unknown is made from a global name")
+  name
+}
+
+// Whether a name that no parameter binds could turn up in a result.
+pub fn Program.has_global(self, name: Str) -> Bool {
+  @own.globals.has(name) or @library.block.globals.has(name)
+}
+
+// Returns what a global name unfolds to, or none if it stays as it is.
+pub fn Program.unfold(self, name: Str) -> CodeId? {
+  may_unfold = match @unfolding {
+    :all => true
+    :only(names) => names.has(name)
+    :except(names) => not names.has(name)
+  }
+
+  if may_unfold { try @library.bodies.get(name) } else { none }
+}
