@@ -2,7 +2,9 @@ import ./program { Library }
 import ../tests/constants { Constant, parsed }
 
 fn Machine.settle(edit self) {
-  while not @is_idle() { @step() }
+  for _ in 0..1000 {
+    if not @is_idle() { @step() }
+  }
 }
 
 // Returns a machine that has just started to evaluate a term, and that term's cell.
@@ -17,6 +19,7 @@ fn started(text: Str) -> (Machine<Constant>, CellId) {
 fn number_from(text: Str) -> Int? {
   var (machine, root) = started(text)
   machine.settle()
+  if not machine.is_idle() { return none }
   :constant(:number(number)) = machine.heap.cell(try machine.demand(root)) else return none
   number
 }

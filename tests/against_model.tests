@@ -1,0 +1,48 @@
+import normalize { Evaluation, Outcome, Term }
+import ./constants { Constant, ticks }
+import ./helpers { plenty }
+import ./model { Model, plain }
+import ./samples { Sampler, World }
+
+// The package has evaluated the arguments that the model needed and no others, and none twice.
+fn expect_ticks(model: Model, seen: [Int]) {
+  expect Set.of(seen) == model.ticks
+  single = seen.filter(label => label > 0)
+  expect Set.of(single).size == single.size
+}
+
+// Runs a job in small random pieces, and checks that one run would have done just the same.
+fn run_in_pieces(
+  take job: Evaluation<Constant>,
+  edit sampler: Sampler,
+) -> (Term<Constant>, List<Int>) {
+  var whole = copy job, pieces = job
+  start = ticks().size
+  :done(answer) = whole.run(plenty) else panic("the model finished, and the package didn't")
+  seen = copy ticks()[start..]
+
+  var given = 0
+  while given < whole.steps() {
+    fuel = sampler.below(12)
+    given += fuel
+    expect pieces.run(fuel) == if given < whole.steps() { :undecided } else { :done(answer) }
+    expect pieces.steps() == min(given, whole.steps())
+  }
+
+  expect ticks()[start + seen.size..] == seen
+  (answer, seen)
+}
+
+test "normal forms are the model's" (seed: u32) {
+  var sampler = Sampler.new(seed), checked = 0
+  while checked < 20 {
+    World { definitions, unfold, model: fresh } = sampler.world()
+    var model = fresh
+    term = sampler.term()
+    expected = model.normal(plain(term)) catch _ { continue }
+    (answer, seen) = run_in_pieces(definitions.normal_form(term, unfold), edit sampler)
+    expect plain(answer) == expected
+    expect_ticks(model, seen)
+    checked += 1
+  }
+}

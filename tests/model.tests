@@ -1,0 +1,124 @@
+// A slow, plain reducer to compare the package with. It substitutes arguments unevaluated, shares
+// nothing, and calls none of the package's code or the tests' primitives.
+
+import normalize { Term }
+import ./constants { Constant }
+
+// Parameters have no names, so `==` ignores them. `bound(0)` is the nearest one.
+pub type Plain =
+  | bound(Int)
+  | free(Text)
+  | constant(Constant)
+  | function(Plain)
+  | apply(Plain, Plain)
+  | pair(Plain, Plain)
+  | first(Plain)
+  | second(Plain)
+
+pub fn plain(term: Term<Constant>, around: [Text] = []) -> Plain {
+  match term {
+    :name(name) => if around.find(name) is some(index) { :bound(index) } else { :free(name) }
+    :constant(constant) => :constant(constant)
+    :function(parameter, body) => :function(plain(body.value, [parameter] + around))
+    :apply(a, b) => :apply(plain(a.value, around), plain(b.value, around))
+    :pair(a, b) => :pair(plain(a.value, around), plain(b.value, around))
+    :first(a) => :first(plain(a.value, around))
+    :second(a) => :second(plain(a.value, around))
+  }
+}
+
+pub data GaveUp {}
+
+// `definitions` has only those that may be unfolded.
+pub data Model { definitions: Map<Text, Plain>, ticks: Set<Int> = Set(), work: Int = 0 }
+
+fn Model.spend(edit self) {
+  @work += 1
+  if @work > 5000 { fail GaveUp {} }
+}
+
+// Adds `amount` to each variable that's bound outside `term`.
+fn Model.shift(edit self, term: Plain, amount: Int, depth: Int) -> Plain {
+  @spend()
+  match term {
+    :bound(index) => :bound(if index >= depth { index + amount } else { index })
+    :free(_) | :constant(_) => term
+    :function(body) => :function(@shift(body, amount, depth + 1))
+    :apply(a, b) => :apply(@shift(a, amount, depth), @shift(b, amount, depth))
+    :pair(a, b) => :pair(@shift(a, amount, depth), @shift(b, amount, depth))
+    :first(a) => :first(@shift(a, amount, depth))
+    :second(a) => :second(@shift(a, amount, depth))
+  }
+}
+
+fn Model.substitute(edit self, term: Plain, value: Plain, depth: Int) -> Plain {
+  @spend()
+  match term {
+    :bound(index) if index == depth => @shift(value, depth, 0)
+    :bound(index) => :bound(if index > depth { index - 1 } else { index })
+    :free(_) | :constant(_) => term
+    :function(body) => :function(@substitute(body, value, depth + 1))
+    :apply(a, b) => :apply(@substitute(a, value, depth), @substitute(b, value, depth))
+    :pair(a, b) => :pair(@substitute(a, value, depth), @substitute(b, value, depth))
+    :first(a) => :first(@substitute(a, value, depth))
+    :second(a) => :second(@substitute(a, value, depth))
+  }
+}
+
+pub fn Model.outermost(edit self, term: Plain) -> Plain {
+  @spend()
+  match term {
+    :free(name) => if @definitions.get(name) is some(body) { @outermost(copy body) } else { term }
+    :first(a) => match @outermost(a) {
+      :pair(left, _) => @outermost(left)
+      stuck => :first(stuck)
+    }
+    :second(a) => match @outermost(a) {
+      :pair(_, right) => @outermost(right)
+      stuck => :second(stuck)
+    }
+    :apply(callee, argument) => @call(@outermost(callee), argument)
+    :bound(_) | :constant(_) | :function(_) | :pair(_, _) => term
+  }
+}
+
+fn Model.call(edit self, callee: Plain, last: Plain) -> Plain {
+  match callee {
+    :function(body) => return @outermost(@substitute(body, last, 0))
+    :constant(:tick(label)) => {
+      @ticks.add(label)
+      return @outermost(last)
+    }
+    :apply(:constant(:add), other) => {
+      if (@outermost(other), @outermost(last)) is (:constant(:number(a)), :constant(:number(b))) {
+        return :constant(:number(a +% b))
+      }
+    }
+    :apply(:apply(:constant(:choose), condition), otherwise) => {
+      if @outermost(condition) is :constant(:number(n)) {
+        return @outermost(if n == 0 { last } else { otherwise })
+      }
+    }
+    :apply(:apply(:constant(:fold), zero), step) => match @outermost(last) {
+      :constant(:number(0)) => return @outermost(zero)
+      :apply(:constant(:succ), rest) => return @outermost(:apply(step, :apply(callee, rest)))
+      else => {}
+    }
+    else => {}
+  }
+
+  :apply(callee, last)
+}
+
+pub fn Model.normal(edit self, term: Plain) -> Plain { @normal_inside(@outermost(term)) }
+
+fn Model.normal_inside(edit self, form: Plain) -> Plain {
+  match form {
+    :bound(_) | :free(_) | :constant(_) => form
+    :function(body) => :function(@normal(body))
+    :apply(callee, argument) => :apply(@normal_inside(callee), @normal(argument))
+    :pair(a, b) => :pair(@normal(a), @normal(b))
+    :first(stuck) => :first(@normal_inside(stuck))
+    :second(stuck) => :second(@normal_inside(stuck))
+  }
+}

@@ -1,0 +1,66 @@
+// Random terms that have plenty to reduce. Their few names clash often, with each other, with the
+// definitions and with the names that renaming makes.
+
+import normalize { Definitions, Term, Unfolding }
+import random
+import ./constants { Constant, parsed }
+import ./model { Model, plain }
+
+const names: List<Text> = ["x", "y", "x1", "d", "e"]
+
+pub type Sampler { rng: random.Rng, last_label: Int = 0 }
+
+pub fn Sampler.new(seed: u32) -> Sampler { Sampler { rng: random.new(seed) } }
+
+pub fn Sampler.below(edit self, limit: Int) -> Int { @rng.below(limit) }
+
+// Each tick has its own label. It's negative inside a function, where a tick is a new argument in
+// each call, and positive where it's a single argument.
+pub fn Sampler.text(edit self, depth: Int, in_function: Bool = false) -> Text {
+  name = names[@below(names.size)]
+  if depth == 0 {
+    return if @below(4) == 0 { "{@below(2)}" } else { name }
+  }
+
+  kind = @below(16)
+  a = @text(depth - 1, in_function or kind < 3)
+  b = @text(@below(depth), in_function)
+  @last_label += 1
+  tick = "tick{if in_function { -@last_label } else { @last_label }}"
+  match kind {
+    0..=2 => "(\\{name}. {a})"
+    3..=5 => "(let {name} = {tick} {b}; {a})"
+    6 => "({a} {b})"
+    7 => "({name} ({tick} {a}))"
+    8 => "({name} {a} {b})"
+    9 => "({tick} {a}, {b})"
+    10 => "{a}.{1 + @below(2)}"
+    11 => "({a}, {b}).{1 + @below(2)}"
+    12 => "(add {a} {b})"
+    13 => "(if {@text(0)} ({tick} {a}) {b})"
+    14 => "(succ {a})"
+    else => "(fold {b} {a} (succ (succ {@text(0)})))"
+  }
+}
+
+// The same definitions, for the package and for the model.
+pub data World { definitions: Definitions<Constant>, unfold: Unfolding, model: Model }
+
+pub fn Sampler.world(edit self) -> World {
+  var definitions = Definitions<Constant>.new(), model = Model { definitions: Map() }
+  var open = Set<Text>(), folded = Set<Text>()
+  for name in ["d", "e"] {
+    body = parsed(@text(@below(3)))
+    definitions.define(name, body)
+    if @below(3) == 0 {
+      folded.add(name)
+    } else {
+      open.add(name)
+      model.definitions[name] = plain(body)
+    }
+  }
+
+  World { definitions, unfold: if @below(2) == 0 { :only(open) } else { :except(folded) }, model }
+}
+
+pub fn Sampler.term(edit self) -> Term<Constant> { parsed(@text(2 + @below(5))) }
