@@ -6,7 +6,7 @@ import ./core/job { Job }
 import ./core/machine { Machine }
 import ./core/primitive
 import ./core/program { Library, Program }
-import ./core/reader { Reader }
+import ./core/reader { Reach, Reader }
 import ./core/term
 
 pub type Term<C: Owned> = term.Term<C>
@@ -56,15 +56,34 @@ pub type Outcome<Answer> = job.Outcome<Answer>
 // A job whose answer is a term. It's plain data, so a copy carries on independently.
 pub type Evaluation<C: Primitive> { job: Job<C, Term<C>, Reader<C>> }
 
+// Starts to reduce a term until its outermost form is known: a function, a pair, a constant, or
+// something that's stuck. Its parts are left as they stand then.
+pub fn Definitions.outermost_form(
+  self,
+  take subject: Term<C>,
+  take unfold: Unfolding = :all,
+) -> Evaluation<C> {
+  @evaluation(subject, unfold, :outermost)
+}
+
 // Starts to reduce a term everywhere, including inside its functions and pairs.
 pub fn Definitions.normal_form(
   self,
   take subject: Term<C>,
   take unfold: Unfolding = :all,
 ) -> Evaluation<C> {
+  @evaluation(subject, unfold, :everywhere)
+}
+
+fn Definitions.evaluation(
+  self,
+  take subject: Term<C>,
+  take unfold: Unfolding,
+  reach: Reach,
+) -> Evaluation<C> {
   var machine = Machine.new(Program.new(@library, unfold))
   root = machine.load(subject)
-  Evaluation { job: Job.new(machine, Reader<C>.new(root)) }
+  Evaluation { job: Job.new(machine, Reader<C>.new(root, reach)) }
 }
 
 // Takes at most `fuel` more steps. If that's not enough it returns `:undecided`, and the next call

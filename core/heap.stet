@@ -9,12 +9,15 @@ pub type EnvId = distinct u32
 pub const empty_env = EnvId(0)
 
 // An argument is one cell, however many times it's used. It goes from suspended through `running`
-// to `same_as`, and never back. The other cases are values, which never change.
+// to `same_as`, and never back. No other cell changes.
 pub type Cell<C: Owned> =
   | suspended(CodeId, EnvId)
   | suspended_call(callee: CellId, argument: CellId)
   | running
   | same_as(CellId)
+  // A global name that unfolds, and the cell for its body.
+  | definition(CodeId, CellId)
+  // The rest are values.
   | function(CodeId, EnvId)
   | pair(CellId, CellId)
   | constant(C)
@@ -52,7 +55,7 @@ pub fn Heap.add(edit self, take cell: Cell<C>) -> CellId {
 // Returns the cell that has an argument's value, or none if it hasn't been evaluated yet.
 pub fn Heap.value_of(self, id: CellId) -> CellId? {
   var at = id
-  while @cell(at) is :same_as(next) { at = next }
+  while @cell(at) is :same_as(next) | :definition(_, next) { at = next }
   if @cell(at) is :suspended(_, _) | :suspended_call(_, _) | :running { none } else { at }
 }
 

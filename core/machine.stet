@@ -54,6 +54,8 @@ pub fn Machine.demand(edit self, cell: CellId) -> CellId? {
 
 pub fn Machine.add_parameter(edit self) -> CellId { @heap.add(:parameter) }
 
+pub fn Machine.bind(edit self, env: EnvId, argument: CellId) -> EnvId { @heap.bind(env, argument) }
+
 // Returns a function's body with `argument` for its parameter, not yet evaluated.
 pub fn Machine.open(edit self, function: CodeId, env: EnvId, argument: CellId) -> CellId {
   @heap.add(:suspended(@program.function(function).body, @heap.bind(env, argument)))
@@ -102,21 +104,23 @@ fn Machine.evaluate(edit self, code: CodeId, env: EnvId) -> Control {
   }
 }
 
-// Returns a cell for an argument, without evaluating it. A parameter that's passed on keeps its
-// cell.
+// Returns a cell for an argument, without evaluating it. A name that's passed on keeps its cell.
 fn Machine.suspend(edit self, code: CodeId, env: EnvId) -> CellId {
-  if @program.node(code) is :local(position) { return @heap.look_up(env, position) }
-  @heap.add(:suspended(code, env))
+  match @program.node(code) {
+    :local(position) => @heap.look_up(env, position)
+    :global(_) => @global(code)
+    else => @heap.add(:suspended(code, env))
+  }
 }
 
 fn Machine.global(edit self, code: CodeId) -> CellId {
   name = @program.global(code)
   if @globals.get(name) is some(cell) { return cell }
 
-  cell = @heap.add(match @program.unfold(name) {
-    some(body) => :suspended(body, empty_env)
-    none => :unknown(code)
-  })
+  cell = match @program.unfold(name) {
+    some(body) => @heap.add(:definition(code, @heap.add(:suspended(body, empty_env))))
+    none => @heap.add(:unknown(code))
+  }
 
   @globals[name] = cell
   cell
@@ -135,7 +139,7 @@ fn Machine.force(edit self, cell: CellId) -> Control {
     }
     // A definition needs its own value. That's a loop like any other, which uses up the fuel.
     :running => :force(cell)
-    :same_as(other) => :force(other)
+    :same_as(other) | :definition(_, other) => :force(other)
     else => :give(cell)
   }
 }

@@ -1,29 +1,45 @@
-// Reads a cell back as a term in normal form, having the machine evaluate each part that it meets.
+// Reads a cell back as a term. To read a cell is to have the machine evaluate it first, and to
+// quote one is to write it as it stands.
 
 import ./code { CodeId }
-import ./heap { CellId }
+import ./heap { CellId, EnvId }
 import ./job { Goal }
 import ./machine { Machine }
 import ./primitive { Primitive }
 import ./scope { Scope }
 import ./term { Term }
 
+// Where to evaluate.
+pub type Reach = outermost | everywhere
+
 // A term whose parts are the latest results.
 type Shape = function(parameter: Text) | apply | pair | first | second
 
-type Task = read(CellId) | build(Shape) | remember(CellId)
+type Task =
+  | read(CellId)
+  | quote(CellId)
+  | quote_code(CodeId, EnvId)
+  | build(Shape)
+  | remember(CellId)
+  | close(argument: CellId)
 
 pub type Reader<C: Owned> {
+  reach: Reach,
   tasks: List<Task>,
   results: List<Frozen<Term<C>>> = [],
   scope: Scope = Scope.new(),
-  // The term for each value that's been read, so that a shared function's body is evaluated only
-  // once. Using one again captures nothing, since a value can only be reached from inside the
+  // The term for each cell that's been written, so that a shared function's body is evaluated only
+  // once. Using one again captures nothing, since a cell can only be reached from inside the
   // functions whose parameters it mentions, and their names aren't chosen again in there.
   terms: Map<CellId, Frozen<Term<C>>> = Map(),
+  // The evaluated arguments that are being quoted, and a name for each that was met inside itself.
+  open: Set<CellId> = Set(),
+  cycles: Map<CellId, Text> = Map(),
 }
 
-pub fn Reader.new(root: CellId) -> Reader<C> { Reader { tasks: [:read(root)] } }
+pub fn Reader.new(root: CellId, reach: Reach) -> Reader<C> {
+  Reader { reach, tasks: [:read(root)] }
+}
 
 pub Reader<C: Primitive> is Goal<C, Term<C>> {
   fn answer(self) -> Term<C>? {
@@ -32,33 +48,101 @@ pub Reader<C: Primitive> is Goal<C, Term<C>> {
 
   fn step(edit self, edit machine: Machine<C>) {
     match @tasks.pop() else panic("only a reader that has work is stepped") {
-      :read(cell) => @read(edit machine, cell)
+      :read(cell) => match machine.demand(cell) {
+        some(value) => @write(edit machine, value)
+        none => @tasks.push(:read(cell))
+      }
+      :quote(cell) => @write(edit machine, cell)
+      :quote_code(code, env) => @write_code(edit machine, code, env)
       :build(shape) => @build(shape)
-      :remember(value) => @terms[value] = @results[@results.size - 1]
+      // A term that mentions a cycle's name means nothing outside that cycle.
+      :remember(cell) => if @cycles.is_empty() { @terms[cell] = @results[@results.size - 1] }
+      :close(argument) => @close(argument)
     }
   }
 }
 
-fn Reader.read<C: Primitive>(edit self, edit machine: Machine<C>, cell: CellId) {
-  value = machine.demand(cell) else return @tasks.push(:read(cell))
-  if @terms.get(value) is some(term) { return @results.push(term) }
-
-  @tasks.push(:remember(value))
-  match machine.heap.cell(value) {
-    :constant(constant) => @results.push(Frozen.of(:constant(constant)))
-    :unknown(code) => @results.push(Frozen.of(:name(machine.program.global(code))))
-    :function(function, env) => {
-      parameter = @enter(edit machine, function)
-      @tasks.push(:read(machine.open(function, env, parameter)))
-    }
-    :pair(left, right) => @plan(:pair, [:read(left), :read(right)])
-    :applied(callee, argument, _) => @plan(:apply, [:read(callee), :read(argument)])
-    :first_of(whole) => @plan(:first, [:read(whole)])
-    :second_of(whole) => @plan(:second, [:read(whole)])
-    :parameter => panic("a parameter gets its term when it's made")
-    :suspended(_, _) | :suspended_call(_, _) | :running | :same_as(_) =>
-      panic("demand returns a value")
+// The task for a part of a value.
+fn Reader.part(self, cell: CellId) -> Task {
+  match @reach {
+    :outermost => :quote(cell)
+    :everywhere => :read(cell)
   }
+}
+
+fn Reader.write<C: Primitive>(edit self, edit machine: Machine<C>, cell: CellId) {
+  if @terms.get(cell) is some(term) { return @results.push(term) }
+
+  @tasks.push(:remember(cell))
+  match machine.heap.cell(cell) {
+    :suspended(code, env) => @tasks.push(:quote_code(code, env))
+    :same_as(value) => @write_evaluated(machine, cell, value)
+    :constant(constant) => @results.push(Frozen.of(:constant(constant)))
+    :unknown(code) | :definition(code, _) => {
+      @results.push(Frozen.of(:name(machine.program.global(code))))
+    }
+    :function(function, env) => match @reach {
+      :outermost => @tasks.push(:quote_code(function, env))
+      :everywhere => {
+        parameter = @enter(edit machine, function)
+        @tasks.push(:read(machine.open(function, env, parameter)))
+      }
+    }
+    :pair(left, right) => @plan(:pair, [@part(left), @part(right)])
+    :applied(callee, argument, _) | :suspended_call(callee, argument) => {
+      @plan(:apply, [@part(callee), @part(argument)])
+    }
+    :first_of(whole) => @plan(:first, [@part(whole)])
+    :second_of(whole) => @plan(:second, [@part(whole)])
+    :parameter => panic("a parameter gets its term when it's made")
+    :running => panic("nothing is running while the machine is idle")
+  }
+}
+
+fn Reader.write_code<C: Primitive>(edit self, edit machine: Machine<C>, code: CodeId, env: EnvId) {
+  match machine.program.node(code) {
+    :local(position) => @tasks.push(:quote(machine.heap.look_up(env, position)))
+    :global(name) => @results.push(Frozen.of(:name(name)))
+    :constant(constant) => @results.push(Frozen.of(:constant(constant)))
+    :function(_, body) => {
+      parameter = @enter(edit machine, code)
+      @tasks.push(:quote_code(body, machine.bind(env, parameter)))
+    }
+    :apply(callee, argument) =>
+      @plan(:apply, [:quote_code(callee, env), :quote_code(argument, env)])
+    :pair(left, right) => @plan(:pair, [:quote_code(left, env), :quote_code(right, env)])
+    :first(whole) => @plan(:first, [:quote_code(whole, env)])
+    :second(whole) => @plan(:second, [:quote_code(whole, env)])
+  }
+}
+
+// With recursive definitions, an argument's value can contain that argument. Writing that out would
+// never end, so it becomes `(\self. self self) (\self. value)`, with `self self` for the repeat.
+fn Reader.write_evaluated<C: Primitive>(
+  edit self,
+  machine: Machine<C>,
+  argument: CellId,
+  value: CellId,
+) {
+  if @open.add(argument) { return @tasks.append([:close(argument), :quote(value)]) }
+
+  if not @cycles.has(argument) {
+    @cycles[argument] = @scope.enter("self", name => machine.program.has_global(name))
+  }
+
+  @results.push(self_applied(@cycles[argument]))
+}
+
+fn Reader.close(edit self, argument: CellId) {
+  @open.swap_remove(argument)
+  name = @cycles.swap_remove(argument) else return
+  value = @pop_result()
+  @results.append([Frozen.of(:function(name, self_applied(name))), value])
+  @tasks.append([:build(:apply), :build(:function(name))])
+}
+
+fn self_applied<C: Owned>(name: Str) -> Frozen<Term<C>> {
+  Frozen.of(:apply(Frozen.of(:name(name)), Frozen.of(:name(name))))
 }
 
 // Has the parts read from left to right, and then put together.

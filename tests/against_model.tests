@@ -1,7 +1,7 @@
 import normalize { Evaluation, Outcome, Term }
 import ./constants { Constant, ticks }
 import ./helpers { plenty }
-import ./model { Model, plain }
+import ./model { Model, Plain, plain }
 import ./samples { Sampler, World }
 
 // The package has evaluated the arguments that the model needed and no others, and none twice.
@@ -44,5 +44,35 @@ test "normal forms are the model's" (seed: u32) {
     expect plain(answer) == expected
     expect_ticks(model, seen)
     checked += 1
+  }
+}
+
+test "outermost forms are the model's" (seed: u32) {
+  var sampler = Sampler.new(seed), checked = 0
+  while checked < 20 {
+    World { definitions, unfold, model: fresh } = sampler.world()
+    var model = fresh
+    term = sampler.term()
+    expected = model.outermost(plain(term)) catch _ { continue }
+    (answer, seen) = run_in_pieces(definitions.outermost_form(term, unfold), edit sampler)
+    expect_ticks(model, seen)
+
+    // The model doesn't share, so its parts may be less evaluated. They have to mean the same.
+    expect outline(plain(answer)) == outline(expected)
+    meanings = (model.normal(plain(answer)), model.normal(expected)) catch _ { continue }
+    expect meanings.0 == meanings.1
+    checked += 1
+  }
+}
+
+// An outermost form without its parts.
+fn outline(form: Plain) -> Text {
+  match form {
+    :bound(_) | :free(_) | :constant(_) => "{form}"
+    :function(_) => "function"
+    :pair(_, _) => "pair"
+    :apply(callee, _) => "{outline(callee)} _"
+    :first(whole) => "{outline(whole)}.1"
+    :second(whole) => "{outline(whole)}.2"
   }
 }

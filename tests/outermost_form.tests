@@ -1,0 +1,52 @@
+import ./constants { parsed, ticks }
+import ./helpers { defined, forever, plenty, shown }
+
+fn outermost(text: Str, lines: [Str] = []) -> Text {
+  shown(defined(lines).outermost_form(parsed(text)))
+}
+
+test "nothing inside the outermost form is evaluated" {
+  expect outermost(`(\x. \y. add x y) (tick1 1)`) == `\y. add (tick1 1) y`
+  expect outermost("(0, (tick2 1, {forever})).2") == `(tick2 1, (\w. w w) (\w. w w))`
+  expect outermost(`(\f. f (tick3 1)) g.1`) == "g.1 (tick3 1)"
+  expect outermost("fold z s (succ (tick4 0))") == "s (fold z s (tick4 0))"
+  expect ticks().is_empty()
+}
+
+test "an argument that was evaluated on the way is read as its value" {
+  expect outermost("let x = add 1 2; if x (x, add x x) 0") == "(3, add 3 3)"
+  expect outermost("add x (add 1 2)") == "add x 3"
+}
+
+test "definitions inside the form keep their names" {
+  lines = ["ones = cons 1 ones", `cons = \a. \b. (a, b)`]
+  expect outermost("ones", lines) == "(1, ones)"
+  expect outermost("ones.2.2", lines) == "(1, ones)"
+}
+
+test "an unevaluated argument isn't captured" {
+  expect outermost(`(\x. \y. x y) (f y)`) == `\y1. f y y1`
+  expect outermost(`(\x. \y. \y1. (x, y y1)) (\z. y)`) == `\y1. \y11. (\z. y, y1 y11)`
+}
+
+test "an outermost form shares its parts" {
+  text = "let x = 0; " + "let x = (x, x); ".repeat(100) + "x"
+  var job = defined().outermost_form(parsed(text))
+  expect job.run(plenty) is :done(:pair(:pair(_, _), :pair(_, _)))
+}
+
+test "a value that contains itself is still read as a finite term" {
+  lines = ["ring = (1, (2, ring.2))"]
+  expect outermost("if ring.2.2.2.1 ring.2 0", lines)
+    == `(2, (\self. self self) (\self. (2, self self)))`
+}
+
+test "a value that contains itself means the same when it's read back" {
+  lines = ["a = (1, (b.2, a.2))", "b = (2, (a.2, (3, b.2)))"]
+  walked = "let p = a.2; if p.1.2.2.1.2.1.2.1 (p, (p.1, p.1.2)) 0"
+  form = outermost(walked, lines)
+  expect form.contains("self")
+
+  path = each(".1.2.2.1.2.1", ".2.1.1.1.2.2.2.1", ".2.2.1", ".2.2.2.1.2.1.2.1")
+  expect shown(defined(lines).normal_form(parsed("{form}{path}"))) == "3"
+}
