@@ -2,6 +2,7 @@
 
 pub module
 
+import ./core/comparer { Comparer }
 import ./core/job { Job }
 import ./core/machine { Machine }
 import ./core/primitive
@@ -92,3 +93,27 @@ pub fn Evaluation.run(edit self, fuel: Fuel) -> Outcome<Term<C>> { @job.run(fuel
 
 // The fuel that all of its runs have used.
 pub fn Evaluation.steps(self) -> Int { @job.steps }
+
+pub type Verdict = comparer.Verdict
+
+// A job that finds out whether two terms come to the same thing.
+pub type Comparison<C: Primitive> { job: Job<C, Verdict, Comparer<C>> }
+
+// Starts to compare two terms, from the outside in and from left to right, as far as their first
+// difference. The names of parameters don't matter.
+pub fn Definitions.compare(
+  self,
+  take left: Term<C>,
+  take right: Term<C>,
+  take unfold: Unfolding = :all,
+) -> Comparison<C> {
+  var machine = Machine.new(Program.new(@library, unfold))
+  goal = Comparer<C>.new(machine.load(left), machine.load(right))
+  Comparison { job: Job.new(machine, goal) }
+}
+
+// Works as `Evaluation.run` does.
+pub fn Comparison.run(edit self, fuel: Fuel) -> Outcome<Verdict> { @job.run(fuel) }
+
+// The fuel that all of its runs have used.
+pub fn Comparison.steps(self) -> Int { @job.steps }

@@ -1,4 +1,4 @@
-import normalize { Evaluation, Outcome, Term }
+import normalize { Evaluation, Outcome, Term, Verdict }
 import ./constants { Constant, ticks }
 import ./helpers { plenty }
 import ./model { Model, Plain, plain }
@@ -74,5 +74,28 @@ fn outline(form: Plain) -> Text {
     :apply(callee, _) => "{outline(callee)} _"
     :first(whole) => "{outline(whole)}.1"
     :second(whole) => "{outline(whole)}.2"
+  }
+}
+
+test "comparisons agree with the model's normal forms" (seed: u32) {
+  var sampler = Sampler.new(seed), checked = 0
+  while checked < 20 {
+    World { definitions, unfold, model: fresh } = sampler.world()
+    var model = fresh
+    left = sampler.term()
+    left_form = model.normal(plain(left)) catch _ { continue }
+
+    // Two unrelated terms would nearly always differ at once.
+    :done(reduced) = definitions.normal_form(left, unfold).run(plenty) else panic("undecided")
+    right = sampler.nearly(if sampler.below(2) == 0 { left } else { reduced })
+    right_form = model.normal(plain(right)) catch _ { continue }
+    expected: Verdict = if left_form == right_form { :same } else { :different }
+
+    var whole = definitions.compare(left, right, unfold)
+    var pieces = copy whole
+    expect whole.run(plenty) == :done(expected)
+    for _ in 1..whole.steps() { expect pieces.run(1) == :undecided }
+    expect pieces.run(1) == :done(expected)
+    checked += 1
   }
 }

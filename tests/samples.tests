@@ -64,3 +64,24 @@ pub fn Sampler.world(edit self) -> World {
 }
 
 pub fn Sampler.term(edit self) -> Term<Constant> { parsed(@text(2 + @below(5))) }
+
+// Returns a term with one piece replaced or turned around, which may or may not change its meaning.
+pub fn Sampler.nearly(edit self, term: Term<Constant>) -> Term<Constant> {
+  is_left = @below(2) == 0
+  stops_here = @below(8) == 0
+  match term {
+    :name(_) | :constant(_) => if is_left { term } else { parsed(@text(0)) }
+    :function(_, body) if stops_here => :function(names[@below(names.size)], body)
+    :function(parameter, body) => :function(parameter, @nearly_part(body))
+    :apply(a, b) if stops_here => :pair(a, b)
+    :apply(a, b) => if is_left { :apply(@nearly_part(a), b) } else { :apply(a, @nearly_part(b)) }
+    :pair(a, b) if stops_here => :pair(b, a)
+    :pair(a, b) => if is_left { :pair(@nearly_part(a), b) } else { :pair(a, @nearly_part(b)) }
+    :first(a) => if stops_here { :second(a) } else { :first(@nearly_part(a)) }
+    :second(a) => if stops_here { :first(a) } else { :second(@nearly_part(a)) }
+  }
+}
+
+fn Sampler.nearly_part(edit self, part: Frozen<Term<Constant>>) -> Frozen<Term<Constant>> {
+  Frozen.of(@nearly(part.value))
+}

@@ -1,0 +1,60 @@
+// Compares two cells piece by piece, from the outside in and from left to right. It evaluates a
+// piece only when it gets there, and stops at the first difference.
+
+import ./heap { CellId }
+import ./job { Goal }
+import ./machine { Machine }
+import ./primitive { Primitive }
+
+pub type Verdict = same | different
+
+pub type Comparer<C> {
+  pending: List<(CellId, CellId)>,
+  // Values whose parts have been compared or are pending. Skipping those keeps shared parts from
+  // costing exponential time.
+  seen: Set<(CellId, CellId)> = Set(),
+  has_difference: Bool = false,
+}
+
+pub fn Comparer.new(left: CellId, right: CellId) -> Comparer<C> {
+  Comparer { pending: [(left, right)] }
+}
+
+pub Comparer<C: Primitive> is Goal<C, Verdict> {
+  fn answer(self) -> Verdict? {
+    if @has_difference { :different } else if @pending.is_empty() { :same } else { none }
+  }
+
+  fn step(edit self, edit machine: Machine<C>) {
+    (left, right) = @pending.pop() else panic("only a comparer that has work is stepped")
+    if left == right { return }
+
+    left_value = machine.demand(left) else return @pending.push((left, right))
+    right_value = machine.demand(right) else return @pending.push((left, right))
+    if left_value != right_value and @seen.add((left_value, right_value)) {
+      @compare(edit machine, left_value, right_value)
+    }
+  }
+}
+
+// Compares the outermost forms of two values in different cells, and plans to compare their parts.
+fn Comparer.compare<C: Primitive>(
+  edit self,
+  edit machine: Machine<C>,
+  left: CellId,
+  right: CellId,
+) {
+  match (machine.heap.cell(left), machine.heap.cell(right)) {
+    (:constant(a), :constant(b)) => @has_difference = a != b
+    (:function(a, a_env), :function(b, b_env)) => {
+      parameter = machine.add_parameter()
+      @pending.push((machine.open(a, a_env, parameter), machine.open(b, b_env, parameter)))
+    }
+    (:pair(a1, a2), :pair(b1, b2)) | (:applied(a1, a2, _), :applied(b1, b2, _)) => {
+      @pending.append([(a2, b2), (a1, b1)])
+    }
+    (:first_of(a), :first_of(b)) | (:second_of(a), :second_of(b)) => @pending.push((a, b))
+    // Each unknown and each parameter has just one cell, so those differ too.
+    else => @has_difference = true
+  }
+}

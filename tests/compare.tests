@@ -1,0 +1,74 @@
+import normalize { Outcome, Unfolding, Verdict }
+import ./constants { parsed, ticks }
+import ./helpers { defined, forever, plenty }
+
+fn compared(
+  left: Str,
+  right: Str,
+  lines: [Str] = [],
+  unfold: Unfolding = :all,
+) -> Outcome<Verdict> {
+  var job = defined(lines).compare(parsed(left), parsed(right), unfold)
+  job.run(plenty)
+}
+
+test "terms are the same if they reduce alike, whatever their parameters are called" {
+  (left, right) = each(
+    (`\x. \y. x`, `\y. \x. y`),
+    (`\x. (\f. f x) g`, `\z. g z`),
+    ("(add 1 1, p.1)", "(2, (p, 0).1.1)"),
+    (`\n. add n (add 1 2)`, `\m. add m 3`),
+  )
+
+  expect compared(left, right) == :done(:same)
+}
+
+test "terms with different normal forms differ" {
+  (left, right) = each(
+    (`\x. \y. x`, `\x. \y. y`),
+    (`\x. x`, `\y. x`),
+    ("f a", "f a a"),
+    ("p.1", "p.2"),
+    ("(f, a)", "f a"),
+    ("1", "2"),
+    (`\x. f x`, "f"),
+    ("(p.1, p.2)", "p"),
+  )
+
+  expect compared(left, right) == :done(:different)
+  expect compared(right, left) == :done(:different)
+}
+
+test "nothing after the first difference is evaluated" {
+  expect compared("(tick1 1, tick2 {forever})", "(tick3 2, tick4 0)") == :done(:different)
+  expect compared("f (tick5 0)", "g (tick6 0)") == :done(:different)
+  expect compared("f (tick7 0) 0", "f (tick8 0)") == :done(:different)
+  expect ticks() == [1, 3]
+  expect compared("({forever}, 1)", "(0, 2)") == :undecided
+}
+
+test "both sides share arguments and definitions" {
+  lines = ["d = tick1 2"]
+  expect compared("let x = tick2 d; (x, add x d)", "(d, add d 2)", lines) == :done(:same)
+  expect ticks() == [2, 1]
+}
+
+test "a folded definition is the same only as itself" {
+  lines = ["two = 2", "slow = \\n. {forever}"]
+  expect compared("two", "2", lines) == :done(:same)
+  expect compared("two", "2", lines, :only(Set())) == :done(:different)
+  expect compared("slow two", "slow 2", lines) == :undecided
+  expect compared("slow two", "slow 2", lines, :except(Set.of(["slow"]))) == :done(:same)
+}
+
+test "shared parts are compared once" {
+  doubled = "let x = (x, x); ".repeat(100) + "x"
+  expect compared("let x = 2; {doubled}", "let x = add 1 1; {doubled}") == :done(:same)
+  expect compared("({doubled}, 1)", "({doubled}, 2)") == :done(:different)
+}
+
+test "values that contain themselves are compared" {
+  lines = ["a = (1, a)", "b = (1, (1, b))", "c = (1, (2, c))"]
+  expect compared("a", "b", lines) == :done(:same)
+  expect compared("b", "c", lines) == :done(:different)
+}
