@@ -1,0 +1,57 @@
+// A tour of the package. Its constants are in arithmetic.stet, and syntax.stet reads its terms.
+
+import normalize { Definitions, Evaluation, Unfolding }
+import ./arithmetic { Arithmetic, parse }
+
+const fuel = 10_000
+
+fn show(label: Str, take evaluation: Evaluation<Arithmetic>) {
+  var job = evaluation
+  match job.run(fuel) {
+    :done(term) => Console.print("{label}: {term}")
+    :undecided => Console.print("{label}: undecided after {job.steps()} steps")
+  }
+}
+
+fn show_comparison(
+  definitions: Definitions<Arithmetic>,
+  left: Str,
+  right: Str,
+  unfold: Unfolding = :all,
+) {
+  var job = definitions.compare(parse(left), parse(right), unfold)
+  verdict = match job.run(fuel) {
+    :done(:same) => "the same"
+    :done(:different) => "different"
+    :undecided => "undecided"
+  }
+
+  Console.print("{left} and {right}: {verdict}")
+}
+
+fn main() {
+  var definitions = Definitions<Arithmetic>.new()
+  definitions.define("twice", parse(`\f. \x. f (f x)`))
+  definitions.define("square", parse(`\n. mul n n`))
+  definitions.define("factorial", parse(`\n. if n (mul n (factorial (add n -1))) 1`))
+  definitions.define("loop", parse("loop"))
+
+  term = parse("twice (\\p. (square p.1, p.2)) (3, 0)")
+  show("outermost form", definitions.outermost_form(parse(`(\n. (n, square n)) (add 1 2)`)))
+  show("normal form", definitions.normal_form(term))
+  show("square kept folded", definitions.normal_form(term, :except(Set.of(["square"]))))
+  show("no capture", definitions.normal_form(parse("twice x")))
+  show("unused loop", definitions.normal_form(parse(`(\x. 1) loop`)))
+  show("used loop", definitions.normal_form(parse("add 1 loop")))
+
+  show_comparison(definitions, "twice twice", `\g. twice (twice g)`)
+  show_comparison(definitions, "(1, loop)", "(2, loop)")
+
+  // Unfolding a recursion on an unknown never ends, so a type checker would keep it folded.
+  show_comparison(definitions, "factorial n", "factorial (n, 0).1")
+  show_comparison(definitions, "factorial n", "factorial (n, 0).1", :except(Set.of(["factorial"])))
+
+  var job = definitions.normal_form(parse("factorial 20")), pauses = 0
+  while job.run(100) is :undecided { pauses += 1 }
+  show("factorial 20, after {pauses} pauses", job)
+}

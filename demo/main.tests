@@ -1,0 +1,26 @@
+import system { FakeLog, FakeStdout }
+
+test "the tour prints what it should" {
+  var stdout = FakeStdout.new()
+  code = with Console = edit stdout, Log = FakeLog.new() { main() }
+  expect code == 0
+  expect stdout.out.utf8_lossy().lines() == [
+    "outermost form: (add 1 2, square (add 1 2))",
+    "normal form: (81, 0)",
+    "square kept folded: (square (square 3), 0)",
+    `no capture: \x1. x (x x1)`,
+    "unused loop: 1",
+    "used loop: undecided after 10000 steps",
+    `twice twice and \g. twice (twice g): the same`,
+    "(1, loop) and (2, loop): different",
+    "factorial n and factorial (n, 0).1: undecided",
+    "factorial n and factorial (n, 0).1: the same",
+    "factorial 20, after 8 pauses: 2432902008176640000",
+  ]
+}
+
+test "arithmetic that overflows stays as it is" {
+  text = each("add 9223372036854775807 1", "mul 9223372036854775807 2")
+  var job = Definitions<Arithmetic>.new().normal_form(parse(text))
+  expect job.run(fuel) == :done(parse(text))
+}
