@@ -1,3 +1,5 @@
+import ./tests/samples { Sampler, World }
+
 test "a term is written with only the parentheses that it needs" {
   twice: Term<Int> = function("f", function("x", apply(name("f"), apply(name("f"), name("x")))))
   expect "{twice}" == `\f. \x. f (f x)`
@@ -11,4 +13,29 @@ test "a deep term is written and dropped" {
   var deep = constant(0)
   for _ in 0..200_000 { deep = first(deep) }
   expect "{deep}" == "0" + ".1".repeat(200_000)
+}
+
+// These terms are too small to be collected by themselves. Those that never end are included.
+test "collecting after every step changes nothing" (seed: u32) {
+  var sampler = Sampler.new(seed)
+  for _ in 0..10 {
+    World { definitions, unfold, .. } = sampler.world()
+    term = sampler.term()
+    expect_same_when_collected(definitions.normal_form(term, unfold).job)
+    expect_same_when_collected(definitions.outermost_form(term, unfold).job)
+    expect_same_when_collected(definitions.compare(term, sampler.nearly(term), unfold).job)
+  }
+}
+
+fn expect_same_when_collected<C: Primitive, Answer: Owned + Copy + Equal, G: job.Goal<C, Answer>>(
+  start: Job<C, Answer, G>,
+) {
+  var left_alone = copy start, collected = copy start
+  outcome = left_alone.run(500)
+  for _ in 0..left_alone.steps {
+    collected.collect()
+    _ = collected.run(1)
+  }
+
+  expect collected.run(0) == outcome and collected.steps == left_alone.steps
 }

@@ -1,7 +1,7 @@
 // Compares two cells piece by piece, from the outside in and from left to right. It evaluates a
 // piece only when it gets there, and stops at the first difference.
 
-import ./heap { CellId }
+import ./heap { CellId, Heap, Roots }
 import ./job { Goal }
 import ./machine { Machine }
 import ./primitive { Primitive }
@@ -34,6 +34,16 @@ pub Comparer<C: Primitive> is Goal<C, Verdict> {
     if left_value != right_value and @seen.add((left_value, right_value)) {
       @compare(edit machine, left_value, right_value)
     }
+  }
+
+  fn roots(self) -> Roots {
+    var roots = Roots {}
+    for (left, right) in @pending { roots.cells.extend([left, right]) }
+    roots
+  }
+
+  fn forget_freed(edit self, heap: Heap<C>) {
+    @seen.retain(((left, right)) => not heap.is_free(left) and not heap.is_free(right))
   }
 }
 

@@ -1,5 +1,5 @@
 // The machine's memory: suspended arguments, values and environments, as plain data that's linked
-// by ids.
+// by ids. Cells and environments that can't be reached any more are collected and used again.
 
 import ./code { CodeId }
 
@@ -9,8 +9,9 @@ pub type EnvId = distinct u32
 pub const empty_env = EnvId(0)
 
 // An argument is one cell, however many times it's used. It goes from suspended through `running`
-// to `same_as`, and never back. No other cell changes.
+// to `same_as`, and never back. No other cell changes until it's collected.
 pub type Cell<C: Owned> =
+  | free
   | suspended(CodeId, EnvId)
   | suspended_call(callee: CellId, argument: CellId)
   | running
@@ -37,19 +38,33 @@ pub data Spine { head: CellId, size: u32 }
 // ahead as in Myers's random-access stack, so a lookup takes logarithmic time.
 type Binding { argument: CellId, parent: EnvId, jump: EnvId, size: u32 }
 
-pub type Heap<C: Owned> { cells: List<Cell<C>>, bindings: List<Binding> }
+const no_binding = Binding { argument: CellId(0), parent: empty_env, jump: empty_env, size: 0 }
 
-pub fn Heap.new() -> Heap<C> {
-  empty = Binding { argument: CellId(0), parent: empty_env, jump: empty_env, size: 0 }
-  Heap { cells: [], bindings: [empty] }
+// Collecting more often than this would save too little memory to matter.
+const least_allowance = 1 << 14
+
+pub type Heap<C: Owned> {
+  cells: List<Cell<C>> = [],
+  bindings: List<Binding> = [no_binding],
+  free_cells: List<CellId> = [],
+  free_envs: List<EnvId> = [],
+  // How many more cells and environments may be added before a collection is due.
+  allowance: Int = least_allowance,
 }
+
+pub fn Heap.new() -> Heap<C> { Heap {} }
 
 pub fn Heap.cell(self, id: CellId) -> read Cell<C> { @cells[u32(id)] }
 
 pub fn Heap.add(edit self, take cell: Cell<C>) -> CellId {
-  id = CellId(u32(@cells.size))
+  @allowance -= 1
+  if @free_cells.pop() is some(id) {
+    @cells[u32(id)] = cell
+    return id
+  }
+
   @cells.push(cell)
-  id
+  CellId(u32(@cells.size - 1))
 }
 
 // Returns the cell that has an argument's value, or none if it hasn't been evaluated yet.
@@ -96,10 +111,16 @@ pub fn Heap.bind(edit self, parent: EnvId, argument: CellId) -> EnvId {
   far = @binding(near.jump)
   has_equal_jumps = near.size - far.size == far.size - @binding(far.jump).size
   jump = if has_equal_jumps { far.jump } else { parent }
+  binding = Binding { argument, parent, jump, size: near.size + 1 }
 
-  id = EnvId(u32(@bindings.size))
-  @bindings.push(Binding { argument, parent, jump, size: near.size + 1 })
-  id
+  @allowance -= 1
+  if @free_envs.pop() is some(id) {
+    @bindings[u32(id)] = binding
+    return id
+  }
+
+  @bindings.push(binding)
+  EnvId(u32(@bindings.size - 1))
 }
 
 // Returns the argument that's `position` places from an environment's front.
@@ -116,4 +137,64 @@ pub fn Heap.look_up(self, env: EnvId, position: u32) -> CellId {
   }
 
   binding.argument
+}
+
+// What's in use. Whoever holds ids adds them here before a collection.
+pub data Roots { cells: List<CellId> = [], envs: List<EnvId> = [] }
+
+pub fn Heap.is_collection_due(self) -> Bool { @allowance <= 0 }
+
+// Whether a cell was freed by the last collection. Ask before any more are added.
+pub fn Heap.is_free(self, id: CellId) -> Bool { @cell(id) is :free }
+
+// Frees all that the roots don't lead to. What's kept doesn't move.
+pub fn Heap.collect(edit self, take roots: Roots) {
+  root_count = roots.cells.size + roots.envs.size
+  (is_live_cell, is_live_env) = @reachable(roots)
+
+  @free_cells.clear()
+  for at in reverse 0..@cells.size {
+    if is_live_cell[at] { continue }
+    @cells[at] = :free
+    @free_cells.push(CellId(u32(at)))
+  }
+
+  @free_envs.clear()
+  for at in reverse 0..@bindings.size {
+    if is_live_env[at] { continue }
+    @bindings[at] = no_binding
+    @free_envs.push(EnvId(u32(at)))
+  }
+
+  // Waiting in proportion to the work that this took keeps the cost of each addition constant.
+  size = @cells.size + @bindings.size
+  live = size - @free_cells.size - @free_envs.size
+  @allowance = max(least_allowance, max(live + root_count, size / 4))
+}
+
+// Says of each cell, and of each environment, whether the roots lead to it.
+fn Heap.reachable(self, take roots: Roots) -> (List<Bool>, List<Bool>) {
+  var is_live_cell = List.filled(@cells.size, false)
+  var is_live_env = List.filled(@bindings.size, false)
+  is_live_env[u32(empty_env)] = true
+
+  var pending = take roots
+  loop {
+    while pending.envs.pop() is some(env) {
+      if replace(edit is_live_env[u32(env)], true) { continue }
+      pending.cells.push(@binding(env).argument)
+      pending.envs.push(@binding(env).parent)
+    }
+
+    id = pending.cells.pop() else return (is_live_cell, is_live_env)
+    if replace(edit is_live_cell[u32(id)], true) { continue }
+    match @cell(id) {
+      :suspended(_, env) | :function(_, env) => pending.envs.push(env)
+      :same_as(part) | :definition(_, part) | :first_of(part) | :second_of(part) =>
+        pending.cells.push(part)
+      :suspended_call(a, b) | :pair(a, b) | :applied(a, b, _) => pending.cells.extend([a, b])
+      :running | :constant(_) | :unknown(_) | :parameter => {}
+      :free => panic("a cell that's in use is never freed")
+    }
+  }
 }

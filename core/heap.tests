@@ -20,3 +20,15 @@ test "every argument of a long environment is found quickly" {
     expect heap.look_up(env, u32(position)) == CellId(u32(position))
   }
 }
+
+test "a collection frees what can't be reached, and its place is used again" {
+  var heap = Heap<Int>.new()
+  kept = heap.add(:constant(1))
+  dropped = heap.add(:constant(2))
+  dropped_env = heap.bind(empty_env, dropped)
+  env = heap.bind(heap.bind(empty_env, kept), heap.add(:parameter))
+  heap.collect(Roots { cells: [heap.add(:suspended(CodeId(0), env))] })
+
+  expect heap.cell(heap.look_up(env, 1)) == :constant(1) and heap.is_free(dropped)
+  expect heap.add(:parameter) == dropped and heap.bind(env, kept) == dropped_env
+}

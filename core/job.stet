@@ -1,5 +1,6 @@
 // Runs the machine toward a goal, for as long as there's fuel.
 
+import ./heap { Heap, Roots }
 import ./machine { Machine }
 import ./primitive { Primitive }
 
@@ -7,6 +8,12 @@ import ./primitive { Primitive }
 pub trait Goal<C: Primitive, Answer>: Owned + Copy {
   answer(self) -> Answer?
   step(edit self, edit machine: Machine<C>)
+
+  // What it still needs from the heap.
+  roots(self) -> Roots
+
+  // Drops what it knows about cells that have been freed, since their ids will be used again.
+  forget_freed(edit self, heap: Heap<C>)
 }
 
 // A number of steps.
@@ -35,6 +42,7 @@ pub fn Job.run(edit self, fuel: Fuel) -> Outcome<Answer> {
 }
 
 fn Job.step(edit self) {
+  if @machine.heap.is_collection_due() { @collect() }
   @steps += 1
   if @machine.is_idle() {
     @goal.step(edit @machine)
@@ -42,4 +50,9 @@ fn Job.step(edit self) {
   } else {
     @machine.step()
   }
+}
+
+pub fn Job.collect(edit self) {
+  @machine.collect(@goal.roots())
+  @goal.forget_freed(@machine.heap)
 }

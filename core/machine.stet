@@ -3,7 +3,7 @@
 
 import ./call
 import ./code { CodeId, Loader }
-import ./heap { CellId, EnvId, Heap, Spine, empty_env }
+import ./heap { CellId, EnvId, Heap, Roots, Spine, empty_env }
 import ./primitive { Primitive }
 import ./program { Program }
 import ./term { Term }
@@ -59,6 +59,26 @@ pub fn Machine.bind(edit self, env: EnvId, argument: CellId) -> EnvId { @heap.bi
 // Returns a function's body with `argument` for its parameter, not yet evaluated.
 pub fn Machine.open(edit self, function: CodeId, env: EnvId, argument: CellId) -> CellId {
   @heap.add(:suspended(@program.function(function).body, @heap.bind(env, argument)))
+}
+
+// Frees what neither the machine nor `others` can reach. This may only be done between steps.
+pub fn Machine.collect(edit self, take others: Roots) {
+  var roots = take others
+  for _, cell in @globals { roots.cells.push(cell) }
+  match @control {
+    :idle | :load => {}
+    :evaluate(_, env) => roots.envs.push(env)
+    :force(cell) | :give(cell) => roots.cells.push(cell)
+  }
+
+  for frame in @stack {
+    match frame {
+      :apply_to(cell) | :update(cell) | :call(cell, _) => roots.cells.push(cell)
+      :first | :second => {}
+    }
+  }
+
+  @heap.collect(roots)
 }
 
 pub fn Machine.step(edit self) {
@@ -140,6 +160,7 @@ fn Machine.force(edit self, cell: CellId) -> Control {
     // A definition needs its own value. That's a loop like any other, which uses up the fuel.
     :running => :force(cell)
     :same_as(other) | :definition(_, other) => :force(other)
+    :free => panic("a cell that's in use is never freed")
     else => :give(cell)
   }
 }

@@ -2,7 +2,7 @@
 // quote one is to write it as it stands.
 
 import ./code { CodeId }
-import ./heap { CellId, EnvId }
+import ./heap { CellId, EnvId, Heap, Roots }
 import ./job { Goal }
 import ./machine { Machine }
 import ./primitive { Primitive }
@@ -60,6 +60,21 @@ pub Reader<C: Primitive> is Goal<C, Term<C>> {
       :close(argument) => @close(argument)
     }
   }
+
+  fn roots(self) -> Roots {
+    var roots = Roots {}
+    for task in @tasks {
+      match task {
+        :read(cell) | :quote(cell) | :remember(cell) | :close(cell) => roots.cells.push(cell)
+        :quote_code(_, env) => roots.envs.push(env)
+        :build(_) => {}
+      }
+    }
+
+    roots
+  }
+
+  fn forget_freed(edit self, heap: Heap<C>) { @terms.retain((cell, _) => not heap.is_free(cell)) }
 }
 
 // The task for a part of a value.
@@ -95,6 +110,7 @@ fn Reader.write<C: Primitive>(edit self, edit machine: Machine<C>, cell: CellId)
     :first_of(whole) => @plan(:first, [@part(whole)])
     :second_of(whole) => @plan(:second, [@part(whole)])
     :parameter => panic("a parameter gets its term when it's made")
+    :free => panic("a cell that's in use is never freed")
     :running => panic("nothing is running while the machine is idle")
   }
 }
