@@ -33,7 +33,20 @@ pub fn Job.new(take machine: Machine<C>, take goal: G) -> Job<C, Answer, G> {
 }
 
 pub fn Job.run(edit self, fuel: Fuel) -> Outcome<Answer> {
-  for _ in 0..fuel {
+  claim old @steps <= @steps <= old @steps + fuel
+  claim if result is :undecided { @steps == old @steps + fuel }
+  claim if old @answer is some(answer) {
+    identical(result, :done(answer)) and identical(self, old self)
+  }
+
+  // The job that's left, and so the outcome, depends only on how many steps were allowed.
+  claim identical(some(self), (old self).after(fuel))
+  claim identical(result, if @answer is some(answer) { :done(answer) } else { :undecided })
+
+  for used in 0..fuel {
+    invariant @steps == old @steps + used
+    invariant identical(some(self), (old self).after(used))
+
     if @answer is not none { break }
     @step()
   }
@@ -55,4 +68,38 @@ fn Job.step(edit self) {
 pub fn Job.collect(edit self) {
   @machine.collect(@goal.roots())
   @goal.forget_freed(@machine.heap)
+}
+
+// The rest is only for proofs.
+
+// The job after `fuel` steps, or after fewer if it's done by then. It's none if a step panics.
+pub spec fn Job.after(self, fuel: Int) -> Job<C, Answer, G>? {
+  if fuel <= 0 { return self }
+  before = try @after(fuel - 1)
+  if before.answer is not none { before } else { before.stepped() }
+}
+
+fn Job.stepped(self) -> Job<C, Answer, G>? {
+  var next = copy self
+  next.step()
+  next
+}
+
+proof fn Job.fuel_adds_up(self, paused: Job<C, Answer, G>, first: Int, second: Int) {
+  require first >= 0, second >= 0, identical(@after(first), some(paused))
+  claim identical(paused.after(second), @after(first + second))
+
+  if second > 0 { @fuel_adds_up(paused, first, second - 1) }
+}
+
+// Two runs leave just the job that one run with all of their fuel does, so more than two do too.
+pub fn Job.resuming_changes_nothing(self, first: Fuel, second: Fuel) -> ProofOnly<Bool> {
+  claim result
+
+  var resumed = copy self, uninterrupted = copy self
+  _ = resumed.run(first)
+  proof @fuel_adds_up(resumed, first, second)
+  resumed_outcome = resumed.run(second)
+  outcome = uninterrupted.run(first + second)
+  proof_only(identical(resumed_outcome, outcome) and identical(resumed, uninterrupted))
 }
