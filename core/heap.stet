@@ -51,6 +51,27 @@ pub type Heap<C: Owned> {
   // How many more cells and environments may be added before a collection is due.
   allowance: Int = least_allowance,
 }
+  // A cell that's in use is never handed out again.
+  claim every id in @free_cells { u32(id) < @cells.size and @cells[u32(id)] is :free }
+  claim every j in 0..@free_cells.size {
+    every i in 0..j { @free_cells[i] > @free_cells[j] }
+  }
+  claim every pub method except [collect] { @follows(old self) }
+
+// Whether every cell of `earlier` has stayed as it was, or moved on as an argument may.
+pub spec fn Heap.follows(self, earlier: Heap<C>) -> Bool {
+  @cells.size >= earlier.cells.size
+    and every at, cell in earlier.cells { may_become(cell, @cells[at]) }
+}
+
+spec fn may_become<C: Owned>(before: Cell<C>, after: Cell<C>) -> Bool {
+  identical(before, after) or match before {
+    :free => true
+    :suspended(_, _) | :suspended_call(_, _) => after is :running | :same_as(_)
+    :running => after is :same_as(_)
+    else => false
+  }
+}
 
 pub fn Heap.new() -> Heap<C> { Heap {} }
 
@@ -149,6 +170,9 @@ pub fn Heap.is_free(self, id: CellId) -> Bool { @cell(id) is :free }
 
 // Frees all that the roots don't lead to. What's kept doesn't move.
 pub fn Heap.collect(edit self, take roots: Roots) {
+  claim @cells.size == old @cells.size
+  claim every at, cell in @cells { cell is :free or identical(cell, (old @cells)[at]) }
+
   root_count = roots.cells.size + roots.envs.size
   (is_live_cell, is_live_env) = @reachable(roots)
 

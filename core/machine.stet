@@ -82,6 +82,9 @@ pub fn Machine.collect(edit self, take others: Roots) {
 }
 
 pub fn Machine.step(edit self) {
+  // An argument that has been started is never suspended again, and a value never changes.
+  claim @heap.follows(old @heap)
+
   @control = match @control {
     :idle => panic("only a machine that has work is stepped")
     :load => {

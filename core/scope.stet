@@ -12,6 +12,13 @@ pub fn Scope.new() -> Scope { Scope {} }
 
 // Adds a parameter, which keeps the name that it wants if that would hide no other name.
 pub fn Scope.enter(edit self, wanted: Str, is_global: pure fn(Str) -> Bool) -> Text {
+  claim not (old @names).has(result) and not is_global(result)
+  claim every other: Text {
+    @names.has(other) == ((old @names).has(other) or other == result)
+  }
+
+  claim if not (old @names).has(wanted) and not is_global(wanted) { result == wanted }
+
   var name: Text = wanted
   while @names.has(name) or is_global(name) {
     edit suffix = @suffixes.get_or_insert(wanted, 0)
