@@ -1,0 +1,75 @@
+// Runs terms that are deep, wide or long-running. Recursion on the call stack would crash here, and
+// anything quadratic would take hours.
+
+import normalize { Definitions, Evaluation, Term, apply, constant, function, name }
+import ../demo/arithmetic { Arithmetic, parse }
+
+const million = 1_000_000
+const fuel = 1000 * million
+
+fn check<E>(label: Str, holds: fn() -> Bool fails E) fails E {
+  start = Clock.monotonic()
+  if not holds() { panic("wrong answer: {label}") }
+  Console.print("{label}: {Clock.monotonic() - start}")
+}
+
+fn answer(take evaluation: Evaluation<Arithmetic>) -> Term<Arithmetic> {
+  var job = evaluation
+  :done(term) = job.run(fuel) else panic("undecided")
+  term
+}
+
+fn main() {
+  var definitions = Definitions<Arithmetic>.new()
+  definitions.define("ten", parse(`\f. \x. f (f (f (f (f (f (f (f (f (f x)))))))))`))
+  definitions.define("cube", parse(`\n. \f. n (n (n f))`))
+  definitions.define("million", parse(`\f. cube ten (cube ten f)`))
+  definitions.define("sum", parse(`\n. \t. if n (if t (sum (add n -1) (add t n)) 0) t`))
+
+  numeral = answer(definitions.normal_form(parse("million s z")))
+  check("writing a result that's a million deep", () => {
+    "{numeral}" == "s (".repeat(million - 1) + "s z" + ")".repeat(million - 1)
+  })
+
+  check("comparing it with its source", () => {
+    var job = definitions.compare(numeral, parse("million s z"))
+    job.run(fuel) == :done(:same)
+  })
+
+  check(
+    "reading it back unevaluated",
+    () => "{answer(definitions.outermost_form(numeral))}" == "{numeral}",
+  )
+
+  check("a million additions that wait for each other", () => {
+    answer(definitions.normal_form(parse("million (add 1) 0"))) == constant(:number(million))
+  })
+
+  check("a loop of a million turns", () => {
+    answer(definitions.normal_form(parse("sum 1000000 1"))) == constant(:number(500_000_500_001))
+  })
+
+  check("a million parameters with one name, and uses of a far one", () => {
+    var term = name<Arithmetic>("x")
+    for _ in 0..million { term = function("x", apply(name("far"), term)) }
+    text = "{answer(definitions.normal_form(function("far", term)))}"
+    text.count("far") == million + 1 and text.contains(`(\x999999. far x999999)`)
+  })
+
+  check("a job after each of 200,000 definitions", () => {
+    var many = Definitions<Arithmetic>.new()
+    many.define("d0", parse("0"))
+    for n in 1..=200_000 {
+      many.define("d{n}", parse("add 1 d{n - 1}"))
+      _ = answer(many.normal_form(parse("d1")))
+    }
+
+    answer(many.normal_form(parse("d200000"))) == constant(:number(200_000))
+  })
+
+  check("fuel limits a term with 2^100 leaves", () => {
+    huge = answer(definitions.normal_form(parse("let x = (x, x); ".repeat(100) + "x")))
+    var job = definitions.normal_form(huge)
+    job.run(million) == :undecided
+  })
+}
