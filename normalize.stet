@@ -10,6 +10,7 @@ import ./core/program { Library, Program }
 import ./core/reader { Reach, Reader }
 import ./core/term
 
+// Build one with the functions below, and take it apart by matching the cases with the same names.
 pub type Term<C: Owned> = term.Term<C>
 
 // A parameter, a definition or an unknown.
@@ -33,11 +34,14 @@ pub fn first<C: Owned>(take whole: Term<C>) -> Term<C> { :first(Frozen.of(whole)
 
 pub fn second<C: Owned>(take whole: Term<C>) -> Term<C> { :second(Frozen.of(whole)) }
 
+// Says what your constants do, with `arity`, `is_strict` and `reduce`. See core/primitive.stet.
 pub trait Primitive = primitive.Primitive
 pub type Operand<C: Owned> = primitive.Operand<C>
 pub type Reduction<C: Owned> = primitive.Reduction<C>
 
 pub type AlreadyDefined = program.AlreadyDefined
+
+// Which definitions a job may unfold: `:all`, `:only(names)` or `:except(names)`.
 pub type Unfolding = program.Unfolding
 
 // The named terms that jobs may unfold. Starting a job doesn't copy them.
@@ -51,7 +55,10 @@ pub fn Definitions.define(edit self, title: Str, take body: Term<C>) fails Alrea
   @library.edit_value(library => library.define(title, body))
 }
 
+// A number of steps.
 pub type Fuel = job.Fuel
+
+// `:done(answer)`, or `:undecided` if the fuel ran out.
 pub type Outcome<Answer> = job.Outcome<Answer>
 
 // A job whose answer is a term. It's plain data, so a copy carries on independently.
@@ -94,6 +101,7 @@ pub fn Evaluation.run(edit self, fuel: Fuel) -> Outcome<Term<C>> { @job.run(fuel
 // The fuel that all of its runs have used.
 pub fn Evaluation.steps(self) -> Int { @job.steps }
 
+// `:same` or `:different`.
 pub type Verdict = comparer.Verdict
 
 // A job that finds out whether two terms come to the same thing.
