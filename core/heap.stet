@@ -163,6 +163,9 @@ pub fn Heap.look_up(self, env: EnvId, position: u32) -> CellId {
 // What's in use. Whoever holds ids adds them here before a collection.
 pub data Roots { cells: List<CellId> = [], envs: List<EnvId> = [] }
 
+// How many cells and environments it has room for.
+pub fn Heap.size(self) -> Int { @cells.size + @bindings.size }
+
 pub fn Heap.is_collection_due(self) -> Bool { @allowance <= 0 }
 
 // Whether a cell was freed by the last collection. Ask before any more are added.
@@ -191,9 +194,8 @@ pub fn Heap.collect(edit self, take roots: Roots) {
   }
 
   // Waiting in proportion to the work that this took keeps the cost of each addition constant.
-  size = @cells.size + @bindings.size
-  live = size - @free_cells.size - @free_envs.size
-  @allowance = max(least_allowance, max(live + root_count, size / 4))
+  live = @size() - @free_cells.size - @free_envs.size
+  @allowance = max(least_allowance, max(live + root_count, @size() / 4))
 }
 
 // Says of each cell, and of each environment, whether the roots lead to it.

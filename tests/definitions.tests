@@ -41,6 +41,7 @@ test "parameters and definitions don't capture each other" {
 test "a name can't be defined twice" {
   var definitions = defined(["a = 1"])
   expect definitions.define("a", parsed("2")) fails AlreadyDefined { name: "a" }
+  expect "{AlreadyDefined { name: "a" }}" == "a is already defined"
   expect shown(definitions.normal_form(parsed("a"))) == "1"
 }
 
