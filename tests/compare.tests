@@ -72,3 +72,56 @@ test "values that contain themselves are compared" {
   expect compared("a", "b", lines) == :done(:same)
   expect compared("b", "c", lines) == :done(:different)
 }
+
+// A tick shows that a definition's evaluation has begun.
+const named: List<Text> = [
+  `fib = \n. if n (if (add n -1) (add (fib (add n -1)) (fib (add n -2))) 1) 0`,
+  "big = tick1 (fib 25)",
+  "two = tick2 (add 1 1)",
+  "loop = loop",
+  "other = other",
+]
+
+fn compared_briefly(left: Str, right: Str) -> Outcome<Verdict> {
+  var job = defined(named).compare(parsed(left), parsed(right))
+  job.run(1000)
+}
+
+test "a definition that's compared with itself isn't evaluated" {
+  (left, right) = each(
+    ("big", "big"),
+    ("loop", "loop"),
+    (`\x. big`, `\y. big`),
+    (`\x. \y. loop`, `\y. \x. loop`),
+    ("(big, 0)", "(big, 0)"),
+    ("f big", "f big"),
+  )
+
+  expect compared_briefly(left, right) == :done(:same)
+  expect ticks() == []
+}
+
+test "a comparison that skips a definition can be run a step at a time" {
+  var whole = defined(named).compare(parsed(`\x. \y. loop`), parsed(`\y. \x. loop`))
+  var pieces = copy whole
+  expect whole.run(1000) == :done(:same)
+  for _ in 1..whole.steps() { expect pieces.run(1) == :undecided }
+  expect pieces.run(1) == :done(:same) and pieces.steps() == whole.steps()
+}
+
+test "a difference is found after a definition that's skipped" {
+  expect compared_briefly(`(\x. loop, 1)`, `(\x. loop, 2)`) == :done(:different)
+}
+
+test "a parameter with a definition's name is still a parameter" {
+  expect compared_briefly(`\two. two`, `\x. two`) == :done(:different)
+  expect compared_briefly(`\x. two`, `\two. two`) == :done(:different)
+  expect compared_briefly(`\two. \x. two`, `\x. \two. two`) == :done(:different)
+}
+
+test "a definition that's compared with anything else is evaluated, once" {
+  expect compared_briefly("loop", "other") == :undecided
+  expect compared_briefly("loop", "1") == :undecided
+  expect compared_briefly(`(\x. two, two)`, `(\x. two, 2)`) == :done(:same)
+  expect ticks() == [2]
+}
