@@ -1,5 +1,5 @@
 import normalize { Evaluation, Outcome, Term, Verdict }
-import ./constants { Constant, ticks }
+import ./constants { Constant, parsed, ticks }
 import ./helpers { plenty }
 import ./model { Model, Plain, plain }
 import ./samples { Sampler, World }
@@ -96,6 +96,26 @@ test "comparisons agree with the model's normal forms" (seed: u32) {
     expect whole.run(plenty) == :done(expected)
     for _ in 1..whole.steps() { expect pieces.run(1) == :undecided }
     expect pieces.run(1) == :done(expected)
+    checked += 1
+  }
+}
+
+// These terms may be just a name, and need have no normal form.
+test "a comparison evaluates only what the model's does" (seed: u32) {
+  var sampler = Sampler.new(seed), checked = 0
+  while checked < 100 {
+    World { definitions, unfold, model: fresh } = sampler.world(is_watched: true)
+    var model = fresh
+    left = parsed(sampler.text(sampler.below(5)))
+    right = sampler.nearly(left)
+    is_same = model.is_same(plain(left), plain(right)) catch _ { continue }
+
+    start = ticks().size
+    var job = definitions.compare(left, right, unfold)
+    expect job.run(plenty) == :done(if is_same { :same } else { :different })
+
+    // It may evaluate less, since it skips a value that both sides share.
+    expect ticks()[start..].filter(label => not model.ticks.has(label)) == []
     checked += 1
   }
 }

@@ -122,3 +122,20 @@ fn Model.normal_inside(edit self, form: Plain) -> Plain {
     :second(stuck) => :second(@normal_inside(stuck))
   }
 }
+
+// Compares from the outside in and from left to right, as far as the first difference. Two pieces
+// that are one global name are the same, whatever it's defined as.
+pub fn Model.is_same(edit self, left: Plain, right: Plain) -> Bool {
+  if left is :free(_) and left == right { return true }
+  @is_same_inside(@outermost(left), @outermost(right))
+}
+
+fn Model.is_same_inside(edit self, left: Plain, right: Plain) -> Bool {
+  match (left, right) {
+    (:function(a), :function(b)) => @is_same(a, b)
+    (:apply(f, a), :apply(g, b)) => @is_same_inside(f, g) and @is_same(a, b)
+    (:pair(a1, a2), :pair(b1, b2)) => @is_same(a1, b1) and @is_same(a2, b2)
+    (:first(a), :first(b)) | (:second(a), :second(b)) => @is_same_inside(a, b)
+    else => left == right
+  }
+}

@@ -46,11 +46,14 @@ pub fn Sampler.text(edit self, depth: Int, in_function: Bool = false) -> Text {
 // The same definitions, for the package and for the model.
 pub data World { definitions: Definitions<Constant>, unfold: Unfolding, model: Model }
 
-pub fn Sampler.world(edit self) -> World {
+// With `is_watched`, each definition begins with a tick, which shows whether it was evaluated.
+pub fn Sampler.world(edit self, is_watched: Bool = false) -> World {
   var definitions = Definitions<Constant>.new(), model = Model { definitions: Map() }
   var open = Set<Text>(), folded = Set<Text>()
   for name in ["d", "e"] {
-    body = parsed(@text(@below(3)))
+    text = @text(@below(3))
+    @last_label += 1
+    body = parsed(if is_watched { "tick{@last_label} {text}" } else { text })
     definitions.define(name, body)
     if @below(3) == 0 {
       folded.add(name)
