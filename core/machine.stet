@@ -37,9 +37,13 @@ pub fn Machine.is_idle(self) -> Bool { @control is :idle }
 
 // Returns a cell for a term, which can be used once the machine is idle again.
 pub fn Machine.load(edit self, take term: Term<C>) -> CellId {
-  root = @loader.add(edit @program.own, Frozen.of(term))
+  whole = Frozen.of(term)
+  root = @loader.add(edit @program.own, whole)
   @control = :load
-  @heap.add(:suspended(root, empty_env))
+
+  // `suspend` can't look at code that isn't loaded yet. A whole term that's a name is a global one.
+  :name(name) = whole.value else return @heap.add(:suspended(root, empty_env))
+  @globals.get(name) else @add_global(name, root)
 }
 
 // Returns a cell's value if it has one. Otherwise it starts on the cell, which will have one when
@@ -58,7 +62,7 @@ pub fn Machine.bind(edit self, env: EnvId, argument: CellId) -> EnvId { @heap.bi
 
 // Returns a function's body with `argument` for its parameter, not yet evaluated.
 pub fn Machine.open(edit self, function: CodeId, env: EnvId, argument: CellId) -> CellId {
-  @heap.add(:suspended(@program.function(function).body, @heap.bind(env, argument)))
+  @suspend(@program.function(function).body, @heap.bind(env, argument))
 }
 
 // Frees what neither the machine nor `others` can reach. This may only be done between steps.
@@ -127,7 +131,8 @@ fn Machine.evaluate(edit self, code: CodeId, env: EnvId) -> Control {
   }
 }
 
-// Returns a cell for an argument, without evaluating it. A name that's passed on keeps its cell.
+// Returns a cell for a piece of code, without evaluating it. A name keeps its cell, which is how a
+// comparison knows that two pieces are one definition.
 fn Machine.suspend(edit self, code: CodeId, env: EnvId) -> CellId {
   match @program.node(code) {
     :local(position) => @heap.look_up(env, position)
@@ -138,8 +143,10 @@ fn Machine.suspend(edit self, code: CodeId, env: EnvId) -> CellId {
 
 fn Machine.global(edit self, code: CodeId) -> CellId {
   name = @program.global(code)
-  if @globals.get(name) is some(cell) { return cell }
+  @globals.get(name) else @add_global(name, code)
+}
 
+fn Machine.add_global(edit self, take name: Text, code: CodeId) -> CellId {
   cell = match @program.unfold(name) {
     some(body) => @heap.add(:definition(code, @heap.add(:suspended(body, empty_env))))
     none => @heap.add(:unknown(code))
