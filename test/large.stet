@@ -56,6 +56,14 @@ fn main() {
     text.count("far") == million + 1 and text.contains(`(\x999999. far x999999)`)
   })
 
+  check("a definition that loops, compared with itself inside a million functions", () => {
+    definitions.define("loop", parse("loop"))
+    var term = name<Arithmetic>("loop")
+    for _ in 0..million { term = function("x", term) }
+    var job = definitions.compare(term, term)
+    job.run(fuel) == :done(:same)
+  })
+
   check("a job after each of 200,000 definitions", () => {
     var many = Definitions<Arithmetic>.new()
     many.define("d0", parse("0"))
