@@ -1,9 +1,7 @@
 # Notes
 
 ## Open questions
-SPEC.md is silent on these. Each has the answer that the package gives today.
-- **Is `\x. f x` the same as `f`, or `(first p, second p)` the same as `p`?** No. Terms are the same when they reduce to the same form, apart from the names of parameters. There's no eta rule.
-- **Is a definition that's kept folded the same as its body?** No. It's an unknown, which is the same only as itself, so "different" means "different unless more is unfolded".
+None.
 
 ## Rules that must always hold
 1. The answer that I get is the one that substituting by hand would give.
@@ -13,6 +11,8 @@ SPEC.md is silent on these. Each has the answer that the package gives today.
 5. A run never takes more steps than its fuel, and running out says "undecided" and nothing else.
 6. However I split the fuel, I get the answer of one uninterrupted run.
 7. A definition that I keep folded is never unfolded.
+8. Comparing a definition with itself never evaluates it.
+9. Two terms with different normal forms are never called the same.
 
 ## Other rules
 - A definition's body is evaluated at most once in a job, and both sides of a comparison share it. Jobs share no work with each other.
@@ -21,7 +21,10 @@ SPEC.md is silent on these. Each has the answer that the package gives today.
 - A definition that needs its own value, such as `a = a`, is a loop like any other, and stays undecided.
 - A term that makes no sense, such as `(1, 2) 3`, isn't an error. It stays as it is, as does an application that `reduce` declines.
 - An operation's strict arguments are all evaluated, from left to right, once it has all of its arguments and not before.
-- A parameter in a result gets a number after its name if an enclosing parameter has that name, or if the job's term or any definition uses it as a global name, even where nothing would be captured.
+- A parameter in a result gets a number after its name if the job's term or any definition uses that as a global name, or if an enclosing parameter has it where the function is first written, even where nothing would be captured. A shared part keeps those names where it's used again, so a parameter can repeat the name of an enclosing one that it doesn't use: `(\f. (f, \x. f)) (\x. x)` normalizes to `(\x. x, \x. \x. x)`.
 - In an outermost form, an argument that was evaluated on the way appears as its value, and a definition that's passed as an argument keeps its name. A value that contains itself appears as `(\self. self self) (\self. …)`.
-- A comparison may say "the same" of terms that have no normal form. It doesn't evaluate a definition that's compared with itself, and values that contain themselves are the same if no piece of them differs.
+- Terms are the same when they reduce to the same form, apart from the names of parameters. There's no eta rule, so `\x. f x` differs from `f`, and `(p.1, p.2)` from `p`.
+- A definition that's kept folded is the same only as itself, and not as its body. So "different" means "different unless more is unfolded".
+- A definition is compared with itself wherever a comparison comes to two pieces that are both written as its name: the whole terms, the bodies of functions, the parts of pairs or the arguments of an unknown. A parameter with that name is still a parameter. A piece that has to be reduced before it comes to the name, such as `(\x. x) big`, may evaluate the definition.
+- A comparison may say "the same" of terms that have no normal form. Values that contain themselves are the same if no piece of them differs.
 - Comparing one function with two others calls it twice, so its body is evaluated twice.

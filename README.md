@@ -45,11 +45,11 @@ demo/ is a longer tour, with an `if`, recursion and a parser for terms such as `
 | `definitions.define(name, body)` | Adds a definition. They may be recursive and come in any order, but a name is defined only once. |
 | `definitions.outermost_form(term)` | Starts a job that stops at a function, a pair, a constant or something that's stuck (weak head normal form). |
 | `definitions.normal_form(term)` | Starts a job that reduces everywhere. |
-| `definitions.compare(left, right)` | Starts a job whose answer is `:same` or `:different`. It works from the outside in and from left to right, and stops at the first difference. |
+| `definitions.compare(left, right)` | Starts a job whose answer is `:same` or `:different`. It works from the outside in and from left to right, and stops at the first difference. Two pieces that are both written as one definition's name are the same, without evaluating it. |
 | `job.run(fuel)` | Takes at most that many steps, and returns `:done(answer)` or `:undecided`. Call it again to resume. |
 | `job.steps()` | The fuel that it has used. |
 
-- **Names.** A name means the nearest parameter that has it, or else the definition, or else an unknown, so terms may be open. A result renames a parameter that could hide another name, as in `\y1. y`.
+- **Names.** A name means the nearest parameter that has it, or else the definition, or else an unknown, so terms may be open. A result renames a parameter that would capture another name, as in `\y1. y`.
 - **Unfolding.** Each of the three jobs takes a last argument, which is `:all` (the default), `:only(names)` or `:except(names)`, with a Set of names. A definition that's kept folded is treated as an unknown. Keep a recursive one folded if it may be applied to an unknown, since unfolding it then never ends.
 - **Primitives.** Your constants meet the trait `Primitive`. An operation says which arguments to evaluate, sees which constants they came to, and replies with a constant, one of its arguments, or applications and pairs of those. See core/primitive.stet.
 - **Size.** A job takes some 30 to 100 million steps a second, and frees what it can't reach any more. Terms may be millions of levels deep, but `==` on them recurses, so use `compare` for those. A result holds each shared part once, so printing it, or passing it to `define`, can take exponentially longer than finding it did.
@@ -62,6 +62,6 @@ The proofs are checked for the demo's constants or for a sample type, and suppos
 - The name that's chosen for a result's parameter differs from those in its list of enclosing parameters and its list of global names. That those lists are complete, so that nothing is captured, is only tested.
 
 ## What's only tested
-Random terms are run against a plain reducer that substitutes by hand (tests/model.tests). They check the answers of all three jobs, with some definitions folded, and that the first two evaluate just the arguments that they need, and none twice. For comparisons, that's checked by examples. test/large.stet runs terms that are a million levels deep.
+Random terms are run against a plain reducer that substitutes by hand (tests/model.tests). They check the answers of all three jobs, with some definitions folded, and that the first two evaluate just the arguments that they need, and none twice. A comparison is checked to evaluate nothing that the plain reducer's doesn't, which includes a definition that's compared with itself. That it evaluates nothing twice is checked by examples. test/large.stet runs terms that are a million levels deep.
 
 The machine's indexes are checked at run time. An operation that names an argument that it doesn't have causes a panic.

@@ -29,6 +29,11 @@ test "a parameter is renamed if it would capture a name" {
     == `\a. (\b. a b, \b. \a1. (\b. a b, b a1))`
 }
 
+test "a shared function keeps the names that it got where it was first written" {
+  expect normal(`(\f. (f, \x. f)) (\x. x)`) == `(\x. x, \x. \x. x)`
+  expect normal(`(\f. (\x. f, f)) (\x. x)`) == `(\x. \x1. x1, \x1. x1)`
+}
+
 test "a result shares its parts" {
   var job = defined().normal_form(parsed("let x = 0; " + "let x = (x, x); ".repeat(100) + "x"))
   expect job.run(plenty) is :done(:pair(:pair(_, _), :pair(_, _)))
