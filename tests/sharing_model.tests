@@ -1,0 +1,223 @@
+// A second plain reducer, which shares. It gives each argument a name that no term can have,
+// substitutes that name by hand, and remembers what the name came to. So it can say exactly what's
+// evaluated and in what order, even on a term that it gives up on. It has no environments, no
+// stack and no collection, and calls none of the package's code or the tests' primitives.
+
+import ./constants { Constant }
+import ./model { GaveUp, Plain }
+
+// A position in `values`.
+type ValueId = Int
+
+// An outermost form. Each Text is the name of an argument.
+type Value =
+  | unknown(Text)
+  | constant(Constant)
+  | function(body: Plain)
+  | pair(Text, Text)
+  | applied(ValueId, Text)
+  | first(ValueId)
+  | second(ValueId)
+
+pub type SharingModel {
+  // The definitions that may be unfolded, and the arguments. Each leaves when it's started.
+  waiting: Map<Text, Plain>,
+  started: Set<Text> = Set(),
+  finished: Map<Text, ValueId> = Map(),
+  values: List<Value> = [],
+  last_name: Int = 0,
+  // The values whose normal forms are known, and the parameter and body of each such function.
+  normal: Set<ValueId> = Set(),
+  bodies: Map<ValueId, (Text, Text)> = Map(),
+  compared: Set<(ValueId, ValueId)> = Set(),
+  pub readonly ticks: List<Int> = [],
+  work: Int = 0,
+}
+
+// How many pieces it looks at before it gives up.
+pub const work_limit = 2000
+
+pub fn SharingModel.new(take definitions: Map<Text, Plain>) -> SharingModel {
+  SharingModel { waiting: definitions }
+}
+
+fn SharingModel.spend(edit self) {
+  @work += 1
+  if @work > work_limit { fail GaveUp {} }
+}
+
+fn SharingModel.new_name(edit self) -> Text {
+  @last_name += 1
+  "#{@last_name}"
+}
+
+// Returns a name that stands for the term.
+pub fn SharingModel.share(edit self, term: Plain) -> Text {
+  if term is :free(name) { return name }
+  name = @new_name()
+  @waiting[name] = term
+  name
+}
+
+// Replaces a function's parameter in its body. The value is closed, so nothing needs shifting.
+fn with_argument(term: Plain, value: Plain, depth: Int = 0) -> Plain {
+  match term {
+    :bound(index) if index == depth => value
+    :bound(_) | :free(_) | :constant(_) => term
+    :function(body) => :function(with_argument(body, value, depth + 1))
+    :apply(a, b) => :apply(with_argument(a, value, depth), with_argument(b, value, depth))
+    :pair(a, b) => :pair(with_argument(a, value, depth), with_argument(b, value, depth))
+    :first(a) => :first(with_argument(a, value, depth))
+    :second(a) => :second(with_argument(a, value, depth))
+  }
+}
+
+fn SharingModel.keep(edit self, take value: Value) -> ValueId {
+  @values.push(value)
+  @values.size - 1
+}
+
+pub fn SharingModel.outermost(edit self, name: Str) -> ValueId {
+  @spend()
+  if @finished.get(name) is some(value) { return value }
+
+  // It needs its own value, so it never ends.
+  if not @started.add(name) { fail GaveUp {} }
+
+  value = match @waiting.swap_remove(name) {
+    some(term) => @evaluate(term)
+    none => @keep(:unknown(name))
+  }
+
+  @finished[name] = value
+  value
+}
+
+fn SharingModel.evaluate(edit self, term: Plain) -> ValueId {
+  @spend()
+  match term {
+    :bound(_) => panic("a function's parameter is replaced before its body is evaluated")
+    :free(name) => @outermost(name)
+    :constant(constant) => @keep(:constant(constant))
+    :function(body) => @keep(:function(body))
+    :pair(a, b) => @keep(:pair(@share(a), @share(b)))
+    :first(a) => {
+      whole = @evaluate(a)
+      if @values[whole] is :pair(left, _) { @outermost(left) } else { @keep(:first(whole)) }
+    }
+    :second(a) => {
+      whole = @evaluate(a)
+      if @values[whole] is :pair(_, right) { @outermost(right) } else { @keep(:second(whole)) }
+    }
+    :apply(callee, argument) => @call(@evaluate(callee), @share(argument))
+  }
+}
+
+// Takes `c a b` apart, if c is a constant.
+fn SharingModel.operation(self, value: ValueId) -> (Constant, List<Text>)? {
+  if @values[value] is :constant(constant) { return (constant, []) }
+  :applied(callee, last) = @values[value] else return none
+  (constant, others) = try @operation(callee)
+  (constant, others + [last])
+}
+
+fn SharingModel.number(edit self, name: Str) -> Int? {
+  value = @outermost(name)
+  if @values[value] is :constant(:number(n)) { n } else { none }
+}
+
+fn SharingModel.call(edit self, callee: ValueId, last: Str) -> ValueId {
+  if @values[callee] is :function(body) { return @evaluate(with_argument(body, :free(last))) }
+
+  match @operation(callee) {
+    some((:tick(label), [])) => {
+      @ticks.push(label)
+      return @outermost(last)
+    }
+    some((:add, [other])) => if (@number(other), @number(last)) is (some(a), some(b)) {
+      return @keep(:constant(:number(a +% b)))
+    }
+    some((:choose, [condition, otherwise])) => if @number(condition) is some(n) {
+      return if n == 0 { @outermost(last) } else { @outermost(otherwise) }
+    }
+    some((:fold, [zero, step])) => match @operation(@outermost(last)) {
+      some((:number(0), [])) => return @outermost(zero)
+      some((:succ, [rest])) => {
+        partial = Plain.apply(:apply(:constant(:fold), :free(zero)), :free(step))
+        return @evaluate(:apply(:free(step), :apply(partial, :free(rest))))
+      }
+      else => {}
+    }
+    else => {}
+  }
+
+  @keep(:applied(callee, last))
+}
+
+// Evaluates everywhere, from left to right. A function that's met again isn't opened again.
+pub fn SharingModel.normalize(edit self, name: Str) { @normalize_inside(@outermost(name)) }
+
+fn SharingModel.normalize_inside(edit self, value: ValueId) {
+  if @normal.has(value) { return }
+  match copy @values[value] {
+    :unknown(_) | :constant(_) => {}
+    :function(body) => {
+      parameter = @new_name()
+      opened = @share(with_argument(body, :free(parameter)))
+      @normalize(opened)
+      @bodies[value] = (parameter, opened)
+    }
+    :pair(a, b) => {
+      @normalize(a)
+      @normalize(b)
+    }
+    :applied(callee, argument) => {
+      @normalize_inside(callee)
+      @normalize(argument)
+    }
+    :first(whole) | :second(whole) => @normalize_inside(whole)
+  }
+
+  @normal.add(value)
+}
+
+// Writes out what `normalize` found. `around` has the enclosing parameters, the nearest first.
+pub fn SharingModel.normal_form(self, name: Str, around: [Text] = []) -> Plain {
+  @written(@finished[name], around)
+}
+
+fn SharingModel.written(self, value: ValueId, around: [Text]) -> Plain {
+  match @values[value] {
+    :unknown(name) => if around.find(name) is some(index) { :bound(index) } else { :free(name) }
+    :constant(constant) => :constant(constant)
+    :function(_) => {
+      (parameter, body) = @bodies[value]
+      :function(@normal_form(body, [parameter] + around))
+    }
+    :pair(a, b) => :pair(@normal_form(a, around), @normal_form(b, around))
+    :applied(callee, argument) => :apply(@written(callee, around), @normal_form(argument, around))
+    :first(whole) => :first(@written(whole, around))
+    :second(whole) => :second(@written(whole, around))
+  }
+}
+
+// Compares from the outside in and from left to right, as far as the first difference. It skips
+// two pieces that have one name or one value, and two values that it has met before.
+pub fn SharingModel.is_same(edit self, left: Str, right: Str) -> Bool {
+  left == right or @is_same_inside(@outermost(left), @outermost(right))
+}
+
+fn SharingModel.is_same_inside(edit self, left: ValueId, right: ValueId) -> Bool {
+  if left == right or not @compared.add((left, right)) { return true }
+  match (@values[left], @values[right]) {
+    (:constant(a), :constant(b)) => a == b
+    (:function(a), :function(b)) => {
+      parameter = Plain.free(@new_name())
+      @is_same(@share(with_argument(a, parameter)), @share(with_argument(b, parameter)))
+    }
+    (:pair(a1, a2), :pair(b1, b2)) => @is_same(a1, b1) and @is_same(a2, b2)
+    (:applied(f, a), :applied(g, b)) => @is_same_inside(f, g) and @is_same(a, b)
+    (:first(a), :first(b)) | (:second(a), :second(b)) => @is_same_inside(a, b)
+    else => false
+  }
+}
