@@ -1,4 +1,5 @@
-import ./tests/samples { Sampler, World }
+import ./tests/constants { parsed }
+import ./tests/samples { Sampler, World, twin }
 
 test "a term is written with only the parentheses that it needs" {
   twice: Term<Int> = function("f", function("x", apply(name("f"), apply(name("f"), name("x")))))
@@ -24,6 +25,16 @@ test "collecting after every step changes nothing" (seed: u32) {
     expect_same_when_collected(definitions.normal_form(term, unfold).job)
     expect_same_when_collected(definitions.outermost_form(term, unfold).job)
     expect_same_when_collected(definitions.compare(term, sampler.nearly(term), unfold).job)
+  }
+}
+
+test "collecting after every step changes nothing in values that contain themselves" (seed: u32) {
+  var sampler = Sampler.new(seed)
+  for _ in 0..5 {
+    definitions = sampler.knotted_world().definitions
+    text = sampler.knotted_text()
+    expect_same_when_collected(definitions.outermost_form(parsed(text)).job)
+    expect_same_when_collected(definitions.compare(parsed(text), parsed(twin(text))).job)
   }
 }
 

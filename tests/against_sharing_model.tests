@@ -1,11 +1,11 @@
 // These tests skip no term. If the model finishes, the package has to give its answer after
 // evaluating just the same things. If it gives up, the package has to be on the same path.
 
-import normalize { Outcome, Verdict }
-import ./constants { parsed, ticks }
+import normalize { Outcome, Term, Verdict }
+import ./constants { Constant, parsed, ticks }
 import ./helpers { plenty }
 import ./model { plain }
-import ./samples { Sampler, World }
+import ./samples { Sampler, World, twin }
 import ./sharing_model { SharingModel, work_limit }
 
 // A step of the package does less than three pieces of the model's work, so this is too little to
@@ -22,43 +22,85 @@ fn expect_ticks(model: SharingModel, start: Size, has_finished: Bool) {
   expect seen == if has_finished { model.ticks[..] } else { model.ticks.first_items(seen.size) }
 }
 
+fn check_normal_form(world: World, term: Term<Constant>) {
+  var model = SharingModel.new(world.model.definitions), has_finished = true
+  root = model.share(plain(term))
+  model.normalize(root) catch _ { has_finished = false }
+
+  start = ticks().size
+  var job = world.definitions.normal_form(term, world.unfold)
+  match job.run(fuel_for(has_finished)) {
+    :done(answer) => expect has_finished and plain(answer) == model.normal_form(root)
+    :undecided => expect not has_finished
+  }
+
+  expect_ticks(model, start, has_finished)
+}
+
+// Returns whether the answer has a knot.
+fn check_outermost_form(world: World, term: Term<Constant>) -> Bool {
+  var model = SharingModel.new(world.model.definitions)
+  value: Int? = model.outermost(model.share(plain(term))) catch _ { none }
+
+  start = ticks().size
+  var job = world.definitions.outermost_form(term, world.unfold)
+  outcome = job.run(fuel_for(value is not none))
+  expect_ticks(model, start, value is not none)
+  expect (outcome is :undecided) == (value is none)
+
+  (:done(answer), some(expected)) = (outcome, value) else return false
+  expect model.is_outermost_form(plain(answer), expected, turns: 6)
+  "{plain(answer)}".contains("{plain(parsed(`\self. self self`))}")
+}
+
+fn check_comparison(world: World, left: Term<Constant>, right: Term<Constant>) {
+  var model = SharingModel.new(world.model.definitions)
+  expected: Outcome<Verdict> = {
+    is_same = model.is_same(model.share(plain(left)), model.share(plain(right)))
+    Outcome<Verdict>.done(if is_same { :same } else { :different })
+  } catch _ {
+    :undecided
+  }
+
+  start = ticks().size
+  var job = world.definitions.compare(left, right, world.unfold)
+  expect job.run(fuel_for(expected is :done(_))) == expected
+  expect_ticks(model, start, expected is :done(_))
+}
+
 test "a normal form evaluates just what the sharing model does" (seed: u32) {
   var sampler = Sampler.new(seed)
   for _ in 0..20 {
-    World { definitions, unfold, model: unshared } = sampler.world(is_watched: true)
-    term = sampler.term()
-    var model = SharingModel.new(unshared.definitions), has_finished = true
-    root = model.share(plain(term))
-    model.normalize(root) catch _ { has_finished = false }
+    check_normal_form(sampler.world(is_watched: true), sampler.term())
+  }
+}
 
-    start = ticks().size
-    var job = definitions.normal_form(term, unfold)
-    match job.run(fuel_for(has_finished)) {
-      :done(answer) => expect has_finished and plain(answer) == model.normal_form(root)
-      :undecided => expect not has_finished
-    }
+test "an outermost form has its parts as the sharing model leaves them" (seed: u32) {
+  var sampler = Sampler.new(seed)
+  for _ in 0..20 {
+    _ = check_outermost_form(sampler.world(is_watched: true), sampler.term())
+  }
+}
 
-    expect_ticks(model, start, has_finished)
+test "an outermost form that contains itself unrolls to the sharing model's" (seed: u32) {
+  var sampler = Sampler.new(seed), knots = 0
+  while knots < 10 {
+    if check_outermost_form(sampler.knotted_world(), parsed(sampler.knotted_text())) { knots += 1 }
   }
 }
 
 test "a comparison evaluates just what the sharing model does" (seed: u32) {
   var sampler = Sampler.new(seed)
   for _ in 0..20 {
-    World { definitions, unfold, model: unshared } = sampler.world(is_watched: true)
     left = parsed(sampler.text(sampler.below(7)))
-    right = sampler.nearly(left)
-    var model = SharingModel.new(unshared.definitions)
-    expected: Outcome<Verdict> = {
-      is_same = model.is_same(model.share(plain(left)), model.share(plain(right)))
-      Outcome<Verdict>.done(if is_same { :same } else { :different })
-    } catch _ {
-      :undecided
-    }
+    check_comparison(sampler.world(is_watched: true), left, sampler.nearly(left))
+  }
+}
 
-    start = ticks().size
-    var job = definitions.compare(left, right, unfold)
-    expect job.run(fuel_for(expected is :done(_))) == expected
-    expect_ticks(model, start, expected is :done(_))
+test "values that contain themselves are compared as the sharing model does" (seed: u32) {
+  var sampler = Sampler.new(seed)
+  for _ in 0..20 {
+    text = sampler.knotted_text()
+    check_comparison(sampler.knotted_world(), parsed(text), parsed(twin(text)))
   }
 }

@@ -88,3 +88,57 @@ pub fn Sampler.nearly(edit self, term: Term<Constant>) -> Term<Constant> {
 fn Sampler.nearly_part(edit self, part: Frozen<Term<Constant>>) -> Frozen<Term<Constant>> {
   Frozen.of(@nearly(part.value))
 }
+
+// The rest draws knots, which are values that contain themselves. Their names clash with those
+// that an outermost form gives its knots.
+const knot_names: List<Text> = ["self", "self1", "x"]
+
+// Goes some way into one of the definitions, as `d.2.1` does.
+fn Sampler.path(edit self, longest: Int) -> Text {
+  var path = if @below(2) == 0 { "d" } else { "e" }
+  for _ in 0..=@below(longest) { path = "{path}.{1 + @below(2)}" }
+  path
+}
+
+fn Sampler.knot(edit self, depth: Int) -> Text {
+  name = knot_names[@below(knot_names.size)]
+  if depth == 0 {
+    return if @below(4) == 0 { name } else { @path(2) }
+  }
+
+  a = @knot(depth - 1)
+  b = @knot(@below(depth))
+  @last_label += 1
+  match @below(8) {
+    0..=2 => "({a}, {b})"
+    3 => "(tick{@last_label} {b}, {a})"
+    4 => "(\\{name}. {a}, {b})"
+    5 => "({b}, \\{name}. {a})"
+    6 => "(let {name} = {b}; ({a}, \\self. {name}))"
+    else => "(succ {a}, {b})"
+  }
+}
+
+// Changes the paths into d and e to go into their twins.
+pub fn twin(text: Str) -> Text { text.replace("d.", "d2.").replace("e.", "e2.") }
+
+// Defines d and e, whose parts are mostly each other's parts. Their twins are the same, or nearly.
+pub fn Sampler.knotted_world(edit self) -> World {
+  var definitions = Definitions<Constant>.new(), model = Model { definitions: Map() }
+  for name in ["d", "e"] {
+    text = "({@knot(1 + @below(2))}, {@knot(1 + @below(2))})"
+    for (title, body) in [("{name}", parsed(text)), ("{name}2", @nearly(parsed(twin(text))))] {
+      definitions.define(title, body)
+      model.definitions[title] = plain(body)
+    }
+  }
+
+  World { definitions, unfold: :all, model }
+}
+
+// A sum that's stuck. It evaluates some parts of a knotted world, which ties them, and keeps them.
+pub fn Sampler.knotted_text(edit self) -> Text {
+  var text = @path(5)
+  for _ in 0..@below(5) { text = "add {@path(5)} ({text})" }
+  text
+}

@@ -201,6 +201,48 @@ fn SharingModel.written(self, value: ValueId, around: [Text]) -> Plain {
   }
 }
 
+// Whether `form` is the value as it stands now, with nothing more evaluated. A value that contains
+// itself is followed around until `turns` run out.
+pub fn SharingModel.is_outermost_form(self, form: Plain, value: ValueId, turns: Turns) -> Bool {
+  match (@values[value], form) {
+    (:unknown(name), _) => form == :free(name)
+    (:constant(constant), _) => form == :constant(constant)
+    (:function(body), :function(inside)) => @is_quoted(inside, body, turns)
+    (:pair(a, b), :pair(left, right)) => {
+      @is_quoted(left, :free(a), turns) and @is_quoted(right, :free(b), turns)
+    }
+    (:applied(f, a), :apply(callee, argument)) => {
+      @is_outermost_form(callee, f, turns) and @is_quoted(argument, :free(a), turns)
+    }
+    (:first(a), :first(whole)) | (:second(a), :second(whole)) => @is_outermost_form(whole, a, turns)
+    else => false
+  }
+}
+
+// How many more times a knot may be untied on the way down.
+type Turns = Int
+
+// Whether `form` is the term, with each argument's name replaced by what it stands for.
+fn SharingModel.is_quoted(self, form: Plain, term: Plain, turns: Turns) -> Bool {
+  match (term, form) {
+    (:free(name), _) if name.starts_with("#") => match (@finished.get(name), form) {
+      (none, _) => @is_quoted(form, @waiting[name], turns)
+      // A value is never a function that's applied, so this is a knot. It's reduced by hand.
+      (some(_), :apply(:function(body), argument)) => {
+        turns == 0 or @is_quoted(with_argument(body, argument), term, turns - 1)
+      }
+      (some(value), _) => @is_outermost_form(form, value, turns)
+    }
+    (:function(a), :function(b)) | (:first(a), :first(b)) | (:second(a), :second(b)) => {
+      @is_quoted(b, a, turns)
+    }
+    (:apply(a1, a2), :apply(b1, b2)) | (:pair(a1, a2), :pair(b1, b2)) => {
+      @is_quoted(b1, a1, turns) and @is_quoted(b2, a2, turns)
+    }
+    else => form == term
+  }
+}
+
 // Compares from the outside in and from left to right, as far as the first difference. It skips
 // two pieces that have one name or one value, and two values that it has met before.
 pub fn SharingModel.is_same(edit self, left: Str, right: Str) -> Bool {
