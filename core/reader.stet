@@ -32,8 +32,11 @@ pub type Reader<C: Owned> {
   // once. Using one again captures nothing, since a cell can only be reached from inside the
   // functions whose parameters it mentions, and their names aren't chosen again in there.
   terms: Map<CellId, Frozen<Term<C>>> = Map(),
-  // The evaluated arguments that are being quoted, and a name for each that was met inside itself.
-  open: Set<CellId> = Set(),
+  // The cells whose terms may mention a cycle's name, which means nothing outside that cycle.
+  in_cycles: List<CellId> = [],
+  // The evaluated arguments that are being quoted, each with the size that `in_cycles` had before.
+  open: Map<CellId, Size> = Map(),
+  // A name for each of those that was met inside itself.
   cycles: Map<CellId, Text> = Map(),
 }
 
@@ -55,8 +58,10 @@ pub Reader<C: Primitive> is Goal<C, Term<C>> {
       :quote(cell) => @write(edit machine, cell)
       :quote_code(code, env) => @write_code(edit machine, code, env)
       :build(shape) => @build(shape)
-      // A term that mentions a cycle's name means nothing outside that cycle.
-      :remember(cell) => if @cycles.is_empty() { @terms[cell] = @results[@results.size - 1] }
+      :remember(cell) => {
+        @terms[cell] = @results[@results.size - 1]
+        if not @cycles.is_empty() { @in_cycles.push(cell) }
+      }
       :close(argument) => @close(argument)
     }
   }
@@ -140,7 +145,10 @@ fn Reader.write_evaluated<C: Primitive>(
   argument: CellId,
   value: CellId,
 ) {
-  if @open.add(argument) { return @tasks.append([:close(argument), :quote(value)]) }
+  if not @open.has(argument) {
+    @open[argument] = @in_cycles.size
+    return @tasks.append([:close(argument), :quote(value)])
+  }
 
   if not @cycles.has(argument) {
     @cycles[argument] = @scope.enter("self", name => machine.program.has_global(name))
@@ -150,8 +158,9 @@ fn Reader.write_evaluated<C: Primitive>(
 }
 
 fn Reader.close(edit self, argument: CellId) {
-  @open.swap_remove(argument)
+  start = @open.swap_remove(argument) else panic("an argument is opened before it's closed")
   name = @cycles.swap_remove(argument) else return
+  for cell in @in_cycles.split_off(start) { @terms.swap_remove(cell) }
   value = @pop_result()
   @results.append([Frozen.of(:function(name, self_applied(name))), value])
   @tasks.append([:build(:apply), :build(:function(name))])

@@ -50,3 +50,9 @@ test "a value that contains itself means the same when it's read back" {
   path = each(".1.2.2.1.2.1", ".2.1.1.1.2.2.2.1", ".2.2.1", ".2.2.2.1.2.1.2.1")
   expect shown(defined(lines).normal_form(parsed("{form}{path}"))) == "3"
 }
+
+test "a value that contains itself shares its parts too" {
+  doubled = "let x = {each("0", "ring.2")}; " + "let x = (x, x); ".repeat(100)
+  var job = defined(["ring = (1, {doubled} (ring.2, x))"]).outermost_form(parsed("add ring.2.1 0"))
+  expect job.run(plenty) is :done(:apply(:apply(:constant(:add), _), _))
+}
