@@ -37,13 +37,25 @@ pub Comparer<C: Primitive> is Goal<C, Verdict> {
   }
 
   fn roots(self) -> Roots {
+    claim every (left, right) in @pending { result.cells.has(left) and result.cells.has(right) }
+
     var roots = Roots {}
-    for (left, right) in @pending { roots.cells.extend([left, right]) }
+    for at, (left, right) in @pending {
+      invariant every (a, b) in @pending[..at] { roots.cells.has(a) and roots.cells.has(b) }
+
+      roots.cells.extend([left, right])
+    }
+
     roots
   }
 
   fn forget_freed(edit self, heap: Heap<C>) {
     @seen.retain(((left, right)) => not heap.is_free(left) and not heap.is_free(right))
+  }
+
+  spec fn is_within(self, heap: Heap<C>) -> Bool {
+    (every (left, right) in @pending { heap.has_cell(left) and heap.has_cell(right) })
+      and every (left, right) in @seen { heap.has_cell(left) and heap.has_cell(right) }
   }
 }
 

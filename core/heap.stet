@@ -124,6 +124,11 @@ pub fn Heap.finish(edit self, id: CellId, other: CellId) {
   @cells[u32(id)] = :same_as(other)
 }
 
+// Whether an environment is in use.
+pub fn Heap.has_env(self, env: EnvId) -> Bool {
+  env == empty_env or (u32(env) < @bindings.size and @binding(env).size > 0)
+}
+
 fn Heap.binding(self, env: EnvId) -> Binding { @bindings[u32(env)] }
 
 // Returns `parent` with one more argument at its front.
@@ -175,12 +180,21 @@ pub fn Heap.is_free(self, id: CellId) -> Bool { @cell(id) is :free }
 pub fn Heap.collect(edit self, take roots: Roots) {
   claim @cells.size == old @cells.size
   claim every at, cell in @cells { cell is :free or identical(cell, (old @cells)[at]) }
+  claim @is_left_of(old self)
+
+  // Together, these say that all that the roots lead to is kept.
+  claim @has_all(old roots)
+  claim @has_no_loose_ends()
 
   root_count = roots.cells.size + roots.envs.size
   (is_live_cell, is_live_env) = @reachable(roots)
 
   @free_cells.clear()
   for at in reverse 0..@cells.size {
+    invariant every i in 0..@cells.size {
+      identical(@cells[i], if i < at or is_live_cell[i] { (old @cells)[i] } else { :free })
+    }
+
     if is_live_cell[at] { continue }
     @cells[at] = :free
     @free_cells.push(CellId(u32(at)))
@@ -188,6 +202,10 @@ pub fn Heap.collect(edit self, take roots: Roots) {
 
   @free_envs.clear()
   for at in reverse 0..@bindings.size {
+    invariant every i in 0..@bindings.size {
+      @bindings[i] == if i < at or is_live_env[i] { (old @bindings)[i] } else { no_binding }
+    }
+
     if is_live_env[at] { continue }
     @bindings[at] = no_binding
     @free_envs.push(EnvId(u32(at)))
@@ -200,14 +218,21 @@ pub fn Heap.collect(edit self, take roots: Roots) {
 
 // Says of each cell, and of each environment, whether the roots lead to it.
 fn Heap.reachable(self, take roots: Roots) -> (List<Bool>, List<Bool>) {
+  claim @is_traced(old roots, Marks { cells: result.0, envs: result.1, pending: Roots {} })
+
   var is_live_cell = List.filled(@cells.size, false)
   var is_live_env = List.filled(@bindings.size, false)
   is_live_env[u32(empty_env)] = true
 
   var pending = take roots
   loop {
+    invariant @is_traced(old roots, Marks { cells: is_live_cell, envs: is_live_env, pending })
+
     while pending.envs.pop() is some(env) {
+      invariant @is_traced(old roots, Marks { cells: is_live_cell, envs: is_live_env, pending })
+
       if replace(edit is_live_env[u32(env)], true) { continue }
+      if not @has_env(env) { panic("an environment that's in use is never freed") }
       pending.cells.push(@binding(env).argument)
       pending.envs.push(@binding(env).parent)
     }
@@ -223,4 +248,75 @@ fn Heap.reachable(self, take roots: Roots) -> (List<Bool>, List<Bool>) {
       :free => panic("a cell that's in use is never freed")
     }
   }
+}
+
+// The rest is only for proofs.
+
+pub spec fn Heap.has_cell(self, id: CellId) -> Bool {
+  u32(id) < @cells.size and @cells[u32(id)] is not :free
+}
+
+pub spec fn Heap.has_all(self, roots: Roots) -> Bool {
+  (every id in roots.cells { @has_cell(id) }) and every env in roots.envs { @has_env(env) }
+}
+
+// Whether each cell and each environment is as it was in `earlier`, or else is free.
+pub spec fn Heap.is_left_of(self, earlier: Heap<C>) -> Bool {
+  @cells.size == earlier.cells.size
+    and @bindings.size == earlier.bindings.size
+    and (every at, cell in @cells { cell is :free or identical(cell, earlier.cells[at]) })
+    and every at, binding in @bindings { binding == no_binding or binding == earlier.bindings[at] }
+}
+
+// Whether nothing that's in use links to something that's free.
+pub spec fn Heap.has_no_loose_ends(self) -> Bool {
+  (every cell in @cells {
+    match cell {
+      :suspended(_, env) | :function(_, env) => @has_env(env)
+      :same_as(a) | :definition(_, a) | :first_of(a) | :second_of(a) => @has_cell(a)
+      :suspended_call(a, b) | :pair(a, b) | :applied(a, b, _) => @has_cell(a) and @has_cell(b)
+      :free | :running | :constant(_) | :unknown(_) | :parameter => true
+    }
+  })
+    and every at in 1..@bindings.size {
+      binding = @bindings[at]
+      binding.size == 0 or (@has_cell(binding.argument) and @has_env(binding.parent))
+    }
+}
+
+// How far `reachable` has got.
+spec data Marks { cells: List<Bool>, envs: List<Bool>, pending: Roots }
+
+spec fn Marks.has_cell(self, id: CellId) -> Bool {
+  (u32(id) < @cells.size and @cells[u32(id)]) or @pending.cells.has(id)
+}
+
+spec fn Marks.has_env(self, env: EnvId) -> Bool {
+  (u32(env) < @envs.size and @envs[u32(env)]) or @pending.envs.has(env)
+}
+
+// Whether the roots, and all that a marked cell or environment links to, are marked or pending.
+spec fn Heap.is_traced(self, roots: Roots, marks: Marks) -> Bool {
+  marks.cells.size == @cells.size
+    and marks.envs.size == @bindings.size
+    and marks.envs.size > 0
+    and marks.envs[0]
+    and (every id in roots.cells { marks.has_cell(id) })
+    and (every env in roots.envs { marks.has_env(env) })
+    and (every at, cell in @cells {
+      not marks.cells[at] or match cell {
+        :suspended(_, env) | :function(_, env) => marks.has_env(env)
+        :same_as(a) | :definition(_, a) | :first_of(a) | :second_of(a) => marks.has_cell(a)
+        :suspended_call(a, b) | :pair(a, b) | :applied(a, b, _) =>
+          marks.has_cell(a) and marks.has_cell(b)
+        :running | :constant(_) | :unknown(_) | :parameter => true
+        :free => false
+      }
+    })
+    and every at in 1..@bindings.size {
+      binding = @bindings[at]
+      if marks.envs[at] {
+        binding.size > 0 and marks.has_cell(binding.argument) and marks.has_env(binding.parent)
+      }
+    }
 }

@@ -32,3 +32,54 @@ test "a collection frees what can't be reached, and its place is used again" {
   expect heap.cell(heap.look_up(env, 1)) == :constant(1) and heap.is_free(dropped)
   expect heap.add(:parameter) == dropped and heap.bind(env, kept) == dropped_env
 }
+
+type Place = cell(CellId) | env(EnvId)
+
+// Each number picks one of the cells or environments that are in use.
+type Change = pair(u8, u8) | function(u8) | bind(u8, u8) | collect(u8, u8)
+
+test "a collection keeps what its roots lead to, and nothing else" (changes: List<Change>) {
+  var heap = Heap<Int>.new(), links = Map<Place, List<Place>>()
+  var cells: List<CellId> = [heap.add(:parameter)], envs: List<EnvId> = [empty_env]
+  for change in changes {
+    match change {
+      :pair(a, b) => {
+        (left, right) = (picked(cells, a), picked(cells, b))
+        cell = heap.add(:pair(left, right))
+        links[:cell(cell)] = [:cell(left), :cell(right)]
+        cells.push(cell)
+      }
+      :function(a) => {
+        cell = heap.add(:function(CodeId(0), picked(envs, a)))
+        links[:cell(cell)] = [:env(picked(envs, a))]
+        cells.push(cell)
+      }
+      :bind(a, b) => {
+        env = heap.bind(picked(envs, a), picked(cells, b))
+        links[:env(env)] = [:env(picked(envs, a)), :cell(picked(cells, b))]
+        envs.push(env)
+      }
+      :collect(a, b) => {
+        (cell, env) = (picked(cells, a), picked(envs, b))
+        heap.collect(Roots { cells: [cell], envs: [env] })
+        kept = led_to([:cell(cell), :env(env), :env(empty_env)], links)
+        expect cells.all(id => heap.is_free(id) != kept.has(:cell(id)))
+        expect envs.all(id => heap.has_env(id) == kept.has(:env(id)))
+        cells.retain(id => kept.has(:cell(id)))
+        envs.retain(id => kept.has(:env(id)))
+      }
+    }
+  }
+}
+
+// Small numbers pick the newest.
+fn picked<T: Copy>(items: [T], number: u8) -> T { items[items.size - 1 - Int(number) % items.size] }
+
+fn led_to(roots: [Place], links: Map<Place, List<Place>>) -> Set<Place> {
+  var found = Set<Place>(), pending = copy roots
+  while pending.pop() is some(place) {
+    if found.add(place) and links.get(place) is some(parts) { pending.extend(parts) }
+  }
+
+  found
+}

@@ -14,6 +14,10 @@ pub trait Goal<C: Primitive, Answer>: Owned + Copy {
 
   // Drops what it knows about cells that have been freed, since their ids will be used again.
   forget_freed(edit self, heap: Heap<C>)
+    claim if heap.has_all((old self).roots()) { @is_within(heap) }
+
+  // Whether every cell and environment that it will look at, or remembers, is in use.
+  spec is_within(self, heap: Heap<C>) -> Bool
 }
 
 // A number of steps.
@@ -66,6 +70,10 @@ fn Job.step(edit self) {
 }
 
 pub fn Job.collect(edit self) {
+  // Nothing that the job can reach is freed or changed, and it remembers nothing that was freed.
+  claim @machine.has_its_cells() and @goal.is_within(@machine.heap)
+  claim @machine.heap.has_no_loose_ends() and @machine.heap.is_left_of(old @machine.heap)
+
   @machine.collect(@goal.roots())
   @goal.forget_freed(@machine.heap)
 }

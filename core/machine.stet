@@ -67,15 +67,30 @@ pub fn Machine.open(edit self, function: CodeId, env: EnvId, argument: CellId) -
 
 // Frees what neither the machine nor `others` can reach. This may only be done between steps.
 pub fn Machine.collect(edit self, take others: Roots) {
+  claim @heap.is_left_of(old @heap) and @heap.has_no_loose_ends()
+  claim @heap.has_all(old others) and @has_its_cells()
+
   var roots = take others
-  for _, cell in @globals { roots.cells.push(cell) }
+  for _, cell in @globals {
+    invariant (old others).cells.is_prefix_of(roots.cells)
+    invariant every name, kept in @globals { _rest.has(name) or roots.cells.has(kept) }
+
+    roots.cells.push(cell)
+  }
+
   match @control {
     :idle | :load => {}
     :evaluate(_, env) => roots.envs.push(env)
     :force(cell) | :give(cell) => roots.cells.push(cell)
   }
 
-  for frame in @stack {
+  spec gathered = roots.cells
+  for at, frame in @stack {
+    invariant gathered.is_prefix_of(roots.cells)
+    invariant every i in 0..at {
+      if @stack[i] is :apply_to(cell) | :update(cell) | :call(cell, _) { roots.cells.has(cell) }
+    }
+
     match frame {
       :apply_to(cell) | :update(cell) | :call(cell, _) => roots.cells.push(cell)
       :first | :second => {}
@@ -241,4 +256,22 @@ fn Machine.call(edit self, application: CellId, from: u32) -> Control {
   } else {
     :give(application)
   }
+}
+
+// The rest is only for proofs.
+
+// Whether every cell and environment that the machine names is in use.
+pub spec fn Machine.has_its_cells(self) -> Bool {
+  (every _, cell in @globals { @heap.has_cell(cell) })
+    and (every frame in @stack {
+      match frame {
+        :apply_to(cell) | :update(cell) | :call(cell, _) => @heap.has_cell(cell)
+        :first | :second => true
+      }
+    })
+    and match @control {
+      :idle | :load => true
+      :evaluate(_, env) => @heap.has_env(env)
+      :force(cell) | :give(cell) => @heap.has_cell(cell)
+    }
 }

@@ -67,8 +67,12 @@ pub Reader<C: Primitive> is Goal<C, Term<C>> {
   }
 
   fn roots(self) -> Roots {
+    claim every task in @tasks { task.is_among(result) }
+
     var roots = Roots {}
-    for task in @tasks {
+    for at, task in @tasks {
+      invariant every done in @tasks[..at] { done.is_among(roots) }
+
       match task {
         :read(cell) | :quote(cell) | :remember(cell) | :close(cell) => roots.cells.push(cell)
         :quote_code(_, env) => roots.envs.push(env)
@@ -80,6 +84,16 @@ pub Reader<C: Primitive> is Goal<C, Term<C>> {
   }
 
   fn forget_freed(edit self, heap: Heap<C>) { @terms.retain((cell, _) => not heap.is_free(cell)) }
+
+  spec fn is_within(self, heap: Heap<C>) -> Bool {
+    (every cell, _ in @terms { heap.has_cell(cell) }) and every task in @tasks {
+      match task {
+        :read(cell) | :quote(cell) | :remember(cell) | :close(cell) => heap.has_cell(cell)
+        :quote_code(_, env) => heap.has_env(env)
+        :build(_) => true
+      }
+    }
+  }
 }
 
 // The task for a part of a value.
@@ -204,4 +218,14 @@ fn Reader.build(edit self, take shape: Shape) {
 
 fn Reader.pop_result(edit self) -> Frozen<Term<C>> {
   @results.pop() else panic("a shape's parts are read before it's built")
+}
+
+// The rest is only for proofs.
+
+spec fn Task.is_among(self, roots: Roots) -> Bool {
+  match self {
+    :read(cell) | :quote(cell) | :remember(cell) | :close(cell) => roots.cells.has(cell)
+    :quote_code(_, env) => roots.envs.has(env)
+    :build(_) => true
+  }
 }
