@@ -1,6 +1,8 @@
 // The machine's memory: suspended arguments, values and environments, as plain data that's linked
 // by ids. Cells and environments that can't be reached any more are collected and used again.
 
+part proofs/heap
+
 import ./code { CodeId }
 
 pub type CellId = distinct u32
@@ -50,13 +52,23 @@ pub type Heap<C: Owned> {
   free_envs: List<EnvId> = [],
   // How many more cells and environments may be added before a collection is due.
   allowance: Int = least_allowance,
+  // Each environment as a plain list, with its nearest argument first.
+  lists: ProofOnly<List<List<CellId>>> = proof_only([[]]),
 }
   // A cell that's in use is never handed out again.
   claim every id in @free_cells { u32(id) < @cells.size and @cells[u32(id)] is :free }
   claim every j in 0..@free_cells.size {
     every i in 0..j { @free_cells[i] > @free_cells[j] }
   }
-  claim every pub method except [collect] { @follows(old self) }
+  // Nor is an environment.
+  claim every env in @free_envs {
+    0 < u32(env) < @bindings.size and @bindings[u32(env)].size == 0
+  }
+  claim every j in 0..@free_envs.size {
+    every i in 0..j { @free_envs[i] > @free_envs[j] }
+  }
+  claim are_linked(@bindings, @lists)
+  claim every pub method except [collect] { @follows(old self) and @keeps_envs_of(old self) }
 
 // Whether every cell of `earlier` has stayed as it was, or moved on as an argument may.
 pub spec fn Heap.follows(self, earlier: Heap<C>) -> Bool {
@@ -133,6 +145,10 @@ fn Heap.binding(self, env: EnvId) -> Binding { @bindings[u32(env)] }
 
 // Returns `parent` with one more argument at its front.
 pub fn Heap.bind(edit self, parent: EnvId, argument: CellId) -> EnvId {
+  require @has_env(parent)
+  claim @arguments(result) == [argument] + (old self).arguments(parent)
+  claim @has_env(result) and not (old self).has_env(result)
+
   near = @binding(parent)
   far = @binding(near.jump)
   has_equal_jumps = near.size - far.size == far.size - @binding(far.jump).size
@@ -142,23 +158,32 @@ pub fn Heap.bind(edit self, parent: EnvId, argument: CellId) -> EnvId {
   @allowance -= 1
   if @free_envs.pop() is some(id) {
     @bindings[u32(id)] = binding
+    @lists = proof_only(@lists.with_item_at(u32(id), [argument] + @lists[u32(parent)]))
     return id
   }
 
   @bindings.push(binding)
+  @lists = proof_only(@lists + [[argument] + @lists[u32(parent)]])
   EnvId(u32(@bindings.size - 1))
 }
 
 // Returns the argument that's `position` places from an environment's front.
 pub fn Heap.look_up(self, env: EnvId, position: u32) -> CellId {
+  claim position < @arguments(env).size and result == @arguments(env)[position]
+
   var binding = @binding(env)
+  spec var at = env
   if position >= binding.size {
     panic("code only runs in an environment that binds its locals")
   }
 
   size = binding.size - position
   while binding.size > size {
+    invariant u32(at) < @bindings.size and binding == @bindings[u32(at)] and binding.size >= size
+    invariant is_tail(@lists[u32(at)], @lists[u32(env)])
+
     far = @binding(binding.jump)
+    spec at = if far.size >= size { binding.jump } else { binding.parent }
     binding = if far.size >= size { far } else { @binding(binding.parent) }
   }
 
@@ -185,9 +210,17 @@ pub fn Heap.collect(edit self, take roots: Roots) {
   // Together, these say that all that the roots lead to is kept.
   claim @has_all(old roots)
   claim @has_no_loose_ends()
+  claim every env: EnvId {
+    if @has_env(env) { @arguments(env) == (old self).arguments(env) }
+  }
 
   root_count = roots.cells.size + roots.envs.size
   (is_live_cell, is_live_env) = @reachable(roots)
+  prove every at in 1..@bindings.size {
+    if is_live_env[at] { is_live_env[u32(@bindings[at].jump)] }
+  } by {
+    jump_is_kept(@bindings, @lists, is_live_env, at)
+  }
 
   @free_cells.clear()
   for at in reverse 0..@cells.size {
@@ -256,6 +289,18 @@ pub spec fn Heap.has_cell(self, id: CellId) -> Bool {
   u32(id) < @cells.size and @cells[u32(id)] is not :free
 }
 
+// An environment's arguments, with the nearest first.
+pub spec fn Heap.arguments(self, env: EnvId) -> [CellId] {
+  if @has_env(env) { @lists[u32(env)] } else { [] }
+}
+
+// Whether every environment that `earlier` had in use still has the same arguments.
+pub spec fn Heap.keeps_envs_of(self, earlier: Heap<C>) -> Bool {
+  every env: EnvId {
+    if earlier.has_env(env) { @has_env(env) and @arguments(env) == earlier.arguments(env) }
+  }
+}
+
 pub spec fn Heap.has_all(self, roots: Roots) -> Bool {
   (every id in roots.cells { @has_cell(id) }) and every env in roots.envs { @has_env(env) }
 }
@@ -263,6 +308,7 @@ pub spec fn Heap.has_all(self, roots: Roots) -> Bool {
 // Whether each cell and each environment is as it was in `earlier`, or else is free.
 pub spec fn Heap.is_left_of(self, earlier: Heap<C>) -> Bool {
   @cells.size == earlier.cells.size
+    and @lists == earlier.lists
     and @bindings.size == earlier.bindings.size
     and (every at, cell in @cells { cell is :free or identical(cell, earlier.cells[at]) })
     and every at, binding in @bindings { binding == no_binding or binding == earlier.bindings[at] }
@@ -281,42 +327,5 @@ pub spec fn Heap.has_no_loose_ends(self) -> Bool {
     and every at in 1..@bindings.size {
       binding = @bindings[at]
       binding.size == 0 or (@has_cell(binding.argument) and @has_env(binding.parent))
-    }
-}
-
-// How far `reachable` has got.
-spec data Marks { cells: List<Bool>, envs: List<Bool>, pending: Roots }
-
-spec fn Marks.has_cell(self, id: CellId) -> Bool {
-  (u32(id) < @cells.size and @cells[u32(id)]) or @pending.cells.has(id)
-}
-
-spec fn Marks.has_env(self, env: EnvId) -> Bool {
-  (u32(env) < @envs.size and @envs[u32(env)]) or @pending.envs.has(env)
-}
-
-// Whether the roots, and all that a marked cell or environment links to, are marked or pending.
-spec fn Heap.is_traced(self, roots: Roots, marks: Marks) -> Bool {
-  marks.cells.size == @cells.size
-    and marks.envs.size == @bindings.size
-    and marks.envs.size > 0
-    and marks.envs[0]
-    and (every id in roots.cells { marks.has_cell(id) })
-    and (every env in roots.envs { marks.has_env(env) })
-    and (every at, cell in @cells {
-      not marks.cells[at] or match cell {
-        :suspended(_, env) | :function(_, env) => marks.has_env(env)
-        :same_as(a) | :definition(_, a) | :first_of(a) | :second_of(a) => marks.has_cell(a)
-        :suspended_call(a, b) | :pair(a, b) | :applied(a, b, _) =>
-          marks.has_cell(a) and marks.has_cell(b)
-        :running | :constant(_) | :unknown(_) | :parameter => true
-        :free => false
-      }
-    })
-    and every at in 1..@bindings.size {
-      binding = @bindings[at]
-      if marks.envs[at] {
-        binding.size > 0 and marks.has_cell(binding.argument) and marks.has_env(binding.parent)
-      }
     }
 }
