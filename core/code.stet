@@ -1,6 +1,8 @@
 // Terms in the form that the machine runs. A parameter is found by its position and not by its
 // name, so nothing that the machine does can capture one.
 
+part proofs/code
+
 import ./term { Term }
 
 pub type CodeId = distinct u32
@@ -21,7 +23,16 @@ pub type Block<C: Owned> {
   nodes: List<Node<C>> = [],
   // Every name that the nodes use and no parameter binds.
   pub readonly globals: Set<Text> = Set(),
+  // What each node is loaded from.
+  sources: ProofOnly<List<Source<C>>> = proof_only([]),
 }
+  claim @sources.size == @nodes.size
+  claim every node in @nodes {
+    if node is :global(name) { @globals.has(name) }
+  }
+
+// A piece of a term, and the parameters around it, with the nearest first.
+pub spec data Source<C: Owned> { term: Term<C>, around: List<Text> }
 
 pub fn Block.new() -> Block<C> { Block { start: CodeId(0) } }
 
@@ -42,6 +53,10 @@ pub type Loader<C: Owned> {
   depth: u32 = 0,
   binders: Map<Text, List<u32>> = Map(),
 }
+  claim @depth == parameters(@tasks).size
+  claim every name: Text {
+    (@binders.get(name) else []) == depths_of(name, parameters(@tasks))
+  }
 
 pub fn Loader.new() -> Loader<C> { Loader {} }
 
@@ -49,13 +64,22 @@ pub fn Loader.is_done(self) -> Bool { @tasks.is_empty() }
 
 // Returns where the term will be once the loader is done.
 pub fn Loader.add(edit self, edit block: Block<C>, take term: Frozen<Term<C>>) -> CodeId {
+  claim if (old self).is_loading(old block) { @is_loading(block) }
+  claim block.extends(old block) and block.has(result, term.value, (old self).around())
+  claim @around() == (old self).around() and not @is_done()
+
   id = block.end()
   block.nodes.push(:local(0))  // The task overwrites this.
+  block.sources =
+    proof_only(block.sources + [Source { term: term.value, around: parameters(@tasks) }])
   @tasks.push(:load(term, id))
   id
 }
 
 pub fn Loader.step<C: Owned + Copy>(edit self, edit block: Block<C>) {
+  claim if (old self).is_loading(old block) { @is_loading(block) }
+  claim block.extends(old block)
+
   match @tasks.pop() else panic("only a loader that has work is stepped") {
     :load(term, id) => {
       node = @load(edit block, term.value)
@@ -69,6 +93,8 @@ pub fn Loader.step<C: Owned + Copy>(edit self, edit block: Block<C>) {
 }
 
 fn Loader.load<C: Owned + Copy>(edit self, edit block: Block<C>, term: Term<C>) -> Node<C> {
+  claim block.is_loaded_as(Source { term, around: (old self).around() }, result)
+
   match term {
     :name(name) => {
       if @binders.get(name) is some(depths) and depths.last() is some(depth) {
@@ -90,4 +116,58 @@ fn Loader.load<C: Owned + Copy>(edit self, edit block: Block<C>, term: Term<C>) 
     :first(whole) => :first(@add(edit block, whole))
     :second(whole) => :second(@add(edit block, whole))
   }
+}
+
+// The rest is only for proofs.
+
+pub spec fn Block.source(self, id: CodeId) -> Source<C>? {
+  @sources.get(Int(u32(id)) - u32(@start))
+}
+
+// Whether `id` is the place for a term that has these parameters around it.
+pub spec fn Block.has(self, id: CodeId, term: Term<C>, around: [Text]) -> Bool {
+  identical(@source(id), some(Source { term, around }))
+}
+
+// Whether a node says what its source does. A name is the nearest parameter that has it, if any.
+spec fn Block.is_loaded_as(self, source: Source<C>, node: Node<C>) -> Bool {
+  around = source.around
+  match (source.term, node) {
+    (:name(name), :local(position)) => around.find(name) is some(nearest) and position == nearest
+    (:name(name), :global(global)) => global == name and not around.has(name)
+    (:constant(a), :constant(b)) => identical(a, b)
+    (:function(name, body), :function(parameter, id)) => {
+      parameter == name and @has(id, body.value, [name] + around)
+    }
+    (:apply(a, b), :apply(left, right)) | (:pair(a, b), :pair(left, right)) => {
+      @has(left, a.value, around) and @has(right, b.value, around)
+    }
+    (:first(a), :first(whole)) | (:second(a), :second(whole)) => @has(whole, a.value, around)
+    else => false
+  }
+}
+
+pub spec fn Block.is_loaded(self) -> Bool {
+  every at, node in @nodes { @is_loaded_as(@sources[at], node) }
+}
+
+pub spec fn Block.extends(self, earlier: Block<C>) -> Bool {
+  @start == earlier.start
+    and earlier.sources.size <= @sources.size
+    and (every at, source in earlier.sources { identical(@sources[at], source) })
+    and every name in earlier.globals { @globals.has(name) }
+}
+
+// The parameters around the next task, with the nearest first.
+pub spec fn Loader.around(self) -> [Text] { parameters(@tasks) }
+
+// Whether each of a block's nodes is loaded, or has a task that will load it.
+pub spec fn Loader.is_loading(self, block: Block<C>) -> Bool {
+  (every at, node in block.nodes {
+    block.is_loaded_as(block.sources[at], node)
+      or any task in @tasks { task is :load(_, id) and u32(id) == u32(block.start) + at }
+  })
+    and every at, task in @tasks {
+      if task is :load(term, id) { block.has(id, term.value, parameters(@tasks[..at])) }
+    }
 }

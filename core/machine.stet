@@ -28,8 +28,12 @@ pub type Machine<C: Primitive> {
   control: Control = :idle,
   stack: List<Frame> = [],
 }
+  // By the time that anything is evaluated, the job's own code says what its terms do.
+  claim @loader.is_loading(@program.own) and (@control is :load or @loader.is_done())
 
 pub fn Machine.new(take program: Program<C>) -> Machine<C> {
+  proved require program.own.is_loaded()
+
   Machine { program, heap: Heap.new(), loader: Loader.new() }
 }
 

@@ -10,15 +10,35 @@ AlreadyDefined is Shown {
 }
 
 pub type Library<C: Owned> { block: Block<C>, bodies: Map<Text, CodeId> }
+  claim @block.is_loaded()
+  claim every _, id in @bodies {
+    @block.source(id) is some(source) and source.around.size == 0
+  }
 
 pub fn Library.new() -> Library<C> { Library { block: Block.new(), bodies: Map() } }
 
 pub fn Library.define<C: Owned + Copy>(edit self, name: Str, take body: Term<C>) {
+  claim fails == ((old self).body(name) is not none)
+  claim identical(@body(name), (old self).body(name) else body)
+  claim every other: Text {
+    other == name or identical(@body(other), (old self).body(other))
+  }
+
   if @bodies.has(name) { fail AlreadyDefined { name } }
 
   var loader = Loader<C>.new()
   @bodies[name] = loader.add(edit @block, Frozen.of(body))
-  while not loader.is_done() { loader.step(edit @block) }
+  spec started = @block
+  while not loader.is_done() {
+    invariant loader.is_loading(@block) and @block.extends(started)
+
+    loader.step(edit @block)
+  }
+}
+
+// The term that a name is defined as.
+pub spec fn Library.body(self, name: Text) -> Term<C>? {
+  (try @block.source(try @bodies.get(name))).term
 }
 
 // Which definitions a job may replace with their bodies. The others are treated as unknowns.
