@@ -6,6 +6,8 @@ import ./primitive { Operand, Primitive, Reduction }
 // Has an operation reduce an application whose strict arguments all have values. Returns the cell
 // that the application comes to, or none if it's stuck.
 pub fn reduce<C: Primitive>(edit heap: Heap<C>, operation: C, application: CellId) -> CellId? {
+  claim heap.follows(old heap) and heap.keeps_envs_of(old heap) and heap.starts_only(old heap, none)
+
   operands = List.filled_by(operation.arity(), position => {
     if not operation.is_strict(position) { return Operand<C>.unevaluated }
     operand_for(heap, heap.argument(application, position))

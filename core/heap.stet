@@ -301,6 +301,18 @@ pub spec fn Heap.keeps_envs_of(self, earlier: Heap<C>) -> Bool {
   }
 }
 
+// Whether a cell is an argument that nothing has started to evaluate.
+pub spec fn Heap.is_suspended(self, id: CellId) -> Bool {
+  u32(id) < @cells.size and @cells[u32(id)] is :suspended(_, _) | :suspended_call(_, _)
+}
+
+// Whether every argument that was suspended in `earlier` still is, apart from `started`.
+pub spec fn Heap.starts_only(self, earlier: Heap<C>, started: CellId?) -> Bool {
+  every id: CellId {
+    if earlier.is_suspended(id) { @is_suspended(id) or id == started }
+  }
+}
+
 pub spec fn Heap.has_all(self, roots: Roots) -> Bool {
   (every id in roots.cells { @has_cell(id) }) and every env in roots.envs { @has_env(env) }
 }

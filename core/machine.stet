@@ -30,6 +30,15 @@ pub type Machine<C: Primitive> {
 }
   // By the time that anything is evaluated, the job's own code says what its terms do.
   claim @loader.is_loading(@program.own) and (@control is :load or @loader.is_done())
+  // A global name keeps its one cell, and an environment keeps its arguments.
+  claim every pub method {
+    every name, cell in old @globals { @globals.get(name) == cell }
+  }
+  claim every pub method except [collect] {
+    @heap.follows(old @heap) and @heap.keeps_envs_of(old @heap)
+  }
+  // Only a step starts to evaluate anything.
+  claim every pub method except [collect, step] { @heap.starts_only(old @heap, none) }
 
 pub fn Machine.new(take program: Program<C>) -> Machine<C> {
   proved require program.own.is_loaded()
@@ -108,6 +117,9 @@ pub fn Machine.step(edit self) {
   // An argument that has been started is never suspended again, and a value never changes.
   claim @heap.follows(old @heap)
 
+  // It starts no argument but the one whose value is wanted.
+  claim @heap.starts_only(old @heap, if old @control is :force(cell) { cell } else { none })
+
   @control = match @control {
     :idle => panic("only a machine that has work is stepped")
     :load => {
@@ -121,6 +133,15 @@ pub fn Machine.step(edit self) {
 }
 
 fn Machine.evaluate(edit self, code: CodeId, env: EnvId) -> Control {
+  // Every use of a name comes to its one cell, and nothing else is forced here.
+  claim (result is :force(_)) == (@program.node(code) is :local(_) | :global(_))
+  claim if result is :force(cell) { @cell_for(code, env) == cell }
+
+  // A function gets the very cell that it's applied to.
+  claim if @program.node(code) is :function(_, _) and (old @stack).last() is some(:apply_to(cell)) {
+    @binds(result, cell, env)
+  }
+
   match @program.node(code) {
     :local(position) => :force(@heap.look_up(env, position))
     :global(_) => :force(@global(code))
@@ -153,6 +174,15 @@ fn Machine.evaluate(edit self, code: CodeId, env: EnvId) -> Control {
 // Returns a cell for a piece of code, without evaluating it. A name keeps its cell, which is how a
 // comparison knows that two pieces are one definition.
 fn Machine.suspend(edit self, code: CodeId, env: EnvId) -> CellId {
+  claim if @program.node(code) is :local(_) | :global(_) {
+    @cell_for(code, env) == result
+  } else {
+    not (old @heap).has_cell(result)
+      and @heap.cell(result) is :suspended(held, within)
+      and held == code
+      and within == env
+  }
+
   match @program.node(code) {
     :local(position) => @heap.look_up(env, position)
     :global(_) => @global(code)
@@ -176,6 +206,10 @@ fn Machine.add_global(edit self, take name: Text, code: CodeId) -> CellId {
 }
 
 fn Machine.force(edit self, cell: CellId) -> Control {
+  // An argument's code is run only by starting it, and that can't happen twice.
+  claim not @heap.is_suspended(cell)
+  claim if result is :evaluate(_, _) { (old @heap).is_suspended(cell) }
+
   match @heap.cell(cell) {
     :suspended(code, env) => {
       @start(cell)
@@ -231,6 +265,8 @@ fn Machine.give(edit self, value: CellId) -> Control {
 }
 
 fn Machine.apply(edit self, callee: CellId, argument: CellId) -> Control {
+  claim if (old @heap).cell(callee) is :function(_, env) { @binds(result, argument, env) }
+
   if @heap.cell(callee) is :function(function, env) {
     return :evaluate(@program.function(function).body, @heap.bind(env, argument))
   }
@@ -246,6 +282,15 @@ fn Machine.apply(edit self, callee: CellId, argument: CellId) -> Control {
 
 // Evaluates an operation's next strict argument, or reduces it if there are no more.
 fn Machine.call(edit self, application: CellId, from: u32) -> Control {
+  // An operation waits only for an argument that it's strict in.
+  claim if @stack.size > old @stack.size {
+    @stack.last() is some(:call(_, next))
+      and next > from
+      and @heap.cell(@heap.spine(application).head) is :constant(operation)
+      and operation.is_strict(next - 1)
+      and result == :force(@heap.argument(application, next - 1))
+  }
+
   spine = @heap.spine(application)
   :constant(operation) = @heap.cell(spine.head) else panic("only a constant is called")
   for position in from..spine.size {
@@ -278,4 +323,18 @@ pub spec fn Machine.has_its_cells(self) -> Bool {
       :evaluate(_, env) => @heap.has_env(env)
       :force(cell) | :give(cell) => @heap.has_cell(cell)
     }
+}
+
+// The cell that a name stands for. It's none for other code, and for a global that hasn't been met.
+spec fn Machine.cell_for(self, code: CodeId, env: EnvId) -> CellId? {
+  match @program.node(code) {
+    :local(position) => @heap.arguments(env).get(position)
+    :global(name) => @globals.get(name)
+    else => none
+  }
+}
+
+// Whether the next step evaluates some code with `argument` in front of `env`.
+spec fn Machine.binds(self, next: Control, argument: CellId, env: EnvId) -> Bool {
+  next is :evaluate(_, inner) and @heap.arguments(inner) == [argument] + @heap.arguments(env)
 }
