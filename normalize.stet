@@ -71,6 +71,8 @@ pub fn Definitions.outermost_form(
   take subject: Term<C>,
   take unfold: Unfolding = :all,
 ) -> Evaluation<C> {
+  claim identical(result.job.machine.program.unfolding, unfold)
+
   @evaluation(subject, unfold, :outermost)
 }
 
@@ -80,6 +82,8 @@ pub fn Definitions.normal_form(
   take subject: Term<C>,
   take unfold: Unfolding = :all,
 ) -> Evaluation<C> {
+  claim identical(result.job.machine.program.unfolding, unfold)
+
   @evaluation(subject, unfold, :everywhere)
 }
 
@@ -115,6 +119,9 @@ pub fn Definitions.compare(
   take right: Term<C>,
   take unfold: Unfolding = :all,
 ) -> Comparison<C> {
+  claim identical(result.job.machine.program.unfolding, unfold)
+  claim if (left, right) is (:name(a), :name(b)) and a == b { result.job.goal.has_only_one_cell() }
+
   var machine = Machine.new(Program.new(@library, unfold))
   goal = Comparer<C>.new(machine.load(left), machine.load(right))
   Comparison { job: Job.new(machine, goal) }

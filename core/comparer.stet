@@ -26,6 +26,13 @@ pub Comparer<C: Primitive> is Goal<C, Verdict> {
   }
 
   fn step(edit self, edit machine: Machine<C>) {
+    // Two pieces that have one cell, as a definition's name does, are passed with no work.
+    claim if (old @pending).last() is some((left, right)) and left == right {
+      identical(machine, old machine)
+        and @has_difference == old @has_difference
+        and @pending == (old @pending)[..old @pending.size - 1]
+    }
+
     (left, right) = @pending.pop() else panic("only a comparer that has work is stepped")
     if left == right { return }
 
@@ -79,4 +86,8 @@ fn Comparer.compare<C: Primitive>(
     // Each unknown and each parameter has just one cell, so those differ too.
     else => @has_difference = true
   }
+}
+
+pub spec fn Comparer.has_only_one_cell(self) -> Bool {
+  @pending.size == 1 and @pending[0].0 == @pending[0].1 and not @has_difference
 }

@@ -26,8 +26,8 @@ pub type Fuel = Int where it >= 0
 pub type Outcome<Answer> = done(Answer) | undecided
 
 pub type Job<C: Primitive, Answer: Owned + Copy, G: Goal<C, Answer>> {
-  machine: Machine<C>,
-  goal: G,
+  pub readonly machine: Machine<C>,
+  pub readonly goal: G,
   answer: Answer? = none,
   pub readonly steps: Int = 0,
 }

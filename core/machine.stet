@@ -30,6 +30,16 @@ pub type Machine<C: Primitive> {
 }
   // By the time that anything is evaluated, the job's own code says what its terms do.
   claim @loader.is_loading(@program.own) and (@control is :load or @loader.is_done())
+  // A definition that's kept folded is an unknown, whose cell doesn't lead to its body.
+  claim every name, cell in @globals {
+    if @program.unfolding.keeps_folded(name) {
+      @heap.has_cell(cell) and @heap.cell(cell) is :unknown(_)
+    }
+  }
+  claim every pub method {
+    identical(@program.library, old @program.library)
+      and identical(@program.unfolding, old @program.unfolding)
+  }
   // A global name keeps its one cell, and an environment keeps its arguments.
   claim every pub method {
     every name, cell in old @globals { @globals.get(name) == cell }
@@ -50,6 +60,8 @@ pub fn Machine.is_idle(self) -> Bool { @control is :idle }
 
 // Returns a cell for a term, which can be used once the machine is idle again.
 pub fn Machine.load(edit self, take term: Term<C>) -> CellId {
+  claim if term is :name(name) { @global_cell(name) == result }
+
   whole = Frozen.of(term)
   root = @loader.add(edit @program.own, whole)
   @control = :load
@@ -75,6 +87,10 @@ pub fn Machine.bind(edit self, env: EnvId, argument: CellId) -> EnvId { @heap.bi
 
 // Returns a function's body with `argument` for its parameter, not yet evaluated.
 pub fn Machine.open(edit self, function: CodeId, env: EnvId, argument: CellId) -> CellId {
+  claim if @program.node(@program.function(function).body) is :global(name) {
+    @global_cell(name) == result
+  }
+
   @suspend(@program.function(function).body, @heap.bind(env, argument))
 }
 
@@ -324,6 +340,8 @@ pub spec fn Machine.has_its_cells(self) -> Bool {
       :force(cell) | :give(cell) => @heap.has_cell(cell)
     }
 }
+
+pub spec fn Machine.global_cell(self, name: Text) -> CellId? { @globals.get(name) }
 
 // The cell that a name stands for. It's none for other code, and for a global that hasn't been met.
 spec fn Machine.cell_for(self, code: CodeId, env: EnvId) -> CellId? {

@@ -44,7 +44,15 @@ pub spec fn Library.body(self, name: Text) -> Term<C>? {
 // Which definitions a job may replace with their bodies. The others are treated as unknowns.
 pub type Unfolding = all | only(Set<Text>) | except(Set<Text>)
 
-pub type Program<C: Owned> { library: Frozen<Library<C>>, unfolding: Unfolding, pub own: Block<C> }
+pub spec fn Unfolding.keeps_folded(self, name: Text) -> Bool {
+  (self is :only(chosen) and not chosen.has(name)) or (self is :except(kept) and kept.has(name))
+}
+
+pub type Program<C: Owned> {
+  pub readonly library: Frozen<Library<C>>,
+  pub readonly unfolding: Unfolding,
+  pub own: Block<C>,
+}
 
 pub fn Program.new(take library: Frozen<Library<C>>, take unfolding: Unfolding) -> Program<C> {
   own = library.block.next()
@@ -74,6 +82,8 @@ pub fn Program.has_global(self, name: Str) -> Bool {
 
 // Returns what a global name unfolds to, or none if it stays as it is.
 pub fn Program.unfold(self, name: Str) -> CodeId? {
+  claim (result is none) == (@unfolding.keeps_folded(name) or @library.body(name) is none)
+
   may_unfold = match @unfolding {
     :all => true
     :only(names) => names.has(name)

@@ -50,6 +50,12 @@ pub Reader<C: Primitive> is Goal<C, Term<C>> {
   }
 
   fn step(edit self, edit machine: Machine<C>) {
+    // Only reading sets the machine to work, and an outermost form reads nothing but its root.
+    claim machine.is_idle() == (old machine).is_idle() or (old @tasks).last() is some(:read(_))
+    claim if @reach is :outermost {
+      every task in @tasks { task is not :read(_) or (old @tasks).has(task) }
+    }
+
     match @tasks.pop() else panic("only a reader that has work is stepped") {
       :read(cell) => match machine.demand(cell) {
         some(value) => @write(edit machine, value)
