@@ -1,0 +1,186 @@
+// What it means to reduce a term by hand: substitute each argument unevaluated, and share nothing.
+// The package is proved to give these answers. None of this is ever run.
+
+part proofs/meaning
+
+import ./primitive { Operand, Primitive, Reduction }
+import ./program { Library, Unfolding }
+import ./term { Term }
+
+// A term whose functions' parameters have no names. `bound(0)` is the nearest one.
+pub spec type Plain<C: Owned> =
+  | bound(Int)
+  | global(Text)
+  // Stands for a function's argument while its body is looked at.
+  | parameter(Text)
+  | constant(C)
+  | function(Plain<C>)
+  | apply(Plain<C>, Plain<C>)
+  | pair(Plain<C>, Plain<C>)
+  | first(Plain<C>)
+  | second(Plain<C>)
+
+// `around` has the enclosing parameters, with the nearest first.
+pub spec fn plain<C: Owned>(term: Term<C>, around: [Text]) -> Plain<C> {
+  claim result.fits_in(around.size)
+  claim every name: Text { not result.has_parameter(name) }
+
+  match term {
+    :name(name) => if around.find(name) is some(index) { :bound(index) } else { :global(name) }
+    :constant(constant) => :constant(constant)
+    :function(parameter, body) => :function(plain(body.value, [parameter] + around))
+    :apply(a, b) => :apply(plain(a.value, around), plain(b.value, around))
+    :pair(a, b) => :pair(plain(a.value, around), plain(b.value, around))
+    :first(a) => :first(plain(a.value, around))
+    :second(a) => :second(plain(a.value, around))
+  }
+}
+
+// Whether that many functions around it would bind all of its variables.
+pub spec fn Plain.fits_in(self, depth: Int) -> Bool {
+  match self {
+    :bound(index) => 0 <= index < depth
+    :global(_) | :parameter(_) | :constant(_) => true
+    :function(body) => body.fits_in(depth + 1)
+    :apply(a, b) | :pair(a, b) => a.fits_in(depth) and b.fits_in(depth)
+    :first(a) | :second(a) => a.fits_in(depth)
+  }
+}
+
+pub spec fn Plain.has_parameter(self, name: Text) -> Bool {
+  match self {
+    :parameter(other) => other == name
+    :bound(_) | :global(_) | :constant(_) => false
+    :function(a) | :first(a) | :second(a) => a.has_parameter(name)
+    :apply(a, b) | :pair(a, b) => a.has_parameter(name) or b.has_parameter(name)
+  }
+}
+
+// Puts arguments in place of the variables that are bound outside the nearest `depth` functions.
+// The arguments have no such variables of their own, so nothing can be captured.
+pub spec fn Plain.given(self, arguments: [Plain<C>], depth: Int) -> Plain<C> {
+  match self {
+    :bound(index) => arguments.get(index - depth) else self
+    :global(_) | :parameter(_) | :constant(_) => self
+    :function(body) => :function(body.given(arguments, depth + 1))
+    :apply(a, b) => :apply(a.given(arguments, depth), b.given(arguments, depth))
+    :pair(a, b) => :pair(a.given(arguments, depth), b.given(arguments, depth))
+    :first(a) => :first(a.given(arguments, depth))
+    :second(a) => :second(a.given(arguments, depth))
+  }
+}
+
+// `f a b` has the head f, and the arguments a and b.
+pub spec fn Plain.head(self) -> Plain<C> {
+  if self is :apply(callee, _) { callee.head() } else { self }
+}
+
+pub spec fn Plain.arguments(self) -> [Plain<C>] {
+  if self is :apply(callee, last) { callee.arguments() + [last] } else { [] }
+}
+
+// The operation at its head, if that has just the arguments that it takes.
+pub spec fn Plain.operation<C: Primitive>(self) -> C? {
+  :constant(operation) = @head() else return none
+  if operation.arity() == @arguments().size { operation } else { none }
+}
+
+// What an operation is told about a value.
+pub spec fn Plain.operand(self) -> Operand<C> {
+  :constant(constant) = @head() else return :other
+  count = @arguments().size
+  if count == 0 { :constant(constant) } else { :applied(constant, min(count, 1 << 56)) }
+}
+
+pub spec fn is_strict_in<C: Primitive>(operation: C, at: Int) -> Bool {
+  0 <= at <= Size.max_items() and operation.is_strict(at)
+}
+
+pub spec fn operands<C: Primitive>(operation: C, values: [Plain<C>]) -> [Operand<C>] {
+  range_list(0, values.size).map(at => {
+    if is_strict_in(operation, at) { values[at].operand() } else { Operand<C>.unevaluated }
+  })
+}
+
+// What an operation replies, if its strict arguments have these values.
+pub spec fn reply<C: Primitive>(operation: C, values: [Plain<C>]) -> Reduction<C>? {
+  opaque
+
+  told = operands(operation, values)
+  if told.size <= Size.max_items() { operation.reduce(told) } else { none }
+}
+
+// The term that a reply stands for. It's none if the reply names an argument that doesn't exist.
+pub spec fn replied<C: Owned>(
+  reduction: Reduction<C>,
+  arguments: [Plain<C>],
+  values: [Plain<C>],
+) -> Plain<C>? {
+  match reduction {
+    :constant(constant) => :constant(constant)
+    :argument(position) => arguments.get(position)
+    :inner(position, inner_position) => (try values.get(position)).arguments().get(inner_position)
+    :apply(a, b) => :apply(try replied(a, arguments, values), try replied(b, arguments, values))
+    :pair(a, b) => :pair(try replied(a, arguments, values), try replied(b, arguments, values))
+  }
+}
+
+// The definitions, and which of them may be unfolded.
+pub spec data Rules<C: Owned> { library: Library<C>, unfolding: Unfolding }
+
+pub spec fn Rules.unfolded(self, name: Text) -> Plain<C>? {
+  if @unfolding.keeps_folded(name) { none } else { plain(try @library.body(name), []) }
+}
+
+// A term's outermost form, or none if finding it takes more than `depth` nested steps.
+spec fn Rules.evaluate<C: Primitive>(self, term: Plain<C>, depth: Int) -> Plain<C>? {
+  decreases (depth, 0)
+
+  if depth <= 0 { return none }
+  match term {
+    :global(name) => if @unfolded(name) is some(body) { @evaluate(body, depth - 1) } else { term }
+    :first(a) => match try @evaluate(a, depth - 1) {
+      :pair(left, _) => @evaluate(left, depth - 1)
+      stuck => :first(stuck)
+    }
+    :second(a) => match try @evaluate(a, depth - 1) {
+      :pair(_, right) => @evaluate(right, depth - 1)
+      stuck => :second(stuck)
+    }
+    :apply(a, argument) => match try @evaluate(a, depth - 1) {
+      :function(body) => @evaluate(body.given([argument], 0), depth - 1)
+      callee => {
+        call = Plain<C>.apply(callee, argument)
+        operation = call.operation() else return call
+        values = try @evaluate_strict(operation, call.arguments(), depth - 1)
+        reduction = reply(operation, values) else return call
+        @evaluate(try replied(reduction, call.arguments(), values), depth - 1)
+      }
+    }
+    :bound(_) | :parameter(_) | :constant(_) | :function(_) | :pair(_, _) => term
+  }
+}
+
+// Evaluates the arguments that an operation is strict in, and leaves the others.
+spec fn Rules.evaluate_strict<C: Primitive>(
+  self,
+  operation: C,
+  arguments: [Plain<C>],
+  depth: Int,
+) -> [Plain<C>]? {
+  decreases (depth, arguments.size + 1)
+
+  last = arguments.last() else return []
+  at = arguments.size - 1
+  others = try @evaluate_strict(operation, arguments[..at], depth)
+  others + [if is_strict_in(operation, at) { try @evaluate(last, depth) } else { last }]
+}
+
+spec data Depth { count: Int }
+
+// Whether reducing a term by hand comes to this outermost form.
+pub spec fn Rules.has_value<C: Primitive>(self, term: Plain<C>, value: Plain<C>) -> Bool {
+  opaque
+
+  any depth: Depth { identical(@evaluate(term, depth.count), some(value)) }
+}

@@ -1,0 +1,377 @@
+// The facts about reducing by hand that the machine's proofs use.
+
+part of meaning
+
+pub spec fn Rules.is_value<C: Primitive>(self, term: Plain<C>) -> Bool { @has_value(term, term) }
+
+// Whether two terms have the same outermost form, or both have none.
+pub spec fn Rules.are_alike<C: Primitive>(self, a: Plain<C>, b: Plain<C>) -> Bool {
+  opaque
+
+  every value: Plain<C> { @has_value(a, value) == @has_value(b, value) }
+}
+
+proof fn Rules.deeper<C: Primitive>(self, term: Plain<C>, depth: Int, more: Int) {
+  require depth <= more
+  decreases (depth, 0)
+  claim if @evaluate(term, depth) is some(value) { identical(@evaluate(term, more), some(value)) }
+
+  if depth > 0 {
+    prove every part: Plain<C> {
+      if @evaluate(part, depth - 1) is some(value) {
+        identical(@evaluate(part, more - 1), some(value))
+      }
+    } by {
+      @deeper(part, depth - 1, more - 1)
+    }
+
+    if term is :apply(a, argument) and @evaluate(a, depth - 1) is some(callee) {
+      call = Plain<C>.apply(callee, argument)
+      if call.operation() is some(operation) {
+        @deeper_strict(operation, call.arguments(), depth - 1, more - 1)
+      }
+    }
+  }
+}
+
+proof fn Rules.deeper_strict<C: Primitive>(
+  self,
+  operation: C,
+  arguments: [Plain<C>],
+  depth: Int,
+  more: Int,
+) {
+  require depth <= more
+  decreases (depth, arguments.size + 1)
+  claim if @evaluate_strict(operation, arguments, depth) is some(values) {
+    identical(@evaluate_strict(operation, arguments, more), some(values))
+  }
+
+  if arguments.last() is some(last) {
+    @deeper(last, depth, more)
+    @deeper_strict(operation, arguments[..arguments.size - 1], depth, more)
+  }
+}
+
+proof fn Rules.finds<C: Primitive>(self, term: Plain<C>, value: Plain<C>, depth: Int) {
+  claim if identical(@evaluate(term, depth), some(value)) { @has_value(term, value) }
+
+  unfold @has_value(term, value)
+  prove identical(@evaluate(term, Depth { count: depth }.count), @evaluate(term, depth))
+}
+
+// Two terms are alike if one comes to the other in a step, given enough depth.
+proof fn Rules.steps_to<C: Primitive>(self, a: Plain<C>, b: Plain<C>, least: Int) {
+  require every depth: Depth {
+    if depth.count >= least {
+      identical(@evaluate(a, depth.count + 1), @evaluate(b, depth.count))
+    }
+  }
+
+  claim @are_alike(a, b)
+
+  prove every value: Plain<C> { @has_value(a, value) == @has_value(b, value) } by {
+    prove every depth: Depth {
+      (not identical(@evaluate(a, depth.count), some(value)) or @has_value(b, value))
+        and (not identical(@evaluate(b, depth.count), some(value)) or @has_value(a, value))
+    } by {
+      enough = Depth { count: max(depth.count, least) }
+      @deeper(a, depth.count, enough.count + 1)
+      @deeper(b, depth.count, enough.count)
+      @finds(a, value, enough.count + 1)
+      @finds(b, value, enough.count)
+    }
+  }
+}
+
+// The rules that need no other term's value.
+pub proof fn Rules.reduces<C: Primitive>(self, term: Plain<C>) {
+  claim match term {
+    :global(name) => if @unfolded(name) is some(body) {
+      @are_alike(term, body)
+    } else {
+      @is_value(term)
+    }
+    :first(:pair(part, _)) | :second(:pair(_, part)) => @are_alike(term, part)
+    :apply(:function(body), argument) => @are_alike(term, body.given([argument], 0))
+    :apply(_, _) | :first(_) | :second(_) => true
+    :bound(_) | :parameter(_) | :constant(_) | :function(_) | :pair(_, _) => @is_value(term)
+  }
+
+  @finds(term, term, 1)
+  if term is :global(name) and @unfolded(name) is some(body) { @steps_to(term, body, 1) }
+  if term is :first(:pair(part, _)) | :second(:pair(_, part)) { @steps_to(term, part, 1) }
+  if term is :apply(:function(body), argument) { @steps_to(term, body.given([argument], 0), 1) }
+}
+
+// Whether a term is a projection of `value`, or an application of it, that no rule reduces.
+pub spec fn Plain.is_stuck_on<C: Primitive>(self, value: Plain<C>) -> Bool {
+  match self {
+    :first(a) | :second(a) => identical(a, value) and a is not :pair(_, _)
+    :apply(a, _) => identical(a, value) and a is not :function(_) and @operation() is none
+    else => false
+  }
+}
+
+pub proof fn Rules.is_stuck<C: Primitive>(self, term: Plain<C>, value: Plain<C>) {
+  require @is_value(value), term.is_stuck_on(value)
+  claim @is_value(term)
+
+  prove every depth: Depth {
+    if identical(@evaluate(value, depth.count), some(value)) { @is_value(term) }
+  } by {
+    @finds(term, term, depth.count + 1)
+  }
+}
+
+pub spec fn Rules.has_strict_values<C: Primitive>(
+  self,
+  operation: C,
+  arguments: [Plain<C>],
+  values: [Plain<C>],
+) -> Bool {
+  values.size == arguments.size and every at, argument in arguments {
+    if is_strict_in(operation, at) {
+      @has_value(argument, values[at])
+    } else {
+      identical(values[at], argument)
+    }
+  }
+}
+
+proof fn Rules.finds_strict<C: Primitive>(
+  self,
+  operation: C,
+  arguments: [Plain<C>],
+  values: [Plain<C>],
+) {
+  require @has_strict_values(operation, arguments, values)
+  decreases arguments.size
+  claim any depth: Depth {
+    identical(@evaluate_strict(operation, arguments, depth.count), some(values))
+  }
+
+  spec is_found = any depth: Depth {
+    identical(@evaluate_strict(operation, arguments, depth.count), some(values))
+  }
+
+  if arguments.size == 0 {
+    prove identical(@evaluate_strict(operation, arguments, Depth { count: 0 }.count), some(values))
+    return
+  }
+
+  at = arguments.size - 1
+  @finds_strict(operation, arguments[..at], values[..at])
+  prove every others: Depth {
+    if identical(@evaluate_strict(operation, arguments[..at], others.count), some(values[..at])) {
+      is_found
+    }
+  } by {
+    if is_strict_in(operation, at) {
+      prove every last: Depth {
+        if identical(@evaluate(arguments[at], last.count), some(values[at])) { is_found }
+      } by {
+        enough = Depth { count: max(others.count, last.count) }
+        @deeper(arguments[at], last.count, enough.count)
+        @deeper_strict(operation, arguments[..at], others.count, enough.count)
+        prove identical(@evaluate_strict(operation, arguments, enough.count), some(values))
+      }
+
+      unfold @has_value(arguments[at], values[at])
+    } else {
+      prove identical(@evaluate_strict(operation, arguments, others.count), some(values))
+    }
+  }
+}
+
+// Whether a call is stuck if its operation declines, and otherwise is like the reply.
+pub spec fn Rules.follows_reply<C: Primitive>(
+  self,
+  call: Plain<C>,
+  operation: C,
+  values: [Plain<C>],
+) -> Bool {
+  reduction = reply(operation, values) else return @is_value(call)
+  next = replied(reduction, call.arguments(), values) else return true
+  @are_alike(call, next)
+}
+
+pub proof fn Rules.operates<C: Primitive>(
+  self,
+  callee: Plain<C>,
+  argument: Plain<C>,
+  operation: C,
+  values: [Plain<C>],
+) {
+  spec call = Plain<C>.apply(callee, argument)
+
+  require @is_value(callee), identical(call.operation(), some(operation))
+  require @has_strict_values(operation, call.arguments(), values)
+
+  claim @follows_reply(call, operation, values)
+
+  @finds_strict(operation, call.arguments(), values)
+  prove every a: Depth {
+    if identical(@evaluate(callee, a.count), some(callee)) {
+      @follows_reply(call, operation, values)
+    }
+  } by {
+    prove every b: Depth {
+      if identical(@evaluate_strict(operation, call.arguments(), b.count), some(values)) {
+        @follows_reply(call, operation, values)
+      }
+    } by {
+      @operates_at(callee, argument, operation, values, a.count, b.count)
+    }
+  }
+}
+
+proof fn Rules.operates_at<C: Primitive>(
+  self,
+  callee: Plain<C>,
+  argument: Plain<C>,
+  operation: C,
+  values: [Plain<C>],
+  a: Int,
+  b: Int,
+) {
+  spec call = Plain<C>.apply(callee, argument)
+
+  require identical(call.operation(), some(operation)),
+    identical(@evaluate(callee, a), some(callee))
+  require identical(@evaluate_strict(operation, call.arguments(), b), some(values))
+
+  claim @follows_reply(call, operation, values)
+
+  least = max(a, b)
+  prove callee is not :function(_)
+  if reply(operation, values) is some(reduction) {
+    if replied(reduction, call.arguments(), values) is some(next) {
+      prove every depth: Depth {
+        if depth.count >= least {
+          identical(@evaluate(call, depth.count + 1), @evaluate(next, depth.count))
+        }
+      } by {
+        @deeper(callee, a, depth.count)
+        @deeper_strict(operation, call.arguments(), b, depth.count)
+      }
+
+      @steps_to(call, next, least)
+    }
+  } else {
+    @deeper(callee, a, least)
+    @deeper_strict(operation, call.arguments(), b, least)
+    @finds(call, call, least + 1)
+  }
+}
+
+// The term with another in place of the part that's evaluated first.
+pub spec fn Plain.with_focus(self, focus: Plain<C>) -> Plain<C> {
+  match self {
+    :apply(_, argument) => :apply(focus, argument)
+    :first(_) => :first(focus)
+    :second(_) => :second(focus)
+    else => self
+  }
+}
+
+pub proof fn Rules.stay_alike<C: Primitive>(self, outer: Plain<C>, a: Plain<C>, b: Plain<C>) {
+  require @are_alike(a, b)
+  claim @are_alike(outer.with_focus(a), outer.with_focus(b))
+
+  prove every value: Plain<C> {
+    @has_value(outer.with_focus(a), value) == @has_value(outer.with_focus(b), value)
+  } by {
+    @keeps_value(outer, a, b, value)
+    @keeps_value(outer, b, a, value)
+  }
+}
+
+proof fn Rules.keeps_value<C: Primitive>(
+  self,
+  outer: Plain<C>,
+  a: Plain<C>,
+  b: Plain<C>,
+  value: Plain<C>,
+) {
+  spec is_kept = @has_value(outer.with_focus(b), value)
+
+  require @are_alike(a, b)
+
+  claim if @has_value(outer.with_focus(a), value) { is_kept }
+
+  if outer is not :apply(_, _) | :first(_) | :second(_) { return }
+  prove every whole: Depth {
+    if identical(@evaluate(outer.with_focus(a), whole.count), some(value)) { is_kept }
+  } by {
+    if @evaluate(a, whole.count - 1) is some(inner) {
+      @finds(a, inner, whole.count - 1)
+      prove @has_value(b, inner)
+      prove every part: Depth {
+        if identical(@evaluate(b, part.count), some(inner)) { is_kept }
+      } by {
+        enough = max(whole.count, part.count)
+        @deeper(a, whole.count - 1, enough)
+        @deeper(b, part.count, enough)
+        @deeper(outer.with_focus(a), whole.count, enough + 1)
+        @finds(outer.with_focus(b), value, enough + 1)
+      }
+    }
+  }
+}
+
+pub proof fn Rules.has_one_value<C: Primitive>(self, term: Plain<C>, a: Plain<C>, b: Plain<C>) {
+  require @has_value(term, a), @has_value(term, b)
+  claim identical(a, b)
+
+  prove every one: Depth {
+    if identical(@evaluate(term, one.count), some(a)) { identical(a, b) }
+  } by {
+    prove every other: Depth {
+      if identical(@evaluate(term, other.count), some(b)) { identical(a, b) }
+    } by {
+      @deeper(term, one.count, max(one.count, other.count))
+      @deeper(term, other.count, max(one.count, other.count))
+    }
+  }
+}
+
+pub spec fn are_closed<C: Owned>(terms: [Plain<C>]) -> Bool {
+  every term in terms { term.fits_in(0) }
+}
+
+pub proof fn Plain.is_left_alone(self, arguments: [Plain<C>], inside: Int, depth: Int) {
+  require @fits_in(inside), inside <= depth
+  claim identical(@given(arguments, depth), self) and @fits_in(depth)
+
+  if self is :function(body) { body.is_left_alone(arguments, inside + 1, depth + 1) }
+  if self is :first(a) | :second(a) | :apply(a, _) | :pair(a, _) {
+    a.is_left_alone(arguments, inside, depth)
+  }
+
+  if self is :apply(_, b) | :pair(_, b) { b.is_left_alone(arguments, inside, depth) }
+}
+
+// Substituting an environment and then an argument is like substituting both at once.
+pub proof fn Plain.takes_one_more(self, argument: Plain<C>, others: [Plain<C>], depth: Int) {
+  require depth >= 0, argument.fits_in(0), are_closed(others)
+  claim identical(
+    @given(others, depth + 1).given([argument], depth),
+    @given([argument] + others, depth),
+  )
+  claim if @given(others, depth + 1).fits_in(depth + 1) {
+    @given([argument] + others, depth).fits_in(depth)
+  }
+
+  if self is :bound(index) {
+    argument.is_left_alone([], 0, depth)
+    if others.get(index - depth - 1) is some(other) { other.is_left_alone([argument], 0, depth) }
+  }
+
+  if self is :function(body) { body.takes_one_more(argument, others, depth + 1) }
+  if self is :first(a) | :second(a) | :apply(a, _) | :pair(a, _) {
+    a.takes_one_more(argument, others, depth)
+  }
+
+  if self is :apply(_, b) | :pair(_, b) { b.takes_one_more(argument, others, depth) }
+}
