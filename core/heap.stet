@@ -1,9 +1,12 @@
 // The machine's memory: suspended arguments, values and environments, as plain data that's linked
 // by ids. Cells and environments that can't be reached any more are collected and used again.
 
-part proofs/heap
+part proofs/heap, proofs/cells
 
 import ./code { CodeId }
+import ./meaning { Plain, Rules, are_closed }
+import ./primitive { Primitive }
+import ./program { Program }
 
 pub type CellId = distinct u32
 pub type EnvId = distinct u32
@@ -45,7 +48,7 @@ const no_binding = Binding { argument: CellId(0), parent: empty_env, jump: empty
 // Collecting more often than this would save too little memory to matter.
 const least_allowance = 1 << 14
 
-pub type Heap<C: Owned> {
+pub type Heap<C: Primitive> {
   cells: List<Cell<C>> = [],
   bindings: List<Binding> = [no_binding],
   free_cells: List<CellId> = [],
@@ -54,7 +57,11 @@ pub type Heap<C: Owned> {
   allowance: Int = least_allowance,
   // Each environment as a plain list, with its nearest argument first.
   lists: ProofOnly<List<List<CellId>>> = proof_only([[]]),
+  // The term that each cell stands for, and the program that its code is in.
+  meanings: ProofOnly<List<Plain<C>>> = proof_only([]),
+  pub readonly program: ProofOnly<Program<C>> = proof_only(Program<C>.empty()),
 }
+  claim @meanings.size == @cells.size
   // A cell that's in use is never handed out again.
   claim every id in @free_cells { u32(id) < @cells.size and @cells[u32(id)] is :free }
   claim every j in 0..@free_cells.size {
@@ -69,6 +76,10 @@ pub type Heap<C: Owned> {
   }
   claim are_linked(@bindings, @lists)
   claim every pub method except [collect] { @follows(old self) and @keeps_envs_of(old self) }
+  claim every pub method except [collect, set_program] { @extends(old self) }
+  claim every pub method except [add, finish, set_program] {
+    if (old self).is_sound() { @is_sound() }
+  }
 
 // Whether every cell of `earlier` has stayed as it was, or moved on as an argument may.
 pub spec fn Heap.follows(self, earlier: Heap<C>) -> Bool {
@@ -90,20 +101,66 @@ pub fn Heap.new() -> Heap<C> { Heap {} }
 pub fn Heap.cell(self, id: CellId) -> read Cell<C> { @cells[u32(id)] }
 
 pub fn Heap.add(edit self, take cell: Cell<C>) -> CellId {
+  claim not (old self).has_cell(result) and identical(@at(result), cell)
+  claim identical(@meaning(result), (old self).meaning_of(cell))
+  claim @differs_only_at(old self, result)
+  claim if (old self).is_sound() and (old self).is_right(cell, @meaning(result)) { @is_sound() }
+
+  spec meaning = @meaning_of(cell)
   @allowance -= 1
   if @free_cells.pop() is some(id) {
     @cells[u32(id)] = cell
+    @meanings = proof_only(@meanings.with_item_at(u32(id), meaning))
+    proof @changed(old self, id)
     return id
   }
 
   @cells.push(cell)
-  CellId(u32(@cells.size - 1))
+  @meanings = proof_only(@meanings + [meaning])
+  id = CellId(u32(@cells.size - 1))
+  proof @changed(old self, id)
+  id
+}
+
+// `name` is what the parameter is called in proofs.
+pub fn Heap.add_parameter(edit self, name: ProofOnly<Text>) -> CellId {
+  claim not (old self).has_cell(result) and @at(result) is :parameter
+  claim identical(@meaning(result), :parameter(name)) and @differs_only_at(old self, result)
+
+  id = @add(:parameter)
+  @meanings = proof_only(@meanings.with_item_at(u32(id), :parameter(name)))
+  proof @changed(old self, id)
+  id
+}
+
+// Tells proofs that more code has been loaded.
+pub fn Heap.set_program(edit self, program: ProofOnly<Program<C>>) {
+  claim identical(self, Heap { ..old self, program })
+  claim if program.extends(old @program) and (old self).is_sound() {
+    @is_sound() and @keeps(old self)
+  }
+
+  @program = program
+  proof if program.extends(old @program) and (old self).is_sound() { @kept(old self) }
 }
 
 // Returns the cell that has an argument's value, or none if it hasn't been evaluated yet.
 pub fn Heap.value_of(self, id: CellId) -> CellId? {
+  claim if @is_sound() and @holds(id) and result is some(value) {
+    @holds_value(value) and @rules().has_value(@meaning(id), @meaning(value))
+  }
+
   var at = id
-  while @cell(at) is :same_as(next) | :definition(_, next) { at = next }
+  while @cell(at) is :same_as(next) | :definition(_, next) {
+    invariant if @is_sound() and @holds(id) {
+      @holds(at) and @rules().are_alike(@meaning(id), @meaning(at))
+    }
+
+    proof if @is_sound() { @look_at(at) }
+    at = next
+  }
+
+  proof if @is_sound() and @holds(id) { @look_at(at) }
   if @cell(at) is :suspended(_, _) | :suspended_call(_, _) | :running { none } else { at }
 }
 
@@ -113,8 +170,24 @@ pub fn Heap.spine(self, value: CellId) -> Spine {
 
 // Returns one of an application's arguments, counting from 0 at the left.
 pub fn Heap.argument(self, application: CellId, position: Size) -> CellId {
+  spec arguments = @meaning(application).arguments()
+
+  claim if @is_sound() {
+    @holds(result) and identical(arguments.get(position), some(@meaning(result)))
+  }
+
   var at = application
   while @cell(at) is :applied(callee, argument, spine) {
+    invariant if @is_sound() {
+      @meaning(at).arguments().size <= arguments.size
+        and every i, earlier in @meaning(at).arguments() { identical(earlier, arguments[i]) }
+    }
+
+    proof if @is_sound() {
+      @look_at(at)
+      @has_true_spine(at)
+    }
+
     if spine.size == position + 1 { return argument }
     at = callee
   }
@@ -127,13 +200,18 @@ pub fn Heap.start(edit self, id: CellId) {
   require @cell(id) is :suspended(_, _) | :suspended_call(_, _)
 
   @cells[u32(id)] = :running
+  proof @changed(old self, id)
 }
 
 // Records that a running argument comes to `other`, which is a value or another running argument.
 pub fn Heap.finish(edit self, id: CellId, other: CellId) {
   require @cell(id) is :running
+  claim if (old self).is_sound() and (old self).is_right(:same_as(other), @meaning(id)) {
+    @is_sound()
+  }
 
   @cells[u32(id)] = :same_as(other)
+  proof @changed(old self, id)
 }
 
 // Whether an environment is in use.
@@ -148,6 +226,10 @@ pub fn Heap.bind(edit self, parent: EnvId, argument: CellId) -> EnvId {
   require @has_env(parent)
   claim @arguments(result) == [argument] + (old self).arguments(parent)
   claim @has_env(result) and not (old self).has_env(result)
+  claim if (old self).holds_env(parent) and (old self).holds(argument) {
+    @holds_env(result)
+      and identical(@values(result), [(old self).meaning(argument)] + (old self).values(parent))
+  }
 
   near = @binding(parent)
   far = @binding(near.jump)
@@ -159,17 +241,23 @@ pub fn Heap.bind(edit self, parent: EnvId, argument: CellId) -> EnvId {
   if @free_envs.pop() is some(id) {
     @bindings[u32(id)] = binding
     @lists = proof_only(@lists.with_item_at(u32(id), [argument] + @lists[u32(parent)]))
+    proof @bound(old self, id, parent, argument)
     return id
   }
 
   @bindings.push(binding)
   @lists = proof_only(@lists + [[argument] + @lists[u32(parent)]])
-  EnvId(u32(@bindings.size - 1))
+  id = EnvId(u32(@bindings.size - 1))
+  proof @bound(old self, id, parent, argument)
+  id
 }
 
 // Returns the argument that's `position` places from an environment's front.
 pub fn Heap.look_up(self, env: EnvId, position: u32) -> CellId {
   claim position < @arguments(env).size and result == @arguments(env)[position]
+  claim if @holds_env(env) {
+    @holds(result) and identical(@values(env).get(position), some(@meaning(result)))
+  }
 
   var binding = @binding(env)
   spec var at = env
@@ -214,6 +302,8 @@ pub fn Heap.collect(edit self, take roots: Roots) {
     if @has_env(env) { @arguments(env) == (old self).arguments(env) }
   }
 
+  claim identical(@program, old @program) and if (old self).is_sound() { @keeps(old self) }
+
   root_count = roots.cells.size + roots.envs.size
   (is_live_cell, is_live_env) = @reachable(roots)
   prove every at in 1..@bindings.size {
@@ -247,6 +337,7 @@ pub fn Heap.collect(edit self, take roots: Roots) {
   // Waiting in proportion to the work that this took keeps the cost of each addition constant.
   live = @size() - @free_cells.size - @free_envs.size
   @allowance = max(least_allowance, max(live + root_count, @size() / 4))
+  proof if (old self).is_sound() { @kept(old self) }
 }
 
 // Says of each cell, and of each environment, whether the roots lead to it.

@@ -1,5 +1,7 @@
+import ../tests/constants { Constant }
+
 test "environments that share their tails agree with plain lists" (parents: List<u8>) {
-  var heap = Heap<Int>.new()
+  var heap = Heap<Constant>.new()
   var envs: List<(EnvId, List<CellId>)> = [(empty_env, [])]
   for back in parents {
     (parent, arguments) = envs[envs.size - 1 - Int(back) % min(3, envs.size)]
@@ -14,7 +16,7 @@ test "environments that share their tails agree with plain lists" (parents: List
 
 // This would take 20 billion steps without the jumps.
 test "every argument of a long environment is found quickly" {
-  var heap = Heap<Int>.new(), env = empty_env
+  var heap = Heap<Constant>.new(), env = empty_env
   for number in reverse 0..200_000 { env = heap.bind(env, CellId(u32(number))) }
   for position in 0..200_000 {
     expect heap.look_up(env, u32(position)) == CellId(u32(position))
@@ -22,14 +24,14 @@ test "every argument of a long environment is found quickly" {
 }
 
 test "a collection frees what can't be reached, and its place is used again" {
-  var heap = Heap<Int>.new()
-  kept = heap.add(:constant(1))
-  dropped = heap.add(:constant(2))
+  var heap = Heap<Constant>.new()
+  kept = heap.add(:constant(:number(1)))
+  dropped = heap.add(:constant(:number(2)))
   dropped_env = heap.bind(empty_env, dropped)
   env = heap.bind(heap.bind(empty_env, kept), heap.add(:parameter))
   heap.collect(Roots { cells: [heap.add(:suspended(CodeId(0), env))] })
 
-  expect heap.cell(heap.look_up(env, 1)) == :constant(1) and heap.is_free(dropped)
+  expect heap.cell(heap.look_up(env, 1)) == :constant(:number(1)) and heap.is_free(dropped)
   expect heap.add(:parameter) == dropped and heap.bind(env, kept) == dropped_env
 }
 
@@ -39,7 +41,7 @@ type Place = cell(CellId) | env(EnvId)
 type Change = pair(u8, u8) | function(u8) | bind(u8, u8) | collect(u8, u8)
 
 test "a collection keeps what its roots lead to, and nothing else" (changes: List<Change>) {
-  var heap = Heap<Int>.new(), links = Map<Place, List<Place>>()
+  var heap = Heap<Constant>.new(), links = Map<Place, List<Place>>()
   var cells: List<CellId> = [heap.add(:parameter)], envs: List<EnvId> = [empty_env]
   for change in changes {
     match change {

@@ -126,14 +126,14 @@ pub spec fn replied<C: Owned>(
 }
 
 // The definitions, and which of them may be unfolded.
-pub spec data Rules<C: Owned> { library: Library<C>, unfolding: Unfolding }
+pub spec data Rules<C: Primitive> { library: Library<C>, unfolding: Unfolding }
 
 pub spec fn Rules.unfolded(self, name: Text) -> Plain<C>? {
   if @unfolding.keeps_folded(name) { none } else { plain(try @library.body(name), []) }
 }
 
 // A term's outermost form, or none if finding it takes more than `depth` nested steps.
-spec fn Rules.evaluate<C: Primitive>(self, term: Plain<C>, depth: Int) -> Plain<C>? {
+spec fn Rules.evaluate(self, term: Plain<C>, depth: Int) -> Plain<C>? {
   decreases (depth, 0)
 
   if depth <= 0 { return none }
@@ -162,7 +162,7 @@ spec fn Rules.evaluate<C: Primitive>(self, term: Plain<C>, depth: Int) -> Plain<
 }
 
 // Evaluates the arguments that an operation is strict in, and leaves the others.
-spec fn Rules.evaluate_strict<C: Primitive>(
+spec fn Rules.evaluate_strict(
   self,
   operation: C,
   arguments: [Plain<C>],
@@ -179,7 +179,7 @@ spec fn Rules.evaluate_strict<C: Primitive>(
 spec data Depth { count: Int }
 
 // Whether reducing a term by hand comes to this outermost form.
-pub spec fn Rules.has_value<C: Primitive>(self, term: Plain<C>, value: Plain<C>) -> Bool {
+pub spec fn Rules.has_value(self, term: Plain<C>, value: Plain<C>) -> Bool {
   opaque
 
   any depth: Depth { identical(@evaluate(term, depth.count), some(value)) }

@@ -1,6 +1,8 @@
 // All of a job's code: the caller's definitions, which jobs share, and the job's own terms.
 
 import ./code { Block, CodeId, Loader, Node }
+import ./meaning { Plain, Rules, plain }
+import ./primitive { Primitive }
 import ./term { Term }
 
 pub data AlreadyDefined { name: Text }
@@ -91,4 +93,28 @@ pub fn Program.unfold(self, name: Str) -> CodeId? {
   }
 
   if may_unfold { try @library.bodies.get(name) } else { none }
+}
+
+// The rest is only for proofs.
+
+pub fn Program.empty() -> Program<C> { Program.new(Frozen.of(Library.new()), :all) }
+
+pub spec fn Program.rules<C: Primitive>(self) -> Rules<C> {
+  Rules { library: @library.value, unfolding: @unfolding }
+}
+
+// The term that some code was loaded from. Code that doesn't exist is a variable that nothing
+// binds.
+pub spec fn Program.meaning(self, id: CodeId) -> Plain<C> {
+  opaque
+
+  found = if id < @own.start { @library.block.source(id) } else { @own.source(id) }
+  if found is some(source) { plain(source.term, source.around) } else { :bound(-1) }
+}
+
+// Whether it's `earlier` with more code of its own.
+pub spec fn Program.extends<C: Primitive>(self, earlier: Program<C>) -> Bool {
+  identical(@rules(), earlier.rules()) and every id: CodeId {
+    earlier.meaning(id) is :bound(-1) or identical(@meaning(id), earlier.meaning(id))
+  }
 }

@@ -2,16 +2,16 @@
 
 part of meaning
 
-pub spec fn Rules.is_value<C: Primitive>(self, term: Plain<C>) -> Bool { @has_value(term, term) }
+pub spec fn Rules.is_value(self, term: Plain<C>) -> Bool { @has_value(term, term) }
 
 // Whether two terms have the same outermost form, or both have none.
-pub spec fn Rules.are_alike<C: Primitive>(self, a: Plain<C>, b: Plain<C>) -> Bool {
+pub spec fn Rules.are_alike(self, a: Plain<C>, b: Plain<C>) -> Bool {
   opaque
 
   every value: Plain<C> { @has_value(a, value) == @has_value(b, value) }
 }
 
-proof fn Rules.deeper<C: Primitive>(self, term: Plain<C>, depth: Int, more: Int) {
+proof fn Rules.deeper(self, term: Plain<C>, depth: Int, more: Int) {
   require depth <= more
   decreases (depth, 0)
   claim if @evaluate(term, depth) is some(value) { identical(@evaluate(term, more), some(value)) }
@@ -34,13 +34,7 @@ proof fn Rules.deeper<C: Primitive>(self, term: Plain<C>, depth: Int, more: Int)
   }
 }
 
-proof fn Rules.deeper_strict<C: Primitive>(
-  self,
-  operation: C,
-  arguments: [Plain<C>],
-  depth: Int,
-  more: Int,
-) {
+proof fn Rules.deeper_strict(self, operation: C, arguments: [Plain<C>], depth: Int, more: Int) {
   require depth <= more
   decreases (depth, arguments.size + 1)
   claim if @evaluate_strict(operation, arguments, depth) is some(values) {
@@ -53,7 +47,7 @@ proof fn Rules.deeper_strict<C: Primitive>(
   }
 }
 
-proof fn Rules.finds<C: Primitive>(self, term: Plain<C>, value: Plain<C>, depth: Int) {
+proof fn Rules.finds(self, term: Plain<C>, value: Plain<C>, depth: Int) {
   claim if identical(@evaluate(term, depth), some(value)) { @has_value(term, value) }
 
   unfold @has_value(term, value)
@@ -61,7 +55,7 @@ proof fn Rules.finds<C: Primitive>(self, term: Plain<C>, value: Plain<C>, depth:
 }
 
 // Two terms are alike if one comes to the other in a step, given enough depth.
-proof fn Rules.steps_to<C: Primitive>(self, a: Plain<C>, b: Plain<C>, least: Int) {
+proof fn Rules.steps_to(self, a: Plain<C>, b: Plain<C>, least: Int) {
   require every depth: Depth {
     if depth.count >= least {
       identical(@evaluate(a, depth.count + 1), @evaluate(b, depth.count))
@@ -85,7 +79,7 @@ proof fn Rules.steps_to<C: Primitive>(self, a: Plain<C>, b: Plain<C>, least: Int
 }
 
 // The rules that need no other term's value.
-pub proof fn Rules.reduces<C: Primitive>(self, term: Plain<C>) {
+pub proof fn Rules.reduces(self, term: Plain<C>) {
   claim match term {
     :global(name) => if @unfolded(name) is some(body) {
       @are_alike(term, body)
@@ -113,7 +107,7 @@ pub spec fn Plain.is_stuck_on<C: Primitive>(self, value: Plain<C>) -> Bool {
   }
 }
 
-pub proof fn Rules.is_stuck<C: Primitive>(self, term: Plain<C>, value: Plain<C>) {
+pub proof fn Rules.is_stuck(self, term: Plain<C>, value: Plain<C>) {
   require @is_value(value), term.is_stuck_on(value)
   claim @is_value(term)
 
@@ -124,7 +118,7 @@ pub proof fn Rules.is_stuck<C: Primitive>(self, term: Plain<C>, value: Plain<C>)
   }
 }
 
-pub spec fn Rules.has_strict_values<C: Primitive>(
+pub spec fn Rules.has_strict_values(
   self,
   operation: C,
   arguments: [Plain<C>],
@@ -139,12 +133,7 @@ pub spec fn Rules.has_strict_values<C: Primitive>(
   }
 }
 
-proof fn Rules.finds_strict<C: Primitive>(
-  self,
-  operation: C,
-  arguments: [Plain<C>],
-  values: [Plain<C>],
-) {
+proof fn Rules.finds_strict(self, operation: C, arguments: [Plain<C>], values: [Plain<C>]) {
   require @has_strict_values(operation, arguments, values)
   decreases arguments.size
   claim any depth: Depth {
@@ -185,18 +174,13 @@ proof fn Rules.finds_strict<C: Primitive>(
 }
 
 // Whether a call is stuck if its operation declines, and otherwise is like the reply.
-pub spec fn Rules.follows_reply<C: Primitive>(
-  self,
-  call: Plain<C>,
-  operation: C,
-  values: [Plain<C>],
-) -> Bool {
+pub spec fn Rules.follows_reply(self, call: Plain<C>, operation: C, values: [Plain<C>]) -> Bool {
   reduction = reply(operation, values) else return @is_value(call)
   next = replied(reduction, call.arguments(), values) else return true
   @are_alike(call, next)
 }
 
-pub proof fn Rules.operates<C: Primitive>(
+pub proof fn Rules.operates(
   self,
   callee: Plain<C>,
   argument: Plain<C>,
@@ -226,7 +210,7 @@ pub proof fn Rules.operates<C: Primitive>(
   }
 }
 
-proof fn Rules.operates_at<C: Primitive>(
+proof fn Rules.operates_at(
   self,
   callee: Plain<C>,
   argument: Plain<C>,
@@ -275,7 +259,7 @@ pub spec fn Plain.with_focus(self, focus: Plain<C>) -> Plain<C> {
   }
 }
 
-pub proof fn Rules.stay_alike<C: Primitive>(self, outer: Plain<C>, a: Plain<C>, b: Plain<C>) {
+pub proof fn Rules.stay_alike(self, outer: Plain<C>, a: Plain<C>, b: Plain<C>) {
   require @are_alike(a, b)
   claim @are_alike(outer.with_focus(a), outer.with_focus(b))
 
@@ -287,13 +271,7 @@ pub proof fn Rules.stay_alike<C: Primitive>(self, outer: Plain<C>, a: Plain<C>, 
   }
 }
 
-proof fn Rules.keeps_value<C: Primitive>(
-  self,
-  outer: Plain<C>,
-  a: Plain<C>,
-  b: Plain<C>,
-  value: Plain<C>,
-) {
+proof fn Rules.keeps_value(self, outer: Plain<C>, a: Plain<C>, b: Plain<C>, value: Plain<C>) {
   spec is_kept = @has_value(outer.with_focus(b), value)
 
   require @are_alike(a, b)
@@ -320,7 +298,7 @@ proof fn Rules.keeps_value<C: Primitive>(
   }
 }
 
-pub proof fn Rules.has_one_value<C: Primitive>(self, term: Plain<C>, a: Plain<C>, b: Plain<C>) {
+pub proof fn Rules.has_one_value(self, term: Plain<C>, a: Plain<C>, b: Plain<C>) {
   require @has_value(term, a), @has_value(term, b)
   claim identical(a, b)
 

@@ -1,0 +1,267 @@
+// What each cell stands for, and when a heap's cells are right about that.
+
+part of heap
+
+pub spec fn Heap.at(self, id: CellId) -> Cell<C> { @cells.get(u32(id)) else :free }
+
+// The term that a cell stands for. It's fixed when the cell is added.
+pub spec fn Heap.meaning(self, id: CellId) -> Plain<C> { @meanings.get(u32(id)) else :bound(-1) }
+
+pub spec fn Heap.values(self, env: EnvId) -> [Plain<C>] {
+  opaque
+
+  @arguments(env).map(id => @meaning(id))
+}
+
+// Some code, with its environment substituted.
+pub spec fn Heap.closure(self, code: CodeId, env: EnvId) -> Plain<C> {
+  @program.meaning(code).given(@values(env), 0)
+}
+
+pub spec fn Heap.meaning_of(self, cell: Cell<C>) -> Plain<C> {
+  match cell {
+    :suspended(code, env) | :function(code, env) => @closure(code, env)
+    :definition(code, _) | :unknown(code) => @program.meaning(code)
+    :suspended_call(a, b) | :applied(a, b, _) => :apply(@meaning(a), @meaning(b))
+    :pair(a, b) => :pair(@meaning(a), @meaning(b))
+    :first_of(a) => :first(@meaning(a))
+    :second_of(a) => :second(@meaning(a))
+    :constant(constant) => :constant(constant)
+    :parameter => :parameter("")
+    :free | :running | :same_as(_) => :bound(-1)
+  }
+}
+
+pub spec fn Heap.differs_only_at(self, earlier: Heap<C>, id: CellId) -> Bool {
+  identical(@program, earlier.program) and @keeps_envs_of(earlier) and every other: CellId {
+    other == id
+      or (identical(@at(other), earlier.at(other))
+        and identical(@meaning(other), earlier.meaning(other)))
+  }
+}
+
+pub spec fn Heap.rules(self) -> Rules<C> { @program.rules() }
+
+// Whether a cell may be linked to. A call of an operation may not be, unless it turns out stuck.
+pub spec fn Heap.holds(self, id: CellId) -> Bool {
+  @at(id) is not :free
+    and @meaning(id).fits_in(0)
+    and (@at(id) is not :applied(_, _, _) or @rules().is_value(@meaning(id)))
+}
+
+pub spec fn Heap.holds_value(self, id: CellId) -> Bool {
+  @holds(id) and @rules().is_value(@meaning(id)) and @at(id).is_value()
+}
+
+pub spec fn Cell.is_value(self) -> Bool {
+  self is not :free
+    | :suspended(_, _)
+    | :suspended_call(_, _)
+    | :running
+    | :same_as(_)
+    | :definition(_, _)
+}
+
+pub spec fn Heap.holds_env(self, env: EnvId) -> Bool {
+  opaque
+
+  @has_env(env) and every id in @arguments(env) { @holds(id) }
+}
+
+pub spec fn Heap.spine_of(self, id: CellId) -> Spine {
+  if @at(id) is :applied(_, _, spine) { spine } else { Spine { head: id, size: 0 } }
+}
+
+// Whether a cell is right to stand for this term.
+pub spec fn Heap.is_right(self, cell: Cell<C>, term: Plain<C>) -> Bool {
+  is_as_added = identical(term, @meaning_of(cell))
+  term.fits_in(0) and match cell {
+    :free | :running => true
+    :same_as(other) => @holds(other) and @rules().are_alike(term, @meaning(other))
+    :definition(_, body) =>
+      is_as_added and @holds(body) and @rules().are_alike(term, @meaning(body))
+    :suspended(_, env) => is_as_added and @holds_env(env)
+    :function(code, env) =>
+      is_as_added and @holds_env(env) and @program.meaning(code) is :function(_)
+    :suspended_call(a, b) | :pair(a, b) => is_as_added and @holds(a) and @holds(b)
+    :constant(_) => is_as_added
+    :unknown(_) => is_as_added and term is :global(_) and @rules().is_value(term)
+    :parameter => term is :parameter(_)
+    :applied(callee, argument, spine) => {
+      is_as_added
+        and @holds_value(callee)
+        and @holds(argument)
+        and spine.head == @spine_of(callee).head
+        and spine.size == @spine_of(callee).size + 1
+    }
+    :first_of(whole) | :second_of(whole) =>
+      is_as_added and @holds_value(whole) and @rules().is_value(term)
+  }
+}
+
+pub spec fn Heap.is_sound(self) -> Bool {
+  opaque
+
+  every id: CellId { @at(id) is :free or @is_right(@at(id), @meaning(id)) }
+}
+
+// Whether all that could be relied on in `earlier` still can be.
+pub spec fn Heap.extends(self, earlier: Heap<C>) -> Bool {
+  identical(@program, earlier.program)
+    and (every id: CellId {
+      if earlier.at(id) is not :free {
+        identical(@meaning(id), earlier.meaning(id)) and may_become(earlier.at(id), @at(id))
+      }
+    })
+    and every env: EnvId {
+      if earlier.holds_env(env) {
+        @holds_env(env) and identical(@values(env), earlier.values(env))
+      }
+    }
+}
+
+// A heap stays sound if its one new or changed cell is right.
+pub proof fn Heap.changed(self, earlier: Heap<C>, id: CellId) {
+  require @differs_only_at(earlier, id)
+  require earlier.at(id) is :free
+    or (identical(@meaning(id), earlier.meaning(id)) and may_become(earlier.at(id), @at(id)))
+  claim @extends(earlier)
+  claim if earlier.is_sound() and (@at(id) is :free or earlier.is_right(@at(id), @meaning(id))) {
+    @is_sound()
+  }
+
+  prove every other: CellId {
+    if earlier.holds(other) {
+      @holds(other) and identical(@meaning(other), earlier.meaning(other))
+    }
+  }
+
+  prove every env: EnvId {
+    if earlier.holds_env(env) {
+      @holds_env(env) and identical(@values(env), earlier.values(env))
+    }
+  } by {
+    @keeps_values(earlier, env)
+  }
+
+  prove @extends(earlier)
+
+  if earlier.is_sound() and (@at(id) is :free or earlier.is_right(@at(id), @meaning(id))) {
+    prove every other: CellId {
+      @at(other) is :free or @is_right(@at(other), @meaning(other))
+    } by {
+      @stays_right(earlier, @at(other), @meaning(other))
+    }
+  }
+}
+
+proof fn Heap.keeps_values(self, earlier: Heap<C>, env: EnvId) {
+  require @has_env(env), @arguments(env) == earlier.arguments(env)
+  require every id in @arguments(env) {
+    @holds(id) and identical(@meaning(id), earlier.meaning(id))
+  }
+
+  claim @holds_env(env) and identical(@values(env), earlier.values(env))
+
+  unfold @values(env)
+  unfold earlier.values(env)
+}
+
+proof fn Heap.stays_right(self, earlier: Heap<C>, cell: Cell<C>, term: Plain<C>) {
+  require @extends(earlier)
+  claim if earlier.is_right(cell, term) { @is_right(cell, term) }
+
+  cases cell
+}
+
+// What's known of a cell that's in use.
+pub proof fn Heap.look_at(self, id: CellId) {
+  require @is_sound(), @at(id) is not :free
+  claim @is_right(@at(id), @meaning(id))
+  claim if @holds(id) and @at(id).is_value() { @holds_value(id) }
+
+  @rules().reduces(@meaning(id))
+}
+
+// A value's spine has its head, and the number of its arguments.
+pub proof fn Heap.has_true_spine(self, id: CellId) {
+  spec spine = @spine_of(id)
+
+  require @is_sound(), @at(id).is_value()
+  decreases spine.size
+
+  claim spine.size == @meaning(id).arguments().size and @at(spine.head).is_value()
+  claim identical(@meaning(spine.head), @meaning(id).head())
+  claim (@at(spine.head) is :constant(_)) == (@meaning(id).head() is :constant(_))
+  claim if @at(spine.head) is :constant(constant) {
+    identical(@meaning(id).head(), :constant(constant))
+  }
+
+  @look_at(id)
+  if @at(id) is :applied(callee, _, _) { @has_true_spine(callee) }
+}
+
+proof fn Heap.bound(self, earlier: Heap<C>, env: EnvId, parent: EnvId, argument: CellId) {
+  require identical(@cells, earlier.cells), identical(@meanings, earlier.meanings)
+  require identical(@program, earlier.program), @keeps_envs_of(earlier)
+  require @has_env(env), @arguments(env) == [argument] + earlier.arguments(parent)
+  claim @extends(earlier) and if earlier.is_sound() { @is_sound() }
+  claim if earlier.holds_env(parent) and earlier.holds(argument) {
+    @holds_env(env)
+      and identical(@values(env), [earlier.meaning(argument)] + earlier.values(parent))
+  }
+
+  @changed(earlier, argument)
+  unfold @values(env)
+  unfold earlier.values(parent)
+}
+
+// Whether all that could be relied on in `earlier` still can be, unless it has been freed.
+pub spec fn Heap.keeps(self, earlier: Heap<C>) -> Bool {
+  identical(@rules(), earlier.rules())
+    and (every id: CellId {
+      identical(@meaning(id), earlier.meaning(id))
+        and (@at(id) is :free or identical(@at(id), earlier.at(id)))
+    })
+    and every env: EnvId {
+      if earlier.holds_env(env) and @has_env(env) {
+        @holds_env(env) and identical(@values(env), earlier.values(env))
+      }
+    }
+}
+
+proof fn Heap.has_its_arguments(self, env: EnvId) {
+  require @has_no_loose_ends()
+  decreases @arguments(env).size
+  claim every id in @arguments(env) { @has_cell(id) }
+
+  if @has_env(env) and env != empty_env { @has_its_arguments(@bindings[u32(env)].parent) }
+}
+
+// A heap stays sound if it gets more code, or if what's freed leaves no loose ends.
+proof fn Heap.kept(self, earlier: Heap<C>) {
+  require earlier.is_sound(), @is_left_of(earlier), identical(@meanings, earlier.meanings)
+  require @program.extends(earlier.program)
+  require @has_no_loose_ends()
+    or (identical(@cells, earlier.cells) and @bindings == earlier.bindings)
+  claim @is_sound() and @keeps(earlier)
+
+  prove every id: CellId {
+    if earlier.holds(id) and @has_cell(id) { @holds(id) }
+  }
+
+  prove every env: EnvId {
+    if earlier.holds_env(env) and @has_env(env) {
+      @holds_env(env) and identical(@values(env), earlier.values(env))
+    }
+  } by {
+    if @has_no_loose_ends() { @has_its_arguments(env) }
+    @keeps_values(earlier, env)
+  }
+
+  prove @keeps(earlier)
+  prove every id: CellId { @at(id) is :free or @is_right(@at(id), @meaning(id)) } by {
+    earlier.look_at(id)
+    cases @at(id)
+  }
+}
