@@ -265,3 +265,8 @@ proof fn Heap.kept(self, earlier: Heap<C>) {
     cases @at(id)
   }
 }
+
+// Whether a cell applies an operation to just the arguments that it takes.
+pub spec fn Heap.has_call(self, id: CellId) -> Bool {
+  @at(id) is :applied(_, _, _) and @meaning(id).operation() is not none
+}
