@@ -76,7 +76,7 @@ fn Comparer.compare<C: Primitive>(
   match (machine.heap.cell(left), machine.heap.cell(right)) {
     (:constant(a), :constant(b)) => @has_difference = a != b
     (:function(a, a_env), :function(b, b_env)) => {
-      parameter = machine.add_parameter()
+      parameter = machine.add_parameter(proof_only(""))
       @pending.push((machine.open(a, a_env, parameter), machine.open(b, b_env, parameter)))
     }
     (:pair(a1, a2), :pair(b1, b2)) | (:applied(a1, a2, _), :applied(b1, b2, _)) => {

@@ -1,9 +1,12 @@
 // A call-by-need machine, which evaluates a cell to its outermost form, one small step at a time.
 // All of its state is in its fields and none on the call stack, so it can stop after any step.
 
+part proofs/machine
+
 import ./call
 import ./code { CodeId, Loader }
 import ./heap { CellId, EnvId, Heap, Roots, Spine, empty_env }
+import ./meaning { Plain, plain }
 import ./primitive { Primitive }
 import ./program { Program }
 import ./term { Term }
@@ -30,30 +33,40 @@ pub type Machine<C: Primitive> {
 }
   // By the time that anything is evaluated, the job's own code says what its terms do.
   claim @loader.is_loading(@program.own) and (@control is :load or @loader.is_done())
+  claim @program.is_in_order() and identical(@heap.program, @program)
   // A definition that's kept folded is an unknown, whose cell doesn't lead to its body.
   claim every name, cell in @globals {
     if @program.unfolding.keeps_folded(name) {
       @heap.has_cell(cell) and @heap.cell(cell) is :unknown(_)
     }
   }
+  claim every method except [load, step] { identical(@program, old @program) }
   claim every pub method {
     identical(@program.library, old @program.library)
       and identical(@program.unfolding, old @program.unfolding)
   }
   // A global name keeps its one cell, and an environment keeps its arguments.
-  claim every pub method {
+  claim every method except [add_global] {
     every name, cell in old @globals { @globals.get(name) == cell }
   }
-  claim every pub method except [collect] {
+  claim every method except [collect] {
     @heap.follows(old @heap) and @heap.keeps_envs_of(old @heap)
   }
   // Only a step starts to evaluate anything.
-  claim every pub method except [collect, step] { @heap.starts_only(old @heap, none) }
+  claim every method except [collect, step, force, start] { @heap.starts_only(old @heap, none) }
+  // Each cell goes on standing for the same term, and an evaluated one has that term's value.
+  claim every method except [collect, load, step] { @heap.extends(old @heap) }
+  claim every pub method except [load, demand, open] {
+    if (old self).is_sound() { @is_sound() }
+  }
 
 pub fn Machine.new(take program: Program<C>) -> Machine<C> {
-  proved require program.own.is_loaded()
+  proved require program.is_loaded()
+  claim result.is_sound() and result.is_ready_to_load() and identical(result.program, program)
 
-  Machine { program, heap: Heap.new(), loader: Loader.new() }
+  var heap = Heap<C>.new()
+  heap.set_program(proof_only(program))
+  Machine { program, heap, loader: Loader.new() }
 }
 
 pub fn Machine.is_idle(self) -> Bool { @control is :idle }
@@ -61,10 +74,22 @@ pub fn Machine.is_idle(self) -> Bool { @control is :idle }
 // Returns a cell for a term, which can be used once the machine is idle again.
 pub fn Machine.load(edit self, take term: Term<C>) -> CellId {
   claim if term is :name(name) { @global_cell(name) == result }
+  claim if (old self).is_sound() and (old self).is_ready_to_load() {
+    @is_sound()
+      and @is_ready_to_load()
+      and @heap.preserves(old @heap)
+      and @heap.stands_for(result, plain(term, []))
+  }
 
   whole = Frozen.of(term)
   root = @loader.add(edit @program.own, whole)
   @control = :load
+  @heap.set_program(proof_only(@program))
+  proof {
+    @program.grew(old @program)
+    @heap.needs_no_env(root)
+    unfold @program.meaning(root)
+  }
 
   // `suspend` can't look at code that isn't loaded yet. A whole term that's a name is a global one.
   :name(name) = whole.value else return @heap.add(:suspended(root, empty_env))
@@ -75,20 +100,56 @@ pub fn Machine.load(edit self, take term: Term<C>) -> CellId {
 // the machine is next idle.
 pub fn Machine.demand(edit self, cell: CellId) -> CellId? {
   require @is_idle()
+  claim if (old self).is_sound() and @heap.holds(cell) {
+    @is_sound()
+      and if result is some(value) {
+        @heap.holds_value(value)
+          and @heap.rules().has_value(@heap.meaning(cell), @heap.meaning(value))
+      }
+  }
+
+  claim identical(@heap, old @heap) and not @is_loading() and @is_idle() == (result is not none)
 
   value = @heap.value_of(cell)
   if value is none { @control = :force(cell) }
   value
 }
 
-pub fn Machine.add_parameter(edit self) -> CellId { @heap.add(:parameter) }
+// `name` is what the parameter is called in proofs.
+pub fn Machine.add_parameter(edit self, name: ProofOnly<Text>) -> CellId {
+  claim @heap.stands_for(result, :parameter(name)) and @control == old @control
 
-pub fn Machine.bind(edit self, env: EnvId, argument: CellId) -> EnvId { @heap.bind(env, argument) }
+  cell = @heap.add_parameter(name)
+  proof carries_on(old @heap, @heap, @stack)
+  cell
+}
+
+pub fn Machine.bind(edit self, env: EnvId, argument: CellId) -> EnvId {
+  claim @control == old @control
+
+  inner = @heap.bind(env, argument)
+  proof carries_on(old @heap, @heap, @stack)
+  inner
+}
 
 // Returns a function's body with `argument` for its parameter, not yet evaluated.
 pub fn Machine.open(edit self, function: CodeId, env: EnvId, argument: CellId) -> CellId {
   claim if @program.node(@program.function(function).body) is :global(name) {
     @global_cell(name) == result
+  }
+
+  claim @control == old @control
+  claim if (old self).is_sound()
+      and @is_idle()
+      and (old @heap).holds(argument)
+      and (old @heap).holds_function(function, env) {
+    @is_sound()
+      and (old @heap).closure(function, env) is :function(body)
+      and @heap.stands_for(result, body.given([(old @heap).meaning(argument)], 0))
+  }
+
+  proof if @heap.holds(argument) and @heap.holds_function(function, env) {
+    @applies(function, env, argument)
   }
 
   @suspend(@program.function(function).body, @heap.bind(env, argument))
@@ -98,6 +159,7 @@ pub fn Machine.open(edit self, function: CodeId, env: EnvId, argument: CellId) -
 pub fn Machine.collect(edit self, take others: Roots) {
   claim @heap.is_left_of(old @heap) and @heap.has_no_loose_ends()
   claim @heap.has_all(old others) and @has_its_cells()
+  claim @control == old @control and if (old self).is_sound() { @heap.keeps(old @heap) }
 
   var roots = take others
   for _, cell in @globals {
@@ -127,6 +189,9 @@ pub fn Machine.collect(edit self, take others: Roots) {
   }
 
   @heap.collect(roots)
+  proof if (old self).is_sound() {
+    is_kept(old @heap, @heap, @stack, (old self).focus(@control))
+  }
 }
 
 pub fn Machine.step(edit self) {
@@ -135,11 +200,15 @@ pub fn Machine.step(edit self) {
 
   // It starts no argument but the one whose value is wanted.
   claim @heap.starts_only(old @heap, if old @control is :force(cell) { cell } else { none })
+  claim if (old self).is_sound() { @heap.preserves(old @heap) }
+  claim (old self).is_loading() or (not @is_loading() and identical(@program, old @program))
 
   @control = match @control {
     :idle => panic("only a machine that has work is stepped")
     :load => {
       @loader.step(edit @program.own)
+      @heap.set_program(proof_only(@program))
+      proof @program.grew(old @program)
       if @loader.is_done() { :idle } else { :load }
     }
     :evaluate(code, env) => @evaluate(code, env)
@@ -156,6 +225,12 @@ fn Machine.evaluate(edit self, code: CodeId, env: EnvId) -> Control {
   // A function gets the very cell that it's applied to.
   claim if @program.node(code) is :function(_, _) and (old @stack).last() is some(:apply_to(cell)) {
     @binds(result, cell, env)
+  }
+
+  claim result is not :load
+  claim if (old self).can_do(:evaluate(code, env)) { @can_do(result) } by {
+    (old self).evaluates(code, env)
+    carries_on(old @heap, @heap, old @stack)
   }
 
   match @program.node(code) {
@@ -199,6 +274,12 @@ fn Machine.suspend(edit self, code: CodeId, env: EnvId) -> CellId {
       and within == env
   }
 
+  claim if (old self).has_sound_cells()
+      and @program.is_loaded()
+      and (old @heap).holds_code(code, env) {
+    @has_sound_cells() and @heap.stands_for(result, (old @heap).closure(code, env))
+  }
+
   match @program.node(code) {
     :local(position) => @heap.look_up(env, position)
     :global(_) => @global(code)
@@ -207,16 +288,42 @@ fn Machine.suspend(edit self, code: CodeId, env: EnvId) -> CellId {
 }
 
 fn Machine.global(edit self, code: CodeId) -> CellId {
+  claim @program.node(code) is :global(written) and @globals.get(written) == result
+  claim if (old self).has_sound_cells() and @program.is_loaded() {
+    @has_sound_cells() and @heap.stands_for(result, @program.meaning(code))
+  }
+
   name = @program.global(code)
   @globals.get(name) else @add_global(name, code)
 }
 
 fn Machine.add_global(edit self, take name: Text, code: CodeId) -> CellId {
-  cell = match @program.unfold(name) {
-    some(body) => @heap.add(:definition(code, @heap.add(:suspended(body, empty_env))))
-    none => @heap.add(:unknown(code))
+  spec is_ready =
+    (old self).has_sound_cells() and identical((old @program).meaning(code), :global(old name))
+
+  claim every other: Text {
+    @globals.get(other) == if other == name { result } else { (old @globals).get(other) }
   }
 
+  claim if is_ready { @has_sound_cells() }
+
+  cell = match @program.unfold(name) {
+    some(body) => {
+      proof @unfolds(name, body)
+      value = @heap.add(:suspended(body, empty_env))
+      prove if is_ready {
+        @heap.is_sound() and @heap.is_right(:definition(code, value), :global(name))
+      }
+
+      @heap.add(:definition(code, value))
+    }
+    none => {
+      prove @heap.rules().is_value(:global(name)) by { @heap.rules().reduces(:global(name)) }
+      @heap.add(:unknown(code))
+    }
+  }
+
+  prove if is_ready { @heap.is_sound() and @heap.stands_for(cell, :global(name)) }
   @globals[name] = cell
   cell
 }
@@ -225,6 +332,11 @@ fn Machine.force(edit self, cell: CellId) -> Control {
   // An argument's code is run only by starting it, and that can't happen twice.
   claim not @heap.is_suspended(cell)
   claim if result is :evaluate(_, _) { (old @heap).is_suspended(cell) }
+  claim @heap.starts_only(old @heap, cell) and result is not :load
+  claim if (old self).can_do(:force(cell)) { @can_do(result) } by {
+    (old @heap).look_at(cell)
+    carries_on(old @heap, @heap, old @stack)
+  }
 
   match @heap.cell(cell) {
     :suspended(code, env) => {
@@ -247,6 +359,12 @@ fn Machine.force(edit self, cell: CellId) -> Control {
 // Arranges for a suspended cell to get the value that's worked out next. If another cell is already
 // waiting for that value they share a frame, so that a loop doesn't grow the stack.
 fn Machine.start(edit self, cell: CellId) {
+  claim @heap.starts_only(old @heap, cell) and not @heap.is_suspended(cell)
+  claim if (old self).can_do(:force(cell)) { @can_do(:force(cell)) } by {
+    carries_on(old @heap, @heap, old @stack)
+    (old @heap).look_at(cell)
+  }
+
   @heap.start(cell)
   if @stack.last() is some(:update(waiting)) {
     @heap.finish(cell, waiting)
@@ -256,6 +374,12 @@ fn Machine.start(edit self, cell: CellId) {
 }
 
 fn Machine.give(edit self, value: CellId) -> Control {
+  claim result is not :load
+  claim if (old self).can_do(:give(value)) { @can_do(result) } by {
+    (old self).projects(value)
+    carries_on(old @heap, @heap, old @stack)
+  }
+
   match @stack.pop() else { return :idle } {
     :update(cell) => {
       @heap.finish(cell, value)
@@ -281,14 +405,23 @@ fn Machine.give(edit self, value: CellId) -> Control {
 }
 
 fn Machine.apply(edit self, callee: CellId, argument: CellId) -> Control {
-  claim if (old @heap).cell(callee) is :function(_, env) { @binds(result, argument, env) }
+  spec term = Plain<C>.apply((old @heap).meaning(callee), (old @heap).meaning(argument))
+  spec is_ready =
+    (old self).awaits(term) and (old @heap).holds_value(callee) and (old @heap).holds(argument)
 
+  claim if (old @heap).cell(callee) is :function(_, env) { @binds(result, argument, env) }
+  claim result is not :load
+  claim if is_ready { @can_do(result) } by { carries_on(old @heap, @heap, old @stack) }
+
+  proof if is_ready { @has_callee(callee, argument) }
   if @heap.cell(callee) is :function(function, env) {
+    proof if is_ready { @applies(function, env, argument) }
     return :evaluate(@program.function(function).body, @heap.bind(env, argument))
   }
 
   Spine { head, size } = @heap.spine(callee)
   application = @heap.add(:applied(callee, argument, Spine { head, size: size + 1 }))
+  proof carries_on(old @heap, @heap, @stack)
   if @heap.cell(head) is :constant(operation) and operation.arity() == size + 1 {
     @call(application, 0)
   } else {
@@ -298,6 +431,9 @@ fn Machine.apply(edit self, callee: CellId, argument: CellId) -> Control {
 
 // Evaluates an operation's next strict argument, or reduces it if there are no more.
 fn Machine.call(edit self, application: CellId, from: u32) -> Control {
+  spec is_ready =
+    (old self).awaits((old @heap).meaning(application)) and (old @heap).has_call(application)
+
   // An operation waits only for an argument that it's strict in.
   claim if @stack.size > old @stack.size {
     @stack.last() is some(:call(_, next))
@@ -305,6 +441,14 @@ fn Machine.call(edit self, application: CellId, from: u32) -> Control {
       and @heap.cell(@heap.spine(application).head) is :constant(operation)
       and operation.is_strict(next - 1)
       and result == :force(@heap.argument(application, next - 1))
+  }
+
+  claim result is not :load
+  claim if is_ready { @can_do(result) } by { carries_on(old @heap, @heap, old @stack) }
+
+  proof if is_ready {
+    @heap.look_at(application)
+    @heap.has_true_spine(application)
   }
 
   spine = @heap.spine(application)

@@ -57,11 +57,15 @@ pub type Program<C: Owned> {
 }
 
 pub fn Program.new(take library: Frozen<Library<C>>, take unfolding: Unfolding) -> Program<C> {
+  claim result.is_loaded()
+
   own = library.block.next()
   Program { library, unfolding, own }
 }
 
 pub fn Program.node(self, id: CodeId) -> read Node<C> {
+  claim if @is_loaded() { @is_node_of(result, @meaning(id)) } by { unfold @meaning(id) }
+
   if id < @own.start { @library.block.node(id) } else { @own.node(id) }
 }
 
@@ -85,6 +89,9 @@ pub fn Program.has_global(self, name: Str) -> Bool {
 // Returns what a global name unfolds to, or none if it stays as it is.
 pub fn Program.unfold(self, name: Str) -> CodeId? {
   claim (result is none) == (@unfolding.keeps_folded(name) or @library.body(name) is none)
+  claim if @is_in_order() and result is some(id) {
+    @library.body(name) is some(body) and identical(@meaning(id), plain(body, []))
+  }
 
   may_unfold = match @unfolding {
     :all => true
@@ -116,5 +123,41 @@ pub spec fn Program.meaning(self, id: CodeId) -> Plain<C> {
 pub spec fn Program.extends<C: Primitive>(self, earlier: Program<C>) -> Bool {
   identical(@rules(), earlier.rules()) and every id: CodeId {
     earlier.meaning(id) is :bound(-1) or identical(@meaning(id), earlier.meaning(id))
+  }
+}
+
+// Whether the job's own code comes after the library's.
+pub spec fn Program.is_in_order(self) -> Bool {
+  every id: CodeId { @library.block.source(id) is none or id < @own.start }
+}
+
+pub spec fn Program.is_loaded(self) -> Bool { @is_in_order() and @own.is_loaded() }
+
+pub spec fn Program.is_global(self, name: Text) -> Bool {
+  @own.globals.has(name) or @library.block.globals.has(name)
+}
+
+pub spec fn Program.is_node_of(self, node: Node<C>, term: Plain<C>) -> Bool {
+  match node {
+    :local(position) => identical(term, :bound(position))
+    :global(name) => identical(term, :global(name)) and @is_global(name)
+    :constant(constant) => identical(term, :constant(constant))
+    :function(_, body) => identical(term, :function(@meaning(body)))
+    :apply(a, b) => identical(term, :apply(@meaning(a), @meaning(b)))
+    :pair(a, b) => identical(term, :pair(@meaning(a), @meaning(b)))
+    :first(a) => identical(term, :first(@meaning(a)))
+    :second(a) => identical(term, :second(@meaning(a)))
+  }
+}
+
+pub proof fn Program.grew<C: Primitive>(self, earlier: Program<C>) {
+  require identical(@rules(), earlier.rules()), @own.extends(earlier.own)
+  claim @extends(earlier)
+
+  prove every id: CodeId {
+    earlier.meaning(id) is :bound(-1) or identical(@meaning(id), earlier.meaning(id))
+  } by {
+    unfold @meaning(id)
+    unfold earlier.meaning(id)
   }
 }

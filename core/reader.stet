@@ -200,7 +200,7 @@ fn Reader.plan(edit self, take shape: Shape, parts: [Task]) {
 fn Reader.enter<C: Primitive>(edit self, edit machine: Machine<C>, function: CodeId) -> CellId {
   wanted = machine.program.function(function).parameter
   name = @scope.enter(wanted, name => machine.program.has_global(name))
-  parameter = machine.add_parameter()
+  parameter = machine.add_parameter(proof_only(name))
   @terms[parameter] = Frozen.of(:name(name))
   @tasks.push(:build(:function(name)))
   parameter

@@ -270,3 +270,53 @@ proof fn Heap.kept(self, earlier: Heap<C>) {
 pub spec fn Heap.has_call(self, id: CellId) -> Bool {
   @at(id) is :applied(_, _, _) and @meaning(id).operation() is not none
 }
+
+// Evaluating a function's body with one more argument in its environment is like applying it.
+pub proof fn Heap.enters(self, body: Plain<C>, env: EnvId, argument: Plain<C>) {
+  spec inside = body.given(@values(env), 1)
+  spec entered = body.given([argument] + @values(env), 0)
+
+  require @holds_env(env), argument.fits_in(0), inside.fits_in(1)
+
+  claim entered.fits_in(0) and identical(entered, inside.given([argument], 0))
+  claim @rules().are_alike(:apply(:function(inside), argument), entered)
+
+  prove are_closed(@values(env)) by {
+    unfold @values(env)
+    unfold @holds_env(env)
+  }
+
+  body.takes_one_more(argument, @values(env), 0)
+  @rules().reduces(:apply(:function(inside), argument))
+}
+
+pub proof fn Heap.needs_no_env(self, code: CodeId) {
+  claim @holds_env(empty_env)
+  claim if @program.meaning(code).fits_in(0) {
+    identical(@closure(code, empty_env), @program.meaning(code))
+  }
+
+  if @program.meaning(code).fits_in(0) {
+    @program.meaning(code).is_left_alone(@values(empty_env), 0, 0)
+  }
+}
+
+// Whether each cell that could be linked to in `earlier` still can be, and stands for the same
+// term.
+pub spec fn Heap.preserves(self, earlier: Heap<C>) -> Bool {
+  identical(@rules(), earlier.rules()) and every id: CellId {
+    if earlier.holds(id) { @holds(id) and identical(@meaning(id), earlier.meaning(id)) }
+  }
+}
+
+pub spec fn Heap.stands_for(self, id: CellId, term: Plain<C>) -> Bool {
+  @holds(id) and identical(@meaning(id), term)
+}
+
+pub spec fn Heap.holds_code(self, code: CodeId, env: EnvId) -> Bool {
+  @holds_env(env) and @closure(code, env).fits_in(0)
+}
+
+pub spec fn Heap.holds_function(self, code: CodeId, env: EnvId) -> Bool {
+  @holds_code(code, env) and @program.meaning(code) is :function(_)
+}
