@@ -5,6 +5,7 @@ pub module
 import ./core/comparer { Comparer }
 import ./core/job { Job }
 import ./core/machine { Machine }
+import ./core/meaning { Plain, Rules, plain }
 import ./core/primitive
 import ./core/program { Library, Program }
 import ./core/reader { Reach, Reader }
@@ -83,6 +84,7 @@ pub fn Definitions.normal_form(
   take unfold: Unfolding = :all,
 ) -> Evaluation<C> {
   claim identical(result.job.machine.program.unfolding, unfold)
+  claim result.job.is_on_track() and result.job.is_about(@rules(unfold), [plain(subject, [])])
 
   @evaluation(subject, unfold, :everywhere)
 }
@@ -94,13 +96,34 @@ fn Definitions.evaluation(
   reach: Reach,
 ) -> Evaluation<C> {
   var machine = Machine.new(Program.new(@library, unfold))
+  spec term = subject
   root = machine.load(subject)
-  Evaluation { job: Job.new(machine, Reader<C>.new(root, reach)) }
+  prove plain(term, []).has_no_parameters() by {
+    prove every text: Text { not plain(term, []).has_parameter(text) } by {
+      meaning.plain_lacks(term, [], text)
+    }
+  }
+
+  goal = Reader<C>.new(root, reach, proof_only(machine.heap.meaning(root)))
+  Evaluation { job: Job.new(machine, goal) }
 }
 
 // Takes at most `fuel` more steps. If that's not enough it returns `:undecided`, and the next call
 // carries on from there. Once the job is done, each call returns the same answer for no fuel.
-pub fn Evaluation.run(edit self, fuel: Fuel) -> Outcome<Term<C>> { @job.run(fuel) }
+pub fn Evaluation.run(edit self, fuel: Fuel) -> Outcome<Term<C>> {
+  claim @job.is_about_the_same(old @job)
+      and if (old @job).is_on_track() {
+        @job.is_on_track()
+          and if result is :done(answer) {
+            is_normal_form(@job.machine.program.rules(), @job.goal.subject, answer)
+          }
+      } by {
+    @job.goal.is_right(@job.machine.heap)
+    prove Globals { names: @job.machine.program.globals() }.names == @job.machine.program.globals()
+  }
+
+  @job.run(fuel)
+}
 
 // The fuel that all of its runs have used.
 pub fn Evaluation.steps(self) -> Int { @job.steps }
@@ -132,3 +155,25 @@ pub fn Comparison.run(edit self, fuel: Fuel) -> Outcome<Verdict> { @job.run(fuel
 
 // The fuel that all of its runs have used.
 pub fn Comparison.steps(self) -> Int { @job.steps }
+
+// The rest is only for proofs. See proved.stet.
+
+spec fn Definitions.rules(self, unfold: Unfolding) -> Rules<C> {
+  Rules { library: @library.value, unfolding: unfold }
+}
+
+spec data Globals { names: List<Text> }
+
+// Whether substituting by hand, as core/meaning.stet does, reduces `subject` to `answer`.
+pub spec fn Definitions.has_normal_form(
+  self,
+  subject: Term<C>,
+  answer: Term<C>,
+  unfold: Unfolding,
+) -> Bool {
+  is_normal_form(@rules(unfold), plain(subject, []), answer)
+}
+
+spec fn is_normal_form<C: Primitive>(rules: Rules<C>, subject: Plain<C>, answer: Term<C>) -> Bool {
+  any globals: Globals { rules.has_normal_form(subject, answer, globals.names) }
+}

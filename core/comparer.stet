@@ -4,6 +4,7 @@
 import ./heap { CellId, Heap, Roots }
 import ./job { Goal }
 import ./machine { Machine }
+import ./meaning { Plain }
 import ./primitive { Primitive }
 
 pub type Verdict = same | different
@@ -59,6 +60,16 @@ pub Comparer<C: Primitive> is Goal<C, Verdict> {
   fn forget_freed(edit self, heap: Heap<C>) {
     @seen.retain(((left, right)) => not heap.is_free(left) and not heap.is_free(right))
   }
+
+  spec fn subjects(self) -> [Plain<C>] { [] }
+
+  spec fn found(self) -> Verdict? {
+    if @has_difference { :different } else if @pending.size == 0 { :same } else { none }
+  }
+
+  spec fn is_on_track(self, _heap: Heap<C>) -> Bool { false }
+  spec fn is_new(self) -> Bool { true }
+  fn stays_on_track(self, _before: ProofOnly<Heap<C>>, _after: ProofOnly<Heap<C>>) {}
 
   spec fn is_within(self, heap: Heap<C>) -> Bool {
     (every (left, right) in @pending { heap.has_cell(left) and heap.has_cell(right) })

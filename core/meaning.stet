@@ -23,7 +23,6 @@ pub spec type Plain<C: Owned> =
 // `around` has the enclosing parameters, with the nearest first.
 pub spec fn plain<C: Owned>(term: Term<C>, around: [Text]) -> Plain<C> {
   claim result.fits_in(around.size)
-  claim every name: Text { not result.has_parameter(name) }
 
   match term {
     :name(name) => if around.find(name) is some(index) { :bound(index) } else { :global(name) }
@@ -54,6 +53,10 @@ pub spec fn Plain.has_parameter(self, name: Text) -> Bool {
     :function(a) | :first(a) | :second(a) => a.has_parameter(name)
     :apply(a, b) | :pair(a, b) => a.has_parameter(name) or b.has_parameter(name)
   }
+}
+
+pub spec fn Plain.has_no_parameters(self) -> Bool {
+  every name: Text { not @has_parameter(name) }
 }
 
 // Puts arguments in place of the variables that are bound outside the nearest `depth` functions.
@@ -183,4 +186,36 @@ pub spec fn Rules.has_value(self, term: Plain<C>, value: Plain<C>) -> Bool {
   opaque
 
   any depth: Depth { identical(@evaluate(term, depth.count), some(value)) }
+}
+
+// Whether reducing a term everywhere comes to `answer`, with nothing captured. `globals` has the
+// answer's global names, and none of its parameters' names.
+pub spec fn Rules.has_normal_form(self, term: Plain<C>, answer: Term<C>, globals: [Text]) -> Bool {
+  opaque
+
+  any depth: Depth { @normalizes(term, answer, globals, depth.count) }
+}
+
+spec fn Rules.normalizes(
+  self,
+  term: Plain<C>,
+  answer: Term<C>,
+  globals: [Text],
+  depth: Int,
+) -> Bool {
+  match (@evaluate(term, depth) else { return false }, answer) {
+    (:global(a), :name(b)) => a == b and globals.has(a)
+    (:parameter(a), :name(b)) => a == b and not globals.has(a)
+    (:constant(a), :constant(b)) => identical(a, b)
+    (:function(inside), :function(name, body)) => {
+      not globals.has(name)
+        and not inside.has_parameter(name)
+        and @normalizes(inside.given([:parameter(name)], 0), body.value, globals, depth)
+    }
+    (:apply(a1, a2), :apply(b1, b2)) | (:pair(a1, a2), :pair(b1, b2)) => {
+      @normalizes(a1, b1.value, globals, depth) and @normalizes(a2, b2.value, globals, depth)
+    }
+    (:first(a), :first(b)) | (:second(a), :second(b)) => @normalizes(a, b.value, globals, depth)
+    else => false
+  }
 }

@@ -137,6 +137,14 @@ pub spec fn Program.is_global(self, name: Text) -> Bool {
   @own.globals.has(name) or @library.block.globals.has(name)
 }
 
+pub spec fn Program.globals(self) -> [Text] {
+  opaque
+
+  claim every name: Text { result.has(name) == @is_global(name) }
+
+  @own.globals.keys() + @library.block.globals.keys()
+}
+
 pub spec fn Program.is_node_of(self, node: Node<C>, term: Plain<C>) -> Bool {
   match node {
     :local(position) => identical(term, :bound(position))

@@ -1,10 +1,13 @@
 // Reads a cell back as a term. To read a cell is to have the machine evaluate it first, and to
 // quote one is to write it as it stands.
 
+part proofs/reader
+
 import ./code { CodeId }
 import ./heap { CellId, EnvId, Heap, Roots }
 import ./job { Goal }
 import ./machine { Machine }
+import ./meaning { Plain }
 import ./primitive { Primitive }
 import ./scope { Scope }
 import ./term { Term }
@@ -38,10 +41,23 @@ pub type Reader<C: Owned> {
   open: Map<CellId, Size> = Map(),
   // A name for each of those that was met inside itself.
   cycles: Map<CellId, Text> = Map(),
+  // The term that it's reading.
+  pub readonly subject: ProofOnly<Plain<C>>,
 }
 
-pub fn Reader.new(root: CellId, reach: Reach) -> Reader<C> {
-  Reader { reach, tasks: [:read(root)] }
+pub fn Reader.new<C: Primitive>(
+  root: CellId,
+  reach: Reach,
+  subject: ProofOnly<Plain<C>>,
+) -> Reader<C> {
+  claim result.is_new() and identical(result.subjects(), [subject])
+  claim every heap: Heap<C> {
+    if reach is :everywhere and heap.stands_for(root, subject) and subject.has_no_parameters() {
+      result.is_on_track(heap)
+    }
+  }
+
+  Reader { reach, tasks: [:read(root)], subject }
 }
 
 pub Reader<C: Primitive> is Goal<C, Term<C>> {
@@ -56,17 +72,25 @@ pub Reader<C: Primitive> is Goal<C, Term<C>> {
       every task in @tasks { task is not :read(_) or (old @tasks).has(task) }
     }
 
+    spec is_ready = machine.is_idle() and machine.is_sound() and @is_on_track(machine.heap)
     match @tasks.pop() else panic("only a reader that has work is stepped") {
       :read(cell) => match machine.demand(cell) {
-        some(value) => @write(edit machine, value)
+        some(value) => {
+          proof if is_ready { @has_read(old self, machine, cell, value) }
+          @write(edit machine, value)
+        }
         none => @tasks.push(:read(cell))
       }
       :quote(cell) => @write(edit machine, cell)
       :quote_code(code, env) => @write_code(edit machine, code, env)
-      :build(shape) => @build(shape)
+      :build(shape) => {
+        @build(shape)
+        proof if is_ready { @has_built(old self, machine.heap) }
+      }
       :remember(cell) => {
         @terms[cell] = @results[@results.size - 1]
         if not @cycles.is_empty() { @in_cycles.push(cell) }
+        proof if is_ready { @has_remembered(old self, machine.heap, cell) }
       }
       :close(argument) => @close(argument)
     }
@@ -89,7 +113,40 @@ pub Reader<C: Primitive> is Goal<C, Term<C>> {
     roots
   }
 
-  fn forget_freed(edit self, heap: Heap<C>) { @terms.retain((cell, _) => not heap.is_free(cell)) }
+  fn forget_freed(edit self, heap: Heap<C>) {
+    @terms.retain((cell, _) => not heap.is_free(cell))
+    prove every before: Heap<C> {
+      if (old self).is_on_track(before)
+          and heap.keeps(before)
+          and identical(heap.program, before.program)
+          and heap.has_all((old self).roots()) {
+        @is_on_track(heap)
+      }
+    } by {
+      unfold (old self).is_tidy(before)
+      unfold @is_tidy(heap)
+      @track(heap).still_leads_on(@track(before), @tasks, @results)
+    }
+  }
+
+  spec fn subjects(self) -> [Plain<C>] { [@subject] }
+
+  spec fn found(self) -> Term<C>? {
+    if @tasks.size == 0 { (try @results.first()).value } else { none }
+  }
+
+  // The proofs don't follow a reader that stops at the outermost form.
+  spec fn is_on_track(self, heap: Heap<C>) -> Bool {
+    @is_tidy(heap) and @track(heap).leads_on(@tasks, @results)
+  }
+
+  spec fn is_new(self) -> Bool {
+    @tasks.size == 1 and @tasks[0] is :read(_) and @results.size == 0 and @terms.size == 0
+  }
+
+  fn stays_on_track(self, before: ProofOnly<Heap<C>>, after: ProofOnly<Heap<C>>) {
+    proof if @is_on_track(before) and after.preserves(before) { @follows_heap(before, after) }
+  }
 
   spec fn is_within(self, heap: Heap<C>) -> Bool {
     (every cell, _ in @terms { heap.has_cell(cell) }) and every task in @tasks {
@@ -111,6 +168,21 @@ fn Reader.part(self, cell: CellId) -> Task {
 }
 
 fn Reader.write<C: Primitive>(edit self, edit machine: Machine<C>, cell: CellId) {
+  claim identical(@subject, old @subject)
+    and @reach == old @reach
+    and identical(machine.program, old machine.program)
+  claim machine.is_idle() == (old machine).is_idle()
+  claim if @reach is :outermost {
+    every task in @tasks { task is not :read(_) or (old @tasks).has(task) }
+  }
+
+  claim if (old self).can_write(old machine, cell) {
+    machine.is_sound() and @is_on_track(machine.heap)
+  } by {
+    @has_written(old self, old machine.heap, machine.heap, cell)
+  }
+
+  proof if @can_write(machine, cell) { machine.heap.look_at(cell) }
   if @terms.get(cell) is some(term) { return @results.push(term) }
 
   @tasks.push(:remember(cell))
@@ -192,12 +264,22 @@ fn self_applied<C: Owned>(name: Str) -> Frozen<Term<C>> {
 
 // Has the parts read from left to right, and then put together.
 fn Reader.plan(edit self, take shape: Shape, parts: [Task]) {
+  claim @tasks == old @tasks + [:build(shape)] + parts.reversed()
+
   @tasks.push(:build(shape))
   for part in reverse parts { @tasks.push(part) }
 }
 
 // Starts a function, whose body has to be read next. Returns the cell for its parameter.
 fn Reader.enter<C: Primitive>(edit self, edit machine: Machine<C>, function: CodeId) -> CellId {
+  claim machine.heap.extends(old machine.heap) and identical(machine.program, old machine.program)
+  claim machine.is_idle() == (old machine).is_idle()
+    and if (old machine).is_sound() { machine.is_sound() }
+
+  // The parameter's name is that of no global, and of no function that's still being written.
+  claim @tasks.last() is some(:build(:function(name)))
+    and @has_named(old self, machine.heap, result, name)
+
   wanted = machine.program.function(function).parameter
   name = @scope.enter(wanted, name => machine.program.has_global(name))
   parameter = machine.add_parameter(proof_only(name))
@@ -234,4 +316,12 @@ spec fn Task.is_among(self, roots: Roots) -> Bool {
     :quote_code(_, env) => roots.envs.has(env)
     :build(_) => true
   }
+}
+
+pub proof fn Reader.is_right<C: Primitive>(self, heap: Heap<C>) {
+  claim if @is_on_track(heap) and @found() is some(answer) {
+    heap.rules().has_normal_form(@subject, answer, heap.program.globals())
+  }
+
+  unfold @track(heap).leads_on(@tasks, @results)
 }

@@ -30,4 +30,10 @@ pub fn Scope.enter(edit self, wanted: Str, is_global: pure fn(Str) -> Bool) -> T
   name
 }
 
-pub fn Scope.leave(edit self, name: Str) { @names.swap_remove(name) }
+pub fn Scope.leave(edit self, name: Str) {
+  claim every other: Text {
+    @names.has(other) == ((old @names).has(other) and other != name)
+  }
+
+  @names.swap_remove(name)
+}

@@ -353,3 +353,251 @@ pub proof fn Plain.takes_one_more(self, argument: Plain<C>, others: [Plain<C>], 
 
   if self is :apply(_, b) | :pair(_, b) { b.takes_one_more(argument, others, depth) }
 }
+
+pub proof fn Plain.adds_no_parameter(self, argument: Plain<C>, depth: Int, name: Text) {
+  claim if @given([argument], depth).has_parameter(name) {
+    @has_parameter(name) or argument.has_parameter(name)
+  }
+
+  if self is :function(body) { body.adds_no_parameter(argument, depth + 1, name) }
+  if self is :first(a) | :second(a) | :apply(a, _) | :pair(a, _) {
+    a.adds_no_parameter(argument, depth, name)
+  }
+
+  if self is :apply(_, b) | :pair(_, b) { b.adds_no_parameter(argument, depth, name) }
+}
+
+pub proof fn plain_lacks<C: Owned>(term: Term<C>, around: [Text], name: Text) {
+  claim not plain(term, around).has_parameter(name)
+
+  if term is :function(parameter, body) { plain_lacks(body.value, [parameter] + around, name) }
+  if term is :first(a) | :second(a) | :apply(a, _) | :pair(a, _) {
+    plain_lacks(a.value, around, name)
+  }
+
+  if term is :apply(_, b) | :pair(_, b) { plain_lacks(b.value, around, name) }
+}
+
+spec fn all_lack<C: Owned>(terms: [Plain<C>], name: Text) -> Bool {
+  every term in terms { not term.has_parameter(name) }
+}
+
+proof fn Plain.arguments_lack(self, name: Text) {
+  claim @has_parameter(name) or all_lack(@arguments(), name)
+
+  if self is :apply(callee, _) { callee.arguments_lack(name) }
+}
+
+proof fn reply_lacks<C: Owned>(
+  reduction: Reduction<C>,
+  arguments: [Plain<C>],
+  values: [Plain<C>],
+  name: Text,
+) {
+  require all_lack(arguments, name), all_lack(values, name)
+  claim if replied(reduction, arguments, values) is some(term) { not term.has_parameter(name) }
+
+  if reduction is :inner(at, _) and values.get(at) is some(value) { value.arguments_lack(name) }
+  if reduction is :apply(a, b) | :pair(a, b) {
+    reply_lacks(a, arguments, values, name)
+    reply_lacks(b, arguments, values, name)
+  }
+}
+
+proof fn Rules.value_lacks(self, term: Plain<C>, depth: Int, name: Text) {
+  decreases (depth, 0)
+  claim if not term.has_parameter(name) and @evaluate(term, depth) is some(value) {
+    not value.has_parameter(name)
+  }
+
+  if depth <= 0 or term.has_parameter(name) { return }
+  prove every part: Plain<C> {
+    if not part.has_parameter(name) and @evaluate(part, depth - 1) is some(value) {
+      not value.has_parameter(name)
+    }
+  } by {
+    @value_lacks(part, depth - 1, name)
+  }
+
+  if term is :global(global) and @library.body(global) is some(body) { plain_lacks(body, [], name) }
+
+  if term is :apply(a, argument) and @evaluate(a, depth - 1) is some(callee) {
+    if callee is :function(body) { body.adds_no_parameter(argument, 0, name) }
+    call = Plain<C>.apply(callee, argument)
+    call.arguments_lack(name)
+    if call.operation() is some(operation)
+        and @evaluate_strict(operation, call.arguments(), depth - 1) is some(values) {
+      @values_lack(operation, call.arguments(), depth - 1, name)
+      if reply(operation, values) is some(reduction) {
+        reply_lacks(reduction, call.arguments(), values, name)
+      }
+    }
+  }
+}
+
+proof fn Rules.values_lack(self, operation: C, arguments: [Plain<C>], depth: Int, name: Text) {
+  require all_lack(arguments, name)
+  decreases (depth, arguments.size + 1)
+  claim if @evaluate_strict(operation, arguments, depth) is some(values) { all_lack(values, name) }
+
+  if arguments.last() is some(last) {
+    @value_lacks(last, depth, name)
+    @values_lack(operation, arguments[..arguments.size - 1], depth, name)
+  }
+}
+
+pub proof fn Rules.adds_no_parameter(self, term: Plain<C>, value: Plain<C>) {
+  require @has_value(term, value)
+  claim every name: Text {
+    if value.has_parameter(name) { term.has_parameter(name) }
+  } by {
+    prove every depth: Depth {
+      if identical(@evaluate(term, depth.count), some(value)) { term.has_parameter(name) }
+    } by {
+      @value_lacks(term, depth.count, name)
+    }
+  }
+}
+
+proof fn Rules.normalizes_deeper(
+  self,
+  term: Plain<C>,
+  answer: Term<C>,
+  globals: [Text],
+  depth: Int,
+  more: Int,
+) {
+  require depth <= more, @normalizes(term, answer, globals, depth)
+  claim @normalizes(term, answer, globals, more)
+
+  @deeper(term, depth, more)
+  spec both = (@evaluate(term, depth) else term, answer)
+  if both is (:function(inside), :function(name, body)) {
+    @normalizes_deeper(inside.given([:parameter(name)], 0), body.value, globals, depth, more)
+  }
+
+  if both is (:apply(a1, a2), :apply(b1, b2)) | (:pair(a1, a2), :pair(b1, b2)) {
+    @normalizes_deeper(a1, b1.value, globals, depth, more)
+    @normalizes_deeper(a2, b2.value, globals, depth, more)
+  }
+
+  if both is (:first(a), :first(b)) | (:second(a), :second(b)) {
+    @normalizes_deeper(a, b.value, globals, depth, more)
+  }
+}
+
+// A value's normal form is that of any term that has the value.
+pub proof fn Rules.stands_in(
+  self,
+  term: Plain<C>,
+  value: Plain<C>,
+  answer: Term<C>,
+  globals: [Text],
+) {
+  spec is_found = @has_normal_form(term, answer, globals)
+
+  require @has_value(term, value), @is_value(value), @has_normal_form(value, answer, globals)
+
+  claim is_found
+
+  prove every a: Depth {
+    if identical(@evaluate(term, a.count), some(value)) { is_found }
+  } by {
+    prove every b: Depth {
+      if @normalizes(value, answer, globals, b.count) { is_found }
+    } by {
+      enough = Depth { count: max(a.count, b.count) }
+      @deeper(term, a.count, enough.count)
+      @normalizes_deeper(value, answer, globals, b.count, enough.count)
+      if @evaluate(value, enough.count) is some(same) {
+        @finds(value, same, enough.count)
+        @has_one_value(value, value, same)
+      }
+
+      prove @normalizes(term, answer, globals, enough.count)
+    }
+  }
+}
+
+// Whether `answer` has a value's outermost form, and normal forms for its parts.
+pub spec fn Rules.has_normal_parts(
+  self,
+  value: Plain<C>,
+  answer: Term<C>,
+  globals: [Text],
+) -> Bool {
+  match (value, answer) {
+    (:global(a), :name(b)) => a == b and globals.has(a)
+    (:parameter(a), :name(b)) => a == b and not globals.has(a)
+    (:constant(a), :constant(b)) => identical(a, b)
+    (:function(inside), :function(name, body)) => {
+      not globals.has(name)
+        and not inside.has_parameter(name)
+        and @has_normal_form(inside.given([:parameter(name)], 0), body.value, globals)
+    }
+    (:apply(a1, a2), :apply(b1, b2)) | (:pair(a1, a2), :pair(b1, b2)) => {
+      @has_normal_form(a1, b1.value, globals) and @has_normal_form(a2, b2.value, globals)
+    }
+    (:first(a), :first(b)) | (:second(a), :second(b)) => @has_normal_form(a, b.value, globals)
+    else => false
+  }
+}
+
+// One depth is enough for a value and for two normal forms.
+proof fn Rules.finds_all(
+  self,
+  value: Plain<C>,
+  a1: Plain<C>,
+  b1: Term<C>,
+  a2: Plain<C>,
+  b2: Term<C>,
+  globals: [Text],
+) {
+  spec is_found = any depth: Depth {
+    identical(@evaluate(value, depth.count), some(value))
+      and @normalizes(a1, b1, globals, depth.count)
+      and @normalizes(a2, b2, globals, depth.count)
+  }
+
+  require @is_value(value), @has_normal_form(a1, b1, globals), @has_normal_form(a2, b2, globals)
+
+  claim is_found
+
+  prove every x: Depth {
+    if identical(@evaluate(value, x.count), some(value)) { is_found }
+  } by {
+    prove every y: Depth {
+      if @normalizes(a1, b1, globals, y.count) { is_found }
+    } by {
+      prove every z: Depth {
+        if @normalizes(a2, b2, globals, z.count) { is_found }
+      } by {
+        enough = Depth { count: max(x.count, max(y.count, z.count)) }
+        @deeper(value, x.count, enough.count)
+        @normalizes_deeper(a1, b1, globals, y.count, enough.count)
+        @normalizes_deeper(a2, b2, globals, z.count, enough.count)
+      }
+    }
+  }
+}
+
+pub proof fn Rules.puts_together(self, value: Plain<C>, answer: Term<C>, globals: [Text]) {
+  require @is_value(value), @has_normal_parts(value, answer, globals)
+  claim @has_normal_form(value, answer, globals)
+
+  if (value, answer) is (:function(inside), :function(name, body)) {
+    opened = inside.given([:parameter(name)], 0)
+    @finds_all(value, opened, body.value, opened, body.value, globals)
+  }
+
+  if (value, answer) is (:apply(a1, a2), :apply(b1, b2)) | (:pair(a1, a2), :pair(b1, b2)) {
+    @finds_all(value, a1, b1.value, a2, b2.value, globals)
+  }
+
+  if (value, answer) is (:first(a), :first(b)) | (:second(a), :second(b)) {
+    @finds_all(value, a, b.value, a, b.value, globals)
+  }
+
+  unfold @has_normal_form(value, answer, globals)
+  unfold @has_value(value, value)
+}

@@ -1,0 +1,485 @@
+// Why a normal form is the one that substituting by hand would give, with nothing captured.
+
+part of reader
+
+spec fn Reader.track<C: Primitive>(self, heap: Heap<C>) -> Track<C> {
+  Track { heap, subject: @subject }
+}
+
+// What holds of each task and each remembered term.
+spec fn Reader.is_tidy<C: Primitive>(self, heap: Heap<C>) -> Bool {
+  opaque
+
+  tasks = @tasks
+  @reach is :everywhere
+    and are_held(heap, tasks)
+    and are_in_scope(heap, tasks, @scope.names)
+    and every cell, term in @terms {
+      heap.holds(cell) and is_normal(heap, heap.meaning(cell), term.value)
+    }
+}
+
+spec fn is_normal<C: Primitive>(heap: Heap<C>, term: Plain<C>, answer: Term<C>) -> Bool {
+  heap.rules().has_normal_form(term, answer, heap.program.globals())
+}
+
+spec fn are_held<C: Primitive>(heap: Heap<C>, tasks: [Task]) -> Bool {
+  every task in tasks {
+    match task {
+      :read(cell) | :remember(cell) => heap.holds(cell)
+      :build(_) => true
+      :quote(_) | :quote_code(_, _) | :close(_) => false
+    }
+  }
+}
+
+// Whether each parameter that a cell mentions is in scope now, and will be when the cell is read.
+spec fn are_in_scope<C: Primitive>(heap: Heap<C>, tasks: [Task], names: Set<Text>) -> Bool {
+  every at, task in tasks {
+    if task is :read(cell) {
+      every name: Text {
+        if heap.meaning(cell).has_parameter(name) {
+          names.has(name) and every later in at..tasks.size { not tasks[later].ends(name) }
+        }
+      }
+    }
+  }
+}
+
+spec fn Task.ends(self, name: Text) -> Bool { self is :build(:function(ended)) and ended == name }
+
+spec data Track<C: Primitive> { heap: Heap<C>, subject: Plain<C> }
+
+// The term whose normal form the tasks need as their next result. It's none if they've gone wrong.
+spec fn Track.wanted(self, tasks: [Task], results: [Frozen<Term<C>>]) -> Plain<C>? {
+  decreases tasks.size
+
+  top = tasks.last() else return if results.size == 0 { @subject } else { none }
+  below = tasks[..tasks.size - 1]
+  match top {
+    :remember(cell) => {
+      value = @heap.meaning(cell)
+      rules = @heap.rules()
+      if rules.has_value(try @wanted(below, results), value) and rules.is_value(value) {
+        value
+      } else {
+        none
+      }
+    }
+    :build(:apply) | :build(:pair) => {
+      done = try results.last()
+      (left, right) = try @halves(top, try @wanted(below, results[..results.size - 1]))
+      if is_normal(@heap, left, done.value) { right } else { none }
+    }
+    :build(shape) => @inside(shape, try @wanted(below, results))
+    :read(cell) => {
+      build = try below.last()
+      (left, right) = try @halves(build, try @wanted(below[..below.size - 1], results))
+      if identical(right, @heap.meaning(cell)) { left } else { none }
+    }
+    :quote(_) | :quote_code(_, _) | :close(_) => none
+  }
+}
+
+spec fn Track.halves(self, build: Task, value: Plain<C>) -> (Plain<C>, Plain<C>)? {
+  if not @heap.rules().is_value(value) { return none }
+  if (build, value) is (:build(:apply), :apply(a, b)) | (:build(:pair), :pair(a, b)) {
+    (a, b)
+  } else {
+    none
+  }
+}
+
+spec fn Track.inside(self, shape: Shape, value: Plain<C>) -> Plain<C>? {
+  if not @heap.rules().is_value(value) { return none }
+  match (shape, value) {
+    (:first, :first(a)) | (:second, :second(a)) => a
+    (:function(name), :function(body))
+        if not @heap.program.globals().has(name) and not body.has_parameter(name) => {
+      body.given([:parameter(name)], 0)
+    }
+    else => none
+  }
+}
+
+// Whether the top task reads the term that's wanted, or else the last result is its normal form.
+spec fn Track.leads_on(self, tasks: [Task], results: [Frozen<Term<C>>]) -> Bool {
+  opaque
+
+  if tasks.last() is some(:read(cell)) {
+    identical(@wanted(tasks[..tasks.size - 1], results), some(@heap.meaning(cell)))
+  } else {
+    results.size > 0
+      and @accepts(tasks, results[..results.size - 1], results[results.size - 1].value)
+  }
+}
+
+spec fn Track.accepts(self, tasks: [Task], results: [Frozen<Term<C>>], answer: Term<C>) -> Bool {
+  @wanted(tasks, results) is some(term) and is_normal(@heap, term, answer)
+}
+
+proof fn Track.takes(self, tasks: [Task], results: [Frozen<Term<C>>]) {
+  require results.size > 0,
+    @accepts(tasks, results[..results.size - 1], results[results.size - 1].value)
+  claim @leads_on(tasks, results)
+
+  unfold @leads_on(tasks, results)
+}
+
+spec fn Track.is_like(self, earlier: Track<C>, tasks: [Task]) -> Bool {
+  identical(@subject, earlier.subject)
+    and identical(@heap.program, earlier.heap.program)
+    and every task in tasks {
+      if task is :read(cell) | :remember(cell) {
+        identical(@heap.meaning(cell), earlier.heap.meaning(cell))
+      }
+    }
+}
+
+proof fn Track.wants_the_same(self, earlier: Track<C>, tasks: [Task], results: [Frozen<Term<C>>]) {
+  require @is_like(earlier, tasks)
+  decreases tasks.size
+  claim identical(@wanted(tasks, results), earlier.wanted(tasks, results))
+
+  if tasks.size > 0 {
+    @wants_the_same(earlier, tasks[..tasks.size - 1], results)
+    if results.size > 0 {
+      @wants_the_same(earlier, tasks[..tasks.size - 1], results[..results.size - 1])
+    }
+
+    if tasks.size > 1 { @wants_the_same(earlier, tasks[..tasks.size - 2], results) }
+  }
+}
+
+proof fn Track.still_leads_on(self, earlier: Track<C>, tasks: [Task], results: [Frozen<Term<C>>]) {
+  require @is_like(earlier, tasks), earlier.leads_on(tasks, results)
+  claim @leads_on(tasks, results)
+
+  unfold @leads_on(tasks, results)
+  unfold earlier.leads_on(tasks, results)
+  if tasks.size > 0 { @wants_the_same(earlier, tasks[..tasks.size - 1], results) }
+  if results.size > 0 { @wants_the_same(earlier, tasks, results[..results.size - 1]) }
+}
+
+spec fn Reader.can_write<C: Primitive>(self, machine: Machine<C>, cell: CellId) -> Bool {
+  machine.is_sound() and machine.is_idle() and @is_at(machine.heap, cell)
+}
+
+// Whether the next thing to do is to write this value.
+spec fn Reader.is_at<C: Primitive>(self, heap: Heap<C>, cell: CellId) -> Bool {
+  @is_tidy(heap)
+    and heap.holds_value(cell)
+    and heap.is_sound()
+    and (every name: Text {
+      if heap.meaning(cell).has_parameter(name) { @scope.names.has(name) }
+    })
+    and @track(heap).wanted(@tasks, @results) is some(term)
+    and heap.rules().has_value(term, heap.meaning(cell))
+}
+
+// A value's normal form is what's wanted, whether or not it's to be remembered first.
+proof fn Track.is_written(
+  self,
+  tasks: [Task],
+  results: [Frozen<Term<C>>],
+  cell: CellId,
+  answer: Term<C>,
+) {
+  require @wanted(tasks, results) is some(term)
+    and @heap.rules().has_value(term, @heap.meaning(cell))
+  require @heap.rules().is_value(@heap.meaning(cell)), is_normal(@heap, @heap.meaning(cell), answer)
+  claim @accepts(tasks, results, answer)
+
+  if @wanted(tasks, results) is some(term) {
+    @heap.rules().stands_in(term, @heap.meaning(cell), answer, @heap.program.globals())
+  }
+}
+
+proof fn Reader.follows_heap<C: Primitive>(self, before: Heap<C>, after: Heap<C>) {
+  require @is_on_track(before), after.preserves(before)
+  claim if @is_new() or identical(after.program, before.program) { @is_on_track(after) }
+
+  unfold @is_tidy(before)
+  unfold @is_tidy(after)
+  if identical(after.program, before.program) {
+    @track(after).still_leads_on(@track(before), @tasks, @results)
+  } else if @is_new() {
+    unfold @track(before).leads_on(@tasks, @results)
+    unfold @track(after).leads_on(@tasks, @results)
+  }
+}
+
+// Whether it's `earlier` with its top task popped.
+spec fn Reader.has_popped(self, earlier: Reader<C>) -> Bool {
+  earlier.tasks.size > 0
+    and @tasks == earlier.tasks[..earlier.tasks.size - 1]
+    and @reach == earlier.reach
+    and identical(@subject, earlier.subject)
+}
+
+proof fn Reader.has_read<C: Primitive>(
+  self,
+  earlier: Reader<C>,
+  machine: Machine<C>,
+  cell: CellId,
+  value: CellId,
+) {
+  spec heap = machine.heap
+
+  require machine.is_sound(), machine.is_idle(), earlier.is_on_track(heap), @has_popped(earlier)
+  require earlier.tasks.last() == :read(cell), identical(self, Reader { ..earlier, tasks: @tasks })
+  require heap.holds_value(value), heap.rules().has_value(heap.meaning(cell), heap.meaning(value))
+
+  claim @can_write(machine, value)
+
+  unfold earlier.is_tidy(heap)
+  unfold @is_tidy(heap)
+  unfold earlier.track(heap).leads_on(earlier.tasks, @results)
+  heap.rules().adds_no_parameter(heap.meaning(cell), heap.meaning(value))
+}
+
+proof fn Reader.has_remembered<C: Primitive>(
+  self,
+  earlier: Reader<C>,
+  heap: Heap<C>,
+  cell: CellId,
+) {
+  require earlier.is_on_track(heap), @has_popped(earlier), earlier.tasks.last() == :remember(cell)
+  require identical(@results, earlier.results), identical(@scope, earlier.scope), @results.size > 0
+  require every other, term in @terms {
+    identical(some(term), if other == cell { @results.last() } else { earlier.terms.get(other) })
+  }
+
+  claim @is_on_track(heap)
+
+  unfold earlier.is_tidy(heap)
+  unfold @is_tidy(heap)
+  unfold earlier.track(heap).leads_on(earlier.tasks, @results)
+  @track(heap)
+    .is_written(@tasks, @results[..@results.size - 1], cell, @results[@results.size - 1].value)
+  @track(heap).takes(@tasks, @results)
+}
+
+// Whether `after` is `before` with its last results put together in this shape.
+spec fn Shape.builds<C: Owned>(self, before: [Frozen<Term<C>>], after: [Frozen<Term<C>>]) -> Bool {
+  used = if self is :apply | :pair { 2 } else { 1 }
+  if after.size == 0 or after.size - 1 + used != before.size { return false }
+  at = after.size - 1
+  identical(after[..at], before[..at]) and match (self, after[at].value) {
+    (:function(a), :function(b, body)) => a == b and identical(body, before[at])
+    (:apply, :apply(a, b)) | (:pair, :pair(a, b)) =>
+      identical(a, before[at]) and identical(b, before[at + 1])
+    (:first, :first(a)) | (:second, :second(a)) => identical(a, before[at])
+    else => false
+  }
+}
+
+proof fn Reader.has_built<C: Primitive>(self, earlier: Reader<C>, heap: Heap<C>) {
+  require earlier.is_on_track(heap), @has_popped(earlier), identical(@terms, earlier.terms)
+  require earlier.tasks.last() is some(:build(shape)) and shape.builds(earlier.results, @results)
+  require every name in earlier.scope.names {
+    @scope.names.has(name) or earlier.tasks[@tasks.size].ends(name)
+  }
+
+  claim @is_on_track(heap)
+
+  unfold earlier.is_tidy(heap)
+  unfold @is_tidy(heap)
+  unfold earlier.track(heap).leads_on(earlier.tasks, earlier.results)
+  at = @results.size - 1
+  prove @track(heap).wanted(@tasks, @results[..at]) is some(value)
+    and heap.rules().is_value(value)
+    and heap.rules().has_normal_parts(value, @results[at].value, heap.program.globals())
+  if @track(heap).wanted(@tasks, @results[..at]) is some(value) {
+    heap.rules().puts_together(value, @results[at].value, heap.program.globals())
+  }
+
+  @track(heap).takes(@tasks, @results)
+}
+
+// Whether it's `earlier` with one more result, for a value that has no parts or was met before.
+spec fn Reader.has_result<C: Primitive>(
+  self,
+  earlier: Reader<C>,
+  heap: Heap<C>,
+  cell: CellId,
+) -> Bool {
+  answer = @results.last() else return false
+  identical(@results[..@results.size - 1], earlier.results)
+    and if earlier.terms.get(cell) is some(term) {
+      identical(answer, term) and @tasks == earlier.tasks
+    } else {
+      @tasks == earlier.tasks + [:remember(cell)]
+        and heap.rules().has_normal_parts(heap.meaning(cell), answer.value, heap.program.globals())
+    }
+}
+
+// Whether it's `earlier` with the tasks for a value's parts.
+spec fn Reader.has_plan<C: Primitive>(
+  self,
+  earlier: Reader<C>,
+  heap: Heap<C>,
+  cell: CellId,
+) -> Bool {
+  started = earlier.tasks + [:remember(cell)]
+  identical(@results, earlier.results) and match heap.at(cell) {
+    :pair(a, b) => @tasks == started + [:build(:pair), :read(b), :read(a)]
+    :applied(a, b, _) => @tasks == started + [:build(:apply), :read(b), :read(a)]
+    :first_of(a) => @tasks == started + [:build(:first), :read(a)]
+    :second_of(a) => @tasks == started + [:build(:second), :read(a)]
+    else => false
+  }
+}
+
+// Whether it's `earlier` with the tasks for a function's body, and a new name for its parameter.
+spec fn Reader.has_entered<C: Primitive>(
+  self,
+  earlier: Reader<C>,
+  heap: Heap<C>,
+  cell: CellId,
+) -> Bool {
+  :function(inside) = heap.meaning(cell) else return false
+  [:remember(again), :build(:function(name)), :read(body)] =
+    @tasks[min(earlier.tasks.size, @tasks.size)..] else return false
+  again == cell
+    and @tasks[..earlier.tasks.size] == earlier.tasks
+    and identical(@results, earlier.results)
+    and not earlier.scope.names.has(name)
+    and not heap.program.globals().has(name)
+    and @scope.names.has(name)
+    and (every other in earlier.scope.names { @scope.names.has(other) })
+    and heap.stands_for(body, inside.given([:parameter(name)], 0))
+    and every other, term in @terms {
+      identical(some(term), earlier.terms.get(other))
+        or (heap.stands_for(other, :parameter(name))
+          and term.value is :name(written)
+          and written == name)
+    }
+}
+
+proof fn Reader.has_written<C: Primitive>(
+  self,
+  earlier: Reader<C>,
+  before: Heap<C>,
+  heap: Heap<C>,
+  cell: CellId,
+) {
+  require earlier.is_at(before, cell),
+    heap.extends(before),
+    heap.is_sound(),
+    identical(heap.program, before.program)
+  require @reach == earlier.reach, identical(@subject, earlier.subject)
+  require @has_entered(earlier, heap, cell)
+    or (identical(heap, before)
+      and identical(@terms, earlier.terms)
+      and identical(@scope, earlier.scope)
+      and (@has_result(earlier, heap, cell) or @has_plan(earlier, heap, cell)))
+  claim @is_on_track(heap)
+
+  unfold earlier.is_tidy(before)
+  if @has_entered(earlier, heap, cell) {
+    @track(heap).wants_the_same(@track(before), earlier.tasks, earlier.results)
+    prove earlier.is_at(heap, cell) by { unfold earlier.is_tidy(heap) }
+    @goes_inside(earlier, heap, cell)
+  } else if @has_plan(earlier, heap, cell) {
+    @goes_to_parts(earlier, heap, cell)
+  } else {
+    @goes_on(earlier, heap, cell)
+  }
+}
+
+proof fn Reader.goes_on<C: Primitive>(self, earlier: Reader<C>, heap: Heap<C>, cell: CellId) {
+  require earlier.is_at(heap, cell), @has_result(earlier, heap, cell), @reach == earlier.reach
+  require identical(@subject, earlier.subject),
+    identical(@terms, earlier.terms),
+    identical(@scope, earlier.scope)
+  claim @is_on_track(heap)
+
+  unfold earlier.is_tidy(heap)
+  unfold @is_tidy(heap)
+  answer = @results[@results.size - 1].value
+  if earlier.terms.has(cell) {
+    @track(heap).is_written(@tasks, earlier.results, cell, answer)
+  } else {
+    heap.rules().puts_together(heap.meaning(cell), answer, heap.program.globals())
+    prove @tasks[..@tasks.size - 1] == earlier.tasks
+  }
+
+  @track(heap).takes(@tasks, @results)
+}
+
+proof fn Reader.goes_to_parts<C: Primitive>(self, earlier: Reader<C>, heap: Heap<C>, cell: CellId) {
+  require earlier.is_at(heap, cell), @has_plan(earlier, heap, cell), @reach == earlier.reach
+  require identical(@subject, earlier.subject),
+    identical(@terms, earlier.terms),
+    identical(@scope, earlier.scope)
+  claim @is_on_track(heap)
+
+  heap.look_at(cell)
+  size = earlier.tasks.size
+  prove @tasks[..size] == earlier.tasks
+  prove identical(@track(heap).wanted(@tasks[..size + 1], @results), some(heap.meaning(cell)))
+  prove @is_tidy(heap) by {
+    unfold earlier.is_tidy(heap)
+    unfold @is_tidy(heap)
+  }
+
+  unfold @track(heap).leads_on(@tasks, @results)
+}
+
+proof fn Reader.goes_inside<C: Primitive>(self, earlier: Reader<C>, heap: Heap<C>, cell: CellId) {
+  require earlier.is_at(heap, cell), @has_entered(earlier, heap, cell), @reach == earlier.reach
+  require identical(@subject, earlier.subject)
+  claim @is_on_track(heap)
+
+  size = earlier.tasks.size
+  prove identical(@track(heap).wanted(@tasks[..size + 1], @results), some(heap.meaning(cell)))
+  if heap.meaning(cell) is :function(inside) and @tasks[size + 1] is :build(:function(name)) {
+    prove every other: Text {
+      if inside.given([:parameter(name)], 0).has_parameter(other) {
+        other == name or inside.has_parameter(other)
+      }
+    } by {
+      inside.adds_no_parameter(:parameter(name), 0, other)
+    }
+
+    heap.rules().reduces(:parameter(name))
+    prove every _, term in @terms {
+      if term.value is :name(written) and written == name {
+        is_normal(heap, :parameter(name), term.value)
+      }
+    } by {
+      heap.rules().puts_together(:parameter(name), term.value, heap.program.globals())
+    }
+  }
+
+  prove @is_tidy(heap) by {
+    unfold earlier.is_tidy(heap)
+    unfold @is_tidy(heap)
+  }
+
+  unfold @track(heap).leads_on(@tasks, @results)
+}
+
+// Whether it's `earlier` with a new name in scope, whose cell is `parameter`.
+spec fn Reader.has_named<C: Primitive>(
+  self,
+  earlier: Reader<C>,
+  heap: Heap<C>,
+  parameter: CellId,
+  name: Text,
+) -> Bool {
+  earlier.has_popped(self)
+    and heap.stands_for(parameter, :parameter(name))
+    and not earlier.scope.names.has(name)
+    and not heap.program.globals().has(name)
+    and @scope.names.has(name)
+    and (every other in earlier.scope.names { @scope.names.has(other) })
+    and every cell, term in @terms {
+      if cell == parameter {
+        term.value is :name(written) and written == name
+      } else {
+        identical(some(term), earlier.terms.get(cell))
+      }
+    }
+}

@@ -1,0 +1,19 @@
+// The rules that take more than one call to state. Each is proved, and none is ever run.
+// core/job.stet proves that it makes no difference how the fuel is split.
+
+import ./normalize { Definitions, Fuel, Primitive, Term, Unfolding }
+
+// A normal form is the one that substituting by hand would give, with nothing captured and no
+// folded definition unfolded.
+pub fn normal_forms_are_right<C: Primitive>(
+  definitions: Definitions<C>,
+  subject: Term<C>,
+  unfold: Unfolding,
+  fuel: Fuel,
+) -> ProofOnly<Bool> {
+  claim result
+
+  var job = definitions.normal_form(subject, unfold)
+  outcome = job.run(fuel)
+  proof_only(if outcome is :done(answer) { definitions.has_normal_form(subject, answer, unfold) })
+}
