@@ -144,14 +144,29 @@ pub fn Definitions.compare(
 ) -> Comparison<C> {
   claim identical(result.job.machine.program.unfolding, unfold)
   claim if (left, right) is (:name(a), :name(b)) and a == b { result.job.goal.has_only_one_cell() }
+  claim result.job.is_on_track()
+    and result.job.is_about(@rules(unfold), [plain(left, []), plain(right, [])])
 
   var machine = Machine.new(Program.new(@library, unfold))
-  goal = Comparer<C>.new(machine.load(left), machine.load(right))
+  (left_cell, right_cell) = (machine.load(left), machine.load(right))
+  goal = Comparer.new(machine, left_cell, right_cell)
   Comparison { job: Job.new(machine, goal) }
 }
 
 // Works as `Evaluation.run` does.
-pub fn Comparison.run(edit self, fuel: Fuel) -> Outcome<Verdict> { @job.run(fuel) }
+pub fn Comparison.run(edit self, fuel: Fuel) -> Outcome<Verdict> {
+  claim @job.is_about_the_same(old @job)
+      and if (old @job).is_on_track() {
+        @job.is_on_track()
+          and if result is :done(:same) {
+            not @job.machine.program.rules().differ(@job.goal.terms.0, @job.goal.terms.1)
+          }
+      } by {
+    @job.goal.is_right(@job.machine.heap)
+  }
+
+  @job.run(fuel)
+}
 
 // The fuel that all of its runs have used.
 pub fn Comparison.steps(self) -> Int { @job.steps }
@@ -176,4 +191,9 @@ pub spec fn Definitions.has_normal_form(
 
 spec fn is_normal_form<C: Primitive>(rules: Rules<C>, subject: Plain<C>, answer: Term<C>) -> Bool {
   any globals: Globals { rules.has_normal_form(subject, answer, globals.names) }
+}
+
+// Whether reducing two terms by hand, piece by piece, would ever find a difference.
+pub spec fn Definitions.differ(self, left: Term<C>, right: Term<C>, unfold: Unfolding) -> Bool {
+  @rules(unfold).differ(plain(left, []), plain(right, []))
 }

@@ -17,3 +17,18 @@ pub fn normal_forms_are_right<C: Primitive>(
   outcome = job.run(fuel)
   proof_only(if outcome is :done(answer) { definitions.has_normal_form(subject, answer, unfold) })
 }
+
+// Two terms that differ are never called the same.
+pub fn no_difference_is_missed<C: Primitive>(
+  definitions: Definitions<C>,
+  left: Term<C>,
+  right: Term<C>,
+  unfold: Unfolding,
+  fuel: Fuel,
+) -> ProofOnly<Bool> {
+  claim result
+
+  var job = definitions.compare(left, right, unfold)
+  outcome = job.run(fuel)
+  proof_only(if definitions.differ(left, right, unfold) { outcome is not :done(:same) })
+}

@@ -1,24 +1,40 @@
 // Compares two cells piece by piece, from the outside in and from left to right. It evaluates a
 // piece only when it gets there, and stops at the first difference.
 
+part proofs/comparer
+
 import ./heap { CellId, Heap, Roots }
 import ./job { Goal }
 import ./machine { Machine }
-import ./meaning { Plain }
+import ./meaning { Limit, Plain, unused_name }
 import ./primitive { Primitive }
 
 pub type Verdict = same | different
 
-pub type Comparer<C> {
+pub type Comparer<C: Owned> {
   pending: List<(CellId, CellId)>,
   // Values whose parts have been compared or are pending. Skipping those keeps shared parts from
   // costing exponential time.
   seen: Set<(CellId, CellId)> = Set(),
   has_difference: Bool = false,
+  // The terms that it's comparing.
+  pub readonly terms: ProofOnly<(Plain<C>, Plain<C>)>,
 }
 
-pub fn Comparer.new(left: CellId, right: CellId) -> Comparer<C> {
-  Comparer { pending: [(left, right)] }
+pub fn Comparer.new<C: Primitive>(machine: Machine<C>, left: CellId, right: CellId) -> Comparer<C> {
+  spec heap = machine.heap
+
+  claim identical(result.terms, (heap.meaning(left), heap.meaning(right)))
+  claim if heap.holds(left) and heap.holds(right) { result.is_on_track(heap) } by {
+    unfold result.misses_nothing(heap)
+  }
+
+  claim result.has_only_one_cell() == (left == right)
+
+  Comparer {
+    pending: [(left, right)],
+    terms: proof_only((heap.meaning(left), heap.meaning(right))),
+  }
 }
 
 pub Comparer<C: Primitive> is Goal<C, Verdict> {
@@ -34,13 +50,22 @@ pub Comparer<C: Primitive> is Goal<C, Verdict> {
         and @pending == (old @pending)[..old @pending.size - 1]
     }
 
+    spec is_ready = machine.is_idle()
+      and machine.is_sound()
+      and @is_on_track(machine.heap)
+      and not @has_difference
     (left, right) = @pending.pop() else panic("only a comparer that has work is stepped")
+    proof if is_ready and left == right { @passes_one_cell(old self, machine.heap, left) }
     if left == right { return }
 
     left_value = machine.demand(left) else return @pending.push((left, right))
     right_value = machine.demand(right) else return @pending.push((left, right))
     if left_value != right_value and @seen.add((left_value, right_value)) {
       @compare(edit machine, left_value, right_value)
+    }
+
+    proof if is_ready and not @has_difference {
+      @passes(old self, old machine.heap, machine.heap, left_value, right_value)
     }
   }
 
@@ -59,17 +84,33 @@ pub Comparer<C: Primitive> is Goal<C, Verdict> {
 
   fn forget_freed(edit self, heap: Heap<C>) {
     @seen.retain(((left, right)) => not heap.is_free(left) and not heap.is_free(right))
+    prove every before: Heap<C> {
+      if (old self).is_on_track(before) and heap.keeps(before) and not @has_difference {
+        @misses_nothing(heap)
+      }
+    } by {
+      @stays_so(old self, before, heap)
+    }
   }
 
-  spec fn subjects(self) -> [Plain<C>] { [] }
+  spec fn subjects(self) -> [Plain<C>] { [@terms.0, @terms.1] }
 
   spec fn found(self) -> Verdict? {
     if @has_difference { :different } else if @pending.size == 0 { :same } else { none }
   }
 
-  spec fn is_on_track(self, _heap: Heap<C>) -> Bool { false }
+  spec fn is_on_track(self, heap: Heap<C>) -> Bool {
+    @is_held(heap) and (@has_difference or @misses_nothing(heap))
+  }
+
+  // It doesn't depend on the program's names, so it needn't wait for the code to load.
   spec fn is_new(self) -> Bool { true }
-  fn stays_on_track(self, _before: ProofOnly<Heap<C>>, _after: ProofOnly<Heap<C>>) {}
+
+  fn stays_on_track(self, before: ProofOnly<Heap<C>>, after: ProofOnly<Heap<C>>) {
+    proof if @is_on_track(before) and after.preserves(before) and not @has_difference {
+      @stays_so(self, before, after)
+    }
+  }
 
   spec fn is_within(self, heap: Heap<C>) -> Bool {
     (every (left, right) in @pending { heap.has_cell(left) and heap.has_cell(right) })
@@ -84,10 +125,29 @@ fn Comparer.compare<C: Primitive>(
   left: CellId,
   right: CellId,
 ) {
+  spec is_ready = (old machine).is_idle()
+    and (old machine).is_sound()
+    and (old machine).heap.holds_value(left)
+    and (old machine).heap.holds_value(right)
+
+  claim machine.heap.extends(old machine.heap) and identical(machine.program, old machine.program)
+  claim (old @pending).is_prefix_of(@pending) and (@has_difference or not old @has_difference)
+  claim if is_ready and (old self).is_held(old machine.heap) {
+    machine.is_idle()
+      and machine.is_sound()
+      and @is_held(machine.heap)
+      and (@has_difference or @covers(machine.heap, left, right))
+  }
+
+  proof if is_ready {
+    machine.heap.look_at(left)
+    machine.heap.look_at(right)
+  }
+
   match (machine.heap.cell(left), machine.heap.cell(right)) {
-    (:constant(a), :constant(b)) => @has_difference = a != b
+    (:constant(a), :constant(b)) => if a != b { @has_difference = true }
     (:function(a, a_env), :function(b, b_env)) => {
-      parameter = machine.add_parameter(proof_only(""))
+      parameter = machine.add_parameter(proof_only(parameter_name(machine.heap, left, right)))
       @pending.push((machine.open(a, a_env, parameter), machine.open(b, b_env, parameter)))
     }
     (:pair(a1, a2), :pair(b1, b2)) | (:applied(a1, a2, _), :applied(b1, b2, _)) => {
@@ -101,4 +161,13 @@ fn Comparer.compare<C: Primitive>(
 
 pub spec fn Comparer.has_only_one_cell(self) -> Bool {
   @pending.size == 1 and @pending[0].0 == @pending[0].1 and not @has_difference
+}
+
+pub proof fn Comparer.is_right<C: Primitive>(self, heap: Heap<C>) {
+  claim if @is_on_track(heap) and @found() is some(:same) {
+    not heap.rules().differ(@terms.0, @terms.1)
+  }
+
+  unfold @misses_nothing(heap)
+  unfold heap.rules().differ(@terms.0, @terms.1)
 }

@@ -6,7 +6,8 @@ test "comparing two endless streams doesn't fill the heap" {
   var library = Library<Constant>.new()
   library.define("from", parsed(`\n. (n, from (add n 1))`))
   var machine = Machine.new(Program.new(Frozen.of(library), :all))
-  goal = Comparer<Constant>.new(machine.load(parsed("from 2")), machine.load(parsed("(from 1).2")))
+  (left, right) = (machine.load(parsed("from 2")), machine.load(parsed("(from 1).2")))
+  goal = Comparer.new(machine, left, right)
   var job = Job<Constant, Verdict, Comparer<Constant>>.new(machine, goal)
 
   expect job.run(1_000_000) == :undecided

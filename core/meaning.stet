@@ -219,3 +219,56 @@ spec fn Rules.normalizes(
     else => false
   }
 }
+
+// Whether reducing two terms by hand, piece by piece, would ever find a difference.
+pub spec fn Rules.differ(self, a: Plain<C>, b: Plain<C>) -> Bool {
+  opaque
+
+  any limit: Limit { @differ_within(a, b, limit.levels, limit.depth) }
+}
+
+pub spec data Limit { levels: Int, depth: Int }
+
+// Whether they differ in their outermost `levels` of pieces.
+pub spec fn Rules.differ_within(self, a: Plain<C>, b: Plain<C>, levels: Int, depth: Int) -> Bool {
+  decreases (levels, 0)
+
+  levels > 0
+    and (@evaluate(a, depth), @evaluate(b, depth)) is (some(left), some(right))
+    and @values_differ(left, right, levels - 1, depth)
+}
+
+pub spec fn Rules.values_differ(
+  self,
+  left: Plain<C>,
+  right: Plain<C>,
+  levels: Int,
+  depth: Int,
+) -> Bool {
+  decreases (levels, 1)
+
+  not identical(left, right) and match (left, right) {
+    (:constant(a), :constant(b)) => a != b
+    (:function(a), :function(b)) => {
+      parameter = Plain<C>.parameter(unused_name(a, b))
+      @differ_within(a.given([parameter], 0), b.given([parameter], 0), levels, depth)
+    }
+    (:apply(a1, a2), :apply(b1, b2)) | (:pair(a1, a2), :pair(b1, b2)) => {
+      @differ_within(a1, b1, levels, depth) or @differ_within(a2, b2, levels, depth)
+    }
+    (:first(a), :first(b)) | (:second(a), :second(b)) => @differ_within(a, b, levels, depth)
+    else => true
+  }
+}
+
+// A name for a parameter that neither term has.
+pub spec fn unused_name<C: Owned>(a: Plain<C>, b: Plain<C>) -> Text {
+  opaque
+
+  claim not a.has_parameter(result) and not b.has_parameter(result) by {
+    a.has_none_longer(result)
+    b.has_none_longer(result)
+  }
+
+  repeated_byte('x', max(a.longest_name(), b.longest_name()) + 1)
+}

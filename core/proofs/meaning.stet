@@ -601,3 +601,39 @@ pub proof fn Rules.puts_together(self, value: Plain<C>, answer: Term<C>, globals
   unfold @has_normal_form(value, answer, globals)
   unfold @has_value(value, value)
 }
+
+spec fn Plain.longest_name(self) -> Int {
+  claim result >= 0
+
+  match self {
+    :parameter(name) => name.size
+    :bound(_) | :global(_) | :constant(_) => 0
+    :function(a) | :first(a) | :second(a) => a.longest_name()
+    :apply(a, b) | :pair(a, b) => max(a.longest_name(), b.longest_name())
+  }
+}
+
+proof fn Plain.has_none_longer(self, name: Text) {
+  claim name.size <= @longest_name() or not @has_parameter(name)
+}
+
+// Two terms differ only if their values do.
+pub proof fn Rules.differ_as_values(
+  self,
+  a: Plain<C>,
+  b: Plain<C>,
+  left: Plain<C>,
+  right: Plain<C>,
+  levels: Int,
+  depth: Int,
+) {
+  require @has_value(a, left), @has_value(b, right), @differ_within(a, b, levels, depth)
+  claim levels > 0 and @values_differ(left, right, levels - 1, depth)
+
+  if (@evaluate(a, depth), @evaluate(b, depth)) is (some(x), some(y)) {
+    @finds(a, x, depth)
+    @finds(b, y, depth)
+    @has_one_value(a, x, left)
+    @has_one_value(b, y, right)
+  }
+}
