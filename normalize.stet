@@ -119,7 +119,6 @@ pub fn Evaluation.run(edit self, fuel: Fuel) -> Outcome<Term<C>> {
           }
       } by {
     @job.goal.is_right(@job.machine.heap)
-    prove Globals { names: @job.machine.program.globals() }.names == @job.machine.program.globals()
   }
 
   @job.run(fuel)

@@ -27,7 +27,6 @@ pub fn reduce<C: Primitive>(edit heap: Heap<C>, operation: C, application: CellI
   spec var values: List<Plain<C>> = []
   operands.reserve(operation.arity())
   for position in 0..operation.arity() {
-    invariant operands.size == position and values.size == position
     invariant if is_ready {
       are_told(heap.rules(), operation, call.arguments()[..position], values, operands)
     }

@@ -141,7 +141,6 @@ pub fn Heap.set_program(edit self, program: ProofOnly<Program<C>>) {
   }
 
   @program = program
-  proof if program.extends(old @program) and (old self).is_sound() { @kept(old self) }
 }
 
 // Returns the cell that has an argument's value, or none if it hasn't been evaluated yet.
@@ -156,7 +155,6 @@ pub fn Heap.value_of(self, id: CellId) -> CellId? {
       @holds(at) and @rules().are_alike(@meaning(id), @meaning(at))
     }
 
-    proof if @is_sound() { @look_at(at) }
     at = next
   }
 
@@ -200,7 +198,6 @@ pub fn Heap.start(edit self, id: CellId) {
   require @cell(id) is :suspended(_, _) | :suspended_call(_, _)
 
   @cells[u32(id)] = :running
-  proof @changed(old self, id)
 }
 
 // Records that a running argument comes to `other`, which is a value or another running argument.
@@ -353,8 +350,6 @@ fn Heap.reachable(self, take roots: Roots) -> (List<Bool>, List<Bool>) {
     invariant @is_traced(old roots, Marks { cells: is_live_cell, envs: is_live_env, pending })
 
     while pending.envs.pop() is some(env) {
-      invariant @is_traced(old roots, Marks { cells: is_live_cell, envs: is_live_env, pending })
-
       if replace(edit is_live_env[u32(env)], true) { continue }
       if not @has_env(env) { panic("an environment that's in use is never freed") }
       pending.cells.push(@binding(env).argument)

@@ -127,9 +127,7 @@ pub fn Machine.add_parameter(edit self, name: ProofOnly<Text>) -> CellId {
 pub fn Machine.bind(edit self, env: EnvId, argument: CellId) -> EnvId {
   claim @control == old @control
 
-  inner = @heap.bind(env, argument)
-  proof carries_on(old @heap, @heap, @stack)
-  inner
+  @heap.bind(env, argument)
 }
 
 // Returns a function's body with `argument` for its parameter, not yet evaluated.
@@ -163,7 +161,6 @@ pub fn Machine.collect(edit self, take others: Roots) {
 
   var roots = take others
   for _, cell in @globals {
-    invariant (old others).cells.is_prefix_of(roots.cells)
     invariant every name, kept in @globals { _rest.has(name) or roots.cells.has(kept) }
 
     roots.cells.push(cell)
@@ -175,9 +172,7 @@ pub fn Machine.collect(edit self, take others: Roots) {
     :force(cell) | :give(cell) => roots.cells.push(cell)
   }
 
-  spec gathered = roots.cells
   for at, frame in @stack {
-    invariant gathered.is_prefix_of(roots.cells)
     invariant every i in 0..at {
       if @stack[i] is :apply_to(cell) | :update(cell) | :call(cell, _) { roots.cells.has(cell) }
     }

@@ -161,11 +161,4 @@ pub spec fn Program.is_node_of(self, node: Node<C>, term: Plain<C>) -> Bool {
 pub proof fn Program.grew<C: Primitive>(self, earlier: Program<C>) {
   require identical(@rules(), earlier.rules()), @own.extends(earlier.own)
   claim @extends(earlier)
-
-  prove every id: CodeId {
-    earlier.meaning(id) is :bound(-1) or identical(@meaning(id), earlier.meaning(id))
-  } by {
-    unfold @meaning(id)
-    unfold earlier.meaning(id)
-  }
 }

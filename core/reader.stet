@@ -100,9 +100,7 @@ pub Reader<C: Primitive> is Goal<C, Term<C>> {
     claim every task in @tasks { task.is_among(result) }
 
     var roots = Roots {}
-    for at, task in @tasks {
-      invariant every done in @tasks[..at] { done.is_among(roots) }
-
+    for task in @tasks {
       match task {
         :read(cell) | :quote(cell) | :remember(cell) | :close(cell) => roots.cells.push(cell)
         :quote_code(_, env) => roots.envs.push(env)
@@ -322,6 +320,4 @@ pub proof fn Reader.is_right<C: Primitive>(self, heap: Heap<C>) {
   claim if @is_on_track(heap) and @found() is some(answer) {
     heap.rules().has_normal_form(@subject, answer, heap.program.globals())
   }
-
-  unfold @track(heap).leads_on(@tasks, @results)
 }

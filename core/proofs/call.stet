@@ -50,9 +50,6 @@ proof fn is_answered<C: Primitive>(
   claim heap.rules().follows_reply(call, operation, values)
   claim have_values(heap.rules(), call.arguments(), values, operands)
 
-  heap.look_at(application)
-  prove identical(meaning.operands(operation, values), operands)
-  unfold reply(operation, values)
   if call is :apply(callee, argument) { heap.rules().operates(callee, argument, operation, values) }
 }
 
@@ -116,9 +113,6 @@ proof fn has_parts_queued<C: Primitive>(
       and stands_for(heap, queue[0], left, arguments, values)
       and stands_for(heap, queue[1], right, arguments, values)
   }
-
-  unfold are_queued(heap, queue, parts, at + 1, arguments, values)
-  prove first_part(parts, at + 1) == first_part(parts, at) + part_count(parts[at])
 }
 
 spec fn part_count<C: Owned>(part: Reduction<C>) -> Int {
@@ -142,8 +136,4 @@ proof fn stay_queued<C: Primitive>(
     queue[..queue.size - 1] == was[part_count(parts[at])..]
   require stands_for(heap, queue[queue.size - 1], parts[at], arguments, values)
   claim are_queued(heap, queue, parts, at, arguments, values)
-
-  unfold are_queued(before, was, parts, at + 1, arguments, values)
-  unfold are_queued(heap, queue, parts, at, arguments, values)
-  prove first_part(parts, at + 1) == first_part(parts, at) + part_count(parts[at])
 }

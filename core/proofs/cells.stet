@@ -130,22 +130,6 @@ pub proof fn Heap.changed(self, earlier: Heap<C>, id: CellId) {
     @is_sound()
   }
 
-  prove every other: CellId {
-    if earlier.holds(other) {
-      @holds(other) and identical(@meaning(other), earlier.meaning(other))
-    }
-  }
-
-  prove every env: EnvId {
-    if earlier.holds_env(env) {
-      @holds_env(env) and identical(@values(env), earlier.values(env))
-    }
-  } by {
-    @keeps_values(earlier, env)
-  }
-
-  prove @extends(earlier)
-
   if earlier.is_sound() and (@at(id) is :free or earlier.is_right(@at(id), @meaning(id))) {
     prove every other: CellId {
       @at(other) is :free or @is_right(@at(other), @meaning(other))
@@ -162,16 +146,11 @@ proof fn Heap.keeps_values(self, earlier: Heap<C>, env: EnvId) {
   }
 
   claim @holds_env(env) and identical(@values(env), earlier.values(env))
-
-  unfold @values(env)
-  unfold earlier.values(env)
 }
 
 proof fn Heap.stays_right(self, earlier: Heap<C>, cell: Cell<C>, term: Plain<C>) {
   require @extends(earlier)
   claim if earlier.is_right(cell, term) { @is_right(cell, term) }
-
-  cases cell
 }
 
 // What's known of a cell that's in use.
@@ -212,8 +191,6 @@ proof fn Heap.bound(self, earlier: Heap<C>, env: EnvId, parent: EnvId, argument:
   }
 
   @changed(earlier, argument)
-  unfold @values(env)
-  unfold earlier.values(parent)
 }
 
 // Whether all that could be relied on in `earlier` still can be, unless it has been freed.
@@ -281,12 +258,9 @@ pub proof fn Heap.enters(self, body: Plain<C>, env: EnvId, argument: Plain<C>) {
   claim entered.fits_in(0) and identical(entered, inside.given([argument], 0))
   claim @rules().are_alike(:apply(:function(inside), argument), entered)
 
-  prove are_closed(@values(env)) by {
-    unfold @values(env)
-    unfold @holds_env(env)
-  }
-
   body.takes_one_more(argument, @values(env), 0)
+
+  // Applying a function is substituting its argument.
   @rules().reduces(:apply(:function(inside), argument))
 }
 

@@ -57,14 +57,6 @@ proof fn Comparer.stays_so<C: Primitive>(
   }
 
   claim @misses_nothing(after)
-
-  unfold earlier.misses_nothing(before)
-  prove every limit: Limit {
-    if agree(after, @pending, limit) { @is_clear(after, limit) }
-  } by {
-    prove agree(before, earlier.pending, limit)
-    prove earlier.is_clear(before, limit)
-  }
 }
 
 spec fn have_kept_meanings<C: Primitive>(
@@ -115,7 +107,6 @@ proof fn Comparer.passes_within<C: Primitive>(
   decreases limit.levels + 1
   claim earlier.is_clear(heap, limit) and values_agree(heap, left, right, limit)
 
-  unfold earlier.misses_nothing(heap)
   (a, b) = earlier.pending[earlier.pending.size - 1]
   shorter = Limit { ..limit, levels: limit.levels - 1 }
   if limit.levels >= 0 { @passes_within(earlier, heap, left, right, shorter) }
@@ -132,6 +123,7 @@ proof fn Comparer.passes_within<C: Primitive>(
     )
   }
 
+  // So the pair that was dropped hid nothing, and all that was pending before agrees.
   prove agree(heap, earlier.pending, limit)
 }
 
@@ -164,13 +156,6 @@ proof fn Comparer.passes_one_cell<C: Primitive>(
   require earlier.misses_nothing(heap), earlier.pending == @pending + [(cell, cell)]
   require identical(@terms, earlier.terms), identical(@seen, earlier.seen)
   claim @misses_nothing(heap)
-
-  unfold earlier.misses_nothing(heap)
-  prove every limit: Limit {
-    if agree(heap, @pending, limit) { @is_clear(heap, limit) }
-  } by {
-    prove agree(heap, earlier.pending, limit)
-  }
 }
 
 // What a parameter is called in proofs, when these two functions are compared.

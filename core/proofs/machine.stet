@@ -115,7 +115,6 @@ proof fn carries_on<C: Primitive>(before: Heap<C>, after: Heap<C>, stack: [Frame
   claim if stack.size > 0 { is_carried(before, after, stack[..stack.size - 1]) }
 
   carries(before, after, stack)
-  if stack.size > 0 { carries(before, after, stack[..stack.size - 1]) }
 }
 
 proof fn carries<C: Primitive>(before: Heap<C>, after: Heap<C>, stack: [Frame]) {
@@ -140,8 +139,6 @@ proof fn is_kept<C: Primitive>(before: Heap<C>, after: Heap<C>, stack: [Frame], 
   }
 
   claim wants(after, stack, term)
-
-  still_wants(before, after, stack, term, term)
 }
 
 proof fn Machine.evaluates(self, code: CodeId, env: EnvId) {
@@ -154,7 +151,6 @@ proof fn Machine.evaluates(self, code: CodeId, env: EnvId) {
     @is_entered(code, env, argument)
   }
 
-  @heap.rules().reduces(term)
   if @program.meaning(code) is :function(_) and @stack.last() is some(:apply_to(argument)) {
     @applies(code, env, argument)
   }
@@ -195,10 +191,7 @@ proof fn Machine.projects(self, value: CellId) {
   @heap.look_at(value)
   rules.reduces(:first(term))
   rules.reduces(:second(term))
-  if term is not :pair(_, _) {
-    rules.is_stuck(:first(term), term)
-    rules.is_stuck(:second(term), term)
-  }
+  if term is not :pair(_, _) { rules.is_stuck(:first(term), term) }
 }
 
 proof fn Machine.has_callee(self, callee: CellId, argument: CellId) {

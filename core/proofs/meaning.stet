@@ -49,9 +49,6 @@ proof fn Rules.deeper_strict(self, operation: C, arguments: [Plain<C>], depth: I
 
 proof fn Rules.finds(self, term: Plain<C>, value: Plain<C>, depth: Int) {
   claim if identical(@evaluate(term, depth), some(value)) { @has_value(term, value) }
-
-  unfold @has_value(term, value)
-  prove identical(@evaluate(term, Depth { count: depth }.count), @evaluate(term, depth))
 }
 
 // Two terms are alike if one comes to the other in a step, given enough depth.
@@ -92,10 +89,7 @@ pub proof fn Rules.reduces(self, term: Plain<C>) {
     :bound(_) | :parameter(_) | :constant(_) | :function(_) | :pair(_, _) => @is_value(term)
   }
 
-  @finds(term, term, 1)
-  if term is :global(name) and @unfolded(name) is some(body) { @steps_to(term, body, 1) }
   if term is :first(:pair(part, _)) | :second(:pair(_, part)) { @steps_to(term, part, 1) }
-  if term is :apply(:function(body), argument) { @steps_to(term, body.given([argument], 0), 1) }
 }
 
 // Whether a term is a projection of `value`, or an application of it, that no rule reduces.
@@ -110,12 +104,6 @@ pub spec fn Plain.is_stuck_on<C: Primitive>(self, value: Plain<C>) -> Bool {
 pub proof fn Rules.is_stuck(self, term: Plain<C>, value: Plain<C>) {
   require @is_value(value), term.is_stuck_on(value)
   claim @is_value(term)
-
-  prove every depth: Depth {
-    if identical(@evaluate(value, depth.count), some(value)) { @is_value(term) }
-  } by {
-    @finds(term, term, depth.count + 1)
-  }
 }
 
 pub spec fn Rules.has_strict_values(
@@ -144,10 +132,7 @@ proof fn Rules.finds_strict(self, operation: C, arguments: [Plain<C>], values: [
     identical(@evaluate_strict(operation, arguments, depth.count), some(values))
   }
 
-  if arguments.size == 0 {
-    prove identical(@evaluate_strict(operation, arguments, Depth { count: 0 }.count), some(values))
-    return
-  }
+  if arguments.size == 0 { return }
 
   at = arguments.size - 1
   @finds_strict(operation, arguments[..at], values[..at])
@@ -163,7 +148,6 @@ proof fn Rules.finds_strict(self, operation: C, arguments: [Plain<C>], values: [
         enough = Depth { count: max(others.count, last.count) }
         @deeper(arguments[at], last.count, enough.count)
         @deeper_strict(operation, arguments[..at], others.count, enough.count)
-        prove identical(@evaluate_strict(operation, arguments, enough.count), some(values))
       }
 
       unfold @has_value(arguments[at], values[at])
@@ -228,7 +212,6 @@ proof fn Rules.operates_at(
   claim @follows_reply(call, operation, values)
 
   least = max(a, b)
-  prove callee is not :function(_)
   if reply(operation, values) is some(reduction) {
     if replied(reduction, call.arguments(), values) is some(next) {
       prove every depth: Depth {
@@ -266,7 +249,6 @@ pub proof fn Rules.stay_alike(self, outer: Plain<C>, a: Plain<C>, b: Plain<C>) {
   prove every value: Plain<C> {
     @has_value(outer.with_focus(a), value) == @has_value(outer.with_focus(b), value)
   } by {
-    @keeps_value(outer, a, b, value)
     @keeps_value(outer, b, a, value)
   }
 }
@@ -509,10 +491,7 @@ pub proof fn Rules.stands_in(
       enough = Depth { count: max(a.count, b.count) }
       @deeper(term, a.count, enough.count)
       @normalizes_deeper(value, answer, globals, b.count, enough.count)
-      if @evaluate(value, enough.count) is some(same) {
-        @finds(value, same, enough.count)
-        @has_one_value(value, value, same)
-      }
+      if @evaluate(value, enough.count) is some(same) { @has_one_value(value, value, same) }
 
       prove @normalizes(term, answer, globals, enough.count)
     }
@@ -585,11 +564,6 @@ pub proof fn Rules.puts_together(self, value: Plain<C>, answer: Term<C>, globals
   require @is_value(value), @has_normal_parts(value, answer, globals)
   claim @has_normal_form(value, answer, globals)
 
-  if (value, answer) is (:function(inside), :function(name, body)) {
-    opened = inside.given([:parameter(name)], 0)
-    @finds_all(value, opened, body.value, opened, body.value, globals)
-  }
-
   if (value, answer) is (:apply(a1, a2), :apply(b1, b2)) | (:pair(a1, a2), :pair(b1, b2)) {
     @finds_all(value, a1, b1.value, a2, b2.value, globals)
   }
@@ -597,9 +571,6 @@ pub proof fn Rules.puts_together(self, value: Plain<C>, answer: Term<C>, globals
   if (value, answer) is (:first(a), :first(b)) | (:second(a), :second(b)) {
     @finds_all(value, a, b.value, a, b.value, globals)
   }
-
-  unfold @has_normal_form(value, answer, globals)
-  unfold @has_value(value, value)
 }
 
 spec fn Plain.longest_name(self) -> Int {
@@ -631,8 +602,6 @@ pub proof fn Rules.differ_as_values(
   claim levels > 0 and @values_differ(left, right, levels - 1, depth)
 
   if (@evaluate(a, depth), @evaluate(b, depth)) is (some(x), some(y)) {
-    @finds(a, x, depth)
-    @finds(b, y, depth)
     @has_one_value(a, x, left)
     @has_one_value(b, y, right)
   }

@@ -122,8 +122,6 @@ proof fn Track.takes(self, tasks: [Task], results: [Frozen<Term<C>>]) {
   require results.size > 0,
     @accepts(tasks, results[..results.size - 1], results[results.size - 1].value)
   claim @leads_on(tasks, results)
-
-  unfold @leads_on(tasks, results)
 }
 
 spec fn Track.is_like(self, earlier: Track<C>, tasks: [Task]) -> Bool {
@@ -156,9 +154,7 @@ proof fn Track.still_leads_on(self, earlier: Track<C>, tasks: [Task], results: [
   claim @leads_on(tasks, results)
 
   unfold @leads_on(tasks, results)
-  unfold earlier.leads_on(tasks, results)
   if tasks.size > 0 { @wants_the_same(earlier, tasks[..tasks.size - 1], results) }
-  if results.size > 0 { @wants_the_same(earlier, tasks, results[..results.size - 1]) }
 }
 
 spec fn Reader.can_write<C: Primitive>(self, machine: Machine<C>, cell: CellId) -> Bool {
@@ -199,14 +195,9 @@ proof fn Reader.follows_heap<C: Primitive>(self, before: Heap<C>, after: Heap<C>
   require @is_on_track(before), after.preserves(before)
   claim if @is_new() or identical(after.program, before.program) { @is_on_track(after) }
 
-  unfold @is_tidy(before)
-  unfold @is_tidy(after)
   if identical(after.program, before.program) {
     @track(after).still_leads_on(@track(before), @tasks, @results)
-  } else if @is_new() {
-    unfold @track(before).leads_on(@tasks, @results)
-    unfold @track(after).leads_on(@tasks, @results)
-  }
+  } else if @is_new() {}
 }
 
 // Whether it's `earlier` with its top task popped.
@@ -232,9 +223,6 @@ proof fn Reader.has_read<C: Primitive>(
 
   claim @can_write(machine, value)
 
-  unfold earlier.is_tidy(heap)
-  unfold @is_tidy(heap)
-  unfold earlier.track(heap).leads_on(earlier.tasks, @results)
   heap.rules().adds_no_parameter(heap.meaning(cell), heap.meaning(value))
 }
 
@@ -252,12 +240,8 @@ proof fn Reader.has_remembered<C: Primitive>(
 
   claim @is_on_track(heap)
 
-  unfold earlier.is_tidy(heap)
-  unfold @is_tidy(heap)
-  unfold earlier.track(heap).leads_on(earlier.tasks, @results)
   @track(heap)
     .is_written(@tasks, @results[..@results.size - 1], cell, @results[@results.size - 1].value)
-  @track(heap).takes(@tasks, @results)
 }
 
 // Whether `after` is `before` with its last results put together in this shape.
@@ -395,8 +379,6 @@ proof fn Reader.goes_on<C: Primitive>(self, earlier: Reader<C>, heap: Heap<C>, c
     identical(@scope, earlier.scope)
   claim @is_on_track(heap)
 
-  unfold earlier.is_tidy(heap)
-  unfold @is_tidy(heap)
   answer = @results[@results.size - 1].value
   if earlier.terms.has(cell) {
     @track(heap).is_written(@tasks, earlier.results, cell, answer)
@@ -404,8 +386,6 @@ proof fn Reader.goes_on<C: Primitive>(self, earlier: Reader<C>, heap: Heap<C>, c
     heap.rules().puts_together(heap.meaning(cell), answer, heap.program.globals())
     prove @tasks[..@tasks.size - 1] == earlier.tasks
   }
-
-  @track(heap).takes(@tasks, @results)
 }
 
 proof fn Reader.goes_to_parts<C: Primitive>(self, earlier: Reader<C>, heap: Heap<C>, cell: CellId) {
@@ -419,10 +399,7 @@ proof fn Reader.goes_to_parts<C: Primitive>(self, earlier: Reader<C>, heap: Heap
   size = earlier.tasks.size
   prove @tasks[..size] == earlier.tasks
   prove identical(@track(heap).wanted(@tasks[..size + 1], @results), some(heap.meaning(cell)))
-  prove @is_tidy(heap) by {
-    unfold earlier.is_tidy(heap)
-    unfold @is_tidy(heap)
-  }
+  prove @is_tidy(heap)
 
   unfold @track(heap).leads_on(@tasks, @results)
 }
@@ -448,17 +425,10 @@ proof fn Reader.goes_inside<C: Primitive>(self, earlier: Reader<C>, heap: Heap<C
       if term.value is :name(written) and written == name {
         is_normal(heap, :parameter(name), term.value)
       }
-    } by {
-      heap.rules().puts_together(:parameter(name), term.value, heap.program.globals())
     }
   }
 
-  prove @is_tidy(heap) by {
-    unfold earlier.is_tidy(heap)
-    unfold @is_tidy(heap)
-  }
-
-  unfold @track(heap).leads_on(@tasks, @results)
+  prove @is_tidy(heap)
 }
 
 // Whether it's `earlier` with a new name in scope, whose cell is `parameter`.
