@@ -48,11 +48,21 @@ pub type Unfolding = program.Unfolding
 // The named terms that jobs may unfold. Starting a job doesn't copy them.
 pub type Definitions<C: Primitive> { library: Frozen<Library<C>> }
 
-pub fn Definitions.new() -> Definitions<C> { Definitions { library: Frozen.of(Library.new()) } }
+pub fn Definitions.new() -> Definitions<C> {
+  claim every title: Text { result.library.body(title) is none }
+
+  Definitions { library: Frozen.of(Library.new()) }
+}
 
 // The body may use any definition, including this one and those that are added later. A job that
 // has already started keeps the definitions that it started with.
 pub fn Definitions.define(edit self, title: Str, take body: Term<C>) fails AlreadyDefined {
+  claim fails == ((old @library).body(title) is not none)
+  claim identical(@library.body(title), (old @library).body(title) else body)
+  claim every other: Text {
+    other == title or identical(@library.body(other), (old @library).body(other))
+  }
+
   @library.edit_value(library => library.define(title, body))
 }
 
@@ -111,6 +121,7 @@ fn Definitions.evaluation(
 // Takes at most `fuel` more steps. If that's not enough it returns `:undecided`, and the next call
 // carries on from there. Once the job is done, each call returns the same answer for no fuel.
 pub fn Evaluation.run(edit self, fuel: Fuel) -> Outcome<Term<C>> {
+  claim @job.has_run(old @job, fuel, result)
   claim @job.is_about_the_same(old @job)
       and if (old @job).is_on_track() {
         @job.is_on_track()
@@ -154,6 +165,7 @@ pub fn Definitions.compare(
 
 // Works as `Evaluation.run` does.
 pub fn Comparison.run(edit self, fuel: Fuel) -> Outcome<Verdict> {
+  claim @job.has_run(old @job, fuel, result)
   claim @job.is_about_the_same(old @job)
       and if (old @job).is_on_track() {
         @job.is_on_track()

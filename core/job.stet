@@ -123,6 +123,19 @@ pub fn Job.collect(edit self) {
 
 // The rest is only for proofs.
 
+// Whether it's `earlier` after a run that kept to its fuel, and gave this outcome.
+pub spec fn Job.has_run(
+  self,
+  earlier: Job<C, Answer, G>,
+  fuel: Int,
+  outcome: Outcome<Answer>,
+) -> Bool {
+  identical(some(self), earlier.after(fuel)) and @steps <= earlier.steps + fuel and match outcome {
+    :done(answer) => identical(@answer, some(answer))
+    :undecided => @answer is none and @steps == earlier.steps + fuel
+  }
+}
+
 pub spec fn Job.is_on_track(self) -> Bool {
   @machine.is_sound()
     and @goal.is_on_track(@machine.heap)
