@@ -56,3 +56,15 @@ test "a value that contains itself shares its parts too" {
   var job = defined(["ring = (1, {doubled} (ring.2, x))"]).outermost_form(parsed("add ring.2.1 0"))
   expect job.run(plenty) is :done(:apply(:apply(:constant(:add), _), _))
 }
+
+test "a shared part is still shared after a smaller cycle beside it" {
+  var lines = List<Text>(), text = "(ring.2, x)"
+  for n in 0..40 {
+    lines.push("knot{n} = (0, (1, knot{n}.2))")
+    text = "let k = knot{n}.2.2; if k.1 (let x = (x, (k, x)); {text}) 0"
+  }
+
+  lines.push("ring = (1, let x = 0; {text})")
+  var job = defined(lines.map(line => line[..])).outermost_form(parsed("add ring.2.1 0"))
+  expect job.run(plenty) is :done(:apply(:apply(:constant(:add), _), _))
+}
