@@ -2,12 +2,15 @@
 
 pub module
 
+part core/proofs/jobs
+
 import ./core/comparer { Comparer }
+import ./core/heap { Heap }
 import ./core/job { Job }
 import ./core/machine { Machine }
 import ./core/meaning { Plain, Rules, plain }
 import ./core/primitive
-import ./core/program { Library, Program }
+import ./core/program { Library }
 import ./core/reader { Reach, Reader }
 import ./core/term
 
@@ -94,7 +97,8 @@ pub fn Definitions.normal_form(
   take unfold: Unfolding = :all,
 ) -> Evaluation<C> {
   claim identical(result.job.machine.program.unfolding, unfold)
-  claim result.job.is_on_track() and result.job.is_about(@rules(unfold), [plain(subject, [])])
+  claim result.is_on_track() and identical(result.rules(), @rules(unfold))
+  claim identical(result.job.goal.subject, plain(subject, []))
 
   @evaluation(subject, unfold, :everywhere)
 }
@@ -105,7 +109,7 @@ fn Definitions.evaluation(
   take unfold: Unfolding,
   reach: Reach,
 ) -> Evaluation<C> {
-  var machine = Machine.new(Program.new(@library, unfold))
+  var machine = Machine.new(@library, unfold)
   spec term = subject
   root = machine.load(subject)
   prove plain(term, []).has_no_parameters() by {
@@ -122,13 +126,11 @@ fn Definitions.evaluation(
 // carries on from there. Once the job is done, each call returns the same answer for no fuel.
 pub fn Evaluation.run(edit self, fuel: Fuel) -> Outcome<Term<C>> {
   claim @job.has_run(old @job, fuel, result)
-  claim @job.is_about_the_same(old @job)
-      and if (old @job).is_on_track() {
-        @job.is_on_track()
-          and if result is :done(answer) {
-            is_normal_form(@job.machine.program.rules(), @job.goal.subject, answer)
-          }
-      } by {
+  claim if (old self).is_on_track() {
+    @carries_on(old self)
+      and if result is :done(answer) { is_normal_form(@rules(), @job.goal.subject, answer) }
+  } by {
+    (old self).stays_on_track(fuel)
     @job.goal.is_right(@job.machine.heap)
   }
 
@@ -154,10 +156,10 @@ pub fn Definitions.compare(
 ) -> Comparison<C> {
   claim identical(result.job.machine.program.unfolding, unfold)
   claim if (left, right) is (:name(a), :name(b)) and a == b { result.job.goal.has_only_one_cell() }
-  claim result.job.is_on_track()
-    and result.job.is_about(@rules(unfold), [plain(left, []), plain(right, [])])
+  claim result.is_on_track() and identical(result.rules(), @rules(unfold))
+  claim identical(result.job.goal.terms, (plain(left, []), plain(right, [])))
 
-  var machine = Machine.new(Program.new(@library, unfold))
+  var machine = Machine.new(@library, unfold)
   (left_cell, right_cell) = (machine.load(left), machine.load(right))
   goal = Comparer.new(machine, left_cell, right_cell)
   Comparison { job: Job.new(machine, goal) }
@@ -166,13 +168,11 @@ pub fn Definitions.compare(
 // Works as `Evaluation.run` does.
 pub fn Comparison.run(edit self, fuel: Fuel) -> Outcome<Verdict> {
   claim @job.has_run(old @job, fuel, result)
-  claim @job.is_about_the_same(old @job)
-      and if (old @job).is_on_track() {
-        @job.is_on_track()
-          and if result is :done(:same) {
-            not @job.machine.program.rules().differ(@job.goal.terms.0, @job.goal.terms.1)
-          }
-      } by {
+  claim if (old self).is_on_track() {
+    @carries_on(old self)
+      and if result is :done(:same) { not @rules().differ(@job.goal.terms.0, @job.goal.terms.1) }
+  } by {
+    (old self).stays_on_track(fuel)
     @job.goal.is_right(@job.machine.heap)
   }
 

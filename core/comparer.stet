@@ -36,6 +36,8 @@ pub fn Comparer.new<C: Primitive>(machine: Machine<C>, left: CellId, right: Cell
 
 pub Comparer<C: Primitive> is Goal<C, Verdict> {
   fn answer(self) -> Verdict? {
+    claim result == @found()
+
     if @has_difference { :different } else if @pending.is_empty() { :same } else { none }
   }
 
@@ -45,6 +47,13 @@ pub Comparer<C: Primitive> is Goal<C, Verdict> {
       identical(machine, old machine)
         and @has_difference == old @has_difference
         and @pending == (old @pending)[..old @pending.size - 1]
+    }
+
+    claim identical(@terms, old @terms) and identical(machine.program, old machine.program)
+    claim if (old machine).is_idle()
+        and (old machine).is_sound()
+        and (old self).is_on_track(old machine.heap) {
+      machine.is_sound() and not machine.is_loading() and @is_on_track(machine.heap)
     }
 
     spec is_ready = machine.is_idle()
@@ -75,34 +84,20 @@ pub Comparer<C: Primitive> is Goal<C, Verdict> {
   }
 
   fn forget_freed(edit self, heap: Heap<C>) {
-    @seen.retain(((left, right)) => not heap.is_free(left) and not heap.is_free(right))
-    prove every before: Heap<C> {
-      if (old self).is_on_track(before) and heap.keeps(before) and not @has_difference {
-        @misses_nothing(heap)
+    claim if heap.has_all((old self).roots()) { @is_within(heap) }
+    claim identical(@terms, old @terms) and @found() == (old self).found()
+    claim every before: Heap<C> {
+      if (old self).is_on_track(before)
+          and heap.keeps(before)
+          and identical(heap.program, before.program)
+          and heap.has_all((old self).roots()) {
+        @is_on_track(heap)
       }
     } by {
-      @stays_so(old self, before, heap)
+      if not @has_difference { @stays_so(old self, before, heap) }
     }
-  }
 
-  spec fn subjects(self) -> [Plain<C>] { [@terms.0, @terms.1] }
-
-  spec fn found(self) -> Verdict? {
-    if @has_difference { :different } else if @pending.size == 0 { :same } else { none }
-  }
-
-  spec fn is_on_track(self, heap: Heap<C>) -> Bool {
-    @is_held(heap) and (@has_difference or @misses_nothing(heap))
-  }
-
-  // It doesn't depend on the program's names, so it needn't wait for the code to load.
-  spec fn is_new(self) -> Bool { true }
-
-  fn stays_on_track(self, _before: ProofOnly<Heap<C>>, _after: ProofOnly<Heap<C>>) {}
-
-  spec fn is_within(self, heap: Heap<C>) -> Bool {
-    (every (left, right) in @pending { heap.has_cell(left) and heap.has_cell(right) })
-      and every (left, right) in @seen { heap.has_cell(left) and heap.has_cell(right) }
+    @seen.retain(((left, right)) => not heap.is_free(left) and not heap.is_free(right))
   }
 }
 
@@ -145,6 +140,22 @@ fn Comparer.compare<C: Primitive>(
     // Each unknown and each parameter has just one cell, so those differ too.
     else => @has_difference = true
   }
+}
+
+// The rest is only for proofs.
+
+// Whether every cell that it will look at, or remembers, is in use.
+pub spec fn Comparer.is_within<C: Primitive>(self, heap: Heap<C>) -> Bool {
+  (every (left, right) in @pending { heap.has_cell(left) and heap.has_cell(right) })
+    and every (left, right) in @seen { heap.has_cell(left) and heap.has_cell(right) }
+}
+
+pub spec fn Comparer.is_on_track<C: Primitive>(self, heap: Heap<C>) -> Bool {
+  @is_held(heap) and (@has_difference or @misses_nothing(heap))
+}
+
+pub spec fn Comparer.found(self) -> Verdict? {
+  if @has_difference { :different } else if @pending.size == 0 { :same } else { none }
 }
 
 pub spec fn Comparer.has_only_one_cell(self) -> Bool {

@@ -2,57 +2,21 @@
 
 import ./heap { Heap, Roots }
 import ./machine { Machine }
-import ./meaning { Plain, Rules }
 import ./primitive { Primitive }
 
 // What the machine is being used for. A goal takes a step whenever the machine is idle.
+//
+// The claims about goals are on each goal, and not here. An importer's release would have to prove
+// a trait's claims again, and couldn't if its operations use a port, as one that logs does.
 pub trait Goal<C: Primitive, Answer>: Owned + Copy {
   answer(self) -> Answer?
-    claim identical(result, @found())
-
   step(edit self, edit machine: Machine<C>)
-    claim identical(@subjects(), (old self).subjects())
-      and identical(machine.program, old machine.program)
-    claim if (old machine).is_idle()
-        and (old machine).is_sound()
-        and (old self).is_on_track(old machine.heap) {
-          machine.is_sound() and not machine.is_loading() and @is_on_track(machine.heap)
-        }
 
   // What it still needs from the heap.
   roots(self) -> Roots
 
   // Drops what it knows about cells that have been freed, since their ids will be used again.
   forget_freed(edit self, heap: Heap<C>)
-    claim if heap.has_all((old self).roots()) { @is_within(heap) }
-    claim identical(@subjects(), (old self).subjects()) and (@is_new() or not (old self).is_new())
-    claim every before: Heap<C> {
-      if (old self).is_on_track(before)
-          and heap.keeps(before)
-          and identical(heap.program, before.program)
-          and heap.has_all((old self).roots()) {
-        @is_on_track(heap)
-      }
-    }
-
-  // Whether every cell and environment that it will look at, or remembers, is in use.
-  spec is_within(self, heap: Heap<C>) -> Bool
-
-  // The terms that it's about, and its answer for them.
-  spec subjects(self) -> [Plain<C>]
-  spec found(self) -> Answer?
-
-  // Whether all that it has done so far is right, and whether it has done nothing yet.
-  spec is_on_track(self, heap: Heap<C>) -> Bool
-  spec is_new(self) -> Bool
-
-  // A lemma, which does nothing. The machine's own steps don't put a goal off its track.
-  stays_on_track(self, before: ProofOnly<Heap<C>>, after: ProofOnly<Heap<C>>)
-    claim if @is_on_track(before)
-        and after.preserves(before)
-        and (@is_new() or identical(after.program, before.program)) {
-          @is_on_track(after)
-        }
 }
 
 // A number of steps.
@@ -63,7 +27,7 @@ pub type Outcome<Answer> = done(Answer) | undecided
 pub type Job<C: Primitive, Answer: Owned + Copy, G: Goal<C, Answer>> {
   pub readonly machine: Machine<C>,
   pub readonly goal: G,
-  answer: Answer? = none,
+  pub readonly answer: Answer? = none,
   pub readonly steps: Int = 0,
 }
 
@@ -82,11 +46,7 @@ pub fn Job.run(edit self, fuel: Fuel) -> Outcome<Answer> {
   claim identical(some(self), (old self).after(fuel))
   claim identical(result, if @answer is some(answer) { :done(answer) } else { :undecided })
 
-  // A job that's on track stays so, and so its answer is right.
-  claim @is_about_the_same(old self) and if (old self).is_on_track() { @is_on_track() }
-
   for used in 0..fuel {
-    invariant @is_about_the_same(old self) and if (old self).is_on_track() { @is_on_track() }
     invariant @steps == old @steps + used
     invariant identical(some(self), (old self).after(used))
 
@@ -104,18 +64,14 @@ fn Job.step(edit self) {
     @goal.step(edit @machine)
     @answer = @goal.answer()
   } else {
-    before: ProofOnly<Heap<C>> = proof_only(@machine.heap)
     @machine.step()
-    @goal.stays_on_track(before, proof_only(@machine.heap))
   }
 }
 
 pub fn Job.collect(edit self) {
-  // Nothing that the job can reach is freed or changed, and it remembers nothing that was freed.
-  claim @machine.has_its_cells() and @goal.is_within(@machine.heap)
+  // Nothing that the machine or the goal can reach is freed or changed.
+  claim @machine.has_its_cells() and @machine.heap.has_all((old @goal).roots())
   claim @machine.heap.has_no_loose_ends() and @machine.heap.is_left_of(old @machine.heap)
-  claim @is_about_the_same(old self)
-    and if (old self).is_on_track() and @answer is none { @is_on_track() }
 
   @machine.collect(@goal.roots())
   @goal.forget_freed(@machine.heap)
@@ -136,21 +92,6 @@ pub spec fn Job.has_run(
   }
 }
 
-pub spec fn Job.is_on_track(self) -> Bool {
-  @machine.is_sound()
-    and @goal.is_on_track(@machine.heap)
-    and (@goal.is_new() or not @machine.is_loading())
-    and (@answer is none or identical(@answer, @goal.found()))
-}
-
-pub spec fn Job.is_about(self, rules: Rules<C>, subjects: [Plain<C>]) -> Bool {
-  identical(@machine.program.rules(), rules) and identical(@goal.subjects(), subjects)
-}
-
-pub spec fn Job.is_about_the_same(self, earlier: Job<C, Answer, G>) -> Bool {
-  @is_about(earlier.machine.program.rules(), earlier.goal.subjects())
-}
-
 // The job after `fuel` steps, or after fewer if it's done by then. It's none if a step panics.
 pub spec fn Job.after(self, fuel: Int) -> Job<C, Answer, G>? {
   if fuel <= 0 { return self }
@@ -158,7 +99,7 @@ pub spec fn Job.after(self, fuel: Int) -> Job<C, Answer, G>? {
   if before.answer is not none { before } else { before.stepped() }
 }
 
-fn Job.stepped(self) -> Job<C, Answer, G>? {
+pub fn Job.stepped(self) -> Job<C, Answer, G>? {
   var next = copy self
   next.step()
   next

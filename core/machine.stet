@@ -8,7 +8,7 @@ import ./code { CodeId, Loader }
 import ./heap { CellId, EnvId, Heap, Roots, Spine, empty_env }
 import ./meaning { Plain, plain }
 import ./primitive { Primitive }
-import ./program { Program }
+import ./program { Library, Program, Unfolding }
 import ./term { Term }
 
 // What the next step does.
@@ -60,10 +60,12 @@ pub type Machine<C: Primitive> {
     if (old self).is_sound() { @is_sound() }
   }
 
-pub fn Machine.new(take program: Program<C>) -> Machine<C> {
-  proved require program.is_loaded()
-  claim result.is_sound() and result.is_ready_to_load() and identical(result.program, program)
+pub fn Machine.new(take library: Frozen<Library<C>>, take unfolding: Unfolding) -> Machine<C> {
+  claim result.is_sound() and result.is_ready_to_load()
+  claim identical(result.program.library, library)
+    and identical(result.program.unfolding, unfolding)
 
+  program = Program.new(library, unfolding)
   var heap = Heap<C>.new()
   heap.set_program(proof_only(program))
   Machine { program, heap, loader: Loader.new() }

@@ -50,7 +50,7 @@ pub fn Reader.new<C: Primitive>(
   reach: Reach,
   subject: ProofOnly<Plain<C>>,
 ) -> Reader<C> {
-  claim result.is_new() and identical(result.subjects(), [subject])
+  claim result.is_new() and identical(result.subject, subject)
   claim every heap: Heap<C> {
     if reach is :everywhere and heap.stands_for(root, subject) and subject.has_no_parameters() {
       result.is_on_track(heap)
@@ -62,6 +62,8 @@ pub fn Reader.new<C: Primitive>(
 
 pub Reader<C: Primitive> is Goal<C, Term<C>> {
   fn answer(self) -> Term<C>? {
+    claim identical(result, @found())
+
     if @tasks.is_empty() { @results[0].value } else { none }
   }
 
@@ -70,6 +72,13 @@ pub Reader<C: Primitive> is Goal<C, Term<C>> {
     claim machine.is_idle() == (old machine).is_idle() or (old @tasks).last() is some(:read(_))
     claim if @reach is :outermost {
       every task in @tasks { task is not :read(_) or (old @tasks).has(task) }
+    }
+
+    claim identical(@subject, old @subject) and identical(machine.program, old machine.program)
+    claim if (old machine).is_idle()
+        and (old machine).is_sound()
+        and (old self).is_on_track(old machine.heap) {
+      machine.is_sound() and not machine.is_loading() and @is_on_track(machine.heap)
     }
 
     spec is_ready = machine.is_idle() and machine.is_sound() and @is_on_track(machine.heap)
@@ -112,8 +121,12 @@ pub Reader<C: Primitive> is Goal<C, Term<C>> {
   }
 
   fn forget_freed(edit self, heap: Heap<C>) {
-    @terms.retain((cell, _) => not heap.is_free(cell))
-    prove every before: Heap<C> {
+    claim if heap.has_all((old self).roots()) { @is_within(heap) }
+    claim identical(@subject, old @subject)
+      and @tasks == old @tasks
+      and identical(@results, old @results)
+      and (@is_new() or not (old self).is_new())
+    claim every before: Heap<C> {
       if (old self).is_on_track(before)
           and heap.keeps(before)
           and identical(heap.program, before.program)
@@ -121,39 +134,10 @@ pub Reader<C: Primitive> is Goal<C, Term<C>> {
         @is_on_track(heap)
       }
     } by {
-      unfold (old self).is_tidy(before)
-      unfold @is_tidy(heap)
       @track(heap).still_leads_on(@track(before), @tasks, @results)
     }
-  }
 
-  spec fn subjects(self) -> [Plain<C>] { [@subject] }
-
-  spec fn found(self) -> Term<C>? {
-    if @tasks.size == 0 { (try @results.first()).value } else { none }
-  }
-
-  // The proofs don't follow a reader that stops at the outermost form.
-  spec fn is_on_track(self, heap: Heap<C>) -> Bool {
-    @is_tidy(heap) and @track(heap).leads_on(@tasks, @results)
-  }
-
-  spec fn is_new(self) -> Bool {
-    @tasks.size == 1 and @tasks[0] is :read(_) and @results.size == 0 and @terms.size == 0
-  }
-
-  fn stays_on_track(self, before: ProofOnly<Heap<C>>, after: ProofOnly<Heap<C>>) {
-    proof if @is_on_track(before) and after.preserves(before) { @follows_heap(before, after) }
-  }
-
-  spec fn is_within(self, heap: Heap<C>) -> Bool {
-    (every cell, _ in @terms { heap.has_cell(cell) }) and every task in @tasks {
-      match task {
-        :read(cell) | :quote(cell) | :remember(cell) | :close(cell) => heap.has_cell(cell)
-        :quote_code(_, env) => heap.has_env(env)
-        :build(_) => true
-      }
-    }
+    @terms.retain((cell, _) => not heap.is_free(cell))
   }
 }
 
@@ -314,6 +298,30 @@ spec fn Task.is_among(self, roots: Roots) -> Bool {
     :quote_code(_, env) => roots.envs.has(env)
     :build(_) => true
   }
+}
+
+// Whether every cell and environment that it will look at, or remembers, is in use.
+pub spec fn Reader.is_within<C: Primitive>(self, heap: Heap<C>) -> Bool {
+  (every cell, _ in @terms { heap.has_cell(cell) }) and every task in @tasks {
+    match task {
+      :read(cell) | :quote(cell) | :remember(cell) | :close(cell) => heap.has_cell(cell)
+      :quote_code(_, env) => heap.has_env(env)
+      :build(_) => true
+    }
+  }
+}
+
+// Whether it's on its way to its subject's normal form. One that stops at the outermost isn't.
+pub spec fn Reader.is_on_track<C: Primitive>(self, heap: Heap<C>) -> Bool {
+  @is_tidy(heap) and @track(heap).leads_on(@tasks, @results)
+}
+
+pub spec fn Reader.is_new(self) -> Bool {
+  @tasks.size == 1 and @tasks[0] is :read(_) and @results.size == 0 and @terms.size == 0
+}
+
+pub spec fn Reader.found(self) -> Term<C>? {
+  if @tasks.size == 0 { (try @results.first()).value } else { none }
 }
 
 pub proof fn Reader.is_right<C: Primitive>(self, heap: Heap<C>) {

@@ -166,3 +166,9 @@ spec fn parameter_name<C: Primitive>(heap: Heap<C>, left: CellId, right: CellId)
     ""
   }
 }
+
+// The machine's own steps don't put a comparer off its track.
+pub proof fn Comparer.follows_heap<C: Primitive>(self, before: Heap<C>, after: Heap<C>) {
+  require @is_on_track(before), after.preserves(before)
+  claim @is_on_track(after)
+}

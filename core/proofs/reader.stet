@@ -191,7 +191,8 @@ proof fn Track.is_written(
   }
 }
 
-proof fn Reader.follows_heap<C: Primitive>(self, before: Heap<C>, after: Heap<C>) {
+// The machine's own steps don't put a reader off its track, but more code could use more names.
+pub proof fn Reader.follows_heap<C: Primitive>(self, before: Heap<C>, after: Heap<C>) {
   require @is_on_track(before), after.preserves(before)
   claim if @is_new() or identical(after.program, before.program) { @is_on_track(after) }
 

@@ -1,0 +1,96 @@
+// Why a job that starts on track stays so, through the steps of its goal and of its machine.
+
+part of normalize
+
+spec fn Evaluation.rules(self) -> Rules<C> { @job.machine.program.rules() }
+
+// Whether all that it has done so far is right.
+spec fn Evaluation.is_on_track(self) -> Bool {
+  (machine, goal) = (@job.machine, @job.goal)
+  machine.is_sound()
+    and goal.is_on_track(machine.heap)
+    and (goal.is_new() or not machine.is_loading())
+    and (@job.answer is none or identical(@job.answer, goal.found()))
+}
+
+// Whether it's on track, with the same terms and rules as `earlier`.
+spec fn Evaluation.carries_on(self, earlier: Evaluation<C>) -> Bool {
+  @is_on_track()
+    and identical(@rules(), earlier.rules())
+    and identical(@job.goal.subject, earlier.job.goal.subject)
+}
+
+proof fn Evaluation.stays_on_track(self, fuel: Int) {
+  require @is_on_track()
+  decreases fuel
+  claim if @job.after(fuel) is some(job) { Evaluation { job }.carries_on(self) }
+
+  if fuel > 0 {
+    @stays_on_track(fuel - 1)
+    if @job.after(fuel - 1) is some(job) and job.answer is none {
+      Evaluation { job }.steps_on_track()
+    }
+  }
+}
+
+proof fn Evaluation.steps_on_track(self) {
+  require @is_on_track(), @job.answer is none
+  claim if @job.stepped() is some(job) { Evaluation { job }.carries_on(self) }
+
+  if @job.stepped() is some(job) {
+    heap = job.machine.heap
+    prove every before: Heap<C> {
+      if job.goal.is_on_track(before)
+          and heap.preserves(before)
+          and (job.goal.is_new() or identical(heap.program, before.program)) {
+        job.goal.is_on_track(heap)
+      }
+    } by {
+      job.goal.follows_heap(before, heap)
+    }
+  }
+}
+
+spec fn Comparison.rules(self) -> Rules<C> { @job.machine.program.rules() }
+
+// Whether all that it has done so far is right.
+spec fn Comparison.is_on_track(self) -> Bool {
+  (machine, goal) = (@job.machine, @job.goal)
+  machine.is_sound()
+    and goal.is_on_track(machine.heap)
+    and (@job.answer is none or identical(@job.answer, goal.found()))
+}
+
+// Whether it's on track, with the same terms and rules as `earlier`.
+spec fn Comparison.carries_on(self, earlier: Comparison<C>) -> Bool {
+  @is_on_track()
+    and identical(@rules(), earlier.rules())
+    and identical(@job.goal.terms, earlier.job.goal.terms)
+}
+
+proof fn Comparison.stays_on_track(self, fuel: Int) {
+  require @is_on_track()
+  decreases fuel
+  claim if @job.after(fuel) is some(job) { Comparison { job }.carries_on(self) }
+
+  if fuel > 0 {
+    @stays_on_track(fuel - 1)
+    if @job.after(fuel - 1) is some(job) and job.answer is none {
+      Comparison { job }.steps_on_track()
+    }
+  }
+}
+
+proof fn Comparison.steps_on_track(self) {
+  require @is_on_track(), @job.answer is none
+  claim if @job.stepped() is some(job) { Comparison { job }.carries_on(self) }
+
+  if @job.stepped() is some(job) {
+    heap = job.machine.heap
+    prove every before: Heap<C> {
+      if job.goal.is_on_track(before) and heap.preserves(before) { job.goal.is_on_track(heap) }
+    } by {
+      job.goal.follows_heap(before, heap)
+    }
+  }
+}
