@@ -89,6 +89,7 @@ pub proof fn Rules.reduces(self, term: Plain<C>) {
     :bound(_) | :parameter(_) | :constant(_) | :function(_) | :pair(_, _) => @is_value(term)
   }
 
+  // A projection, like the other two rules, takes one step.
   if term is :first(:pair(part, _)) | :second(:pair(_, part)) { @steps_to(term, part, 1) }
 }
 

@@ -153,7 +153,6 @@ proof fn Track.still_leads_on(self, earlier: Track<C>, tasks: [Task], results: [
   require @is_like(earlier, tasks), earlier.leads_on(tasks, results)
   claim @leads_on(tasks, results)
 
-  unfold @leads_on(tasks, results)
   if tasks.size > 0 { @wants_the_same(earlier, tasks[..tasks.size - 1], results) }
 }
 
@@ -385,7 +384,6 @@ proof fn Reader.goes_on<C: Primitive>(self, earlier: Reader<C>, heap: Heap<C>, c
     @track(heap).is_written(@tasks, earlier.results, cell, answer)
   } else {
     heap.rules().puts_together(heap.meaning(cell), answer, heap.program.globals())
-    prove @tasks[..@tasks.size - 1] == earlier.tasks
   }
 }
 
@@ -401,8 +399,6 @@ proof fn Reader.goes_to_parts<C: Primitive>(self, earlier: Reader<C>, heap: Heap
   prove @tasks[..size] == earlier.tasks
   prove identical(@track(heap).wanted(@tasks[..size + 1], @results), some(heap.meaning(cell)))
   prove @is_tidy(heap)
-
-  unfold @track(heap).leads_on(@tasks, @results)
 }
 
 proof fn Reader.goes_inside<C: Primitive>(self, earlier: Reader<C>, heap: Heap<C>, cell: CellId) {
@@ -411,7 +407,6 @@ proof fn Reader.goes_inside<C: Primitive>(self, earlier: Reader<C>, heap: Heap<C
   claim @is_on_track(heap)
 
   size = earlier.tasks.size
-  prove identical(@track(heap).wanted(@tasks[..size + 1], @results), some(heap.meaning(cell)))
   if heap.meaning(cell) is :function(inside) and @tasks[size + 1] is :build(:function(name)) {
     prove every other: Text {
       if inside.given([:parameter(name)], 0).has_parameter(other) {
