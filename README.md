@@ -52,16 +52,25 @@ demo/ is a longer tour, with an `if`, recursion and a parser for terms such as `
 - **Names.** A name means the nearest parameter that has it, or else the definition, or else an unknown, so terms may be open. A result renames a parameter that would capture another name, as in `\y1. y`.
 - **Unfolding.** Each of the three jobs takes a last argument, which is `:all` (the default), `:only(names)` or `:except(names)`, with a Set of names. A definition that's kept folded is treated as an unknown. Keep a recursive one folded if it may be applied to an unknown, since unfolding it then never ends.
 - **Primitives.** Your constants meet the trait `Primitive`. An operation says which arguments to evaluate, sees which constants they came to, and replies with a constant, one of its arguments, or applications and pairs of those. See core/primitive.stet.
-- **Size.** A job takes some 30 to 100 million steps a second, and frees what it can't reach any more. Terms may be millions of levels deep, but `==` on them recurses, so use `compare` for those. A result holds each shared part once, so printing it, or passing it to `define`, can take exponentially longer than finding it did.
+- **Size.** A job takes some 30 to 100 million steps a second, and frees what it can't reach any more. Terms may be millions of levels deep, but `==` on them recurses, so use `compare` for those. A result holds each shared part once, or again for each value around it that contains itself, so printing it, or passing it to `define`, can take exponentially longer than finding it did.
 
 ## What's proved
-The proofs are checked for the demo's constants or for a sample type, and suppose that an operation's reply depends only on its operands.
-- A run never takes more steps than its fuel, and is undecided only when it has used all of it. A finished job keeps its answer.
-- Two runs leave the same job, and give the same outcome, as one run with all of their fuel.
-- No step of the machine makes an argument that it has started unevaluated again, or changes a value. A collection leaves each cell as it was, or frees it. That every use of an argument gets the same cell, and that only unreachable cells are freed, is only tested.
-- The name that's chosen for a result's parameter differs from those in its list of enclosing parameters and its list of global names. That those lists are complete, so that nothing is captured, is only tested.
+The proofs are checked for any type of constants, and suppose that `arity`, `is_strict` and `reduce` return, and depend only on their arguments. They're about the answers that a job gives, so they don't show that it ever finishes, or that it doesn't panic. "By hand" means as core/meaning.stet says, which substitutes each argument unevaluated and shares nothing. proved.stet states the first two rules, and their lemmas are in core/proofs/.
+- **A normal form is the one that reducing by hand gives,** with no variable captured and no folded definition unfolded. That covers all that happens between the term that you pass and the term that you get, including your operations' replies and the collections.
+- **Two terms are called the same only if reducing both by hand, piece by piece, would never find a difference.** That `:different` is right is only tested.
+- **An outermost form** is found by the same proved machine, and evaluates nothing but its term. A folded name is an unknown there too. Writing it out is only tested, and so is that it captures nothing.
+- **Fuel.** A run never takes more steps than its fuel, and is undecided only when it has used all of it. A finished job keeps its answer. Two runs leave the same job, and give the same outcome, as one run with all of their fuel.
+- **An argument's cell is evaluated at most once.** A function gets the very cell that it's applied to, each use of its parameter comes to that cell, and a cell that has been started is never unevaluated again. A definition has one cell in a job. That nothing makes a copy of a cell is only tested.
+- **A step starts only the argument whose value is asked for,** and an operation waits only for those that it's strict in. That a job as a whole asks for no more than it needs is only tested.
+- **A definition's name gets that one cell** as a whole term, as a function's body and wherever else it's left unevaluated, and a comparison passes two pieces that have one cell without evaluating anything. That this covers every piece that's written as the name is only tested.
+- **A collection** changes and frees nothing that the job can still reach. That it frees all the rest is only tested.
+- **`define`** fails just when the name is taken, and changes no other definition.
 
 ## What's only tested
-Random terms are run against a plain reducer that substitutes by hand (tests/model.tests). They check the answers of all three jobs, with some definitions folded, and that the first two evaluate just the arguments that they need, and none twice. A comparison is checked to evaluate nothing that the plain reducer's doesn't, which includes a definition that's compared with itself. That it evaluates nothing twice is checked by examples. test/large.stet runs terms that are a million levels deep.
+Random terms are run against two plain reducers, with some definitions folded.
+- tests/model.tests substitutes by hand and shares nothing. It checks the answers of all three jobs, that the first two evaluate just the arguments that they need, and that a comparison evaluates no more than it does. It skips a term that it gives up on.
+- tests/sharing_model.tests remembers what each argument came to, and no term is skipped. All three jobs have to give its answer and evaluate just what it does, in the same order, so nothing twice. Where it gives up, a job with less fuel has to be undecided, and on the same path. An outermost form has to match it part for part, and one that contains itself is unrolled six times. Values that contain themselves are drawn on purpose, for outermost forms and comparisons.
 
-The machine's indexes are checked at run time. An operation that names an argument that it doesn't have causes a panic.
+Random jobs are also collected after every step, and random heaps are checked to keep just what their roots lead to. test/large.stet runs terms that are a million levels deep, and test/importer.sh releases the example above as a user would. Printing a term, and the functions that build one, are checked by examples.
+
+The machine's indexes are checked at run time, and so is that it doesn't evaluate a freed cell or add to a freed environment. An operation that names an argument that it doesn't have causes a panic.
