@@ -69,7 +69,7 @@ The proofs are checked for any type of constants, and suppose that `arity`, `is_
 ## What's only tested
 Random terms are run against two plain reducers, with some definitions folded.
 - tests/model.tests substitutes by hand and shares nothing. It checks the answers of all three jobs, that the first two evaluate just the arguments that they need, and that a comparison evaluates no more than it does. It skips a term that it gives up on.
-- tests/sharing_model.tests remembers what each argument came to, and no term is skipped. All three jobs have to give its answer and evaluate just what it does, in the same order, so nothing twice. Where it gives up, a job with less fuel has to be undecided, and on the same path. An outermost form has to match it part for part, and one that contains itself is unrolled six times. Values that contain themselves are drawn on purpose, for outermost forms and comparisons.
+- tests/sharing_model.tests remembers what each argument came to, and no term is skipped. All three jobs have to give its answer and evaluate just what it does, in the same order, so nothing twice. Where it gives up, a job with less fuel has to be undecided, and on the same path. An outermost form has to match it part for part, and one that contains itself is unrolled a few times. Values that contain themselves are drawn on purpose, for outermost forms and comparisons.
 
 Random jobs are also collected after every step, and random heaps are checked to keep just what their roots lead to. test/large.stet runs terms that are a million levels deep, and test/importer.sh releases the example above as a user would. Printing a term, and the functions that build one, are checked by examples.
 
