@@ -68,3 +68,34 @@ test "a shared part is still shared after a smaller cycle beside it" {
   var job = defined(lines.map(line => line[..])).outermost_form(parsed("add ring.2.1 0"))
   expect job.run(plenty) is :done(:apply(:apply(:constant(:add), _), _))
 }
+
+// Defines a record for each list of links, which holds the records at those positions. Returns
+// whether a sum that has followed every link gets its outermost form.
+fn is_written_when_linked(links: [List<Int>]) -> Bool {
+  var definitions = defined(), text = "0"
+  for n, targets in reverse links {
+    var held = "0"
+    for at, target in targets {
+      held = "(record{target}.2, {held})"
+      text = "add record{n}.2{".2".repeat(at)}.1 ({text})"
+    }
+
+    definitions.define("record{n}", parsed("(0, {held})"))
+  }
+
+  var job = definitions.outermost_form(parsed(text))
+  job.run(plenty) is :done(:apply(:apply(:constant(:add), _), _))
+}
+
+test "values that contain themselves share the ones that they both hold" {
+  // Each row of two holds the next row, and each record holds itself.
+  links = List.filled_by(50, n => List.filled_by(3, k => {
+    if k == 2 { n } else { min(n / 2 + 1, 24) * 2 + k }
+  }))
+
+  expect is_written_when_linked(links)
+}
+
+test "values that all contain each other are written once" {
+  expect is_written_when_linked(List.filled(20, List.filled_by(20, n => n)))
+}
