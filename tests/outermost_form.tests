@@ -1,5 +1,6 @@
 import ./constants { parsed, ticks }
 import ./helpers { defined, forever, plenty, shown }
+import ./samples { Sampler }
 
 fn outermost(text: Str, lines: [Str] = []) -> Text {
   shown(defined(lines).outermost_form(parsed(text)))
@@ -98,4 +99,12 @@ test "values that contain themselves share the ones that they both hold" {
 
 test "values that all contain each other are written once" {
   expect is_written_when_linked(List.filled(20, List.filled_by(20, n => n)))
+}
+
+test "an outermost form takes fuel in proportion to its parts, however they're linked" (seed: u32) {
+  var sampler = Sampler.new(seed)
+  count = 1 + sampler.below(100)
+  (world, text) = sampler.linked_world(count)
+  var job = world.definitions.outermost_form(parsed(text))
+  expect job.run(300 * count) is :done(_)
 }

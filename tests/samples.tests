@@ -142,3 +142,35 @@ pub fn Sampler.knotted_text(edit self) -> Text {
   for _ in 0..@below(5) { text = "add {@path(5)} ({text})" }
   text
 }
+
+// Defines records that hold each other at random, in every kind of value. The text is a sum that's
+// stuck, which follows every link and keeps every record.
+pub fn Sampler.linked_world(edit self, count: Int) -> (World, Text) {
+  var definitions = Definitions<Constant>.new(), model = Model { definitions: Map() }, text = "0"
+
+  // Links that can't go far back make many small groups, and not one large one.
+  (back, ahead) = (@below(@below(count) + 1), @below(@below(count) + 1))
+  for n in 0..count {
+    var lets = ""
+    for name in ["x", "y", "self"] {
+      target = (n - back + @below(back + ahead + 1)).clamp(0, count - 1)
+      lets.add("let {name} = record{target}.2; ")
+    }
+
+    value = match @below(6) {
+      0 => "(x, (y, self))"
+      1 => `\x. (x, (y, self))`
+      2 => `(x, \self. (self, y))`
+      3 => "(succ x y).{1 + @below(2)}"
+      4 if n > 0 => "record{@below(n)}.2 x"
+      else => "succ x y self"
+    }
+
+    body = parsed("{lets}(add x (add y self), {value})")
+    definitions.define("record{n}", body)
+    model.definitions["record{n}"] = plain(body)
+    text = "add record{n}.1 (add record{n}.2 ({text}))"
+  }
+
+  (World { definitions, unfold: :all, model }, text)
+}
