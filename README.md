@@ -52,7 +52,7 @@ demo/ is a longer tour, with an `if`, recursion and a parser for terms such as `
 - **Names.** A name means the nearest parameter that has it, or else the definition, or else an unknown, so terms may be open. A result renames a parameter that would capture another name, as in `\y1. y`.
 - **Unfolding.** Each of the three jobs takes a last argument, which is `:all` (the default), `:only(names)` or `:except(names)`, with a Set of names. A definition that's kept folded is treated as an unknown. Keep a recursive one folded if it may be applied to an unknown, since unfolding it then never ends.
 - **Primitives.** Your constants meet the trait `Primitive`. An operation says which arguments to evaluate, sees which constants they came to, and replies with a constant, one of its arguments, or applications and pairs of those. See core/primitive.stet.
-- **Size.** A job takes some 30 to 100 million steps a second, and frees what it can't reach any more. Terms may be millions of levels deep, but `==` on them recurses, so use `compare` for those. A result holds each shared part once, or again for each value around it that contains itself, so printing it, or passing it to `define`, can take exponentially longer than finding it did.
+- **Size.** A job takes some 30 to 100 million steps a second, and frees what it can't reach any more. Terms may be millions of levels deep, but `==` on them recurses, so use `compare` for those. A result holds each shared part once, or a few times if the part contains itself, so printing it, or passing it to `define`, can take exponentially longer than finding it did.
 
 ## What's proved
 The proofs are checked for any type of constants, and suppose that `arity`, `is_strict` and `reduce` return, and depend only on their arguments. They're about the answers that a job gives, so they don't show that it ever finishes, or that it doesn't panic. "By hand" means as core/meaning.stet says, which substitutes each argument unevaluated and shares nothing. proved.stet states the first two rules, and their lemmas are in core/proofs/.
@@ -69,7 +69,7 @@ The proofs are checked for any type of constants, and suppose that `arity`, `is_
 ## What's only tested
 Random terms are run against two plain reducers, with some definitions folded.
 - tests/model.tests substitutes by hand and shares nothing. It checks the answers of all three jobs, that the first two evaluate just the arguments that they need, and that a comparison evaluates no more than it does. It skips a term that it gives up on.
-- tests/sharing_model.tests remembers what each argument came to, and no term is skipped. All three jobs have to give its answer and evaluate just what it does, in the same order, so nothing twice. Where it gives up, a job with less fuel has to be undecided, and on the same path. An outermost form has to match it part for part, and one that contains itself is unrolled a few times. Values that contain themselves are drawn on purpose, for outermost forms and comparisons.
+- tests/sharing_model.tests remembers what each argument came to, and no term is skipped. All three jobs have to give its answer and evaluate just what it does, in the same order, so nothing twice. Where it gives up, a job with less fuel has to be undecided, and on the same path. An outermost form has to match it part for part, and one that contains itself is unrolled a few times. Values that contain themselves are drawn on purpose, for outermost forms and comparisons, and however they're linked, an outermost form has to take fuel in proportion to their number.
 
 Random jobs are also collected after every step, and random heaps are checked to keep just what their roots lead to. test/large.stet runs terms that are a million levels deep, and test/importer.sh releases the example above as a user would. Printing a term, and the functions that build one, are checked by examples.
 

@@ -38,11 +38,18 @@ test "collecting after every step changes nothing in values that contain themsel
   }
 }
 
+test "collecting after every step changes nothing in values that contain each other" (seed: u32) {
+  var sampler = Sampler.new(seed)
+  (world, text) = sampler.linked_world(1 + sampler.below(4))
+  expect_same_when_collected(world.definitions.outermost_form(parsed(text)).job, fuel: 2000)
+}
+
 fn expect_same_when_collected<C: Primitive, Answer: Owned + Copy + Equal, G: job.Goal<C, Answer>>(
   start: Job<C, Answer, G>,
+  fuel: Fuel = 500,
 ) {
   var left_alone = copy start, collected = copy start
-  outcome = left_alone.run(500)
+  outcome = left_alone.run(fuel)
   for _ in 0..left_alone.steps {
     collected.collect()
     _ = collected.run(1)

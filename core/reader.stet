@@ -6,6 +6,7 @@ part proofs/reader
 import ./code { CodeId }
 import ./heap { CellId, EnvId, Heap, Roots }
 import ./job { Goal }
+import ./knots { Group, GroupFinder }
 import ./machine { Machine }
 import ./meaning { Plain }
 import ./primitive { Primitive }
@@ -21,10 +22,14 @@ type Shape = function(parameter: Text) | apply | pair | first | second
 type Task =
   | read(CellId)
   | quote(CellId)
+  // These two write the cell itself, and never a knot that stands for it.
+  | quote_head(CellId)
+  | quote_parts(CellId)
   | quote_code(CodeId, EnvId)
   | build(Shape)
   | remember(CellId)
-  | close(argument: CellId)
+  | close(CellId)
+  | tie(CellId)
 
 pub type Reader<C: Owned> {
   reach: Reach,
@@ -35,12 +40,9 @@ pub type Reader<C: Owned> {
   // once. Using one again captures nothing, since a cell can only be reached from inside the
   // functions whose parameters it mentions, and their names aren't chosen again in there.
   terms: Map<CellId, Frozen<Term<C>>> = Map(),
-  // The cells whose terms may mention a cycle's name, which means nothing outside that cycle.
-  in_cycles: List<CellId> = [],
-  // The evaluated arguments that are being quoted, each with the size that `in_cycles` had before.
-  open: Map<CellId, Size> = Map(),
-  // A name for each of those that was met inside itself.
-  cycles: Map<CellId, Text> = Map(),
+  groups: GroupFinder = GroupFinder.new(),
+  // The group whose knot is being written, and that knot's parameter.
+  tying: (Group, Text)? = none,
   // The term that it's reading.
   pub readonly subject: ProofOnly<Plain<C>>,
 }
@@ -84,13 +86,16 @@ pub Reader<C: Primitive> is Goal<C, Term<C>> {
     spec is_ready = machine.is_idle() and machine.is_sound() and @is_on_track(machine.heap)
     match @tasks.pop() else panic("only a reader that has work is stepped") {
       :read(cell) => match machine.demand(cell) {
+        some(value) if @reach is :outermost => @tasks.push(:quote_head(value))
         some(value) => {
           proof if is_ready { @has_read(old self, machine, cell, value) }
           @write(edit machine, value)
         }
         none => @tasks.push(:read(cell))
       }
-      :quote(cell) => @write(edit machine, cell)
+      :quote(cell) => @quote(edit machine, cell)
+      :quote_head(cell) => @quote_head(edit machine, cell)
+      :quote_parts(cell) => @write_parts(edit machine, cell)
       :quote_code(code, env) => @write_code(edit machine, code, env)
       :build(shape) => {
         @build(shape)
@@ -98,10 +103,10 @@ pub Reader<C: Primitive> is Goal<C, Term<C>> {
       }
       :remember(cell) => {
         @terms[cell] = @results[@results.size - 1]
-        if not @cycles.is_empty() { @in_cycles.push(cell) }
         proof if is_ready { @has_remembered(old self, machine.heap, cell) }
       }
-      :close(argument) => @close(argument)
+      :close(cell) => @close(machine, cell)
+      :tie(cell) => @tie(cell)
     }
   }
 
@@ -111,7 +116,13 @@ pub Reader<C: Primitive> is Goal<C, Term<C>> {
     var roots = Roots {}
     for task in @tasks {
       match task {
-        :read(cell) | :quote(cell) | :remember(cell) | :close(cell) => roots.cells.push(cell)
+        :read(cell)
+          | :quote(cell)
+          | :quote_head(cell)
+          | :quote_parts(cell)
+          | :remember(cell)
+          | :close(cell)
+          | :tie(cell) => roots.cells.push(cell)
         :quote_code(_, env) => roots.envs.push(env)
         :build(_) => {}
       }
@@ -149,15 +160,12 @@ fn Reader.part(self, cell: CellId) -> Task {
   }
 }
 
+// Writes a value's normal form.
 fn Reader.write<C: Primitive>(edit self, edit machine: Machine<C>, cell: CellId) {
   claim identical(@subject, old @subject)
     and @reach == old @reach
     and identical(machine.program, old machine.program)
   claim machine.is_idle() == (old machine).is_idle()
-  claim if @reach is :outermost {
-    every task in @tasks { task is not :read(_) or (old @tasks).has(task) }
-  }
-
   claim if (old self).can_write(old machine, cell) {
     machine.is_sound() and @is_on_track(machine.heap)
   } by {
@@ -168,9 +176,12 @@ fn Reader.write<C: Primitive>(edit self, edit machine: Machine<C>, cell: CellId)
   if @terms.get(cell) is some(term) { return @results.push(term) }
 
   @tasks.push(:remember(cell))
+  @write_parts(edit machine, cell)
+}
+
+fn Reader.write_parts<C: Primitive>(edit self, edit machine: Machine<C>, cell: CellId) {
   match machine.heap.cell(cell) {
     :suspended(code, env) => @tasks.push(:quote_code(code, env))
-    :same_as(value) => @write_evaluated(machine, cell, value)
     :constant(constant) => @results.push(Frozen.of(:constant(constant)))
     :unknown(code) | :definition(code, _) => {
       @results.push(Frozen.of(:name(machine.program.global(code))))
@@ -188,6 +199,7 @@ fn Reader.write<C: Primitive>(edit self, edit machine: Machine<C>, cell: CellId)
     }
     :first_of(whole) => @plan(:first, [@part(whole)])
     :second_of(whole) => @plan(:second, [@part(whole)])
+    :same_as(_) => panic("an evaluated argument is written as its value")
     :parameter => panic("a parameter gets its term when it's made")
     :free => panic("a cell that's in use is never freed")
     :running => panic("nothing is running while the machine is idle")
@@ -211,37 +223,58 @@ fn Reader.write_code<C: Primitive>(edit self, edit machine: Machine<C>, code: Co
   }
 }
 
-// With recursive definitions, an argument's value can contain that argument. Writing that out would
-// never end, so it becomes `(\self. self self) (\self. value)`, with `self self` for the repeat.
-fn Reader.write_evaluated<C: Primitive>(
-  edit self,
-  machine: Machine<C>,
-  argument: CellId,
-  value: CellId,
-) {
-  if not @open.has(argument) {
-    @open[argument] = @in_cycles.size
-    return @tasks.append([:close(argument), :quote(value)])
+// Writes the outermost form itself, down to its head. A knot there would still have to be reduced.
+fn Reader.quote_head<C: Primitive>(edit self, edit machine: Machine<C>, cell: CellId) {
+  match machine.heap.cell(cell) {
+    :applied(callee, argument, _) => @plan(:apply, [:quote_head(callee), :quote(argument)])
+    :first_of(whole) => @plan(:first, [:quote_head(whole)])
+    :second_of(whole) => @plan(:second, [:quote_head(whole)])
+    else => @write_parts(edit machine, cell)
   }
-
-  if not @cycles.has(argument) {
-    @cycles[argument] = @scope.enter("self", name => machine.program.has_global(name))
-  }
-
-  @results.push(self_applied(@cycles[argument]))
 }
 
-fn Reader.close(edit self, argument: CellId) {
-  start = @open.swap_remove(argument) else panic("an argument is opened before it's closed")
-  name = @cycles.swap_remove(argument) else return
-  for cell in @in_cycles.split_off(start) { @terms.swap_remove(cell) }
-  value = @pop_result()
-  @results.append([Frozen.of(:function(name, self_applied(name))), value])
-  @tasks.append([:build(:apply), :build(:function(name))])
+// A cell that leads back to itself is written at most three times: as a draft that finds its group,
+// then inside the group's knot, and then for use outside it. Any other cell is written once.
+fn Reader.quote<C: Primitive>(edit self, edit machine: Machine<C>, cell: CellId) {
+  if machine.heap.cell(cell) is :same_as(value) { return @tasks.push(:quote(value)) }
+
+  is_in_group = @groups.meet(cell)
+  if @terms.get(cell) is some(term) {
+    @results.push(term)
+  } else if is_in_group {
+    @groups.add_repeat(cell)
+    @results.push(Frozen.of(:name("draft")))  // `close` drops every term that holds this.
+  } else {
+    @groups.enter(cell)
+    @tasks.append([:close(cell), :remember(cell)])
+    @write_parts(edit machine, cell)
+  }
 }
 
-fn self_applied<C: Owned>(name: Str) -> Frozen<Term<C>> {
-  Frozen.of(:apply(Frozen.of(:name(name)), Frozen.of(:name(name))))
+// If a cell that has been quoted finishes a group, this drops its draft and starts on the knot.
+fn Reader.close<C: Primitive>(edit self, machine: Machine<C>, cell: CellId) {
+  group = @groups.leave(cell) else return
+  _ = @pop_result()
+  parameter = @scope.enter("self", name => machine.program.has_global(name))
+  @stand_in(group, knots.self_applied(parameter))
+  @tasks.push(:tie(cell))
+  for repeat in reverse group.repeats { @tasks.push(:quote_parts(repeat)) }
+  @tying = (group, parameter)
+}
+
+// Puts the latest results in their knot, and writes the cell as its part of that.
+fn Reader.tie(edit self, cell: CellId) {
+  (group, parameter) = @tying.take() else panic("a knot is started before it's tied")
+  values = @results.split_off(@results.size - group.repeats.size)
+  @scope.leave(parameter)
+  @stand_in(group, knots.knot(parameter, values))
+  @tasks.push(:quote(cell))
+}
+
+// Forgets a group's terms, and has its repeats written as the parts of `whole` from now on.
+fn Reader.stand_in(edit self, group: Group, whole: Frozen<Term<C>>) {
+  for cell in group.cells { @terms.swap_remove(cell) }
+  for at, part in knots.unpacked(whole, group.repeats.size) { @terms[group.repeats[at]] = part }
 }
 
 // Has the parts read from left to right, and then put together.
@@ -294,7 +327,13 @@ fn Reader.pop_result(edit self) -> Frozen<Term<C>> {
 
 spec fn Task.is_among(self, roots: Roots) -> Bool {
   match self {
-    :read(cell) | :quote(cell) | :remember(cell) | :close(cell) => roots.cells.has(cell)
+    :read(cell)
+      | :quote(cell)
+      | :quote_head(cell)
+      | :quote_parts(cell)
+      | :remember(cell)
+      | :close(cell)
+      | :tie(cell) => roots.cells.has(cell)
     :quote_code(_, env) => roots.envs.has(env)
     :build(_) => true
   }
@@ -304,7 +343,13 @@ spec fn Task.is_among(self, roots: Roots) -> Bool {
 pub spec fn Reader.is_within<C: Primitive>(self, heap: Heap<C>) -> Bool {
   (every cell, _ in @terms { heap.has_cell(cell) }) and every task in @tasks {
     match task {
-      :read(cell) | :quote(cell) | :remember(cell) | :close(cell) => heap.has_cell(cell)
+      :read(cell)
+        | :quote(cell)
+        | :quote_head(cell)
+        | :quote_parts(cell)
+        | :remember(cell)
+        | :close(cell)
+        | :tie(cell) => heap.has_cell(cell)
       :quote_code(_, env) => heap.has_env(env)
       :build(_) => true
     }

@@ -38,7 +38,7 @@ fn check_normal_form(world: World, term: Term<Constant>) {
 }
 
 // Returns whether the answer has a knot.
-fn check_outermost_form(world: World, term: Term<Constant>) -> Bool {
+fn check_outermost_form(world: World, term: Term<Constant>, turns: Int = 6) -> Bool {
   var model = SharingModel.new(world.model.definitions)
   value: Int? = model.outermost(model.share(plain(term))) catch _ { none }
 
@@ -49,7 +49,7 @@ fn check_outermost_form(world: World, term: Term<Constant>) -> Bool {
   expect (outcome is :undecided) == (value is none)
 
   (:done(answer), some(expected)) = (outcome, value) else return false
-  expect model.is_outermost_form(plain(answer), expected, turns: 6)
+  expect model.is_outermost_form(plain(answer), expected, turns)
   "{plain(answer)}".contains("{plain(parsed(`\self. self self`))}")
 }
 
@@ -86,6 +86,14 @@ test "an outermost form that contains itself unrolls to the sharing model's" (se
   var sampler = Sampler.new(seed), knots = 0
   while knots < 10 {
     if check_outermost_form(sampler.knotted_world(), parsed(sampler.knotted_text())) { knots += 1 }
+  }
+}
+
+test "values that contain each other unroll to the sharing model's" (seed: u32) {
+  var sampler = Sampler.new(seed)
+  for _ in 0..5 {
+    (world, text) = sampler.linked_world(1 + sampler.below(4))
+    _ = check_outermost_form(world, parsed(text), turns: 2)
   }
 }
 

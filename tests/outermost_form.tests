@@ -42,6 +42,20 @@ test "a value that contains itself is still read as a finite term" {
     == `(2, (\self. self self) (\self. (2, self self)))`
 }
 
+test "the head of a stuck outermost form is never a knot" {
+  (start, end) = each(("", ""), ("(", ").1"), ("(", ").2"))
+  expect outermost("{start}ring.2.2 5{end}", ["ring = (0, (1, ring.2))"])
+    == "{start}(1, (\\self. self self) (\\self. (1, self self))) 5{end}"
+}
+
+test "values share a knot only if they contain each other" {
+  lines = ["a = (0, (a.2, b.2))", "b = (0, (b.2, a.2))", "ring = (0, (1, ring.2))"]
+  both =
+    `((\self. self self) (\self. (((self self).1, (self self).2), ((self self).2, (self self).1))))`
+  expect outermost("add (add a.2.1.2.1.2 ring.2.2) 0", lines)
+    == "add (add {both}.1 ((\\self. self self) (\\self. (1, self self)))) 0"
+}
+
 test "a value that contains itself means the same when it's read back" {
   lines = ["a = (1, (b.2, a.2))", "b = (2, (a.2, (3, b.2)))"]
   walked = "let p = a.2; if p.1.2.2.1.2.1.2.1 (p, (p.1, p.1.2)) 0"

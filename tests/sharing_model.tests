@@ -204,6 +204,17 @@ fn SharingModel.written(self, value: ValueId, around: [Text]) -> Plain {
 // Whether `form` is the value as it stands now, with nothing more evaluated. A value that contains
 // itself is followed around until `turns` run out.
 pub fn SharingModel.is_outermost_form(self, form: Plain, value: ValueId, turns: Turns) -> Bool {
+  not has_knot_at_head(form) and @is_value(form, value, turns)
+}
+
+fn has_knot_at_head(form: Plain) -> Bool {
+  untied(form) is not none
+    or (form is :apply(head, _) | :first(head) | :second(head) and has_knot_at_head(head))
+}
+
+fn SharingModel.is_value(self, form: Plain, value: ValueId, turns: Turns) -> Bool {
+  if untied(form) is some(inside) { return turns == 0 or @is_value(inside, value, turns - 1) }
+
   match (@values[value], form) {
     (:unknown(name), _) => form == :free(name)
     (:constant(constant), _) => form == :constant(constant)
@@ -212,9 +223,9 @@ pub fn SharingModel.is_outermost_form(self, form: Plain, value: ValueId, turns: 
       @is_quoted(left, :free(a), turns) and @is_quoted(right, :free(b), turns)
     }
     (:applied(f, a), :apply(callee, argument)) => {
-      @is_outermost_form(callee, f, turns) and @is_quoted(argument, :free(a), turns)
+      @is_value(callee, f, turns) and @is_quoted(argument, :free(a), turns)
     }
-    (:first(a), :first(whole)) | (:second(a), :second(whole)) => @is_outermost_form(whole, a, turns)
+    (:first(a), :first(whole)) | (:second(a), :second(whole)) => @is_value(whole, a, turns)
     else => false
   }
 }
@@ -222,16 +233,29 @@ pub fn SharingModel.is_outermost_form(self, form: Plain, value: ValueId, turns: 
 // How many more times a knot may be untied on the way down.
 type Turns = Int
 
+// Reduces a knot, or a part that's picked out of one, by hand. It's none for any other term.
+fn untied(form: Plain) -> Plain? {
+  match form {
+    :apply(callee, :function(body)) => {
+      is_knot = callee == :function(:apply(:bound(0), :bound(0))) or callee == :function(body)
+      if is_knot { with_argument(body, :function(body)) } else { none }
+    }
+    :first(whole) => if try untied(whole) is :pair(left, _) { left } else { none }
+    :second(whole) => if try untied(whole) is :pair(_, right) { right } else { none }
+    else => none
+  }
+}
+
 // Whether `form` is the term, with each argument's name replaced by what it stands for.
 fn SharingModel.is_quoted(self, form: Plain, term: Plain, turns: Turns) -> Bool {
   match (term, form) {
-    (:free(name), _) if name.starts_with("#") => match (@finished.get(name), form) {
-      (none, _) => @is_quoted(form, @waiting[name], turns)
-      // A value is never a function that's applied, so this is a knot. It's reduced by hand.
-      (some(_), :apply(:function(body), argument)) => {
-        turns == 0 or @is_quoted(with_argument(body, argument), term, turns - 1)
+    (:free(name), _) if name.starts_with("#") => match @finished.get(name) {
+      some(value) => @is_value(form, value, turns)
+      none => {
+        @is_quoted(form, @waiting[name], turns)
+          or (untied(form) is some(inside)
+            and (turns == 0 or @is_quoted(inside, @waiting[name], turns - 1)))
       }
-      (some(value), _) => @is_outermost_form(form, value, turns)
     }
     (:function(a), :function(b)) | (:first(a), :first(b)) | (:second(a), :second(b)) => {
       @is_quoted(b, a, turns)

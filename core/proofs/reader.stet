@@ -28,7 +28,7 @@ spec fn are_held<C: Primitive>(heap: Heap<C>, tasks: [Task]) -> Bool {
     match task {
       :read(cell) | :remember(cell) => heap.holds(cell)
       :build(_) => true
-      :quote(_) | :quote_code(_, _) | :close(_) => false
+      else => false
     }
   }
 }
@@ -77,7 +77,7 @@ spec fn Track.wanted(self, tasks: [Task], results: [Frozen<Term<C>>]) -> Plain<C
       (left, right) = try @halves(build, try @wanted(below[..below.size - 1], results))
       if identical(right, @heap.meaning(cell)) { left } else { none }
     }
-    :quote(_) | :quote_code(_, _) | :close(_) => none
+    else => none
   }
 }
 
