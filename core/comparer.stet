@@ -99,6 +99,8 @@ pub Comparer<C: Primitive> is Goal<C, Verdict> {
 
     @seen.retain(((left, right)) => not heap.is_free(left) and not heap.is_free(right))
   }
+
+  fn remembered(self) -> Size { @seen.size }
 }
 
 // Compares the outermost forms of two values in different cells, and plans to compare their parts.

@@ -17,6 +17,9 @@ pub trait Goal<C: Primitive, Answer>: Owned + Copy {
 
   // Drops what it knows about cells that have been freed, since their ids will be used again.
   forget_freed(edit self, heap: Heap<C>)
+
+  // How many things `forget_freed` has to look at.
+  remembered(self) -> Size
 }
 
 // A number of steps.

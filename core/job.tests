@@ -1,6 +1,8 @@
 import ../tests/constants { Constant, parsed }
 import ./comparer { Comparer, Verdict }
 import ./program { Library }
+import ./reader { Reader }
+import ./term { Term }
 
 type ComparisonJob = Job<Constant, Verdict, Comparer<Constant>>
 
@@ -48,4 +50,30 @@ test "a comparison that remembers many pairs of a few values is seldom collected
 
   expect job.answer == :same
   expect collections < 20
+}
+
+// Whatever a job holds, its collections look at only a few things for each step that it takes.
+fn Job.expect_cheap_collections(edit self) {
+  var work = 0
+  while @answer is none and @steps < 1_000_000 {
+    size = @machine.heap.size() + @goal.remembered()
+    if @steps_with_collection() { work += size }
+  }
+
+  expect work <= 5 * @steps
+}
+
+test "fuel limits the work of a comparison's collections" {
+  var job = comparing_rings(each(1, 30, 1000), each(701, 5003))
+  job.expect_cheap_collections()
+}
+
+test "fuel limits the work of a normal form's collections" {
+  var library = Library<Constant>.new()
+  library.define("endless", parsed(each(`\n. (n, endless (add n 1))`, `\n. \x. endless (x, n)`)))
+  var machine = Machine.new(Frozen.of(library), :all)
+  root = machine.load(parsed("endless 0"))
+  goal = Reader<Constant>.new(root, :everywhere, proof_only(machine.heap.meaning(root)))
+  var job = Job<Constant, Term<Constant>, Reader<Constant>>.new(machine, goal)
+  job.expect_cheap_collections()
 }

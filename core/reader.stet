@@ -150,6 +150,8 @@ pub Reader<C: Primitive> is Goal<C, Term<C>> {
 
     @terms.retain((cell, _) => not heap.is_free(cell))
   }
+
+  fn remembered(self) -> Size { @terms.size }
 }
 
 // The task for a part of a value.
