@@ -32,6 +32,9 @@ pub type Job<C: Primitive, Answer: Owned + Copy, G: Goal<C, Answer>> {
   pub readonly goal: G,
   pub readonly answer: Answer? = none,
   pub readonly steps: Int = 0,
+  // A goal may remember far more than the heap holds, and a collection goes through all of it. So
+  // the next one waits for that many steps, which keeps the cost of each step constant.
+  earliest_collection: Int = 0,
 }
 
 pub fn Job.new(take machine: Machine<C>, take goal: G) -> Job<C, Answer, G> {
@@ -61,7 +64,7 @@ pub fn Job.run(edit self, fuel: Fuel) -> Outcome<Answer> {
 }
 
 fn Job.step(edit self) {
-  if @machine.heap.is_collection_due() { @collect() }
+  if @machine.heap.is_collection_due() and @steps >= @earliest_collection { @collect() }
   @steps += 1
   if @machine.is_idle() {
     @goal.step(edit @machine)
@@ -78,6 +81,7 @@ pub fn Job.collect(edit self) {
 
   @machine.collect(@goal.roots())
   @goal.forget_freed(@machine.heap)
+  @earliest_collection = @steps + @goal.remembered()
 }
 
 // The rest is only for proofs.
