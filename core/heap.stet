@@ -36,8 +36,9 @@ pub type Cell<C: Owned> =
   | first_of(CellId)
   | second_of(CellId)
 
-// Describes `f a b` by its head, which is f, and its number of arguments.
-pub data Spine { head: CellId, size: u32 }
+// Describes `f a b` by its head, which is f, and its number of arguments. `jump` is one of
+// `f a` and `f`, chosen as an environment's is, so finding an argument takes logarithmic time.
+pub data Spine { head: CellId, size: u32, jump: CellId }
 
 // An environment is a linked list of arguments, which shares its tail with others. `jump` skips
 // ahead as in Myers's random-access stack, so a lookup takes logarithmic time.
@@ -163,7 +164,29 @@ pub fn Heap.value_of(self, id: CellId) -> CellId? {
 }
 
 pub fn Heap.spine(self, value: CellId) -> Spine {
-  if @cell(value) is :applied(_, _, spine) { spine } else { Spine { head: value, size: 0 } }
+  if @cell(value) is :applied(_, _, spine) {
+    spine
+  } else {
+    Spine { head: value, size: 0, jump: value }
+  }
+}
+
+// Returns the spine of `callee` with one more argument.
+pub fn Heap.longer_spine(self, callee: CellId) -> Spine {
+  claim result.head == @spine_of(callee).head and result.size == @spine_of(callee).size + 1
+  claim if @is_sound() and @holds_value(callee) { @is_start_of(result.jump, callee) } by {
+    @jumps_to_start(callee)
+    @jumps_to_start(@spine_of(callee).jump)
+  }
+
+  near = @spine(callee)
+  far = @spine(near.jump)
+  has_equal_jumps = near.size - far.size == far.size - @spine(far.jump).size
+  Spine {
+    head: near.head,
+    size: near.size + 1,
+    jump: if has_equal_jumps { far.jump } else { callee },
+  }
 }
 
 // Returns one of an application's arguments, counting from 0 at the left.
@@ -187,7 +210,7 @@ pub fn Heap.argument(self, application: CellId, position: Size) -> CellId {
     }
 
     if spine.size == position + 1 { return argument }
-    at = callee
+    at = if @spine(spine.jump).size > position { spine.jump } else { callee }
   }
 
   panic("an operation named an argument that doesn't exist")
@@ -362,7 +385,8 @@ fn Heap.reachable(self, take roots: Roots) -> (List<Bool>, List<Bool>) {
       :suspended(_, env) | :function(_, env) => pending.envs.push(env)
       :same_as(part) | :definition(_, part) | :first_of(part) | :second_of(part) =>
         pending.cells.push(part)
-      :suspended_call(a, b) | :pair(a, b) | :applied(a, b, _) => pending.cells.extend([a, b])
+      :suspended_call(a, b) | :pair(a, b) => pending.cells.extend([a, b])
+      :applied(a, b, spine) => pending.cells.extend([a, b, spine.jump])
       :running | :constant(_) | :unknown(_) | :parameter => {}
       :free => panic("a cell that's in use is never freed")
     }
@@ -418,7 +442,8 @@ pub spec fn Heap.has_no_loose_ends(self) -> Bool {
     match cell {
       :suspended(_, env) | :function(_, env) => @has_env(env)
       :same_as(a) | :definition(_, a) | :first_of(a) | :second_of(a) => @has_cell(a)
-      :suspended_call(a, b) | :pair(a, b) | :applied(a, b, _) => @has_cell(a) and @has_cell(b)
+      :suspended_call(a, b) | :pair(a, b) => @has_cell(a) and @has_cell(b)
+      :applied(a, b, spine) => @has_cell(a) and @has_cell(b) and @has_cell(spine.jump)
       :free | :running | :constant(_) | :unknown(_) | :parameter => true
     }
   })

@@ -5,7 +5,7 @@ part proofs/machine
 
 import ./call
 import ./code { CodeId, Loader }
-import ./heap { CellId, EnvId, Heap, Roots, Spine, empty_env }
+import ./heap { CellId, EnvId, Heap, Roots, empty_env }
 import ./meaning { Plain, plain }
 import ./primitive { Primitive }
 import ./program { Library, Program, Unfolding }
@@ -416,10 +416,10 @@ fn Machine.apply(edit self, callee: CellId, argument: CellId) -> Control {
     return :evaluate(@program.function(function).body, @heap.bind(env, argument))
   }
 
-  Spine { head, size } = @heap.spine(callee)
-  application = @heap.add(:applied(callee, argument, Spine { head, size: size + 1 }))
+  spine = @heap.longer_spine(callee)
+  application = @heap.add(:applied(callee, argument, spine))
   proof carries_on(old @heap, @heap, @stack)
-  if @heap.cell(head) is :constant(operation) and operation.arity() == size + 1 {
+  if @heap.cell(spine.head) is :constant(operation) and operation.arity() == spine.size {
     @call(application, 0)
   } else {
     :give(application)

@@ -4,7 +4,7 @@
 import normalize { Definitions, Operand, Primitive, Reduction, Term, apply, constant }
 import normalize { function, name }
 
-const width = 300_000
+const width = 200_000
 
 // `row 0 1 2 …` is data. `inner_sum` adds up a row, and `item` picks one of its numbers.
 type Wide =

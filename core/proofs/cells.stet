@@ -69,7 +69,19 @@ pub spec fn Heap.holds_env(self, env: EnvId) -> Bool {
 }
 
 pub spec fn Heap.spine_of(self, id: CellId) -> Spine {
-  if @at(id) is :applied(_, _, spine) { spine } else { Spine { head: id, size: 0 } }
+  if @at(id) is :applied(_, _, spine) { spine } else { Spine { head: id, size: 0, jump: id } }
+}
+
+// Whether a cell is a value whose arguments are the first of another's, as with `f a` and `f a b`.
+pub spec fn Heap.is_start_of(self, start: CellId, whole: CellId) -> Bool {
+  @holds_value(start) and starts(@meaning(start), @meaning(whole))
+}
+
+spec fn starts<C: Owned>(start: Plain<C>, whole: Plain<C>) -> Bool {
+  opaque
+
+  start.arguments().size <= whole.arguments().size
+    and every at, argument in start.arguments() { identical(argument, whole.arguments()[at]) }
 }
 
 // Whether a cell is right to stand for this term.
@@ -93,6 +105,7 @@ pub spec fn Heap.is_right(self, cell: Cell<C>, term: Plain<C>) -> Bool {
         and @holds(argument)
         and spine.head == @spine_of(callee).head
         and spine.size == @spine_of(callee).size + 1
+        and @is_start_of(spine.jump, callee)
     }
     :first_of(whole) | :second_of(whole) =>
       is_as_added and @holds_value(whole) and @rules().is_value(term)
@@ -178,6 +191,13 @@ pub proof fn Heap.has_true_spine(self, id: CellId) {
 
   @look_at(id)
   if @at(id) is :applied(callee, _, _) { @has_true_spine(callee) }
+}
+
+proof fn Heap.jumps_to_start(self, id: CellId) {
+  require @is_sound(), @holds_value(id)
+  claim @is_start_of(@spine_of(id).jump, id)
+
+  @look_at(id)
 }
 
 proof fn Heap.bound(self, earlier: Heap<C>, env: EnvId, parent: EnvId, argument: CellId) {
