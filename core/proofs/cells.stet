@@ -196,8 +196,6 @@ pub proof fn Heap.has_true_spine(self, id: CellId) {
 proof fn Heap.jumps_to_start(self, id: CellId) {
   require @is_sound(), @holds_value(id)
   claim @is_start_of(@spine_of(id).jump, id)
-
-  @look_at(id)
 }
 
 proof fn Heap.bound(self, earlier: Heap<C>, env: EnvId, parent: EnvId, argument: CellId) {

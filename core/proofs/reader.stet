@@ -363,7 +363,6 @@ proof fn Reader.has_written<C: Primitive>(
   unfold earlier.is_tidy(before)
   if @has_entered(earlier, heap, cell) {
     @track(heap).wants_the_same(@track(before), earlier.tasks, earlier.results)
-    prove earlier.is_at(heap, cell) by { unfold earlier.is_tidy(heap) }
     @goes_inside(earlier, heap, cell)
   } else if @has_plan(earlier, heap, cell) {
     @goes_to_parts(earlier, heap, cell)
