@@ -50,16 +50,18 @@ demo/ is a longer tour, with an `if`, recursion and a parser for terms such as `
 | `job.steps()` | The fuel that it has used. |
 
 - **Names.** A name means the nearest parameter that has it, or else the definition, or else an unknown, so terms may be open. A result renames a parameter that would capture another name, as in `\y1. y`.
-- **Unfolding.** Each of the three jobs takes a last argument, which is `:all` (the default), `:only(names)` or `:except(names)`, with a Set of names. A definition that's kept folded is treated as an unknown. Keep a recursive one folded if it may be applied to an unknown, since unfolding it then never ends.
-- **Primitives.** Your constants meet the trait `Primitive`. An operation says which arguments to evaluate, sees which constants they came to, and replies with a constant, one of its arguments, or applications and pairs of those. See core/primitive.stet.
-- **Size.** A job takes some 30 to 100 million steps a second, and frees what it can't reach any more. Terms may be millions of levels deep, but `==` on them recurses, so use `compare` for those. A result holds each shared part once, or a few times if the part contains itself, so printing it, or passing it to `define`, can take exponentially longer than finding it did.
+- **Unfolding.** Each of the three jobs takes a last argument, which is `:all` (the default), `:only(names)` or `:except(names)`, with a Set of names. A definition that's kept folded is treated as an unknown, so it's `:different` from its own body. Keep a recursive one folded if it may be applied to an unknown, since unfolding it then never ends.
+- **Primitives.** Your constants meet the trait `Primitive`. An operation says which arguments to evaluate, sees which constants they came to, and replies with a constant, one of its arguments, or applications and pairs of those. See core/primitive.stet. Constants are compared by `==`, so a NaN differs from another NaN. They're copied at each use, so keep a large text in a `Frozen`.
+- **Size.** A job takes some 30 to 100 million steps a second, or a few million once it holds millions of parts, and frees what it can't reach any more. Terms may be millions of levels deep, but `==` on those overflows the stack, so use `compare`.
+- **Shared results.** A result holds each shared part once, or a few times if the part contains itself. Printing it, defining it or passing it to another job goes through a part at each use, which can take exponentially longer than finding it did. Of those, only the job is limited by fuel.
+- **Defining while a job exists** copies all the definitions, since the job keeps those that it started with. So be done with a job before the next `define`, where you can.
 
 ## What's proved
 The proofs are checked for any type of constants, and suppose that `arity`, `is_strict` and `reduce` return, and depend only on their arguments. They're about the answers that a job gives, so they don't show that it ever finishes, or that it doesn't panic. "By hand" means as core/meaning.stet says, which substitutes each argument unevaluated and shares nothing. proved.stet states the first two rules, and their lemmas are in core/proofs/.
 - **A normal form is the one that reducing by hand gives,** with no variable captured and no folded definition unfolded. That covers all that happens between the term that you pass and the term that you get, including your operations' replies and the collections.
 - **Two terms are called the same only if reducing both by hand, piece by piece, would never find a difference.** That `:different` is right is only tested.
-- **An outermost form** is found by the same proved machine, and evaluates nothing but its term. A folded name is an unknown there too. Writing it out is only tested, and so is that it captures nothing.
-- **Fuel.** A run never takes more steps than its fuel, and is undecided only when it has used all of it. A finished job keeps its answer. Two runs leave the same job, and give the same outcome, as one run with all of their fuel.
+- **An outermost form** treats a folded name as an unknown, and writing it out evaluates nothing. It uses the same machine as a normal form, but that its answer is right and captures nothing is only tested.
+- **Fuel.** A run never takes more steps than its fuel, and is undecided only when it has used all of it. A finished job keeps its answer. Two runs leave the same job, and give the same outcome, as one run with all of their fuel. That steps are short, so that fuel limits time as well, is only tested.
 - **An argument's cell is evaluated at most once.** A function gets the very cell that it's applied to, each use of its parameter comes to that cell, and a cell that has been started is never unevaluated again. A definition has one cell in a job. That nothing makes a copy of a cell is only tested.
 - **A step starts only the argument whose value is asked for,** and an operation waits only for those that it's strict in. That a job as a whole asks for no more than it needs is only tested.
 - **A definition's name gets that one cell** as a whole term, as a function's body and wherever else it's left unevaluated, and a comparison passes two pieces that have one cell without evaluating anything. That this covers every piece that's written as the name is only tested.
@@ -71,6 +73,6 @@ Random terms are run against two plain reducers, with some definitions folded.
 - tests/model.tests substitutes by hand and shares nothing. It checks the answers of all three jobs, that the first two evaluate just the arguments that they need, and that a comparison evaluates no more than it does. It skips a term that it gives up on.
 - tests/sharing_model.tests remembers what each argument came to, and no term is skipped. All three jobs have to give its answer and evaluate just what it does, in the same order, so nothing twice. Where it gives up, a job with less fuel has to be undecided, and on the same path. An outermost form has to match it part for part, and one that contains itself is unrolled a few times. Values that contain themselves are drawn on purpose, for outermost forms and comparisons, and however they're linked, an outermost form has to take fuel in proportion to their number.
 
-Random jobs are also collected after every step, and random heaps are checked to keep just what their roots lead to. test/large.stet runs terms that are a million levels deep, and test/importer.sh releases the example above as a user would. Printing a term, and the functions that build one, are checked by examples.
+Random jobs are also collected after every step, and random heaps are checked to keep just what their roots lead to. The work of a job's collections has to be in proportion to its steps. tests/wide.tests runs operations with 200,000 arguments, test/large.stet runs terms that are a million levels deep, and test/importer.sh releases the example above as a user would. Printing a term, and the functions that build one, are checked by examples.
 
 The machine's indexes are checked at run time, and so is that it doesn't evaluate a freed cell or add to a freed environment. An operation that names an argument that it doesn't have causes a panic.
