@@ -1,8 +1,10 @@
 // What defining costs, and what it leaves alone.
 
+import normalize { Comparison, Definitions, Evaluation, Term, name, pair }
 import sim
-import ./constants { parsed }
+import ./constants { Constant, parsed }
 import ./helpers { defined, plenty }
+import ./samples { Sampler }
 
 test "defining doesn't copy the definitions that a finished job has" {
   var definitions = defined()
@@ -13,4 +15,105 @@ test "defining doesn't copy the definitions that a finished job has" {
   body = parsed("add 1 d0")
   expect sim.bytes_allocated(() => definitions.define("last", body)) < 20_000
   expect job.run(0) == :done(:same)
+}
+
+fn parts(term: Term<Constant>) -> Int {
+  match term {
+    :name(_) | :constant(_) => 1
+    :function(_, a) | :first(a) | :second(a) => 1 + parts(a.value)
+    :apply(a, b) | :pair(a, b) => 1 + parts(a.value) + parts(b.value)
+  }
+}
+
+type AnyJob = evaluation(Evaluation<Constant>) | comparison(Comparison<Constant>)
+
+// The seed chooses the kind of job, and its terms.
+fn AnyJob.new(definitions: Definitions<Constant>, seed: u32) -> AnyJob {
+  var sampler = Sampler.new(seed)
+  term = sampler.term()
+  match sampler.below(3) {
+    0 => :evaluation(definitions.normal_form(term))
+    1 => :evaluation(definitions.outermost_form(term))
+    else => :comparison(definitions.compare(term, sampler.nearly(term)))
+  }
+}
+
+fn AnyJob.run(edit self, fuel: Size) -> Text {
+  match edit self {
+    :evaluation(job) => "{job.run(fuel)} after {job.steps()} steps"
+    :comparison(job) => "{job.run(fuel)} after {job.steps()} steps"
+  }
+}
+
+data Version { definitions: Definitions<Constant>, bodies: Map<Text, Term<Constant>> = Map() }
+
+// Copies of some definitions, which grow apart. Each job has a twin, which was started from
+// definitions that nothing else shares.
+data History { sampler: Sampler, versions: List<Version>, jobs: List<(AnyJob, AnyJob)> = [] }
+
+// Copies a version, starts a job or runs one, and returns the position of some version.
+fn History.carry_on(edit self) -> Int {
+  version = @versions[@sampler.below(@versions.size)]
+  match @sampler.below(4) {
+    0 => @versions.push(version)
+    1 if not @jobs.is_empty() => {
+      edit twins = @jobs[@sampler.below(@jobs.size)]
+      fuel = @sampler.below(200)
+      _ = (twins.0.run(fuel), twins.1.run(fuel))
+    }
+    else => {
+      var unshared = defined()
+      for title, body in version.bodies { unshared.define(title, body) }
+      seed = u32(@sampler.below(1 << 32))
+      @jobs.push((AnyJob.new(version.definitions, seed), AnyJob.new(unshared, seed)))
+    }
+  }
+
+  @sampler.below(@versions.size)
+}
+
+// Many definitions, and one with many names, and some very long names. A copy of any would show.
+fn bulky() -> Definitions<Constant> {
+  var definitions = defined(), wide = parsed("0")
+  for n in 0..1000 {
+    title = "bulk{n}" + "_".repeat(if n % 100 == 0 { 100_000 } else { 0 })
+    definitions.define(title, name(title))
+    wide = pair(name("unknown{n}"), wide)
+  }
+
+  definitions.define("wide", wide)
+  definitions
+}
+
+test "what defining allocates goes by its body, whatever jobs and copies exist" (seed: u32) {
+  var history = History { sampler: Sampler.new(seed), versions: [Version { definitions: bulky() }] }
+  for n in 0..30 {
+    at = history.carry_on()
+    body = history.sampler.term()
+    bytes = sim.bytes_allocated(() => history.versions[at].definitions.define("new{n}", body))
+    expect bytes < 20_000 + 500 * parts(body)
+  }
+}
+
+test "a job's answer and steps don't depend on what's defined later, or in a copy" (seed: u32) {
+  titles = ["d", "e", "x", "y", "x1", "y1", "other"]
+  var history = History {
+    sampler: Sampler.new(seed),
+    versions: [Version { definitions: defined() }],
+  }
+
+  for _ in 0..30 {
+    at = history.carry_on()
+    edit version = history.versions[at]
+    title = titles[history.sampler.below(titles.size)]
+    body = parsed(history.sampler.text(history.sampler.below(3)))
+    if version.bodies.has(title) {
+      expect version.definitions.define(title, body) fails normalize.AlreadyDefined { .. }
+    } else {
+      version.definitions.define(title, body)
+      version.bodies[title] = body
+    }
+  }
+
+  for edit twins in history.jobs { expect twins.0.run(500) == twins.1.run(500) }
 }
