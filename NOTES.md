@@ -2,11 +2,10 @@
 
 ## Open questions
 The spec doesn't settle these. Each says what the package does today, and what it could do.
-1. **Should defining be cheap while a job is paused?** It copies all the definitions, so a type checker that keeps a job across each `define` takes 0.3 s for 2,000 definitions and 13 s for 8,000, and otherwise 0.04 s. Sharing them would mean storing them in a persistent structure, and proving the loader again.
-2. **Should a result keep its sharing when it's passed back in?** It's read in as a tree, even inside an unused argument. `define` takes no fuel, so a result that's doubled 24 times takes it 2.5 s and 1.3 GB, and each further doubling doubles that. `define` could take a limit and fail, or terms could say which parts they share.
-3. **How far does rule 8 go?** It covers a definition's name alone. So `(\x. x) loop` against `loop` stays undecided, and so does `factorial n` against `factorial n` unless `factorial` is kept folded. A comparison could first try the arguments of one definition, but might then evaluate one that isn't needed, against rule 2.
-4. **Should a difference at a folded definition have a verdict of its own?** With `two = 2` kept folded, `two` and `2` are `:different`, just as `1` and `2` are. A third verdict would tell a type checker when unfolding more could help.
-5. **Should the package share large constants itself?** It copies one at each use, and frees the copies only every few thousand cells. So 5,000 uses of a 1 MB text take 2 s and 800 MB, or 3 ms if the caller keeps it in a `Frozen`. Doing that for every constant would cost an allocation for each small number.
+1. **Should a result keep its sharing when it's passed back in?** It's read in as a tree, even inside an unused argument. `define` takes no fuel, so a result that's doubled 24 times takes it 2.5 s and 1.3 GB, and each further doubling doubles that. `define` could take a limit and fail, or terms could say which parts they share.
+2. **How far does rule 8 go?** It covers a definition's name alone. So `(\x. x) loop` against `loop` stays undecided, and so does `factorial n` against `factorial n` unless `factorial` is kept folded. A comparison could first try the arguments of one definition, but might then evaluate one that isn't needed, against rule 2.
+3. **Should a difference at a folded definition have a verdict of its own?** With `two = 2` kept folded, `two` and `2` are `:different`, just as `1` and `2` are. A third verdict would tell a type checker when unfolding more could help.
+4. **Should the package share large constants itself?** It copies one at each use, and frees the copies only every few thousand cells. So 5,000 uses of a 1 MB text take 2 s and 800 MB, or 3 ms if the caller keeps it in a `Frozen`. Doing that for every constant would cost an allocation for each small number.
 
 ## Rules that must always hold
 1. The answer that I get is the one that substituting by hand would give.
@@ -18,10 +17,10 @@ The spec doesn't settle these. Each says what the package does today, and what i
 7. A definition that I keep folded is never unfolded.
 8. Comparing a definition with itself never evaluates it.
 9. Two terms with different normal forms are never called the same.
+10. A job gives the same answer, in the same steps, whatever is defined after it starts.
 
 ## Other rules
 - A definition's body is evaluated at most once in a job, and both sides of a comparison share it. Jobs share no work with each other.
-- A job keeps the definitions that it started with.
 - Fuel pays for reading a job's terms in and its result out, as well as for evaluation. An operation's `reduce` is one step, however long it takes. `define` takes no fuel.
 - A definition that needs its own value, such as `a = a`, is a loop like any other, and stays undecided.
 - A term that makes no sense, such as `(1, 2) 3`, isn't an error. It stays as it is, as does an application that `reduce` declines.

@@ -54,7 +54,7 @@ demo/ is a longer tour, with an `if`, recursion and a parser for terms such as `
 - **Primitives.** Your constants meet the trait `Primitive`. An operation says which arguments to evaluate, sees which constants they came to, and replies with a constant, one of its arguments, or applications and pairs of those. See core/primitive.stet. Constants are compared by `==`, so a NaN differs from another NaN. They're copied at each use, so keep a large text in a `Frozen`.
 - **Size.** A job takes some 30 to 100 million steps a second, or a few million once it holds millions of parts, and frees what it can't reach any more. Terms may be millions of levels deep, but `==` on those overflows the stack, so use `compare`.
 - **Shared results.** A result holds each shared part once, or a few times if the part contains itself. Printing it, defining it or passing it to another job goes through a part at each use, which can take exponentially longer than finding it did. Of those, only the job is limited by fuel.
-- **Defining while a job exists** copies all the definitions, since the job keeps those that it started with. So be done with a job before the next `define`, where you can.
+- **Defining** takes time and memory by the size of the body, and by the logarithm of what's already defined, whatever jobs or copies of the definitions exist. They all share what they have in common, and none of them sees a later definition.
 
 ## What's proved
 The proofs are checked for any type of constants, and suppose that `arity`, `is_strict` and `reduce` return, and depend only on their arguments. They're about the answers that a job gives, so they don't show that it ever finishes, or that it doesn't panic. "By hand" means as core/meaning.stet says, which substitutes each argument unevaluated and shares nothing. proved.stet states the first two rules, and their lemmas are in core/proofs/.

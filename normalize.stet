@@ -48,13 +48,13 @@ pub type AlreadyDefined = program.AlreadyDefined
 // Which definitions a job may unfold: `:all`, `:only(names)` or `:except(names)`.
 pub type Unfolding = program.Unfolding
 
-// The named terms that jobs may unfold. Starting a job doesn't copy them.
-pub type Definitions<C: Primitive> { library: Frozen<Library<C>> }
+// The named terms that jobs may unfold. Jobs and copies share them, even after more are defined.
+pub type Definitions<C: Primitive> { library: Library<C> }
 
 pub fn Definitions.new() -> Definitions<C> {
   claim every title: Text { result.library.body(title) is none }
 
-  Definitions { library: Frozen.of(Library.new()) }
+  Definitions { library: Library.new() }
 }
 
 // The body may use any definition, including this one and those that are added later. A job that
@@ -66,7 +66,7 @@ pub fn Definitions.define(edit self, title: Str, take body: Term<C>) fails Alrea
     other == title or identical(@library.body(other), (old @library).body(other))
   }
 
-  @library.edit_value(library => library.define(title, body))
+  @library.define(title, body)
 }
 
 // A number of steps.
@@ -185,7 +185,7 @@ pub fn Comparison.steps(self) -> Int { @job.steps }
 // The rest is only for proofs. See proved.stet.
 
 spec fn Definitions.rules(self, unfold: Unfolding) -> Rules<C> {
-  Rules { library: @library.value, unfolding: unfold }
+  Rules { library: @library, unfolding: unfold }
 }
 
 spec data Globals { names: List<Text> }

@@ -15,7 +15,7 @@ pub fn reduce<C: Primitive>(edit heap: Heap<C>, operation: C, application: CellI
     and identical(call.operation(), some(operation))
 
   claim heap.follows(old heap) and heap.keeps_envs_of(old heap) and heap.starts_only(old heap, none)
-  claim heap.extends(old heap)
+  claim heap.extends(old heap) and identical(heap.program, old heap.program)
   claim if is_ready {
     heap.is_sound() and match result {
       some(cell) => heap.holds(cell) and heap.rules().are_alike(call, heap.meaning(cell))
@@ -72,7 +72,7 @@ fn build<C: Primitive>(
     and have_values((old heap).rules(), arguments, values, operands)
 
   claim heap.follows(old heap) and heap.keeps_envs_of(old heap) and heap.starts_only(old heap, none)
-  claim heap.extends(old heap)
+  claim heap.extends(old heap) and identical(heap.program, old heap.program)
   claim if is_ready {
     heap.is_sound() and stands_for(heap, result, reduction, arguments, values)
   }
@@ -91,7 +91,7 @@ fn build<C: Primitive>(
     invariant heap.follows(old heap)
       and heap.keeps_envs_of(old heap)
       and heap.starts_only(old heap, none)
-    invariant heap.extends(old heap)
+    invariant heap.extends(old heap) and identical(heap.program, old heap.program)
     invariant if is_ready {
       heap.is_sound() and are_queued(heap, cells.items(), parts, done, arguments, values)
     }

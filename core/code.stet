@@ -5,21 +5,21 @@ part proofs/code
 
 import ./term { Term }
 
-pub type CodeId = distinct u32
+// A position in a Block.
+pub type NodeId = distinct u32
 
 pub type Node<C: Owned> =
   | local(binders_between: u32)
   | global(Text)
   | constant(C)
-  | function(parameter: Text, body: CodeId)
-  | apply(function: CodeId, argument: CodeId)
-  | pair(CodeId, CodeId)
-  | first(CodeId)
-  | second(CodeId)
+  | function(parameter: Text, body: NodeId)
+  | apply(function: NodeId, argument: NodeId)
+  | pair(NodeId, NodeId)
+  | first(NodeId)
+  | second(NodeId)
 
-// Nodes whose ids run on from `start`.
+// The code of one definition, or of one job's terms. It refers to other blocks only by name.
 pub type Block<C: Owned> {
-  pub readonly start: CodeId,
   nodes: List<Node<C>> = [],
   // Every name that the nodes use and no parameter binds.
   pub readonly globals: Set<Text> = Set(),
@@ -34,16 +34,11 @@ pub type Block<C: Owned> {
 // A piece of a term, and the parameters around it, with the nearest first.
 pub spec data Source<C: Owned> { term: Term<C>, around: List<Text> }
 
-pub fn Block.new() -> Block<C> { Block { start: CodeId(0) } }
+pub fn Block.new() -> Block<C> { Block {} }
 
-// Returns an empty block whose ids come after this one's.
-pub fn Block.next(self) -> Block<C> { Block { start: @end() } }
+pub fn Block.node(self, id: NodeId) -> read Node<C> { @nodes[u32(id)] }
 
-fn Block.end(self) -> CodeId { @start + CodeId(u32(@nodes.size)) }
-
-pub fn Block.node(self, id: CodeId) -> read Node<C> { @nodes[u32(id - @start)] }
-
-type Task<C: Owned> = load(Frozen<Term<C>>, CodeId) | leave(parameter: Text)
+type Task<C: Owned> = load(Frozen<Term<C>>, NodeId) | leave(parameter: Text)
 
 // Adds terms to a Block, a node at a time. That lets a job charge fuel for it, which matters
 // since a term that shares its parts can be exponentially larger than the memory it takes.
@@ -63,12 +58,12 @@ pub fn Loader.new() -> Loader<C> { Loader {} }
 pub fn Loader.is_done(self) -> Bool { @tasks.is_empty() }
 
 // Returns where the term will be once the loader is done.
-pub fn Loader.add(edit self, edit block: Block<C>, take term: Frozen<Term<C>>) -> CodeId {
+pub fn Loader.add(edit self, edit block: Block<C>, take term: Frozen<Term<C>>) -> NodeId {
   claim if (old self).is_loading(old block) { @is_loading(block) }
   claim block.extends(old block) and block.has(result, term.value, (old self).around())
   claim @around() == (old self).around() and not @is_done()
 
-  id = block.end()
+  id = NodeId(u32(block.nodes.size))
   block.nodes.push(:local(0))  // The task overwrites this.
   block.sources =
     proof_only(block.sources + [Source { term: term.value, around: parameters(@tasks) }])
@@ -83,7 +78,7 @@ pub fn Loader.step<C: Owned + Copy>(edit self, edit block: Block<C>) {
   match @tasks.pop() else panic("only a loader that has work is stepped") {
     :load(term, id) => {
       node = @load(edit block, term.value)
-      block.nodes[u32(id - block.start)] = node
+      block.nodes[u32(id)] = node
     }
     :leave(parameter) => {
       _ = @binders.get_or_insert(parameter, []).pop()
@@ -120,12 +115,10 @@ fn Loader.load<C: Owned + Copy>(edit self, edit block: Block<C>, term: Term<C>) 
 
 // The rest is only for proofs.
 
-pub spec fn Block.source(self, id: CodeId) -> Source<C>? {
-  @sources.get(Int(u32(id)) - u32(@start))
-}
+pub spec fn Block.source(self, id: NodeId) -> Source<C>? { @sources.get(u32(id)) }
 
 // Whether `id` is the place for a term that has these parameters around it.
-pub spec fn Block.has(self, id: CodeId, term: Term<C>, around: [Text]) -> Bool {
+pub spec fn Block.has(self, id: NodeId, term: Term<C>, around: [Text]) -> Bool {
   identical(@source(id), some(Source { term, around }))
 }
 
@@ -152,8 +145,7 @@ pub spec fn Block.is_loaded(self) -> Bool {
 }
 
 pub spec fn Block.extends(self, earlier: Block<C>) -> Bool {
-  @start == earlier.start
-    and earlier.sources.size <= @sources.size
+  earlier.sources.size <= @sources.size
     and (every at, source in earlier.sources { identical(@sources[at], source) })
     and every name in earlier.globals { @globals.has(name) }
 }
@@ -165,7 +157,7 @@ pub spec fn Loader.around(self) -> [Text] { parameters(@tasks) }
 pub spec fn Loader.is_loading(self, block: Block<C>) -> Bool {
   (every at, node in block.nodes {
     block.is_loaded_as(block.sources[at], node)
-      or any task in @tasks { task is :load(_, id) and u32(id) == u32(block.start) + at }
+      or any task in @tasks { task is :load(_, id) and u32(id) == at }
   })
     and every at, task in @tasks {
       if task is :load(term, id) { block.has(id, term.value, parameters(@tasks[..at])) }

@@ -8,7 +8,7 @@ fn resolved(text: Str) -> Text {
   names_in(block, root).join(" ")
 }
 
-fn names_in(block: Block<Int>, id: CodeId) -> List<Text> {
+fn names_in(block: Block<Int>, id: NodeId) -> List<Text> {
   match block.node(id) {
     :local(index) => ["{index}"]
     :global(name) => if block.globals.has(name) { [name] } else { ["unlisted"] }

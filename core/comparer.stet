@@ -49,7 +49,7 @@ pub Comparer<C: Primitive> is Goal<C, Verdict> {
         and @pending == (old @pending)[..old @pending.size - 1]
     }
 
-    claim identical(@terms, old @terms) and identical(machine.program, old machine.program)
+    claim identical(@terms, old @terms) and machine.program.follows(old machine.program)
     claim if (old machine).is_idle()
         and (old machine).is_sound()
         and (old self).is_on_track(old machine.heap) {
@@ -115,7 +115,7 @@ fn Comparer.compare<C: Primitive>(
     and (old machine).heap.holds_value(left)
     and (old machine).heap.holds_value(right)
 
-  claim machine.heap.extends(old machine.heap) and identical(machine.program, old machine.program)
+  claim machine.heap.extends(old machine.heap) and machine.program.follows(old machine.program)
   claim (old @pending).is_prefix_of(@pending) and (@has_difference or not old @has_difference)
   claim if is_ready and (old self).is_held(old machine.heap) {
     machine.is_idle()

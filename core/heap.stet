@@ -3,10 +3,9 @@
 
 part proofs/heap, proofs/cells
 
-import ./code { CodeId }
 import ./meaning { Plain, Rules, are_closed }
 import ./primitive { Primitive }
-import ./program { Program }
+import ./program { CodeId, Program }
 
 pub type CellId = distinct u32
 pub type EnvId = distinct u32
@@ -78,6 +77,7 @@ pub type Heap<C: Primitive> {
   claim are_linked(@bindings, @lists)
   claim every pub method except [collect] { @follows(old self) and @keeps_envs_of(old self) }
   claim every pub method except [collect, set_program] { @extends(old self) }
+  claim every pub method except [set_program] { identical(@program, old @program) }
   claim every pub method except [add, finish, set_program] {
     if (old self).is_sound() { @is_sound() }
   }
@@ -134,12 +134,14 @@ pub fn Heap.add_parameter(edit self, name: ProofOnly<Text>) -> CellId {
   id
 }
 
-// Tells proofs that more code has been loaded.
+// Tells proofs that the program has more code.
 pub fn Heap.set_program(edit self, program: ProofOnly<Program<C>>) {
   claim identical(self, Heap { ..old self, program })
   claim if program.extends(old @program) and (old self).is_sound() {
     @is_sound() and @keeps(old self)
   }
+
+  claim if program.follows(old @program) { @extends(old self) }
 
   @program = program
 }

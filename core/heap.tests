@@ -1,4 +1,5 @@
 import ../tests/constants { Constant }
+import ./code { NodeId }
 
 test "environments that share their tails agree with plain lists" (parents: List<u8>) {
   var heap = Heap<Constant>.new()
@@ -29,7 +30,7 @@ test "a collection frees what can't be reached, and its place is used again" {
   dropped = heap.add(:constant(:number(2)))
   dropped_env = heap.bind(empty_env, dropped)
   env = heap.bind(heap.bind(empty_env, kept), heap.add(:parameter))
-  heap.collect(Roots { cells: [heap.add(:suspended(CodeId(0), env))] })
+  heap.collect(Roots { cells: [heap.add(:suspended(CodeId { node: NodeId(0) }, env))] })
 
   expect heap.cell(heap.look_up(env, 1)) == :constant(:number(1)) and heap.is_free(dropped)
   expect heap.add(:parameter) == dropped and heap.bind(env, kept) == dropped_env
@@ -52,7 +53,7 @@ test "a collection keeps what its roots lead to, and nothing else" (changes: Lis
         cells.push(cell)
       }
       :function(a) => {
-        cell = heap.add(:function(CodeId(0), picked(envs, a)))
+        cell = heap.add(:function(CodeId { node: NodeId(0) }, picked(envs, a)))
         links[:cell(cell)] = [:env(picked(envs, a))]
         cells.push(cell)
       }

@@ -7,7 +7,7 @@ import ./term { Term }
 type ComparisonJob = Job<Constant, Verdict, Comparer<Constant>>
 
 fn comparing(take library: Library<Constant>, left: Str, right: Str) -> ComparisonJob {
-  var machine = Machine.new(Frozen.of(library), :all)
+  var machine = Machine.new(library, :all)
   (left_cell, right_cell) = (machine.load(parsed(left)), machine.load(parsed(right)))
   goal = Comparer.new(machine, left_cell, right_cell)
   Job.new(machine, goal)
@@ -71,7 +71,7 @@ test "fuel limits the work of a comparison's collections" {
 test "fuel limits the work of a normal form's collections" {
   var library = Library<Constant>.new()
   library.define("endless", parsed(each(`\n. (n, endless (add n 1))`, `\n. \x. endless (x, n)`)))
-  var machine = Machine.new(Frozen.of(library), :all)
+  var machine = Machine.new(library, :all)
   root = machine.load(parsed("endless 0"))
   goal = Reader<Constant>.new(root, :everywhere, proof_only(machine.heap.meaning(root)))
   var job = Job<Constant, Term<Constant>, Reader<Constant>>.new(machine, goal)

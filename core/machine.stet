@@ -4,11 +4,11 @@
 part proofs/machine
 
 import ./call
-import ./code { CodeId, Loader }
+import ./code { Loader }
 import ./heap { CellId, EnvId, Heap, Roots, empty_env }
 import ./meaning { Plain, plain }
 import ./primitive { Primitive }
-import ./program { Library, Program, Unfolding }
+import ./program { CodeId, Library, Program, Unfolding }
 import ./term { Term }
 
 // What the next step does.
@@ -33,14 +33,14 @@ pub type Machine<C: Primitive> {
 }
   // By the time that anything is evaluated, the job's own code says what its terms do.
   claim @loader.is_loading(@program.own) and (@control is :load or @loader.is_done())
-  claim @program.is_in_order() and identical(@heap.program, @program)
+  claim identical(@heap.program, @program)
   // A definition that's kept folded is an unknown, whose cell doesn't lead to its body.
   claim every name, cell in @globals {
     if @program.unfolding.keeps_folded(name) {
       @heap.has_cell(cell) and @heap.cell(cell) is :unknown(_)
     }
   }
-  claim every method except [load, step] { identical(@program, old @program) }
+  claim every method except [load, step] { @program.follows(old @program) }
   claim every pub method {
     identical(@program.library, old @program.library)
       and identical(@program.unfolding, old @program.unfolding)
@@ -60,7 +60,7 @@ pub type Machine<C: Primitive> {
     if (old self).is_sound() { @is_sound() }
   }
 
-pub fn Machine.new(take library: Frozen<Library<C>>, take unfolding: Unfolding) -> Machine<C> {
+pub fn Machine.new(take library: Library<C>, take unfolding: Unfolding) -> Machine<C> {
   claim result.is_sound() and result.is_ready_to_load()
   claim identical(result.program.library, library)
     and identical(result.program.unfolding, unfolding)
@@ -84,7 +84,7 @@ pub fn Machine.load(edit self, take term: Term<C>) -> CellId {
   }
 
   whole = Frozen.of(term)
-  root = @loader.add(edit @program.own, whole)
+  root = CodeId { node: @loader.add(edit @program.own, whole) }
   @control = :load
   @heap.set_program(proof_only(@program))
   proof {
@@ -198,7 +198,7 @@ pub fn Machine.step(edit self) {
   // It starts no argument but the one whose value is wanted.
   claim @heap.starts_only(old @heap, if old @control is :force(cell) { cell } else { none })
   claim if (old self).is_sound() { @heap.preserves(old @heap) }
-  claim (old self).is_loading() or (not @is_loading() and identical(@program, old @program))
+  claim (old self).is_loading() or (not @is_loading() and @program.follows(old @program))
 
   @control = match @control {
     :idle => panic("only a machine that has work is stepped")
@@ -238,23 +238,24 @@ fn Machine.evaluate(edit self, code: CodeId, env: EnvId) -> Control {
       // A function that's applied at once needs no cell.
       if @stack.last() is some(:apply_to(argument)) {
         _ = @stack.pop()
-        return :evaluate(body, @heap.bind(env, argument))
+        return :evaluate(code.part(body), @heap.bind(env, argument))
       }
 
       :give(@heap.add(:function(code, env)))
     }
     :apply(callee, argument) => {
-      @stack.push(:apply_to(@suspend(argument, env)))
-      :evaluate(callee, env)
+      @stack.push(:apply_to(@suspend(code.part(argument), env)))
+      :evaluate(code.part(callee), env)
     }
-    :pair(left, right) => :give(@heap.add(:pair(@suspend(left, env), @suspend(right, env))))
+    :pair(left, right) =>
+      :give(@heap.add(:pair(@suspend(code.part(left), env), @suspend(code.part(right), env))))
     :first(whole) => {
       @stack.push(:first)
-      :evaluate(whole, env)
+      :evaluate(code.part(whole), env)
     }
     :second(whole) => {
       @stack.push(:second)
-      :evaluate(whole, env)
+      :evaluate(code.part(whole), env)
     }
   }
 }
@@ -306,6 +307,7 @@ fn Machine.add_global(edit self, take name: Text, code: CodeId) -> CellId {
 
   cell = match @program.unfold(name) {
     some(body) => {
+      @heap.set_program(proof_only(@program))
       proof @unfolds(name, body)
       value = @heap.add(:suspended(body, empty_env))
       prove if is_ready {

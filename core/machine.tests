@@ -8,7 +8,7 @@ fn Machine.settle(edit self) {
 
 // Returns a machine that has just started to evaluate a term, and that term's cell.
 fn started(text: Str) -> (Machine<Constant>, CellId) {
-  var machine = Machine<Constant>.new(Frozen.of(Library.new()), :all)
+  var machine = Machine<Constant>.new(Library.new(), :all)
   root = machine.load(parsed(text))
   machine.settle()
   expect machine.demand(root) is none

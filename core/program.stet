@@ -1,9 +1,10 @@
 // All of a job's code: the caller's definitions, which jobs share, and the job's own terms.
 
-import ./code { Block, CodeId, Loader, Node }
+import ./code { Block, Loader, Node, NodeId }
 import ./meaning { Plain, Rules, plain }
 import ./primitive { Primitive }
 import ./term { Term }
+import ./trie { Trie }
 
 pub data AlreadyDefined { name: Text }
 
@@ -11,13 +12,22 @@ AlreadyDefined is Shown {
   fn text(self) -> Text { "{@name} is already defined" }
 }
 
-pub type Library<C: Owned> { block: Block<C>, bodies: Map<Text, CodeId> }
-  claim @block.is_loaded()
-  claim every _, id in @bodies {
-    @block.source(id) is some(source) and source.around.size == 0
+// A copy shares all that it holds, and goes on sharing it when either one is added to.
+pub type Library<C: Owned> {
+  bodies: Trie<Frozen<Block<C>>>,
+  // Every name that a body uses and no parameter binds.
+  globals: Trie<()>,
+}
+  claim every name in @bodies.names() {
+    if @bodies.at(name) is some(block) {
+      @covers(block) and block.source(root) is some(source) and source.around.size == 0
+    }
   }
 
-pub fn Library.new() -> Library<C> { Library { block: Block.new(), bodies: Map() } }
+// Where a body starts in its block.
+const root = NodeId(0)
+
+pub fn Library.new() -> Library<C> { Library { bodies: Trie.new(), globals: Trie.new() } }
 
 pub fn Library.define<C: Owned + Copy>(edit self, name: Str, take body: Term<C>) {
   claim fails == ((old self).body(name) is not none)
@@ -26,21 +36,36 @@ pub fn Library.define<C: Owned + Copy>(edit self, name: Str, take body: Term<C>)
     other == name or identical(@body(other), (old self).body(other))
   }
 
-  if @bodies.has(name) { fail AlreadyDefined { name } }
+  if @bodies.get(name) is not none { fail AlreadyDefined { name } }
 
-  var loader = Loader<C>.new()
-  @bodies[name] = loader.add(edit @block, Frozen.of(body))
-  spec started = @block
-  while not loader.is_done() {
-    invariant loader.is_loading(@block) and @block.extends(started)
-
-    loader.step(edit @block)
+  block = loaded(body)
+  for global in block.globals {
+    if not @has_global(global) { @globals.put(global, ()) }
   }
+
+  @bodies.put(name, Frozen.of(block))
+}
+
+fn Library.has_global(self, name: Str) -> Bool { @globals.get(name) is not none }
+
+fn loaded<C: Owned + Copy>(take body: Term<C>) -> Block<C> {
+  claim result.is_loaded() and result.has(root, body, [])
+
+  var block = Block<C>.new(), loader = Loader<C>.new()
+  _ = loader.add(edit block, Frozen.of(body))
+  spec started = block
+  while not loader.is_done() {
+    invariant loader.is_loading(block) and block.extends(started)
+
+    loader.step(edit block)
+  }
+
+  block
 }
 
 // The term that a name is defined as.
 pub spec fn Library.body(self, name: Text) -> Term<C>? {
-  (try @block.source(try @bodies.get(name))).term
+  (try (try @bodies.at(name)).source(root)).term
 }
 
 // Which definitions a job may replace with their bodies. The others are treated as unknowns.
@@ -50,30 +75,39 @@ pub spec fn Unfolding.keeps_folded(self, name: Text) -> Bool {
   (self is :only(chosen) and not chosen.has(name)) or (self is :except(kept) and kept.has(name))
 }
 
+// A node in one of a job's blocks. Block 0 has the job's own terms, and the definitions are
+// numbered from 1 as it meets them, so finding a node takes no longer however much is defined.
+pub data CodeId { block: u32 = 0, node: NodeId }
+
+// The code for one of this node's parts, which are in the same block.
+pub fn CodeId.part(self, node: NodeId) -> CodeId { CodeId { block: @block, node } }
+
 pub type Program<C: Owned> {
-  pub readonly library: Frozen<Library<C>>,
+  pub readonly library: Library<C>,
   pub readonly unfolding: Unfolding,
   pub own: Block<C>,
+  // The blocks of the definitions that the job has met.
+  linked: List<Frozen<Block<C>>> = [],
 }
+  claim every block in @linked { @library.covers(block) }
 
-pub fn Program.new(take library: Frozen<Library<C>>, take unfolding: Unfolding) -> Program<C> {
+pub fn Program.new(take library: Library<C>, take unfolding: Unfolding) -> Program<C> {
   claim result.is_loaded()
 
-  own = library.block.next()
-  Program { library, unfolding, own }
+  Program { library, unfolding, own: Block.new() }
 }
 
 pub fn Program.node(self, id: CodeId) -> read Node<C> {
-  claim if @is_loaded() { @is_node_of(result, @meaning(id)) } by { unfold @meaning(id) }
+  claim if @is_loaded() { @is_node_of(result, id) } by { unfold @meaning(id) }
 
-  if id < @own.start { @library.block.node(id) } else { @own.node(id) }
+  if id.block == 0 { @own.node(id.node) } else { @linked[id.block - 1].node(id.node) }
 }
 
 pub data Function { parameter: Str, body: CodeId }
 
 pub fn Program.function(self, id: CodeId) -> Function {
   :function(parameter, body) = @node(id) else panic("a function's cell is made from a function")
-  Function { parameter, body }
+  Function { parameter, body: id.part(body) }
 }
 
 pub fn Program.global(self, id: CodeId) -> Str {
@@ -83,15 +117,17 @@ pub fn Program.global(self, id: CodeId) -> Str {
 
 // Whether a name that no parameter binds could turn up in a result.
 pub fn Program.has_global(self, name: Str) -> Bool {
-  @own.globals.has(name) or @library.block.globals.has(name)
+  @own.globals.has(name) or @library.has_global(name)
 }
 
-// Returns what a global name unfolds to, or none if it stays as it is.
-pub fn Program.unfold(self, name: Str) -> CodeId? {
+// Returns what a global name unfolds to, or none if it stays as it is. A job asks once for each.
+pub fn Program.unfold(edit self, name: Str) -> CodeId? {
   claim (result is none) == (@unfolding.keeps_folded(name) or @library.body(name) is none)
-  claim if @is_in_order() and result is some(id) {
+  claim if result is some(id) {
     @library.body(name) is some(body) and identical(@meaning(id), plain(body, []))
   }
+
+  claim @follows(old self) and (result is not none or identical(self, old self))
 
   may_unfold = match @unfolding {
     :all => true
@@ -99,15 +135,22 @@ pub fn Program.unfold(self, name: Str) -> CodeId? {
     :except(names) => not names.has(name)
   }
 
-  if may_unfold { try @library.bodies.get(name) } else { none }
+  if not may_unfold { return none }
+  @linked.push(try @library.bodies.get(name))
+  CodeId { block: u32(@linked.size), node: root }
 }
 
 // The rest is only for proofs.
 
-pub fn Program.empty() -> Program<C> { Program.new(Frozen.of(Library.new()), :all) }
+// Whether a block is loaded, and the library knows of its global names.
+spec fn Library.covers(self, block: Block<C>) -> Bool {
+  block.is_loaded() and every name in block.globals { @globals.at(name) is not none }
+}
+
+pub fn Program.empty() -> Program<C> { Program.new(Library.new(), :all) }
 
 pub spec fn Program.rules<C: Primitive>(self) -> Rules<C> {
-  Rules { library: @library.value, unfolding: @unfolding }
+  Rules { library: @library, unfolding: @unfolding }
 }
 
 // The term that some code was loaded from. Code that doesn't exist is a variable that nothing
@@ -115,50 +158,62 @@ pub spec fn Program.rules<C: Primitive>(self) -> Rules<C> {
 pub spec fn Program.meaning(self, id: CodeId) -> Plain<C> {
   opaque
 
-  found = if id < @own.start { @library.block.source(id) } else { @own.source(id) }
+  found = if id.block == 0 {
+    @own.source(id.node)
+  } else {
+    @linked.get(id.block - 1)?.source(id.node)
+  }
+
   if found is some(source) { plain(source.term, source.around) } else { :bound(-1) }
 }
 
-// Whether it's `earlier` with more code of its own.
-pub spec fn Program.extends<C: Primitive>(self, earlier: Program<C>) -> Bool {
-  identical(@rules(), earlier.rules()) and every id: CodeId {
-    earlier.meaning(id) is :bound(-1) or identical(@meaning(id), earlier.meaning(id))
-  }
+// Whether it's `earlier` with more code.
+pub spec fn Program.extends(self, earlier: Program<C>) -> Bool {
+  identical(@library, earlier.library)
+    and identical(@unfolding, earlier.unfolding)
+    and every id: CodeId {
+      earlier.meaning(id) is :bound(-1) or identical(@meaning(id), earlier.meaning(id))
+    }
 }
 
-// Whether the job's own code comes after the library's.
-pub spec fn Program.is_in_order(self) -> Bool {
-  every id: CodeId { @library.block.source(id) is none or id < @own.start }
+// Whether it's `earlier`, but for the definitions that it has met since.
+pub spec fn Program.follows(self, earlier: Program<C>) -> Bool {
+  @extends(earlier) and identical(@own, earlier.own)
 }
 
-pub spec fn Program.is_loaded(self) -> Bool { @is_in_order() and @own.is_loaded() }
+pub spec fn Program.is_loaded(self) -> Bool { @own.is_loaded() }
 
 pub spec fn Program.is_global(self, name: Text) -> Bool {
-  @own.globals.has(name) or @library.block.globals.has(name)
+  @own.globals.has(name) or @library.globals.at(name) is not none
 }
 
-pub spec fn Program.globals(self) -> [Text] {
+pub spec fn Program.globals(self) -> [Text] { @library.globals_with(@own) }
+
+spec fn Library.globals_with(self, own: Block<C>) -> [Text] {
   opaque
 
-  claim every name: Text { result.has(name) == @is_global(name) }
+  claim every name: Text {
+    result.has(name) == (own.globals.has(name) or @globals.at(name) is not none)
+  }
 
-  @own.globals.keys() + @library.block.globals.keys()
+  own.globals.keys() + @globals.names()
 }
 
-pub spec fn Program.is_node_of(self, node: Node<C>, term: Plain<C>) -> Bool {
+pub spec fn Program.is_node_of(self, node: Node<C>, id: CodeId) -> Bool {
+  term = @meaning(id)
   match node {
     :local(position) => identical(term, :bound(position))
     :global(name) => identical(term, :global(name)) and @is_global(name)
     :constant(constant) => identical(term, :constant(constant))
-    :function(_, body) => identical(term, :function(@meaning(body)))
-    :apply(a, b) => identical(term, :apply(@meaning(a), @meaning(b)))
-    :pair(a, b) => identical(term, :pair(@meaning(a), @meaning(b)))
-    :first(a) => identical(term, :first(@meaning(a)))
-    :second(a) => identical(term, :second(@meaning(a)))
+    :function(_, body) => identical(term, :function(@meaning(id.part(body))))
+    :apply(a, b) => identical(term, :apply(@meaning(id.part(a)), @meaning(id.part(b))))
+    :pair(a, b) => identical(term, :pair(@meaning(id.part(a)), @meaning(id.part(b))))
+    :first(a) => identical(term, :first(@meaning(id.part(a))))
+    :second(a) => identical(term, :second(@meaning(id.part(a))))
   }
 }
 
 pub proof fn Program.grew<C: Primitive>(self, earlier: Program<C>) {
-  require identical(@rules(), earlier.rules()), @own.extends(earlier.own)
+  require identical(self, Program { ..earlier, own: @own }), @own.extends(earlier.own)
   claim @extends(earlier)
 }

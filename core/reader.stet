@@ -3,13 +3,13 @@
 
 part proofs/reader
 
-import ./code { CodeId }
 import ./heap { CellId, EnvId, Heap, Roots }
 import ./job { Goal }
 import ./knots { Group, GroupFinder }
 import ./machine { Machine }
 import ./meaning { Plain }
 import ./primitive { Primitive }
+import ./program { CodeId }
 import ./scope { Scope }
 import ./term { Term }
 
@@ -76,7 +76,7 @@ pub Reader<C: Primitive> is Goal<C, Term<C>> {
       every task in @tasks { task is not :read(_) or (old @tasks).has(task) }
     }
 
-    claim identical(@subject, old @subject) and identical(machine.program, old machine.program)
+    claim identical(@subject, old @subject) and machine.program.follows(old machine.program)
     claim if (old machine).is_idle()
         and (old machine).is_sound()
         and (old self).is_on_track(old machine.heap) {
@@ -166,7 +166,7 @@ fn Reader.part(self, cell: CellId) -> Task {
 fn Reader.write<C: Primitive>(edit self, edit machine: Machine<C>, cell: CellId) {
   claim identical(@subject, old @subject)
     and @reach == old @reach
-    and identical(machine.program, old machine.program)
+    and machine.program.follows(old machine.program)
   claim machine.is_idle() == (old machine).is_idle()
   claim if (old self).can_write(old machine, cell) {
     machine.is_sound() and @is_on_track(machine.heap)
@@ -215,13 +215,14 @@ fn Reader.write_code<C: Primitive>(edit self, edit machine: Machine<C>, code: Co
     :constant(constant) => @results.push(Frozen.of(:constant(constant)))
     :function(_, body) => {
       parameter = @enter(edit machine, code)
-      @tasks.push(:quote_code(body, machine.bind(env, parameter)))
+      @tasks.push(:quote_code(code.part(body), machine.bind(env, parameter)))
     }
     :apply(callee, argument) =>
-      @plan(:apply, [:quote_code(callee, env), :quote_code(argument, env)])
-    :pair(left, right) => @plan(:pair, [:quote_code(left, env), :quote_code(right, env)])
-    :first(whole) => @plan(:first, [:quote_code(whole, env)])
-    :second(whole) => @plan(:second, [:quote_code(whole, env)])
+      @plan(:apply, [:quote_code(code.part(callee), env), :quote_code(code.part(argument), env)])
+    :pair(left, right) =>
+      @plan(:pair, [:quote_code(code.part(left), env), :quote_code(code.part(right), env)])
+    :first(whole) => @plan(:first, [:quote_code(code.part(whole), env)])
+    :second(whole) => @plan(:second, [:quote_code(code.part(whole), env)])
   }
 }
 
@@ -289,7 +290,7 @@ fn Reader.plan(edit self, take shape: Shape, parts: [Task]) {
 
 // Starts a function, whose body has to be read next. Returns the cell for its parameter.
 fn Reader.enter<C: Primitive>(edit self, edit machine: Machine<C>, function: CodeId) -> CellId {
-  claim machine.heap.extends(old machine.heap) and identical(machine.program, old machine.program)
+  claim machine.heap.extends(old machine.heap) and machine.program.follows(old machine.program)
   claim machine.is_idle() == (old machine).is_idle()
     and if (old machine).is_sound() { machine.is_sound() }
 

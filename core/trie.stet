@@ -4,7 +4,7 @@
 import siphash
 
 // Each level has one entry, and divides the others by the next digit of their hashes.
-const base = 8
+const base = 16
 
 pub type Trie<V: Owned + Copy> { root: Frozen<Entry<V>>? = none }
 
@@ -74,10 +74,29 @@ fn hash(name: Str) -> u64 { siphash.siphash13([0; 16], 0, name.bytes) }
 
 // The rest is only for proofs.
 
-pub spec fn Trie.at(self, name: Text) -> V? { @along(name, hash(name)) }
+pub spec fn Trie.at(self, name: Text) -> V? {
+  if name.size <= Size.max_items() { @along(name, hash(name)) } else { none }
+}
 
 spec fn Trie.along(self, name: Text, digits: u64) -> V? {
   entry = try @root
   if entry.digits == digits and entry.name.value == name { return entry.item }
   entry.below[digits % base].along(name, digits / base)
+}
+
+pub spec fn Trie.names(self) -> [Text] {
+  opaque
+
+  claim every name: Text { result.has(name) == (@at(name) is not none) }
+
+  @stored().filter(name => @at(name) is not none)
+}
+
+spec fn Trie.stored(self) -> [Text] {
+  claim every name: Text {
+    every digits: u64 { @along(name, digits) is none or result.has(name) }
+  }
+
+  entry = @root else return []
+  [entry.name.value] + entry.below.flat_map(trie => trie.stored())
 }

@@ -2,6 +2,7 @@
 // anything quadratic would take hours.
 
 import normalize { Definitions, Evaluation, Term, apply, constant, function, name }
+import unix { Process }
 import ../demo/arithmetic { Arithmetic, parse }
 
 const million = 1_000_000
@@ -19,7 +20,42 @@ fn answer(take evaluation: Evaluation<Arithmetic>) -> Term<Arithmetic> {
   term
 }
 
+fn peak_bytes() -> Int {
+  :ok(_, _, bytes) = Process.resource_usage() else panic("memory can't be measured")
+  bytes
+}
+
+fn check_defining() {
+  check("100,000 definitions, each with a finished job in scope", () => {
+    var definitions = Definitions<Arithmetic>.new()
+    definitions.define("d0", parse("0"))
+    for n in 1..=100_000 {
+      var job = definitions.compare(parse("add 1 1"), parse("2"))
+      _ = job.run(fuel)
+      definitions.define("d{n}", parse("add 1 d{n - 1}"))
+      if job.run(0) != :done(:same) { return false }
+    }
+
+    answer(definitions.normal_form(parse("d100000"))) == parse("100000")
+  })
+
+  check("20,000 definitions, each with a job that's kept for later", () => {
+    var definitions = Definitions<Arithmetic>.new(), jobs = List<Evaluation<Arithmetic>>()
+    definitions.define("d0", parse("0"))
+    for n in 1..=20_000 {
+      jobs.push(definitions.normal_form(parse("(d{n - 1}, d{n})")))
+      definitions.define("d{n}", parse("{n}"))
+    }
+
+    jobs.map(job => "{answer(job)}") == List.filled_by(20_000, n => "({n}, d{n + 1})")
+  })
+
+  check("all of that in under 700 MB", () => peak_bytes() < 700 * million)
+}
+
 fn main() {
+  check_defining()  // This comes first, since it looks at the peak of memory.
+
   var definitions = Definitions<Arithmetic>.new()
   definitions.define("ten", parse(`\f. \x. f (f (f (f (f (f (f (f (f (f x)))))))))`))
   definitions.define("cube", parse(`\n. \f. n (n (n f))`))

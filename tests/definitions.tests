@@ -53,3 +53,23 @@ test "a paused job doesn't see later definitions" {
   expect job.run(plenty) == :done(parsed("(1, b)"))
   expect shown(definitions.normal_form(parsed("a"))) == "(1, 2)"
 }
+
+test "a later definition changes neither a paused job's parameters nor its steps" {
+  var definitions = defined()
+  term = parsed(`(later, \y. y)`)
+  var job = definitions.normal_form(term), undisturbed = defined().normal_form(term)
+  expect job.run(1) == :undecided
+  definitions.define("later", parsed("y"))
+  expect job.run(plenty) == :done(term)
+  expect undisturbed.run(plenty) == :done(term) and job.steps() == undisturbed.steps()
+  expect shown(definitions.normal_form(term)) == `(y, \y1. y1)`
+}
+
+test "a copy of the definitions is added to independently" {
+  var original = defined(["a = 1"])
+  var other = copy original
+  original.define("b", parsed("2"))
+  other.define("b", parsed("3"))
+  expect shown(original.normal_form(parsed("(a, b)"))) == "(1, 2)"
+  expect shown(other.normal_form(parsed("(a, b)"))) == "(1, 3)"
+}

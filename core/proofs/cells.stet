@@ -120,7 +120,7 @@ pub spec fn Heap.is_sound(self) -> Bool {
 
 // Whether all that could be relied on in `earlier` still can be.
 pub spec fn Heap.extends(self, earlier: Heap<C>) -> Bool {
-  identical(@program, earlier.program)
+  @program.follows(earlier.program)
     and (every id: CellId {
       if earlier.at(id) is not :free {
         identical(@meaning(id), earlier.meaning(id)) and may_become(earlier.at(id), @at(id))

@@ -42,7 +42,7 @@ proof fn Evaluation.steps_on_track(self) {
     prove every before: Heap<C> {
       if job.goal.is_on_track(before)
           and heap.preserves(before)
-          and (job.goal.is_new() or identical(heap.program, before.program)) {
+          and (job.goal.is_new() or heap.program.follows(before.program)) {
         job.goal.is_on_track(heap)
       }
     } by {

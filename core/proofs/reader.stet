@@ -126,7 +126,7 @@ proof fn Track.takes(self, tasks: [Task], results: [Frozen<Term<C>>]) {
 
 spec fn Track.is_like(self, earlier: Track<C>, tasks: [Task]) -> Bool {
   identical(@subject, earlier.subject)
-    and identical(@heap.program, earlier.heap.program)
+    and @heap.program.follows(earlier.heap.program)
     and every task in tasks {
       if task is :read(cell) | :remember(cell) {
         identical(@heap.meaning(cell), earlier.heap.meaning(cell))
@@ -193,9 +193,9 @@ proof fn Track.is_written(
 // The machine's own steps don't put a reader off its track, but more code could use more names.
 pub proof fn Reader.follows_heap<C: Primitive>(self, before: Heap<C>, after: Heap<C>) {
   require @is_on_track(before), after.preserves(before)
-  claim if @is_new() or identical(after.program, before.program) { @is_on_track(after) }
+  claim if @is_new() or after.program.follows(before.program) { @is_on_track(after) }
 
-  if identical(after.program, before.program) {
+  if after.program.follows(before.program) {
     @track(after).still_leads_on(@track(before), @tasks, @results)
   } else if @is_new() {}
 }
@@ -348,10 +348,7 @@ proof fn Reader.has_written<C: Primitive>(
   heap: Heap<C>,
   cell: CellId,
 ) {
-  require earlier.is_at(before, cell),
-    heap.extends(before),
-    heap.is_sound(),
-    identical(heap.program, before.program)
+  require earlier.is_at(before, cell), heap.extends(before), heap.is_sound()
   require @reach == earlier.reach, identical(@subject, earlier.subject)
   require @has_entered(earlier, heap, cell)
     or (identical(heap, before)
