@@ -117,3 +117,16 @@ test "a job's answer and steps don't depend on what's defined later, or in a cop
 
   for edit twins in history.jobs { expect twins.0.run(500) == twins.1.run(500) }
 }
+
+// The normal form of `let x = (x, x);` written that many times before `x`.
+fn doubled(times: Size) -> Term<Constant> {
+  var job = defined().normal_form(parsed("let x = (x, x); ".repeat(times) + "x"))
+  :done(term) = job.run(plenty) else panic("doubling takes little fuel")
+  term
+}
+
+test "a result that's doubled 24 times is refused" {
+  var definitions = defined(), refusal = ""
+  definitions.define("big", doubled(24)) catch e { refusal = "{e}" }
+  expect refusal == "big has more than 10000000 parts"
+}
