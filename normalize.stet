@@ -60,8 +60,8 @@ pub fn Definitions.new() -> Definitions<C> {
 // The body may use any definition, including this one and those that are added later. A job that
 // has already started keeps the definitions that it started with.
 pub fn Definitions.define(edit self, title: Str, take body: Term<C>) fails AlreadyDefined {
-  claim fails == ((old @library).body(title) is not none)
-  claim identical(@library.body(title), (old @library).body(title) else body)
+  claim fails == ((old @library).body(title) is not none or body.parts() > 10_000_000)
+  claim if fails { identical(self, old self) } else { identical(@library.body(title), some(body)) }
   claim every other: Text {
     other == title or identical(@library.body(other), (old @library).body(other))
   }

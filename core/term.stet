@@ -72,3 +72,16 @@ fn needs_parentheses<C: Owned>(term: Term<C>, position: Position) -> Bool {
     :name(_) | :constant(_) | :pair(_, _) | :first(_) | :second(_) => false
   }
 }
+
+// The rest is only for proofs.
+
+// A shared part counts at each use.
+pub spec fn Term.parts(self) -> Int {
+  claim result >= 1
+
+  match self {
+    :name(_) | :constant(_) => 1
+    :function(_, a) | :first(a) | :second(a) => 1 + a.parts()
+    :apply(a, b) | :pair(a, b) => 1 + a.parts() + b.parts()
+  }
+}
