@@ -2,10 +2,9 @@
 
 ## Open questions
 The spec doesn't settle these. Each says what the package does today, and what it could do.
-1. **Should a result keep its sharing when it's passed back in?** It's read in as a tree, even inside an unused argument. `define` takes no fuel, so a result that's doubled 24 times takes it 2.5 s and 1.3 GB, and each further doubling doubles that. `define` could take a limit and fail, or terms could say which parts they share.
-2. **How far does rule 8 go?** It covers a definition's name alone. So `(\x. x) loop` against `loop` stays undecided, and so does `factorial n` against `factorial n` unless `factorial` is kept folded. A comparison could first try the arguments of one definition, but might then evaluate one that isn't needed, against rule 2.
-3. **Should a difference at a folded definition have a verdict of its own?** With `two = 2` kept folded, `two` and `2` are `:different`, just as `1` and `2` are. A third verdict would tell a type checker when unfolding more could help.
-4. **Should the package share large constants itself?** It copies one at each use, and frees the copies only every few thousand cells. So 5,000 uses of a 1 MB text take 2 s and 800 MB, or 3 ms if the caller keeps it in a `Frozen`. Doing that for every constant would cost an allocation for each small number.
+1. **How far does rule 8 go?** It covers a definition's name alone. So `(\x. x) loop` against `loop` stays undecided, and so does `factorial n` against `factorial n` unless `factorial` is kept folded. A comparison could first try the arguments of one definition, but might then evaluate one that isn't needed, against rule 2.
+2. **Should a difference at a folded definition have a verdict of its own?** With `two = 2` kept folded, `two` and `2` are `:different`, just as `1` and `2` are. A third verdict would tell a type checker when unfolding more could help.
+3. **Should the package share large constants itself?** It copies one at each use, and frees the copies only every few thousand cells. So 5,000 uses of a 1 MB text take 2 s and 800 MB, or 3 ms if the caller keeps it in a `Frozen`. Doing that for every constant would cost an allocation for each small number.
 
 ## Rules that must always hold
 1. The answer that I get is the one that substituting by hand would give.
@@ -18,6 +17,7 @@ The spec doesn't settle these. Each says what the package does today, and what i
 8. Comparing a definition with itself never evaluates it.
 9. Two terms with different normal forms are never called the same.
 10. A job gives the same answer, in the same steps, whatever is defined after it starts.
+11. A `define` that fails leaves no trace.
 
 ## Other rules
 - A definition's body is evaluated at most once in a job, and both sides of a comparison share it. Jobs share no work with each other.

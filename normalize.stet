@@ -44,6 +44,11 @@ pub type Operand<C: Owned> = primitive.Operand<C>
 pub type Reduction<C: Owned> = primitive.Reduction<C>
 
 pub type AlreadyDefined = program.AlreadyDefined
+pub type TooManyParts = program.TooManyParts
+
+// The most parts that a body may have. Each name, constant, function, application, pair, `.1` and
+// `.2` is one part, and a shared part counts at each use.
+pub type PartLimit = term.PartLimit
 
 // Which definitions a job may unfold: `:all`, `:only(names)` or `:except(names)`.
 pub type Unfolding = program.Unfolding
@@ -59,14 +64,22 @@ pub fn Definitions.new() -> Definitions<C> {
 
 // The body may use any definition, including this one and those that are added later. A job that
 // has already started keeps the definitions that it started with.
-pub fn Definitions.define(edit self, title: Str, take body: Term<C>) fails AlreadyDefined {
-  claim fails == ((old @library).body(title) is not none or body.parts() > 10_000_000)
-  claim if fails { identical(self, old self) } else { identical(@library.body(title), some(body)) }
+pub fn Definitions.define(edit self, title: Str, take body: Term<C>, limit: PartLimit = 10_000_000)
+    fails AlreadyDefined | TooManyParts {
+  claim if (old @library).body(title) is not none {
+    fails AlreadyDefined
+  } else if body.parts() > limit {
+    fails TooManyParts
+  } else {
+    succeeds and identical(@library.body(title), some(body))
+  }
+
+  claim if fails { identical(self, old self) }
   claim every other: Text {
     other == title or identical(@library.body(other), (old @library).body(other))
   }
 
-  @library.define(title, body)
+  @library.define(title, body, limit)
 }
 
 // A number of steps.

@@ -15,7 +15,7 @@ fn comparing(take library: Library<Constant>, left: Str, right: Str) -> Comparis
 
 test "comparing two endless streams doesn't fill the heap" {
   var library = Library<Constant>.new()
-  library.define("from", parsed(`\n. (n, from (add n 1))`))
+  library.define("from", parsed(`\n. (n, from (add n 1))`), 100)
   var job = comparing(library, "from 2", "(from 1).2")
 
   expect job.run(1_000_000) == :undecided
@@ -28,7 +28,7 @@ fn comparing_rings(left: Int, right: Int) -> ComparisonJob {
   var library = Library<Constant>.new()
   for (ring, size) in [("a", left), ("b", right)] {
     for n in 0..size {
-      library.define("{ring}{n}", parsed("(\\x. x, {ring}{(n + 1) % size})"))
+      library.define("{ring}{n}", parsed("(\\x. x, {ring}{(n + 1) % size})"), 100)
     }
   }
 
@@ -70,7 +70,11 @@ test "fuel limits the work of a comparison's collections" {
 
 test "fuel limits the work of a normal form's collections" {
   var library = Library<Constant>.new()
-  library.define("endless", parsed(each(`\n. (n, endless (add n 1))`, `\n. \x. endless (x, n)`)))
+  library.define(
+    "endless",
+    parsed(each(`\n. (n, endless (add n 1))`, `\n. \x. endless (x, n)`)),
+    100,
+  )
   var machine = Machine.new(library, :all)
   root = machine.load(parsed("endless 0"))
   goal = Reader<Constant>.new(root, :everywhere, proof_only(machine.heap.meaning(root)))

@@ -3,13 +3,19 @@
 import ./code { Block, Loader, Node, NodeId }
 import ./meaning { Plain, Rules, plain }
 import ./primitive { Primitive }
-import ./term { Term }
+import ./term { PartLimit, Term }
 import ./trie { Trie }
 
 pub data AlreadyDefined { name: Text }
 
 AlreadyDefined is Shown {
   fn text(self) -> Text { "{@name} is already defined" }
+}
+
+pub data TooManyParts { name: Text, limit: PartLimit }
+
+TooManyParts is Shown {
+  fn text(self) -> Text { "{@name} has more than {@limit} parts" }
 }
 
 // A copy shares all that it holds, and goes on sharing it when either one is added to.
@@ -29,14 +35,24 @@ const root = NodeId(0)
 
 pub fn Library.new() -> Library<C> { Library { bodies: Trie.new(), globals: Trie.new() } }
 
-pub fn Library.define<C: Owned + Copy>(edit self, name: Str, take body: Term<C>) {
-  claim fails == ((old self).body(name) is not none)
-  claim identical(@body(name), (old self).body(name) else body)
+pub fn Library.define<C: Owned + Copy>(edit self, name: Str, take body: Term<C>, limit: PartLimit) {
+  claim if (old self).body(name) is not none {
+    fails AlreadyDefined
+  } else if body.parts() > limit {
+    fails TooManyParts
+  } else {
+    succeeds and identical(@body(name), some(body))
+  }
+
+  claim if fails { identical(self, old self) }
   claim every other: Text {
     other == name or identical(@body(other), (old self).body(other))
   }
 
   if @bodies.get(name) is not none { fail AlreadyDefined { name } }
+
+  // Counting comes before loading, which copies names and constants that may be large.
+  if body.has_more_parts_than(limit) { fail TooManyParts { name, limit } }
 
   block = loaded(body)
   for global in block.globals {

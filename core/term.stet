@@ -13,6 +13,33 @@ pub type Term<C: Owned> =
   | first(Frozen<Term<C>>)
   | second(Frozen<Term<C>>)
 
+// A number of parts.
+pub type PartLimit = Int where it >= 0
+
+// It stops at the limit, since a term that shares its parts can have exponentially many.
+pub fn Term.has_more_parts_than(self, limit: PartLimit) -> Bool {
+  claim result == (@parts() > limit)
+
+  var counted = 0, pending: List<read Term<C>> = [self]
+  while pending.pop() is some(term) {
+    invariant 0 <= counted <= limit and counted + pending.sum(part => part.parts()) == @parts()
+    decreases limit - counted
+
+    if counted == limit { return true }
+    counted += 1
+    match term {
+      :name(_) | :constant(_) => {}
+      :function(_, a) | :first(a) | :second(a) => pending.push(a.value)
+      :apply(a, b) | :pair(a, b) => {
+        pending.push(a.value)
+        pending.push(b.value)
+      }
+    }
+  }
+
+  false
+}
+
 // Where a term stands, which decides whether it needs parentheses.
 type Position = alone | function | argument
 

@@ -25,6 +25,13 @@ fn peak_bytes() -> Int {
   bytes
 }
 
+fn defining_doubled(times: Size) -> Text {
+  var definitions = Definitions<Arithmetic>.new()
+  result = answer(definitions.normal_form(parse("let x = (x, x); ".repeat(times) + "x")))
+  definitions.define("big", result) catch e { return "{e}" }
+  "accepted"
+}
+
 fn check_defining() {
   check("100,000 definitions, each with a finished job in scope", () => {
     var definitions = Definitions<Arithmetic>.new()
@@ -50,6 +57,13 @@ fn check_defining() {
     jobs.map(job => "{answer(job)}") == List.filled_by(20_000, n => "({n}, d{n + 1})")
   })
 
+  for times in [23, 200] {
+    check("refusing a result that's doubled {times} times", () => {
+      defining_doubled(times) == "big has more than 10000000 parts"
+    })
+  }
+
+  check("defining one that's doubled 22 times", () => defining_doubled(22) == "accepted")
   check("all of that in under 700 MB", () => peak_bytes() < 700 * million)
 }
 
