@@ -1,10 +1,7 @@
 # Notes
 
-## Open questions
-The spec doesn't settle these. Each says what the package does today, and what it could do.
-1. **How far does rule 8 go?** It covers a definition's name alone. So `(\x. x) loop` against `loop` stays undecided, and so does `factorial n` against `factorial n` unless `factorial` is kept folded. A comparison could first try the arguments of one definition, but might then evaluate one that isn't needed, against rule 2.
-2. **Should a difference at a folded definition have a verdict of its own?** With `two = 2` kept folded, `two` and `2` are `:different`, just as `1` and `2` are. A third verdict would tell a type checker when unfolding more could help.
-3. **Should the package share large constants itself?** It copies one at each use, and frees the copies only every few thousand cells. So 5,000 uses of a 1 MB text take 2 s and 800 MB, or 3 ms if the caller keeps it in a `Frozen`. Doing that for every constant would cost an allocation for each small number.
+## Open question
+**Should a long name count for more than one part?** `define` copies a name at each use, so a body that's within the limit can still be large: a name of 200 bytes that's doubled 22 times takes 1.2 GB, and `x` takes 0.3 GB. README.md tells callers to limit their users' names. Sharing names would save that memory, but not the time to look each one up.
 
 ## Rules that must always hold
 1. The answer that I get is the one that substituting by hand would give.
@@ -22,13 +19,16 @@ The spec doesn't settle these. Each says what the package does today, and what i
 ## Other rules
 - A definition's body is evaluated at most once in a job, and both sides of a comparison share it. Jobs share no work with each other.
 - Fuel pays for reading a job's terms in and its result out, as well as for evaluation. An operation's `reduce` is one step, however long it takes. `define` takes no fuel.
+- A result that's passed to another job is read at each use of a shared part, even inside an unused argument, since fuel limits that.
+- Sharing a large constant is up to the caller.
 - A definition that needs its own value, such as `a = a`, is a loop like any other, and stays undecided.
 - A term that makes no sense, such as `(1, 2) 3`, isn't an error. It stays as it is, as does an application that `reduce` declines.
 - An operation's strict arguments are all evaluated, from left to right, once it has all of its arguments and not before.
 - A parameter in a result gets a number after its name if the job's term or any definition uses that as a global name, or if an enclosing parameter has it where the function is first written, even where nothing would be captured. A shared part keeps those names where it's used again, so a parameter can repeat the name of an enclosing one that it doesn't use: `(\f. (f, \x. f)) (\x. x)` normalizes to `(\x. x, \x. \x. x)`.
 - In an outermost form, an argument that was evaluated on the way appears as its value, and a definition that's passed as an argument keeps its name. A value that contains itself appears as `(\self. self self) (\self. …)`, with `self self` for each repeat. Values that contain each other share one such term, whose `…` has them in nested pairs, and each is picked out by `.1` and `.2`. The outermost form itself is never written that way.
 - Terms are the same when they reduce to the same form, apart from the names of parameters. There's no eta rule, so `\x. f x` differs from `f`, and `(p.1, p.2)` from `p`.
-- A definition that's kept folded is the same only as itself, and not as its body. So "different" means "different unless more is unfolded".
+- There are two verdicts. A definition that's kept folded is the same only as itself, and not as its body. So "different" means "different unless more is unfolded".
+- Rule 8 covers a definition's name alone, so `factorial n` against itself stays undecided unless `factorial` is kept folded.
 - A definition is compared with itself wherever a comparison comes to two pieces that are both written as its name: the whole terms, the bodies of functions, the parts of pairs or the arguments of an unknown. A parameter with that name is still a parameter. A piece that has to be reduced before it comes to the name, such as `(\x. x) big`, may evaluate the definition.
 - A comparison may say "the same" of terms that have no normal form. Values that contain themselves are the same if no piece of them differs.
 - Comparing one function with two others calls it twice, so its body is evaluated twice.
