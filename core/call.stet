@@ -88,9 +88,6 @@ fn build<C: Primitive>(
 
   var cells = Deque<CellId>()
   for done, part in reverse parts {
-    invariant heap.follows(old heap)
-      and heap.keeps_envs_of(old heap)
-      and heap.starts_only(old heap, none)
     invariant heap.extends(old heap) and identical(heap.program, old heap.program)
     invariant if is_ready {
       heap.is_sound() and are_queued(heap, cells.items(), parts, done, arguments, values)

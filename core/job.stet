@@ -53,7 +53,7 @@ pub fn Job.run(edit self, fuel: Fuel) -> Outcome<Answer> {
   claim identical(result, if @answer is some(answer) { :done(answer) } else { :undecided })
 
   for used in 0..fuel {
-    invariant @steps == old @steps + used
+    invariant @steps == old @steps + used  // Each pass takes one step.
     invariant identical(some(self), (old self).after(used))
 
     if @answer is not none { break }

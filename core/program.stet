@@ -114,7 +114,7 @@ pub fn Program.new(take library: Library<C>, take unfolding: Unfolding) -> Progr
 }
 
 pub fn Program.node(self, id: CodeId) -> read Node<C> {
-  claim if @is_loaded() { @is_node_of(result, id) } by { unfold @meaning(id) }
+  claim if @is_loaded() { @is_node_of(result, id) }
 
   if id.block == 0 { @own.node(id.node) } else { @linked[id.block - 1].node(id.node) }
 }
