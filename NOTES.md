@@ -1,11 +1,11 @@
 # Notes
 
-## Open question
-**Should a long name count for more than one part?** `define` copies a name at each use, so a body that's within the limit can still be large: a name of 200 bytes that's doubled 22 times takes 1.2 GB, and `x` takes 0.3 GB. README.md tells callers to limit their users' names. Sharing names would save that memory, but not the time to look each one up.
+## Open questions
+None.
 
 ## Rules that must always hold
 1. The answer that I get is the one that substituting by hand would give.
-2. An argument that isn't needed is never evaluated.
+2. An argument that isn't needed is never evaluated. One that's waited for counts as needed.
 3. An argument is evaluated at most once, however often it's used.
 4. No variable is ever captured.
 5. A run never takes more steps than its fuel, and running out says "undecided" and nothing else.
@@ -15,12 +15,14 @@
 9. Two terms with different normal forms are never called the same.
 10. A job gives the same answer, in the same steps, whatever is defined after it starts.
 11. A `define` that fails leaves no trace.
+12. A waiting definition never unfolds on a stuck argument that it waits for. Unless it's kept folded, a needed call always unfolds when all of those are known.
+13. Where no definition waits, waiting adds no step to a job.
 
 ## Other rules
 - A definition's body is evaluated at most once in a job, and both sides of a comparison share it. Jobs share no work with each other.
 - Fuel pays for reading a job's terms in and its result out, as well as for evaluation. An operation's `reduce` is one step, however long it takes. `define` takes no fuel.
 - A result that's passed to another job is read at each use of a shared part, even inside an unused argument, since fuel limits that.
-- Sharing a large constant is up to the caller.
+- Sharing a large constant is up to the caller, and so is limiting the length of names. A name is one part however long it is.
 - A definition that needs its own value, such as `a = a`, is a loop like any other, and stays undecided.
 - A term that makes no sense, such as `(1, 2) 3`, isn't an error. It stays as it is, as does an application that `reduce` declines.
 - An operation's strict arguments are all evaluated, from left to right, once it has all of its arguments and not before.
@@ -28,7 +30,12 @@
 - In an outermost form, an argument that was evaluated on the way appears as its value, and a definition that's passed as an argument keeps its name. A value that contains itself appears as `(\self. self self) (\self. …)`, with `self self` for each repeat. Values that contain each other share one such term, whose `…` has them in nested pairs, and each is picked out by `.1` and `.2`. The outermost form itself is never written that way.
 - Terms are the same when they reduce to the same form, apart from the names of parameters. There's no eta rule, so `\x. f x` differs from `f`, and `(p.1, p.2)` from `p`.
 - There are two verdicts. A definition that's kept folded is the same only as itself, and not as its body. So "different" means "different unless more is unfolded".
-- Rule 8 covers a definition's name alone, so `factorial n` against itself stays undecided unless `factorial` is kept folded.
-- A definition is compared with itself wherever a comparison comes to two pieces that are both written as its name: the whole terms, the bodies of functions, the parts of pairs or the arguments of an unknown. A parameter with that name is still a parameter. A piece that has to be reduced before it comes to the name, such as `(\x. x) big`, may evaluate the definition.
+- Rule 8 covers a definition's name alone, so `factorial n` against itself stays undecided unless `factorial` waits for its argument or is kept folded. A call of a waiting definition is decided before it's compared, so `factorial big` against itself evaluates `big`.
+- A definition is compared with itself wherever a comparison comes to two pieces that are both written as its name: the whole terms, the bodies of functions, the parts of pairs or the arguments of an unknown or of a call that stays. A parameter with that name is still a parameter. A piece that has to be reduced before it comes to the name, such as `(\x. x) big`, may evaluate the definition.
 - A comparison may say "the same" of terms that have no normal form. Values that contain themselves are the same if no piece of them differs.
 - Comparing one function with two others calls it twice, so its body is evaluated twice.
+- A definition may wait for any position, whatever its body is. If no call ever reaches its highest one, it never unfolds.
+- A call of a waiting definition is decided as soon as it reaches its highest position, however the name and the arguments got there. One that stays goes on staying when it's given more arguments.
+- Calls that share their first arguments, as in `(\v. (v 1, v 2)) (Vec T)`, share those arguments and the body, but each applies the body to them again.
+- A call that stays is like an unknown with arguments. A normal form normalizes all of them, an outermost form shows them as they stand, and an operation is told `:other`.
+- Each argument that a call waits for takes fuel, and so does each one that it passes to the body.
