@@ -64,8 +64,16 @@ pub fn Definitions.new() -> Definitions<C> {
 
 // The body may use any definition, including this one and those that are added later. A job that
 // has already started keeps the definitions that it started with.
-pub fn Definitions.define(edit self, title: Str, take body: Term<C>, limit: PartLimit = 10_000_000)
-    fails AlreadyDefined | TooManyParts {
+//
+// `waits_for` has positions of arguments, counted from 0, in any order. If it has any, a call
+// unfolds only when each of those comes to a function, a pair or plain data, and otherwise stays.
+pub fn Definitions.define(
+  edit self,
+  title: Str,
+  take body: Term<C>,
+  limit: PartLimit = 10_000_000,
+  waits_for: [Size] = [],
+) fails AlreadyDefined | TooManyParts {
   claim if (old @library).body(title) is not none {
     fails AlreadyDefined
   } else if body.parts() > limit {
@@ -79,7 +87,7 @@ pub fn Definitions.define(edit self, title: Str, take body: Term<C>, limit: Part
     other == title or identical(@library.body(other), (old @library).body(other))
   }
 
-  @library.define(title, body, limit)
+  @library.define(title, body, limit, waits_for)
 }
 
 // A number of steps.

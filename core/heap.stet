@@ -28,6 +28,8 @@ pub type Cell<C: Owned> =
   | constant(C)
   // A global name that stays as it is.
   | unknown(CodeId)
+  // A definition that waits for arguments, with the code and the cell for its body.
+  | waiting(name: CodeId, code: CodeId, body: CellId)
   // Stands for a function's argument while its body is looked at.
   | parameter
   // These three can't be reduced, as in `f x` or `p.1` where f and p are unknown.
@@ -171,6 +173,12 @@ pub fn Heap.spine(self, value: CellId) -> Spine {
   } else {
     Spine { head: value, size: 0, jump: value }
   }
+}
+
+// Whether a value is a function, a pair or plain data. Any other is stuck.
+pub fn Heap.is_known(self, value: CellId) -> Bool {
+  @cell(value) is :function(_, _) | :pair(_, _)
+    or (@cell(@spine(value).head) is :constant(constant) and constant.arity() == 0)
 }
 
 // Returns the spine of `callee` with one more argument.
@@ -385,8 +393,11 @@ fn Heap.reachable(self, take roots: Roots) -> (List<Bool>, List<Bool>) {
     if replace(edit is_live_cell[u32(id)], true) { continue }
     match @cell(id) {
       :suspended(_, env) | :function(_, env) => pending.envs.push(env)
-      :same_as(part) | :definition(_, part) | :first_of(part) | :second_of(part) =>
-        pending.cells.push(part)
+      :same_as(part)
+        | :definition(_, part)
+        | :waiting(_, _, part)
+        | :first_of(part)
+        | :second_of(part) => pending.cells.push(part)
       :suspended_call(a, b) | :pair(a, b) => pending.cells.extend([a, b])
       :applied(a, b, spine) => pending.cells.extend([a, b, spine.jump])
       :running | :constant(_) | :unknown(_) | :parameter => {}
@@ -443,7 +454,8 @@ pub spec fn Heap.has_no_loose_ends(self) -> Bool {
   (every cell in @cells {
     match cell {
       :suspended(_, env) | :function(_, env) => @has_env(env)
-      :same_as(a) | :definition(_, a) | :first_of(a) | :second_of(a) => @has_cell(a)
+      :same_as(a) | :definition(_, a) | :waiting(_, _, a) | :first_of(a) | :second_of(a) =>
+        @has_cell(a)
       :suspended_call(a, b) | :pair(a, b) => @has_cell(a) and @has_cell(b)
       :applied(a, b, spine) => @has_cell(a) and @has_cell(b) and @has_cell(spine.jump)
       :free | :running | :constant(_) | :unknown(_) | :parameter => true

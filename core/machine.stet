@@ -12,7 +12,13 @@ import ./program { CodeId, Library, Program, Unfolding }
 import ./term { Term }
 
 // What the next step does.
-type Control = idle | load | evaluate(CodeId, EnvId) | force(CellId) | give(value: CellId)
+type Control =
+  | idle
+  | load
+  | evaluate(CodeId, EnvId)
+  | force(CellId)
+  | give(value: CellId)
+  | unfold(application: CellId)
 
 // What's waiting for a value.
 type Frame =
@@ -21,6 +27,8 @@ type Frame =
   | second
   | update(CellId)
   | call(application: CellId, next_position: u32)
+  // `index` says which of the arguments that the definition waits for is being evaluated.
+  | decide(application: CellId, index: u32)
 
 pub type Machine<C: Primitive> {
   pub readonly program: Program<C>,
@@ -171,16 +179,18 @@ pub fn Machine.collect(edit self, take others: Roots) {
   match @control {
     :idle | :load => {}
     :evaluate(_, env) => roots.envs.push(env)
-    :force(cell) | :give(cell) => roots.cells.push(cell)
+    :force(cell) | :give(cell) | :unfold(cell) => roots.cells.push(cell)
   }
 
   for at, frame in @stack {
     invariant every i in 0..at {
-      if @stack[i] is :apply_to(cell) | :update(cell) | :call(cell, _) { roots.cells.has(cell) }
+      if @stack[i] is :apply_to(cell) | :update(cell) | :call(cell, _) | :decide(cell, _) {
+        roots.cells.has(cell)
+      }
     }
 
     match frame {
-      :apply_to(cell) | :update(cell) | :call(cell, _) => roots.cells.push(cell)
+      :apply_to(cell) | :update(cell) | :call(cell, _) | :decide(cell, _) => roots.cells.push(cell)
       :first | :second => {}
     }
   }
@@ -211,6 +221,7 @@ pub fn Machine.step(edit self) {
     :evaluate(code, env) => @evaluate(code, env)
     :force(cell) => @force(cell)
     :give(value) => @give(value)
+    :unfold(application) => @unfold(application)
   }
 }
 
@@ -314,7 +325,11 @@ fn Machine.add_global(edit self, take name: Text, code: CodeId) -> CellId {
         @heap.is_sound() and @heap.is_right(:definition(code, value), :global(name))
       }
 
-      @heap.add(:definition(code, value))
+      if @program.waits_for(body).is_empty() {
+        @heap.add(:definition(code, value))
+      } else {
+        @heap.add(:waiting(code, body, value))
+      }
     }
     none => {
       prove @heap.rules().is_value(:global(name)) by { @heap.rules().reduces(:global(name)) }
@@ -386,6 +401,9 @@ fn Machine.give(edit self, value: CellId) -> Control {
     }
     :apply_to(argument) => @apply(value, argument)
     :call(application, position) => @call(application, position)
+    :decide(application, index) => {
+      if @heap.is_known(value) { @decide(application, index + 1) } else { :give(application) }
+    }
     :first => {
       if @heap.cell(value) is :pair(left, _) {
         :force(left)
@@ -421,10 +439,12 @@ fn Machine.apply(edit self, callee: CellId, argument: CellId) -> Control {
   spine = @heap.longer_spine(callee)
   application = @heap.add(:applied(callee, argument, spine))
   proof carries_on(old @heap, @heap, @stack)
-  if @heap.cell(spine.head) is :constant(operation) and operation.arity() == spine.size {
-    @call(application, 0)
-  } else {
-    :give(application)
+  match @heap.cell(spine.head) {
+    :constant(operation) if operation.arity() == spine.size => @call(application, 0)
+    // A call is decided once, at its highest position. If it stays, so does any longer one.
+    :waiting(_, code, _) if @program.waits_for(code).last() == Int(spine.size) - 1 =>
+      @decide(application, 0)
+    else => :give(application)
   }
 }
 
@@ -466,6 +486,28 @@ fn Machine.call(edit self, application: CellId, from: u32) -> Control {
   }
 }
 
+// Evaluates the next argument that a call waits for, or unfolds it if they're all known.
+fn Machine.decide(edit self, application: CellId, index: u32) -> Control {
+  head = @heap.spine(application).head
+  :waiting(_, code, _) = @heap.cell(head) else panic("only a waiting definition's call is decided")
+  position = @program.waits_for(code).get(index) else return :unfold(application)
+  @stack.push(:decide(application, index))
+  :force(@heap.argument(application, position))
+}
+
+// Passes a call's arguments to its definition's body, starting with the last. Each takes a step,
+// since calls can share any number of arguments, and fuel has to limit the stack.
+fn Machine.unfold(edit self, application: CellId) -> Control {
+  match @heap.cell(application) {
+    :applied(callee, argument, _) => {
+      @stack.push(:apply_to(argument))
+      :unfold(callee)
+    }
+    :waiting(_, _, body) => :force(body)
+    else => panic("only a waiting definition's call is unfolded")
+  }
+}
+
 // The rest is only for proofs.
 
 // Whether every cell and environment that the machine names is in use.
@@ -473,14 +515,14 @@ pub spec fn Machine.has_its_cells(self) -> Bool {
   (every _, cell in @globals { @heap.has_cell(cell) })
     and (every frame in @stack {
       match frame {
-        :apply_to(cell) | :update(cell) | :call(cell, _) => @heap.has_cell(cell)
+        :apply_to(cell) | :update(cell) | :call(cell, _) | :decide(cell, _) => @heap.has_cell(cell)
         :first | :second => true
       }
     })
     and match @control {
       :idle | :load => true
       :evaluate(_, env) => @heap.has_env(env)
-      :force(cell) | :give(cell) => @heap.has_cell(cell)
+      :force(cell) | :give(cell) | :unfold(cell) => @heap.has_cell(cell)
     }
 }
 

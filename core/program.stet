@@ -18,14 +18,21 @@ TooManyParts is Shown {
   fn text(self) -> Text { "{@name} has more than {@limit} parts" }
 }
 
+type Definition<C: Owned> {
+  block: Block<C>,
+  // The positions of the arguments that it waits for, in order. An ordinary definition has none.
+  waits_for: List<Size>,
+}
+
 // A copy shares all that it holds, and goes on sharing it when either one is added to.
 pub type Library<C: Owned> {
-  bodies: Trie<Frozen<Block<C>>>,
+  bodies: Trie<Frozen<Definition<C>>>,
   // Every name that a body uses and no parameter binds.
   globals: Trie<()>,
 }
   claim every name in @bodies.names() {
-    if @bodies.at(name) is some(block) {
+    if @bodies.at(name) is some(definition) {
+      block = definition.block
       @covers(block) and block.source(root) is some(source) and source.around.size == 0
     }
   }
@@ -35,7 +42,13 @@ const root = NodeId(0)
 
 pub fn Library.new() -> Library<C> { Library { bodies: Trie.new(), globals: Trie.new() } }
 
-pub fn Library.define<C: Owned + Copy>(edit self, name: Str, take body: Term<C>, limit: PartLimit) {
+pub fn Library.define<C: Owned + Copy>(
+  edit self,
+  name: Str,
+  take body: Term<C>,
+  limit: PartLimit,
+  waits_for: [Size] = [],
+) {
   claim if (old self).body(name) is not none {
     fails AlreadyDefined
   } else if body.parts() > limit {
@@ -59,7 +72,9 @@ pub fn Library.define<C: Owned + Copy>(edit self, name: Str, take body: Term<C>,
     if not @has_global(global) { @globals.put(global, ()) }
   }
 
-  @bodies.put(name, Frozen.of(block))
+  var positions = waits_for.sorted()
+  positions.dedup()
+  @bodies.put(name, Frozen.of(Definition { block, waits_for: positions }))
 }
 
 fn Library.has_global(self, name: Str) -> Bool { @globals.get(name) is not none }
@@ -81,7 +96,7 @@ fn loaded<C: Owned + Copy>(take body: Term<C>) -> Block<C> {
 
 // The term that a name is defined as.
 pub spec fn Library.body(self, name: Text) -> Term<C>? {
-  (try (try @bodies.at(name)).source(root)).term
+  (try (try @bodies.at(name)).block.source(root)).term
 }
 
 // Which definitions a job may replace with their bodies. The others are treated as unknowns.
@@ -102,10 +117,10 @@ pub type Program<C: Owned> {
   pub readonly library: Library<C>,
   pub readonly unfolding: Unfolding,
   pub own: Block<C>,
-  // The blocks of the definitions that the job has met.
-  linked: List<Frozen<Block<C>>> = [],
+  // The definitions that the job has met.
+  linked: List<Frozen<Definition<C>>> = [],
 }
-  claim every block in @linked { @library.covers(block) }
+  claim every definition in @linked { @library.covers(definition.block) }
 
 pub fn Program.new(take library: Library<C>, take unfolding: Unfolding) -> Program<C> {
   claim result.is_loaded()
@@ -116,8 +131,11 @@ pub fn Program.new(take library: Library<C>, take unfolding: Unfolding) -> Progr
 pub fn Program.node(self, id: CodeId) -> read Node<C> {
   claim if @is_loaded() { @is_node_of(result, id) }
 
-  if id.block == 0 { @own.node(id.node) } else { @linked[id.block - 1].node(id.node) }
+  if id.block == 0 { @own.node(id.node) } else { @linked[id.block - 1].block.node(id.node) }
 }
+
+// The positions, in order, that the definition with this body waits for.
+pub fn Program.waits_for(self, body: CodeId) -> [Size] { @linked[body.block - 1].waits_for }
 
 pub data Function { parameter: Str, body: CodeId }
 
@@ -177,7 +195,7 @@ pub spec fn Program.meaning(self, id: CodeId) -> Plain<C> {
   found = if id.block == 0 {
     @own.source(id.node)
   } else {
-    @linked.get(id.block - 1)?.source(id.node)
+    @linked.get(id.block - 1)?.block.source(id.node)
   }
 
   if found is some(source) { plain(source.term, source.around) } else { :bound(-1) }

@@ -185,7 +185,7 @@ fn Reader.write_parts<C: Primitive>(edit self, edit machine: Machine<C>, cell: C
   match machine.heap.cell(cell) {
     :suspended(code, env) => @tasks.push(:quote_code(code, env))
     :constant(constant) => @results.push(Frozen.of(:constant(constant)))
-    :unknown(code) | :definition(code, _) => {
+    :unknown(code) | :definition(code, _) | :waiting(code, _, _) => {
       @results.push(Frozen.of(:name(machine.program.global(code))))
     }
     :function(function, env) => match @reach {

@@ -6,6 +6,7 @@ import ../demo/syntax
 pub type Constant =
   | number(Int)
   | add
+  | multiply
   // `if c a b` is b if c is 0, and a if it's another number.
   | choose
   // `succ n` is data, and `fold z s n` replaces each succ in n with s, and its 0 with z.
@@ -28,7 +29,7 @@ pub Constant is Primitive {
     match self {
       :number(_) | :succ => 0
       :countdown | :tick(_) => 1
-      :add => 2
+      :add | :multiply => 2
       :choose | :fold => 3
     }
   }
@@ -38,13 +39,14 @@ pub Constant is Primitive {
       :choose => position == 0
       :fold => position == 2
       :tick(_) => false
-      :number(_) | :succ | :add | :countdown => true
+      :number(_) | :succ | :add | :multiply | :countdown => true
     }
   }
 
   fn reduce(self, operands: [Operand<Constant>]) -> Reduction<Constant>? {
     match (self, operands) {
       (:add, [:constant(:number(a)), :constant(:number(b))]) => :constant(:number(a +% b))
+      (:multiply, [:constant(:number(a)), :constant(:number(b))]) => :constant(:number(a *% b))
       (:choose, [:constant(:number(n)), :unevaluated, :unevaluated]) => {
         :argument(if n == 0 { 2 } else { 1 })
       }
@@ -72,6 +74,7 @@ Constant is Shown {
     match self {
       :number(n) => "{n}"
       :add => "add"
+      :multiply => "mul"
       :choose => "if"
       :succ => "succ"
       :fold => "fold"
@@ -84,7 +87,7 @@ Constant is Shown {
 fn constant_of(word: Str) -> Constant? {
   if word.to_int() is some(n) { return :number(n) }
   if word.strip_prefix("tick") is some(label) { return :tick(try label.to_int()) }
-  named: List<Constant> = [:add, :choose, :succ, :fold, :countdown]
+  named: List<Constant> = [:add, :multiply, :choose, :succ, :fold, :countdown]
   named.first_where(constant => "{constant}" == word)
 }
 

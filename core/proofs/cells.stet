@@ -21,7 +21,7 @@ pub spec fn Heap.closure(self, code: CodeId, env: EnvId) -> Plain<C> {
 pub spec fn Heap.meaning_of(self, cell: Cell<C>) -> Plain<C> {
   match cell {
     :suspended(code, env) | :function(code, env) => @closure(code, env)
-    :definition(code, _) | :unknown(code) => @program.meaning(code)
+    :definition(code, _) | :unknown(code) | :waiting(code, _, _) => @program.meaning(code)
     :suspended_call(a, b) | :applied(a, b, _) => :apply(@meaning(a), @meaning(b))
     :pair(a, b) => :pair(@meaning(a), @meaning(b))
     :first_of(a) => :first(@meaning(a))
@@ -97,7 +97,8 @@ pub spec fn Heap.is_right(self, cell: Cell<C>, term: Plain<C>) -> Bool {
       is_as_added and @holds_env(env) and @program.meaning(code) is :function(_)
     :suspended_call(a, b) | :pair(a, b) => is_as_added and @holds(a) and @holds(b)
     :constant(_) => is_as_added
-    :unknown(_) => is_as_added and term is :global(_) and @rules().is_value(term)
+    :unknown(_) | :waiting(_, _, _) =>
+      is_as_added and term is :global(_) and @rules().is_value(term)
     :parameter => term is :parameter(_)
     :applied(callee, argument, spine) => {
       is_as_added

@@ -73,7 +73,8 @@ spec fn Heap.is_traced(self, roots: Roots, marks: Marks) -> Bool {
     and (every at, cell in @cells {
       not marks.cells[at] or match cell {
         :suspended(_, env) | :function(_, env) => marks.has_env(env)
-        :same_as(a) | :definition(_, a) | :first_of(a) | :second_of(a) => marks.has_cell(a)
+        :same_as(a) | :definition(_, a) | :waiting(_, _, a) | :first_of(a) | :second_of(a) =>
+          marks.has_cell(a)
         :suspended_call(a, b) | :pair(a, b) => marks.has_cell(a) and marks.has_cell(b)
         :applied(a, b, spine) =>
           marks.has_cell(a) and marks.has_cell(b) and marks.has_cell(spine.jump)

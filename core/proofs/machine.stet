@@ -32,6 +32,7 @@ spec fn Machine.can_do(self, next: Control) -> Bool {
     :evaluate(code, env) => @heap.holds_code(code, env)
     :force(cell) => @heap.holds(cell)
     :give(value) => @heap.holds_value(value)
+    :unfold(application) => @heap.has_cell(application)
   }
 }
 
@@ -40,7 +41,7 @@ spec fn Machine.focus(self, next: Control) -> Plain<C> {
   match next {
     :idle | :load => :bound(0)
     :evaluate(code, env) => @heap.closure(code, env)
-    :force(cell) | :give(cell) => @heap.meaning(cell)
+    :force(cell) | :give(cell) | :unfold(cell) => @heap.meaning(cell)
   }
 }
 
@@ -56,6 +57,7 @@ spec fn Frame.accepts<C: Primitive>(self, heap: Heap<C>, term: Plain<C>) -> Bool
     :first | :second => true
     :update(cell) => heap.holds(cell) and heap.rules().are_alike(heap.meaning(cell), term)
     :call(application, _) => heap.has_call(application)
+    :decide(application, _) => heap.has_cell(application)
   }
 }
 
@@ -66,13 +68,13 @@ spec fn Frame.around<C: Primitive>(self, heap: Heap<C>, term: Plain<C>) -> Plain
     :first => :first(term)
     :second => :second(term)
     :update(_) => term
-    :call(application, _) => heap.meaning(application)
+    :call(application, _) | :decide(application, _) => heap.meaning(application)
   }
 }
 
 // Whether a frame's cell has the same meaning in both heaps, and is the same kind of cell.
 spec fn Frame.is_unchanged<C: Primitive>(self, before: Heap<C>, after: Heap<C>) -> Bool {
-  (:apply_to(cell) | :update(cell) | :call(cell, _)) = self else return true
+  (:apply_to(cell) | :update(cell) | :call(cell, _) | :decide(cell, _)) = self else return true
   before.at(cell) is :free
     or (identical(after.meaning(cell), before.meaning(cell))
       and after.at(cell) is not :free
@@ -135,7 +137,9 @@ proof fn carries<C: Primitive>(before: Heap<C>, after: Heap<C>, stack: [Frame]) 
 proof fn is_kept<C: Primitive>(before: Heap<C>, after: Heap<C>, stack: [Frame], term: Plain<C>) {
   require after.keeps(before), wants(before, stack, term)
   require every frame in stack {
-    if frame is :apply_to(cell) | :update(cell) | :call(cell, _) { after.has_cell(cell) }
+    if frame is :apply_to(cell) | :update(cell) | :call(cell, _) | :decide(cell, _) {
+      after.has_cell(cell)
+    }
   }
 
   claim wants(after, stack, term)

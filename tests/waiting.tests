@@ -1,0 +1,146 @@
+// Definitions that wait for their arguments.
+
+import normalize { AlreadyDefined, Definitions, Outcome, TooManyParts, Unfolding, Verdict }
+import ./constants { Constant, parsed, ticks }
+import ./helpers { defined, plenty, shown }
+
+const fact_of_n = "if n (mul n (fact (add n -1))) 1"
+
+fn examples() -> Definitions<Constant> {
+  var definitions = defined([`id = \x. x`, "alias = fact", "loop = loop"])
+  waiting: List<(Text, Text, List<Size>)> = [
+    ("fact", "\\n. {fact_of_n}", [0]),
+    ("Vec", `\A. \n. if n (Prod A (Vec A (add n -1))) Unit`, [1]),
+    ("range", `\a. \b. if (add b (mul a -1)) (a, range (add a 1) b) 0`, [0, 1]),
+    ("len", `\xs. if xs.1 (add 1 (len xs.2)) 0`, [0]),
+    ("peek", `\x. 1`, [0]),
+    ("pick", `tick0 (\a. \b. \c. add a (add c c))`, [2, 0]),
+  ]
+
+  for (name, body, waits_for) in waiting {
+    definitions.define(name, parsed(body), waits_for: waits_for)
+  }
+
+  definitions
+}
+
+fn normal(text: Str, unfold: Unfolding = :all) -> Text {
+  shown(examples().normal_form(parsed(text), unfold))
+}
+
+fn compared(left: Str, right: Str) -> Outcome<Verdict> {
+  var job = examples().compare(parsed(left), parsed(right))
+  job.run(plenty)
+}
+
+test "a call unfolds if the arguments that it waits for are known, and otherwise stays" {
+  expect normal("(fact 3, fact (id n))") == "(6, fact n)"
+  expect normal(`\k. fact (add k (add 1 1))`) == `\k. fact (add k 2)`
+  expect normal("range 1 3") == "(1, (2, 0))"
+  expect normal("range 1 n") == "range 1 n"
+  expect normal("range n 3") == "range n 3"
+  expect normal("len (1, (1, rest))") == "add 1 (add 1 (len rest))"
+}
+
+test "a call with too few arguments stays, and one with more passes them all on" {
+  expect normal("fact") == "fact"
+  expect normal("Vec (id T)") == "Vec T"
+  expect normal("(Vec T 0 (id a) b, Vec T n (id 1) 2)") == "(Unit a b, Vec T n 1 2)"
+}
+
+test "each call is decided by itself, however the name got there" {
+  expect normal(`(\v. (v 2, v n)) (Vec T)`) == "(Prod T (Prod T Unit), Vec T n)"
+  callee = each("alias", "(fact, 0).1", "if 1 fact 0")
+  expect normal("({callee} 3, {callee} n)") == "(6, fact n)"
+  expect normal("(fold 3 fact (succ 0), fold n fact (succ 0))") == "(6, fact n)"
+}
+
+test "the name of a call that stays isn't captured" {
+  expect normal(`\fact. alias fact`) == `\fact1. fact fact1`
+}
+
+test "a call that stays is the same only as one with its name and arguments" {
+  expect compared("(fact 3, fact n)", "(6, fact (id n))") == :done(:same)
+  expect compared(`\a. Vec T a`, `\b. Vec (id T) b`) == :done(:same)
+  expect compared("fact 0", "fact 1") == :done(:same)
+  expect compared("alias", "fact") == :done(:same)
+  expect compared("fact n", each("fact m", "len n", fact_of_n)) == :done(:different)
+}
+
+test "functions, pairs and plain data are known, whatever their parts are" {
+  expect normal("peek ({each("7", "succ loop", "(loop, loop)", `\x. loop`, "succ", "3 loop")})")
+    == "1"
+}
+
+test "anything else is stuck" {
+  argument =
+    each("p.1", "(add n 1)", "(add 1)", "add", "(fact n)", "fact", "((1, 2) 3)", "(succ 0).2")
+  expect normal("peek {argument}") == "peek {argument}"
+  expect normal("peek id", :except(Set.of(["id"]))) == "peek id"
+}
+
+// An outermost form and its ticks, which have to be the same when it's run one step at a time.
+fn outermost(text: Str) -> (Text, List<Int>) {
+  var whole = examples().outermost_form(parsed(text))
+  var pieces = copy whole
+  start = ticks().size
+  :done(answer) = whole.run(plenty) else return ("undecided", copy ticks()[start..])
+  seen = copy ticks()[start..]
+
+  for _ in 1..whole.steps() { expect pieces.run(1) == :undecided }
+  expect pieces.run(1) == :done(answer)
+  expect ticks()[start + seen.size..] == seen
+  ("{answer}", seen)
+}
+
+test outermost {
+  "Vec (id T) (id n)"                  => ("Vec (id T) n", [])
+  "pick (tick1 1) (tick2 2) (tick3 3)" => ("7", [1, 3, 0])
+  "pick (tick1 n) (tick2 2) (tick3 3)" => ("pick n (tick2 2) (tick3 3)", [1])
+  "pick (tick1 1) (tick2 2) (tick3 n)" => ("pick 1 (tick2 2) n", [1, 3])
+  "pick (tick1 1) (tick2 2)"           => ("pick (tick1 1) (tick2 2)", [])
+  "add (pick 1 2 3) (pick 1 2 3)"      => ("14", [0])
+  "range n loop"                       => ("range n loop", [])
+  "peek alias"                         => ("peek alias", [])
+  "peek loop"                          => ("undecided", [])
+}
+
+test "a waiting definition that's kept folded waits for nothing" {
+  unfold: Unfolding = each(:except(Set.of(["fact"])), :only(Set.of(["Vec"])))
+  expect shown(examples().outermost_form(parsed("fact (tick1 3)"), unfold)) == "fact (tick1 3)"
+  expect ticks() == []
+  expect normal("(fact 3, Vec T 1)", unfold) == "(fact 3, Prod T Unit)"
+}
+
+test "a definition that's refused doesn't wait" {
+  var definitions = examples()
+  expect definitions.define("id", parsed(`\x. x`), waits_for: [0]) fails AlreadyDefined {
+    name: "id",
+  }
+
+  expect definitions.define("f", parsed(`\x. 1`), 1, [0]) fails TooManyParts { name: "f", limit: 1 }
+  definitions.define("f", parsed(`\x. 1`))
+  expect shown(definitions.normal_form(parsed("(id n, f n)"))) == "(n, 1)"
+}
+
+// The normal form of a term, once f is defined.
+fn with_f(body: Str, waits_for: [Size], text: Str) -> Text {
+  var definitions = examples()
+  definitions.define("f", parsed(body), waits_for: waits_for)
+  shown(definitions.normal_form(parsed(text)))
+}
+
+test "positions may repeat, come in any order, or be out of any call's reach" {
+  expect with_f("g", [2, 0, 2, 0], "(f 1 n 2, (f n 1 2, f 1 2 n))")
+    == "(g 1 n 2, (f n 1 2, f 1 2 n))"
+  expect with_f("g", [], "(f, f n)") == "(g, g n)"
+  expect with_f("g", [0, each(1 << 32, Size.largest())], "f 1 2") == "f 1 2"
+}
+
+test "the body may be any term" {
+  expect with_f("add", [0], "(f 1 2, f n 2)") == "(3, f n 2)"
+  expect with_f("(1, 2)", [0], "(f 3, f.1)") == "((1, 2) 3, f.1)"
+  expect with_f("Vec", [0], "(f 7 1, (f 7 n, f T 1))") == "(Prod 7 Unit, (Vec 7 n, f T 1))"
+  body = each("f", "f 1", "loop")
+  expect with_f(body, [0], "f n") == "f n" and with_f(body, [0], "f 1") == "undecided"
+}
