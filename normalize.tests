@@ -18,7 +18,7 @@ test "a deep term is written and dropped" {
 
 // These terms are too small to be collected by themselves. Those that never end are included.
 test "collecting after every step changes nothing" (seed: u32) {
-  var sampler = Sampler.new(seed)
+  var sampler = Sampler.new(seed, has_waiting: each(false, true))
   for _ in 0..10 {
     World { definitions, unfold, .. } = sampler.world()
     term = sampler.term()

@@ -34,7 +34,7 @@ fn run_in_pieces(
 }
 
 test "normal forms are the model's" (seed: u32) {
-  var sampler = Sampler.new(seed), checked = 0
+  var sampler = Sampler.new(seed, has_waiting: each(false, true)), checked = 0
   while checked < 20 {
     World { definitions, unfold, model: fresh } = sampler.world()
     var model = fresh
@@ -48,7 +48,7 @@ test "normal forms are the model's" (seed: u32) {
 }
 
 test "outermost forms are the model's" (seed: u32) {
-  var sampler = Sampler.new(seed), checked = 0
+  var sampler = Sampler.new(seed, has_waiting: each(false, true)), checked = 0
   while checked < 20 {
     World { definitions, unfold, model: fresh } = sampler.world()
     var model = fresh
@@ -78,7 +78,7 @@ fn outline(form: Plain) -> Text {
 }
 
 test "comparisons agree with the model's normal forms" (seed: u32) {
-  var sampler = Sampler.new(seed), checked = 0
+  var sampler = Sampler.new(seed, has_waiting: each(false, true)), checked = 0
   while checked < 20 {
     World { definitions, unfold, model: fresh } = sampler.world()
     var model = fresh
@@ -102,7 +102,7 @@ test "comparisons agree with the model's normal forms" (seed: u32) {
 
 // These terms may be just a name, and need have no normal form.
 test "a comparison evaluates only what the model's does" (seed: u32) {
-  var sampler = Sampler.new(seed), checked = 0
+  var sampler = Sampler.new(seed, has_waiting: each(false, true)), checked = 0
   while checked < 100 {
     World { definitions, unfold, model: fresh } = sampler.world(is_watched: true)
     var model = fresh

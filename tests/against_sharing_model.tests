@@ -23,7 +23,7 @@ fn expect_ticks(model: SharingModel, start: Size, has_finished: Bool) {
 }
 
 fn check_normal_form(world: World, term: Term<Constant>) {
-  var model = SharingModel.new(world.model.definitions), has_finished = true
+  var model = SharingModel.new(world.model), has_finished = true
   root = model.share(plain(term))
   model.normalize(root) catch _ { has_finished = false }
 
@@ -39,7 +39,7 @@ fn check_normal_form(world: World, term: Term<Constant>) {
 
 // Returns whether the answer has a knot.
 fn check_outermost_form(world: World, term: Term<Constant>, turns: Int = 6) -> Bool {
-  var model = SharingModel.new(world.model.definitions)
+  var model = SharingModel.new(world.model)
   value: Int? = model.outermost(model.share(plain(term))) catch _ { none }
 
   start = ticks().size
@@ -54,7 +54,7 @@ fn check_outermost_form(world: World, term: Term<Constant>, turns: Int = 6) -> B
 }
 
 fn check_comparison(world: World, left: Term<Constant>, right: Term<Constant>) {
-  var model = SharingModel.new(world.model.definitions)
+  var model = SharingModel.new(world.model)
   expected: Outcome<Verdict> = {
     is_same = model.is_same(model.share(plain(left)), model.share(plain(right)))
     Outcome<Verdict>.done(if is_same { :same } else { :different })
@@ -69,14 +69,14 @@ fn check_comparison(world: World, left: Term<Constant>, right: Term<Constant>) {
 }
 
 test "a normal form evaluates just what the sharing model does" (seed: u32) {
-  var sampler = Sampler.new(seed)
+  var sampler = Sampler.new(seed, has_waiting: each(false, true))
   for _ in 0..20 {
     check_normal_form(sampler.world(is_watched: true), sampler.term())
   }
 }
 
 test "an outermost form has its parts as the sharing model leaves them" (seed: u32) {
-  var sampler = Sampler.new(seed)
+  var sampler = Sampler.new(seed, has_waiting: each(false, true))
   for _ in 0..20 {
     _ = check_outermost_form(sampler.world(is_watched: true), sampler.term())
   }
@@ -98,7 +98,7 @@ test "values that contain each other unroll to the sharing model's" (seed: u32) 
 }
 
 test "a comparison evaluates just what the sharing model does" (seed: u32) {
-  var sampler = Sampler.new(seed)
+  var sampler = Sampler.new(seed, has_waiting: each(false, true))
   for _ in 0..20 {
     left = parsed(sampler.text(sampler.below(7)))
     check_comparison(sampler.world(is_watched: true), left, sampler.nearly(left))

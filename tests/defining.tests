@@ -46,7 +46,11 @@ fn AnyJob.run(edit self, fuel: Size) -> Text {
   }
 }
 
-data Version { definitions: Definitions<Constant>, bodies: Map<Text, Term<Constant>> = Map() }
+// Each body comes with the positions that it waits for.
+data Version {
+  definitions: Definitions<Constant>,
+  bodies: Map<Text, (Term<Constant>, List<Size>)> = Map(),
+}
 
 // Copies of some definitions, which grow apart. Each job has a twin, which was started from
 // definitions that nothing else shares.
@@ -64,7 +68,10 @@ fn History.carry_on(edit self) -> Int {
     }
     else => {
       var unshared = defined()
-      for title, body in version.bodies { unshared.define(title, body) }
+      for title, (body, waits_for) in version.bodies {
+        unshared.define(title, body, waits_for: waits_for)
+      }
+
       seed = u32(@sampler.below(1 << 32))
       @jobs.push((AnyJob.new(version.definitions, seed), AnyJob.new(unshared, seed)))
     }
@@ -99,7 +106,7 @@ test "what defining allocates goes by its body, whatever jobs and copies exist" 
 test "a job's answer and steps don't depend on what's defined later, or in a copy" (seed: u32) {
   titles = ["d", "e", "x", "y", "x1", "y1", "other"]
   var history = History {
-    sampler: Sampler.new(seed),
+    sampler: Sampler.new(seed, has_waiting: each(false, true)),
     versions: [Version { definitions: defined() }],
   }
 
@@ -108,11 +115,14 @@ test "a job's answer and steps don't depend on what's defined later, or in a cop
     edit version = history.versions[at]
     title = titles[history.sampler.below(titles.size)]
     body = parsed(history.sampler.text(history.sampler.below(3)))
+    waits_for = history.sampler.positions()
     if version.bodies.has(title) {
-      expect version.definitions.define(title, body) fails AlreadyDefined { .. }
+      expect version.definitions.define(title, body, waits_for: waits_for) fails AlreadyDefined {
+        ..,
+      }
     } else {
-      version.definitions.define(title, body)
-      version.bodies[title] = body
+      version.definitions.define(title, body, waits_for: waits_for)
+      version.bodies[title] = (body, waits_for)
     }
   }
 

@@ -29,8 +29,13 @@ pub fn plain(term: Term<Constant>, around: [Text] = []) -> Plain {
 
 pub data GaveUp {}
 
-// `definitions` has only those that may be unfolded.
-pub data Model { definitions: Map<Text, Plain>, ticks: Set<Int> = Set(), work: Int = 0 }
+// `definitions` has only those that may be unfolded, and `waits_for` has those of them that wait.
+pub data Model {
+  definitions: Map<Text, Plain>,
+  waits_for: Map<Text, List<Size>> = Map(),
+  ticks: Set<Int> = Set(),
+  work: Int = 0,
+}
 
 fn Model.spend(edit self) {
   @work += 1
@@ -68,6 +73,7 @@ fn Model.substitute(edit self, term: Plain, value: Plain, depth: Int) -> Plain {
 pub fn Model.outermost(edit self, term: Plain) -> Plain {
   @spend()
   match term {
+    :free(name) if @waits_for.has(name) => term
     :free(name) => if @definitions.get(name) is some(body) { @outermost(copy body) } else { term }
     :first(a) => match @outermost(a) {
       :pair(left, _) => @outermost(left)
@@ -82,7 +88,31 @@ pub fn Model.outermost(edit self, term: Plain) -> Plain {
   }
 }
 
+// Takes `f a b` apart.
+fn spread(term: Plain) -> (Plain, List<Plain>) {
+  :apply(callee, last) = term else return (term, [])
+  (head, others) = spread(callee)
+  (head, others + [last])
+}
+
+fn is_known(form: Plain) -> Bool {
+  form is :function(_) | :pair(_, _) or spread(form).0 is :constant(:number(_) | :succ)
+}
+
 fn Model.call(edit self, callee: Plain, last: Plain) -> Plain {
+  (head, arguments) = spread(:apply(callee, last))
+  if head is :free(name)
+      and (copy @waits_for.get(name)) is some(positions)
+      and positions.all(at => at < arguments.size) {
+    var unfolded = copy @definitions[name]
+    for at, argument in arguments {
+      if positions.has(at) and not is_known(@outermost(argument)) { return :apply(callee, last) }
+      unfolded = :apply(unfolded, argument)
+    }
+
+    return @outermost(unfolded)
+  }
+
   match callee {
     :function(body) => return @outermost(@substitute(body, last, 0))
     :constant(:tick(label)) => {

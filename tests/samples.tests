@@ -8,9 +8,12 @@ import ./model { Model, plain }
 
 const names: List<Text> = ["x", "y", "x1", "d", "e"]
 
-pub type Sampler { rng: random.Rng, last_label: Int = 0 }
+pub type Sampler { rng: random.Rng, has_waiting: Bool, last_label: Int = 0 }
 
-pub fn Sampler.new(seed: u32) -> Sampler { Sampler { rng: random.new(seed) } }
+// With `has_waiting`, most definitions wait for arguments, and terms call them often.
+pub fn Sampler.new(seed: u32, has_waiting: Bool = false) -> Sampler {
+  Sampler { rng: random.new(seed), has_waiting }
+}
 
 pub fn Sampler.below(edit self, limit: Int) -> Int { @rng.below(limit) }
 
@@ -22,7 +25,7 @@ pub fn Sampler.text(edit self, depth: Int, in_function: Bool = false) -> Text {
     return if @below(4) == 0 { "{@below(2)}" } else { name }
   }
 
-  kind = @below(16)
+  kind = @below(if @has_waiting { 22 } else { 16 })
   a = @text(depth - 1, in_function or kind < 3)
   b = @text(@below(depth), in_function)
   @last_label += 1
@@ -39,8 +42,20 @@ pub fn Sampler.text(edit self, depth: Int, in_function: Bool = false) -> Text {
     12 => "(add {a} {b})"
     13 => "(if {@text(0)} ({tick} {a}) {b})"
     14 => "(succ {a})"
-    else => "(fold {b} {a} (succ (succ {@text(0)})))"
+    15 => "(fold {b} {a} (succ (succ {@text(0)})))"
+    16..=18 => "({@definition()} ({tick} {a}))"
+    19 | 20 => "({@definition()} ({tick} {b}) {a})"
+    else => "({@definition()} {@below(2)} {a} ({tick} {b}))"
   }
+}
+
+fn Sampler.definition(edit self) -> Text {
+  if @below(2) == 0 { "d" } else { "e" }
+}
+
+// Positions for a definition to wait for. They may repeat, or be out of order.
+pub fn Sampler.positions(edit self) -> List<Size> {
+  if @has_waiting { List.filled_by(@below(4), _ => Size(@below(1 + @below(3)))) } else { [] }
 }
 
 // The same definitions, for the package and for the model.
@@ -54,12 +69,14 @@ pub fn Sampler.world(edit self, is_watched: Bool = false) -> World {
     text = @text(@below(3))
     @last_label += 1
     body = parsed(if is_watched { "tick{@last_label} {text}" } else { text })
-    definitions.define(name, body)
+    waits_for = @positions()
+    definitions.define(name, body, waits_for: waits_for)
     if @below(3) == 0 {
       folded.add(name)
     } else {
       open.add(name)
       model.definitions[name] = plain(body)
+      if not waits_for.is_empty() { model.waits_for[name] = waits_for }
     }
   }
 
@@ -95,7 +112,7 @@ const knot_names: List<Text> = ["self", "self1", "x"]
 
 // Goes some way into one of the definitions, as `d.2.1` does.
 fn Sampler.path(edit self, longest: Int) -> Text {
-  var path = if @below(2) == 0 { "d" } else { "e" }
+  var path = @definition()
   for _ in 0..=@below(longest) { path = "{path}.{1 + @below(2)}" }
   path
 }

@@ -4,7 +4,7 @@
 // stack and no collection, and calls none of the package's code or the tests' primitives.
 
 import ./constants { Constant }
-import ./model { GaveUp, Plain }
+import ./model { GaveUp, Model, Plain }
 
 // A position in `values`.
 type ValueId = Int
@@ -21,7 +21,9 @@ type Value =
 
 pub type SharingModel {
   // The definitions that may be unfolded, and the arguments. Each leaves when it's started.
-  waiting: Map<Text, Plain>,
+  unstarted: Map<Text, Plain>,
+  // A definition that waits is an unknown, with these positions and this name for its body.
+  waiting: Map<Text, (List<Size>, Text)> = Map(),
   started: Set<Text> = Set(),
   finished: Map<Text, ValueId> = Map(),
   values: List<Value> = [],
@@ -37,8 +39,19 @@ pub type SharingModel {
 // How many pieces it looks at before it gives up.
 pub const work_limit = 2000
 
-pub fn SharingModel.new(take definitions: Map<Text, Plain>) -> SharingModel {
-  SharingModel { waiting: definitions }
+// It has the same definitions as `source`.
+pub fn SharingModel.new(source: Model) -> SharingModel {
+  var model = SharingModel { unstarted: Map() }
+  for name, body in source.definitions {
+    if source.waits_for.get(name) is some(positions) {
+      shared = model.share(body)
+      model.waiting[name] = (positions, shared)
+    } else {
+      model.unstarted[name] = body
+    }
+  }
+
+  model
 }
 
 fn SharingModel.spend(edit self) {
@@ -55,7 +68,7 @@ fn SharingModel.new_name(edit self) -> Text {
 pub fn SharingModel.share(edit self, term: Plain) -> Text {
   if term is :free(name) { return name }
   name = @new_name()
-  @waiting[name] = term
+  @unstarted[name] = term
   name
 }
 
@@ -84,7 +97,7 @@ pub fn SharingModel.outermost(edit self, name: Str) -> ValueId {
   // It needs its own value, so it never ends.
   if not @started.add(name) { fail GaveUp {} }
 
-  value = match @waiting.swap_remove(name) {
+  value = match @unstarted.swap_remove(name) {
     some(term) => @evaluate(term)
     none => @keep(:unknown(name))
   }
@@ -113,12 +126,38 @@ fn SharingModel.evaluate(edit self, term: Plain) -> ValueId {
   }
 }
 
+// Takes `f a b` apart.
+fn SharingModel.spread(self, value: ValueId) -> (Value, List<Text>) {
+  :applied(callee, last) = @values[value] else return (@values[value], [])
+  (head, others) = @spread(callee)
+  (head, others + [last])
+}
+
 // Takes `c a b` apart, if c is a constant.
 fn SharingModel.operation(self, value: ValueId) -> (Constant, List<Text>)? {
-  if @values[value] is :constant(constant) { return (constant, []) }
-  :applied(callee, last) = @values[value] else return none
-  (constant, others) = try @operation(callee)
-  (constant, others + [last])
+  (:constant(constant), arguments) = @spread(value) else return none
+  (constant, arguments)
+}
+
+fn SharingModel.is_known(edit self, name: Str) -> Bool {
+  value = @outermost(name)
+  @values[value] is :function(_) | :pair(_, _) or @operation(value) is some((:number(_) | :succ, _))
+}
+
+// The body applied to the arguments, if this is a call of a waiting definition that unfolds.
+fn SharingModel.unfolded(edit self, callee: ValueId, last: Str) -> Plain? {
+  (:unknown(name), others) = @spread(callee) else return none
+  (positions, body) = copy try @waiting.get(name)
+  arguments = others + [last]
+  if positions.any(at => at >= arguments.size) { return none }
+
+  var term = Plain.free(body)
+  for at, argument in arguments {
+    if positions.has(at) and not @is_known(argument) { return none }
+    term = :apply(term, :free(argument))
+  }
+
+  term
 }
 
 fn SharingModel.number(edit self, name: Str) -> Int? {
@@ -128,6 +167,7 @@ fn SharingModel.number(edit self, name: Str) -> Int? {
 
 fn SharingModel.call(edit self, callee: ValueId, last: Str) -> ValueId {
   if @values[callee] is :function(body) { return @evaluate(with_argument(body, :free(last))) }
+  if @unfolded(callee, last) is some(term) { return @evaluate(term) }
 
   match @operation(callee) {
     some((:tick(label), [])) => {
@@ -252,9 +292,9 @@ fn SharingModel.is_quoted(self, form: Plain, term: Plain, turns: Turns) -> Bool 
     (:free(name), _) if name.starts_with("#") => match @finished.get(name) {
       some(value) => @is_value(form, value, turns)
       none => {
-        @is_quoted(form, @waiting[name], turns)
+        @is_quoted(form, @unstarted[name], turns)
           or (untied(form) is some(inside)
-            and (turns == 0 or @is_quoted(inside, @waiting[name], turns - 1)))
+            and (turns == 0 or @is_quoted(inside, @unstarted[name], turns - 1)))
       }
     }
     (:function(a), :function(b)) | (:first(a), :first(b)) | (:second(a), :second(b)) => {
