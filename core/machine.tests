@@ -7,8 +7,8 @@ fn Machine.settle(edit self) {
 }
 
 // Returns a machine that has just started to evaluate a term, and that term's cell.
-fn started(text: Str) -> (Machine<Constant>, CellId) {
-  var machine = Machine<Constant>.new(Library.new(), :all)
+fn started(text: Str, library: Library<Constant> = Library.new()) -> (Machine<Constant>, CellId) {
+  var machine = Machine<Constant>.new(library, :all)
   root = machine.load(parsed(text))
   machine.settle()
   expect machine.demand(root) is none
@@ -38,5 +38,26 @@ test "a loop that goes through a new argument each time doesn't grow the stack" 
   for _ in 0..1000 {
     machine.step()
     expect machine.stack.size <= 3
+  }
+}
+
+test "a loop through a waiting definition doesn't grow the stack" {
+  var library = Library<Constant>.new()
+  library.define("count", parsed(`\n. count (add n 1)`), 100, [0])
+  var (machine, _) = started("count 0", library)
+  for _ in 0..1000 {
+    machine.step()
+    expect machine.stack.size <= 5
+  }
+}
+
+test "fuel limits the stack, however many arguments each call shares with the last" {
+  var library = Library<Constant>.new()
+  library.define("wide", parsed(`\x. partial 0`), 100, [200])
+  library.define("partial", parsed("wide" + " 0".repeat(200)), 1000)
+  var (machine, _) = started("partial 0", library)
+  for steps in 1..=5000 {
+    machine.step()
+    expect machine.stack.size <= steps
   }
 }

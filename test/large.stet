@@ -1,7 +1,7 @@
 // Runs terms that are deep, wide or long-running. Recursion on the call stack would crash here, and
 // anything quadratic would take hours.
 
-import normalize { Definitions, Evaluation, Term, apply, constant, function, name }
+import normalize { Definitions, Evaluation, Term, apply, constant, function, name, pair }
 import unix { Process }
 import ../demo/arithmetic { Arithmetic, parse }
 
@@ -67,8 +67,48 @@ fn check_defining() {
   check("all of that in under 700 MB", () => peak_bytes() < 700 * million)
 }
 
+// `fact (fact (… inner))`
+fn nested_facts(inner: Str, depth: Size) -> Term<Arithmetic> {
+  var term = parse(inner)
+  for _ in 0..depth { term = apply(name("fact"), term) }
+  term
+}
+
+// Each job's fuel is in proportion to its size.
+fn check_waiting(size: Size) {
+  var definitions = Definitions<Arithmetic>.new()
+  definitions.define("id", parse(`\x. x`))
+  definitions.define("fact", parse(`\n. if n (mul n (fact (add n -1))) 1`), waits_for: [0])
+  definitions.define("len", parse(`\xs. if xs.1 (add 1 (len xs.2)) 0`), waits_for: [0])
+
+  check("{size} nested calls that stay", () => {
+    var job = definitions.compare(nested_facts("n", size), nested_facts("id n", size))
+    job.run(30 * size) == :done(:same)
+  })
+
+  check("{size} calls that unfold", () => {
+    var list = parse("(0, 0)")
+    for _ in 0..size { list = pair(constant(:number(1)), list) }
+    var job = definitions.normal_form(apply(name("len"), list))
+    job.run(60 * size) == :done(constant(:number(size)))
+  })
+
+  check("a call that waits for {size} arguments", () => {
+    definitions.define(
+      "wide",
+      parse("f"),
+      waits_for: List.filled_by(size, at => Size(size - 1 - at)),
+    )
+    var call = name<Arithmetic>("wide")
+    for _ in 0..size { call = apply(call, constant(:number(1))) }
+    var job = definitions.normal_form(call)
+    job.run(30 * size) is :done(term) and "{term}" == "f" + " 1".repeat(size)
+  })
+}
+
 fn main() {
   check_defining()  // This comes first, since it looks at the peak of memory.
+  for size in [100_000, million] { check_waiting(size) }
 
   var definitions = Definitions<Arithmetic>.new()
   definitions.define("ten", parse(`\f. \x. f (f (f (f (f (f (f (f (f (f x)))))))))`))
