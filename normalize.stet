@@ -79,12 +79,14 @@ pub fn Definitions.define(
   } else if body.parts() > limit {
     fails TooManyParts
   } else {
-    succeeds and identical(@library.body(title), some(body))
+    succeeds
+      and identical(@library.body(title), some(body))
+      and @library.waits_just_for(title, waits_for)
   }
 
   claim if fails { identical(self, old self) }
   claim every other: Text {
-    other == title or identical(@library.body(other), (old @library).body(other))
+    other == title or @library.defines_alike(old @library, other)
   }
 
   @library.define(title, body, limit, waits_for)

@@ -23,6 +23,7 @@ type Definition<C: Owned> {
   // The positions of the arguments that it waits for, in order. An ordinary definition has none.
   waits_for: List<Size>,
 }
+  claim are_rising(@waits_for)
 
 // A copy shares all that it holds, and goes on sharing it when either one is added to.
 pub type Library<C: Owned> {
@@ -54,13 +55,11 @@ pub fn Library.define<C: Owned + Copy>(
   } else if body.parts() > limit {
     fails TooManyParts
   } else {
-    succeeds and identical(@body(name), some(body))
+    succeeds and identical(@body(name), some(body)) and @waits_just_for(name, waits_for)
   }
 
   claim if fails { identical(self, old self) }
-  claim every other: Text {
-    other == name or identical(@body(other), (old self).body(other))
-  }
+  claim every other: Text { other == name or @defines_alike(old self, other) }
 
   if @bodies.get(name) is not none { fail AlreadyDefined { name } }
 
@@ -99,6 +98,21 @@ pub spec fn Library.body(self, name: Text) -> Term<C>? {
   (try (try @bodies.at(name)).block.source(root)).term
 }
 
+// The positions that a name waits for.
+pub spec fn Library.waits_for(self, name: Text) -> [Size] {
+  claim are_rising(result)
+
+  if @bodies.at(name) is some(definition) { definition.waits_for } else { [] }
+}
+
+pub spec fn Library.waits_just_for(self, name: Text, positions: [Size]) -> Bool {
+  every at: Size { @waits_for(name).has(at) == positions.has(at) }
+}
+
+pub spec fn Library.defines_alike(self, other: Library<C>, name: Text) -> Bool {
+  identical(@body(name), other.body(name)) and @waits_for(name) == other.waits_for(name)
+}
+
 // Which definitions a job may replace with their bodies. The others are treated as unknowns.
 pub type Unfolding = all | only(Set<Text>) | except(Set<Text>)
 
@@ -135,7 +149,11 @@ pub fn Program.node(self, id: CodeId) -> read Node<C> {
 }
 
 // The positions, in order, that the definition with this body waits for.
-pub fn Program.waits_for(self, body: CodeId) -> [Size] { @linked[body.block - 1].waits_for }
+pub fn Program.waits_for(self, body: CodeId) -> [Size] {
+  claim result == @awaited(body)
+
+  @linked[body.block - 1].waits_for
+}
 
 pub data Function { parameter: Str, body: CodeId }
 
@@ -158,7 +176,9 @@ pub fn Program.has_global(self, name: Str) -> Bool {
 pub fn Program.unfold(edit self, name: Str) -> CodeId? {
   claim (result is none) == (@unfolding.keeps_folded(name) or @library.body(name) is none)
   claim if result is some(id) {
-    @library.body(name) is some(body) and identical(@meaning(id), plain(body, []))
+    @library.body(name) is some(body)
+      and identical(@meaning(id), plain(body, []))
+      and @awaited(id) == @library.waits_for(name)
   }
 
   claim @follows(old self) and (result is not none or identical(self, old self))
@@ -175,6 +195,12 @@ pub fn Program.unfold(edit self, name: Str) -> CodeId? {
 }
 
 // The rest is only for proofs.
+
+pub spec fn are_rising(positions: [Size]) -> Bool {
+  every j in 0..positions.size {
+    every i in 0..j { positions[i] < positions[j] }
+  }
+}
 
 // Whether a block is loaded, and the library knows of its global names.
 spec fn Library.covers(self, block: Block<C>) -> Bool {
@@ -201,12 +227,22 @@ pub spec fn Program.meaning(self, id: CodeId) -> Plain<C> {
   if found is some(source) { plain(source.term, source.around) } else { :bound(-1) }
 }
 
+// The positions that the definition with this code waits for.
+pub spec fn Program.awaited(self, id: CodeId) -> [Size] {
+  opaque
+
+  if @linked.get(id.block - 1) is some(definition) { definition.waits_for } else { [] }
+}
+
 // Whether it's `earlier` with more code.
 pub spec fn Program.extends(self, earlier: Program<C>) -> Bool {
   identical(@library, earlier.library)
     and identical(@unfolding, earlier.unfolding)
     and every id: CodeId {
       earlier.meaning(id) is :bound(-1) or identical(@meaning(id), earlier.meaning(id))
+    }
+    and every id: CodeId {
+      earlier.awaited(id).size == 0 or @awaited(id) == earlier.awaited(id)
     }
 }
 
