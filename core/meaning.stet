@@ -1,7 +1,7 @@
 // What it means to reduce a term by hand: substitute each argument unevaluated, and share nothing.
 // The package is proved to give these answers. None of this is ever run.
 
-part proofs/meaning
+part proofs/meaning, proofs/waiting
 
 import ./primitive { Operand, Primitive, Reduction }
 import ./program { Library, Unfolding }
@@ -88,6 +88,11 @@ pub spec fn Plain.operation<C: Primitive>(self) -> C? {
   if operation.arity() == @arguments().size { operation } else { none }
 }
 
+// Whether an outermost form is a function, a pair or plain data. Any other is stuck.
+pub spec fn Plain.is_known<C: Primitive>(self) -> Bool {
+  self is :function(_) | :pair(_, _) or (@head() is :constant(constant) and constant.arity() == 0)
+}
+
 // What an operation is told about a value.
 pub spec fn Plain.operand(self) -> Operand<C> {
   :constant(constant) = @head() else return :other
@@ -135,13 +140,40 @@ pub spec fn Rules.unfolded(self, name: Text) -> Plain<C>? {
   if @unfolding.keeps_folded(name) { none } else { plain(try @library.body(name), []) }
 }
 
+// The positions that the definition at a term's head waits for. One that's kept folded has none.
+pub spec fn Rules.waits_for(self, term: Plain<C>) -> [Size] {
+  :global(name) = term.head() else return []
+  if @unfolding.keeps_folded(name) { [] } else { @library.waits_for(name) }
+}
+
+// Whether a term's last argument is at the highest position that its head waits for.
+pub spec fn Rules.is_due(self, call: Plain<C>) -> Bool {
+  opaque
+
+  last = call.arguments().size - 1
+  (any at in @waits_for(call) { at == last }) and every at in @waits_for(call) { at <= last }
+}
+
+// A call with its definition's body in place of the name.
+pub spec fn Rules.with_body(self, call: Plain<C>) -> Plain<C> {
+  match call {
+    :apply(callee, argument) => :apply(@with_body(callee), argument)
+    :global(name) => @unfolded(name) else call
+    else => call
+  }
+}
+
 // A term's outermost form, or none if finding it takes more than `depth` nested steps.
 spec fn Rules.evaluate(self, term: Plain<C>, depth: Int) -> Plain<C>? {
   decreases (depth, 0)
 
   if depth <= 0 { return none }
   match term {
-    :global(name) => if @unfolded(name) is some(body) { @evaluate(body, depth - 1) } else { term }
+    :global(name) => if @unfolded(name) is some(body) and @waits_for(term).size == 0 {
+      @evaluate(body, depth - 1)
+    } else {
+      term
+    }
     :first(a) => match try @evaluate(a, depth - 1) {
       :pair(left, _) => @evaluate(left, depth - 1)
       stuck => :first(stuck)
@@ -154,6 +186,11 @@ spec fn Rules.evaluate(self, term: Plain<C>, depth: Int) -> Plain<C>? {
       :function(body) => @evaluate(body.given([argument], 0), depth - 1)
       callee => {
         call = Plain<C>.apply(callee, argument)
+        if @is_due(call) {
+          if not try @are_known(call, call.arguments().size, depth - 1) { return call }
+          return @evaluate(@with_body(call), depth - 1)
+        }
+
         operation = call.operation() else return call
         values = try @evaluate_strict(operation, call.arguments(), depth - 1)
         reduction = reply(operation, values) else return call
@@ -177,6 +214,20 @@ spec fn Rules.evaluate_strict(
   at = arguments.size - 1
   others = try @evaluate_strict(operation, arguments[..at], depth)
   others + [if is_strict_in(operation, at) { try @evaluate(last, depth) } else { last }]
+}
+
+// Whether those of a call's first `count` arguments that it waits for are known. It goes from left
+// to right, and stops at one that's stuck.
+spec fn Rules.are_known(self, call: Plain<C>, count: Int, depth: Int) -> Bool? {
+  decreases (depth, count + 1)
+
+  argument = call.arguments().get(count - 1) else return true
+  if not try @are_known(call, count - 1, depth) { return false }
+  if any at in @waits_for(call) { at == count - 1 } {
+    (try @evaluate(argument, depth)).is_known()
+  } else {
+    true
+  }
 }
 
 spec data Depth { count: Int }

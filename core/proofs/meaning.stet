@@ -27,6 +27,7 @@ proof fn Rules.deeper(self, term: Plain<C>, depth: Int, more: Int) {
 
     if term is :apply(a, argument) and @evaluate(a, depth - 1) is some(callee) {
       call = Plain<C>.apply(callee, argument)
+      @deeper_known(call, call.arguments().size, depth - 1, more - 1)
       if call.operation() is some(operation) {
         @deeper_strict(operation, call.arguments(), depth - 1, more - 1)
       }
@@ -44,6 +45,19 @@ proof fn Rules.deeper_strict(self, operation: C, arguments: [Plain<C>], depth: I
   if arguments.last() is some(last) {
     @deeper(last, depth, more)
     @deeper_strict(operation, arguments[..arguments.size - 1], depth, more)
+  }
+}
+
+proof fn Rules.deeper_known(self, call: Plain<C>, count: Int, depth: Int, more: Int) {
+  require depth <= more
+  decreases (depth, count + 1)
+  claim if @are_known(call, count, depth) is some(answer) {
+    @are_known(call, count, more) == answer
+  }
+
+  if call.arguments().get(count - 1) is some(argument) {
+    @deeper(argument, depth, more)
+    @deeper_known(call, count - 1, depth, more)
   }
 }
 
@@ -78,7 +92,7 @@ proof fn Rules.steps_to(self, a: Plain<C>, b: Plain<C>, least: Int) {
 // The rules that need no other term's value.
 pub proof fn Rules.reduces(self, term: Plain<C>) {
   claim match term {
-    :global(name) => if @unfolded(name) is some(body) {
+    :global(name) => if @unfolded(name) is some(body) and @waits_for(term).size == 0 {
       @are_alike(term, body)
     } else {
       @is_value(term)
@@ -103,7 +117,7 @@ pub spec fn Plain.is_stuck_on<C: Primitive>(self, value: Plain<C>) -> Bool {
 }
 
 pub proof fn Rules.is_stuck(self, term: Plain<C>, value: Plain<C>) {
-  require @is_value(value), term.is_stuck_on(value)
+  require @is_value(value), term.is_stuck_on(value), term is not :apply(_, _) or not @is_due(term)
   claim @is_value(term)
 }
 
@@ -371,6 +385,13 @@ proof fn Plain.arguments_lack(self, name: Text) {
   if self is :apply(callee, _) { callee.arguments_lack(name) }
 }
 
+proof fn Rules.body_lacks(self, call: Plain<C>, name: Text) {
+  claim call.has_parameter(name) or not @with_body(call).has_parameter(name)
+
+  if call is :apply(callee, _) { @body_lacks(callee, name) }
+  if call is :global(global) and @library.body(global) is some(body) { plain_lacks(body, [], name) }
+}
+
 proof fn reply_lacks<C: Owned>(
   reduction: Reduction<C>,
   arguments: [Plain<C>],
@@ -408,6 +429,7 @@ proof fn Rules.value_lacks(self, term: Plain<C>, depth: Int, name: Text) {
     if callee is :function(body) { body.adds_no_parameter(argument, 0, name) }
     call = Plain<C>.apply(callee, argument)
     call.arguments_lack(name)
+    @body_lacks(call, name)
     if call.operation() is some(operation)
         and @evaluate_strict(operation, call.arguments(), depth - 1) is some(values) {
       @values_lack(operation, call.arguments(), depth - 1, name)
