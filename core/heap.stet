@@ -177,6 +177,13 @@ pub fn Heap.spine(self, value: CellId) -> Spine {
 
 // Whether a value is a function, a pair or plain data. Any other is stuck.
 pub fn Heap.is_known(self, value: CellId) -> Bool {
+  claim if @is_sound() and @holds_value(value) { result == @meaning(value).is_known() }
+
+  proof if @is_sound() and @holds_value(value) {
+    @look_at(value)
+    @has_true_spine(value)
+  }
+
   @cell(value) is :function(_, _) | :pair(_, _)
     or (@cell(@spine(value).head) is :constant(constant) and constant.arity() == 0)
 }

@@ -321,13 +321,17 @@ fn Machine.add_global(edit self, take name: Text, code: CodeId) -> CellId {
       @heap.set_program(proof_only(@program))
       proof @unfolds(name, body)
       value = @heap.add(:suspended(body, empty_env))
-      prove if is_ready {
-        @heap.is_sound() and @heap.is_right(:definition(code, value), :global(name))
-      }
-
       if @program.waits_for(body).is_empty() {
+        prove if is_ready {
+          @heap.is_sound() and @heap.is_right(:definition(code, value), :global(name))
+        }
+
         @heap.add(:definition(code, value))
       } else {
+        prove if is_ready {
+          @heap.is_sound() and @heap.is_right(:waiting(code, body, value), :global(name))
+        }
+
         @heap.add(:waiting(code, body, value))
       }
     }
@@ -402,6 +406,11 @@ fn Machine.give(edit self, value: CellId) -> Control {
     :apply_to(argument) => @apply(value, argument)
     :call(application, position) => @call(application, position)
     :decide(application, index) => {
+      proof if (old self).can_do(:give(value)) {
+        @heap.look_at(application)
+        @heap.rules().decides(@heap.meaning(application), index, @heap.meaning(value))
+      }
+
       if @heap.is_known(value) { @decide(application, index + 1) } else { :give(application) }
     }
     :first => {
@@ -488,6 +497,28 @@ fn Machine.call(edit self, application: CellId, from: u32) -> Control {
 
 // Evaluates the next argument that a call waits for, or unfolds it if they're all known.
 fn Machine.decide(edit self, application: CellId, index: u32) -> Control {
+  spec term = (old @heap).meaning(application)
+  spec rules = (old @heap).rules()
+  spec is_ready = (old self).awaits(term)
+    and (old @heap).at(application) is :applied(_, _, _)
+    and rules.has_passed(term, index)
+
+  // A call asks only for an argument that it waits for, and unfolds just when they're all known.
+  claim if is_ready {
+    match rules.waits_for(term).get(index) {
+      some(at) => result == :force(@heap.argument(application, at))
+      none => result == :unfold(application) and rules.knows_before(term, term.arguments().size)
+    }
+  }
+
+  claim result is not :load
+  claim if is_ready { @can_do(result) } by { carries_on(old @heap, @heap, old @stack) }
+
+  proof if is_ready {
+    @heap.has_true_positions(application)
+    rules.goes_on(term, index)
+  }
+
   head = @heap.spine(application).head
   :waiting(_, code, _) = @heap.cell(head) else panic("only a waiting definition's call is decided")
   position = @program.waits_for(code).get(index) else return :unfold(application)
@@ -498,6 +529,11 @@ fn Machine.decide(edit self, application: CellId, index: u32) -> Control {
 // Passes a call's arguments to its definition's body, starting with the last. Each takes a step,
 // since calls can share any number of arguments, and fuel has to limit the stack.
 fn Machine.unfold(edit self, application: CellId) -> Control {
+  claim result is not :load
+  claim if (old self).can_do(:unfold(application)) { @can_do(result) } by {
+    @heap.look_at(application)
+  }
+
   match @heap.cell(application) {
     :applied(callee, argument, _) => {
       @stack.push(:apply_to(argument))

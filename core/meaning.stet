@@ -75,6 +75,8 @@ pub spec fn Plain.given(self, arguments: [Plain<C>], depth: Int) -> Plain<C> {
 
 // `f a b` has the head f, and the arguments a and b.
 pub spec fn Plain.head(self) -> Plain<C> {
+  claim result is not :apply(_, _)
+
   if self is :apply(callee, _) { callee.head() } else { self }
 }
 

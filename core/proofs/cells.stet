@@ -97,8 +97,17 @@ pub spec fn Heap.is_right(self, cell: Cell<C>, term: Plain<C>) -> Bool {
       is_as_added and @holds_env(env) and @program.meaning(code) is :function(_)
     :suspended_call(a, b) | :pair(a, b) => is_as_added and @holds(a) and @holds(b)
     :constant(_) => is_as_added
-    :unknown(_) | :waiting(_, _, _) =>
-      is_as_added and term is :global(_) and @rules().is_value(term)
+    :unknown(_) => is_as_added
+      and term is :global(_)
+      and @rules().is_value(term)
+      and @rules().waits_for(term).size == 0
+    :waiting(_, code, body) => {
+      is_as_added
+        and term is :global(_)
+        and @program.awaited(code).size > 0
+        and @program.awaited(code) == @rules().waits_for(term)
+        and @stands_for(body, @rules().with_body(term))
+    }
     :parameter => term is :parameter(_)
     :applied(callee, argument, spine) => {
       is_as_added
@@ -192,6 +201,23 @@ pub proof fn Heap.has_true_spine(self, id: CellId) {
 
   @look_at(id)
   if @at(id) is :applied(callee, _, _) { @has_true_spine(callee) }
+}
+
+// A value waits for something just if its head is a waiting definition's cell.
+pub proof fn Heap.has_true_positions(self, id: CellId) {
+  spec head = @spine_of(id).head
+  spec positions = @rules().waits_for(@meaning(id))
+
+  require @is_sound(), @at(id).is_value()
+
+  claim if @at(head) is :waiting(_, code, _) {
+    @program.awaited(code) == positions
+  } else {
+    positions.size == 0
+  }
+
+  @has_true_spine(id)
+  @look_at(head)
 }
 
 proof fn Heap.jumps_to_start(self, id: CellId) {

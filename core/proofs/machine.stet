@@ -32,7 +32,7 @@ spec fn Machine.can_do(self, next: Control) -> Bool {
     :evaluate(code, env) => @heap.holds_code(code, env)
     :force(cell) => @heap.holds(cell)
     :give(value) => @heap.holds_value(value)
-    :unfold(application) => @heap.has_cell(application)
+    :unfold(application) => @heap.at(application).is_value()
   }
 }
 
@@ -41,7 +41,8 @@ spec fn Machine.focus(self, next: Control) -> Plain<C> {
   match next {
     :idle | :load => :bound(0)
     :evaluate(code, env) => @heap.closure(code, env)
-    :force(cell) | :give(cell) | :unfold(cell) => @heap.meaning(cell)
+    :force(cell) | :give(cell) => @heap.meaning(cell)
+    :unfold(application) => @heap.rules().with_body(@heap.meaning(application))
   }
 }
 
@@ -57,7 +58,8 @@ spec fn Frame.accepts<C: Primitive>(self, heap: Heap<C>, term: Plain<C>) -> Bool
     :first | :second => true
     :update(cell) => heap.holds(cell) and heap.rules().are_alike(heap.meaning(cell), term)
     :call(application, _) => heap.has_call(application)
-    :decide(application, _) => heap.has_cell(application)
+    :decide(application, index) => heap.at(application) is :applied(_, _, _)
+      and heap.rules().asks_for(heap.meaning(application), index, term)
   }
 }
 
@@ -209,13 +211,21 @@ proof fn Machine.has_callee(self, callee: CellId, argument: CellId) {
     @heap.holds_function(code, env) and identical(@heap.meaning(callee), @heap.closure(code, env))
   } else if @heap.at(spine.head) is :constant(operation) and operation.arity() == spine.size + 1 {
     term.operation() is not none
+  } else if @heap.at(spine.head) is :waiting(_, code, _)
+      and @program.awaited(code).last() is some(at)
+      and at == spine.size {
+    @heap.rules().has_passed(term, 0)
   } else {
     @heap.rules().is_value(term)
   }
 
   @heap.look_at(callee)
   @heap.has_true_spine(callee)
-  if term.is_stuck_on(@heap.meaning(callee)) { @heap.rules().is_stuck(term, @heap.meaning(callee)) }
+  @heap.has_true_positions(callee)
+  @heap.rules().falls_due(@heap.meaning(callee), @heap.meaning(argument))
+  if term.is_stuck_on(@heap.meaning(callee)) and not @heap.rules().is_due(term) {
+    @heap.rules().is_stuck(term, @heap.meaning(callee))
+  }
 }
 
 proof fn Machine.unfolds(self, name: Text, body: CodeId) {
@@ -224,7 +234,7 @@ proof fn Machine.unfolds(self, name: Text, body: CodeId) {
   require @program.rules().unfolded(name) is some(expected) and identical(term, expected)
 
   claim @heap.is_right(:suspended(body, empty_env), term)
-    and @heap.rules().are_alike(:global(name), term)
+    and (@program.library.waits_for(name).size > 0 or @heap.rules().are_alike(:global(name), term))
 
   @heap.needs_no_env(body)
   @heap.rules().reduces(:global(name))

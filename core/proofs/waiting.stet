@@ -191,3 +191,54 @@ pub proof fn Rules.never_unfolds_early(
     }
   }
 }
+
+// Whether a call is being decided, and the first `count` arguments that it waits for are known.
+pub spec fn Rules.has_passed(self, call: Plain<C>, count: Int) -> Bool {
+  opaque
+
+  :apply(callee, _) = call else return false
+  @is_value(callee)
+    and @is_due(call)
+    and every i, at in @waits_for(call) { i >= count or @knows(call, at) }
+}
+
+// Whether the next argument that it waits for after those is like `term`.
+pub spec fn Rules.asks_for(self, call: Plain<C>, count: Int, term: Plain<C>) -> Bool {
+  at = @waits_for(call).get(count) else return false
+  argument = call.arguments().get(at) else return false
+  @has_passed(call, count) and @are_alike(argument, term)
+}
+
+// Positions are kept in order, so the last is the highest.
+pub proof fn Rules.falls_due(self, callee: Plain<C>, argument: Plain<C>) {
+  spec call = Plain<C>.apply(callee, argument)
+
+  require @is_value(callee)
+
+  claim @is_due(call) == (@waits_for(callee).last() is some(at) and at == callee.arguments().size)
+  claim if @is_due(call) { @has_passed(call, 0) }
+}
+
+pub proof fn Rules.goes_on(self, call: Plain<C>, count: Int) {
+  require count >= 0, @has_passed(call, count)
+  claim if count >= @waits_for(call).size {
+    @knows_before(call, call.arguments().size) and @are_alike(call, @with_body(call))
+  }
+
+  if call is :apply(callee, argument) and count >= @waits_for(call).size {
+    @unfolds_when_known(callee, argument)
+  }
+}
+
+pub proof fn Rules.decides(self, call: Plain<C>, count: Int, value: Plain<C>) {
+  require @asks_for(call, count, value), @is_value(value)
+  claim if value.is_known() { @has_passed(call, count + 1) } else { @is_value(call) }
+
+  at = @waits_for(call)[count]
+  prove @has_value(call.arguments()[at], value)
+  if value.is_known() {
+    prove @knows(call, at)
+  } else if call is :apply(callee, argument) {
+    @stays_when_stuck(callee, argument, at, value)
+  }
+}
