@@ -43,6 +43,7 @@ demo/ is a longer tour, with an `if`, recursion and a parser for terms such as `
 |-|-|
 | `name`, `constant`, `function`, `apply`, `pair`, `first`, `second` | Build a Term. To take one apart, match on the cases with the same names. |
 | `definitions.define(name, body)` | Adds a definition. They may be recursive and come in any order, but a name is defined only once. It fails with `AlreadyDefined` if the name is taken, or else with `TooManyParts` if the body is over the limit. |
+| `definitions.define(name, body, waits_for: [0, 2])` | The same, for a definition that waits for the arguments at those positions. See Recursion, below. |
 | `definitions.outermost_form(term)` | Starts a job that stops at a function, a pair, a constant or something that's stuck (weak head normal form). |
 | `definitions.normal_form(term)` | Starts a job that reduces everywhere. |
 | `definitions.compare(left, right)` | Starts a job whose answer is `:same` or `:different`. It works from the outside in and from left to right, and stops at the first difference. Two pieces that are both written as one definition's name are the same, without evaluating it. |
@@ -50,31 +51,47 @@ demo/ is a longer tour, with an `if`, recursion and a parser for terms such as `
 | `job.steps()` | The fuel that it has used. |
 
 - **Names.** A name means the nearest parameter that has it, or else the definition, or else an unknown, so terms may be open. A result renames a parameter that would capture another name, as in `\y1. y`.
-- **Unfolding.** Each of the three jobs takes a last argument, which is `:all` (the default), `:only(names)` or `:except(names)`, with a Set of names. A definition that's kept folded is treated as an unknown, so it's `:different` from its own body. Keep a recursive one folded if it may be applied to an unknown, since unfolding it then never ends.
+- **Unfolding.** Each of the three jobs takes a last argument, which is `:all` (the default), `:only(names)` or `:except(names)`, with a Set of names. A definition that's kept folded is treated as an unknown, so it's `:different` from its own body.
 - **Primitives.** Your constants meet the trait `Primitive`. An operation says which arguments to evaluate, sees which constants they came to, and replies with a constant, one of its arguments, or applications and pairs of those. See core/primitive.stet. Constants are compared by `==`, so a NaN differs from another NaN. They're copied at each use, so keep a large text in a `Frozen`.
 - **Size.** A job takes some 30 to 100 million steps a second, or a few million once it holds millions of parts, and frees what it can't reach any more. Terms may be millions of levels deep, but `==` on those overflows the stack, so use `compare`.
 - **Shared results.** A result holds each shared part once, or a few times if the part contains itself. Printing it, defining it or passing it to another job goes through a part at each use, which can take exponentially longer than finding it did. The job is limited by its fuel and `define` by its limit, but nothing limits printing.
-- **Defining** takes time and memory by the size of the body, and by the logarithm of what's already defined, whatever jobs or copies of the definitions exist. They all share what they have in common, and none of them sees a later definition.
-- **The limit on a body** is 10,000,000 parts, unless you pass another as `define`'s last argument. Each name, constant, function, application, pair, `.1` and `.2` is one part, and a shared part counts at each use. A refusal reads `big has more than 10000000 parts`, and takes time and memory at most in proportion to the limit. A body that's accepted takes about 40 bytes for each part, and a copy of each name at each use. So if your users write the terms, limit the length of their names too.
+- **Defining** takes time and memory by the size of the body and of `waits_for`, and by the logarithm of what's already defined, whatever jobs or copies of the definitions exist. They all share what they have in common, and none of them sees a later definition.
+- **The limit on a body** is 10,000,000 parts, unless you pass another as `define`'s third argument, `limit`. Each name, constant, function, application, pair, `.1` and `.2` is one part, and a shared part counts at each use. A refusal reads `big has more than 10000000 parts`, and takes time and memory at most in proportion to the limit. A body that's accepted takes about 40 bytes for each part, and a copy of each name at each use. So if your users write the terms, limit the length of their names too.
+
+## Recursion
+An ordinary recursive definition that's applied to an unknown unfolds for ever. So have it wait for the arguments that it recurses on, as the demo does:
+
+```
+definitions.define("Vec", parse(`\A. \n. if n (Prod A (Vec A (add n -1))) Unit`), waits_for: [1])
+```
+
+`(Vec T 2, Vec T n)` then normalizes to `(Prod T (Prod T Unit), Vec T n)`. Positions count from 0, and may repeat or come in any order. With none, the definition is an ordinary one.
+
+- **Deciding.** The name doesn't unfold alone, or with too few arguments to reach its highest position. Once a call has that many and is needed, the arguments that it waits for are reduced to their outermost forms, from left to right, as far as the first that's stuck. If all are known, the call is the body applied to all of its arguments. Otherwise it stays, and doesn't evaluate the body.
+- **Known** means a function, a pair, or a constant whose `arity` is 0, with or without arguments, such as `3` or `succ n`. Anything else is stuck, such as `n`, `p.1`, `add n 1`, `add 1` or a call that stays.
+- **A call that stays** is like an unknown with arguments, to all three jobs and to your operations. It's the same only as another with the same name and arguments, and differs from its own body written out.
+- **Keeping it folded wins.** It's then an unknown, and waits for nothing.
+- **Waiting doesn't promise that a job ends.** Normalizing `Vec T -1` never does, and nor does a call that waits for an argument that loops. Those stay `:undecided`.
 
 ## What's proved
 The proofs are checked for any type of constants, and suppose that `arity`, `is_strict` and `reduce` return, and depend only on their arguments. They're about the answers that a job gives, so they don't show that it ever finishes, or that it doesn't panic. "By hand" means as core/meaning.stet says, which substitutes each argument unevaluated and shares nothing. proved.stet states the first two rules, and their lemmas are in core/proofs/.
-- **A normal form is the one that reducing by hand gives,** with no variable captured and no folded definition unfolded. That covers all that happens between the term that you pass and the term that you get, including your operations' replies and the collections.
+- **A normal form is the one that reducing by hand gives,** with no variable captured and no folded definition unfolded. That covers all that happens between the term that you pass and the term that you get, including your operations' replies, waiting definitions and the collections.
 - **Two terms are called the same only if reducing both by hand, piece by piece, would never find a difference.** That `:different` is right is only tested.
+- **By hand, a waiting definition never unfolds while an argument that it waits for is missing or stuck,** and always unfolds when all of those are known. The two rules above hold normal forms and `:same` to that. See core/proofs/waiting.stet.
 - **An outermost form** treats a folded name as an unknown, and writing it out evaluates nothing. It uses the same machine as a normal form, but that its answer is right and captures nothing is only tested.
 - **Fuel.** A run never takes more steps than its fuel, and is undecided only when it has used all of it. A finished job keeps its answer. Two runs leave the same job, and give the same outcome, as one run with all of their fuel. That steps are short, so that fuel limits time as well, is only tested.
 - **An argument's cell is evaluated at most once.** A function gets the very cell that it's applied to, each use of its parameter comes to that cell, and a cell that has been started is never unevaluated again. A definition has one cell in a job. That nothing makes a copy of a cell is only tested.
-- **A step starts only the argument whose value is asked for,** and an operation waits only for those that it's strict in. That a job as a whole asks for no more than it needs is only tested.
+- **A step starts only the argument whose value is asked for,** an operation waits only for those that it's strict in, and deciding a call asks only for those that its definition waits for. That a job as a whole asks for no more than it needs is only tested.
 - **A definition's name gets that one cell** as a whole term, as a function's body and wherever else it's left unevaluated, and a comparison passes two pieces that have one cell without evaluating anything. That this covers every piece that's written as the name is only tested.
 - **A collection** changes and frees nothing that the job can still reach. That it frees all the rest is only tested.
-- **`define`** fails with `AlreadyDefined` just when the name is taken, and with `TooManyParts` just when the name is free and the body has more parts than the limit. A failure leaves the definitions exactly as they were, and a success changes no other definition. What it costs is only tested.
+- **`define`** fails with `AlreadyDefined` just when the name is taken, and with `TooManyParts` just when the name is free and the body has more parts than the limit. A failure leaves the definitions exactly as they were, and a success keeps just the body and the positions that you gave, and changes no other definition. What it costs is only tested.
 
 ## What's only tested
-Random terms are run against two plain reducers, with some definitions folded.
+Random terms are run against two plain reducers, with some definitions folded and some waiting.
 - tests/model.tests substitutes by hand and shares nothing. It checks the answers of all three jobs, that the first two evaluate just the arguments that they need, and that a comparison evaluates no more than it does. It skips a term that it gives up on.
 - tests/sharing_model.tests remembers what each argument came to, and no term is skipped. All three jobs have to give its answer and evaluate just what it does, in the same order, so nothing twice. Where it gives up, a job with less fuel has to be undecided, and on the same path. An outermost form has to match it part for part, and one that contains itself is unrolled a few times. Values that contain themselves are drawn on purpose, for outermost forms and comparisons, and however they're linked, an outermost form has to take fuel in proportion to their number.
 
-Random jobs are also collected after every step, and random heaps are checked to keep just what their roots lead to. The work of a job's collections has to be in proportion to its steps. tests/wide.tests runs operations with 200,000 arguments, test/large.stet runs terms that are a million levels deep, and test/importer.sh releases the example above as a user would. Printing a term, and the functions that build one, are checked by examples.
+Random jobs are also collected after every step, and random heaps are checked to keep just what their roots lead to. The work of a job's collections has to be in proportion to its steps. tests/wide.tests runs operations with 200,000 arguments, test/large.stet runs terms that are a million levels deep and calls that wait for a million arguments, and test/importer.sh releases the first example as a user would. Printing a term, and the functions that build one, are checked by examples.
 
 Random histories define names in copies of the definitions while jobs are paused. Each job has to give the answer and take the steps of one whose definitions were left alone. What `define` allocates has to go by its body, or by the limit if it refuses.
 

@@ -33,8 +33,13 @@ fn main() {
   var definitions = Definitions<Arithmetic>.new()
   definitions.define("twice", parse(`\f. \x. f (f x)`))
   definitions.define("square", parse(`\n. mul n n`))
-  definitions.define("factorial", parse(`\n. if n (mul n (factorial (add n -1))) 1`))
   definitions.define("loop", parse("loop"))
+
+  // Unfolding a recursion on an unknown would never end, so these wait for the number to be known.
+  definitions.define("factorial", parse(`\n. if n (mul n (factorial (add n -1))) 1`), waits_for: [
+    0,
+  ])
+  definitions.define("Vec", parse(`\A. \n. if n (Prod A (Vec A (add n -1))) Unit`), waits_for: [1])
 
   term = parse("twice (\\p. (square p.1, p.2)) (3, 0)")
   show("outermost form", definitions.outermost_form(parse(`(\n. (n, square n)) (add 1 2)`)))
@@ -47,9 +52,12 @@ fn main() {
   show_comparison(definitions, "twice twice", `\g. twice (twice g)`)
   show_comparison(definitions, "(1, loop)", "(2, loop)")
 
-  // Unfolding a recursion on an unknown never ends, so a type checker would keep it folded.
-  show_comparison(definitions, "factorial n", "factorial (n, 0).1")
-  show_comparison(definitions, "factorial n", "factorial (n, 0).1", :except(Set.of(["factorial"])))
+  show("waiting", definitions.normal_form(parse("(Vec T 2, Vec T n)")))
+  show_comparison(definitions, "(factorial 3, factorial n)", "(6, factorial (n, 0).1)")
+  show_comparison(definitions, "factorial 3", "6", :except(Set.of(["factorial"])))
+
+  // Waiting doesn't promise that a job ends.
+  show("factorial -1", definitions.normal_form(parse("factorial -1")))
 
   var job = definitions.normal_form(parse("factorial 20")), pauses = 0
   while job.run(100) is :undecided { pauses += 1 }

@@ -13,9 +13,11 @@ test "the tour prints what it should" {
     "used loop: undecided after 10000 steps",
     `twice twice and \g. twice (twice g): the same`,
     "(1, loop) and (2, loop): different",
-    "factorial n and factorial (n, 0).1: undecided",
-    "factorial n and factorial (n, 0).1: the same",
-    "factorial 20, after 8 pauses: 2432902008176640000",
+    "waiting: (Prod T (Prod T Unit), Vec T n)",
+    "(factorial 3, factorial n) and (6, factorial (n, 0).1): the same",
+    "factorial 3 and 6: different",
+    "factorial -1: undecided after 10000 steps",
+    "factorial 20, after 9 pauses: 2432902008176640000",
   ]
 }
 

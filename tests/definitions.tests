@@ -73,3 +73,17 @@ test "a copy of the definitions is added to independently" {
   expect shown(original.normal_form(parsed("(a, b)"))) == "(1, 2)"
   expect shown(other.normal_form(parsed("(a, b)"))) == "(1, 3)"
 }
+
+const factorial = `factorial = \n. if n (mul n (factorial (add n -1))) 1`
+
+test "an ordinary recursion on an unknown is undecided, unless it's kept folded" {
+  (left, right) = (parsed("factorial n"), parsed("factorial (n, 0).1"))
+  expect defined([factorial]).compare(left, right).run(plenty) == :undecided
+  expect defined([factorial]).compare(left, right, :only(Set())).run(plenty) == :done(:same)
+}
+
+test "an ordinary definition takes no steps to decide" {
+  var job = defined([factorial]).normal_form(parsed("factorial 20"))
+  expect job.run(plenty) == :done(parsed("2432902008176640000"))
+  expect job.steps() == 869
+}
