@@ -119,6 +119,8 @@ fn build<C: Primitive>(
     }
 
     cells.push_back(cell)
+
+    // The new cell takes the place of its parts in the queue.
     proof if is_ready {
       stay_queued(before, heap, queue, cells.items(), parts, done, arguments, values)
     }

@@ -407,7 +407,6 @@ fn Machine.give(edit self, value: CellId) -> Control {
     :call(application, position) => @call(application, position)
     :decide(application, index) => {
       proof if (old self).can_do(:give(value)) {
-        @heap.look_at(application)
         @heap.rules().decides(@heap.meaning(application), index, @heap.meaning(value))
       }
 

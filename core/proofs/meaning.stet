@@ -428,7 +428,6 @@ proof fn Rules.value_lacks(self, term: Plain<C>, depth: Int, name: Text) {
   if term is :apply(a, argument) and @evaluate(a, depth - 1) is some(callee) {
     if callee is :function(body) { body.adds_no_parameter(argument, 0, name) }
     call = Plain<C>.apply(callee, argument)
-    call.arguments_lack(name)
     @body_lacks(call, name)
     if call.operation() is some(operation)
         and @evaluate_strict(operation, call.arguments(), depth - 1) is some(values) {

@@ -45,11 +45,6 @@ proof fn Rules.finds_known(self, call: Plain<C>, count: Int) {
       } by {
         @finds_next(call, count - 1, value, others.count)
       }
-
-      prove @knows(call, count - 1)
-      unfold @knows(call, count - 1)
-    } else {
-      prove @are_known(call, count, others.count) == true
     }
   }
 }
@@ -71,8 +66,6 @@ proof fn Rules.finds_next(self, call: Plain<C>, next: Int, value: Plain<C>, leas
     @deeper_known(call, next, least, enough.count)
     prove @are_known(call, next + 1, enough.count) == value.is_known()
   }
-
-  unfold @has_value(call.arguments()[next], value)
 }
 
 // A call always unfolds if all of the arguments that it waits for are known.
@@ -166,7 +159,6 @@ proof fn Rules.misses_none(
   if at + 1 < count {
     @misses_none(call, at, value, count - 1, depth)
   } else if @evaluate(call.arguments()[at], depth) is some(found) {
-    @finds(call.arguments()[at], found, depth)
     @has_one_value(call.arguments()[at], found, value)
   }
 }
@@ -235,7 +227,6 @@ pub proof fn Rules.decides(self, call: Plain<C>, count: Int, value: Plain<C>) {
   claim if value.is_known() { @has_passed(call, count + 1) } else { @is_value(call) }
 
   at = @waits_for(call)[count]
-  prove @has_value(call.arguments()[at], value)
   if value.is_known() {
     prove @knows(call, at)
   } else if call is :apply(callee, argument) {
