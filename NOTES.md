@@ -17,10 +17,12 @@ None.
 11. A `define` that fails leaves no trace.
 12. A waiting definition never unfolds on a stuck argument that it waits for. Unless it's kept folded, a needed call always unfolds when all of those are known.
 13. Where no definition waits, waiting adds no step to a job.
+14. A comparison gives two pieces just when its verdict is "different", and they're those of the first difference.
+15. Keeping track of the pieces changes no verdict and adds no step. Asking for them evaluates nothing, and leaves the comparison as it was.
 
 ## Other rules
 - A definition's body is evaluated at most once in a job, and both sides of a comparison share it. Jobs share no work with each other.
-- Fuel pays for reading a job's terms in and its result out, as well as for evaluation. An operation's `reduce` is one step, however long it takes. `define` takes no fuel.
+- Fuel pays for reading a job's terms in and its result out, as well as for evaluation. An operation's `reduce` is one step, however long it takes. `define` takes no fuel, and nor does asking for the pieces that differ.
 - A result that's passed to another job is read at each use of a shared part, even inside an unused argument, since fuel limits that.
 - Sharing a large constant is up to the caller, and so is limiting the length of names. A name is one part however long it is.
 - A definition that needs its own value, such as `a = a`, is a loop like any other, and stays undecided.
@@ -33,6 +35,10 @@ None.
 - Rule 8 covers a definition's name alone, so `factorial n` against itself stays undecided unless `factorial` waits for its argument or is kept folded. A call of a waiting definition is decided before it's compared, so `factorial big` against itself evaluates `big`.
 - A definition is compared with itself wherever a comparison comes to two pieces that are both written as its name: the whole terms, the bodies of functions, the parts of pairs or the arguments of an unknown or of a call that stays. A parameter with that name is still a parameter. A piece that has to be reduced before it comes to the name, such as `(\x. x) big`, may evaluate the definition.
 - A comparison may say "the same" of terms that have no normal form. Values that contain themselves are the same if no piece of them differs.
+- Two applications are compared by their heads and their numbers of arguments before any argument, so `f 1 2` against `f 3` gives those two, and not `1` and `3`.
+- Pieces are widened to their own applications wherever they stand, so `(f a).1` against `(g a).1` gives `f a` and `g a`. The parts of a pair aren't applied when the pair is, so `(1, 2) a` against `(1, 3) a` gives `2` and `3`.
+- The parameters around a difference get numbers as those in a result do, so no two have one name, and none has a global name of either term or of a definition. `\x. x` against `\y. x` gives `x1` and `x`, with the parameter `x1`. They enclose both pieces, and neither piece affects the names in the other.
+- In values that contain themselves, the first difference is the first that's met without going around again. With `a = (a, 1)` and `b = (b, 2)`, `a` against `b` gives `1` and `2`.
 - Comparing one function with two others calls it twice, so its body is evaluated twice.
 - A definition may wait for any position, whatever its body is. If no call ever reaches its highest one, it never unfolds.
 - A call of a waiting definition is decided as soon as it reaches its highest position, however the name and the arguments got there. One that stays goes on staying when it's given more arguments.
