@@ -5,6 +5,7 @@ pub module
 part core/proofs/jobs
 
 import ./core/comparer { Comparer }
+import ./core/difference
 import ./core/heap { Heap }
 import ./core/job { Job }
 import ./core/machine { Machine }
@@ -204,6 +205,15 @@ pub fn Comparison.run(edit self, fuel: Fuel) -> Outcome<Verdict> {
 
 // The fuel that all of its runs have used.
 pub fn Comparison.steps(self) -> Int { @job.steps }
+
+// Two pieces, `left` and `right`, and the `parameters` around them, with the outermost first.
+pub type Difference<C: Owned> = difference.Difference<C>
+
+// The pieces at which it stopped, written as outermost forms, or none unless a run has said
+// `:different`. It evaluates nothing, and takes no fuel.
+pub fn Comparison.difference(self) -> Difference<C>? {
+  difference.found_by(@job.goal, @job.machine)
+}
 
 // The rest is only for proofs. See proved.stet.
 

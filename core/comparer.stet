@@ -8,15 +8,25 @@ import ./job { Goal }
 import ./machine { Machine }
 import ./meaning { Limit, Plain, unused_name }
 import ./primitive { Primitive }
+import ./program { CodeId }
 
 pub type Verdict = same | different
 
+// Two pieces to compare, which are inside `depth` functions.
+type Task { left: CellId, right: CellId, depth: u32 }
+
+// Stands for the argument of two functions that are being compared. `function` is the left one.
+pub data Parameter { cell: CellId, function: CodeId }
+
 pub type Comparer<C: Owned> {
-  pending: List<(CellId, CellId)>,
+  pending: List<Task>,
   // Values whose parts have been compared or are pending. Skipping those keeps shared parts from
   // costing exponential time.
   seen: Set<(CellId, CellId)> = Set(),
-  has_difference: Bool = false,
+  // The parameters around the values that were compared last, with the outermost first.
+  pub readonly parameters: List<Parameter> = [],
+  // The two values at which it stopped.
+  pub readonly difference: (CellId, CellId)? = none,
   // The terms that it's comparing.
   pub readonly terms: ProofOnly<(Plain<C>, Plain<C>)>,
 }
@@ -29,7 +39,7 @@ pub fn Comparer.new<C: Primitive>(machine: Machine<C>, left: CellId, right: Cell
   claim result.has_only_one_cell() == (left == right)
 
   Comparer {
-    pending: [(left, right)],
+    pending: [Task { left, right, depth: 0 }],
     terms: proof_only((heap.meaning(left), heap.meaning(right))),
   }
 }
@@ -38,14 +48,14 @@ pub Comparer<C: Primitive> is Goal<C, Verdict> {
   fn answer(self) -> Verdict? {
     claim result == @found()
 
-    if @has_difference { :different } else if @pending.is_empty() { :same } else { none }
+    if @difference is not none { :different } else if @pending.is_empty() { :same } else { none }
   }
 
   fn step(edit self, edit machine: Machine<C>) {
     // Two pieces that have one cell, as a definition's name does, are passed with no work.
-    claim if (old @pending).last() is some((left, right)) and left == right {
+    claim if (old @pending).last() is some(last) and last.left == last.right {
       identical(machine, old machine)
-        and @has_difference == old @has_difference
+        and @difference == old @difference
         and @pending == (old @pending)[..old @pending.size - 1]
     }
 
@@ -59,27 +69,30 @@ pub Comparer<C: Primitive> is Goal<C, Verdict> {
     spec is_ready = machine.is_idle()
       and machine.is_sound()
       and @is_on_track(machine.heap)
-      and not @has_difference
-    (left, right) = @pending.pop() else panic("only a comparer that has work is stepped")
-    proof if is_ready and left == right { @passes_one_cell(old self, machine.heap, left) }
+      and @difference is none
+    task = @pending.pop() else panic("only a comparer that has work is stepped")
+    Task { left, right, .. } = task
+    proof if is_ready and left == right { @passes_one_cell(old self, machine.heap, task) }
     if left == right { return }
 
-    left_value = machine.demand(left) else return @pending.push((left, right))
-    right_value = machine.demand(right) else return @pending.push((left, right))
+    left_value = machine.demand(left) else return @pending.push(task)
+    right_value = machine.demand(right) else return @pending.push(task)
     if left_value != right_value and @seen.add((left_value, right_value)) {
-      @compare(edit machine, left_value, right_value)
+      @compare(edit machine, task, left_value, right_value)
     }
 
-    proof if is_ready and not @has_difference {
+    proof if is_ready and @difference is none {
       @passes(old self, old machine.heap, machine.heap, left_value, right_value)
     }
   }
 
   fn roots(self) -> Roots {
-    claim every (left, right) in @pending { result.cells.has(left) and result.cells.has(right) }
+    claim every task in @pending { result.cells.has(task.left) and result.cells.has(task.right) }
 
     var roots = Roots {}
-    for (left, right) in @pending { roots.cells.extend([left, right]) }
+    for task in @pending { roots.cells.extend([task.left, task.right]) }
+    for parameter in @parameters { roots.cells.push(parameter.cell) }
+    if @difference is some((left, right)) { roots.cells.extend([left, right]) }
     roots
   }
 
@@ -94,7 +107,7 @@ pub Comparer<C: Primitive> is Goal<C, Verdict> {
         @is_on_track(heap)
       }
     } by {
-      if not @has_difference { @stays_so(old self, before, heap) }
+      if @difference is none { @stays_so(old self, before, heap) }
     }
 
     @seen.retain(((left, right)) => not heap.is_free(left) and not heap.is_free(right))
@@ -103,10 +116,12 @@ pub Comparer<C: Primitive> is Goal<C, Verdict> {
   fn remembered(self) -> Size { @seen.size }
 }
 
-// Compares the outermost forms of two values in different cells, and plans to compare their parts.
+// Compares the outermost forms of a task's values, which are in different cells, and plans to
+// compare their parts.
 fn Comparer.compare<C: Primitive>(
   edit self,
   edit machine: Machine<C>,
+  task: Task,
   left: CellId,
   right: CellId,
 ) {
@@ -116,12 +131,13 @@ fn Comparer.compare<C: Primitive>(
     and (old machine).heap.holds_value(right)
 
   claim machine.heap.extends(old machine.heap) and machine.program.follows(old machine.program)
-  claim (old @pending).is_prefix_of(@pending) and (@has_difference or not old @has_difference)
+  claim (old @pending).is_prefix_of(@pending)
+    and (@difference is not none or (old @difference) is none)
   claim if is_ready and (old self).is_held(old machine.heap) {
     machine.is_idle()
       and machine.is_sound()
       and @is_held(machine.heap)
-      and (@has_difference or @covers(machine.heap, left, right))
+      and (@difference is not none or @covers(machine.heap, left, right))
   }
 
   proof if is_ready {
@@ -129,18 +145,26 @@ fn Comparer.compare<C: Primitive>(
     machine.heap.look_at(right)
   }
 
+  depth = task.depth
+  @parameters.truncate(depth)
   match (machine.heap.cell(left), machine.heap.cell(right)) {
-    (:constant(a), :constant(b)) => if a != b { @has_difference = true }
+    (:constant(a), :constant(b)) => if a != b { @difference = (left, right) }
     (:function(a, a_env), :function(b, b_env)) => {
       parameter = machine.add_parameter(proof_only(parameter_name(machine.heap, left, right)))
-      @pending.push((machine.open(a, a_env, parameter), machine.open(b, b_env, parameter)))
+      @parameters.push(Parameter { cell: parameter, function: a })
+      @pending.push(Task {
+        left: machine.open(a, a_env, parameter),
+        right: machine.open(b, b_env, parameter),
+        depth: depth + 1,
+      })
     }
     (:pair(a1, a2), :pair(b1, b2)) | (:applied(a1, a2, _), :applied(b1, b2, _)) => {
-      @pending.append([(a2, b2), (a1, b1)])
+      @pending.append([Task { left: a2, right: b2, depth }, Task { left: a1, right: b1, depth }])
     }
-    (:first_of(a), :first_of(b)) | (:second_of(a), :second_of(b)) => @pending.push((a, b))
+    (:first_of(a), :first_of(b)) | (:second_of(a), :second_of(b)) =>
+      @pending.push(Task { left: a, right: b, depth })
     // Each unknown and each parameter has just one cell, so those differ too.
-    else => @has_difference = true
+    else => @difference = (left, right)
   }
 }
 
@@ -148,20 +172,20 @@ fn Comparer.compare<C: Primitive>(
 
 // Whether every cell that it will look at, or remembers, is in use.
 pub spec fn Comparer.is_within<C: Primitive>(self, heap: Heap<C>) -> Bool {
-  (every (left, right) in @pending { heap.has_cell(left) and heap.has_cell(right) })
+  (every task in @pending { heap.has_cell(task.left) and heap.has_cell(task.right) })
     and every (left, right) in @seen { heap.has_cell(left) and heap.has_cell(right) }
 }
 
 pub spec fn Comparer.is_on_track<C: Primitive>(self, heap: Heap<C>) -> Bool {
-  @is_held(heap) and (@has_difference or @misses_nothing(heap))
+  @is_held(heap) and (@difference is not none or @misses_nothing(heap))
 }
 
 pub spec fn Comparer.found(self) -> Verdict? {
-  if @has_difference { :different } else if @pending.size == 0 { :same } else { none }
+  if @difference is not none { :different } else if @pending.size == 0 { :same } else { none }
 }
 
 pub spec fn Comparer.has_only_one_cell(self) -> Bool {
-  @pending.size == 1 and @pending[0].0 == @pending[0].1 and not @has_difference
+  @pending.size == 1 and @pending[0].left == @pending[0].right and @difference is none
 }
 
 pub proof fn Comparer.is_right<C: Primitive>(self, heap: Heap<C>) {

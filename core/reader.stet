@@ -62,6 +62,31 @@ pub fn Reader.new<C: Primitive>(
   Reader { reach, tasks: [:read(root)], subject }
 }
 
+// A reader with no term of its own, for `quoted`.
+pub fn Reader.for_quoting() -> Reader<C> {
+  Reader { reach: :outermost, tasks: [], subject: proof_only(:bound(-1)) }
+}
+
+// Names the parameter of a function that's around all that will be quoted.
+pub fn Reader.name_parameter<C: Primitive>(
+  edit self,
+  machine: Machine<C>,
+  function: CodeId,
+  parameter: CellId,
+) -> Text {
+  name = @choose_name(machine, function)
+  @terms[parameter] = Frozen.of(:name(name))
+  name
+}
+
+// Writes a value as an outermost form. That evaluates nothing, so it ends without a limit on fuel.
+pub fn Reader.quoted<C: Primitive>(take self, edit machine: Machine<C>, value: CellId) -> Term<C> {
+  var reader = self
+  reader.tasks.push(:quote_head(value))
+  while not reader.tasks.is_empty() { reader.step(edit machine) }
+  reader.pop_result().value
+}
+
 pub Reader<C: Primitive> is Goal<C, Term<C>> {
   fn answer(self) -> Term<C>? {
     claim identical(result, @found())
@@ -232,6 +257,7 @@ fn Reader.quote_head<C: Primitive>(edit self, edit machine: Machine<C>, cell: Ce
     :applied(callee, argument, _) => @plan(:apply, [:quote_head(callee), :quote(argument)])
     :first_of(whole) => @plan(:first, [:quote_head(whole)])
     :second_of(whole) => @plan(:second, [:quote_head(whole)])
+    :parameter => @tasks.push(:quote(cell))
     else => @write_parts(edit machine, cell)
   }
 }
@@ -298,12 +324,17 @@ fn Reader.enter<C: Primitive>(edit self, edit machine: Machine<C>, function: Cod
   claim @tasks.last() is some(:build(:function(name)))
     and @has_named(old self, machine.heap, result, name)
 
-  wanted = machine.program.function(function).parameter
-  name = @scope.enter(wanted, name => machine.program.has_global(name))
+  name = @choose_name(machine, function)
   parameter = machine.add_parameter(proof_only(name))
   @terms[parameter] = Frozen.of(:name(name))
   @tasks.push(:build(:function(name)))
   parameter
+}
+
+// Brings a function's parameter into scope, under a name that hides no other.
+fn Reader.choose_name<C: Primitive>(edit self, machine: Machine<C>, function: CodeId) -> Text {
+  wanted = machine.program.function(function).parameter
+  @scope.enter(wanted, name => machine.program.has_global(name))
 }
 
 fn Reader.build(edit self, take shape: Shape) {

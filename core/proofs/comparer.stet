@@ -3,15 +3,16 @@
 part of comparer
 
 spec fn Comparer.is_held<C: Primitive>(self, heap: Heap<C>) -> Bool {
-  (every (left, right) in @pending { heap.holds(left) and heap.holds(right) })
+  (every task in @pending { heap.holds(task.left) and heap.holds(task.right) })
     and every (left, right) in @seen { heap.holds(left) and heap.holds(right) }
 }
 
-// Whether none of the pairs has a difference within the limit.
-spec fn agree<C: Primitive>(heap: Heap<C>, pairs: [(CellId, CellId)], limit: Limit) -> Bool {
-  every (left, right) in pairs {
+// Whether none of the tasks has a difference within the limit.
+spec fn agree<C: Primitive>(heap: Heap<C>, tasks: [Task], limit: Limit) -> Bool {
+  every task in tasks {
+    (left, right) = (heap.meaning(task.left), heap.meaning(task.right))
     every levels in 0..=limit.levels {
-      not heap.rules().differ_within(heap.meaning(left), heap.meaning(right), levels, limit.depth)
+      not heap.rules().differ_within(left, right, levels, limit.depth)
     }
   }
 }
@@ -51,7 +52,7 @@ proof fn Comparer.stays_so<C: Primitive>(
 ) {
   require earlier.misses_nothing(before), identical(after.rules(), before.rules())
   require @pending == earlier.pending, identical(@terms, earlier.terms)
-  require every (left, right) in @pending { have_kept_meanings(before, after, left, right) }
+  require every task in @pending { have_kept_meanings(before, after, task.left, task.right) }
   require every (left, right) in @seen {
     earlier.seen.has((left, right)) and have_kept_meanings(before, after, left, right)
   }
@@ -84,7 +85,7 @@ spec fn Comparer.has_passed<C: Primitive>(
   left: CellId,
   right: CellId,
 ) -> Bool {
-  (a, b) = earlier.pending.last() else return false
+  Task { left: a, right: b, .. } = earlier.pending.last() else return false
   identical(@terms, earlier.terms)
     and earlier.pending[..earlier.pending.size - 1].is_prefix_of(@pending)
     and heap.rules().has_value(heap.meaning(a), heap.meaning(left))
@@ -107,7 +108,7 @@ proof fn Comparer.passes_within<C: Primitive>(
   decreases limit.levels + 1
   claim earlier.is_clear(heap, limit) and values_agree(heap, left, right, limit)
 
-  (a, b) = earlier.pending[earlier.pending.size - 1]
+  Task { left: a, right: b, .. } = earlier.pending[earlier.pending.size - 1]
   shorter = Limit { ..limit, levels: limit.levels - 1 }
   if limit.levels >= 0 { @passes_within(earlier, heap, left, right, shorter) }
   prove every levels in 0..=limit.levels {
@@ -151,9 +152,11 @@ proof fn Comparer.passes_one_cell<C: Primitive>(
   self,
   earlier: Comparer<C>,
   heap: Heap<C>,
-  cell: CellId,
+  task: Task,
 ) {
-  require earlier.misses_nothing(heap), earlier.pending == @pending + [(cell, cell)]
+  require earlier.misses_nothing(heap),
+    earlier.pending == @pending + [task],
+    task.left == task.right
   require identical(@terms, earlier.terms), identical(@seen, earlier.seen)
   claim @misses_nothing(heap)
 }

@@ -1,0 +1,102 @@
+// The two pieces at which a comparison stopped.
+
+import normalize { Comparison, Definitions, Unfolding }
+import ./constants { Constant, parsed, ticks }
+import ./helpers { defined, plenty }
+
+fn examples() -> Definitions<Constant> {
+  var definitions = defined([
+    `id = \x. x`,
+    "loop = loop",
+    "ring = (0, (1, ring.2))",
+    `ones = \k. (ones, (k, 1))`,
+    `twos = \j. (twos, (j, 2))`,
+  ])
+
+  definitions.define("fact", parsed(`\n. if n (mul n (fact (add n -1))) 1`), waits_for: [0])
+  definitions.define("Vec", parsed(`\A. \n. if n (Prod A (Vec A (add n -1))) Unit`), waits_for: [1])
+  definitions
+}
+
+// The left piece, the right piece, and then the parameters.
+fn listed(job: Comparison<Constant>) -> List<Text> {
+  found = job.difference() else return []
+  ["{found.left}", "{found.right}"] + found.parameters
+}
+
+fn pieces(left: Str, right: Str, unfold: Unfolding = :all) -> List<Text> {
+  var job = examples().compare(parsed(left), parsed(right), unfold)
+  expect job.run(plenty) == :done(:different)
+  listed(job)
+}
+
+test "the pieces are those of the first difference" {
+  expect pieces("(1, (add 1 1, 3))", "(1, (5, 4))") == ["2", "5"]
+  expect pieces("id 1", "(1, 2)") == ["1", "(1, 2)"]
+  expect pieces("Vec T n", "Vec T (id m)") == ["n", "m"]
+  expect pieces("Vec T 2", "Vec T 1") == ["Prod T (Vec T (add 1 -1))", "Unit"]
+}
+
+test "the parameters are those around the pieces, by the left term's names" {
+  expect pieces(`\x. \y. f x y`, `\u. \v. f u u`) == ["y", "x", "x", "y"]
+  expect pieces(`(\x. x, \y. (y, 1))`, `(\u. u, \v. \w. v)`) == ["(y, 1)", `\w. y`, "y"]
+  expect pieces(`\x. 1`, `\u. 2`) == ["1", "2", "x"]
+  expect pieces(`\x. (\y. \z. y, x.1)`, `\u. (\v. \w. v, u.2)`) == ["x.1", "x.2", "x"]
+  expect pieces(`(\x. x, 1)`, `(\u. u, 2)`) == ["1", "2"]
+  expect pieces("id", `\u. u 1`) == ["x", "x 1", "x"]
+}
+
+test "no name in a piece is captured" {
+  expect pieces(`\x. x`, `\y. x`) == ["x1", "x", "x1"]
+  expect pieces(`\x. \x. x`, `\u. \v. u`) == ["x1", "x", "x", "x1"]
+  expect pieces(`\Unit. Unit`, `\u. Vec u 0`) == ["Unit1", "Unit", "Unit1"]
+  expect pieces(`\x. (\x. x, x)`, `\u. \x. u x`) == [`(\x1. x1, x)`, `\x1. x x1`, "x"]
+}
+
+test "asking for the pieces evaluates nothing" {
+  expect pieces("(tick1 1, tick2 2)", "(tick3 7, tick4 2)") == ["1", "7"]
+  expect pieces("(id 1, loop)", "0") == ["(id 1, loop)", "0"]
+  expect pieces("(tick5 1, 2)", `\x. tick6 x`) == ["(tick5 1, 2)", `\x. tick6 x`]
+  expect ticks() == [1, 3]
+}
+
+test "a definition that's kept folded stays so in a piece" {
+  expect pieces("(fact 3, 1)", "(6, 2)", :except(Set.of(["fact"]))) == ["fact 3", "6"]
+  expect pieces("(fact 3, 1)", "(6, 2)") == ["1", "2"]
+}
+
+test "terms that are the same, or undecided, have no pieces" {
+  var same = examples().compare(parsed("fact 3"), parsed("6"))
+  expect same.run(plenty) == :done(:same) and same.difference() is none
+
+  var endless = examples().compare(parsed("loop"), parsed("1"))
+  expect endless.run(plenty) == :undecided and endless.difference() is none
+}
+
+test "a comparison can be asked, resumed and asked again" {
+  var job = examples().compare(parsed("fact 3"), parsed("7"))
+  var unasked = copy job
+  expect job.difference() is none
+  expect job.run(5) == :undecided and job.difference() is none
+  for _ in 0..2 {
+    expect job.run(plenty) == :done(:different)
+    expect listed(job) == ["6", "7"]
+  }
+
+  expect unasked.run(plenty) == :done(:different) and unasked.steps() == job.steps()
+}
+
+test "values that contain themselves have pieces" {
+  expect pieces("ones", "twos") == ["1", "2", "k"]
+  expect pieces(`\self. ring.2.2`, `\x. x`)
+    == [`(1, (\self1. self1 self1) (\self1. (1, self1 self1)))`, "self", "self"]
+}
+
+test "a piece shares its parts" {
+  doubled = "let x = (x, x); ".repeat(100) + "x"
+  var job = examples().compare(parsed(doubled), parsed("f ({doubled})"))
+  expect job.run(plenty) == :done(:different)
+  expect job.difference() is some(found)
+    and found.left is :pair(:pair(_, _), :pair(_, _))
+    and found.right is :apply(:name("f"), _)
+}
