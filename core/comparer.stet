@@ -13,7 +13,13 @@ import ./program { CodeId }
 pub type Verdict = same | different
 
 // Two pieces to compare, which are inside `depth` functions.
-type Task { left: CellId, right: CellId, depth: u32 }
+type Task {
+  left: CellId,
+  right: CellId,
+  depth: u32,
+  // The whole applications, if these pieces are being applied to arguments.
+  applications: (CellId, CellId)? = none,
+}
 
 // Stands for the argument of two functions that are being compared. `function` is the left one.
 pub data Parameter { cell: CellId, function: CodeId }
@@ -25,7 +31,7 @@ pub type Comparer<C: Owned> {
   seen: Set<(CellId, CellId)> = Set(),
   // The parameters around the values that were compared last, with the outermost first.
   pub readonly parameters: List<Parameter> = [],
-  // The two values at which it stopped.
+  // The two values at which it stopped, with any arguments that they're applied to.
   pub readonly difference: (CellId, CellId)? = none,
   // The terms that it's comparing.
   pub readonly terms: ProofOnly<(Plain<C>, Plain<C>)>,
@@ -146,9 +152,10 @@ fn Comparer.compare<C: Primitive>(
   }
 
   depth = task.depth
+  pieces = task.applications else (left, right)
   @parameters.truncate(depth)
   match (machine.heap.cell(left), machine.heap.cell(right)) {
-    (:constant(a), :constant(b)) => if a != b { @difference = (left, right) }
+    (:constant(a), :constant(b)) => if a != b { @difference = pieces }
     (:function(a, a_env), :function(b, b_env)) => {
       parameter = machine.add_parameter(proof_only(parameter_name(machine.heap, left, right)))
       @parameters.push(Parameter { cell: parameter, function: a })
@@ -158,13 +165,17 @@ fn Comparer.compare<C: Primitive>(
         depth: depth + 1,
       })
     }
-    (:pair(a1, a2), :pair(b1, b2)) | (:applied(a1, a2, _), :applied(b1, b2, _)) => {
+    (:pair(a1, a2), :pair(b1, b2)) => {
       @pending.append([Task { left: a2, right: b2, depth }, Task { left: a1, right: b1, depth }])
+    }
+    (:applied(f, a, _), :applied(g, b, _)) => {
+      @pending.push(Task { left: a, right: b, depth })
+      @pending.push(Task { left: f, right: g, depth, applications: pieces })
     }
     (:first_of(a), :first_of(b)) | (:second_of(a), :second_of(b)) =>
       @pending.push(Task { left: a, right: b, depth })
     // Each unknown and each parameter has just one cell, so those differ too.
-    else => @difference = (left, right)
+    else => @difference = pieces
   }
 }
 

@@ -37,6 +37,27 @@ test "the pieces are those of the first difference" {
   expect pieces("Vec T 2", "Vec T 1") == ["Prod T (Vec T (add 1 -1))", "Unit"]
 }
 
+test "pieces that are being applied come with all of their arguments" {
+  (left, right) = each(
+    ("Vec T n", "List T"),
+    ("f a", "f a b"),
+    ("p.1 a", "p.2 a"),
+    ("f 1 2", "f 3"),
+    ("add n 1", "mul n 1"),
+  )
+
+  expect pieces(left, right) == [left, right]
+  expect pieces(right, left) == [right, left]
+}
+
+test "pieces aren't widened past an argument, a projection or a pair" {
+  expect pieces("g (f a) 1", "g (h a) 2") == ["f a", "h a"]
+  expect pieces("p.1 a", "q.1 a") == ["p", "q"]
+  expect pieces("(f a).2 b", "(g a).2 b") == ["f a", "g a"]
+  expect pieces("(1, 2) a", "(1, 3) a") == ["2", "3"]
+  expect pieces("(f a, g)", "(f a, h)") == ["g", "h"]
+}
+
 test "the parameters are those around the pieces, by the left term's names" {
   expect pieces(`\x. \y. f x y`, `\u. \v. f u u`) == ["y", "x", "x", "y"]
   expect pieces(`(\x. x, \y. (y, 1))`, `(\u. u, \v. \w. v)`) == ["(y, 1)", `\w. y`, "y"]
