@@ -1,4 +1,5 @@
 import ./tests/constants { parsed }
+import ./tests/helpers { defined }
 import ./tests/samples { Sampler, World, twin }
 
 test "a term is written with only the parentheses that it needs" {
@@ -42,6 +43,30 @@ test "collecting after every step changes nothing in values that contain each ot
   var sampler = Sampler.new(seed)
   (world, text) = sampler.linked_world(1 + sampler.below(4))
   expect_same_when_collected(world.definitions.outermost_form(parsed(text)).job, fuel: 2000)
+}
+
+test "collecting after every step changes no piece that differs" (seed: u32) {
+  var sampler = Sampler.new(seed, has_waiting: each(false, true))
+  for _ in 0..10 {
+    World { definitions, unfold, .. } = sampler.world()
+    term = sampler.function_of(sampler.term())
+    expect_same_pieces_when_collected(definitions.compare(term, sampler.nearly(term), unfold))
+  }
+}
+
+test "whole applications and unused parameters outlast a collection" {
+  expect_same_pieces_when_collected(defined().compare(parsed(`\x. f a b`), parsed(`\y. g a b`)))
+}
+
+fn expect_same_pieces_when_collected<C: Primitive>(start: Comparison<C>) {
+  var left_alone = copy start, collected = copy start
+  _ = left_alone.run(500)
+  for _ in 0..left_alone.steps() {
+    _ = collected.run(1)
+    collected.job.collect()
+  }
+
+  expect collected.difference() == left_alone.difference()
 }
 
 fn expect_same_when_collected<C: Primitive, Answer: Owned + Copy + Equal, G: job.Goal<C, Answer>>(

@@ -96,7 +96,11 @@ pub Comparer<C: Primitive> is Goal<C, Verdict> {
     claim every task in @pending { result.cells.has(task.left) and result.cells.has(task.right) }
 
     var roots = Roots {}
-    for task in @pending { roots.cells.extend([task.left, task.right]) }
+    for task in @pending {
+      roots.cells.extend([task.left, task.right])
+      if task.applications is some((left, right)) { roots.cells.extend([left, right]) }
+    }
+
     for parameter in @parameters { roots.cells.push(parameter.cell) }
     if @difference is some((left, right)) { roots.cells.extend([left, right]) }
     roots

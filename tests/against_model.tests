@@ -94,8 +94,12 @@ test "comparisons agree with the model's normal forms" (seed: u32) {
     var whole = definitions.compare(left, right, unfold)
     var pieces = copy whole
     expect whole.run(plenty) == :done(expected)
-    for _ in 1..whole.steps() { expect pieces.run(1) == :undecided }
+    for _ in 1..whole.steps() {
+      expect pieces.run(1) == :undecided and pieces.difference() is none
+    }
+
     expect pieces.run(1) == :done(expected)
+    expect pieces.difference() == whole.difference()
     checked += 1
   }
 }
@@ -108,14 +112,41 @@ test "a comparison evaluates only what the model's does" (seed: u32) {
     var model = fresh
     left = parsed(sampler.text(sampler.below(5)))
     right = sampler.nearly(left)
-    is_same = model.is_same(plain(left), plain(right)) catch _ { continue }
+    pieces = model.difference(plain(left), plain(right)) catch _ { continue }
 
     start = ticks().size
     var job = definitions.compare(left, right, unfold)
-    expect job.run(plenty) == :done(if is_same { :same } else { :different })
+    expect job.run(plenty) == :done(if pieces is none { :same } else { :different })
 
     // It may evaluate less, since it skips a value that both sides share.
     expect ticks()[start..].filter(label => not model.ticks.has(label)) == []
+    checked += 1
+  }
+}
+
+test "the pieces that differ are the model's" (seed: u32) {
+  var sampler = Sampler.new(seed, has_waiting: each(false, true)), checked = 0
+  while checked < 10 {
+    World { definitions, unfold, model: fresh } = sampler.world()
+    var model = fresh
+    left = sampler.term()
+    right = sampler.nearly(left)
+    pieces = model.difference(plain(left), plain(right)) catch _ { continue }
+    expected = pieces else continue
+
+    var job = definitions.compare(left, right, unfold)
+    expect job.run(plenty) == :done(:different)
+    found = job.difference() else panic("terms that differ have pieces")
+    expect found.parameters.size == expected.depth
+
+    // The model doesn't share, so its parts may be less evaluated. They have to mean the same.
+    for (piece, wanted) in [(found.left, expected.left), (found.right, expected.right)] {
+      form = plain(piece, found.parameters.reversed())
+      expect outline(form) == outline(wanted)
+      meanings = (model.normal(form), model.normal(wanted)) catch _ { continue }
+      expect meanings.0 == meanings.1
+    }
+
     checked += 1
   }
 }

@@ -6,7 +6,7 @@ import ./constants { Constant, parsed, ticks }
 import ./helpers { plenty }
 import ./model { plain }
 import ./samples { Sampler, World, twin }
-import ./sharing_model { SharingModel, work_limit }
+import ./sharing_model { Pieces, SharingModel, with_parameters, work_limit }
 
 // A step of the package does less than three pieces of the model's work, so this is too little to
 // get as far as a model that gave up.
@@ -54,10 +54,10 @@ fn check_outermost_form(world: World, term: Term<Constant>, turns: Int = 6) -> B
 }
 
 fn check_comparison(world: World, left: Term<Constant>, right: Term<Constant>) {
-  var model = SharingModel.new(world.model)
+  var model = SharingModel.new(world.model), pieces: Pieces? = none
   expected: Outcome<Verdict> = {
-    is_same = model.is_same(model.share(plain(left)), model.share(plain(right)))
-    Outcome<Verdict>.done(if is_same { :same } else { :different })
+    pieces = model.difference(model.share(plain(left)), model.share(plain(right)))
+    Outcome<Verdict>.done(if pieces is none { :same } else { :different })
   } catch _ {
     :undecided
   }
@@ -65,7 +65,16 @@ fn check_comparison(world: World, left: Term<Constant>, right: Term<Constant>) {
   start = ticks().size
   var job = world.definitions.compare(left, right, world.unfold)
   expect job.run(fuel_for(expected is :done(_))) == expected
+  difference = job.difference()
   expect_ticks(model, start, expected is :done(_))
+  expect (difference is none) == (pieces is none)
+
+  (some(found), some(wanted)) = (difference, pieces) else return
+  expect found.parameters.size == wanted.parameters.size
+  for (piece, value) in [(found.left, wanted.left), (found.right, wanted.right)] {
+    form = with_parameters(plain(piece, found.parameters.reversed()), wanted.parameters)
+    expect model.is_outermost_form(form, value, 2)
+  }
 }
 
 test "a normal form evaluates just what the sharing model does" (seed: u32) {
@@ -110,5 +119,27 @@ test "values that contain themselves are compared as the sharing model does" (se
   for _ in 0..20 {
     text = sampler.knotted_text()
     check_comparison(sampler.knotted_world(), parsed(text), parsed(twin(text)))
+  }
+}
+
+test "pieces inside functions are the sharing model's" (seed: u32) {
+  var sampler = Sampler.new(seed, has_waiting: each(false, true))
+  for _ in 0..20 {
+    var left = sampler.term()
+    var right = sampler.nearly(left)
+    for _ in 0..=sampler.below(4) {
+      left = sampler.function_of(left)
+      right = sampler.function_of(right)
+    }
+
+    check_comparison(sampler.world(is_watched: true), left, right)
+  }
+}
+
+test "pieces that contain themselves unroll to the sharing model's" (seed: u32) {
+  var sampler = Sampler.new(seed)
+  for _ in 0..20 {
+    text = sampler.knotted_text()
+    check_comparison(sampler.knotted_world(), parsed("\\self. {text}"), parsed("\\x. {text} x"))
   }
 }

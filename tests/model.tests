@@ -153,19 +153,31 @@ fn Model.normal_inside(edit self, form: Plain) -> Plain {
   }
 }
 
+// Two pieces that are inside `depth` functions.
+pub data Pieces { left: Plain, right: Plain, depth: Int }
+
 // Compares from the outside in and from left to right, as far as the first difference. Two pieces
 // that are one global name are the same, whatever it's defined as.
-pub fn Model.is_same(edit self, left: Plain, right: Plain) -> Bool {
-  if left is :free(_) and left == right { return true }
-  @is_same_inside(@outermost(left), @outermost(right))
+pub fn Model.difference(edit self, left: Plain, right: Plain, depth: Int = 0) -> Pieces? {
+  if left is :free(_) and left == right { return none }
+  @difference_inside(@outermost(left), @outermost(right), depth)
 }
 
-fn Model.is_same_inside(edit self, left: Plain, right: Plain) -> Bool {
-  match (left, right) {
-    (:function(a), :function(b)) => @is_same(a, b)
-    (:apply(f, a), :apply(g, b)) => @is_same_inside(f, g) and @is_same(a, b)
-    (:pair(a1, a2), :pair(b1, b2)) => @is_same(a1, b1) and @is_same(a2, b2)
-    (:first(a), :first(b)) | (:second(a), :second(b)) => @is_same_inside(a, b)
-    else => left == right
+fn Model.difference_inside(edit self, left: Plain, right: Plain, depth: Int) -> Pieces? {
+  whole = Pieces { left, right, depth }
+  ((left_head, left_arguments), (right_head, right_arguments)) = (spread(left), spread(right))
+  if left_arguments.size != right_arguments.size { return whole }
+
+  var found: Pieces? = match (left_head, right_head) {
+    (:function(a), :function(b)) => @difference(a, b, depth + 1)
+    (:pair(a1, a2), :pair(b1, b2)) => @difference(a1, b1, depth) else @difference(a2, b2, depth)
+    (:first(a), :first(b)) | (:second(a), :second(b)) => @difference_inside(a, b, depth)
+    else => if left_head == right_head { none } else { whole }
   }
+
+  for at, argument in left_arguments {
+    if found is none { found = @difference(argument, right_arguments[at], depth) }
+  }
+
+  found
 }

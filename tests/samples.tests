@@ -85,6 +85,10 @@ pub fn Sampler.world(edit self, is_watched: Bool = false) -> World {
 
 pub fn Sampler.term(edit self) -> Term<Constant> { parsed(@text(2 + @below(5))) }
 
+pub fn Sampler.function_of(edit self, body: Term<Constant>) -> Term<Constant> {
+  :function(names[@below(names.size)], Frozen.of(body))
+}
+
 // Returns a term with one piece replaced or turned around, which may or may not change its meaning.
 pub fn Sampler.nearly(edit self, term: Term<Constant>) -> Term<Constant> {
   is_left = @below(2) == 0

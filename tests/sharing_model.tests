@@ -307,23 +307,40 @@ fn SharingModel.is_quoted(self, form: Plain, term: Plain, turns: Turns) -> Bool 
   }
 }
 
+// Two values that differ, and the names of the parameters around them, with the outermost first.
+pub data Pieces { left: ValueId, right: ValueId, parameters: List<Text> = [] }
+
 // Compares from the outside in and from left to right, as far as the first difference. It skips
 // two pieces that have one name or one value, and two values that it has met before.
-pub fn SharingModel.is_same(edit self, left: Str, right: Str) -> Bool {
-  left == right or @is_same_inside(@outermost(left), @outermost(right))
+pub fn SharingModel.difference(edit self, left: Str, right: Str) -> Pieces? {
+  if left == right { none } else { @difference_inside(@outermost(left), @outermost(right)) }
 }
 
-fn SharingModel.is_same_inside(edit self, left: ValueId, right: ValueId) -> Bool {
-  if left == right or not @compared.add((left, right)) { return true }
+fn SharingModel.difference_inside(edit self, left: ValueId, right: ValueId) -> Pieces? {
+  if left == right or not @compared.add((left, right)) { return none }
   match (@values[left], @values[right]) {
-    (:constant(a), :constant(b)) => a == b
+    (:constant(a), :constant(b)) if a == b => none
     (:function(a), :function(b)) => {
-      parameter = Plain.free(@new_name())
-      @is_same(@share(with_argument(a, parameter)), @share(with_argument(b, parameter)))
+      name = @new_name()
+      @finished[name] = @keep(:unknown(name))
+      parameter = Plain.free(name)
+      inside =
+        try @difference(@share(with_argument(a, parameter)), @share(with_argument(b, parameter)))
+      Pieces { ..inside, parameters: [name] + inside.parameters }
     }
-    (:pair(a1, a2), :pair(b1, b2)) => @is_same(a1, b1) and @is_same(a2, b2)
-    (:applied(f, a), :applied(g, b)) => @is_same_inside(f, g) and @is_same(a, b)
-    (:first(a), :first(b)) | (:second(a), :second(b)) => @is_same_inside(a, b)
-    else => false
+    (:pair(a1, a2), :pair(b1, b2)) => @difference(a1, b1) else @difference(a2, b2)
+    (:applied(f, a), :applied(g, b)) => {
+      inside = @difference_inside(f, g) else return @difference(a, b)
+      if (inside.left, inside.right) == (f, g) { Pieces { left, right } } else { inside }
+    }
+    (:first(a), :first(b)) | (:second(a), :second(b)) => @difference_inside(a, b)
+    else => Pieces { left, right }
   }
+}
+
+// Replaces the variables that are bound outside a piece with these names, the outermost first.
+pub fn with_parameters(piece: Plain, names: [Text]) -> Plain {
+  var term = piece
+  for depth, name in names.reversed() { term = with_argument(term, :free(name), depth) }
+  term
 }
