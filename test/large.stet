@@ -1,7 +1,9 @@
 // Runs terms that are deep, wide or long-running. Recursion on the call stack would crash here, and
 // anything quadratic would take hours.
 
-import normalize { Definitions, Evaluation, Term, apply, constant, function, name, pair }
+import normalize {
+  Definitions, Difference, Evaluation, Term, apply, constant, function, name, pair,
+}
 import unix { Process }
 import ../demo/arithmetic { Arithmetic, parse }
 
@@ -106,9 +108,46 @@ fn check_waiting(size: Size) {
   })
 }
 
+fn difference(left: Term<Arithmetic>, right: Term<Arithmetic>) -> Difference<Arithmetic> {
+  var job = Definitions<Arithmetic>.new().compare(left, right)
+  _ = job.run(fuel)
+  job.difference() else panic("no difference")
+}
+
+fn check_differences() {
+  check("a difference inside a million functions with one name", () => {
+    var left = parse("x"), right = parse("far")
+    for _ in 0..million {
+      left = function("x", left)
+      right = function("y", right)
+    }
+
+    found = difference(function("outer", left), function("far", right))
+    (found.left, found.right) == (name("x999999"), name("outer"))
+      and Set.of(found.parameters).size == million + 1
+  })
+
+  check("pieces with a million arguments", () => {
+    var left = parse("f"), right = parse("g")
+    for _ in 0..million {
+      left = apply(left, name("a"))
+      right = apply(right, name("b"))
+    }
+
+    found = difference(left, right)
+    "{found.left}" == "f" + " a".repeat(million) and "{found.right}" == "g" + " b".repeat(million)
+  })
+
+  check("a piece that's a million deep", () => {
+    term = nested_facts("n", million)
+    "{difference(term, parse("0")).left}" == "{term}"
+  })
+}
+
 fn main() {
   check_defining()  // This comes first, since it looks at the peak of memory.
   for size in [100_000, million] { check_waiting(size) }
+  check_differences()
 
   var definitions = Definitions<Arithmetic>.new()
   definitions.define("ten", parse(`\f. \x. f (f (f (f (f (f (f (f (f (f x)))))))))`))
