@@ -21,16 +21,13 @@ type Task {
   applications: (CellId, CellId)? = none,
 }
 
-// Stands for the argument of two functions that are being compared. `function` is the left one.
-pub data Parameter { cell: CellId, function: CodeId }
-
 pub type Comparer<C: Owned> {
   pending: List<Task>,
   // Values whose parts have been compared or are pending. Skipping those keeps shared parts from
   // costing exponential time.
   seen: Set<(CellId, CellId)> = Set(),
-  // The parameters around the values that were compared last, with the outermost first.
-  pub readonly parameters: List<Parameter> = [],
+  // The left term's functions around the values that were compared last, with the outermost first.
+  pub readonly functions: List<CodeId> = [],
   // The two values at which it stopped, with any arguments that they're applied to.
   pub readonly difference: (CellId, CellId)? = none,
   // The terms that it's comparing.
@@ -101,7 +98,6 @@ pub Comparer<C: Primitive> is Goal<C, Verdict> {
       if task.applications is some((left, right)) { roots.cells.extend([left, right]) }
     }
 
-    for parameter in @parameters { roots.cells.push(parameter.cell) }
     if @difference is some((left, right)) { roots.cells.extend([left, right]) }
     roots
   }
@@ -157,12 +153,13 @@ fn Comparer.compare<C: Primitive>(
 
   depth = task.depth
   pieces = task.applications else (left, right)
-  @parameters.truncate(depth)
+  @functions.truncate(depth)
   match (machine.heap.cell(left), machine.heap.cell(right)) {
     (:constant(a), :constant(b)) => if a != b { @difference = pieces }
     (:function(a, a_env), :function(b, b_env)) => {
-      parameter = machine.add_parameter(proof_only(parameter_name(machine.heap, left, right)))
-      @parameters.push(Parameter { cell: parameter, function: a })
+      parameter =
+        machine.add_parameter(depth, proof_only(parameter_name(machine.heap, left, right)))
+      @functions.push(a)
       @pending.push(Task {
         left: machine.open(a, a_env, parameter),
         right: machine.open(b, b_env, parameter),

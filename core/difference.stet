@@ -15,17 +15,13 @@ pub data Difference<C: Owned> {
 
 pub fn found_by<C: Primitive>(comparer: Comparer<C>, machine: Machine<C>) -> Difference<C>? {
   (left, right) = try comparer.difference
-
-  var reader = Reader<C>.for_quoting(), parameters = List<Text>()
-  for parameter in comparer.parameters {
-    parameters.push(reader.name_parameter(machine, parameter.function, parameter.cell))
-  }
+  reader = Reader.inside(machine, comparer.functions)
 
   // Writing a function adds to the heap, and the comparison has to stay as it is.
   var scratch = copy machine
   Difference {
     left: reader.quoted(edit scratch, left),
     right: reader.quoted(edit scratch, right),
-    parameters,
+    parameters: reader.around,
   }
 }

@@ -30,8 +30,9 @@ pub type Cell<C: Owned> =
   | unknown(CodeId)
   // A definition that waits for arguments, with the code and the cell for its body.
   | waiting(name: CodeId, code: CodeId, body: CellId)
-  // Stands for a function's argument while its body is looked at.
-  | parameter
+  // Stands for a function's argument while its body is looked at. One that a comparison makes says
+  // how many functions are around that one.
+  | parameter(depth: u32?)
   // These three can't be reduced, as in `f x` or `p.1` where f and p are unknown.
   | applied(callee: CellId, argument: CellId, Spine)
   | first_of(CellId)
@@ -126,11 +127,11 @@ pub fn Heap.add(edit self, take cell: Cell<C>) -> CellId {
 }
 
 // `name` is what the parameter is called in proofs.
-pub fn Heap.add_parameter(edit self, name: ProofOnly<Text>) -> CellId {
-  claim not (old self).has_cell(result) and @at(result) is :parameter
+pub fn Heap.add_parameter(edit self, depth: u32?, name: ProofOnly<Text>) -> CellId {
+  claim not (old self).has_cell(result) and @at(result) is :parameter(_)
   claim identical(@meaning(result), :parameter(name)) and @differs_only_at(old self, result)
 
-  id = @add(:parameter)
+  id = @add(:parameter(depth))
   @meanings = proof_only(@meanings.with_item_at(u32(id), :parameter(name)))
   proof @changed(old self, id)
   id
@@ -407,7 +408,7 @@ fn Heap.reachable(self, take roots: Roots) -> (List<Bool>, List<Bool>) {
         | :second_of(part) => pending.cells.push(part)
       :suspended_call(a, b) | :pair(a, b) => pending.cells.extend([a, b])
       :applied(a, b, spine) => pending.cells.extend([a, b, spine.jump])
-      :running | :constant(_) | :unknown(_) | :parameter => {}
+      :running | :constant(_) | :unknown(_) | :parameter(_) => {}
       :free => panic("a cell that's in use is never freed")
     }
   }
@@ -465,7 +466,7 @@ pub spec fn Heap.has_no_loose_ends(self) -> Bool {
         @has_cell(a)
       :suspended_call(a, b) | :pair(a, b) => @has_cell(a) and @has_cell(b)
       :applied(a, b, spine) => @has_cell(a) and @has_cell(b) and @has_cell(spine.jump)
-      :free | :running | :constant(_) | :unknown(_) | :parameter => true
+      :free | :running | :constant(_) | :unknown(_) | :parameter(_) => true
     }
   })
     and every at in 1..@bindings.size {

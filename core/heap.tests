@@ -6,7 +6,7 @@ test "environments that share their tails agree with plain lists" (parents: List
   var envs: List<(EnvId, List<CellId>)> = [(empty_env, [])]
   for back in parents {
     (parent, arguments) = envs[envs.size - 1 - Int(back) % min(3, envs.size)]
-    argument = heap.add(:parameter)
+    argument = heap.add(:parameter(none))
     envs.push((heap.bind(parent, argument), [argument] + arguments))
   }
 
@@ -29,11 +29,11 @@ test "a collection frees what can't be reached, and its place is used again" {
   kept = heap.add(:constant(:number(1)))
   dropped = heap.add(:constant(:number(2)))
   dropped_env = heap.bind(empty_env, dropped)
-  env = heap.bind(heap.bind(empty_env, kept), heap.add(:parameter))
+  env = heap.bind(heap.bind(empty_env, kept), heap.add(:parameter(none)))
   heap.collect(Roots { cells: [heap.add(:suspended(CodeId { node: NodeId(0) }, env))] })
 
   expect heap.cell(heap.look_up(env, 1)) == :constant(:number(1)) and heap.is_free(dropped)
-  expect heap.add(:parameter) == dropped and heap.bind(env, kept) == dropped_env
+  expect heap.add(:parameter(none)) == dropped and heap.bind(env, kept) == dropped_env
 }
 
 type Place = cell(CellId) | env(EnvId)
@@ -43,7 +43,7 @@ type Change = pair(u8, u8) | function(u8) | bind(u8, u8) | collect(u8, u8)
 
 test "a collection keeps what its roots lead to, and nothing else" (changes: List<Change>) {
   var heap = Heap<Constant>.new(), links = Map<Place, List<Place>>()
-  var cells: List<CellId> = [heap.add(:parameter)], envs: List<EnvId> = [empty_env]
+  var cells: List<CellId> = [heap.add(:parameter(none))], envs: List<EnvId> = [empty_env]
   for change in changes {
     match change {
       :pair(a, b) => {

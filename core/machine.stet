@@ -126,10 +126,10 @@ pub fn Machine.demand(edit self, cell: CellId) -> CellId? {
 }
 
 // `name` is what the parameter is called in proofs.
-pub fn Machine.add_parameter(edit self, name: ProofOnly<Text>) -> CellId {
+pub fn Machine.add_parameter(edit self, depth: u32?, name: ProofOnly<Text>) -> CellId {
   claim @heap.stands_for(result, :parameter(name)) and @control == old @control
 
-  cell = @heap.add_parameter(name)
+  cell = @heap.add_parameter(depth, name)
   proof carries_on(old @heap, @heap, @stack)
   cell
 }

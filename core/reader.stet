@@ -36,6 +36,8 @@ pub type Reader<C: Owned> {
   tasks: List<Task>,
   results: List<Frozen<Term<C>>> = [],
   scope: Scope = Scope.new(),
+  // The parameters around the whole term, with the outermost first.
+  pub readonly around: List<Text> = [],
   // The term for each cell that's been written, so that a shared function's body is evaluated only
   // once. Using one again captures nothing, since a cell can only be reached from inside the
   // functions whose parameters it mentions, and their names aren't chosen again in there.
@@ -62,21 +64,15 @@ pub fn Reader.new<C: Primitive>(
   Reader { reach, tasks: [:read(root)], subject }
 }
 
-// A reader with no term of its own, for `quoted`.
-pub fn Reader.for_quoting() -> Reader<C> {
-  Reader { reach: :outermost, tasks: [], subject: proof_only(:bound(-1)) }
-}
+// A reader for `quoted`, whose values a comparison found inside these functions. It has no subject.
+pub fn Reader.inside<C: Primitive>(machine: Machine<C>, functions: [CodeId]) -> Reader<C> {
+  var reader = Reader<C> { reach: :outermost, tasks: [], subject: proof_only(:bound(-1)) }
+  for function in functions {
+    name = reader.choose_name(machine, function)
+    reader.around.push(name)
+  }
 
-// Names the parameter of a function that's around all that will be quoted.
-pub fn Reader.name_parameter<C: Primitive>(
-  edit self,
-  machine: Machine<C>,
-  function: CodeId,
-  parameter: CellId,
-) -> Text {
-  name = @choose_name(machine, function)
-  @terms[parameter] = Frozen.of(:name(name))
-  name
+  reader
 }
 
 // Writes a value as an outermost form. That evaluates nothing, so it ends without a limit on fuel.
@@ -213,6 +209,7 @@ fn Reader.write_parts<C: Primitive>(edit self, edit machine: Machine<C>, cell: C
     :unknown(code) | :definition(code, _) | :waiting(code, _, _) => {
       @results.push(Frozen.of(:name(machine.program.global(code))))
     }
+    :parameter(some(depth)) => @results.push(Frozen.of(:name(@around[depth])))
     :function(function, env) => match @reach {
       :outermost => @tasks.push(:quote_code(function, env))
       :everywhere => {
@@ -227,7 +224,7 @@ fn Reader.write_parts<C: Primitive>(edit self, edit machine: Machine<C>, cell: C
     :first_of(whole) => @plan(:first, [@part(whole)])
     :second_of(whole) => @plan(:second, [@part(whole)])
     :same_as(_) => panic("an evaluated argument is written as its value")
-    :parameter => panic("a parameter gets its term when it's made")
+    :parameter(none) => panic("a reader's own parameter gets its term when it's made")
     :free => panic("a cell that's in use is never freed")
     :running => panic("nothing is running while the machine is idle")
   }
@@ -257,7 +254,6 @@ fn Reader.quote_head<C: Primitive>(edit self, edit machine: Machine<C>, cell: Ce
     :applied(callee, argument, _) => @plan(:apply, [:quote_head(callee), :quote(argument)])
     :first_of(whole) => @plan(:first, [:quote_head(whole)])
     :second_of(whole) => @plan(:second, [:quote_head(whole)])
-    :parameter => @tasks.push(:quote(cell))
     else => @write_parts(edit machine, cell)
   }
 }
@@ -325,7 +321,7 @@ fn Reader.enter<C: Primitive>(edit self, edit machine: Machine<C>, function: Cod
     and @has_named(old self, machine.heap, result, name)
 
   name = @choose_name(machine, function)
-  parameter = machine.add_parameter(proof_only(name))
+  parameter = machine.add_parameter(none, proof_only(name))
   @terms[parameter] = Frozen.of(:name(name))
   @tasks.push(:build(:function(name)))
   parameter

@@ -27,7 +27,7 @@ pub spec fn Heap.meaning_of(self, cell: Cell<C>) -> Plain<C> {
     :first_of(a) => :first(@meaning(a))
     :second_of(a) => :second(@meaning(a))
     :constant(constant) => :constant(constant)
-    :parameter => :parameter("")
+    :parameter(_) => :parameter("")
     :free | :running | :same_as(_) => :bound(-1)
   }
 }
@@ -108,7 +108,7 @@ pub spec fn Heap.is_right(self, cell: Cell<C>, term: Plain<C>) -> Bool {
         and @program.awaited(code) == @rules().waits_for(term)
         and @stands_for(body, @rules().with_body(term))
     }
-    :parameter => term is :parameter(_)
+    :parameter(_) => term is :parameter(_)
     :applied(callee, argument, spine) => {
       is_as_added
         and @holds_value(callee)

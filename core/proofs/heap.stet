@@ -78,7 +78,7 @@ spec fn Heap.is_traced(self, roots: Roots, marks: Marks) -> Bool {
         :suspended_call(a, b) | :pair(a, b) => marks.has_cell(a) and marks.has_cell(b)
         :applied(a, b, spine) =>
           marks.has_cell(a) and marks.has_cell(b) and marks.has_cell(spine.jump)
-        :running | :constant(_) | :unknown(_) | :parameter => true
+        :running | :constant(_) | :unknown(_) | :parameter(_) => true
         :free => false
       }
     })
