@@ -212,6 +212,9 @@ pub type Difference<C: Owned> = difference.Difference<C>
 // The pieces at which it stopped, written as outermost forms, or none unless a run has said
 // `:different`. It evaluates nothing, and takes no fuel.
 pub fn Comparison.difference(self) -> Difference<C>? {
+  claim if @is_on_track() { (result is not none) == (@job.answer == :different) }
+  claim Machine.step never called
+
   difference.found_by(@job.goal, @job.machine)
 }
 

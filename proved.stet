@@ -32,3 +32,18 @@ pub fn no_difference_is_missed<C: Primitive>(
   outcome = job.run(fuel)
   proof_only(if definitions.differ(left, right, unfold) { outcome is not :done(:same) })
 }
+
+// A comparison has pieces to give just when it has said that its terms are different.
+pub fn has_pieces_just_when_different<C: Primitive>(
+  definitions: Definitions<C>,
+  left: Term<C>,
+  right: Term<C>,
+  unfold: Unfolding,
+  fuel: Fuel,
+) -> Bool {
+  claim result
+
+  var job = definitions.compare(left, right, unfold)
+  outcome = job.run(fuel)
+  (job.difference() is not none) == (outcome is :done(:different))
+}

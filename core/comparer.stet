@@ -39,7 +39,7 @@ pub fn Comparer.new<C: Primitive>(machine: Machine<C>, left: CellId, right: Cell
 
   claim identical(result.terms, (heap.meaning(left), heap.meaning(right)))
   claim if heap.holds(left) and heap.holds(right) { result.is_on_track(heap) }
-  claim result.has_only_one_cell() == (left == right)
+  claim result.has_only_one_cell() == (left == right) and result.found() is none
 
   Comparer {
     pending: [Task { left, right, depth: 0 }],
@@ -91,6 +91,8 @@ pub Comparer<C: Primitive> is Goal<C, Verdict> {
 
   fn roots(self) -> Roots {
     claim every task in @pending { result.cells.has(task.left) and result.cells.has(task.right) }
+    claim every task in @pending { are_among(task.applications, result) }
+    claim are_among(@difference, result)
 
     var roots = Roots {}
     for task in @pending {
@@ -185,7 +187,17 @@ fn Comparer.compare<C: Primitive>(
 // Whether every cell that it will look at, or remembers, is in use.
 pub spec fn Comparer.is_within<C: Primitive>(self, heap: Heap<C>) -> Bool {
   (every task in @pending { heap.has_cell(task.left) and heap.has_cell(task.right) })
+    and (every task in @pending { are_in_use(task.applications, heap) })
+    and are_in_use(@difference, heap)
     and every (left, right) in @seen { heap.has_cell(left) and heap.has_cell(right) }
+}
+
+spec fn are_among(pieces: (CellId, CellId)?, roots: Roots) -> Bool {
+  if pieces is some((left, right)) { roots.cells.has(left) and roots.cells.has(right) }
+}
+
+spec fn are_in_use<C: Primitive>(pieces: (CellId, CellId)?, heap: Heap<C>) -> Bool {
+  if pieces is some((left, right)) { heap.has_cell(left) and heap.has_cell(right) }
 }
 
 pub spec fn Comparer.is_on_track<C: Primitive>(self, heap: Heap<C>) -> Bool {

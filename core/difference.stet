@@ -14,6 +14,8 @@ pub data Difference<C: Owned> {
 }
 
 pub fn found_by<C: Primitive>(comparer: Comparer<C>, machine: Machine<C>) -> Difference<C>? {
+  claim (result is not none) == (comparer.found() == :different)
+
   (left, right) = try comparer.difference
   reader = Reader.inside(machine, comparer.functions)
 

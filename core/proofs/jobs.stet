@@ -56,9 +56,7 @@ spec fn Comparison.rules(self) -> Rules<C> { @job.machine.program.rules() }
 // Whether all that it has done so far is right.
 spec fn Comparison.is_on_track(self) -> Bool {
   (machine, goal) = (@job.machine, @job.goal)
-  machine.is_sound()
-    and goal.is_on_track(machine.heap)
-    and (@job.answer is none or identical(@job.answer, goal.found()))
+  machine.is_sound() and goal.is_on_track(machine.heap) and identical(@job.answer, goal.found())
 }
 
 // Whether it's on track, with the same terms and rules as `earlier`.

@@ -12,6 +12,7 @@ spec fn Reader.is_tidy<C: Primitive>(self, heap: Heap<C>) -> Bool {
 
   tasks = @tasks
   @reach is :everywhere
+    and @around.size == 0
     and are_held(heap, tasks)
     and are_in_scope(heap, tasks, @scope.names)
     and every cell, term in @terms {
@@ -200,11 +201,15 @@ pub proof fn Reader.follows_heap<C: Primitive>(self, before: Heap<C>, after: Hea
   } else if @is_new() {}
 }
 
+spec fn Reader.is_set_up_as(self, earlier: Reader<C>) -> Bool {
+  @reach == earlier.reach and @around == earlier.around
+}
+
 // Whether it's `earlier` with its top task popped.
 spec fn Reader.has_popped(self, earlier: Reader<C>) -> Bool {
   earlier.tasks.size > 0
     and @tasks == earlier.tasks[..earlier.tasks.size - 1]
-    and @reach == earlier.reach
+    and @is_set_up_as(earlier)
     and identical(@subject, earlier.subject)
 }
 
@@ -349,7 +354,7 @@ proof fn Reader.has_written<C: Primitive>(
   cell: CellId,
 ) {
   require earlier.is_at(before, cell), heap.extends(before), heap.is_sound()
-  require @reach == earlier.reach, identical(@subject, earlier.subject)
+  require @is_set_up_as(earlier), identical(@subject, earlier.subject)
   require @has_entered(earlier, heap, cell)
     or (identical(heap, before)
       and identical(@terms, earlier.terms)
@@ -369,7 +374,7 @@ proof fn Reader.has_written<C: Primitive>(
 }
 
 proof fn Reader.goes_on<C: Primitive>(self, earlier: Reader<C>, heap: Heap<C>, cell: CellId) {
-  require earlier.is_at(heap, cell), @has_result(earlier, heap, cell), @reach == earlier.reach
+  require earlier.is_at(heap, cell), @has_result(earlier, heap, cell), @is_set_up_as(earlier)
   require identical(@subject, earlier.subject),
     identical(@terms, earlier.terms),
     identical(@scope, earlier.scope)
@@ -384,7 +389,7 @@ proof fn Reader.goes_on<C: Primitive>(self, earlier: Reader<C>, heap: Heap<C>, c
 }
 
 proof fn Reader.goes_to_parts<C: Primitive>(self, earlier: Reader<C>, heap: Heap<C>, cell: CellId) {
-  require earlier.is_at(heap, cell), @has_plan(earlier, heap, cell), @reach == earlier.reach
+  require earlier.is_at(heap, cell), @has_plan(earlier, heap, cell), @is_set_up_as(earlier)
   require identical(@subject, earlier.subject),
     identical(@terms, earlier.terms),
     identical(@scope, earlier.scope)
@@ -398,7 +403,7 @@ proof fn Reader.goes_to_parts<C: Primitive>(self, earlier: Reader<C>, heap: Heap
 }
 
 proof fn Reader.goes_inside<C: Primitive>(self, earlier: Reader<C>, heap: Heap<C>, cell: CellId) {
-  require earlier.is_at(heap, cell), @has_entered(earlier, heap, cell), @reach == earlier.reach
+  require earlier.is_at(heap, cell), @has_entered(earlier, heap, cell), @is_set_up_as(earlier)
   require identical(@subject, earlier.subject)
   claim @is_on_track(heap)
 
