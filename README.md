@@ -33,6 +33,12 @@ fn main() {
 
   var comparison = definitions.compare(term, constant(:number(42)))
   if comparison.run(1000) == :done(:same) { Console.print("the same") }
+
+  var mismatch = definitions.compare(constant(:number(7)), term)
+  _ = mismatch.run(1000)
+  if mismatch.difference() is some(pieces) {
+    Console.print("expected {pieces.left}, found {pieces.right}")  // number(7) and number(42)
+  }
 }
 ```
 
@@ -49,6 +55,7 @@ demo/ is a longer tour, with an `if`, recursion and a parser for terms such as `
 | `definitions.compare(left, right)` | Starts a job whose answer is `:same` or `:different`. It works from the outside in and from left to right, and stops at the first difference. Two pieces that are both written as one definition's name are the same, without evaluating it. |
 | `job.run(fuel)` | Takes at most that many steps, and returns `:done(answer)` or `:undecided`. Call it again to resume. |
 | `job.steps()` | The fuel that it has used. |
+| `comparison.difference()` | The two pieces that differ, once a run has said `:different`, and otherwise none. See below. |
 
 - **Names.** A name means the nearest parameter that has it, or else the definition, or else an unknown, so terms may be open. A result renames a parameter that would capture another name, as in `\y1. y`.
 - **Unfolding.** Each of the three jobs takes a last argument, which is `:all` (the default), `:only(names)` or `:except(names)`, with a Set of names. A definition that's kept folded is treated as an unknown, so it's `:different` from its own body.
@@ -57,6 +64,20 @@ demo/ is a longer tour, with an `if`, recursion and a parser for terms such as `
 - **Shared results.** A result holds each shared part once, or a few times if the part contains itself. Printing it, defining it or passing it to another job goes through a part at each use, which can take exponentially longer than finding it did. The job is limited by its fuel and `define` by its limit, but nothing limits printing.
 - **Defining** takes time and memory by the size of the body and of `waits_for`, and by the logarithm of what's already defined, whatever jobs or copies of the definitions exist. They all share what they have in common, and none of them sees a later definition.
 - **The limit on a body** is 10,000,000 parts, unless you pass another as `define`'s third argument, `limit`. Each name, constant, function, application, pair, `.1` and `.2` is one part, and a shared part counts at each use. A refusal reads `big has more than 10000000 parts`, and takes time and memory at most in proportion to the limit. A body that's accepted takes about 40 bytes for each part, and a copy of each name at each use. So if your users write the terms, limit the length of their names too.
+
+## Which pieces differ
+`comparison.difference()` returns a `Difference { left, right, parameters }` for the first difference. Asking evaluates nothing and changes nothing, so you can ask at any time, and as often as you like.
+
+| Left term | Right term | `left` | `right` | `parameters` |
+|-|-|-|-|-|
+| `(1, (add 1 1, 3))` | `(1, (5, 4))` | `2` | `5` | |
+| `g (f a) 1` | `g (h a) 2` | `f a` | `h a` | |
+| `p.1 a` | `q.1 a` | `p` | `q` | |
+| `\x. \y. f x y` | `\u. \v. f u u` | `y` | `x` | `x`, `y` |
+
+- **The pieces** are written as outermost forms are, with their parts as they stand. If they're being applied to arguments, you get the whole applications.
+- **The parameters** are those of the functions around the pieces, with the outermost first, whether they're used or not. Each has the left term's name in both pieces, with a number after it if that's also a global name or an earlier parameter's.
+- **Asking takes no fuel.** When there are pieces, each call copies the job's memory and writes them out. That always ends, and shared parts stay shared. But each unevaluated argument is written in full, so at worst it takes time and memory by the job's steps times the size of the largest term or definition.
 
 ## Recursion
 An ordinary recursive definition that's applied to an unknown unfolds for ever. So have it wait for the arguments that it recurses on, as the demo does:
@@ -74,10 +95,11 @@ definitions.define("Vec", parse(`\A. \n. if n (Prod A (Vec A (add n -1))) Unit`)
 - **Waiting doesn't promise that a job ends.** Normalizing `Vec T -1` never does, and nor does a call that waits for an argument that loops. Those stay `:undecided`.
 
 ## What's proved
-The proofs are checked for any type of constants, and suppose that `arity`, `is_strict` and `reduce` return, and depend only on their arguments. They're about the answers that a job gives, so they don't show that it ever finishes, or that it doesn't panic. "By hand" means as core/meaning.stet says, which substitutes each argument unevaluated and shares nothing. proved.stet states the first two rules, and their lemmas are in core/proofs/.
+The proofs are checked for any type of constants, and suppose that `arity`, `is_strict` and `reduce` return, and depend only on their arguments. They're about the answers that a job gives, so they don't show that it ever finishes, or that it doesn't panic. "By hand" means as core/meaning.stet says, which substitutes each argument unevaluated and shares nothing. proved.stet states the first three rules, and their lemmas are in core/proofs/.
 - **A normal form is the one that reducing by hand gives,** with no variable captured and no folded definition unfolded. That covers all that happens between the term that you pass and the term that you get, including your operations' replies, waiting definitions and the collections.
 - **Two terms are called the same only if reducing both by hand, piece by piece, would never find a difference.** That `:different` is right is only tested.
-- **By hand, a waiting definition never unfolds while an argument that it waits for is missing or stuck,** and always unfolds when all of those are known. The two rules above hold normal forms and `:same` to that. See core/proofs/waiting.stet.
+- **A comparison has pieces just when it has said `:different`,** and asking for them takes no step of evaluation. That they're the right pieces, with the right parameters and nothing captured, is only tested.
+- **By hand, a waiting definition never unfolds while an argument that it waits for is missing or stuck,** and always unfolds when all of those are known. The first two rules hold normal forms and `:same` to that. See core/proofs/waiting.stet.
 - **An outermost form** treats a folded name as an unknown, and writing it out evaluates nothing. It uses the same machine as a normal form, but that its answer is right and captures nothing is only tested.
 - **Fuel.** A run never takes more steps than its fuel, and is undecided only when it has used all of it. A finished job keeps its answer. Two runs leave the same job, and give the same outcome, as one run with all of their fuel. That steps are short, so that fuel limits time as well, is only tested.
 - **An argument's cell is evaluated at most once.** A function gets the very cell that it's applied to, each use of its parameter comes to that cell, and a cell that has been started is never unevaluated again. A definition has one cell in a job. That nothing makes a copy of a cell is only tested.
@@ -91,7 +113,9 @@ Random terms are run against two plain reducers, with some definitions folded an
 - tests/model.tests substitutes by hand and shares nothing. It checks the answers of all three jobs, that the first two evaluate just the arguments that they need, and that a comparison evaluates no more than it does. It skips a term that it gives up on.
 - tests/sharing_model.tests remembers what each argument came to, and no term is skipped. All three jobs have to give its answer and evaluate just what it does, in the same order, so nothing twice. Where it gives up, a job with less fuel has to be undecided, and on the same path. An outermost form has to match it part for part, and one that contains itself is unrolled a few times. Values that contain themselves are drawn on purpose, for outermost forms and comparisons, and however they're linked, an outermost form has to take fuel in proportion to their number.
 
-Random jobs are also collected after every step, and random heaps are checked to keep just what their roots lead to. The work of a job's collections has to be in proportion to its steps. tests/wide.tests runs operations with 200,000 arguments, test/large.stet runs terms that are a million levels deep and calls that wait for a million arguments, and test/importer.sh releases the first example as a user would. Printing a term, and the functions that build one, are checked by examples.
+The pieces that differ, and how many parameters are around them, have to be those that each reducer finds, and match the second's part for part. What the parameters are called is checked by examples.
+
+Random jobs are also collected after every step, and random heaps are checked to keep just what their roots lead to. The work of a job's collections has to be in proportion to its steps. tests/wide.tests runs operations with 200,000 arguments, test/large.stet runs terms and pieces that are a million levels deep and calls that wait for a million arguments, and test/importer.sh releases the first example as a user would. Printing a term, and the functions that build one, are checked by examples.
 
 Random histories define names in copies of the definitions while jobs are paused. Each job has to give the answer and take the steps of one whose definitions were left alone. What `define` allocates has to go by its body, or by the limit if it refuses.
 

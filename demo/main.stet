@@ -1,6 +1,6 @@
 // A tour of the package. Its constants are in arithmetic.stet, and syntax.stet reads its terms.
 
-import normalize { Definitions, Evaluation, Unfolding }
+import normalize { Definitions, Difference, Evaluation, Unfolding }
 import ./arithmetic { Arithmetic, parse }
 
 const fuel = 10_000
@@ -13,6 +13,12 @@ fn show(label: Str, take evaluation: Evaluation<Arithmetic>) {
   }
 }
 
+fn message(difference: Difference<Arithmetic>) -> Text {
+  Difference { left, right, parameters } = difference
+  place = if parameters.is_empty() { "" } else { ", in a function of {parameters.join(", ")}" }
+  "expected `{left}`, found `{right}`{place}"
+}
+
 fn show_comparison(
   definitions: Definitions<Arithmetic>,
   left: Str,
@@ -22,7 +28,10 @@ fn show_comparison(
   var job = definitions.compare(parse(left), parse(right), unfold)
   verdict = match job.run(fuel) {
     :done(:same) => "the same"
-    :done(:different) => "different"
+    :done(:different) => {
+      difference = job.difference() else panic("terms that differ have pieces")
+      "different: {message(difference)}"
+    }
     :undecided => "undecided"
   }
 
@@ -55,6 +64,7 @@ fn main() {
   show("waiting", definitions.normal_form(parse("(Vec T 2, Vec T n)")))
   show_comparison(definitions, "(factorial 3, factorial n)", "(6, factorial (n, 0).1)")
   show_comparison(definitions, "factorial 3", "6", :except(Set.of(["factorial"])))
+  show_comparison(definitions, `\n. \m. Vec T n`, `\a. \b. Vec T b`)
 
   // Waiting doesn't promise that a job ends.
   show("factorial -1", definitions.normal_form(parse("factorial -1")))

@@ -12,10 +12,11 @@ test "the tour prints what it should" {
     "unused loop: 1",
     "used loop: undecided after 10000 steps",
     `twice twice and \g. twice (twice g): the same`,
-    "(1, loop) and (2, loop): different",
+    "(1, loop) and (2, loop): different: expected `1`, found `2`",
     "waiting: (Prod T (Prod T Unit), Vec T n)",
     "(factorial 3, factorial n) and (6, factorial (n, 0).1): the same",
-    "factorial 3 and 6: different",
+    "factorial 3 and 6: different: expected `factorial 3`, found `6`",
+    "\\n. \\m. Vec T n and \\a. \\b. Vec T b: different: expected `n`, found `m`, in a function of n, m",
     "factorial -1: undecided after 10000 steps",
     "factorial 20, after 9 pauses: 2432902008176640000",
   ]

@@ -18,5 +18,6 @@ awk '
 
 stet release
 test "$(out/main 2> log)" = "number(42)
-the same"
+the same
+expected number(7), found number(42)"
 grep -q reducing log
