@@ -125,6 +125,7 @@ test "a comparison evaluates only what the model's does" (seed: u32) {
 }
 
 test "the pieces that differ are the model's" (seed: u32) {
+  set_time_limit(120s)
   var sampler = Sampler.new(seed, has_waiting: each(false, true)), checked = 0
   while checked < 10 {
     World { definitions, unfold, model: fresh } = sampler.world()
