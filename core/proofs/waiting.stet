@@ -228,7 +228,7 @@ pub proof fn Rules.decides(self, call: Plain<C>, count: Int, value: Plain<C>) {
 
   at = @waits_for(call)[count]
   if value.is_known() {
-    prove @knows(call, at)
+    prove @knows(call, at)  // So the call has passed one more of its positions.
   } else if call is :apply(callee, argument) {
     @stays_when_stuck(callee, argument, at, value)
   }
