@@ -95,18 +95,20 @@ definitions.define("Vec", parse(`\A. \n. if n (Prod A (Vec A (add n -1))) Unit`)
 - **Waiting doesn't promise that a job ends.** Normalizing `Vec T -1` never does, and nor does a call that waits for an argument that loops. Those stay `:undecided`.
 
 ## What's proved
-The proofs are checked for any type of constants, and suppose that `arity`, `is_strict` and `reduce` return, and depend only on their arguments. They're about the answers that a job gives, so they don't show that it ever finishes, or that it doesn't panic. "By hand" means as core/meaning.stet says, which substitutes each argument unevaluated and shares nothing. proved.stet states the first three rules, and their lemmas are in core/proofs/.
-- **A normal form is the one that reducing by hand gives,** with no variable captured and no folded definition unfolded. That covers all that happens between the term that you pass and the term that you get, including your operations' replies, waiting definitions and the collections.
-- **Two terms are called the same only if reducing both by hand, piece by piece, would never find a difference.** That `:different` is right is only tested.
-- **A comparison has pieces just when it has said `:different`,** and asking for them takes no step of evaluation. That they're the right pieces, with the right parameters and nothing captured, is only tested.
-- **By hand, a waiting definition never unfolds while an argument that it waits for is missing or stuck,** and always unfolds when all of those are known. The first two rules hold normal forms and `:same` to that. See core/proofs/waiting.stet.
-- **An outermost form** treats a folded name as an unknown, and writing it out evaluates nothing. It uses the same machine as a normal form, but that its answer is right and captures nothing is only tested.
-- **Fuel.** A run never takes more steps than its fuel, and is undecided only when it has used all of it. A finished job keeps its answer. Two runs leave the same job, and give the same outcome, as one run with all of their fuel. That steps are short, so that fuel limits time as well, is only tested.
-- **An argument's cell is evaluated at most once.** A function gets the very cell that it's applied to, each use of its parameter comes to that cell, and a cell that has been started is never unevaluated again. A definition has one cell in a job. That nothing makes a copy of a cell is only tested.
-- **A step starts only the argument whose value is asked for,** an operation waits only for those that it's strict in, and deciding a call asks only for those that its definition waits for. That a job as a whole asks for no more than it needs is only tested.
-- **A definition's name gets that one cell** as a whole term, as a function's body and wherever else it's left unevaluated, and a comparison passes two pieces that have one cell without evaluating anything. That this covers every piece that's written as the name is only tested.
-- **A collection** changes and frees nothing that the job can still reach. That it frees all the rest is only tested.
-- **`define`** fails with `AlreadyDefined` just when the name is taken, and with `TooManyParts` just when the name is free and the body has more parts than the limit. A failure leaves the definitions exactly as they were, and a success keeps just the body and the positions that you gave, and changes no other definition. What it costs is only tested.
+The proofs are checked for any type of constants, and suppose that `arity`, `is_strict` and `reduce` return, and depend only on their arguments. They're about the answers that a job gives, so they don't show that it ever finishes, or that it doesn't panic. Time and memory are only tested, including how long a step takes.
+
+"By hand" means substituting each argument unevaluated and sharing nothing, as core/meaning.stet does. proved.stet states the first three rules, and their lemmas are in core/proofs/.
+- **A normal form is the one that reducing by hand gives,** with no variable captured and no folded definition unfolded. That covers all that happens between the term that you pass and the term that you get, including your operations' replies and waiting definitions.
+- **Two terms are called the same only if reducing both by hand, piece by piece, would never find a difference.** A piece that loops shows no difference, so it's only tested that `loop` against `1` stays undecided. That `:different` is right is only tested too.
+- **A comparison has pieces just when it has said `:different`,** and asking for them evaluates nothing. That they're the right pieces, with the right parameters and nothing captured, is only tested.
+- **By hand, a waiting definition never unfolds while an argument that it waits for is missing or stuck.** Unless it's kept folded, it always unfolds when all of those are known. So normal forms and `:same` follow that rule too. See core/proofs/waiting.stet.
+- **Every job treats a folded name as an unknown.** The rest of what an outermost form promises is only tested: that it's right, captures nothing and leaves its parts as they stand.
+- **A run never takes more steps than its fuel,** and is undecided only when it has used all of it. A finished job keeps its answer. Two runs leave the same job, and give the same outcome, as one run with all of their fuel.
+- **A stored argument is evaluated at most once.** Every use of a parameter leads to the argument that its function was given, and every use of a definition to one body for the whole job. That nothing stores a second copy of an argument is only tested.
+- **An argument is evaluated only when its value is asked for.** An operation asks only for those that it's strict in, and deciding a call only for those that its definition waits for. That a job as a whole never asks for an unused argument is only tested.
+- **A comparison skips two pieces that are one stored definition,** without evaluating it. That this covers every piece that's written as the definition's name is only tested.
+- **Freeing memory never loses or changes anything that the job can still reach.** That all the rest is freed is only tested.
+- **`define`** fails with `AlreadyDefined` just when the name is taken, and with `TooManyParts` just when the name is free and the body has more parts than the limit. A failure leaves the definitions exactly as they were. A success keeps just the body and the positions that you gave, and changes no other definition.
 
 ## What's only tested
 Random terms are run against two plain reducers, with some definitions folded and some waiting.
