@@ -27,3 +27,30 @@ README.md names both. In each, little fuel still lets a user's terms use up a ty
 - The ticket's terms, with a loop under `.1`, names that look like generated ones (`x1`, `x11`, `self`, `draft`), and a definition that waits for position 2^56.
 - 180,000 random jobs of all three kinds, with recursive, folded and waiting definitions, against a new reducer that substitutes by hand. It gave up on 39,000, and agreed on all the rest, among them 32,000 differences and 3,400 answers that contain themselves. Outermost forms and pieces were checked by their heads, and by what they reduce to, six levels deep. Each comparison was also copied and run seven steps at a time, with the same verdict, steps and pieces.
 - Seven shapes of term, each a million deep, through all three jobs, `difference()` and printing. A ring of 30,000 values, written out and evaluated again. Comparisons of up to 750 million steps.
+
+## 2027-01-07, a second look, at 71ad640
+No answer was wrong. One more bug takes minutes where seconds would do. The code hasn't changed since the review above, so its bugs and gaps are still open. Times are from `stet build`, on a noisy machine.
+
+### Bug
+1. **A recursion under `.1` or `.2` takes time by the square of its steps, so fuel is a poor limit on time.**
+   - **Input:** Define `f` as `\x. (f x).1`, and normalize `f 0` with a fuel of 500 million.
+   - **Right:** `:undecided` in seconds. README.md lets a large job take slower steps, but says that the work of its collections has to be in proportion to its steps, so twice the fuel should take about twice the time. With `f` as `\x. f x x`, which holds more memory, it takes 3 s.
+   - **Seen:** 162 s. A fuel of 50 million takes 1.8 s, 100 million 6 s, and 200 million 23 s. With 1,000 million, which test/large.stet gives its jobs, I stopped it after 400 s. Outermost forms and comparisons are slow too: with `.2` and 200 million, they take 14 s and 32 s.
+   - **A term that ends has it too.** Define `ones` as `(1, ones)`, and `drop` as `\n. if n (\s. (drop (add n -1)).2) (\s. s) ones`. `(drop 20000000).1` normalizes to `1` in 780 million steps and 183 s. With `(\p. p.2) (drop (add n -1))` in place of `(drop (add n -1)).2`, it takes more steps, and 12 s.
+
+### Known gaps, for the owner to decide
+README.md says that memory is only tested, and names the last two.
+- **Should a loop run in constant memory when it passes on a new argument that it doesn't look at?** Define `go` as `\n. \k. if n (go (add n -1) 0) k`. `go 10000000 0` normalizes to `0` in 1.6 GB, though only the last `0` can ever be used. With `k` in place of the inner `0`, it takes the same steps and 13 MB.
+- **Should README.md say how much memory a step can take?** It's the only way to choose a fuel that's safe for a user's terms. With `a` defined as `\x. a`, normalizing `a` with a fuel of 30 million, which is usually under a second's work, takes 16 s and 5 GB. With `(a, 1)` it takes 2.7 GB.
+- **Should a term that holds a NaN be the same as itself?** With `d` defined as `\x. NaN`, `d` against `d` is `:same`, but `d 1` against `d 1` is `:different`, and a user would read "expected NaN, found NaN". A caller can avoid that by keeping a float's bits in the constant.
+- **Should `==` work on any result?** `job.run(fuel) == :done(term)` is right for nested pairs a million deep, and panics at two million, which `compare` handles.
+
+### What was tried, and held
+All of it was from a separate program, which added the package as README.md says.
+- 40,000 random comparisons, with operations that reply with other operations, with applications and pairs of lazy arguments, and with the parts of data. The names included an empty one and `é`, and 7,700 of the jobs took over 50,000 steps, so that collections came by themselves.
+  - Each had the same verdict and steps as before the ticket (cab10df), and no verdict changed when the terms were swapped.
+  - 36,500 had both normal forms. Their verdicts agreed with a separate test of those for sameness, and normalizing the left term's normal or outermost form again gave its normal form. The 26,000 differences normalized to those between the normal forms.
+- Two long comparisons, before and after the ticket. They now take 7 to 21% longer.
+- Ten shapes of term at sizes of 500,000 and 2 million, through all three jobs, `difference()` and `define`, with each comparison run one step at a time. They included lists of functions, long chains of `let` and of `.1`, and names that all differ or that clash. None took over 5 s.
+- 32 concurrent tasks, each of which resumed a copy of one paused comparison, and defined the same name in its own copy of the definitions.
+- The largest Int as fuel, a reply of 5 million pairs, operations with too many arguments, and walking 10 million items of an endless list, which took 13 MB.
