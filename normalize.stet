@@ -47,8 +47,8 @@ pub type Reduction<C: Owned> = primitive.Reduction<C>
 pub type AlreadyDefined = program.AlreadyDefined
 pub type TooManyParts = program.TooManyParts
 
-// The most parts that a body may have. Each name, constant, function, application, pair, `.1` and
-// `.2` is one part, and a shared part counts at each use.
+// The most parts that a body may have, or two pieces that differ. Each name, constant, function,
+// application, pair, `.1` and `.2` is one part, and a shared part counts at each use.
 pub type PartLimit = term.PartLimit
 
 // Which definitions a job may unfold: `:all`, `:only(names)` or `:except(names)`.
@@ -216,6 +216,17 @@ pub fn Comparison.difference(self) -> Difference<C>? {
   claim Machine.step never called
 
   difference.found_by(@job.goal, @job.machine)
+}
+
+pub type PiecesTooLarge = difference.PiecesTooLarge
+
+// Works as `difference` does, but fails if the two pieces together have more than `limit` parts.
+pub fn Comparison.difference_within(self, limit: PartLimit) -> Difference<C>? fails PiecesTooLarge {
+  claim if @is_on_track() { (fails or result is not none) == (@job.answer == :different) }
+  claim if succeeds and result is some(found) { found.left.parts() + found.right.parts() <= limit }
+  claim Machine.step never called
+
+  difference.found_within(@job.goal, @job.machine, limit)
 }
 
 // The rest is only for proofs. See proved.stet.

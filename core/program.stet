@@ -64,7 +64,7 @@ pub fn Library.define<C: Owned + Copy>(
   if @bodies.get(name) is not none { fail AlreadyDefined { name } }
 
   // Counting comes before loading, which copies names and constants that may be large.
-  if body.has_more_parts_than(limit) { fail TooManyParts { name, limit } }
+  if body.parts_within(limit) is none { fail TooManyParts { name, limit } }
 
   block = loaded(body)
   for global in block.globals {

@@ -16,16 +16,17 @@ pub type Term<C: Owned> =
 // A number of parts.
 pub type PartLimit = Int where it >= 0
 
-// It stops at the limit, since a term that shares its parts can have exponentially many.
-pub fn Term.has_more_parts_than(self, limit: PartLimit) -> Bool {
-  claim result == (@parts() > limit)
+// Counts its parts, or returns none if they're over the limit. It stops there, since a term that
+// shares its parts can have exponentially many.
+pub fn Term.parts_within(self, limit: PartLimit) -> Int? {
+  claim if result is some(count) { count == @parts() and count <= limit } else { @parts() > limit }
 
   var counted = 0, pending: List<read Term<C>> = [self]
   while pending.pop() is some(term) {
     invariant 0 <= counted <= limit and counted + pending.sum(part => part.parts()) == @parts()
     decreases limit - counted
 
-    if counted == limit { return true }
+    if counted == limit { return none }
     counted += 1
     match term {
       :name(_) | :constant(_) => {}
@@ -37,7 +38,7 @@ pub fn Term.has_more_parts_than(self, limit: PartLimit) -> Bool {
     }
   }
 
-  false
+  counted
 }
 
 // Where a term stands, which decides whether it needs parentheses.

@@ -4,7 +4,7 @@ import normalize { AlreadyDefined, Comparison, Definitions, Evaluation, Term, To
 import normalize { apply, first, function, name, pair, second }
 import sim
 import ./constants { Constant, parsed }
-import ./helpers { defined, plenty, shown }
+import ./helpers { defined, parts, plenty, shown }
 import ./samples { Sampler }
 
 test "defining doesn't copy the definitions that a finished job has" {
@@ -16,14 +16,6 @@ test "defining doesn't copy the definitions that a finished job has" {
   body = parsed("add 1 d0")
   expect sim.bytes_allocated(() => definitions.define("last", body)) < 20_000
   expect job.run(0) == :done(:same)
-}
-
-fn parts(term: Term<Constant>) -> Int {
-  match term {
-    :name(_) | :constant(_) => 1
-    :function(_, a) | :first(a) | :second(a) => 1 + parts(a.value)
-    :apply(a, b) | :pair(a, b) => 1 + parts(a.value) + parts(b.value)
-  }
 }
 
 type AnyJob = evaluation(Evaluation<Constant>) | comparison(Comparison<Constant>)

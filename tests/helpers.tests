@@ -1,4 +1,4 @@
-import normalize { Definitions, Evaluation }
+import normalize { Definitions, Evaluation, Term }
 import ./constants { Constant, parsed }
 
 // More fuel than any test's term needs, unless it never ends.
@@ -23,3 +23,12 @@ pub fn shown(take job: Evaluation<Constant>) -> Text {
 }
 
 pub fn normal(text: Str) -> Text { shown(defined().normal_form(parsed(text))) }
+
+// A shared part counts at each use.
+pub fn parts(term: Term<Constant>) -> Int {
+  match term {
+    :name(_) | :constant(_) => 1
+    :function(_, a) | :first(a) | :second(a) => 1 + parts(a.value)
+    :apply(a, b) | :pair(a, b) => 1 + parts(a.value) + parts(b.value)
+  }
+}

@@ -1,0 +1,98 @@
+// Asking for the pieces that differ, with a limit on their parts.
+
+import normalize { Comparison, Definitions, PiecesTooLarge, Term }
+import ./constants { Constant, parsed, ticks }
+import ./helpers { defined, forever, parts, plenty }
+import ./samples { Sampler }
+
+fn compared(left: Str, right: Str, lines: [Str] = []) -> Comparison<Constant> {
+  var job = defined(lines).compare(parsed(left), parsed(right))
+  _ = job.run(plenty)
+  job
+}
+
+// The left piece, the right piece, and then the parameters.
+fn listed(job: Comparison<Constant>, limit: Size) -> List<Text> {
+  found = job.difference_within(limit) else return []
+  ["{found.left}", "{found.right}"] + found.parameters
+}
+
+fn doubled(times: Size) -> Text { "let x = (x, x); ".repeat(times) + "x" }
+
+test "the limit is on both pieces together, and a larger one can be tried next" {
+  job = compared("Vec T n", "List T")
+  expect listed(job, 7) fails PiecesTooLarge { limit: 7 }
+  expect listed(job, 8) == ["Vec T n", "List T"]
+  expect job.difference_within(Int.max_value()) == job.difference()
+  expect "{PiecesTooLarge { limit: 7 }}" == "the pieces that differ have more than 7 parts"
+}
+
+test "the list of parameters doesn't count" {
+  job = compared(`\x. \y. f x y`, `\u. \v. f u u`)
+  expect listed(job, each(0, 1)) fails PiecesTooLarge { .. }
+  expect listed(job, 2) == ["y", "x", "x", "y"]
+}
+
+test "terms that are the same, or undecided, have no pieces to be too large" {
+  expect compared(each("1", forever), "1").difference_within(0) is none
+}
+
+test "a shared part counts at each use" {
+  job = compared(doubled(3), "0")
+  expect listed(job, 15) fails PiecesTooLarge { .. }
+  expect listed(job, 16) == ["(((x, x), (x, x)), ((x, x), (x, x)))", "0"]
+  expect listed(compared(doubled(200), "0"), 1_000_000) fails PiecesTooLarge { .. }
+}
+
+test "asking evaluates nothing, and leaves the verdict and the steps" {
+  var job = compared("(tick1 1, 2)", "tick2 3")
+  steps = job.steps()
+  expect listed(job, 5) fails PiecesTooLarge { .. }
+  expect listed(job, 6) == ["(tick1 1, 2)", "3"]
+  expect ticks() == [2] and job.run(0) == :done(:different) and job.steps() == steps
+}
+
+fn expect_pieces_just_within(
+  definitions: Definitions<Constant>,
+  left: Term<Constant>,
+  right: Term<Constant>,
+) {
+  var job = definitions.compare(left, right)
+  _ = job.run(2000)
+  found = job.difference() else {
+    expect job.difference_within(0) is none
+    return
+  }
+
+  count = parts(found.left) + parts(found.right)
+  expect job.difference_within(count) == found
+  for limit in [0, count / 2, count - 1] {
+    expect job.difference_within(limit) fails PiecesTooLarge { .. }
+  }
+}
+
+test "the pieces are given just when they're within the limit" (seed: u32) {
+  var sampler = Sampler.new(seed, has_waiting: each(false, true))
+  for _ in 0..20 {
+    left = sampler.function_of(sampler.term())
+    right = if sampler.below(2) == 0 { sampler.nearly(left) } else { sampler.term() }
+    expect_pieces_just_within(sampler.world().definitions, left, right)
+  }
+}
+
+test "pieces that contain themselves are given just when they're within the limit" (seed: u32) {
+  var sampler = Sampler.new(seed)
+  for _ in 0..5 {
+    knotted = parsed(sampler.knotted_text())
+    expect_pieces_just_within(sampler.knotted_world().definitions, knotted, parsed("0"))
+
+    (world, text) = sampler.linked_world(1 + sampler.below(3))
+    expect_pieces_just_within(world.definitions, parsed("0"), parsed(text))
+  }
+}
+
+test "a large part of a value that contains itself counts once" {
+  large = "(1, ".repeat(100) + "1" + ")".repeat(100)
+  definitions = defined(["ring = (0, let back = ring.2; (back, \\x. (back, {large})))"])
+  expect_pieces_just_within(definitions, parsed("add ring.2.1 0"), parsed("0"))
+}
