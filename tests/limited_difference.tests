@@ -1,6 +1,7 @@
 // Asking for the pieces that differ, with a limit on their parts.
 
 import normalize { Comparison, Definitions, PiecesTooLarge, Term }
+import sim
 import ./constants { Constant, parsed, ticks }
 import ./helpers { defined, forever, parts, plenty }
 import ./samples { Sampler }
@@ -95,4 +96,15 @@ test "a large part of a value that contains itself counts once" {
   large = "(1, ".repeat(100) + "1" + ")".repeat(100)
   definitions = defined(["ring = (0, let back = ring.2; (back, \\x. (back, {large})))"])
   expect_pieces_just_within(definitions, parsed("add ring.2.1 0"), parsed("0"))
+}
+
+test "refusing pieces that hold many unevaluated tables doesn't write them all" {
+  table = "(n, ".repeat(400) + "n" + ")".repeat(400)
+  gather = "gather = \\n. \\acc. if n (gather (add n -1) ({table}, acc)) acc"
+  job = compared("gather 400 0", "0", [gather])
+  bytes = sim.bytes_allocated(() => {
+    expect job.difference_within(1000) fails PiecesTooLarge { .. }
+  })
+
+  expect bytes < 500_000
 }
