@@ -108,3 +108,51 @@ test "refusing pieces that hold many unevaluated tables doesn't write them all" 
 
   expect bytes < 500_000
 }
+
+// A term in which `acc` is deep inside, wrapped in one or two kinds of part.
+fn Sampler.bulk(edit self, levels: Int) -> Text {
+  wrappings = [
+    ("(n, ", ")"),
+    ("(", ", unknown)"),
+    ("(f ", ")"),
+    ("(", " 1)"),
+    (`(\y. `, ")"),
+    ("", ".1.2"),
+  ]
+
+  (a, b) = (wrappings[@below(wrappings.size)], wrappings[@below(wrappings.size)])
+  "{a.0}{b.0}".repeat(levels) + "acc" + "{b.1}{a.1}".repeat(levels)
+}
+
+// A comparison in which a loop has piled up large terms that it never evaluated. They may be in
+// either piece, and in a value that contains itself.
+fn Sampler.gathered(edit self) -> Comparison<Constant> {
+  bulk = @bulk(100 + @below(50))
+  held = match @below(4) {
+    0 => "(gather (add n -1) {bulk})"
+    1 => "(let rest = ({bulk}, 0); if rest.2 0 (gather (add n -1) rest))"
+    2 => "(let rest = succ {bulk}; if (fold 1 (\\x. 1) rest) (gather (add n -1) rest) 0)"
+    else => "(gather (add n -1) (\\y. {bulk}))"
+  }
+
+  turns = 200 + @below(200)
+  lines = [
+    "gather = \\n. \\acc. if n {held} (0, acc)",
+    "ring = (0, let back = ring.2; (back, gather {turns} back))",
+  ]
+
+  large = if @below(2) == 0 { "gather {turns} 0" } else { "add ring.2.1 ring.2.2" }
+  (left, right) = if @below(2) == 0 { (large, "0") } else { ("0", large) }
+  compared(left, right, lines.map(line => line[..]))
+}
+
+test "what asking allocates goes by the limit and by what the job holds" (seed: u32) {
+  var sampler = Sampler.new(seed), copies = List<Comparison<Constant>>()
+  (job, limit) = (sampler.gathered(), sampler.below(3000))
+  held = sim.bytes_allocated(() => copies.push(job))
+  bytes = sim.bytes_allocated(() => {
+    expect job.difference_within(limit) fails PiecesTooLarge { .. }
+  })
+
+  expect bytes < 5 * held + 500 * limit
+}
