@@ -210,7 +210,8 @@ pub fn Comparison.steps(self) -> Int { @job.steps }
 pub type Difference<C: Owned> = difference.Difference<C>
 
 // The pieces at which it stopped, written as outermost forms, or none unless a run has said
-// `:different`. It evaluates nothing, and takes no fuel.
+// `:different`. It evaluates nothing, and takes no fuel. Nothing limits the size of the pieces, so
+// use `difference_within` if others write the terms.
 pub fn Comparison.difference(self) -> Difference<C>? {
   claim if @is_on_track() { (result is not none) == (@job.answer == :different) }
   claim Machine.step never called
@@ -221,6 +222,7 @@ pub fn Comparison.difference(self) -> Difference<C>? {
 pub type PiecesTooLarge = difference.PiecesTooLarge
 
 // Works as `difference` does, but fails if the two pieces together have more than `limit` parts.
+// Either way, its time and memory go by the limit and by what the job already holds.
 pub fn Comparison.difference_within(self, limit: PartLimit) -> Difference<C>? fails PiecesTooLarge {
   claim if @is_on_track() { (fails or result is not none) == (@job.answer == :different) }
   claim if succeeds and result is some(found) { found.left.parts() + found.right.parts() <= limit }

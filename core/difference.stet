@@ -1,8 +1,10 @@
 // Writes out the two pieces at which a comparison stopped.
 
 import ./comparer { Comparer }
+import ./heap { CellId }
 import ./machine { Machine }
 import ./primitive { Primitive }
+import ./program { CodeId }
 import ./reader { Reader }
 import ./term { PartLimit, Term }
 
@@ -28,16 +30,8 @@ PiecesTooLarge is Shown {
 pub fn found_by<C: Primitive>(comparer: Comparer<C>, machine: Machine<C>) -> Difference<C>? {
   claim (result is not none) == (comparer.found() == :different)
 
-  (left, right) = try comparer.difference
-  reader = Reader.inside(machine, comparer.functions)
-
-  // Writing a function adds to the heap, and the comparison has to stay as it is.
-  var scratch = copy machine
-  Difference {
-    left: reader.quoted(edit scratch, left),
-    right: reader.quoted(edit scratch, right),
-    parameters: reader.around,
-  }
+  pieces = try comparer.difference
+  written(machine, pieces, comparer.functions, none) else panic("only a limit stops the writing")
 }
 
 pub fn found_within<C: Primitive>(
@@ -48,7 +42,29 @@ pub fn found_within<C: Primitive>(
   claim (fails or result is not none) == (comparer.found() == :different)
   claim if succeeds and result is some(found) { found.left.parts() + found.right.parts() <= limit }
 
-  found = try found_by(comparer, machine)
-  if not found.is_within(limit) { fail PiecesTooLarge { limit } }
-  found
+  pieces = try comparer.difference
+  if written(machine, pieces, comparer.functions, limit) is some(found) and found.is_within(limit) {
+    return found
+  }
+
+  fail PiecesTooLarge { limit }
+}
+
+// Writes two pieces that are inside these functions. It returns none once either is sure to be over
+// the limit.
+fn written<C: Primitive>(
+  machine: Machine<C>,
+  pieces: (CellId, CellId),
+  functions: [CodeId],
+  limit: PartLimit?,
+) -> Difference<C>? {
+  reader = Reader.inside(machine, functions)
+
+  // Writing a function adds to the heap, and the comparison has to stay as it is.
+  var scratch = copy machine
+  Difference {
+    left: try reader.quoted(edit scratch, pieces.0, limit),
+    right: try reader.quoted(edit scratch, pieces.1, limit),
+    parameters: reader.around,
+  }
 }

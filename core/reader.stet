@@ -11,7 +11,7 @@ import ./meaning { Plain }
 import ./primitive { Primitive }
 import ./program { CodeId }
 import ./scope { Scope }
-import ./term { Term }
+import ./term { PartLimit, Term }
 
 // Where to evaluate.
 pub type Reach = outermost | everywhere
@@ -75,12 +75,33 @@ pub fn Reader.inside<C: Primitive>(machine: Machine<C>, functions: [CodeId]) -> 
   reader
 }
 
-// Writes a value as an outermost form. That evaluates nothing, so it ends without a limit on fuel.
-pub fn Reader.quoted<C: Primitive>(take self, edit machine: Machine<C>, value: CellId) -> Term<C> {
-  var reader = self
+// Writes a value as an outermost form, which evaluates nothing. It gives up, and returns none, once
+// the term is sure to have more parts than the limit. One that it returns may still have more.
+//
+// Only code is counted. It's written again for each environment, but a cell at most three times.
+pub fn Reader.quoted<C: Primitive>(
+  take self,
+  edit machine: Machine<C>,
+  value: CellId,
+  limit: PartLimit?,
+) -> Term<C>? {
+  var reader = self, parts = 0
   reader.tasks.push(:quote_head(value))
-  while not reader.tasks.is_empty() { reader.step(edit machine) }
+  while not reader.tasks.is_empty() {
+    if reader.is_at_new_part(machine) { parts += 1 }
+    if limit is some(most) and parts > most { return none }
+    reader.step(edit machine)
+  }
+
   reader.pop_result().value
+}
+
+// Whether the next step writes a node of code that adds a part to the term. A local's part is its
+// argument's, and what's in a knot was counted in the draft.
+fn Reader.is_at_new_part<C: Primitive>(self, machine: Machine<C>) -> Bool {
+  @tying is none
+    and @tasks.last() is some(:quote_code(code, _))
+    and machine.program.node(code) is not :local(_)
 }
 
 pub Reader<C: Primitive> is Goal<C, Term<C>> {
