@@ -17,8 +17,9 @@ None.
 11. A `define` that fails leaves no trace.
 12. A waiting definition never unfolds on a stuck argument that it waits for. Unless it's kept folded, a needed call always unfolds when all of those are known.
 13. Where no definition waits, waiting adds no step to a job.
-14. A comparison gives two pieces just when its verdict is "different", and they're those of the first difference.
+14. A comparison gives two pieces just when its verdict is "different" and they're within the limit, if I give one. They're those of the first difference.
 15. Keeping track of the pieces changes no verdict and adds no step. Asking for them evaluates nothing, and leaves the comparison as it was.
+16. Asking for the pieces with a limit takes time and memory at most in proportion to the limit plus what the job already holds.
 
 ## Other rules
 - A definition's body is evaluated at most once in a job, and both sides of a comparison share it. Jobs share no work with each other.
@@ -38,6 +39,7 @@ None.
 - Two applications are compared by their heads and their numbers of arguments before any argument, so `f 1 2` against `f 3` gives those two, and not `1` and `3`.
 - Pieces are widened to their own applications wherever they stand, so `(f a).1` against `(g a).1` gives `f a` and `g a`. The parts of a pair aren't applied when the pair is, so `(1, 2) a` against `(1, 3) a` gives `2` and `3`.
 - The parameters around a difference get numbers as those in a result do, so no two have one name, and none has a global name of either term or of a definition. `\x. x` against `\y. x` gives `x1` and `x`, with the parameter `x1`. They enclose both pieces, and neither piece affects the names in the other.
+- A piece that contains itself counts toward the limit as it's written, with its `(\self. self self) (\self. …)`.
 - In values that contain themselves, the first difference is the first that's met without going around again. With `a = (a, 1)` and `b = (b, 2)`, `a` against `b` gives `1` and `2`.
 - Comparing one function with two others calls it twice, so its body is evaluated twice.
 - A definition may wait for any position, whatever its body is. If no call ever reaches its highest one, it never unfolds.

@@ -36,8 +36,12 @@ fn main() {
 
   var mismatch = definitions.compare(constant(:number(7)), term)
   _ = mismatch.run(1000)
-  if mismatch.difference() is some(pieces) {
-    Console.print("expected {pieces.left}, found {pieces.right}")  // number(7) and number(42)
+  pieces = mismatch.difference_within(1000) catch _ {
+    return Console.print("they differ, in pieces that are too large to show")
+  }
+
+  if pieces is some(found) {
+    Console.print("expected {found.left}, found {found.right}")  // number(7) and number(42)
   }
 }
 ```
@@ -55,18 +59,19 @@ demo/ is a longer tour, with an `if`, recursion and a parser for terms such as `
 | `definitions.compare(left, right)` | Starts a job whose answer is `:same` or `:different`. It works from the outside in and from left to right, and stops at the first difference. Two pieces that are both written as one definition's name are the same, without evaluating it. |
 | `job.run(fuel)` | Takes at most that many steps, and returns `:done(answer)` or `:undecided`. Call it again to resume. |
 | `job.steps()` | The fuel that it has used. |
-| `comparison.difference()` | The two pieces that differ, once a run has said `:different`, and otherwise none. See below. |
+| `comparison.difference_within(limit)` | The two pieces that differ, once a run has said `:different`, and otherwise none. It fails with `PiecesTooLarge` if they have more parts than the limit. See below. |
+| `comparison.difference()` | The same with no limit, for terms that you trust. |
 
 - **Names.** A name means the nearest parameter that has it, or else the definition, or else an unknown, so terms may be open. A result renames a parameter that would capture another name, as in `\y1. y`.
 - **Unfolding.** Each of the three jobs takes a last argument, which is `:all` (the default), `:only(names)` or `:except(names)`, with a Set of names. A definition that's kept folded is treated as an unknown, so it's `:different` from its own body.
 - **Primitives.** Your constants meet the trait `Primitive`. An operation says which arguments to evaluate, sees which constants they came to, and replies with a constant, one of its arguments, or applications and pairs of those. See core/primitive.stet. Constants are compared by `==`, so a NaN differs from another NaN. They're copied at each use, so keep a large text in a `Frozen`.
 - **Size.** A job takes some 30 to 100 million steps a second, or a few million once it holds millions of parts, and frees what it can't reach any more. Terms may be millions of levels deep, but `==` on those overflows the stack, so use `compare`.
-- **Shared results.** A result holds each shared part once, or a few times if the part contains itself. Printing it, defining it or passing it to another job goes through a part at each use, which can take exponentially longer than finding it did. The job is limited by its fuel and `define` by its limit, but nothing limits printing.
+- **Shared results.** A result holds each shared part once, or a few times if the part contains itself. Printing it, defining it or passing it to another job goes through a part at each use, which can take exponentially longer than finding it did. The job is limited by its fuel and `define` by its limit. Nothing limits printing, though pieces from `difference_within` have no more parts than you allowed.
 - **Defining** takes time and memory by the size of the body and of `waits_for`, and by the logarithm of what's already defined, whatever jobs or copies of the definitions exist. They all share what they have in common, and none of them sees a later definition.
 - **The limit on a body** is 10,000,000 parts, unless you pass another as `define`'s third argument, `limit`. Each name, constant, function, application, pair, `.1` and `.2` is one part, and a shared part counts at each use. A refusal reads `big has more than 10000000 parts`, and takes time and memory at most in proportion to the limit. A body that's accepted takes about 40 bytes for each part, and a copy of each name at each use. So if your users write the terms, limit the length of their names too.
 
 ## Which pieces differ
-`comparison.difference()` returns a `Difference { left, right, parameters }` for the first difference. Asking evaluates nothing and changes nothing, so you can ask at any time, and as often as you like.
+`comparison.difference_within(limit)` returns a `Difference { left, right, parameters }` for the first difference. Asking takes no fuel, evaluates nothing and changes nothing, so you can ask at any time, and as often as you like.
 
 | Left term | Right term | `left` | `right` | `parameters` |
 |-|-|-|-|-|
@@ -77,7 +82,8 @@ demo/ is a longer tour, with an `if`, recursion and a parser for terms such as `
 
 - **The pieces** are written as outermost forms are, with their parts as they stand. If they're being applied to arguments, you get the whole applications.
 - **The parameters** are those of the functions around the pieces, with the outermost first, whether they're used or not. Each has the left term's name in both pieces, with a number after it if that's also a global name or an earlier parameter's.
-- **Asking takes no fuel.** When there are pieces, each call copies the job's memory and writes them out. That always ends, and shared parts stay shared. But each unevaluated argument is written in full, so at worst it takes time and memory by the job's steps times the size of the largest term or definition.
+- **The limit** is on the parts of both pieces together, counted as for a body, so a shared part counts at each use. The list of parameters doesn't count. Over the limit, the call fails with `PiecesTooLarge`, and you can ask again with a larger one. Either way, it takes time and memory at most in proportion to the limit plus what the job already holds.
+- **`difference()` has no limit.** It always ends, and shared parts stay shared. But each unevaluated argument is written in full, so at worst it takes time and memory by the job's steps times the size of the largest term or definition.
 
 ## Recursion
 An ordinary recursive definition that's applied to an unknown unfolds for ever. So have it wait for the arguments that it recurses on, as the demo does:

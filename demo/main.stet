@@ -1,9 +1,12 @@
 // A tour of the package. Its constants are in arithmetic.stet, and syntax.stet reads its terms.
 
-import normalize { Definitions, Difference, Evaluation, Unfolding }
+import normalize { Comparison, Definitions, Difference, Evaluation, Unfolding }
 import ./arithmetic { Arithmetic, parse }
 
 const fuel = 10_000
+
+// The most parts that a message shows.
+const part_limit = 100
 
 fn show(label: Str, take evaluation: Evaluation<Arithmetic>) {
   var job = evaluation
@@ -13,8 +16,9 @@ fn show(label: Str, take evaluation: Evaluation<Arithmetic>) {
   }
 }
 
-fn message(difference: Difference<Arithmetic>) -> Text {
-  Difference { left, right, parameters } = difference
+fn message(job: Comparison<Arithmetic>) -> Text {
+  pieces = job.difference_within(part_limit) catch e { return "{e}" }
+  Difference { left, right, parameters } = pieces else panic("terms that differ have pieces")
   place = if parameters.is_empty() { "" } else { ", in a function of {parameters.join(", ")}" }
   "expected `{left}`, found `{right}`{place}"
 }
@@ -28,10 +32,7 @@ fn show_comparison(
   var job = definitions.compare(parse(left), parse(right), unfold)
   verdict = match job.run(fuel) {
     :done(:same) => "the same"
-    :done(:different) => {
-      difference = job.difference() else panic("terms that differ have pieces")
-      "different: {message(difference)}"
-    }
+    :done(:different) => "different: {message(job)}"
     :undecided => "undecided"
   }
 
@@ -60,6 +61,7 @@ fn main() {
 
   show_comparison(definitions, "twice twice", `\g. twice (twice g)`)
   show_comparison(definitions, "(1, loop)", "(2, loop)")
+  show_comparison(definitions, `twice twice twice (\x. (x, x)) 0`, "0")
 
   show("waiting", definitions.normal_form(parse("(Vec T 2, Vec T n)")))
   show_comparison(definitions, "(factorial 3, factorial n)", "(6, factorial (n, 0).1)")

@@ -13,6 +13,7 @@ test "the tour prints what it should" {
     "used loop: undecided after 10000 steps",
     `twice twice and \g. twice (twice g): the same`,
     "(1, loop) and (2, loop): different: expected `1`, found `2`",
+    `twice twice twice (\x. (x, x)) 0 and 0: different: the pieces that differ have more than 100 parts`,
     "waiting: (Prod T (Prod T Unit), Vec T n)",
     "(factorial 3, factorial n) and (6, factorial (n, 0).1): the same",
     "factorial 3 and 6: different: expected `factorial 3`, found `6`",
