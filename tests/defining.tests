@@ -1,8 +1,9 @@
 // What defining costs, and what it leaves alone.
 
-import normalize { AlreadyDefined, Comparison, Definitions, Evaluation, Term, TooManyParts }
+import normalize { AlreadyDefined, Definitions, Term, TooManyParts }
 import normalize { apply, first, function, name, pair, second }
 import sim
+import ./any_job { AnyJob }
 import ./constants { Constant, parsed }
 import ./helpers { defined, parts, plenty, shown }
 import ./samples { Sampler }
@@ -16,26 +17,6 @@ test "defining doesn't copy the definitions that a finished job has" {
   body = parsed("add 1 d0")
   expect sim.bytes_allocated(() => definitions.define("last", body)) < 20_000
   expect job.run(0) == :done(:same)
-}
-
-type AnyJob = evaluation(Evaluation<Constant>) | comparison(Comparison<Constant>)
-
-// The seed chooses the kind of job, and its terms.
-fn AnyJob.new(definitions: Definitions<Constant>, seed: u32) -> AnyJob {
-  var sampler = Sampler.new(seed)
-  term = sampler.term()
-  match sampler.below(3) {
-    0 => :evaluation(definitions.normal_form(term))
-    1 => :evaluation(definitions.outermost_form(term))
-    else => :comparison(definitions.compare(term, sampler.nearly(term)))
-  }
-}
-
-fn AnyJob.run(edit self, fuel: Size) -> Text {
-  match edit self {
-    :evaluation(job) => "{job.run(fuel)} after {job.steps()} steps"
-    :comparison(job) => "{job.run(fuel)} after {job.steps()} steps"
-  }
 }
 
 // Each body comes with the positions that it waits for.
