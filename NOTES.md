@@ -13,13 +13,14 @@ None.
 7. A definition that I keep folded is never unfolded.
 8. Comparing a definition with itself never evaluates it.
 9. Two terms with different normal forms are never called the same.
-10. A job gives the same answer, in the same steps, whatever is defined after it starts.
+10. A job gives the same answer, in the same steps, whatever is defined, or added to the names that it was given, after it starts.
 11. A `define` that fails leaves no trace.
 12. A waiting definition never unfolds on a stuck argument that it waits for. Unless it's kept folded, a needed call always unfolds when all of those are known.
 13. Where no definition waits, waiting adds no step to a job.
 14. A comparison gives two pieces just when its verdict is "different" and they're within the limit, if I give one. They're those of the first difference.
 15. Keeping track of the pieces changes no verdict and adds no step. Asking for them evaluates nothing, and leaves the comparison as it was.
 16. Asking for the pieces with a limit takes time and memory at most in proportion to the limit plus what the job already holds.
+17. A job that's given a Names doesn't pay for those that it never meets.
 
 ## Other rules
 - A definition's body is evaluated at most once in a job, and both sides of a comparison share it. Jobs share no work with each other.

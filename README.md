@@ -63,12 +63,27 @@ demo/ is a longer tour, with an `if`, recursion and a parser for terms such as `
 | `comparison.difference()` | The same with no limit, for terms that you trust. |
 
 - **Names.** A name means the nearest parameter that has it, or else the definition, or else an unknown, so terms may be open. A result renames a parameter that would capture another name, as in `\y1. y`.
-- **Unfolding.** Each of the three jobs takes a last argument, which is `:all` (the default), `:only(names)` or `:except(names)`, with a Set of names. A definition that's kept folded is treated as an unknown, so it's `:different` from its own body.
+- **Unfolding.** Each of the three jobs can keep some definitions folded. One that's kept folded is treated as an unknown, so it's `:different` from its own body. See below.
 - **Primitives.** Your constants meet the trait `Primitive`. An operation says which arguments to evaluate, sees which constants they came to, and replies with a constant, one of its arguments, or applications and pairs of those. See core/primitive.stet. Constants are compared by `==`, so a NaN differs from another NaN. They're copied at each use, so keep a large text in a `Frozen`.
 - **Size.** A job takes some 30 to 100 million steps a second, or a few million once it holds millions of parts, and frees what it can't reach any more. Terms may be millions of levels deep, but `==` on those overflows the stack, so use `compare`.
 - **Shared results.** A result holds each shared part once, or a few times if the part contains itself. Printing it, defining it or passing it to another job goes through a part at each use, which can take exponentially longer than finding it did. The job is limited by its fuel and `define` by its limit. Nothing limits printing, though pieces from `difference_within` have no more parts than you allowed.
 - **Defining** takes time and memory by the size of the body and of `waits_for`, and by the logarithm of what's already defined, whatever jobs or copies of the definitions exist. They all share what they have in common, and none of them sees a later definition.
 - **The limit on a body** is 10,000,000 parts, unless you pass another as `define`'s third argument, `limit`. Each name, constant, function, application, pair, `.1` and `.2` is one part, and a shared part counts at each use. A refusal reads `big has more than 10000000 parts`, and takes time and memory at most in proportion to the limit. A body that's accepted takes about 40 bytes for each part, and a copy of each name at each use. So if your users write the terms, limit the length of their names too.
+
+## Keeping definitions folded
+Import `Names`, and pass one to any of the three jobs as `except` or as `only`:
+
+```
+var lemmas = Names.new()
+lemmas.add("lemma1")
+var job = definitions.compare(left, right, except: lemmas)  // Keeps these folded.
+var other = definitions.normal_form(term, only: lemmas)  // Unfolds nothing else.
+lemmas.add("lemma2")  // This changes neither job.
+```
+
+- **Jobs and copies share a Names,** so starting a job costs the same however many it has. `add` and `has` take time by the logarithm of their number, whatever jobs or copies exist.
+- **For a few names,** you can pass `:only(set)` or `:except(set)` after the terms, with a Set. Each job gets its own copy of that. The default is `:all`.
+- **If you give more than one of these,** a definition unfolds only if they all allow it.
 
 ## Which pieces differ
 `comparison.difference_within(limit)` returns a `Difference { left, right, parameters }` for the first difference. Asking takes no fuel, evaluates nothing and changes nothing, so you can ask at any time, and as often as you like.
@@ -125,6 +140,6 @@ The pieces that differ, and how many parameters are around them, have to be thos
 
 Random jobs are also collected after every step, and random heaps are checked to keep just what their roots lead to. The work of a job's collections has to be in proportion to its steps. tests/wide.tests runs operations with 200,000 arguments, test/large.stet runs terms and pieces that are a million levels deep and calls that wait for a million arguments, and test/importer.sh releases the first example as a user would. Printing a term, and the functions that build one, are checked by examples.
 
-Random histories define names in copies of the definitions while jobs are paused. Each job has to give the answer and take the steps of one whose definitions were left alone. What `define` allocates has to go by its body, or by the limit if it refuses.
+Random histories define names in copies of the definitions while jobs are paused. Each job has to give the answer and take the steps of one whose definitions were left alone. What `define` allocates has to go by its body, or by the limit if it refuses. Others add to a Names between jobs. Each job has to allocate no more than one that's given a Set of just the few names that it could meet, and to give that one's answer and steps.
 
 The machine's indexes are checked at run time, and so is that it doesn't evaluate a freed cell or add to a freed environment. An operation that names an argument that it doesn't have causes a panic.

@@ -10,8 +10,9 @@ import ./core/heap { Heap }
 import ./core/job { Job }
 import ./core/machine { Machine }
 import ./core/meaning { Plain, Rules, plain }
+import ./core/names
 import ./core/primitive
-import ./core/program { Library }
+import ./core/program { Choice, Library }
 import ./core/reader { Reach, Reader }
 import ./core/term
 
@@ -51,8 +52,13 @@ pub type TooManyParts = program.TooManyParts
 // application, pair, `.1` and `.2` is one part, and a shared part counts at each use.
 pub type PartLimit = term.PartLimit
 
-// Which definitions a job may unfold: `:all`, `:only(names)` or `:except(names)`.
+// Which definitions a job may unfold: `:all`, `:only(names)` or `:except(names)`. Each job has its
+// own copy of the Set, so use Names if there are many.
 pub type Unfolding = program.Unfolding
+
+// A set of names, with `new`, `add` and `has`, to give a job as its `only` or its `except`. Jobs
+// and copies share it, and none of them sees a name that's added later.
+pub type Names = names.Names
 
 // The named terms that jobs may unfold. Jobs and copies share them, even after more are defined.
 pub type Definitions<C: Primitive> { library: Library<C> }
@@ -108,10 +114,12 @@ pub fn Definitions.outermost_form(
   self,
   take subject: Term<C>,
   take unfold: Unfolding = :all,
+  take only: Names? = none,
+  take except: Names = Names.new(),
 ) -> Evaluation<C> {
-  claim identical(result.job.machine.program.unfolding, unfold)
+  claim identical(result.job.machine.program.unfolding, Choice { unfold, only, except })
 
-  @evaluation(subject, unfold, :outermost)
+  @evaluation(subject, Choice { unfold, only, except }, :outermost)
 }
 
 // Starts to reduce a term everywhere, including inside its functions and pairs.
@@ -119,21 +127,23 @@ pub fn Definitions.normal_form(
   self,
   take subject: Term<C>,
   take unfold: Unfolding = :all,
+  take only: Names? = none,
+  take except: Names = Names.new(),
 ) -> Evaluation<C> {
-  claim identical(result.job.machine.program.unfolding, unfold)
-  claim result.is_on_track() and identical(result.rules(), @rules(unfold))
+  claim identical(result.job.machine.program.unfolding, Choice { unfold, only, except })
+  claim result.is_on_track() and identical(result.rules(), @rules(Choice { unfold, only, except }))
   claim identical(result.job.goal.subject, plain(subject, []))
 
-  @evaluation(subject, unfold, :everywhere)
+  @evaluation(subject, Choice { unfold, only, except }, :everywhere)
 }
 
 fn Definitions.evaluation(
   self,
   take subject: Term<C>,
-  take unfold: Unfolding,
+  take choice: Choice,
   reach: Reach,
 ) -> Evaluation<C> {
-  var machine = Machine.new(@library, unfold)
+  var machine = Machine.new(@library, choice)
   spec term = subject
   root = machine.load(subject)
   prove plain(term, []).has_no_parameters() by {
@@ -177,13 +187,15 @@ pub fn Definitions.compare(
   take left: Term<C>,
   take right: Term<C>,
   take unfold: Unfolding = :all,
+  take only: Names? = none,
+  take except: Names = Names.new(),
 ) -> Comparison<C> {
-  claim identical(result.job.machine.program.unfolding, unfold)
+  claim identical(result.job.machine.program.unfolding, Choice { unfold, only, except })
   claim if (left, right) is (:name(a), :name(b)) and a == b { result.job.goal.has_only_one_cell() }
-  claim result.is_on_track() and identical(result.rules(), @rules(unfold))
+  claim result.is_on_track() and identical(result.rules(), @rules(Choice { unfold, only, except }))
   claim identical(result.job.goal.terms, (plain(left, []), plain(right, [])))
 
-  var machine = Machine.new(@library, unfold)
+  var machine = Machine.new(@library, Choice { unfold, only, except })
   (left_cell, right_cell) = (machine.load(left), machine.load(right))
   goal = Comparer.new(machine, left_cell, right_cell)
   Comparison { job: Job.new(machine, goal) }
@@ -233,8 +245,8 @@ pub fn Comparison.difference_within(self, limit: PartLimit) -> Difference<C>? fa
 
 // The rest is only for proofs. See proved.stet.
 
-spec fn Definitions.rules(self, unfold: Unfolding) -> Rules<C> {
-  Rules { library: @library, unfolding: unfold }
+spec fn Definitions.rules(self, choice: Choice) -> Rules<C> {
+  Rules { library: @library, unfolding: choice }
 }
 
 spec data Globals { names: List<Text> }
@@ -246,7 +258,18 @@ pub spec fn Definitions.has_normal_form(
   answer: Term<C>,
   unfold: Unfolding,
 ) -> Bool {
-  is_normal_form(@rules(unfold), plain(subject, []), answer)
+  @has_normal_form_with(subject, answer, unfold, none, Names.new())
+}
+
+pub spec fn Definitions.has_normal_form_with(
+  self,
+  subject: Term<C>,
+  answer: Term<C>,
+  unfold: Unfolding,
+  only: Names?,
+  except: Names,
+) -> Bool {
+  is_normal_form(@rules(Choice { unfold, only, except }), plain(subject, []), answer)
 }
 
 spec fn is_normal_form<C: Primitive>(rules: Rules<C>, subject: Plain<C>, answer: Term<C>) -> Bool {
@@ -255,5 +278,16 @@ spec fn is_normal_form<C: Primitive>(rules: Rules<C>, subject: Plain<C>, answer:
 
 // Whether reducing two terms by hand, piece by piece, would ever find a difference.
 pub spec fn Definitions.differ(self, left: Term<C>, right: Term<C>, unfold: Unfolding) -> Bool {
-  @rules(unfold).differ(plain(left, []), plain(right, []))
+  @differ_with(left, right, unfold, none, Names.new())
+}
+
+pub spec fn Definitions.differ_with(
+  self,
+  left: Term<C>,
+  right: Term<C>,
+  unfold: Unfolding,
+  only: Names?,
+  except: Names,
+) -> Bool {
+  @rules(Choice { unfold, only, except }).differ(plain(left, []), plain(right, []))
 }

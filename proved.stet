@@ -1,7 +1,7 @@
 // The rules that take more than one call to state. Each is proved, and none is ever run.
 // core/job.stet proves that it makes no difference how the fuel is split.
 
-import ./normalize { Definitions, Fuel, Primitive, Term, Unfolding }
+import ./normalize { Definitions, Fuel, Names, Primitive, Term, Unfolding }
 
 // A normal form is the one that substituting by hand would give, with nothing captured and no
 // folded definition unfolded.
@@ -9,13 +9,19 @@ pub fn normal_forms_are_right<C: Primitive>(
   definitions: Definitions<C>,
   subject: Term<C>,
   unfold: Unfolding,
+  only: Names?,
+  except: Names,
   fuel: Fuel,
 ) -> ProofOnly<Bool> {
   claim result
 
-  var job = definitions.normal_form(subject, unfold)
+  var job = definitions.normal_form(subject, unfold, only, except)
   outcome = job.run(fuel)
-  proof_only(if outcome is :done(answer) { definitions.has_normal_form(subject, answer, unfold) })
+  proof_only(
+    if outcome is :done(answer) {
+      definitions.has_normal_form_with(subject, answer, unfold, only, except)
+    }
+  )
 }
 
 // Two terms that differ are never called the same.
@@ -24,13 +30,17 @@ pub fn no_difference_is_missed<C: Primitive>(
   left: Term<C>,
   right: Term<C>,
   unfold: Unfolding,
+  only: Names?,
+  except: Names,
   fuel: Fuel,
 ) -> ProofOnly<Bool> {
   claim result
 
-  var job = definitions.compare(left, right, unfold)
+  var job = definitions.compare(left, right, unfold, only, except)
   outcome = job.run(fuel)
-  proof_only(if definitions.differ(left, right, unfold) { outcome is not :done(:same) })
+  proof_only(
+    if definitions.differ_with(left, right, unfold, only, except) { outcome is not :done(:same) }
+  )
 }
 
 // A comparison has pieces to give just when it has said that its terms are different.
@@ -39,11 +49,13 @@ pub fn has_pieces_just_when_different<C: Primitive>(
   left: Term<C>,
   right: Term<C>,
   unfold: Unfolding,
+  only: Names?,
+  except: Names,
   fuel: Fuel,
 ) -> Bool {
   claim result
 
-  var job = definitions.compare(left, right, unfold)
+  var job = definitions.compare(left, right, unfold, only, except)
   outcome = job.run(fuel)
   (job.difference() is not none) == (outcome is :done(:different))
 }

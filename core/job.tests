@@ -1,13 +1,13 @@
 import ../tests/constants { Constant, parsed }
 import ./comparer { Comparer, Verdict }
-import ./program { Library }
+import ./program { Choice, Library }
 import ./reader { Reader }
 import ./term { Term }
 
 type ComparisonJob = Job<Constant, Verdict, Comparer<Constant>>
 
 fn comparing(take library: Library<Constant>, left: Str, right: Str) -> ComparisonJob {
-  var machine = Machine.new(library, :all)
+  var machine = Machine.new(library, Choice {})
   (left_cell, right_cell) = (machine.load(parsed(left)), machine.load(parsed(right)))
   goal = Comparer.new(machine, left_cell, right_cell)
   Job.new(machine, goal)
@@ -75,7 +75,7 @@ test "fuel limits the work of a normal form's collections" {
     parsed(each(`\n. (n, endless (add n 1))`, `\n. \x. endless (x, n)`)),
     100,
   )
-  var machine = Machine.new(library, :all)
+  var machine = Machine.new(library, Choice {})
   root = machine.load(parsed("endless 0"))
   goal = Reader<Constant>.new(root, :everywhere, proof_only(machine.heap.meaning(root)))
   var job = Job<Constant, Term<Constant>, Reader<Constant>>.new(machine, goal)

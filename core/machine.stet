@@ -8,7 +8,7 @@ import ./code { Loader }
 import ./heap { CellId, EnvId, Heap, Roots, empty_env }
 import ./meaning { Plain, plain }
 import ./primitive { Primitive }
-import ./program { CodeId, Library, Program, Unfolding }
+import ./program { Choice, CodeId, Library, Program }
 import ./term { Term }
 
 // What the next step does.
@@ -68,7 +68,7 @@ pub type Machine<C: Primitive> {
     if (old self).is_sound() { @is_sound() }
   }
 
-pub fn Machine.new(take library: Library<C>, take unfolding: Unfolding) -> Machine<C> {
+pub fn Machine.new(take library: Library<C>, take unfolding: Choice) -> Machine<C> {
   claim result.is_sound() and result.is_ready_to_load()
   claim identical(result.program.library, library)
     and identical(result.program.unfolding, unfolding)

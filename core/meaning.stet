@@ -4,7 +4,7 @@
 part proofs/meaning, proofs/waiting
 
 import ./primitive { Operand, Primitive, Reduction }
-import ./program { Library, Unfolding }
+import ./program { Choice, Library }
 import ./term { Term }
 
 // A term whose functions' parameters have no names. `bound(0)` is the nearest one.
@@ -136,7 +136,7 @@ pub spec fn replied<C: Owned>(
 }
 
 // The definitions, and which of them may be unfolded.
-pub spec data Rules<C: Primitive> { library: Library<C>, unfolding: Unfolding }
+pub spec data Rules<C: Primitive> { library: Library<C>, unfolding: Choice }
 
 pub spec fn Rules.unfolded(self, name: Text) -> Plain<C>? {
   if @unfolding.keeps_folded(name) { none } else { plain(try @library.body(name), []) }

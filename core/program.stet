@@ -2,6 +2,7 @@
 
 import ./code { Block, Loader, Node, NodeId }
 import ./meaning { Plain, Rules, plain }
+import ./names { Names }
 import ./primitive { Primitive }
 import ./term { PartLimit, Term }
 import ./trie { Trie }
@@ -116,8 +117,26 @@ pub spec fn Library.defines_alike(self, other: Library<C>, name: Text) -> Bool {
 // Which definitions a job may replace with their bodies. The others are treated as unknowns.
 pub type Unfolding = all | only(Set<Text>) | except(Set<Text>)
 
-pub spec fn Unfolding.keeps_folded(self, name: Text) -> Bool {
-  (self is :only(chosen) and not chosen.has(name)) or (self is :except(kept) and kept.has(name))
+// All that a caller said about unfolding. A definition unfolds only if each of these allows it.
+// Names aren't further cases of Unfolding, which would break a caller's `match` on one.
+pub data Choice { unfold: Unfolding = :all, only: Names? = none, except: Names = Names.new() }
+
+fn Choice.allows(self, name: Str) -> Bool {
+  claim result == not @keeps_folded(name)
+
+  if @except.has(name) or (@only is some(names) and not names.has(name)) { return false }
+  match @unfold {
+    :all => true
+    :only(names) => names.has(name)
+    :except(names) => not names.has(name)
+  }
+}
+
+pub spec fn Choice.keeps_folded(self, name: Text) -> Bool {
+  (@unfold is :only(chosen) and not chosen.has(name))
+    or (@unfold is :except(kept) and kept.has(name))
+    or (@only is some(names) and not names.holds(name))
+    or @except.holds(name)
 }
 
 // A node in one of a job's blocks. Block 0 has the job's own terms, and the definitions are
@@ -129,14 +148,14 @@ pub fn CodeId.part(self, node: NodeId) -> CodeId { CodeId { block: @block, node 
 
 pub type Program<C: Owned> {
   pub readonly library: Library<C>,
-  pub readonly unfolding: Unfolding,
+  pub readonly unfolding: Choice,
   pub own: Block<C>,
   // The definitions that the job has met.
   linked: List<Frozen<Definition<C>>> = [],
 }
   claim every definition in @linked { @library.covers(definition.block) }
 
-pub fn Program.new(take library: Library<C>, take unfolding: Unfolding) -> Program<C> {
+pub fn Program.new(take library: Library<C>, take unfolding: Choice) -> Program<C> {
   claim result.is_loaded()
 
   Program { library, unfolding, own: Block.new() }
@@ -183,13 +202,7 @@ pub fn Program.unfold(edit self, name: Str) -> CodeId? {
 
   claim @follows(old self) and (result is not none or identical(self, old self))
 
-  may_unfold = match @unfolding {
-    :all => true
-    :only(names) => names.has(name)
-    :except(names) => not names.has(name)
-  }
-
-  if not may_unfold { return none }
+  if not @unfolding.allows(name) { return none }
   @linked.push(try @library.bodies.get(name))
   CodeId { block: u32(@linked.size), node: root }
 }
@@ -207,7 +220,7 @@ spec fn Library.covers(self, block: Block<C>) -> Bool {
   block.is_loaded() and every name in block.globals { @globals.at(name) is not none }
 }
 
-pub fn Program.empty() -> Program<C> { Program.new(Library.new(), :all) }
+pub fn Program.empty() -> Program<C> { Program.new(Library.new(), Choice {}) }
 
 pub spec fn Program.rules<C: Primitive>(self) -> Rules<C> {
   Rules { library: @library, unfolding: @unfolding }

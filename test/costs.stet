@@ -1,7 +1,7 @@
 // Checks that what a job costs goes by its fuel, or by the limit that was given. Times are CPU
 // times, since other scripts run beside this one.
 
-import normalize { Definitions, Term, apply, function, name, pair }
+import normalize { Comparison, Definitions, Names, Verdict, apply, function, name, pair }
 import unix { Process }
 import ../demo/arithmetic { Arithmetic, parse }
 
@@ -50,6 +50,50 @@ fn check_large_pieces() {
   }
 }
 
+// Does some work without something and then with it, and requires that they cost about the same.
+fn require_alike<E>(label: Str, work: fn(Bool) -> Bool fails E) fails E {
+  usual = time_of("{label}, without", () => work(false))
+  time = time_of("{label}, with", () => work(true))
+  require_that(time < usual * 4 + 200ms, "{label} cost little")
+}
+
+fn says(take comparison: Comparison<Arithmetic>, verdict: Verdict) -> Bool {
+  var job = comparison
+  job.run(30) == :done(verdict)
+}
+
+fn check_folded_names() {
+  var definitions = Definitions<Arithmetic>.new(), lemmas = Names.new()
+  for n in 0..50_000 {
+    definitions.define("lemma{n}", parse("{n}"))
+    lemmas.add("lemma{n}")
+  }
+
+  (sum, two) = (parse("add 1 1"), parse("2"))
+  require_alike("50,000 names for each of 100,000 jobs", has_names => {
+    names = if has_names { lemmas } else { Names.new() }
+    for _ in 0..50_000 {
+      if not says(definitions.compare(sum, two, except: names), :same) { return false }
+      if not says(definitions.compare(sum, two, only: names), :same) { return false }
+    }
+
+    true
+  })
+
+  require_alike("names that are added between 50,000 jobs", is_folded => {
+    var growing = Definitions<Arithmetic>.new(), folded = Names.new()
+    for n in 0..50_000 {
+      growing.define("lemma{n}", parse("{n}"))
+      if is_folded { folded.add("lemma{n}") }
+      job = growing.compare(parse("lemma{n}"), parse("{n}"), except: folded)
+      if not says(job, if is_folded { :different } else { :same }) { return false }
+    }
+
+    true
+  })
+}
+
 fn main() {
   check_large_pieces()  // This comes first, since it looks at the peak of memory.
+  check_folded_names()
 }

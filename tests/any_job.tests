@@ -1,6 +1,6 @@
 // A random job of any of the three kinds.
 
-import normalize { Comparison, Definitions, Evaluation, Unfolding }
+import normalize { Comparison, Definitions, Evaluation, Names, Unfolding }
 import ./constants { Constant }
 import ./samples { Sampler }
 
@@ -11,13 +11,15 @@ pub fn AnyJob.new(
   definitions: Definitions<Constant>,
   seed: u32,
   unfold: Unfolding = :all,
+  only: Names? = none,
+  except: Names = Names.new(),
 ) -> AnyJob {
   var sampler = Sampler.new(seed)
   term = sampler.term()
   match sampler.below(3) {
-    0 => :evaluation(definitions.normal_form(term, unfold))
-    1 => :evaluation(definitions.outermost_form(term, unfold))
-    else => :comparison(definitions.compare(term, sampler.nearly(term), unfold))
+    0 => :evaluation(definitions.normal_form(term, unfold, only, except))
+    1 => :evaluation(definitions.outermost_form(term, unfold, only, except))
+    else => :comparison(definitions.compare(term, sampler.nearly(term), unfold, only, except))
   }
 }
 

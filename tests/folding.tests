@@ -1,24 +1,35 @@
 // Choosing which of very many definitions may unfold.
 
-import normalize { Unfolding }
+import normalize { Names, Unfolding }
 import sim
 import ./any_job { AnyJob }
 import ./constants { parsed }
-import ./helpers { defined, plenty }
+import ./helpers { defined, plenty, shown }
 import ./samples { Sampler }
 
+fn named(texts: [Text]) -> Names {
+  var names = Names.new()
+  for text in texts { names.add(text) }
+  names
+}
+
 test "a job doesn't copy the names that are kept folded, or those that may unfold" {
-  var definitions = defined(), lemmas = Set<Text>()
+  var definitions = defined(), lemmas = Names.new()
   for n in 0..5000 {
     definitions.define("lemma{n}", parsed("{n}"))
     lemmas.add("lemma{n}")
   }
 
-  unfold: Unfolding = if each(false, true) { :only(lemmas) } else { :except(lemmas) }
+  is_only = each(false, true)
   (left, right) = (parsed("add 1 1"), parsed("2"))
   for _ in 0..2 {
     bytes = sim.bytes_allocated(() => {
-      var job = definitions.compare(left, right, unfold)
+      var job = if is_only {
+        definitions.compare(left, right, only: lemmas)
+      } else {
+        definitions.compare(left, right, except: lemmas)
+      }
+
       expect job.run(plenty) == :done(:same) and job.steps() == 30
     })
 
@@ -26,17 +37,38 @@ test "a job doesn't copy the names that are kept folded, or those that may unfol
   }
 }
 
-// Each job has a twin, which is given only those of the names that its terms could meet.
+test "a job keeps the names that it started with" {
+  definitions = defined(["late = 1"])
+  var folded = Names.new()
+  var before = definitions.compare(parsed("late"), parsed("1"), except: folded)
+  folded.add("late")
+  var after = definitions.compare(parsed("late"), parsed("1"), except: folded)
+  expect before.run(plenty) == :done(:same) and after.run(plenty) == :done(:different)
+}
+
+test "a definition unfolds only if all that the job was given allows it" {
+  definitions = defined(["a = 1", "b = 2", "c = 3", "d = 4"])
+  (term, unfold) = (parsed("f a b c d"), Unfolding.except(Set.of(["a"])))
+  expect shown(definitions.normal_form(term, unfold, named(["a", "b", "c"]), named(["b"])))
+    == "f a b 3 d"
+  expect shown(definitions.normal_form(term, only: Names.new())) == "f a b c d"
+}
+
+// Each job has a twin, which is given a Set of only those names that its terms could meet.
 test "names that a job never meets cost it nothing, and later ones don't change it" (seed: u32) {
   var sampler = Sampler.new(seed, has_waiting: each(false, true))
   (definitions, is_only) = (sampler.world().definitions, sampler.below(2) == 0)
-  var names = Set.of(List.filled_by(500, n => "lemma{n}")), few = Set<Text>()
+  var names = named(List.filled_by(500, n => "lemma{n}")), few = Set<Text>()
   var jobs = List<AnyJob>(), twins = List<AnyJob>()
   for n in 0..10 {
     job_seed = u32(sampler.below(1 << 32))
     bytes = sim.bytes_allocated(() => {
       jobs.push(
-        AnyJob.new(definitions, job_seed, if is_only { :only(names) } else { :except(names) })
+        if is_only {
+          AnyJob.new(definitions, job_seed, only: names)
+        } else {
+          AnyJob.new(definitions, job_seed, except: names)
+        }
       )
     })
 
@@ -47,7 +79,7 @@ test "names that a job never meets cost it nothing, and later ones don't change 
     expect bytes < twin_bytes + 1000
 
     name = ["d", "e", "x", "later{n}"][sampler.below(4)]
-    expect sim.bytes_allocated(() => { names.add(name) }) < 5000
+    expect sim.bytes_allocated(() => names.add(name)) < 5000
     few.add(name)
   }
 
