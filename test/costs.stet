@@ -1,7 +1,7 @@
 // Checks that what a job costs goes by its fuel, or by the limit that was given. Times are CPU
 // times, since other scripts run beside this one.
 
-import normalize { Comparison, Definitions, Names, Verdict, apply, function, name, pair }
+import normalize { Comparison, Definitions, Names, Term, Verdict, apply, function, name, pair }
 import unix { Process }
 import ../demo/arithmetic { Arithmetic, parse }
 
@@ -93,7 +93,49 @@ fn check_folded_names() {
   })
 }
 
+type Kind = normal_form | outermost_form | comparison
+
+fn is_undecided(
+  kind: Kind,
+  definitions: Definitions<Arithmetic>,
+  term: Term<Arithmetic>,
+  fuel: Size,
+) -> Bool {
+  match kind {
+    :normal_form => definitions.normal_form(term).run(fuel) is :undecided
+    :outermost_form => definitions.outermost_form(term).run(fuel) is :undecided
+    :comparison => definitions.compare(term, parse("1")).run(fuel) is :undecided
+  }
+}
+
+// Time that went by the square of the size would be 64 times as long.
+fn require_linear<E>(label: Str, size: Size, work: fn(Size) -> Bool fails E) fails E {
+  short = time_of("{label}, {size / 8}", () => work(size / 8))
+  long = time_of("{label}, {size}", () => work(size))
+  require_that(long < short * 20, "{label} takes linear time")
+}
+
+fn check_recursion_under_projections() {
+  for kind in Kind.all {
+    for body in [`\x. (f x).1`, `\x. (f x).2`] {
+      var definitions = Definitions<Arithmetic>.new()
+      definitions.define("f", parse(body))
+      require_linear("{kind} with f as {body}", 100 * million, fuel => {
+        is_undecided(kind, definitions, parse("f 0"), fuel)
+      })
+    }
+  }
+
+  var definitions = Definitions<Arithmetic>.new()
+  definitions.define("ones", parse("(1, ones)"))
+  definitions.define("drop", parse(`\n. if n (\s. (drop (add n -1)).2) (\s. s) ones`))
+  require_linear("dropping items", 10 * million, count => {
+    definitions.normal_form(parse("(drop {count}).1")).run(40 * count) == :done(parse("1"))
+  })
+}
+
 fn main() {
   check_large_pieces()  // This comes first, since it looks at the peak of memory.
   check_folded_names()
+  check_recursion_under_projections()
 }
