@@ -1,7 +1,8 @@
+import sim
 import ../tests/constants { Constant, parsed }
 import ./comparer { Comparer, Verdict }
 import ./program { Choice, Library }
-import ./reader { Reader }
+import ./reader { Reach, Reader }
 import ./term { Term }
 
 type ComparisonJob = Job<Constant, Verdict, Comparer<Constant>>
@@ -10,6 +11,15 @@ fn comparing(take library: Library<Constant>, left: Str, right: Str) -> Comparis
   var machine = Machine.new(library, Choice {})
   (left_cell, right_cell) = (machine.load(parsed(left)), machine.load(parsed(right)))
   goal = Comparer.new(machine, left_cell, right_cell)
+  Job.new(machine, goal)
+}
+
+type ReadingJob = Job<Constant, Term<Constant>, Reader<Constant>>
+
+fn reading(take library: Library<Constant>, text: Str, reach: Reach) -> ReadingJob {
+  var machine = Machine.new(library, Choice {})
+  root = machine.load(parsed(text))
+  goal = Reader<Constant>.new(root, reach, proof_only(machine.heap.meaning(root)))
   Job.new(machine, goal)
 }
 
@@ -75,9 +85,62 @@ test "fuel limits the work of a normal form's collections" {
     parsed(each(`\n. (n, endless (add n 1))`, `\n. \x. endless (x, n)`)),
     100,
   )
-  var machine = Machine.new(library, Choice {})
-  root = machine.load(parsed("endless 0"))
-  goal = Reader<Constant>.new(root, :everywhere, proof_only(machine.heap.meaning(root)))
-  var job = Job<Constant, Term<Constant>, Reader<Constant>>.new(machine, goal)
+  var job = reading(library, "endless 0", :everywhere)
   job.expect_cheap_collections()
+}
+
+// Every place where a term can be inside another, and so leave work pending.
+type Place = first | second | callee | argument | operand | awaited | left | right | body
+
+fn Place.around(self, take term: Term<Constant>) -> Term<Constant> {
+  (inner, zero) = (Frozen.of(term), Frozen.of(Term<Constant>.constant(:number(0))))
+  match self {
+    :first => :first(inner)
+    :second => :second(inner)
+    :callee => :apply(inner, zero)
+    :argument => :apply(Frozen.of(:name("unknown")), inner)
+    :operand => :apply(Frozen.of(:constant(:countdown)), inner)
+    :awaited => :apply(Frozen.of(:name("wait")), inner)
+    :left => :pair(inner, zero)
+    :right => :pair(zero, inner)
+    :body => :function("y", inner)
+  }
+}
+
+// The steps that it takes before it collects again, if each adds one cell.
+fn Job.steps_to_collection(self) -> Int {
+  var heap = copy @machine.heap, additions = 0
+  while not heap.is_collection_due() {
+    _ = heap.add(:parameter(none))
+    additions += 1
+  }
+
+  max(additions, @earliest_collection - @steps)
+}
+
+// A collection might look at all that a job holds, which is measured here by copying it. That
+// doesn't depend on the job's own count of the work.
+fn Job.expect_to_wait_by_what_it_holds(edit self, fuel: Fuel) {
+  expect @run(fuel) is :undecided
+  @collect()
+  var copies = List<Job<C, Answer, G>>()
+  held = sim.bytes_allocated(() => copies.push(self))
+  expect held < 150 * @steps_to_collection()
+}
+
+test "whatever work is pending, the next collection waits in proportion to it" {
+  set_time_limit(120s)
+
+  (place, depth) = (each(Place.all), 150_000)
+  var body = parsed("f x"), library = Library<Constant>.new()
+  for _ in 0..depth { body = place.around(body) }
+  library.define("f", :function("x", Frozen.of(body)), 3 * depth)
+  library.define("wait", parsed(`\x. x`), 100, [0])
+
+  var normal_form = reading(library, "f 0", :everywhere)
+  normal_form.expect_to_wait_by_what_it_holds(3 * depth)
+  var outermost_form = reading(library, "f", :outermost)
+  outermost_form.expect_to_wait_by_what_it_holds(depth)
+  var comparison = comparing(library, "f 0", "f 1")
+  comparison.expect_to_wait_by_what_it_holds(3 * depth)
 }
