@@ -21,6 +21,7 @@ None.
 15. Keeping track of the pieces changes no verdict and adds no step. Asking for them evaluates nothing, and leaves the comparison as it was.
 16. Asking for the pieces with a limit takes time and memory at most in proportion to the limit plus what the job already holds.
 17. A job that's given a Names doesn't pay for those that it never meets.
+18. Twice the fuel takes about twice the time, whatever the term.
 
 ## Other rules
 - A definition's body is evaluated at most once in a job, and both sides of a comparison share it. Jobs share no work with each other.

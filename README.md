@@ -138,7 +138,7 @@ Random terms are run against two plain reducers, with some definitions folded an
 
 The pieces that differ, and how many parameters are around them, have to be those that each reducer finds, and match the second's part for part. What the parameters are called is checked by examples.
 
-Random jobs are also collected after every step, and random heaps are checked to keep just what their roots lead to. The work of a job's collections has to be in proportion to its steps. tests/wide.tests runs operations with 200,000 arguments, test/large.stet runs terms and pieces that are a million levels deep and calls that wait for a million arguments, and test/importer.sh releases the first example as a user would. Printing a term, and the functions that build one, are checked by examples.
+Random jobs are also collected after every step, and random heaps are checked to keep just what their roots lead to. The work of a job's collections has to be in proportion to its steps, and each has to wait in proportion to all that the job holds, whatever kind of work is pending. tests/wide.tests runs operations with 200,000 arguments, test/large.stet runs terms and pieces that are a million levels deep and calls that wait for a million arguments, and test/importer.sh releases the first example as a user would. Printing a term, and the functions that build one, are checked by examples.
 
 Random histories define names in copies of the definitions while jobs are paused. Each job has to give the answer and take the steps of one whose definitions were left alone. What `define` allocates has to go by its body, or by the limit if it refuses. Others add to a Names between jobs. Each job has to allocate no more than one that's given a Set of just the few names that it could meet, and to give that one's answer and steps.
 

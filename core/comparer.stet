@@ -121,7 +121,7 @@ pub Comparer<C: Primitive> is Goal<C, Verdict> {
     @seen.retain(((left, right)) => not heap.is_free(left) and not heap.is_free(right))
   }
 
-  fn remembered(self) -> Size { @seen.size }
+  fn collection_work(self) -> Int { @pending.size + @seen.size }
 }
 
 // Compares the outermost forms of a task's values, which are in different cells, and plans to

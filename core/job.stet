@@ -18,8 +18,8 @@ pub trait Goal<C: Primitive, Answer>: Owned + Copy {
   // Drops what it knows about cells that have been freed, since their ids will be used again.
   forget_freed(edit self, heap: Heap<C>)
 
-  // How many things `forget_freed` has to look at.
-  remembered(self) -> Size
+  // How many things `roots` and `forget_freed` have to look at.
+  collection_work(self) -> Int
 }
 
 // A number of steps.
@@ -32,8 +32,9 @@ pub type Job<C: Primitive, Answer: Owned + Copy, G: Goal<C, Answer>> {
   pub readonly goal: G,
   pub readonly answer: Answer? = none,
   pub readonly steps: Int = 0,
-  // A goal may remember far more than the heap holds, and a collection goes through all of it. So
-  // the next one waits for that many steps, which keeps the cost of each step constant.
+  // The goal and the machine's stack may hold far more than the heap does, and a collection goes
+  // through all of it. So the next one waits for that many steps, which keeps the cost of each step
+  // constant.
   earliest_collection: Int = 0,
 }
 
@@ -81,7 +82,7 @@ pub fn Job.collect(edit self) {
 
   @machine.collect(@goal.roots())
   @goal.forget_freed(@machine.heap)
-  @earliest_collection = @steps + @goal.remembered()
+  @earliest_collection = @steps + @goal.collection_work() + @machine.collection_work()
 }
 
 // The rest is only for proofs.

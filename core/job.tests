@@ -66,7 +66,7 @@ test "a comparison that remembers many pairs of a few values is seldom collected
 fn Job.expect_cheap_collections(edit self) {
   var work = 0
   while @answer is none and @steps < 1_000_000 {
-    size = @machine.heap.size() + @goal.remembered()
+    size = @machine.heap.size() + @goal.collection_work() + @machine.collection_work()
     if @steps_with_collection() { work += size }
   }
 

@@ -201,6 +201,10 @@ pub fn Machine.collect(edit self, take others: Roots) {
   }
 }
 
+// How many frames `collect` has to look at. Those for `.1` and `.2` have no cell, so the heap can't
+// count them.
+pub fn Machine.collection_work(self) -> Int { @stack.size }
+
 pub fn Machine.step(edit self) {
   // An argument that has been started is never suspended again, and a value never changes.
   claim @heap.follows(old @heap)

@@ -193,7 +193,7 @@ pub Reader<C: Primitive> is Goal<C, Term<C>> {
     @terms.retain((cell, _) => not heap.is_free(cell))
   }
 
-  fn remembered(self) -> Size { @terms.size }
+  fn collection_work(self) -> Int { @tasks.size + @terms.size }
 }
 
 // The task for a part of a value.
