@@ -2,7 +2,7 @@
 
 import normalize { Comparison, Definitions, Unfolding }
 import ./constants { Constant, parsed, ticks }
-import ./helpers { defined, plenty }
+import ./helpers { defined, plenty, shown }
 
 fn examples() -> Definitions<Constant> {
   var definitions = defined([
@@ -72,6 +72,39 @@ test "no name in a piece is captured" {
   expect pieces(`\x. \x. x`, `\u. \v. u`) == ["x1", "x", "x", "x1"]
   expect pieces(`\Unit. Unit`, `\u. Vec u 0`) == ["Unit1", "Unit", "Unit1"]
   expect pieces(`\x. (\x. x, x)`, `\u. \x. u x`) == [`(\x1. x1, x)`, `\x1. x x1`, "x"]
+}
+
+test "a parameter doesn't have the name of a definition that nothing uses" {
+  definitions = defined(["n = 5"])
+  unfold = each(Unfolding.all, Unfolding.except(Set.of(["n"])))
+  var job = definitions.compare(parsed(`\n. Vec T n`), parsed(`\k. Vec T 5`), unfold)
+  expect job.run(plenty) == :done(:different)
+  expect listed(job) == ["n1", "5", "n1"]
+
+  job = definitions.compare(parsed(`\n. Vec T n`), parsed(`\k. List T`), unfold)
+  expect job.run(plenty) == :done(:different)
+  expect listed(job) == ["Vec T n1", "List T", "n1"]
+}
+
+test "a definition that nothing uses renames no parameter in a normal or an outermost form" {
+  (definitions, term) = (defined(["n = 5"]), parsed(`\n. Vec T n`))
+  expect shown(definitions.normal_form(term)) == `\n. Vec T n`
+  expect shown(definitions.outermost_form(term)) == `\n. Vec T n`
+}
+
+test "a name that's defined after a comparison starts renames no parameter" {
+  var definitions = defined()
+  var job = definitions.compare(parsed(`\n. Vec T n`), parsed(`\k. Vec T 5`))
+  definitions.define("n", parsed("5"))
+  expect job.run(plenty) == :done(:different) and listed(job) == ["n", "5", "n"]
+}
+
+test "a parameter's number doesn't give it a definition's name" {
+  var job = defined(["x1 = 5"]).compare(parsed(`\x. \x. x`), parsed(`\a. \b. 5`))
+  expect job.run(plenty) == :done(:different)
+  expect listed(job) is [left, "5", "x", inner]
+    and left == inner
+    and inner.strip_prefix("x")?.to_int() is some(2..)
 }
 
 test "asking for the pieces evaluates nothing" {
