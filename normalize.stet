@@ -226,6 +226,7 @@ pub type Difference<C: Owned> = difference.Difference<C>
 // use `difference_within` if others write the terms.
 pub fn Comparison.difference(self) -> Difference<C>? {
   claim if @is_on_track() { (result is not none) == (@job.answer == :different) }
+  claim if result is some(found) { @rules().library.defines_none_of(found.parameters) }
   claim Machine.step never called
 
   difference.found_by(@job.goal, @job.machine)
@@ -237,7 +238,11 @@ pub type PiecesTooLarge = difference.PiecesTooLarge
 // Either way, its time and memory go by the limit and by what the job already holds.
 pub fn Comparison.difference_within(self, limit: PartLimit) -> Difference<C>? fails PiecesTooLarge {
   claim if @is_on_track() { (fails or result is not none) == (@job.answer == :different) }
-  claim if succeeds and result is some(found) { found.left.parts() + found.right.parts() <= limit }
+  claim if succeeds and result is some(found) {
+    found.left.parts() + found.right.parts() <= limit
+      and @rules().library.defines_none_of(found.parameters)
+  }
+
   claim Machine.step never called
 
   difference.found_within(@job.goal, @job.machine, limit)
@@ -247,6 +252,10 @@ pub fn Comparison.difference_within(self, limit: PartLimit) -> Difference<C>? fa
 
 spec fn Definitions.rules(self, choice: Choice) -> Rules<C> {
   Rules { library: @library, unfolding: choice }
+}
+
+pub spec fn Definitions.defines_none_of(self, titles: [Text]) -> Bool {
+  @library.defines_none_of(titles)
 }
 
 spec data Globals { names: List<Text> }

@@ -1,7 +1,7 @@
 // The rules that take more than one call to state. Each is proved, and none is ever run.
 // core/job.stet proves that it makes no difference how the fuel is split.
 
-import ./normalize { Definitions, Fuel, Names, Primitive, Term, Unfolding }
+import ./normalize { Definitions, Fuel, Names, PartLimit, Primitive, Term, Unfolding }
 
 // A normal form is the one that substituting by hand would give, with nothing captured and no
 // folded definition unfolded.
@@ -58,4 +58,28 @@ pub fn has_pieces_just_when_different<C: Primitive>(
   var job = definitions.compare(left, right, unfold, only, except)
   outcome = job.run(fuel)
   (job.difference() is not none) == (outcome is :done(:different))
+}
+
+// No parameter around a difference has the name of anything that was defined when its comparison
+// started.
+pub fn no_parameter_is_defined<C: Primitive>(
+  definitions: Definitions<C>,
+  left: Term<C>,
+  right: Term<C>,
+  unfold: Unfolding,
+  only: Names?,
+  except: Names,
+  fuel: Fuel,
+  limit: PartLimit?,
+) -> ProofOnly<Bool> {
+  claim result
+
+  var job = definitions.compare(left, right, unfold, only, except)
+  _ = job.run(fuel)
+  pieces = match limit {
+    some(most) => job.difference_within(most) catch _ { none }
+    none => job.difference()
+  }
+
+  proof_only(if pieces is some(found) { definitions.defines_none_of(found.parameters) })
 }

@@ -29,6 +29,7 @@ PiecesTooLarge is Shown {
 
 pub fn found_by<C: Primitive>(comparer: Comparer<C>, machine: Machine<C>) -> Difference<C>? {
   claim (result is not none) == (comparer.found() == :different)
+  claim if result is some(found) { machine.program.library.defines_none_of(found.parameters) }
 
   pieces = try comparer.difference
   written(machine, pieces, comparer.functions, none) else panic("only a limit stops the writing")
@@ -40,7 +41,10 @@ pub fn found_within<C: Primitive>(
   limit: PartLimit,
 ) -> Difference<C>? {
   claim (fails or result is not none) == (comparer.found() == :different)
-  claim if succeeds and result is some(found) { found.left.parts() + found.right.parts() <= limit }
+  claim if succeeds and result is some(found) {
+    found.left.parts() + found.right.parts() <= limit
+      and machine.program.library.defines_none_of(found.parameters)
+  }
 
   pieces = try comparer.difference
   if written(machine, pieces, comparer.functions, limit) is some(found) and found.is_within(limit) {

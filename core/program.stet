@@ -106,6 +106,10 @@ pub spec fn Library.waits_for(self, name: Text) -> [Size] {
   if @bodies.at(name) is some(definition) { definition.waits_for } else { [] }
 }
 
+pub spec fn Library.defines_none_of(self, names: [Text]) -> Bool {
+  every name in names { @body(name) is none }
+}
+
 pub spec fn Library.waits_just_for(self, name: Text, positions: [Size]) -> Bool {
   every at: Size { @waits_for(name).has(at) == positions.has(at) }
 }

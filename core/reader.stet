@@ -66,6 +66,8 @@ pub fn Reader.new<C: Primitive>(
 
 // A reader for `quoted`, whose values a comparison found inside these functions. It has no subject.
 pub fn Reader.inside<C: Primitive>(machine: Machine<C>, functions: [CodeId]) -> Reader<C> {
+  claim machine.program.library.defines_none_of(result.around)
+
   var reader = Reader<C> { reach: :outermost, tasks: [], subject: proof_only(:bound(-1)) }
   for function in functions {
     name = reader.choose_name(machine, function)
