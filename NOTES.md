@@ -22,6 +22,7 @@ None.
 16. Asking for the pieces with a limit takes time and memory at most in proportion to the limit plus what the job already holds.
 17. A job that's given a Names doesn't pay for those that it never meets.
 18. Twice the fuel takes about twice the time, whatever the term.
+19. No parameter around a difference has the name of anything that was defined when the comparison started.
 
 ## Other rules
 - A definition's body is evaluated at most once in a job, and both sides of a comparison share it. Jobs share no work with each other.
@@ -40,7 +41,7 @@ None.
 - A comparison may say "the same" of terms that have no normal form. Values that contain themselves are the same if no piece of them differs.
 - Two applications are compared by their heads and their numbers of arguments before any argument, so `f 1 2` against `f 3` gives those two, and not `1` and `3`.
 - Pieces are widened to their own applications wherever they stand, so `(f a).1` against `(g a).1` gives `f a` and `g a`. The parts of a pair aren't applied when the pair is, so `(1, 2) a` against `(1, 3) a` gives `2` and `3`.
-- The parameters around a difference get numbers as those in a result do, so no two have one name, and none has a global name of either term or of a definition. `\x. x` against `\y. x` gives `x1` and `x`, with the parameter `x1`. They enclose both pieces, and neither piece affects the names in the other.
+- The parameters around a difference get numbers as those in a result do, so no two have one name, and none has a global name that either term or any body uses. Rule 19 is for those parameters alone, so a function inside a piece may still have an unused definition's name for its own. `\x. x` against `\y. x` gives `x1` and `x`, with the parameter `x1`. They enclose both pieces, and neither piece affects the names in the other.
 - A piece that contains itself counts toward the limit as it's written, with its `(\self. self self) (\self. …)`.
 - In values that contain themselves, the first difference is the first that's met without going around again. With `a = (a, 1)` and `b = (b, 2)`, `a` against `b` gives `1` and `2`.
 - Comparing one function with two others calls it twice, so its body is evaluated twice.

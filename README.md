@@ -96,7 +96,7 @@ lemmas.add("lemma2")  // This changes neither job.
 | `\x. \y. f x y` | `\u. \v. f u u` | `y` | `x` | `x`, `y` |
 
 - **The pieces** are written as outermost forms are, with their parts as they stand. If they're being applied to arguments, you get the whole applications.
-- **The parameters** are those of the functions around the pieces, with the outermost first, whether they're used or not. Each has the left term's name in both pieces, with a number after it if that's also a global name or an earlier parameter's.
+- **The parameters** are those of the functions around the pieces, with the outermost first, whether they're used or not. Each has the left term's name in both pieces, with a number after it if that's also an earlier parameter's, a global name that a term or a body uses, or the name of anything that was defined when the comparison started.
 - **The limit** is on the parts of both pieces together, counted as for a body, so a shared part counts at each use. The list of parameters doesn't count. Over the limit, the call fails with `PiecesTooLarge`, and you can ask again with a larger one. Either way, it takes time and memory at most in proportion to the limit plus what the job already holds.
 - **`difference()` has no limit.** It always ends, and shared parts stay shared. But each unevaluated argument is written in full, so at worst it takes time and memory by the job's steps times the size of the largest term or definition.
 

@@ -62,7 +62,7 @@ pub fn Library.define<C: Owned + Copy>(
   claim if fails { identical(self, old self) }
   claim every other: Text { other == name or @defines_alike(old self, other) }
 
-  if @bodies.get(name) is not none { fail AlreadyDefined { name } }
+  if @defines(name) { fail AlreadyDefined { name } }
 
   // Counting comes before loading, which copies names and constants that may be large.
   if body.parts_within(limit) is none { fail TooManyParts { name, limit } }
@@ -76,6 +76,8 @@ pub fn Library.define<C: Owned + Copy>(
   positions.dedup()
   @bodies.put(name, Frozen.of(Definition { block, waits_for: positions }))
 }
+
+pub fn Library.defines(self, name: Str) -> Bool { @bodies.get(name) is not none }
 
 fn Library.has_global(self, name: Str) -> Bool { @globals.get(name) is not none }
 

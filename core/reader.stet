@@ -69,8 +69,12 @@ pub fn Reader.inside<C: Primitive>(machine: Machine<C>, functions: [CodeId]) -> 
   claim machine.program.library.defines_none_of(result.around)
 
   var reader = Reader<C> { reach: :outermost, tasks: [], subject: proof_only(:bound(-1)) }
+  program = machine.program
   for function in functions {
-    name = reader.choose_name(machine, function)
+    // A piece is shown without these functions, so even an unused definition's name would mislead.
+    wanted = program.function(function).parameter
+    name =
+      reader.scope.enter(wanted, text => program.has_global(text) or program.library.defines(text))
     reader.around.push(name)
   }
 
@@ -343,17 +347,12 @@ fn Reader.enter<C: Primitive>(edit self, edit machine: Machine<C>, function: Cod
   claim @tasks.last() is some(:build(:function(name)))
     and @has_named(old self, machine.heap, result, name)
 
-  name = @choose_name(machine, function)
+  wanted = machine.program.function(function).parameter
+  name = @scope.enter(wanted, text => machine.program.has_global(text))
   parameter = machine.add_parameter(none, proof_only(name))
   @terms[parameter] = Frozen.of(:name(name))
   @tasks.push(:build(:function(name)))
   parameter
-}
-
-// Brings a function's parameter into scope, under a name that hides no other.
-fn Reader.choose_name<C: Primitive>(edit self, machine: Machine<C>, function: CodeId) -> Text {
-  wanted = machine.program.function(function).parameter
-  @scope.enter(wanted, name => machine.program.has_global(name))
 }
 
 fn Reader.build(edit self, take shape: Shape) {
