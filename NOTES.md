@@ -23,6 +23,7 @@ None.
 17. A job that's given a Names doesn't pay for those that it never meets.
 18. Twice the fuel takes about twice the time, whatever the term.
 19. No parameter around a difference has the name of anything that was defined when the comparison started.
+20. Numbered definitions don't slow a job that never uses them.
 
 ## Other rules
 - A definition's body is evaluated at most once in a job, and both sides of a comparison share it. Jobs share no work with each other.
@@ -33,6 +34,7 @@ None.
 - A term that makes no sense, such as `(1, 2) 3`, isn't an error. It stays as it is, as does an application that `reduce` declines.
 - An operation's strict arguments are all evaluated, from left to right, once it has all of its arguments and not before.
 - A parameter in a result gets a number after its name if the job's term or any definition uses that as a global name, or if an enclosing parameter has it where the function is first written, even where nothing would be captured. A shared part keeps those names where it's used again, so a parameter can repeat the name of an enclosing one that it doesn't use: `(\f. (f, \x. f)) (\x. x)` normalizes to `(\x. x, \x. \x. x)`.
+- Within a job, the numbers after a name count up from 1, past any that are taken. But where a definition has or uses such a numbered name, the count may leap to any free number. Which one depends on all the names that are defined or used, and on their order.
 - In an outermost form, an argument that was evaluated on the way appears as its value, and a definition that's passed as an argument keeps its name. A value that contains itself appears as `(\self. self self) (\self. …)`, with `self self` for each repeat. Values that contain each other share one such term, whose `…` has them in nested pairs, and each is picked out by `.1` and `.2`. The outermost form itself is never written that way.
 - Terms are the same when they reduce to the same form, apart from the names of parameters. There's no eta rule, so `\x. f x` differs from `f`, and `(p.1, p.2)` from `p`.
 - There are two verdicts. A definition that's kept folded is the same only as itself, and not as its body. So "different" means "different unless more is unfolded".

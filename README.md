@@ -62,7 +62,7 @@ demo/ is a longer tour, with an `if`, recursion and a parser for terms such as `
 | `comparison.difference_within(limit)` | The two pieces that differ, once a run has said `:different`, and otherwise none. It fails with `PiecesTooLarge` if they have more parts than the limit. See below. |
 | `comparison.difference()` | The same with no limit, for terms that you trust. |
 
-- **Names.** A name means the nearest parameter that has it, or else the definition, or else an unknown, so terms may be open. A result renames a parameter that would capture another name, as in `\y1. y`.
+- **Names.** A name means the nearest parameter that has it, or else the definition, or else an unknown, so terms may be open. A result renames a parameter that would capture another name, as in `\y1. y`. If the definitions have numbered names like it, it may get any number that's free.
 - **Unfolding.** Each of the three jobs can keep some definitions folded. One that's kept folded is treated as an unknown, so it's `:different` from its own body. See below.
 - **Primitives.** Your constants meet the trait `Primitive`. An operation says which arguments to evaluate, sees which constants they came to, and replies with a constant, one of its arguments, or applications and pairs of those. See core/primitive.stet. Constants are compared by `==`, so a NaN differs from another NaN. They're copied at each use, so keep a large text in a `Frozen`.
 - **Size.** A job takes some 30 to 100 million steps a second, or a few million once it holds millions of parts, and frees what it can't reach any more. Terms may be millions of levels deep, but `==` on those overflows the stack, so use `compare`.

@@ -1,5 +1,6 @@
 // All of a job's code: the caller's definitions, which jobs share, and the job's own terms.
 
+import siphash
 import ./code { Block, Loader, Node, NodeId }
 import ./meaning { Plain, Rules, plain }
 import ./names { Names }
@@ -31,6 +32,8 @@ pub type Library<C: Owned> {
   bodies: Trie<Frozen<Definition<C>>>,
   // Every name that a body uses and no parameter binds.
   globals: Trie<()>,
+  // A hash of all the names in those two.
+  fingerprint: u64 = 0,
 }
   claim every name in @bodies.names() {
     if @bodies.at(name) is some(definition) {
@@ -69,8 +72,12 @@ pub fn Library.define<C: Owned + Copy>(
 
   block = loaded(body)
   for global in block.globals {
-    if not @has_global(global) { @globals.put(global, ()) }
+    if @has_global(global) { continue }
+    @globals.put(global, ())
+    @fingerprint = mixed(@fingerprint, global)
   }
+
+  @fingerprint = mixed(@fingerprint, name)
 
   var positions = waits_for.sorted()
   positions.dedup()
@@ -80,6 +87,19 @@ pub fn Library.define<C: Owned + Copy>(
 pub fn Library.defines(self, name: Str) -> Bool { @bodies.get(name) is not none }
 
 fn Library.has_global(self, name: Str) -> Bool { @globals.get(name) is not none }
+
+// How much to add to a parameter's number, after that gave it a name that's taken.
+//
+// Fuel has paid for a job's own names, so it can pass those one by one. To get past the library's,
+// it leaps to a number that's up to ten times as large. Nobody can define the names that it will
+// land on, since defining them changes the fingerprint.
+pub fn Library.stride(self, taken: Str, number: Int) -> Int {
+  if not @has_global(taken) and not @defines(taken) { return 1 }
+  choices = 9 * (number - 1) + 1  // So 1 is always followed by 2.
+  1 + Int(mixed(@fingerprint, taken) % u64(choices))
+}
+
+fn mixed(hash: u64, name: Str) -> u64 { siphash.siphash13([0; 16], hash, name.bytes) }
 
 fn loaded<C: Owned + Copy>(take body: Term<C>) -> Block<C> {
   claim result.is_loaded() and result.has(root, body, [])

@@ -73,8 +73,11 @@ pub fn Reader.inside<C: Primitive>(machine: Machine<C>, functions: [CodeId]) -> 
   for function in functions {
     // A piece is shown without these functions, so even an unused definition's name would mislead.
     wanted = program.function(function).parameter
-    name =
-      reader.scope.enter(wanted, text => program.has_global(text) or program.library.defines(text))
+    name = reader.scope.enter(
+      wanted,
+      program.library,
+      text => program.has_global(text) or program.library.defines(text),
+    )
     reader.around.push(name)
   }
 
@@ -307,7 +310,8 @@ fn Reader.quote<C: Primitive>(edit self, edit machine: Machine<C>, cell: CellId)
 fn Reader.close<C: Primitive>(edit self, machine: Machine<C>, cell: CellId) {
   group = @groups.leave(cell) else return
   _ = @pop_result()
-  parameter = @scope.enter("self", name => machine.program.has_global(name))
+  parameter =
+    @scope.enter("self", machine.program.library, name => machine.program.has_global(name))
   @stand_in(group, knots.self_applied(parameter))
   @tasks.push(:tie(cell))
   for repeat in reverse group.repeats { @tasks.push(:quote_parts(repeat)) }
@@ -348,7 +352,7 @@ fn Reader.enter<C: Primitive>(edit self, edit machine: Machine<C>, function: Cod
     and @has_named(old self, machine.heap, result, name)
 
   wanted = machine.program.function(function).parameter
-  name = @scope.enter(wanted, text => machine.program.has_global(text))
+  name = @scope.enter(wanted, machine.program.library, text => machine.program.has_global(text))
   parameter = machine.add_parameter(none, proof_only(name))
   @terms[parameter] = Frozen.of(:name(name))
   @tasks.push(:build(:function(name)))

@@ -1,5 +1,7 @@
 // Chooses names for the parameters of a term that's being read back.
 
+import ./program { Library }
+
 pub type Scope {
   // The parameters around the part that's being read.
   pub readonly names: Set<Text> = Set(),
@@ -11,7 +13,12 @@ pub type Scope {
 pub fn Scope.new() -> Scope { Scope {} }
 
 // Adds a parameter, which keeps the name that it wants if that would hide no other name.
-pub fn Scope.enter(edit self, wanted: Str, is_global: pure fn(Str) -> Bool) -> Text {
+pub fn Scope.enter<C: Owned>(
+  edit self,
+  wanted: Str,
+  library: Library<C>,
+  is_global: pure fn(Str) -> Bool,
+) -> Text {
   claim not (old @names).has(result) and not is_global(result)
   claim every other: Text {
     @names.has(other) == ((old @names).has(other) or other == result)
@@ -22,7 +29,7 @@ pub fn Scope.enter(edit self, wanted: Str, is_global: pure fn(Str) -> Bool) -> T
   var name: Text = wanted
   while @names.has(name) or is_global(name) {
     edit suffix = @suffixes.get_or_insert(wanted, 0)
-    suffix += 1
+    suffix += if name == wanted { 1 } else { library.stride(name, suffix) }
     name = "{wanted}{suffix}"
   }
 

@@ -93,6 +93,24 @@ fn check_folded_names() {
   })
 }
 
+fn check_numbered_definitions() {
+  term = parse(`\x. const x`)
+  require_alike("50,000 definitions that are numbered like a parameter", is_alike => {
+    stem = if is_alike { "x" } else { "d" }
+    var definitions = Definitions<Arithmetic>.new()
+    definitions.define("const", parse(`\a. \x. a`))
+    definitions.define("{stem}0", parse("0"))
+    for n in 1..=50_000 {
+      definitions.define("{stem}{n}", parse("add 1 {stem}{n - 1}"))
+      outcome = definitions.normal_form(term).run(29)
+      :done(:function("x", :function(inner, :name("x")))) = outcome else return false
+      if inner.strip_prefix("x")?.to_int() is none { return false }
+    }
+
+    true
+  })
+}
+
 type Kind = normal_form | outermost_form | comparison
 
 fn is_undecided(
@@ -137,5 +155,6 @@ fn check_recursion_under_projections() {
 fn main() {
   check_large_pieces()  // This comes first, since it looks at the peak of memory.
   check_folded_names()
+  check_numbered_definitions()
   check_recursion_under_projections()
 }
