@@ -122,8 +122,10 @@ The proofs are checked for any type of constants, and suppose that `arity`, `is_
 - **A normal form is the one that reducing by hand gives,** with no variable captured and no folded definition unfolded. That covers all that happens between the term that you pass and the term that you get, including your operations' replies and waiting definitions.
 - **Two terms are called the same only if reducing both by hand, piece by piece, would never find a difference.** A piece that loops shows no difference, so it's only tested that `loop` against `1` stays undecided. That `:different` is right is only tested too.
 - **A comparison has pieces just when it has said `:different`,** and asking for them evaluates nothing. That they're the right pieces, with the right parameters and nothing captured, is only tested.
+- **With a limit, you never get pieces that are over it,** and you get either pieces or `PiecesTooLarge` just when the comparison has said `:different`. That it refuses only pieces that are over the limit is only tested.
+- **No name in a difference's `parameters` was defined when the comparison started.**
 - **By hand, a waiting definition never unfolds while an argument that it waits for is missing or stuck.** Unless it's kept folded, it always unfolds when all of those are known. So normal forms and `:same` follow that rule too. See core/proofs/waiting.stet.
-- **Every job treats a folded name as an unknown.** The rest of what an outermost form promises is only tested: that it's right, captures nothing and leaves its parts as they stand.
+- **Every job treats a folded name as an unknown,** whether it's given a Set or a Names. The rest of what an outermost form promises is only tested: that it's right, captures nothing and leaves its parts as they stand.
 - **A run never takes more steps than its fuel,** and is undecided only when it has used all of it. A finished job keeps its answer. Two runs leave the same job, and give the same outcome, as one run with all of their fuel.
 - **A stored argument is evaluated at most once.** Every use of a parameter leads to the argument that its function was given, and every use of a definition to one body for the whole job. That nothing stores a second copy of an argument is only tested.
 - **An argument is evaluated only when its value is asked for.** An operation asks only for those that it's strict in, and deciding a call only for those that its definition waits for. That a job as a whole never asks for an unused argument is only tested.
@@ -136,10 +138,10 @@ Random terms are run against two plain reducers, with some definitions folded an
 - tests/model.tests substitutes by hand and shares nothing. It checks the answers of all three jobs, that the first two evaluate just the arguments that they need, and that a comparison evaluates no more than it does. It skips a term that it gives up on.
 - tests/sharing_model.tests remembers what each argument came to, and no term is skipped. All three jobs have to give its answer and evaluate just what it does, in the same order, so nothing twice. Where it gives up, a job with less fuel has to be undecided, and on the same path. An outermost form has to match it part for part, and one that contains itself is unrolled a few times. Values that contain themselves are drawn on purpose, for outermost forms and comparisons, and however they're linked, an outermost form has to take fuel in proportion to their number.
 
-The pieces that differ, and how many parameters are around them, have to be those that each reducer finds, and match the second's part for part. What the parameters are called is checked by examples.
+The pieces that differ, and how many parameters are around them, have to be those that each reducer finds, and match the second's part for part. The rest of what the parameters are called is checked by examples. Random pieces, including ones that contain themselves, have to be given with a limit of just their parts, and refused with one less. What a refusal allocates has to go by the limit and by what the job holds.
 
-Random jobs are also collected after every step, and random heaps are checked to keep just what their roots lead to. The work of a job's collections has to be in proportion to its steps, and each has to wait in proportion to all that the job holds, whatever kind of work is pending. tests/wide.tests runs operations with 200,000 arguments, test/large.stet runs terms and pieces that are a million levels deep and calls that wait for a million arguments, and test/importer.sh releases the first example as a user would. Printing a term, and the functions that build one, are checked by examples.
+Random jobs are also collected after every step, and random heaps are checked to keep just what their roots lead to. The work of a job's collections has to be in proportion to its steps, and each has to wait in proportion to all that the job holds, whatever kind of work is pending. tests/wide.tests runs operations with 200,000 arguments, test/large.stet runs terms and pieces that are a million levels deep and calls that wait for a million arguments, test/costs.stet times large refusals, 50,000 folded or numbered names and long recursions under `.1` and `.2`, and test/importer.sh releases the first example as a user would. Printing a term, and the functions that build one, are checked by examples.
 
-Random histories define names in copies of the definitions while jobs are paused. Each job has to give the answer and take the steps of one whose definitions were left alone. What `define` allocates has to go by its body, or by the limit if it refuses. Others add to a Names between jobs. Each job has to allocate no more than one that's given a Set of just the few names that it could meet, and to give that one's answer and steps.
+Random histories define names in copies of the definitions while jobs are paused. Each job has to give the answer and take the steps of one whose definitions were left alone. What `define` allocates has to go by its body, or by the limit if it refuses. Others add to a Names between jobs. Each job has to allocate no more than one that's given a Set of just the few names that it could meet, and to give that one's answer and steps. However the definitions' names are numbered, renaming a parameter has to allocate about as much as with none.
 
 The machine's indexes are checked at run time, and so is that it doesn't evaluate a freed cell or add to a freed environment. An operation that names an argument that it doesn't have causes a panic.
