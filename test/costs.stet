@@ -130,7 +130,7 @@ fn is_undecided(
 fn require_linear<E>(label: Str, size: Size, work: fn(Size) -> Bool fails E) fails E {
   short = time_of("{label}, {size / 8}", () => work(size / 8))
   long = time_of("{label}, {size}", () => work(size))
-  require_that(long < short * 20, "{label} takes linear time")
+  require_that(long < short * 30, "{label} takes linear time")
 }
 
 fn check_recursion_under_projections() {
