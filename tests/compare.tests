@@ -53,6 +53,14 @@ test "both sides share arguments and definitions" {
   expect ticks() == [2, 1]
 }
 
+test "a shared function is called once for each function that it's compared with" {
+  shared = `let f = \x. tick1 x; (f, f)`
+  expect compared(shared, `(\a. a, \b. b)`) == :done(:same)
+  expect ticks() == [1, 1]
+  expect compared(shared, `let g = \a. a; (g, g)`) == :done(:same)
+  expect ticks()[2..] == [1]
+}
+
 test "a folded definition is the same only as itself" {
   lines = ["two = 2", "slow = \\n. {forever}"]
   expect compared("two", "2", lines) == :done(:same)

@@ -26,6 +26,14 @@ test "a definition is evaluated once, and only if it's needed" {
   expect ticks() == [1]
 }
 
+test "each job evaluates a definition for itself" {
+  definitions = defined(["two = tick1 (add 1 1)"])
+  expect shown(definitions.normal_form(parsed("(two, two)"))) == "(2, 2)"
+  expect ticks() == [1]
+  expect shown(definitions.normal_form(parsed("(two, two)"))) == "(2, 2)"
+  expect ticks() == [1, 1]
+}
+
 test "a definition that needs itself or never ends stays undecided" {
   lines = ["a = a", "b = add 1 c", "c = b", "ones = (1, ones)", `deep = \x. deep`]
   expect normal_with(lines, each("a", "b", "ones", "deep")) == "undecided"

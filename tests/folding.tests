@@ -46,6 +46,26 @@ test "a job keeps the names that it started with" {
   expect before.run(plenty) == :done(:same) and after.run(plenty) == :done(:different)
 }
 
+test "a copy of the names is added to independently" {
+  original = named(["a", "a"])
+  var other = copy original
+  other.add("b")
+  expect original.has("a") and not original.has("b")
+  expect other.has("a") and other.has("b")
+
+  (definitions, term) = (defined(["a = 1", "b = 2"]), parsed("(a, b)"))
+  expect shown(definitions.normal_form(term, except: original)) == "(a, 2)"
+  expect shown(definitions.normal_form(term, except: other)) == "(a, b)"
+}
+
+test "a call that waits for a loop is undecided against itself, unless either is kept folded" {
+  var definitions = defined(["loop = loop"])
+  definitions.define("fact", parsed(`\n. if n (mul n (fact (add n -1))) 1`), waits_for: [0])
+  (call, folded) = (parsed("fact loop"), named([each("fact", "loop")]))
+  expect definitions.compare(call, call).run(plenty) == :undecided
+  expect definitions.compare(call, call, except: folded).run(plenty) == :done(:same)
+}
+
 test "a definition unfolds only if all that the job was given allows it" {
   definitions = defined(["a = 1", "b = 2", "c = 3", "d = 4"])
   (term, unfold) = (parsed("f a b c d"), Unfolding.except(Set.of(["a"])))

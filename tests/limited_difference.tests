@@ -45,6 +45,18 @@ test "a shared part counts at each use" {
   expect listed(compared(doubled(200), "0"), 1_000_000) fails PiecesTooLarge { .. }
 }
 
+test "a piece that contains itself counts as it's written" {
+  job = compared("ring.2.2", "0", ["ring = (0, (1, ring.2))"])
+  expect listed(job, 13) fails PiecesTooLarge { .. }
+  expect listed(job, 14) == [`(1, (\self. self self) (\self. (1, self self)))`, "0"]
+}
+
+test "a function inside a piece keeps a name that a parameter around it can't" {
+  job = compared(`\n. \n. n`, `\k. 0`, ["n = 5"])
+  expect listed(job, 2) fails PiecesTooLarge { .. }
+  expect listed(job, 3) == [`\n. n`, "0", "n1"]
+}
+
 test "asking evaluates nothing, and leaves the verdict and the steps" {
   var job = compared("(tick1 1, 2)", "tick2 3")
   steps = job.steps()

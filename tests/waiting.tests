@@ -55,6 +55,18 @@ test "each call is decided by itself, however the name got there" {
   expect normal("(fold 3 fact (succ 0), fold n fact (succ 0))") == "(6, fact n)"
 }
 
+test "calls that share their first arguments each apply the body to them again" {
+  (body, term) = (parsed(`tick1 (\a. tick2 (\b. a))`), parsed(`(\v. (v 1, v 2)) (w (tick3 7))`))
+  var waiting = defined(), ordinary = defined()
+  waiting.define("w", body, waits_for: [1])
+  ordinary.define("w", body)
+
+  expect shown(waiting.normal_form(term)) == "(7, 7)"
+  expect ticks() == [1, 2, 3, 2]
+  expect shown(ordinary.normal_form(term)) == "(7, 7)"
+  expect ticks()[4..] == [1, 2, 3]
+}
+
 test "the name of a call that stays isn't captured" {
   expect normal(`\fact. alias fact`) == `\fact1. fact fact1`
 }
