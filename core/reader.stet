@@ -3,6 +3,7 @@
 
 part proofs/reader
 
+import ./builder { Builder, Shape }
 import ./heap { CellId, EnvId, Heap, Roots }
 import ./job { Goal }
 import ./knots { Group, GroupFinder }
@@ -10,14 +11,10 @@ import ./machine { Machine }
 import ./meaning { Plain }
 import ./primitive { Primitive }
 import ./program { CodeId }
-import ./scope { Scope }
 import ./term { PartLimit, Term }
 
 // Where to evaluate.
 pub type Reach = outermost | everywhere
-
-// A term whose parts are the latest results.
-type Shape = function(parameter: Text) | apply | pair | first | second
 
 type Task =
   | read(CellId)
@@ -34,14 +31,9 @@ type Task =
 pub type Reader<C: Owned> {
   reach: Reach,
   tasks: List<Task>,
-  results: List<Frozen<Term<C>>> = [],
-  scope: Scope = Scope.new(),
+  builder: Builder<C> = Builder {},
   // The parameters around the whole term, with the outermost first.
   pub readonly around: List<Text> = [],
-  // The term for each cell that's been written, so that a shared function's body is evaluated only
-  // once. Using one again captures nothing, since a cell can only be reached from inside the
-  // functions whose parameters it mentions, and their names aren't chosen again in there.
-  terms: Map<CellId, Frozen<Term<C>>> = Map(),
   groups: GroupFinder = GroupFinder.new(),
   // The group whose knot is being written, and that knot's parameter.
   tying: (Group, Text)? = none,
@@ -73,7 +65,7 @@ pub fn Reader.inside<C: Primitive>(machine: Machine<C>, functions: [CodeId]) -> 
   for function in functions {
     // A piece is shown without these functions, so even an unused definition's name would mislead.
     wanted = program.function(function).parameter
-    name = reader.scope.enter(
+    name = reader.builder.scope.enter(
       wanted,
       program.library,
       text => program.has_global(text) or program.library.defines(text),
@@ -102,7 +94,7 @@ pub fn Reader.quoted<C: Primitive>(
     reader.step(edit machine)
   }
 
-  reader.pop_result().value
+  reader.builder.pop_result().value
 }
 
 // Whether the next step writes a node of code that adds a part to the term. A local's part is its
@@ -117,7 +109,7 @@ pub Reader<C: Primitive> is Goal<C, Term<C>> {
   fn answer(self) -> Term<C>? {
     claim identical(result, @found())
 
-    if @tasks.is_empty() { @results[0].value } else { none }
+    if @tasks.is_empty() { @builder.results[0].value } else { none }
   }
 
   fn step(edit self, edit machine: Machine<C>) {
@@ -149,11 +141,11 @@ pub Reader<C: Primitive> is Goal<C, Term<C>> {
       :quote_parts(cell) => @write_parts(edit machine, cell)
       :quote_code(code, env) => @write_code(edit machine, code, env)
       :build(shape) => {
-        @build(shape)
+        @builder.build(shape)
         proof if is_ready { @has_built(old self, machine.heap) }
       }
       :remember(cell) => {
-        @terms[cell] = @results[@results.size - 1]
+        @builder.remember(cell)
         proof if is_ready { @has_remembered(old self, machine.heap, cell) }
       }
       :close(cell) => @close(machine, cell)
@@ -186,7 +178,7 @@ pub Reader<C: Primitive> is Goal<C, Term<C>> {
     claim if heap.has_all((old self).roots()) { @is_within(heap) }
     claim identical(@subject, old @subject)
       and @tasks == old @tasks
-      and identical(@results, old @results)
+      and identical(@builder.results, old @builder.results)
       and (@is_new() or not (old self).is_new())
     claim every before: Heap<C> {
       if (old self).is_on_track(before)
@@ -196,13 +188,13 @@ pub Reader<C: Primitive> is Goal<C, Term<C>> {
         @is_on_track(heap)
       }
     } by {
-      @track(heap).still_leads_on(@track(before), @tasks, @results)
+      @track(heap).still_leads_on(@track(before), @tasks, @builder.results)
     }
 
-    @terms.retain((cell, _) => not heap.is_free(cell))
+    @builder.forget_freed(heap)
   }
 
-  fn collection_work(self) -> Int { @tasks.size + @terms.size }
+  fn collection_work(self) -> Int { @tasks.size + @builder.terms.size }
 }
 
 // The task for a part of a value.
@@ -226,7 +218,7 @@ fn Reader.write<C: Primitive>(edit self, edit machine: Machine<C>, cell: CellId)
   }
 
   proof if @can_write(machine, cell) { machine.heap.look_at(cell) }
-  if @terms.get(cell) is some(term) { return @results.push(term) }
+  if @builder.terms.get(cell) is some(term) { return @builder.results.push(term) }
 
   @tasks.push(:remember(cell))
   @write_parts(edit machine, cell)
@@ -235,11 +227,11 @@ fn Reader.write<C: Primitive>(edit self, edit machine: Machine<C>, cell: CellId)
 fn Reader.write_parts<C: Primitive>(edit self, edit machine: Machine<C>, cell: CellId) {
   match machine.heap.cell(cell) {
     :suspended(code, env) => @tasks.push(:quote_code(code, env))
-    :constant(constant) => @results.push(Frozen.of(:constant(constant)))
+    :constant(constant) => @builder.results.push(Frozen.of(:constant(constant)))
     :unknown(code) | :definition(code, _) | :waiting(code, _, _) => {
-      @results.push(Frozen.of(:name(machine.program.global(code))))
+      @builder.results.push(Frozen.of(:name(machine.program.global(code))))
     }
-    :parameter(some(depth)) => @results.push(Frozen.of(:name(@around[depth])))
+    :parameter(some(depth)) => @builder.results.push(Frozen.of(:name(@around[depth])))
     :function(function, env) => match @reach {
       :outermost => @tasks.push(:quote_code(function, env))
       :everywhere => {
@@ -263,8 +255,8 @@ fn Reader.write_parts<C: Primitive>(edit self, edit machine: Machine<C>, cell: C
 fn Reader.write_code<C: Primitive>(edit self, edit machine: Machine<C>, code: CodeId, env: EnvId) {
   match machine.program.node(code) {
     :local(position) => @tasks.push(:quote(machine.heap.look_up(env, position)))
-    :global(name) => @results.push(Frozen.of(:name(name)))
-    :constant(constant) => @results.push(Frozen.of(:constant(constant)))
+    :global(name) => @builder.results.push(Frozen.of(:name(name)))
+    :constant(constant) => @builder.results.push(Frozen.of(:constant(constant)))
     :function(_, body) => {
       parameter = @enter(edit machine, code)
       @tasks.push(:quote_code(code.part(body), machine.bind(env, parameter)))
@@ -294,11 +286,11 @@ fn Reader.quote<C: Primitive>(edit self, edit machine: Machine<C>, cell: CellId)
   if machine.heap.cell(cell) is :same_as(value) { return @tasks.push(:quote(value)) }
 
   is_in_group = @groups.meet(cell)
-  if @terms.get(cell) is some(term) {
-    @results.push(term)
+  if @builder.terms.get(cell) is some(term) {
+    @builder.results.push(term)
   } else if is_in_group {
     @groups.add_repeat(cell)
-    @results.push(Frozen.of(:name("draft")))  // `close` drops every term that holds this.
+    @builder.results.push(Frozen.of(:name("draft")))  // `close` drops every term that holds this.
   } else {
     @groups.enter(cell)
     @tasks.append([:close(cell), :remember(cell)])
@@ -309,9 +301,9 @@ fn Reader.quote<C: Primitive>(edit self, edit machine: Machine<C>, cell: CellId)
 // If a cell that has been quoted finishes a group, this drops its draft and starts on the knot.
 fn Reader.close<C: Primitive>(edit self, machine: Machine<C>, cell: CellId) {
   group = @groups.leave(cell) else return
-  _ = @pop_result()
+  _ = @builder.pop_result()
   parameter =
-    @scope.enter("self", machine.program.library, name => machine.program.has_global(name))
+    @builder.scope.enter("self", machine.program.library, name => machine.program.has_global(name))
   @stand_in(group, knots.self_applied(parameter))
   @tasks.push(:tie(cell))
   for repeat in reverse group.repeats { @tasks.push(:quote_parts(repeat)) }
@@ -321,16 +313,18 @@ fn Reader.close<C: Primitive>(edit self, machine: Machine<C>, cell: CellId) {
 // Puts the latest results in their knot, and writes the cell as its part of that.
 fn Reader.tie(edit self, cell: CellId) {
   (group, parameter) = @tying.take() else panic("a knot is started before it's tied")
-  values = @results.split_off(@results.size - group.repeats.size)
-  @scope.leave(parameter)
+  values = @builder.results.split_off(@builder.results.size - group.repeats.size)
+  @builder.scope.leave(parameter)
   @stand_in(group, knots.knot(parameter, values))
   @tasks.push(:quote(cell))
 }
 
 // Forgets a group's terms, and has its repeats written as the parts of `whole` from now on.
 fn Reader.stand_in(edit self, group: Group, whole: Frozen<Term<C>>) {
-  for cell in group.cells { @terms.swap_remove(cell) }
-  for at, part in knots.unpacked(whole, group.repeats.size) { @terms[group.repeats[at]] = part }
+  for cell in group.cells { @builder.terms.swap_remove(cell) }
+  for at, part in knots.unpacked(whole, group.repeats.size) {
+    @builder.terms[group.repeats[at]] = part
+  }
 }
 
 // Has the parts read from left to right, and then put together.
@@ -351,32 +345,9 @@ fn Reader.enter<C: Primitive>(edit self, edit machine: Machine<C>, function: Cod
   claim @tasks.last() is some(:build(:function(name)))
     and @has_named(old self, machine.heap, result, name)
 
-  wanted = machine.program.function(function).parameter
-  name = @scope.enter(wanted, machine.program.library, text => machine.program.has_global(text))
-  parameter = machine.add_parameter(none, proof_only(name))
-  @terms[parameter] = Frozen.of(:name(name))
+  (name, parameter) = @builder.enter(edit machine, function)
   @tasks.push(:build(:function(name)))
   parameter
-}
-
-fn Reader.build(edit self, take shape: Shape) {
-  last = @pop_result()
-  term: Term<C> = match take shape {
-    :function(parameter) => {
-      @scope.leave(parameter)
-      :function(parameter, last)
-    }
-    :apply => :apply(@pop_result(), last)
-    :pair => :pair(@pop_result(), last)
-    :first => :first(last)
-    :second => :second(last)
-  }
-
-  @results.push(Frozen.of(term))
-}
-
-fn Reader.pop_result(edit self) -> Frozen<Term<C>> {
-  @results.pop() else panic("a shape's parts are read before it's built")
 }
 
 // The rest is only for proofs.
@@ -397,7 +368,7 @@ spec fn Task.is_among(self, roots: Roots) -> Bool {
 
 // Whether every cell and environment that it will look at, or remembers, is in use.
 pub spec fn Reader.is_within<C: Primitive>(self, heap: Heap<C>) -> Bool {
-  (every cell, _ in @terms { heap.has_cell(cell) }) and every task in @tasks {
+  @builder.is_within(heap) and every task in @tasks {
     match task {
       :read(cell)
         | :quote(cell)
@@ -414,15 +385,18 @@ pub spec fn Reader.is_within<C: Primitive>(self, heap: Heap<C>) -> Bool {
 
 // Whether it's on its way to its subject's normal form. One that stops at the outermost isn't.
 pub spec fn Reader.is_on_track<C: Primitive>(self, heap: Heap<C>) -> Bool {
-  @is_tidy(heap) and @track(heap).leads_on(@tasks, @results)
+  @is_tidy(heap) and @track(heap).leads_on(@tasks, @builder.results)
 }
 
 pub spec fn Reader.is_new(self) -> Bool {
-  @tasks.size == 1 and @tasks[0] is :read(_) and @results.size == 0 and @terms.size == 0
+  @tasks.size == 1
+    and @tasks[0] is :read(_)
+    and @builder.results.size == 0
+    and @builder.terms.size == 0
 }
 
 pub spec fn Reader.found(self) -> Term<C>? {
-  if @tasks.size == 0 { (try @results.first()).value } else { none }
+  if @tasks.size == 0 { (try @builder.results.first()).value } else { none }
 }
 
 pub proof fn Reader.is_right<C: Primitive>(self, heap: Heap<C>) {

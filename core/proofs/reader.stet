@@ -14,8 +14,8 @@ spec fn Reader.is_tidy<C: Primitive>(self, heap: Heap<C>) -> Bool {
   @reach is :everywhere
     and @around.size == 0
     and are_held(heap, tasks)
-    and are_in_scope(heap, tasks, @scope.names)
-    and every cell, term in @terms {
+    and are_in_scope(heap, tasks, @builder.scope.names)
+    and every cell, term in @builder.terms {
       heap.holds(cell) and is_normal(heap, heap.meaning(cell), term.value)
     }
 }
@@ -167,9 +167,9 @@ spec fn Reader.is_at<C: Primitive>(self, heap: Heap<C>, cell: CellId) -> Bool {
     and heap.holds_value(cell)
     and heap.is_sound()
     and (every name: Text {
-      if heap.meaning(cell).has_parameter(name) { @scope.names.has(name) }
+      if heap.meaning(cell).has_parameter(name) { @builder.scope.names.has(name) }
     })
-    and @track(heap).wanted(@tasks, @results) is some(term)
+    and @track(heap).wanted(@tasks, @builder.results) is some(term)
     and heap.rules().has_value(term, heap.meaning(cell))
 }
 
@@ -197,7 +197,7 @@ pub proof fn Reader.follows_heap<C: Primitive>(self, before: Heap<C>, after: Hea
   claim if @is_new() or after.program.follows(before.program) { @is_on_track(after) }
 
   if after.program.follows(before.program) {
-    @track(after).still_leads_on(@track(before), @tasks, @results)
+    @track(after).still_leads_on(@track(before), @tasks, @builder.results)
   } else if @is_new() {}
 }
 
@@ -238,52 +238,50 @@ proof fn Reader.has_remembered<C: Primitive>(
   cell: CellId,
 ) {
   require earlier.is_on_track(heap), @has_popped(earlier), earlier.tasks.last() == :remember(cell)
-  require identical(@results, earlier.results), identical(@scope, earlier.scope), @results.size > 0
-  require every other, term in @terms {
-    identical(some(term), if other == cell { @results.last() } else { earlier.terms.get(other) })
+  require identical(@builder.results, earlier.builder.results),
+    identical(@builder.scope, earlier.builder.scope),
+    @builder.results.size > 0
+  require every other, term in @builder.terms {
+    identical(
+      some(term),
+      if other == cell { @builder.results.last() } else { earlier.builder.terms.get(other) },
+    )
   }
 
   claim @is_on_track(heap)
 
-  @track(heap)
-    .is_written(@tasks, @results[..@results.size - 1], cell, @results[@results.size - 1].value)
-}
-
-// Whether `after` is `before` with its last results put together in this shape.
-spec fn Shape.builds<C: Owned>(self, before: [Frozen<Term<C>>], after: [Frozen<Term<C>>]) -> Bool {
-  used = if self is :apply | :pair { 2 } else { 1 }
-  if after.size == 0 or after.size - 1 + used != before.size { return false }
-  at = after.size - 1
-  identical(after[..at], before[..at]) and match (self, after[at].value) {
-    (:function(a), :function(b, body)) => a == b and identical(body, before[at])
-    (:apply, :apply(a, b)) | (:pair, :pair(a, b)) =>
-      identical(a, before[at]) and identical(b, before[at + 1])
-    (:first, :first(a)) | (:second, :second(a)) => identical(a, before[at])
-    else => false
-  }
+  @track(heap).is_written(
+    @tasks,
+    @builder.results[..@builder.results.size - 1],
+    cell,
+    @builder.results[@builder.results.size - 1].value,
+  )
 }
 
 proof fn Reader.has_built<C: Primitive>(self, earlier: Reader<C>, heap: Heap<C>) {
-  require earlier.is_on_track(heap), @has_popped(earlier), identical(@terms, earlier.terms)
-  require earlier.tasks.last() is some(:build(shape)) and shape.builds(earlier.results, @results)
-  require every name in earlier.scope.names {
-    @scope.names.has(name) or earlier.tasks[@tasks.size].ends(name)
+  require earlier.is_on_track(heap),
+    @has_popped(earlier),
+    identical(@builder.terms, earlier.builder.terms)
+  require earlier.tasks.last() is some(:build(shape))
+    and shape.builds(earlier.builder.results, @builder.results)
+  require every name in earlier.builder.scope.names {
+    @builder.scope.names.has(name) or earlier.tasks[@tasks.size].ends(name)
   }
 
   claim @is_on_track(heap)
 
   unfold earlier.is_tidy(heap)
   unfold @is_tidy(heap)
-  unfold earlier.track(heap).leads_on(earlier.tasks, earlier.results)
-  at = @results.size - 1
-  prove @track(heap).wanted(@tasks, @results[..at]) is some(value)
+  unfold earlier.track(heap).leads_on(earlier.tasks, earlier.builder.results)
+  at = @builder.results.size - 1
+  prove @track(heap).wanted(@tasks, @builder.results[..at]) is some(value)
     and heap.rules().is_value(value)
-    and heap.rules().has_normal_parts(value, @results[at].value, heap.program.globals())
-  if @track(heap).wanted(@tasks, @results[..at]) is some(value) {
-    heap.rules().puts_together(value, @results[at].value, heap.program.globals())
+    and heap.rules().has_normal_parts(value, @builder.results[at].value, heap.program.globals())
+  if @track(heap).wanted(@tasks, @builder.results[..at]) is some(value) {
+    heap.rules().puts_together(value, @builder.results[at].value, heap.program.globals())
   }
 
-  @track(heap).takes(@tasks, @results)
+  @track(heap).takes(@tasks, @builder.results)
 }
 
 // Whether it's `earlier` with one more result, for a value that has no parts or was met before.
@@ -293,9 +291,9 @@ spec fn Reader.has_result<C: Primitive>(
   heap: Heap<C>,
   cell: CellId,
 ) -> Bool {
-  answer = @results.last() else return false
-  identical(@results[..@results.size - 1], earlier.results)
-    and if earlier.terms.get(cell) is some(term) {
+  answer = @builder.results.last() else return false
+  identical(@builder.results[..@builder.results.size - 1], earlier.builder.results)
+    and if earlier.builder.terms.get(cell) is some(term) {
       identical(answer, term) and @tasks == earlier.tasks
     } else {
       @tasks == earlier.tasks + [:remember(cell)]
@@ -311,7 +309,7 @@ spec fn Reader.has_plan<C: Primitive>(
   cell: CellId,
 ) -> Bool {
   started = earlier.tasks + [:remember(cell)]
-  identical(@results, earlier.results) and match heap.at(cell) {
+  identical(@builder.results, earlier.builder.results) and match heap.at(cell) {
     :pair(a, b) => @tasks == started + [:build(:pair), :read(b), :read(a)]
     :applied(a, b, _) => @tasks == started + [:build(:apply), :read(b), :read(a)]
     :first_of(a) => @tasks == started + [:build(:first), :read(a)]
@@ -332,14 +330,14 @@ spec fn Reader.has_entered<C: Primitive>(
     @tasks[min(earlier.tasks.size, @tasks.size)..] else return false
   again == cell
     and @tasks[..earlier.tasks.size] == earlier.tasks
-    and identical(@results, earlier.results)
-    and not earlier.scope.names.has(name)
+    and identical(@builder.results, earlier.builder.results)
+    and not earlier.builder.scope.names.has(name)
     and not heap.program.globals().has(name)
-    and @scope.names.has(name)
-    and (every other in earlier.scope.names { @scope.names.has(other) })
+    and @builder.scope.names.has(name)
+    and (every other in earlier.builder.scope.names { @builder.scope.names.has(other) })
     and heap.stands_for(body, inside.given([:parameter(name)], 0))
-    and every other, term in @terms {
-      identical(some(term), earlier.terms.get(other))
+    and every other, term in @builder.terms {
+      identical(some(term), earlier.builder.terms.get(other))
         or (heap.stands_for(other, :parameter(name))
           and term.value is :name(written)
           and written == name)
@@ -357,14 +355,14 @@ proof fn Reader.has_written<C: Primitive>(
   require @is_set_up_as(earlier), identical(@subject, earlier.subject)
   require @has_entered(earlier, heap, cell)
     or (identical(heap, before)
-      and identical(@terms, earlier.terms)
-      and identical(@scope, earlier.scope)
+      and identical(@builder.terms, earlier.builder.terms)
+      and identical(@builder.scope, earlier.builder.scope)
       and (@has_result(earlier, heap, cell) or @has_plan(earlier, heap, cell)))
   claim @is_on_track(heap)
 
   unfold earlier.is_tidy(before)
   if @has_entered(earlier, heap, cell) {
-    @track(heap).wants_the_same(@track(before), earlier.tasks, earlier.results)
+    @track(heap).wants_the_same(@track(before), earlier.tasks, earlier.builder.results)
     @goes_inside(earlier, heap, cell)
   } else if @has_plan(earlier, heap, cell) {
     @goes_to_parts(earlier, heap, cell)
@@ -376,13 +374,13 @@ proof fn Reader.has_written<C: Primitive>(
 proof fn Reader.goes_on<C: Primitive>(self, earlier: Reader<C>, heap: Heap<C>, cell: CellId) {
   require earlier.is_at(heap, cell), @has_result(earlier, heap, cell), @is_set_up_as(earlier)
   require identical(@subject, earlier.subject),
-    identical(@terms, earlier.terms),
-    identical(@scope, earlier.scope)
+    identical(@builder.terms, earlier.builder.terms),
+    identical(@builder.scope, earlier.builder.scope)
   claim @is_on_track(heap)
 
-  answer = @results[@results.size - 1].value
-  if earlier.terms.has(cell) {
-    @track(heap).is_written(@tasks, earlier.results, cell, answer)
+  answer = @builder.results[@builder.results.size - 1].value
+  if earlier.builder.terms.has(cell) {
+    @track(heap).is_written(@tasks, earlier.builder.results, cell, answer)
   } else {
     heap.rules().puts_together(heap.meaning(cell), answer, heap.program.globals())
   }
@@ -391,14 +389,17 @@ proof fn Reader.goes_on<C: Primitive>(self, earlier: Reader<C>, heap: Heap<C>, c
 proof fn Reader.goes_to_parts<C: Primitive>(self, earlier: Reader<C>, heap: Heap<C>, cell: CellId) {
   require earlier.is_at(heap, cell), @has_plan(earlier, heap, cell), @is_set_up_as(earlier)
   require identical(@subject, earlier.subject),
-    identical(@terms, earlier.terms),
-    identical(@scope, earlier.scope)
+    identical(@builder.terms, earlier.builder.terms),
+    identical(@builder.scope, earlier.builder.scope)
   claim @is_on_track(heap)
 
   heap.look_at(cell)
   size = earlier.tasks.size
   prove @tasks[..size] == earlier.tasks
-  prove identical(@track(heap).wanted(@tasks[..size + 1], @results), some(heap.meaning(cell)))
+  prove identical(
+    @track(heap).wanted(@tasks[..size + 1], @builder.results),
+    some(heap.meaning(cell)),
+  )
   prove @is_tidy(heap)
 }
 
@@ -418,7 +419,7 @@ proof fn Reader.goes_inside<C: Primitive>(self, earlier: Reader<C>, heap: Heap<C
     }
 
     heap.rules().reduces(:parameter(name))
-    prove every _, term in @terms {
+    prove every _, term in @builder.terms {
       if term.value is :name(written) and written == name {
         is_normal(heap, :parameter(name), term.value)
       }
@@ -438,15 +439,15 @@ spec fn Reader.has_named<C: Primitive>(
 ) -> Bool {
   earlier.has_popped(self)
     and heap.stands_for(parameter, :parameter(name))
-    and not earlier.scope.names.has(name)
+    and not earlier.builder.scope.names.has(name)
     and not heap.program.globals().has(name)
-    and @scope.names.has(name)
-    and (every other in earlier.scope.names { @scope.names.has(other) })
-    and every cell, term in @terms {
+    and @builder.scope.names.has(name)
+    and (every other in earlier.builder.scope.names { @builder.scope.names.has(other) })
+    and every cell, term in @builder.terms {
       if cell == parameter {
         term.value is :name(written) and written == name
       } else {
-        identical(some(term), earlier.terms.get(cell))
+        identical(some(term), earlier.builder.terms.get(cell))
       }
     }
 }
