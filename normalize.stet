@@ -11,9 +11,10 @@ import ./core/job { Job }
 import ./core/machine { Machine }
 import ./core/meaning { Plain, Rules, plain }
 import ./core/names
+import ./core/normalizer { Normalizer }
+import ./core/outermost { Outermost }
 import ./core/primitive
 import ./core/program { Choice, Library }
-import ./core/reader { Reach, Reader }
 import ./core/term
 
 // Build one with the functions below, and take it apart by matching the cases with the same names.
@@ -106,7 +107,10 @@ pub type Fuel = job.Fuel
 pub type Outcome<Answer> = job.Outcome<Answer>
 
 // A job whose answer is a term. It's plain data, so a copy carries on independently.
-pub type Evaluation<C: Primitive> { job: Job<C, Term<C>, Reader<C>> }
+pub type Evaluation<C: Primitive> { job: FormJob<C> }
+
+type FormJob<C: Primitive> = normal(NormalJob<C>) | outermost(Job<C, Term<C>, Outermost<C>>)
+type NormalJob<C: Primitive> = Job<C, Term<C>, Normalizer<C>>
 
 // Starts to reduce a term until its outermost form is known: a function, a pair, a constant, or
 // something that's stuck. Its parts are left as they stand then.
@@ -117,9 +121,11 @@ pub fn Definitions.outermost_form(
   take only: Names? = none,
   take except: Names = Names.new(),
 ) -> Evaluation<C> {
-  claim identical(result.job.machine.program.unfolding, Choice { unfold, only, except })
+  claim identical(result.rules(), @rules(Choice { unfold, only, except }))
 
-  @evaluation(subject, Choice { unfold, only, except }, :outermost)
+  var machine = Machine.new(@library, Choice { unfold, only, except })
+  root = machine.load(subject)
+  Evaluation { job: :outermost(Job.new(machine, Outermost<C>.evaluating(root))) }
 }
 
 // Starts to reduce a term everywhere, including inside its functions and pairs.
@@ -130,20 +136,10 @@ pub fn Definitions.normal_form(
   take only: Names? = none,
   take except: Names = Names.new(),
 ) -> Evaluation<C> {
-  claim identical(result.job.machine.program.unfolding, Choice { unfold, only, except })
   claim result.is_on_track() and identical(result.rules(), @rules(Choice { unfold, only, except }))
-  claim identical(result.job.goal.subject, plain(subject, []))
+  claim identical(result.subject(), plain(subject, []))
 
-  @evaluation(subject, Choice { unfold, only, except }, :everywhere)
-}
-
-fn Definitions.evaluation(
-  self,
-  take subject: Term<C>,
-  take choice: Choice,
-  reach: Reach,
-) -> Evaluation<C> {
-  var machine = Machine.new(@library, choice)
+  var machine = Machine.new(@library, Choice { unfold, only, except })
   spec term = subject
   root = machine.load(subject)
   prove plain(term, []).has_no_parameters() by {
@@ -152,27 +148,40 @@ fn Definitions.evaluation(
     }
   }
 
-  goal = Reader<C>.new(root, reach, proof_only(machine.heap.meaning(root)))
-  Evaluation { job: Job.new(machine, goal) }
+  goal = Normalizer.new(machine, root)
+  Evaluation { job: :normal(Job.new(machine, goal)) }
 }
 
 // Takes at most `fuel` more steps. If that's not enough it returns `:undecided`, and the next call
 // carries on from there. Once the job is done, each call returns the same answer for no fuel.
 pub fn Evaluation.run(edit self, fuel: Fuel) -> Outcome<Term<C>> {
-  claim @job.has_run(old @job, fuel, result)
-  claim if (old self).is_on_track() {
-    @carries_on(old self)
-      and if result is :done(answer) { is_normal_form(@rules(), @job.goal.subject, answer) }
-  } by {
-    (old self).stays_on_track(fuel)
-    @job.goal.is_right(@job.machine.heap)
+  claim match (old @job, @job) {
+    (:normal(before), :normal(after)) => after.has_run(before, fuel, result)
+    (:outermost(before), :outermost(after)) => after.has_run(before, fuel, result)
+    else => false
   }
 
-  @job.run(fuel)
+  claim if (old self).is_on_track() {
+    @carries_on(old self)
+      and if result is :done(answer) { is_normal_form(@rules(), @subject(), answer) }
+  } by {
+    if old @job is :normal(before) { stays_on_track(before, fuel) }
+    if @job is :normal(after) { after.goal.is_right(after.machine.heap) }
+  }
+
+  match edit @job {
+    :normal(job) => job.run(fuel)
+    :outermost(job) => job.run(fuel)
+  }
 }
 
 // The fuel that all of its runs have used.
-pub fn Evaluation.steps(self) -> Int { @job.steps }
+pub fn Evaluation.steps(self) -> Int {
+  match @job {
+    :normal(job) => job.steps
+    :outermost(job) => job.steps
+  }
+}
 
 // `:same` or `:different`.
 pub type Verdict = comparer.Verdict

@@ -23,8 +23,8 @@ test "collecting after every step changes nothing" (seed: u32) {
   for _ in 0..10 {
     World { definitions, unfold, .. } = sampler.world()
     term = sampler.term()
-    expect_same_when_collected(definitions.normal_form(term, unfold).job)
-    expect_same_when_collected(definitions.outermost_form(term, unfold).job)
+    expect_same_form_when_collected(definitions.normal_form(term, unfold))
+    expect_same_form_when_collected(definitions.outermost_form(term, unfold))
     expect_same_when_collected(definitions.compare(term, sampler.nearly(term), unfold).job)
   }
 }
@@ -34,7 +34,7 @@ test "collecting after every step changes nothing in values that contain themsel
   for _ in 0..5 {
     definitions = sampler.knotted_world().definitions
     text = sampler.knotted_text()
-    expect_same_when_collected(definitions.outermost_form(parsed(text)).job)
+    expect_same_form_when_collected(definitions.outermost_form(parsed(text)))
     expect_same_when_collected(definitions.compare(parsed(text), parsed(twin(text))).job)
   }
 }
@@ -42,7 +42,7 @@ test "collecting after every step changes nothing in values that contain themsel
 test "collecting after every step changes nothing in values that contain each other" (seed: u32) {
   var sampler = Sampler.new(seed)
   (world, text) = sampler.linked_world(1 + sampler.below(4))
-  expect_same_when_collected(world.definitions.outermost_form(parsed(text)).job, fuel: 2000)
+  expect_same_form_when_collected(world.definitions.outermost_form(parsed(text)), fuel: 2000)
 }
 
 test "collecting after every step changes no piece that differs" (seed: u32) {
@@ -67,6 +67,13 @@ fn expect_same_pieces_when_collected<C: Primitive>(start: Comparison<C>) {
   }
 
   expect collected.difference() == left_alone.difference()
+}
+
+fn expect_same_form_when_collected<C: Primitive>(start: Evaluation<C>, fuel: Fuel = 500) {
+  match start.job {
+    :normal(job) => expect_same_when_collected(job, fuel)
+    :outermost(job) => expect_same_when_collected(job, fuel)
+  }
 }
 
 fn expect_same_when_collected<C: Primitive, Answer: Owned + Copy + Equal, G: job.Goal<C, Answer>>(

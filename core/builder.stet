@@ -25,6 +25,13 @@ pub fn Builder.enter<C: Primitive>(
   edit machine: Machine<C>,
   function: CodeId,
 ) -> (Text, CellId) {
+  claim machine.heap.extends(old machine.heap) and machine.program.follows(old machine.program)
+  claim machine.is_idle() == (old machine).is_idle()
+    and if (old machine).is_sound() { machine.is_sound() }
+
+  // The parameter's name is that of no global, and of no function that's still being written.
+  claim @has_named(old self, machine.heap, result.1, result.0)
+
   wanted = machine.program.function(function).parameter
   name = @scope.enter(wanted, machine.program.library, text => machine.program.has_global(text))
   parameter = machine.add_parameter(none, proof_only(name))
@@ -32,7 +39,7 @@ pub fn Builder.enter<C: Primitive>(
   (name, parameter)
 }
 
-pub fn Builder.build(edit self, take shape: Shape) {
+pub inline fn Builder.build(edit self, take shape: Shape) {
   last = @pop_result()
   term: Term<C> = match take shape {
     :function(parameter) => {
@@ -45,8 +52,10 @@ pub fn Builder.build(edit self, take shape: Shape) {
     :second => :second(last)
   }
 
-  @results.push(Frozen.of(term))
+  @add(term)
 }
+
+pub fn Builder.add(edit self, take term: Term<C>) { @results.push(Frozen.of(term)) }
 
 pub fn Builder.pop_result(edit self) -> Frozen<Term<C>> {
   @results.pop() else panic("a shape's parts are written before it's built")
@@ -60,6 +69,28 @@ pub fn Builder.forget_freed<C: Primitive>(edit self, heap: Heap<C>) {
 }
 
 // The rest is only for proofs.
+
+// Whether it's `earlier` with a new name in scope, whose cell is `parameter`.
+spec fn Builder.has_named<C: Primitive>(
+  self,
+  earlier: Builder<C>,
+  heap: Heap<C>,
+  parameter: CellId,
+  name: Text,
+) -> Bool {
+  heap.stands_for(parameter, :parameter(name))
+    and not earlier.scope.names.has(name)
+    and not heap.program.globals().has(name)
+    and @scope.names.has(name)
+    and (every other in earlier.scope.names { @scope.names.has(other) })
+    and every cell, term in @terms {
+      if cell == parameter {
+        term.value is :name(written) and written == name
+      } else {
+        identical(some(term), earlier.terms.get(cell))
+      }
+    }
+}
 
 // Whether `after` is `before` with its last results put together in this shape.
 pub spec fn Shape.builds<C: Owned>(

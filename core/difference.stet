@@ -1,11 +1,13 @@
-// Writes out the two pieces at which a comparison stopped.
+// Writes out the two pieces at which a comparison stopped, and holds them to any limit.
 
 import ./comparer { Comparer }
 import ./heap { CellId }
+import ./job { Goal }
 import ./machine { Machine }
 import ./primitive { Primitive }
 import ./program { CodeId }
-import ./reader { Reader }
+import ./quoter { Quoter }
+import ./scope { Scope }
 import ./term { PartLimit, Term }
 
 pub data Difference<C: Owned> {
@@ -62,13 +64,43 @@ fn written<C: Primitive>(
   functions: [CodeId],
   limit: PartLimit?,
 ) -> Difference<C>? {
-  reader = Reader.inside(machine, functions)
+  claim if result is some(found) { machine.program.library.defines_none_of(found.parameters) }
 
-  // Writing a function adds to the heap, and the comparison has to stay as it is.
+  var scope = Scope.new(), parameters = List<Text>()
+  program = machine.program
+  for function in functions {
+    // A piece is shown without these functions, so even an unused definition's name would mislead.
+    wanted = program.function(function).parameter
+    parameters.push(
+      scope.enter(
+        wanted,
+        program.library,
+        text => program.has_global(text) or program.library.defines(text),
+      )
+    )
+  }
+
+  // Quoting a function adds to the heap, and the comparison has to stay as it is.
   var scratch = copy machine
   Difference {
-    left: try reader.quoted(edit scratch, pieces.0, limit),
-    right: try reader.quoted(edit scratch, pieces.1, limit),
-    parameters: reader.around,
+    left: try piece(edit scratch, pieces.0, scope, limit),
+    right: try piece(edit scratch, pieces.1, scope, limit),
+    parameters,
+  }
+}
+
+// Giving up early limits what a refusal costs. A piece that's returned may still be over the limit,
+// so `found_within` counts it exactly.
+fn piece<C: Primitive>(
+  edit machine: Machine<C>,
+  value: CellId,
+  take scope: Scope,
+  limit: PartLimit?,
+) -> Term<C>? {
+  var quoter = Quoter<C>.new(value, scope)
+  loop {
+    quoter.step(edit machine)
+    if limit is some(most) and quoter.least_parts > most { return none }
+    if quoter.answer() is some(term) { return term }
   }
 }

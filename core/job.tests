@@ -1,8 +1,9 @@
 import sim
 import ../tests/constants { Constant, parsed }
 import ./comparer { Comparer, Verdict }
+import ./normalizer { Normalizer }
+import ./outermost { Outermost }
 import ./program { Choice, Library }
-import ./reader { Reach, Reader }
 import ./term { Term }
 
 type ComparisonJob = Job<Constant, Verdict, Comparer<Constant>>
@@ -14,13 +15,21 @@ fn comparing(take library: Library<Constant>, left: Str, right: Str) -> Comparis
   Job.new(machine, goal)
 }
 
-type ReadingJob = Job<Constant, Term<Constant>, Reader<Constant>>
+type NormalJob = Job<Constant, Term<Constant>, Normalizer<Constant>>
 
-fn reading(take library: Library<Constant>, text: Str, reach: Reach) -> ReadingJob {
+fn normalizing(take library: Library<Constant>, text: Str) -> NormalJob {
   var machine = Machine.new(library, Choice {})
   root = machine.load(parsed(text))
-  goal = Reader<Constant>.new(root, reach, proof_only(machine.heap.meaning(root)))
+  goal = Normalizer.new(machine, root)
   Job.new(machine, goal)
+}
+
+type OutermostJob = Job<Constant, Term<Constant>, Outermost<Constant>>
+
+fn finding_outermost(take library: Library<Constant>, text: Str) -> OutermostJob {
+  var machine = Machine.new(library, Choice {})
+  root = machine.load(parsed(text))
+  Job.new(machine, Outermost<Constant>.evaluating(root))
 }
 
 test "comparing two endless streams doesn't fill the heap" {
@@ -85,7 +94,7 @@ test "fuel limits the work of a normal form's collections" {
     parsed(each(`\n. (n, endless (add n 1))`, `\n. \x. endless (x, n)`)),
     100,
   )
-  var job = reading(library, "endless 0", :everywhere)
+  var job = normalizing(library, "endless 0")
   job.expect_cheap_collections()
 }
 
@@ -137,9 +146,9 @@ test "whatever work is pending, the next collection waits in proportion to it" {
   library.define("f", :function("x", Frozen.of(body)), 3 * depth)
   library.define("wait", parsed(`\x. x`), 100, [0])
 
-  var normal_form = reading(library, "f 0", :everywhere)
+  var normal_form = normalizing(library, "f 0")
   normal_form.expect_to_wait_by_what_it_holds(3 * depth)
-  var outermost_form = reading(library, "f", :outermost)
+  var outermost_form = finding_outermost(library, "f")
   outermost_form.expect_to_wait_by_what_it_holds(depth)
   var comparison = comparing(library, "f 0", "f 1")
   comparison.expect_to_wait_by_what_it_holds(3 * depth)

@@ -1,9 +1,9 @@
-// Chooses names for the parameters of a term that's being read back.
+// Chooses names for the parameters of a term that's being written.
 
 import ./program { Library }
 
 pub type Scope {
-  // The parameters around the part that's being read.
+  // The parameters around the part that's being written, with the outermost first.
   pub readonly names: Set<Text> = Set(),
   // The last number that was put after each name. It never goes down, so that a million nested
   // parameters with one name don't each search from 1.
@@ -37,6 +37,10 @@ pub fn Scope.enter<C: Owned>(
   name
 }
 
+// The parameter of the function that has `depth` others around it.
+pub fn Scope.name_at(self, depth: u32) -> Str { @names.key_at(depth) }
+
+// Removes the innermost parameter, which leaves the others in order.
 pub fn Scope.leave(edit self, name: Str) {
   claim every other: Text {
     @names.has(other) == ((old @names).has(other) and other != name)

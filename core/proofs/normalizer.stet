@@ -1,19 +1,17 @@
 // Why a normal form is the one that substituting by hand would give, with nothing captured.
 
-part of reader
+part of normalizer
 
-spec fn Reader.track<C: Primitive>(self, heap: Heap<C>) -> Track<C> {
+spec fn Normalizer.track<C: Primitive>(self, heap: Heap<C>) -> Track<C> {
   Track { heap, subject: @subject }
 }
 
 // What holds of each task and each remembered term.
-spec fn Reader.is_tidy<C: Primitive>(self, heap: Heap<C>) -> Bool {
+spec fn Normalizer.is_tidy<C: Primitive>(self, heap: Heap<C>) -> Bool {
   opaque
 
   tasks = @tasks
-  @reach is :everywhere
-    and @around.size == 0
-    and are_held(heap, tasks)
+  are_held(heap, tasks)
     and are_in_scope(heap, tasks, @builder.scope.names)
     and every cell, term in @builder.terms {
       heap.holds(cell) and is_normal(heap, heap.meaning(cell), term.value)
@@ -26,18 +24,14 @@ spec fn is_normal<C: Primitive>(heap: Heap<C>, term: Plain<C>, answer: Term<C>) 
 
 spec fn are_held<C: Primitive>(heap: Heap<C>, tasks: [Task]) -> Bool {
   every task in tasks {
-    match task {
-      :read(cell) | :remember(cell) => heap.holds(cell)
-      :build(_) => true
-      else => false
-    }
+    if task is :normalize(cell) | :remember(cell) { heap.holds(cell) }
   }
 }
 
-// Whether each parameter that a cell mentions is in scope now, and will be when the cell is read.
+// Whether each parameter that a cell mentions is in scope now, and will be when its turn comes.
 spec fn are_in_scope<C: Primitive>(heap: Heap<C>, tasks: [Task], names: Set<Text>) -> Bool {
   every at, task in tasks {
-    if task is :read(cell) {
+    if task is :normalize(cell) {
       every name: Text {
         if heap.meaning(cell).has_parameter(name) {
           names.has(name) and every later in at..tasks.size { not tasks[later].ends(name) }
@@ -73,12 +67,11 @@ spec fn Track.wanted(self, tasks: [Task], results: [Frozen<Term<C>>]) -> Plain<C
       if is_normal(@heap, left, done.value) { right } else { none }
     }
     :build(shape) => @inside(shape, try @wanted(below, results))
-    :read(cell) => {
+    :normalize(cell) => {
       build = try below.last()
       (left, right) = try @halves(build, try @wanted(below[..below.size - 1], results))
       if identical(right, @heap.meaning(cell)) { left } else { none }
     }
-    else => none
   }
 }
 
@@ -103,11 +96,12 @@ spec fn Track.inside(self, shape: Shape, value: Plain<C>) -> Plain<C>? {
   }
 }
 
-// Whether the top task reads the term that's wanted, or else the last result is its normal form.
+// Whether the top task normalizes the term that's wanted, or else the last result is its normal
+// form.
 spec fn Track.leads_on(self, tasks: [Task], results: [Frozen<Term<C>>]) -> Bool {
   opaque
 
-  if tasks.last() is some(:read(cell)) {
+  if tasks.last() is some(:normalize(cell)) {
     identical(@wanted(tasks[..tasks.size - 1], results), some(@heap.meaning(cell)))
   } else {
     results.size > 0
@@ -129,7 +123,7 @@ spec fn Track.is_like(self, earlier: Track<C>, tasks: [Task]) -> Bool {
   identical(@subject, earlier.subject)
     and @heap.program.follows(earlier.heap.program)
     and every task in tasks {
-      if task is :read(cell) | :remember(cell) {
+      if task is :normalize(cell) | :remember(cell) {
         identical(@heap.meaning(cell), earlier.heap.meaning(cell))
       }
     }
@@ -157,12 +151,12 @@ proof fn Track.still_leads_on(self, earlier: Track<C>, tasks: [Task], results: [
   if tasks.size > 0 { @wants_the_same(earlier, tasks[..tasks.size - 1], results) }
 }
 
-spec fn Reader.can_write<C: Primitive>(self, machine: Machine<C>, cell: CellId) -> Bool {
+spec fn Normalizer.can_write<C: Primitive>(self, machine: Machine<C>, cell: CellId) -> Bool {
   machine.is_sound() and machine.is_idle() and @is_at(machine.heap, cell)
 }
 
 // Whether the next thing to do is to write this value.
-spec fn Reader.is_at<C: Primitive>(self, heap: Heap<C>, cell: CellId) -> Bool {
+spec fn Normalizer.is_at<C: Primitive>(self, heap: Heap<C>, cell: CellId) -> Bool {
   @is_tidy(heap)
     and heap.holds_value(cell)
     and heap.is_sound()
@@ -191,8 +185,8 @@ proof fn Track.is_written(
   }
 }
 
-// The machine's own steps don't put a reader off its track, but more code could use more names.
-pub proof fn Reader.follows_heap<C: Primitive>(self, before: Heap<C>, after: Heap<C>) {
+// The machine's own steps don't put a normalizer off its track, but more code could use more names.
+pub proof fn Normalizer.follows_heap<C: Primitive>(self, before: Heap<C>, after: Heap<C>) {
   require @is_on_track(before), after.preserves(before)
   claim if @is_new() or after.program.follows(before.program) { @is_on_track(after) }
 
@@ -201,21 +195,16 @@ pub proof fn Reader.follows_heap<C: Primitive>(self, before: Heap<C>, after: Hea
   } else if @is_new() {}
 }
 
-spec fn Reader.is_set_up_as(self, earlier: Reader<C>) -> Bool {
-  @reach == earlier.reach and @around == earlier.around
-}
-
 // Whether it's `earlier` with its top task popped.
-spec fn Reader.has_popped(self, earlier: Reader<C>) -> Bool {
+spec fn Normalizer.has_popped(self, earlier: Normalizer<C>) -> Bool {
   earlier.tasks.size > 0
     and @tasks == earlier.tasks[..earlier.tasks.size - 1]
-    and @is_set_up_as(earlier)
     and identical(@subject, earlier.subject)
 }
 
-proof fn Reader.has_read<C: Primitive>(
+proof fn Normalizer.has_evaluated<C: Primitive>(
   self,
-  earlier: Reader<C>,
+  earlier: Normalizer<C>,
   machine: Machine<C>,
   cell: CellId,
   value: CellId,
@@ -223,7 +212,8 @@ proof fn Reader.has_read<C: Primitive>(
   spec heap = machine.heap
 
   require machine.is_sound(), machine.is_idle(), earlier.is_on_track(heap), @has_popped(earlier)
-  require earlier.tasks.last() == :read(cell), identical(self, Reader { ..earlier, tasks: @tasks })
+  require earlier.tasks.last() == :normalize(cell),
+    identical(self, Normalizer { ..earlier, tasks: @tasks })
   require heap.holds_value(value), heap.rules().has_value(heap.meaning(cell), heap.meaning(value))
 
   claim @can_write(machine, value)
@@ -231,9 +221,9 @@ proof fn Reader.has_read<C: Primitive>(
   heap.rules().adds_no_parameter(heap.meaning(cell), heap.meaning(value))
 }
 
-proof fn Reader.has_remembered<C: Primitive>(
+proof fn Normalizer.has_remembered<C: Primitive>(
   self,
-  earlier: Reader<C>,
+  earlier: Normalizer<C>,
   heap: Heap<C>,
   cell: CellId,
 ) {
@@ -258,7 +248,7 @@ proof fn Reader.has_remembered<C: Primitive>(
   )
 }
 
-proof fn Reader.has_built<C: Primitive>(self, earlier: Reader<C>, heap: Heap<C>) {
+proof fn Normalizer.has_built<C: Primitive>(self, earlier: Normalizer<C>, heap: Heap<C>) {
   require earlier.is_on_track(heap),
     @has_popped(earlier),
     identical(@builder.terms, earlier.builder.terms)
@@ -285,9 +275,9 @@ proof fn Reader.has_built<C: Primitive>(self, earlier: Reader<C>, heap: Heap<C>)
 }
 
 // Whether it's `earlier` with one more result, for a value that has no parts or was met before.
-spec fn Reader.has_result<C: Primitive>(
+spec fn Normalizer.has_result<C: Primitive>(
   self,
-  earlier: Reader<C>,
+  earlier: Normalizer<C>,
   heap: Heap<C>,
   cell: CellId,
 ) -> Bool {
@@ -302,31 +292,31 @@ spec fn Reader.has_result<C: Primitive>(
 }
 
 // Whether it's `earlier` with the tasks for a value's parts.
-spec fn Reader.has_plan<C: Primitive>(
+spec fn Normalizer.has_plan<C: Primitive>(
   self,
-  earlier: Reader<C>,
+  earlier: Normalizer<C>,
   heap: Heap<C>,
   cell: CellId,
 ) -> Bool {
   started = earlier.tasks + [:remember(cell)]
   identical(@builder.results, earlier.builder.results) and match heap.at(cell) {
-    :pair(a, b) => @tasks == started + [:build(:pair), :read(b), :read(a)]
-    :applied(a, b, _) => @tasks == started + [:build(:apply), :read(b), :read(a)]
-    :first_of(a) => @tasks == started + [:build(:first), :read(a)]
-    :second_of(a) => @tasks == started + [:build(:second), :read(a)]
+    :pair(a, b) => @tasks == started + [:build(:pair), :normalize(b), :normalize(a)]
+    :applied(a, b, _) => @tasks == started + [:build(:apply), :normalize(b), :normalize(a)]
+    :first_of(a) => @tasks == started + [:build(:first), :normalize(a)]
+    :second_of(a) => @tasks == started + [:build(:second), :normalize(a)]
     else => false
   }
 }
 
 // Whether it's `earlier` with the tasks for a function's body, and a new name for its parameter.
-spec fn Reader.has_entered<C: Primitive>(
+spec fn Normalizer.has_entered<C: Primitive>(
   self,
-  earlier: Reader<C>,
+  earlier: Normalizer<C>,
   heap: Heap<C>,
   cell: CellId,
 ) -> Bool {
   :function(inside) = heap.meaning(cell) else return false
-  [:remember(again), :build(:function(name)), :read(body)] =
+  [:remember(again), :build(:function(name)), :normalize(body)] =
     @tasks[min(earlier.tasks.size, @tasks.size)..] else return false
   again == cell
     and @tasks[..earlier.tasks.size] == earlier.tasks
@@ -344,15 +334,15 @@ spec fn Reader.has_entered<C: Primitive>(
     }
 }
 
-proof fn Reader.has_written<C: Primitive>(
+proof fn Normalizer.has_written<C: Primitive>(
   self,
-  earlier: Reader<C>,
+  earlier: Normalizer<C>,
   before: Heap<C>,
   heap: Heap<C>,
   cell: CellId,
 ) {
   require earlier.is_at(before, cell), heap.extends(before), heap.is_sound()
-  require @is_set_up_as(earlier), identical(@subject, earlier.subject)
+  require identical(@subject, earlier.subject)
   require @has_entered(earlier, heap, cell)
     or (identical(heap, before)
       and identical(@builder.terms, earlier.builder.terms)
@@ -371,8 +361,13 @@ proof fn Reader.has_written<C: Primitive>(
   }
 }
 
-proof fn Reader.goes_on<C: Primitive>(self, earlier: Reader<C>, heap: Heap<C>, cell: CellId) {
-  require earlier.is_at(heap, cell), @has_result(earlier, heap, cell), @is_set_up_as(earlier)
+proof fn Normalizer.goes_on<C: Primitive>(
+  self,
+  earlier: Normalizer<C>,
+  heap: Heap<C>,
+  cell: CellId,
+) {
+  require earlier.is_at(heap, cell), @has_result(earlier, heap, cell)
   require identical(@subject, earlier.subject),
     identical(@builder.terms, earlier.builder.terms),
     identical(@builder.scope, earlier.builder.scope)
@@ -386,8 +381,13 @@ proof fn Reader.goes_on<C: Primitive>(self, earlier: Reader<C>, heap: Heap<C>, c
   }
 }
 
-proof fn Reader.goes_to_parts<C: Primitive>(self, earlier: Reader<C>, heap: Heap<C>, cell: CellId) {
-  require earlier.is_at(heap, cell), @has_plan(earlier, heap, cell), @is_set_up_as(earlier)
+proof fn Normalizer.goes_to_parts<C: Primitive>(
+  self,
+  earlier: Normalizer<C>,
+  heap: Heap<C>,
+  cell: CellId,
+) {
+  require earlier.is_at(heap, cell), @has_plan(earlier, heap, cell)
   require identical(@subject, earlier.subject),
     identical(@builder.terms, earlier.builder.terms),
     identical(@builder.scope, earlier.builder.scope)
@@ -403,8 +403,13 @@ proof fn Reader.goes_to_parts<C: Primitive>(self, earlier: Reader<C>, heap: Heap
   prove @is_tidy(heap)
 }
 
-proof fn Reader.goes_inside<C: Primitive>(self, earlier: Reader<C>, heap: Heap<C>, cell: CellId) {
-  require earlier.is_at(heap, cell), @has_entered(earlier, heap, cell), @is_set_up_as(earlier)
+proof fn Normalizer.goes_inside<C: Primitive>(
+  self,
+  earlier: Normalizer<C>,
+  heap: Heap<C>,
+  cell: CellId,
+) {
+  require earlier.is_at(heap, cell), @has_entered(earlier, heap, cell)
   require identical(@subject, earlier.subject)
   claim @is_on_track(heap)
 
@@ -427,27 +432,4 @@ proof fn Reader.goes_inside<C: Primitive>(self, earlier: Reader<C>, heap: Heap<C
   }
 
   prove @is_tidy(heap)
-}
-
-// Whether it's `earlier` with a new name in scope, whose cell is `parameter`.
-spec fn Reader.has_named<C: Primitive>(
-  self,
-  earlier: Reader<C>,
-  heap: Heap<C>,
-  parameter: CellId,
-  name: Text,
-) -> Bool {
-  earlier.has_popped(self)
-    and heap.stands_for(parameter, :parameter(name))
-    and not earlier.builder.scope.names.has(name)
-    and not heap.program.globals().has(name)
-    and @builder.scope.names.has(name)
-    and (every other in earlier.builder.scope.names { @builder.scope.names.has(other) })
-    and every cell, term in @builder.terms {
-      if cell == parameter {
-        term.value is :name(written) and written == name
-      } else {
-        identical(some(term), earlier.builder.terms.get(cell))
-      }
-    }
 }
