@@ -6,6 +6,7 @@ part core/proofs/jobs
 
 import ./core/comparer { Comparer }
 import ./core/difference
+import ./core/folding { Folding }
 import ./core/heap { Heap }
 import ./core/job { Job }
 import ./core/machine { Machine }
@@ -14,7 +15,7 @@ import ./core/names
 import ./core/normalizer { Normalizer }
 import ./core/outermost { Outermost }
 import ./core/primitive
-import ./core/program { Choice, Library }
+import ./core/program { Library }
 import ./core/term
 
 // Build one with the functions below, and take it apart by matching the cases with the same names.
@@ -55,7 +56,7 @@ pub type PartLimit = term.PartLimit
 
 // Which definitions a job may unfold: `:all`, `:only(names)` or `:except(names)`. Each job has its
 // own copy of the Set, so use Names if there are many.
-pub type Unfolding = program.Unfolding
+pub type Unfolding = folding.Unfolding
 
 // A set of names, with `new`, `add` and `has`, to give a job as its `only` or its `except`. Jobs
 // and copies share it, and none of them sees a name that's added later.
@@ -114,6 +115,8 @@ type NormalJob<C: Primitive> = Job<C, Term<C>, Normalizer<C>>
 
 // Starts to reduce a term until its outermost form is known: a function, a pair, a constant, or
 // something that's stuck. Its parts are left as they stand then.
+//
+// `unfold`, `only` and `except` keep definitions folded, as they do for `normal_form`.
 pub fn Definitions.outermost_form(
   self,
   take subject: Term<C>,
@@ -121,14 +124,20 @@ pub fn Definitions.outermost_form(
   take only: Names? = none,
   take except: Names = Names.new(),
 ) -> Evaluation<C> {
-  claim identical(result.rules(), @rules(Choice { unfold, only, except }))
+  claim identical(result.rules(), @rules(unfold, only, except))
 
-  var machine = Machine.new(@library, Choice { unfold, only, except })
+  var machine = Machine.new(@library, Folding { unfold, only, except })
   root = machine.load(subject)
   Evaluation { job: :outermost(Job.new(machine, Outermost<C>.evaluating(root))) }
 }
 
 // Starts to reduce a term everywhere, including inside its functions and pairs.
+//
+// Every definition may be replaced with its body, unless one of the last three arguments keeps it
+// folded. It's then treated as an unknown.
+// - `unfold` chooses by a Set, as `:only(set)` or `:except(set)`, which the job copies.
+// - `only` keeps folded every name that it doesn't have.
+// - `except` keeps folded every name that it has.
 pub fn Definitions.normal_form(
   self,
   take subject: Term<C>,
@@ -136,10 +145,10 @@ pub fn Definitions.normal_form(
   take only: Names? = none,
   take except: Names = Names.new(),
 ) -> Evaluation<C> {
-  claim result.is_on_track() and identical(result.rules(), @rules(Choice { unfold, only, except }))
+  claim result.is_on_track() and identical(result.rules(), @rules(unfold, only, except))
   claim identical(result.subject(), plain(subject, []))
 
-  var machine = Machine.new(@library, Choice { unfold, only, except })
+  var machine = Machine.new(@library, Folding { unfold, only, except })
   spec term = subject
   root = machine.load(subject)
   prove plain(term, []).has_no_parameters() by {
@@ -191,6 +200,8 @@ pub type Comparison<C: Primitive> { job: Job<C, Verdict, Comparer<C>> }
 
 // Starts to compare two terms, from the outside in and from left to right, as far as their first
 // difference. The names of parameters don't matter.
+//
+// `unfold`, `only` and `except` keep definitions folded, as they do for `normal_form`.
 pub fn Definitions.compare(
   self,
   take left: Term<C>,
@@ -199,12 +210,11 @@ pub fn Definitions.compare(
   take only: Names? = none,
   take except: Names = Names.new(),
 ) -> Comparison<C> {
-  claim identical(result.job.machine.program.unfolding, Choice { unfold, only, except })
   claim if (left, right) is (:name(a), :name(b)) and a == b { result.job.goal.has_only_one_cell() }
-  claim result.is_on_track() and identical(result.rules(), @rules(Choice { unfold, only, except }))
+  claim result.is_on_track() and identical(result.rules(), @rules(unfold, only, except))
   claim identical(result.job.goal.terms, (plain(left, []), plain(right, [])))
 
-  var machine = Machine.new(@library, Choice { unfold, only, except })
+  var machine = Machine.new(@library, Folding { unfold, only, except })
   (left_cell, right_cell) = (machine.load(left), machine.load(right))
   goal = Comparer.new(machine, left_cell, right_cell)
   Comparison { job: Job.new(machine, goal) }
@@ -259,8 +269,9 @@ pub fn Comparison.difference_within(self, limit: PartLimit) -> Difference<C>? fa
 
 // The rest is only for proofs. See proved.stet.
 
-spec fn Definitions.rules(self, choice: Choice) -> Rules<C> {
-  Rules { library: @library, unfolding: choice }
+// The rules of a job that starts with these three arguments.
+spec fn Definitions.rules(self, unfold: Unfolding, only: Names?, except: Names) -> Rules<C> {
+  Rules { library: @library, folding: Folding { unfold, only, except } }
 }
 
 pub spec fn Definitions.defines_none_of(self, titles: [Text]) -> Bool {
@@ -275,19 +286,10 @@ pub spec fn Definitions.has_normal_form(
   subject: Term<C>,
   answer: Term<C>,
   unfold: Unfolding,
-) -> Bool {
-  @has_normal_form_with(subject, answer, unfold, none, Names.new())
-}
-
-pub spec fn Definitions.has_normal_form_with(
-  self,
-  subject: Term<C>,
-  answer: Term<C>,
-  unfold: Unfolding,
   only: Names?,
   except: Names,
 ) -> Bool {
-  is_normal_form(@rules(Choice { unfold, only, except }), plain(subject, []), answer)
+  is_normal_form(@rules(unfold, only, except), plain(subject, []), answer)
 }
 
 spec fn is_normal_form<C: Primitive>(rules: Rules<C>, subject: Plain<C>, answer: Term<C>) -> Bool {
@@ -295,11 +297,7 @@ spec fn is_normal_form<C: Primitive>(rules: Rules<C>, subject: Plain<C>, answer:
 }
 
 // Whether reducing two terms by hand, piece by piece, would ever find a difference.
-pub spec fn Definitions.differ(self, left: Term<C>, right: Term<C>, unfold: Unfolding) -> Bool {
-  @differ_with(left, right, unfold, none, Names.new())
-}
-
-pub spec fn Definitions.differ_with(
+pub spec fn Definitions.differ(
   self,
   left: Term<C>,
   right: Term<C>,
@@ -307,5 +305,5 @@ pub spec fn Definitions.differ_with(
   only: Names?,
   except: Names,
 ) -> Bool {
-  @rules(Choice { unfold, only, except }).differ(plain(left, []), plain(right, []))
+  @rules(unfold, only, except).differ(plain(left, []), plain(right, []))
 }

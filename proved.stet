@@ -19,7 +19,7 @@ pub fn normal_forms_are_right<C: Primitive>(
   outcome = job.run(fuel)
   proof_only(
     if outcome is :done(answer) {
-      definitions.has_normal_form_with(subject, answer, unfold, only, except)
+      definitions.has_normal_form(subject, answer, unfold, only, except)
     }
   )
 }
@@ -39,7 +39,7 @@ pub fn no_difference_is_missed<C: Primitive>(
   var job = definitions.compare(left, right, unfold, only, except)
   outcome = job.run(fuel)
   proof_only(
-    if definitions.differ_with(left, right, unfold, only, except) { outcome is not :done(:same) }
+    if definitions.differ(left, right, unfold, only, except) { outcome is not :done(:same) }
   )
 }
 

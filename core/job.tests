@@ -1,15 +1,16 @@
 import sim
 import ../tests/constants { Constant, parsed }
 import ./comparer { Comparer, Verdict }
+import ./folding { Folding }
 import ./normalizer { Normalizer }
 import ./outermost { Outermost }
-import ./program { Choice, Library }
+import ./program { Library }
 import ./term { Term }
 
 type ComparisonJob = Job<Constant, Verdict, Comparer<Constant>>
 
 fn comparing(take library: Library<Constant>, left: Str, right: Str) -> ComparisonJob {
-  var machine = Machine.new(library, Choice {})
+  var machine = Machine.new(library, Folding {})
   (left_cell, right_cell) = (machine.load(parsed(left)), machine.load(parsed(right)))
   goal = Comparer.new(machine, left_cell, right_cell)
   Job.new(machine, goal)
@@ -18,7 +19,7 @@ fn comparing(take library: Library<Constant>, left: Str, right: Str) -> Comparis
 type NormalJob = Job<Constant, Term<Constant>, Normalizer<Constant>>
 
 fn normalizing(take library: Library<Constant>, text: Str) -> NormalJob {
-  var machine = Machine.new(library, Choice {})
+  var machine = Machine.new(library, Folding {})
   root = machine.load(parsed(text))
   goal = Normalizer.new(machine, root)
   Job.new(machine, goal)
@@ -27,7 +28,7 @@ fn normalizing(take library: Library<Constant>, text: Str) -> NormalJob {
 type OutermostJob = Job<Constant, Term<Constant>, Outermost<Constant>>
 
 fn finding_outermost(take library: Library<Constant>, text: Str) -> OutermostJob {
-  var machine = Machine.new(library, Choice {})
+  var machine = Machine.new(library, Folding {})
   root = machine.load(parsed(text))
   Job.new(machine, Outermost<Constant>.evaluating(root))
 }

@@ -5,10 +5,11 @@ part proofs/machine
 
 import ./call
 import ./code { Loader }
+import ./folding { Folding }
 import ./heap { CellId, EnvId, Heap, Roots, empty_env }
 import ./meaning { Plain, plain }
 import ./primitive { Primitive }
-import ./program { Choice, CodeId, Library, Program }
+import ./program { CodeId, Library, Program }
 import ./term { Term }
 
 // What the next step does.
@@ -18,7 +19,7 @@ type Control =
   | evaluate(CodeId, EnvId)
   | force(CellId)
   | give(value: CellId)
-  | unfold(application: CellId)
+  | pass_arguments(application: CellId)
 
 // What's waiting for a value.
 type Frame =
@@ -44,14 +45,14 @@ pub type Machine<C: Primitive> {
   claim identical(@heap.program, @program)
   // A definition that's kept folded is an unknown, whose cell doesn't lead to its body.
   claim every name, cell in @globals {
-    if @program.unfolding.keeps_folded(name) {
+    if @program.folding.keeps_folded(name) {
       @heap.has_cell(cell) and @heap.cell(cell) is :unknown(_)
     }
   }
   claim every method except [load, step] { @program.follows(old @program) }
   claim every pub method {
     identical(@program.library, old @program.library)
-      and identical(@program.unfolding, old @program.unfolding)
+      and identical(@program.folding, old @program.folding)
   }
   // A global name keeps its one cell, and an environment keeps its arguments.
   claim every method except [add_global] {
@@ -68,12 +69,11 @@ pub type Machine<C: Primitive> {
     if (old self).is_sound() { @is_sound() }
   }
 
-pub fn Machine.new(take library: Library<C>, take unfolding: Choice) -> Machine<C> {
+pub fn Machine.new(take library: Library<C>, take folding: Folding) -> Machine<C> {
   claim result.is_sound() and result.is_ready_to_load()
-  claim identical(result.program.library, library)
-    and identical(result.program.unfolding, unfolding)
+  claim identical(result.program.library, library) and identical(result.program.folding, folding)
 
-  program = Program.new(library, unfolding)
+  program = Program.new(library, folding)
   var heap = Heap<C>.new()
   heap.set_program(proof_only(program))
   Machine { program, heap, loader: Loader.new() }
@@ -179,7 +179,7 @@ pub fn Machine.collect(edit self, take others: Roots) {
   match @control {
     :idle | :load => {}
     :evaluate(_, env) => roots.envs.push(env)
-    :force(cell) | :give(cell) | :unfold(cell) => roots.cells.push(cell)
+    :force(cell) | :give(cell) | :pass_arguments(cell) => roots.cells.push(cell)
   }
 
   for at, frame in @stack {
@@ -225,7 +225,7 @@ pub fn Machine.step(edit self) {
     :evaluate(code, env) => @evaluate(code, env)
     :force(cell) => @force(cell)
     :give(value) => @give(value)
-    :unfold(application) => @unfold(application)
+    :pass_arguments(application) => @pass_arguments(application)
   }
 }
 
@@ -320,10 +320,10 @@ fn Machine.add_global(edit self, take name: Text, code: CodeId) -> CellId {
 
   claim if is_ready { @has_sound_cells() }
 
-  cell = match @program.unfold(name) {
+  cell = match @program.link(name) {
     some(body) => {
       @heap.set_program(proof_only(@program))
-      proof @unfolds(name, body)
+      proof @has_linked(name, body)
       value = @heap.add(:suspended(body, empty_env))
       if @program.waits_for(body).is_empty() {
         prove if is_ready {
@@ -510,7 +510,8 @@ fn Machine.decide(edit self, application: CellId, index: u32) -> Control {
   claim if is_ready {
     match rules.waits_for(term).get(index) {
       some(at) => result == :force(@heap.argument(application, at))
-      none => result == :unfold(application) and rules.knows_before(term, term.arguments().size)
+      none =>
+        result == :pass_arguments(application) and rules.knows_before(term, term.arguments().size)
     }
   }
 
@@ -524,23 +525,23 @@ fn Machine.decide(edit self, application: CellId, index: u32) -> Control {
 
   head = @heap.spine(application).head
   :waiting(_, code, _) = @heap.cell(head) else panic("only a waiting definition's call is decided")
-  position = @program.waits_for(code).get(index) else return :unfold(application)
+  position = @program.waits_for(code).get(index) else return :pass_arguments(application)
   @stack.push(:decide(application, index))
   :force(@heap.argument(application, position))
 }
 
 // Passes a call's arguments to its definition's body, starting with the last. Each takes a step,
 // since calls can share any number of arguments, and fuel has to limit the stack.
-fn Machine.unfold(edit self, application: CellId) -> Control {
+fn Machine.pass_arguments(edit self, application: CellId) -> Control {
   claim result is not :load
-  claim if (old self).can_do(:unfold(application)) { @can_do(result) } by {
+  claim if (old self).can_do(:pass_arguments(application)) { @can_do(result) } by {
     @heap.look_at(application)
   }
 
   match @heap.cell(application) {
     :applied(callee, argument, _) => {
       @stack.push(:apply_to(argument))
-      :unfold(callee)
+      :pass_arguments(callee)
     }
     :waiting(_, _, body) => :force(body)
     else => panic("only a waiting definition's call is unfolded")
@@ -561,7 +562,7 @@ pub spec fn Machine.has_its_cells(self) -> Bool {
     and match @control {
       :idle | :load => true
       :evaluate(_, env) => @heap.has_env(env)
-      :force(cell) | :give(cell) | :unfold(cell) => @heap.has_cell(cell)
+      :force(cell) | :give(cell) | :pass_arguments(cell) => @heap.has_cell(cell)
     }
 }
 

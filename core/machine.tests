@@ -8,7 +8,7 @@ fn Machine.settle(edit self) {
 
 // Returns a machine that has just started to evaluate a term, and that term's cell.
 fn started(text: Str, library: Library<Constant> = Library.new()) -> (Machine<Constant>, CellId) {
-  var machine = Machine<Constant>.new(library, Choice {})
+  var machine = Machine<Constant>.new(library, Folding {})
   root = machine.load(parsed(text))
   machine.settle()
   expect machine.demand(root) is none

@@ -3,8 +3,9 @@
 
 part proofs/meaning, proofs/waiting
 
+import ./folding { Folding }
 import ./primitive { Operand, Primitive, Reduction }
-import ./program { Choice, Library }
+import ./program { Library }
 import ./term { Term }
 
 // A term whose functions' parameters have no names. `bound(0)` is the nearest one.
@@ -136,16 +137,16 @@ pub spec fn replied<C: Owned>(
 }
 
 // The definitions, and which of them may be unfolded.
-pub spec data Rules<C: Primitive> { library: Library<C>, unfolding: Choice }
+pub spec data Rules<C: Primitive> { library: Library<C>, folding: Folding }
 
 pub spec fn Rules.unfolded(self, name: Text) -> Plain<C>? {
-  if @unfolding.keeps_folded(name) { none } else { plain(try @library.body(name), []) }
+  if @folding.keeps_folded(name) { none } else { plain(try @library.body(name), []) }
 }
 
 // The positions that the definition at a term's head waits for. One that's kept folded has none.
 pub spec fn Rules.waits_for(self, term: Plain<C>) -> [Size] {
   :global(name) = term.head() else return []
-  if @unfolding.keeps_folded(name) { [] } else { @library.waits_for(name) }
+  if @folding.keeps_folded(name) { [] } else { @library.waits_for(name) }
 }
 
 // Whether a term's last argument is at the highest position that its head waits for.

@@ -2,8 +2,8 @@
 
 import siphash
 import ./code { Block, Loader, Node, NodeId }
+import ./folding { Folding }
 import ./meaning { Plain, Rules, plain }
-import ./names { Names }
 import ./primitive { Primitive }
 import ./term { PartLimit, Term }
 import ./trie { Trie }
@@ -140,31 +140,6 @@ pub spec fn Library.defines_alike(self, other: Library<C>, name: Text) -> Bool {
   identical(@body(name), other.body(name)) and @waits_for(name) == other.waits_for(name)
 }
 
-// Which definitions a job may replace with their bodies. The others are treated as unknowns.
-pub type Unfolding = all | only(Set<Text>) | except(Set<Text>)
-
-// All that a caller said about unfolding. A definition unfolds only if each of these allows it.
-// Names aren't further cases of Unfolding, which would break a caller's `match` on one.
-pub data Choice { unfold: Unfolding = :all, only: Names? = none, except: Names = Names.new() }
-
-fn Choice.allows(self, name: Str) -> Bool {
-  claim result == not @keeps_folded(name)
-
-  if @except.has(name) or (@only is some(names) and not names.has(name)) { return false }
-  match @unfold {
-    :all => true
-    :only(names) => names.has(name)
-    :except(names) => not names.has(name)
-  }
-}
-
-pub spec fn Choice.keeps_folded(self, name: Text) -> Bool {
-  (@unfold is :only(chosen) and not chosen.has(name))
-    or (@unfold is :except(kept) and kept.has(name))
-    or (@only is some(names) and not names.holds(name))
-    or @except.holds(name)
-}
-
 // A node in one of a job's blocks. Block 0 has the job's own terms, and the definitions are
 // numbered from 1 as it meets them, so finding a node takes no longer however much is defined.
 pub data CodeId { block: u32 = 0, node: NodeId }
@@ -174,17 +149,17 @@ pub fn CodeId.part(self, node: NodeId) -> CodeId { CodeId { block: @block, node 
 
 pub type Program<C: Owned> {
   pub readonly library: Library<C>,
-  pub readonly unfolding: Choice,
+  pub readonly folding: Folding,
   pub own: Block<C>,
   // The definitions that the job has met.
   linked: List<Frozen<Definition<C>>> = [],
 }
   claim every definition in @linked { @library.covers(definition.block) }
 
-pub fn Program.new(take library: Library<C>, take unfolding: Choice) -> Program<C> {
+pub fn Program.new(take library: Library<C>, take folding: Folding) -> Program<C> {
   claim result.is_loaded()
 
-  Program { library, unfolding, own: Block.new() }
+  Program { library, folding, own: Block.new() }
 }
 
 pub fn Program.node(self, id: CodeId) -> read Node<C> {
@@ -217,9 +192,10 @@ pub fn Program.has_global(self, name: Str) -> Bool {
   @own.globals.has(name) or @library.has_global(name)
 }
 
-// Returns what a global name unfolds to, or none if it stays as it is. A job asks once for each.
-pub fn Program.unfold(edit self, name: Str) -> CodeId? {
-  claim (result is none) == (@unfolding.keeps_folded(name) or @library.body(name) is none)
+// Adds a definition to the job's code, and returns its body. It returns none for a name that isn't
+// defined or is kept folded. A job asks once for each name.
+pub fn Program.link(edit self, name: Str) -> CodeId? {
+  claim (result is none) == (@folding.keeps_folded(name) or @library.body(name) is none)
   claim if result is some(id) {
     @library.body(name) is some(body)
       and identical(@meaning(id), plain(body, []))
@@ -228,7 +204,7 @@ pub fn Program.unfold(edit self, name: Str) -> CodeId? {
 
   claim @follows(old self) and (result is not none or identical(self, old self))
 
-  if not @unfolding.allows(name) { return none }
+  if not @folding.may_unfold(name) { return none }
   @linked.push(try @library.bodies.get(name))
   CodeId { block: u32(@linked.size), node: root }
 }
@@ -246,10 +222,10 @@ spec fn Library.covers(self, block: Block<C>) -> Bool {
   block.is_loaded() and every name in block.globals { @globals.at(name) is not none }
 }
 
-pub fn Program.empty() -> Program<C> { Program.new(Library.new(), Choice {}) }
+pub fn Program.empty() -> Program<C> { Program.new(Library.new(), Folding {}) }
 
 pub spec fn Program.rules<C: Primitive>(self) -> Rules<C> {
-  Rules { library: @library, unfolding: @unfolding }
+  Rules { library: @library, folding: @folding }
 }
 
 // The term that some code was loaded from. Code that doesn't exist is a variable that nothing
@@ -276,7 +252,7 @@ pub spec fn Program.awaited(self, id: CodeId) -> [Size] {
 // Whether it's `earlier` with more code.
 pub spec fn Program.extends(self, earlier: Program<C>) -> Bool {
   identical(@library, earlier.library)
-    and identical(@unfolding, earlier.unfolding)
+    and identical(@folding, earlier.folding)
     and every id: CodeId {
       earlier.meaning(id) is :bound(-1) or identical(@meaning(id), earlier.meaning(id))
     }

@@ -32,7 +32,7 @@ spec fn Machine.can_do(self, next: Control) -> Bool {
     :evaluate(code, env) => @heap.holds_code(code, env)
     :force(cell) => @heap.holds(cell)
     :give(value) => @heap.holds_value(value)
-    :unfold(application) => @heap.at(application).is_value()
+    :pass_arguments(application) => @heap.at(application).is_value()
   }
 }
 
@@ -42,7 +42,7 @@ spec fn Machine.focus(self, next: Control) -> Plain<C> {
     :idle | :load => :bound(0)
     :evaluate(code, env) => @heap.closure(code, env)
     :force(cell) | :give(cell) => @heap.meaning(cell)
-    :unfold(application) => @heap.rules().with_body(@heap.meaning(application))
+    :pass_arguments(application) => @heap.rules().with_body(@heap.meaning(application))
   }
 }
 
@@ -228,7 +228,7 @@ proof fn Machine.has_callee(self, callee: CellId, argument: CellId) {
   }
 }
 
-proof fn Machine.unfolds(self, name: Text, body: CodeId) {
+proof fn Machine.has_linked(self, name: Text, body: CodeId) {
   spec term = @program.meaning(body)
 
   require @program.rules().unfolded(name) is some(expected) and identical(term, expected)
