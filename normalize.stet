@@ -9,13 +9,13 @@ import ./core/difference
 import ./core/folding { Folding }
 import ./core/heap { Heap }
 import ./core/job { Job }
+import ./core/library { Library }
 import ./core/machine { Machine }
 import ./core/meaning { Plain, Rules, plain }
 import ./core/names
 import ./core/normalizer { Normalizer }
 import ./core/outermost { Outermost }
 import ./core/primitive
-import ./core/program { Library }
 import ./core/term
 
 // Build one with the functions below, and take it apart by matching the cases with the same names.
@@ -47,8 +47,8 @@ pub trait Primitive = primitive.Primitive
 pub type Operand<C: Owned> = primitive.Operand<C>
 pub type Reduction<C: Owned> = primitive.Reduction<C>
 
-pub type AlreadyDefined = program.AlreadyDefined
-pub type TooManyParts = program.TooManyParts
+pub type AlreadyDefined = library.AlreadyDefined
+pub type TooManyParts = library.TooManyParts
 
 // The most parts that a body may have, or two pieces that differ. Each name, constant, function,
 // application, pair, `.1` and `.2` is one part, and a shared part counts at each use.

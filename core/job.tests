@@ -2,9 +2,9 @@ import sim
 import ../tests/constants { Constant, parsed }
 import ./comparer { Comparer, Verdict }
 import ./folding { Folding }
+import ./library { Library }
 import ./normalizer { Normalizer }
 import ./outermost { Outermost }
-import ./program { Library }
 import ./term { Term }
 
 type ComparisonJob = Job<Constant, Verdict, Comparer<Constant>>

@@ -7,9 +7,10 @@ import ./call
 import ./code { Loader }
 import ./folding { Folding }
 import ./heap { CellId, EnvId, Heap, Roots, empty_env }
+import ./library { Library }
 import ./meaning { Plain, plain }
 import ./primitive { Primitive }
-import ./program { CodeId, Library, Program }
+import ./program { CodeId, Program }
 import ./term { Term }
 
 // What the next step does.

@@ -4,8 +4,8 @@
 part proofs/meaning, proofs/waiting
 
 import ./folding { Folding }
+import ./library { Library }
 import ./primitive { Operand, Primitive, Reduction }
-import ./program { Library }
 import ./term { Term }
 
 // A term whose functions' parameters have no names. `bound(0)` is the nearest one.

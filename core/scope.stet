@@ -1,6 +1,6 @@
 // Chooses names for the parameters of a term that's being written.
 
-import ./program { Library }
+import ./library { Library }
 
 pub type Scope {
   // The parameters around the part that's being written, with the outermost first.
