@@ -33,7 +33,7 @@ pub fn Builder.enter<C: Primitive>(
   claim @has_named(old self, machine.heap, result.1, result.0)
 
   wanted = machine.program.function(function).parameter
-  name = @scope.enter(wanted, machine.program.library, text => machine.program.has_global(text))
+  name = @scope.enter(wanted, :in_term, machine.program)
   parameter = machine.add_parameter(none, proof_only(name))
   @terms[parameter] = Frozen.of(:name(name))
   (name, parameter)

@@ -67,17 +67,9 @@ fn written<C: Primitive>(
   claim if result is some(found) { machine.program.library.defines_none_of(found.parameters) }
 
   var scope = Scope.new(), parameters = List<Text>()
-  program = machine.program
   for function in functions {
-    // A piece is shown without these functions, so even an unused definition's name would mislead.
-    wanted = program.function(function).parameter
-    parameters.push(
-      scope.enter(
-        wanted,
-        program.library,
-        text => program.has_global(text) or program.library.defines(text),
-      )
-    )
+    wanted = machine.program.function(function).parameter
+    parameters.push(scope.enter(wanted, :around_pieces, machine.program))
   }
 
   // Quoting a function adds to the heap, and the comparison has to stay as it is.

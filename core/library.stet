@@ -87,16 +87,8 @@ pub fn Library.defines(self, name: Str) -> Bool { @bodies.get(name) is not none 
 
 pub fn Library.has_global(self, name: Str) -> Bool { @globals.get(name) is not none }
 
-// How much to add to a parameter's number, after that gave it a name that's taken.
-//
-// Fuel has paid for a job's own names, so it can pass those one by one. To get past the library's,
-// it leaps to a number that's up to ten times as large. Nobody can define the names that it will
-// land on, since defining them changes the fingerprint.
-pub fn Library.stride(self, taken: Str, number: Int) -> Int {
-  if not @has_global(taken) and not @defines(taken) { return 1 }
-  choices = 9 * (number - 1) + 1  // So 1 is always followed by 2.
-  1 + Int(mixed(@fingerprint, taken) % u64(choices))
-}
+// A hash of a name, which changes whenever anything more is defined.
+pub fn Library.hash(self, name: Str) -> u64 { mixed(@fingerprint, name) }
 
 fn mixed(hash: u64, name: Str) -> u64 { siphash.siphash13([0; 16], hash, name.bytes) }
 

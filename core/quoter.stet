@@ -172,8 +172,7 @@ inline fn Quoter.quote_code<C: Primitive>(
 fn Quoter.close<C: Primitive>(edit self, machine: Machine<C>, cell: CellId) {
   group = @groups.leave(cell) else return
   _ = @builder.pop_result()
-  parameter =
-    @builder.scope.enter("self", machine.program.library, name => machine.program.has_global(name))
+  parameter = @builder.scope.enter("self", :in_term, machine.program)
   @stand_in(group, knots.self_applied(parameter))
   @tasks.push(:tie(cell))
   for repeat in reverse group.repeats { @tasks.push(:quote_parts(repeat)) }
