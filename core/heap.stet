@@ -329,8 +329,6 @@ pub fn Heap.is_free(self, id: CellId) -> Bool { @cell(id) is :free }
 
 // Frees all that the roots don't lead to. What's kept doesn't move.
 pub fn Heap.collect(edit self, take roots: Roots) {
-  claim @cells.size == old @cells.size
-  claim every at, cell in @cells { cell is :free or identical(cell, (old @cells)[at]) }
   claim @is_left_of(old self)
 
   // Together, these say that all that the roots lead to is kept.

@@ -55,10 +55,12 @@ pub type Machine<C: Primitive> {
     identical(@program.library, old @program.library)
       and identical(@program.folding, old @program.folding)
   }
-  // A global name keeps its one cell, and an environment keeps its arguments.
+  // A global name keeps its one cell.
   claim every method except [add_global] {
     every name, cell in old @globals { @globals.get(name) == cell }
   }
+  // An argument that has been started is never suspended again, a value never changes, and an
+  // environment keeps its arguments.
   claim every method except [collect] {
     @heap.follows(old @heap) and @heap.keeps_envs_of(old @heap)
   }
@@ -131,7 +133,7 @@ pub fn Machine.add_parameter(edit self, depth: u32?, name: ProofOnly<Text>) -> C
   claim @heap.stands_for(result, :parameter(name)) and @control == old @control
 
   cell = @heap.add_parameter(depth, name)
-  proof carries_on(old @heap, @heap, @stack)
+  proof carries_stack(old @heap, @heap, @stack)
   cell
 }
 
@@ -207,9 +209,6 @@ pub fn Machine.collect(edit self, take others: Roots) {
 pub fn Machine.collection_work(self) -> Int { @stack.size }
 
 pub fn Machine.step(edit self) {
-  // An argument that has been started is never suspended again, and a value never changes.
-  claim @heap.follows(old @heap)
-
   // It starts no argument but the one whose value is wanted.
   claim @heap.starts_only(old @heap, if old @control is :force(cell) { cell } else { none })
   claim if (old self).is_sound() { @heap.preserves(old @heap) }
@@ -243,7 +242,7 @@ fn Machine.evaluate(edit self, code: CodeId, env: EnvId) -> Control {
   claim result is not :load
   claim if (old self).can_do(:evaluate(code, env)) { @can_do(result) } by {
     (old self).evaluates(code, env)
-    carries_on(old @heap, @heap, old @stack)
+    carries_stack(old @heap, @heap, old @stack)
   }
 
   match @program.node(code) {
@@ -358,7 +357,7 @@ fn Machine.force(edit self, cell: CellId) -> Control {
   claim @heap.starts_only(old @heap, cell) and result is not :load
   claim if (old self).can_do(:force(cell)) { @can_do(result) } by {
     (old @heap).look_at(cell)
-    carries_on(old @heap, @heap, old @stack)
+    carries_stack(old @heap, @heap, old @stack)
   }
 
   match @heap.cell(cell) {
@@ -384,7 +383,7 @@ fn Machine.force(edit self, cell: CellId) -> Control {
 fn Machine.start(edit self, cell: CellId) {
   claim @heap.starts_only(old @heap, cell) and not @heap.is_suspended(cell)
   claim if (old self).can_do(:force(cell)) { @can_do(:force(cell)) } by {
-    carries_on(old @heap, @heap, old @stack)
+    carries_stack(old @heap, @heap, old @stack)
     (old @heap).look_at(cell)
   }
 
@@ -400,7 +399,7 @@ fn Machine.give(edit self, value: CellId) -> Control {
   claim result is not :load
   claim if (old self).can_do(:give(value)) { @can_do(result) } by {
     (old self).projects(value)
-    carries_on(old @heap, @heap, old @stack)
+    carries_stack(old @heap, @heap, old @stack)
   }
 
   match @stack.pop() else { return :idle } {
@@ -441,7 +440,7 @@ fn Machine.apply(edit self, callee: CellId, argument: CellId) -> Control {
 
   claim if (old @heap).cell(callee) is :function(_, env) { @binds(result, argument, env) }
   claim result is not :load
-  claim if is_ready { @can_do(result) } by { carries_on(old @heap, @heap, old @stack) }
+  claim if is_ready { @can_do(result) } by { carries_stack(old @heap, @heap, old @stack) }
 
   proof if is_ready { @has_callee(callee, argument) }
   if @heap.cell(callee) is :function(function, env) {
@@ -451,7 +450,7 @@ fn Machine.apply(edit self, callee: CellId, argument: CellId) -> Control {
 
   spine = @heap.longer_spine(callee)
   application = @heap.add(:applied(callee, argument, spine))
-  proof carries_on(old @heap, @heap, @stack)
+  proof carries_stack(old @heap, @heap, @stack)
   match @heap.cell(spine.head) {
     :constant(operation) if operation.arity() == spine.size => @call(application, 0)
     // A call is decided once, at its highest position. If it stays, so does any longer one.
@@ -476,7 +475,7 @@ fn Machine.call(edit self, application: CellId, from: u32) -> Control {
   }
 
   claim result is not :load
-  claim if is_ready { @can_do(result) } by { carries_on(old @heap, @heap, old @stack) }
+  claim if is_ready { @can_do(result) } by { carries_stack(old @heap, @heap, old @stack) }
 
   proof if is_ready {
     @heap.look_at(application)
@@ -517,7 +516,7 @@ fn Machine.decide(edit self, application: CellId, index: u32) -> Control {
   }
 
   claim result is not :load
-  claim if is_ready { @can_do(result) } by { carries_on(old @heap, @heap, old @stack) }
+  claim if is_ready { @can_do(result) } by { carries_stack(old @heap, @heap, old @stack) }
 
   proof if is_ready {
     @heap.has_true_positions(application)

@@ -21,6 +21,10 @@ pub spec type Plain<C: Owned> =
   | first(Plain<C>)
   | second(Plain<C>)
 
+// What code or a cell stands for when it has no term. No function can bind this variable, so it's
+// never the meaning of a real term, and the proofs needn't unwrap an optional at each use.
+pub spec fn Plain.no_term() -> Plain<C> { :bound(-1) }
+
 // `around` has the enclosing parameters, with the nearest first.
 pub spec fn plain<C: Owned>(term: Term<C>, around: [Text]) -> Plain<C> {
   claim result.fits_in(around.size)
@@ -100,7 +104,10 @@ pub spec fn Plain.is_known<C: Primitive>(self) -> Bool {
 pub spec fn Plain.operand(self) -> Operand<C> {
   :constant(constant) = @head() else return :other
   count = @arguments().size
-  if count == 0 { :constant(constant) } else { :applied(constant, min(count, 1 << 56)) }
+
+  // A proof's lists can be of any length, but an operand's count has to be a Size. No real value
+  // has that many arguments, so `min` changes nothing.
+  if count == 0 { :constant(constant) } else { :applied(constant, min(count, Size.largest())) }
 }
 
 pub spec fn is_strict_in<C: Primitive>(operation: C, at: Int) -> Bool {

@@ -83,8 +83,7 @@ pub spec fn Program.rules<C: Primitive>(self) -> Rules<C> {
   Rules { library: @library, folding: @folding }
 }
 
-// The term that some code was loaded from. Code that doesn't exist is a variable that nothing
-// binds.
+// The term that some code was loaded from.
 pub spec fn Program.meaning(self, id: CodeId) -> Plain<C> {
   opaque
 
@@ -94,7 +93,7 @@ pub spec fn Program.meaning(self, id: CodeId) -> Plain<C> {
     @linked.get(id.block - 1)?.block.source(id.node)
   }
 
-  if found is some(source) { plain(source.term, source.around) } else { :bound(-1) }
+  if found is some(source) { plain(source.term, source.around) } else { Plain.no_term() }
 }
 
 // The positions that the definition with this code waits for.
@@ -109,7 +108,8 @@ pub spec fn Program.extends(self, earlier: Program<C>) -> Bool {
   identical(@library, earlier.library)
     and identical(@folding, earlier.folding)
     and every id: CodeId {
-      earlier.meaning(id) is :bound(-1) or identical(@meaning(id), earlier.meaning(id))
+      identical(earlier.meaning(id), Plain<C>.no_term())
+        or identical(@meaning(id), earlier.meaning(id))
     }
     and every id: CodeId {
       earlier.awaited(id).size == 0 or @awaited(id) == earlier.awaited(id)

@@ -40,7 +40,7 @@ pub fn Quoter.new(value: CellId, take scope: Scope) -> Quoter<C> {
 
 pub Quoter<C: Primitive> is Goal<C, Term<C>> {
   fn answer(self) -> Term<C>? {
-    claim (result is not none) == (@tasks.size == 0)
+    claim identical(result, @found())
 
     if @tasks.is_empty() { @builder.results[0].value } else { none }
   }
@@ -204,6 +204,10 @@ inline fn Quoter.plan(edit self, take shape: Shape, parts: [Task]) {
 }
 
 // The rest is only for proofs.
+
+spec fn Quoter.found(self) -> Term<C>? {
+  if @tasks.size == 0 { (try @builder.results.first()).value } else { none }
+}
 
 spec fn Task.is_among(self, roots: Roots) -> Bool {
   match self {

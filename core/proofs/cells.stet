@@ -5,7 +5,9 @@ part of heap
 pub spec fn Heap.at(self, id: CellId) -> Cell<C> { @cells.get(u32(id)) else :free }
 
 // The term that a cell stands for. It's fixed when the cell is added.
-pub spec fn Heap.meaning(self, id: CellId) -> Plain<C> { @meanings.get(u32(id)) else :bound(-1) }
+pub spec fn Heap.meaning(self, id: CellId) -> Plain<C> {
+  @meanings.get(u32(id)) else Plain.no_term()
+}
 
 pub spec fn Heap.values(self, env: EnvId) -> [Plain<C>] {
   opaque
@@ -28,7 +30,7 @@ pub spec fn Heap.meaning_of(self, cell: Cell<C>) -> Plain<C> {
     :second_of(a) => :second(@meaning(a))
     :constant(constant) => :constant(constant)
     :parameter(_) => :parameter("")
-    :free | :running | :same_as(_) => :bound(-1)
+    :free | :running | :same_as(_) => Plain.no_term()
   }
 }
 

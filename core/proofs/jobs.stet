@@ -11,7 +11,7 @@ spec fn Evaluation.rules(self) -> Rules<C> {
 
 // The term whose normal form it's finding.
 spec fn Evaluation.subject(self) -> Plain<C> {
-  if @job is :normal(job) { job.goal.subject } else { :bound(-1) }
+  if @job is :normal(job) { job.goal.subject } else { Plain.no_term() }
 }
 
 // Whether it's finding a normal form, and all that it has done so far is right.

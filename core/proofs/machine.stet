@@ -39,7 +39,7 @@ spec fn Machine.can_do(self, next: Control) -> Bool {
 // The term that a step works on.
 spec fn Machine.focus(self, next: Control) -> Plain<C> {
   match next {
-    :idle | :load => :bound(0)
+    :idle | :load => Plain.no_term()
     :evaluate(code, env) => @heap.closure(code, env)
     :force(cell) | :give(cell) => @heap.meaning(cell)
     :pass_arguments(application) => @heap.rules().with_body(@heap.meaning(application))
@@ -113,7 +113,8 @@ spec fn is_carried<C: Primitive>(before: Heap<C>, after: Heap<C>, stack: [Frame]
   }
 }
 
-proof fn carries_on<C: Primitive>(before: Heap<C>, after: Heap<C>, stack: [Frame]) {
+// A step may pop a frame, so this covers the stack both with its top and without.
+proof fn carries_stack<C: Primitive>(before: Heap<C>, after: Heap<C>, stack: [Frame]) {
   require after.extends(before)
   claim is_carried(before, after, stack)
   claim if stack.size > 0 { is_carried(before, after, stack[..stack.size - 1]) }

@@ -186,13 +186,14 @@ proof fn Track.is_written(
 }
 
 // The machine's own steps don't put a normalizer off its track, but more code could use more names.
+// That can't matter to a new one, which has written nothing yet.
 pub proof fn Normalizer.follows_heap<C: Primitive>(self, before: Heap<C>, after: Heap<C>) {
   require @is_on_track(before), after.preserves(before)
   claim if @is_new() or after.program.follows(before.program) { @is_on_track(after) }
 
   if after.program.follows(before.program) {
     @track(after).still_leads_on(@track(before), @tasks, @builder.results)
-  } else if @is_new() {}
+  }
 }
 
 // Whether it's `earlier` with its top task popped.
