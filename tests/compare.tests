@@ -1,16 +1,6 @@
-import normalize { Outcome, Unfolding, Verdict }
+import normalize { Outcome, Verdict }
 import ./constants { parsed, ticks }
-import ./helpers { defined, forever, plenty }
-
-fn compared(
-  left: Str,
-  right: Str,
-  lines: [Str] = [],
-  unfold: Unfolding = :all,
-) -> Outcome<Verdict> {
-  var job = defined(lines).compare(parsed(left), parsed(right), unfold)
-  job.run(plenty)
-}
+import ./helpers { defined, doubled, forever, verdict }
 
 test "terms are the same if they reduce alike, whatever their parameters are called" {
   (left, right) = each(
@@ -20,7 +10,7 @@ test "terms are the same if they reduce alike, whatever their parameters are cal
     (`\n. add n (add 1 2)`, `\m. add m 3`),
   )
 
-  expect compared(left, right) == :done(:same)
+  expect verdict(left, right) == :done(:same)
 }
 
 test "terms with different normal forms differ" {
@@ -35,50 +25,49 @@ test "terms with different normal forms differ" {
     ("(p.1, p.2)", "p"),
   )
 
-  expect compared(left, right) == :done(:different)
-  expect compared(right, left) == :done(:different)
+  expect verdict(left, right) == :done(:different)
+  expect verdict(right, left) == :done(:different)
 }
 
 test "nothing after the first difference is evaluated" {
-  expect compared("(tick1 1, tick2 {forever})", "(tick3 2, tick4 0)") == :done(:different)
-  expect compared("f (tick5 0)", "g (tick6 0)") == :done(:different)
-  expect compared("f (tick7 0) 0", "f (tick8 0)") == :done(:different)
+  expect verdict("(tick1 1, tick2 {forever})", "(tick3 2, tick4 0)") == :done(:different)
+  expect verdict("f (tick5 0)", "g (tick6 0)") == :done(:different)
+  expect verdict("f (tick7 0) 0", "f (tick8 0)") == :done(:different)
   expect ticks() == [1, 3]
-  expect compared("({forever}, 1)", "(0, 2)") == :undecided
+  expect verdict("({forever}, 1)", "(0, 2)") == :undecided
 }
 
 test "both sides share arguments and definitions" {
-  lines = ["d = tick1 2"]
-  expect compared("let x = tick2 d; (x, add x d)", "(d, add d 2)", lines) == :done(:same)
+  definitions = defined(["d = tick1 2"])
+  expect verdict("let x = tick2 d; (x, add x d)", "(d, add d 2)", definitions) == :done(:same)
   expect ticks() == [2, 1]
 }
 
 test "a shared function is called once for each function that it's compared with" {
   shared = `let f = \x. tick1 x; (f, f)`
-  expect compared(shared, `(\a. a, \b. b)`) == :done(:same)
+  expect verdict(shared, `(\a. a, \b. b)`) == :done(:same)
   expect ticks() == [1, 1]
-  expect compared(shared, `let g = \a. a; (g, g)`) == :done(:same)
+  expect verdict(shared, `let g = \a. a; (g, g)`) == :done(:same)
   expect ticks()[2..] == [1]
 }
 
 test "a folded definition is the same only as itself" {
-  lines = ["two = 2", "slow = \\n. {forever}"]
-  expect compared("two", "2", lines) == :done(:same)
-  expect compared("two", "2", lines, :only(Set())) == :done(:different)
-  expect compared("slow two", "slow 2", lines) == :undecided
-  expect compared("slow two", "slow 2", lines, :except(Set.of(["slow"]))) == :done(:same)
+  definitions = defined(["two = 2", "slow = \\n. {forever}"])
+  expect verdict("two", "2", definitions) == :done(:same)
+  expect verdict("two", "2", definitions, :only(Set())) == :done(:different)
+  expect verdict("slow two", "slow 2", definitions) == :undecided
+  expect verdict("slow two", "slow 2", definitions, :except(Set.of(["slow"]))) == :done(:same)
 }
 
 test "shared parts are compared once" {
-  doubled = "let x = (x, x); ".repeat(100) + "x"
-  expect compared("let x = 2; {doubled}", "let x = add 1 1; {doubled}") == :done(:same)
-  expect compared("({doubled}, 1)", "({doubled}, 2)") == :done(:different)
+  expect verdict("let x = 2; {doubled(100)}", "let x = add 1 1; {doubled(100)}") == :done(:same)
+  expect verdict("({doubled(100)}, 1)", "({doubled(100)}, 2)") == :done(:different)
 }
 
 test "values that contain themselves are compared" {
-  lines = ["a = (1, a)", "b = (1, (1, b))", "c = (1, (2, c))"]
-  expect compared("a", "b", lines) == :done(:same)
-  expect compared("b", "c", lines) == :done(:different)
+  definitions = defined(["a = (1, a)", "b = (1, (1, b))", "c = (1, (2, c))"])
+  expect verdict("a", "b", definitions) == :done(:same)
+  expect verdict("b", "c", definitions) == :done(:different)
 }
 
 // A tick shows that a definition's evaluation has begun.
@@ -90,7 +79,7 @@ const named: List<Text> = [
   "other = other",
 ]
 
-fn compared_briefly(left: Str, right: Str) -> Outcome<Verdict> {
+fn quick_verdict(left: Str, right: Str) -> Outcome<Verdict> {
   var job = defined(named).compare(parsed(left), parsed(right))
   job.run(1000)
 }
@@ -105,7 +94,7 @@ test "a definition that's compared with itself isn't evaluated" {
     ("f big", "f big"),
   )
 
-  expect compared_briefly(left, right) == :done(:same)
+  expect quick_verdict(left, right) == :done(:same)
   expect ticks() == []
 }
 
@@ -118,18 +107,18 @@ test "a comparison that skips a definition can be run a step at a time" {
 }
 
 test "a difference is found after a definition that's skipped" {
-  expect compared_briefly(`(\x. loop, 1)`, `(\x. loop, 2)`) == :done(:different)
+  expect quick_verdict(`(\x. loop, 1)`, `(\x. loop, 2)`) == :done(:different)
 }
 
 test "a parameter with a definition's name is still a parameter" {
-  expect compared_briefly(`\two. two`, `\x. two`) == :done(:different)
-  expect compared_briefly(`\x. two`, `\two. two`) == :done(:different)
-  expect compared_briefly(`\two. \x. two`, `\x. \two. two`) == :done(:different)
+  expect quick_verdict(`\two. two`, `\x. two`) == :done(:different)
+  expect quick_verdict(`\x. two`, `\two. two`) == :done(:different)
+  expect quick_verdict(`\two. \x. two`, `\x. \two. two`) == :done(:different)
 }
 
 test "a definition that's compared with anything else is evaluated, once" {
-  expect compared_briefly("loop", "other") == :undecided
-  expect compared_briefly("loop", "1") == :undecided
-  expect compared_briefly(`(\x. two, two)`, `(\x. two, 2)`) == :done(:same)
+  expect quick_verdict("loop", "other") == :undecided
+  expect quick_verdict("loop", "1") == :undecided
+  expect quick_verdict(`(\x. two, two)`, `(\x. two, 2)`) == :done(:same)
   expect ticks() == [2]
 }

@@ -5,7 +5,7 @@ import normalize { apply, first, function, name, pair, second }
 import sim
 import ./any_job { AnyJob }
 import ./constants { Constant, parsed }
-import ./helpers { defined, parts, plenty, shown }
+import ./helpers { defined, doubled, parts, plenty, shown }
 import ./samples { Sampler }
 
 test "defining doesn't copy the definitions that a finished job has" {
@@ -102,16 +102,14 @@ test "a job's answer and steps don't depend on what's defined later, or in a cop
   for edit twins in history.jobs { expect twins.0.run(500) == twins.1.run(500) }
 }
 
-// The normal form of `let x = (x, x);` written that many times before `x`.
-fn doubled(times: Size) -> Term<Constant> {
-  var job = defined().normal_form(parsed("let x = (x, x); ".repeat(times) + "x"))
-  :done(term) = job.run(plenty) else panic("doubling takes little fuel")
+fn result_of(text: Str) -> Term<Constant> {
+  :done(term) = defined().normal_form(parsed(text)).run(plenty) else panic("undecided")
   term
 }
 
 test "a result that's doubled 24 times is refused" {
   var definitions = defined(), refusal = ""
-  definitions.define("big", doubled(24)) catch e { refusal = "{e}" }
+  definitions.define("big", result_of(doubled(24))) catch e { refusal = "{e}" }
   expect refusal == "big has more than 10000000 parts"
 }
 
@@ -135,7 +133,10 @@ test "each kind of part counts as one" {
 test "a name that's taken fails at once, whatever the body" {
   var definitions = defined(["big = 1"])
   limit = each(0, 10_000_000, Int.max_value())
-  expect definitions.define("big", doubled(200), limit) fails AlreadyDefined { name: "big" }
+  expect definitions.define("big", result_of(doubled(200)), limit) fails AlreadyDefined {
+    name: "big",
+  }
+
   expect shown(definitions.normal_form(parsed("big"))) == "1"
 }
 

@@ -1,28 +1,25 @@
-import normalize { AlreadyDefined, Unfolding }
+import normalize { AlreadyDefined }
 import ./constants { parsed, ticks }
-import ./helpers { defined, plenty, shown }
-
-fn normal_with(lines: [Str], text: Str, unfold: Unfolding = :all) -> Text {
-  shown(defined(lines).normal_form(parsed(text), unfold))
-}
+import ./helpers { defined, normal, plenty, shown }
 
 test "only the chosen definitions are unfolded" {
-  lines = ["one = 1", `double = \n. add n n`, "two = double one"]
-  expect normal_with(lines, "(two, other)") == "(2, other)"
-  expect normal_with(lines, "two", :only(Set())) == "two"
-  expect normal_with(lines, "two", :only(Set.of(["two", "one"]))) == "double 1"
-  expect normal_with(lines, "two", :except(Set.of(["one"]))) == "add one one"
+  definitions = defined(["one = 1", `double = \n. add n n`, "two = double one"])
+  expect normal("(two, other)", definitions) == "(2, other)"
+  expect normal("two", definitions, :only(Set())) == "two"
+  expect normal("two", definitions, :only(Set.of(["two", "one"]))) == "double 1"
+  expect normal("two", definitions, :except(Set.of(["one"]))) == "add one one"
 }
 
 test "definitions may be recursive, and come in any order" {
-  lines = [`even = \n. if n (odd (add n -1)) 1`, `odd = \n. if n (even (add n -1)) 0`]
-  expect normal_with(lines, "(even 10, even 7)") == "(1, 0)"
-  expect normal_with(["ones = (1, ones)"], "ones.2.2.1") == "1"
+  definitions =
+    defined([`even = \n. if n (odd (add n -1)) 1`, `odd = \n. if n (even (add n -1)) 0`])
+  expect normal("(even 10, even 7)", definitions) == "(1, 0)"
+  expect normal("ones.2.2.1", defined(["ones = (1, ones)"])) == "1"
 }
 
 test "a definition is evaluated once, and only if it's needed" {
-  lines = ["used = (tick1 2, add used.1 used.1)", "unused = tick2 0"]
-  expect normal_with(lines, "(used.2, if 1 used.1 unused)") == "(4, 2)"
+  definitions = defined(["used = (tick1 2, add used.1 used.1)", "unused = tick2 0"])
+  expect normal("(used.2, if 1 used.1 unused)", definitions) == "(4, 2)"
   expect ticks() == [1]
 }
 
@@ -35,14 +32,14 @@ test "each job evaluates a definition for itself" {
 }
 
 test "a definition that needs itself or never ends stays undecided" {
-  lines = ["a = a", "b = add 1 c", "c = b", "ones = (1, ones)", `deep = \x. deep`]
-  expect normal_with(lines, each("a", "b", "ones", "deep")) == "undecided"
+  definitions = defined(["a = a", "b = add 1 c", "c = b", "ones = (1, ones)", `deep = \x. deep`])
+  expect normal(each("a", "b", "ones", "deep"), definitions) == "undecided"
 }
 
 test "parameters and definitions don't capture each other" {
-  lines = ["d = (y, e)", "e = 1"]
-  expect normal_with(lines, `(\e. (e, d)) 2`) == "(2, (y, 1))"
-  expect normal_with(lines, `\y. \e. (y e, d)`, :except(Set.of(["e"])))
+  definitions = defined(["d = (y, e)", "e = 1"])
+  expect normal(`(\e. (e, d)) 2`, definitions) == "(2, (y, 1))"
+  expect normal(`\y. \e. (y e, d)`, definitions, :except(Set.of(["e"])))
     == `\y1. \e1. (y1 e1, (y, e))`
 }
 

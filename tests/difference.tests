@@ -1,33 +1,13 @@
 // The two pieces at which a comparison stopped.
 
-import normalize { Comparison, Definitions, Unfolding }
-import ./constants { Constant, parsed, ticks }
-import ./helpers { defined, plenty, shown }
-
-fn examples() -> Definitions<Constant> {
-  var definitions = defined([
-    `id = \x. x`,
-    "loop = loop",
-    "ring = (0, (1, ring.2))",
-    `ones = \k. (ones, (k, 1))`,
-    `twos = \j. (twos, (j, 2))`,
-  ])
-
-  definitions.define("fact", parsed(`\n. if n (mul n (fact (add n -1))) 1`), waits_for: [0])
-  definitions.define("Vec", parsed(`\A. \n. if n (Prod A (Vec A (add n -1))) Unit`), waits_for: [1])
-  definitions
-}
-
-// The left piece, the right piece, and then the parameters.
-fn listed(job: Comparison<Constant>) -> List<Text> {
-  found = job.difference() else return []
-  ["{found.left}", "{found.right}"] + found.parameters
-}
+import normalize { Unfolding }
+import ./constants { parsed, ticks }
+import ./helpers { compared, defined, doubled, examples, listed, plenty, shown }
 
 fn pieces(left: Str, right: Str, unfold: Unfolding = :all) -> List<Text> {
-  var job = examples().compare(parsed(left), parsed(right), unfold)
-  expect job.run(plenty) == :done(:different)
-  listed(job)
+  var job = compared(left, right, examples(), unfold)
+  expect job.run(0) == :done(:different)
+  listed(job.difference())
 }
 
 test "the pieces are those of the first difference" {
@@ -79,11 +59,11 @@ test "a parameter doesn't have the name of a definition that nothing uses" {
   unfold = each(Unfolding.all, Unfolding.except(Set.of(["n"])))
   var job = definitions.compare(parsed(`\n. Vec T n`), parsed(`\k. Vec T 5`), unfold)
   expect job.run(plenty) == :done(:different)
-  expect listed(job) == ["n1", "5", "n1"]
+  expect listed(job.difference()) == ["n1", "5", "n1"]
 
   job = definitions.compare(parsed(`\n. Vec T n`), parsed(`\k. List T`), unfold)
   expect job.run(plenty) == :done(:different)
-  expect listed(job) == ["Vec T n1", "List T", "n1"]
+  expect listed(job.difference()) == ["Vec T n1", "List T", "n1"]
 }
 
 test "a definition that nothing uses renames no parameter in a normal or an outermost form" {
@@ -96,13 +76,13 @@ test "a name that's defined after a comparison starts renames no parameter" {
   var definitions = defined()
   var job = definitions.compare(parsed(`\n. Vec T n`), parsed(`\k. Vec T 5`))
   definitions.define("n", parsed("5"))
-  expect job.run(plenty) == :done(:different) and listed(job) == ["n", "5", "n"]
+  expect job.run(plenty) == :done(:different) and listed(job.difference()) == ["n", "5", "n"]
 }
 
 test "a parameter's number doesn't give it a definition's name" {
   var job = defined(["x1 = 5"]).compare(parsed(`\x. \x. x`), parsed(`\a. \b. 5`))
   expect job.run(plenty) == :done(:different)
-  expect listed(job) is [left, "5", "x", inner]
+  expect listed(job.difference()) is [left, "5", "x", inner]
     and left == inner
     and inner.strip_prefix("x")?.to_int() is some(2..)
 }
@@ -134,7 +114,7 @@ test "a comparison can be asked, resumed and asked again" {
   expect job.run(5) == :undecided and job.difference() is none
   for _ in 0..2 {
     expect job.run(plenty) == :done(:different)
-    expect listed(job) == ["6", "7"]
+    expect listed(job.difference()) == ["6", "7"]
   }
 
   expect unasked.run(plenty) == :done(:different) and unasked.steps() == job.steps()
@@ -147,8 +127,7 @@ test "values that contain themselves have pieces" {
 }
 
 test "a piece shares its parts" {
-  doubled = "let x = (x, x); ".repeat(100) + "x"
-  var job = examples().compare(parsed(doubled), parsed("f ({doubled})"))
+  var job = examples().compare(parsed(doubled(100)), parsed("f ({doubled(100)})"))
   expect job.run(plenty) == :done(:different)
   expect job.difference() is some(found)
     and found.left is :pair(:pair(_, _), :pair(_, _))

@@ -3,35 +3,21 @@
 import normalize { Comparison, Definitions, PiecesTooLarge, Term }
 import sim
 import ./constants { Constant, parsed, ticks }
-import ./helpers { defined, forever, parts, plenty }
+import ./helpers { compared, defined, doubled, forever, listed, parts }
 import ./samples { Sampler }
-
-fn compared(left: Str, right: Str, lines: [Str] = []) -> Comparison<Constant> {
-  var job = defined(lines).compare(parsed(left), parsed(right))
-  _ = job.run(plenty)
-  job
-}
-
-// The left piece, the right piece, and then the parameters.
-fn listed(job: Comparison<Constant>, limit: Size) -> List<Text> {
-  found = job.difference_within(limit) else return []
-  ["{found.left}", "{found.right}"] + found.parameters
-}
-
-fn doubled(times: Size) -> Text { "let x = (x, x); ".repeat(times) + "x" }
 
 test "the limit is on both pieces together, and a larger one can be tried next" {
   job = compared("Vec T n", "List T")
-  expect listed(job, 7) fails PiecesTooLarge { limit: 7 }
-  expect listed(job, 8) == ["Vec T n", "List T"]
+  expect job.difference_within(7) fails PiecesTooLarge { limit: 7 }
+  expect listed(job.difference_within(8)) == ["Vec T n", "List T"]
   expect job.difference_within(Int.max_value()) == job.difference()
   expect "{PiecesTooLarge { limit: 7 }}" == "the pieces that differ have more than 7 parts"
 }
 
 test "the list of parameters doesn't count" {
   job = compared(`\x. \y. f x y`, `\u. \v. f u u`)
-  expect listed(job, each(0, 1)) fails PiecesTooLarge { .. }
-  expect listed(job, 2) == ["y", "x", "x", "y"]
+  expect job.difference_within(each(0, 1)) fails PiecesTooLarge { .. }
+  expect listed(job.difference_within(2)) == ["y", "x", "x", "y"]
 }
 
 test "terms that are the same, or undecided, have no pieces to be too large" {
@@ -40,28 +26,29 @@ test "terms that are the same, or undecided, have no pieces to be too large" {
 
 test "a shared part counts at each use" {
   job = compared(doubled(3), "0")
-  expect listed(job, 15) fails PiecesTooLarge { .. }
-  expect listed(job, 16) == ["(((x, x), (x, x)), ((x, x), (x, x)))", "0"]
-  expect listed(compared(doubled(200), "0"), 1_000_000) fails PiecesTooLarge { .. }
+  expect job.difference_within(15) fails PiecesTooLarge { .. }
+  expect listed(job.difference_within(16)) == ["(((x, x), (x, x)), ((x, x), (x, x)))", "0"]
+  expect compared(doubled(200), "0").difference_within(1_000_000) fails PiecesTooLarge { .. }
 }
 
 test "a piece that contains itself counts as it's written" {
-  job = compared("ring.2.2", "0", ["ring = (0, (1, ring.2))"])
-  expect listed(job, 13) fails PiecesTooLarge { .. }
-  expect listed(job, 14) == [`(1, (\self. self self) (\self. (1, self self)))`, "0"]
+  job = compared("ring.2.2", "0", defined(["ring = (0, (1, ring.2))"]))
+  expect job.difference_within(13) fails PiecesTooLarge { .. }
+  expect listed(job.difference_within(14))
+    == [`(1, (\self. self self) (\self. (1, self self)))`, "0"]
 }
 
 test "a function inside a piece keeps a name that a parameter around it can't" {
-  job = compared(`\n. \n. n`, `\k. 0`, ["n = 5"])
-  expect listed(job, 2) fails PiecesTooLarge { .. }
-  expect listed(job, 3) == [`\n. n`, "0", "n1"]
+  job = compared(`\n. \n. n`, `\k. 0`, defined(["n = 5"]))
+  expect job.difference_within(2) fails PiecesTooLarge { .. }
+  expect listed(job.difference_within(3)) == [`\n. n`, "0", "n1"]
 }
 
 test "asking evaluates nothing, and leaves the verdict and the steps" {
   var job = compared("(tick1 1, 2)", "tick2 3")
   steps = job.steps()
-  expect listed(job, 5) fails PiecesTooLarge { .. }
-  expect listed(job, 6) == ["(tick1 1, 2)", "3"]
+  expect job.difference_within(5) fails PiecesTooLarge { .. }
+  expect listed(job.difference_within(6)) == ["(tick1 1, 2)", "3"]
   expect ticks() == [2] and job.run(0) == :done(:different) and job.steps() == steps
 }
 
@@ -113,7 +100,7 @@ test "a large part of a value that contains itself counts once" {
 test "refusing pieces that hold many unevaluated tables doesn't write them all" {
   table = "(n, ".repeat(400) + "n" + ")".repeat(400)
   gather = "gather = \\n. \\acc. if n (gather (add n -1) ({table}, acc)) acc"
-  job = compared("gather 400 0", "0", [gather])
+  job = compared("gather 400 0", "0", defined([gather]))
   bytes = sim.bytes_allocated(() => {
     expect job.difference_within(1000) fails PiecesTooLarge { .. }
   })
@@ -155,7 +142,7 @@ fn Sampler.gathered(edit self) -> Comparison<Constant> {
 
   large = if @below(2) == 0 { "gather {turns} 0" } else { "add ring.2.1 ring.2.2" }
   (left, right) = if @below(2) == 0 { (large, "0") } else { ("0", large) }
-  compared(left, right, lines.map(line => line[..]))
+  compared(left, right, defined(lines.map(line => line[..])))
 }
 
 test "what asking allocates goes by the limit and by what the job holds" (seed: u32) {

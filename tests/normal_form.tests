@@ -1,5 +1,5 @@
 import ./constants { parsed }
-import ./helpers { defined, forever, normal, plenty }
+import ./helpers { defined, doubled, forever, normal, plenty }
 
 test "terms are reduced inside functions, pairs and stuck applications" {
   expect normal(`\a. (\x. x) a`) == `\a. a`
@@ -35,7 +35,7 @@ test "a shared function keeps the names that it got where it was first written" 
 }
 
 test "a result shares its parts" {
-  var job = defined().normal_form(parsed("let x = 0; " + "let x = (x, x); ".repeat(100) + "x"))
+  var job = defined().normal_form(parsed("let x = 0; {doubled(100)}"))
   expect job.run(plenty) is :done(:pair(:pair(_, _), :pair(_, _)))
 }
 

@@ -1,5 +1,5 @@
 import ./constants { parsed, ticks }
-import ./helpers { defined, forever, plenty, shown }
+import ./helpers { defined, doubled, forever, plenty, shown }
 import ./samples { Sampler }
 
 fn outermost(text: Str, lines: [Str] = []) -> Text {
@@ -31,7 +31,7 @@ test "an unevaluated argument isn't captured" {
 }
 
 test "an outermost form shares its parts" {
-  text = "let x = 0; " + "let x = (x, x); ".repeat(100) + "x"
+  text = "let x = 0; {doubled(100)}"
   var job = defined().outermost_form(parsed(text))
   expect job.run(plenty) is :done(:pair(:pair(_, _), :pair(_, _)))
 }
@@ -67,8 +67,8 @@ test "a value that contains itself means the same when it's read back" {
 }
 
 test "a value that contains itself shares its parts too" {
-  doubled = "let x = {each("0", "ring.2")}; " + "let x = (x, x); ".repeat(100)
-  var job = defined(["ring = (1, {doubled} (ring.2, x))"]).outermost_form(parsed("add ring.2.1 0"))
+  lets = "let x = {each("0", "ring.2")}; " + "let x = (x, x); ".repeat(100)
+  var job = defined(["ring = (1, {lets} (ring.2, x))"]).outermost_form(parsed("add ring.2.1 0"))
   expect job.run(plenty) is :done(:apply(:apply(:constant(:add), _), _))
 }
 

@@ -1,58 +1,29 @@
 // Definitions that wait for their arguments.
 
-import normalize { AlreadyDefined, Definitions, Outcome, TooManyParts, Unfolding, Verdict }
-import ./constants { Constant, parsed, ticks }
-import ./helpers { defined, plenty, shown }
-
-const fact_of_n = "if n (mul n (fact (add n -1))) 1"
-
-fn examples() -> Definitions<Constant> {
-  var definitions = defined([`id = \x. x`, "alias = fact", "loop = loop"])
-  waiting: List<(Text, Text, List<Size>)> = [
-    ("fact", "\\n. {fact_of_n}", [0]),
-    ("Vec", `\A. \n. if n (Prod A (Vec A (add n -1))) Unit`, [1]),
-    ("range", `\a. \b. if (add b (mul a -1)) (a, range (add a 1) b) 0`, [0, 1]),
-    ("len", `\xs. if xs.1 (add 1 (len xs.2)) 0`, [0]),
-    ("peek", `\x. 1`, [0]),
-    ("pick", `tick0 (\a. \b. \c. add a (add c c))`, [2, 0]),
-  ]
-
-  for (name, body, waits_for) in waiting {
-    definitions.define(name, parsed(body), waits_for: waits_for)
-  }
-
-  definitions
-}
-
-fn normal(text: Str, unfold: Unfolding = :all) -> Text {
-  shown(examples().normal_form(parsed(text), unfold))
-}
-
-fn compared(left: Str, right: Str) -> Outcome<Verdict> {
-  var job = examples().compare(parsed(left), parsed(right))
-  job.run(plenty)
-}
+import normalize { AlreadyDefined, TooManyParts, Unfolding }
+import ./constants { parsed, ticks }
+import ./helpers { defined, examples, fact_of_n, normal, plenty, shown, verdict }
 
 test "a call unfolds if the arguments that it waits for are known, and otherwise stays" {
-  expect normal("(fact 3, fact (id n))") == "(6, fact n)"
-  expect normal(`\k. fact (add k (add 1 1))`) == `\k. fact (add k 2)`
-  expect normal("range 1 3") == "(1, (2, 0))"
-  expect normal("range 1 n") == "range 1 n"
-  expect normal("range n 3") == "range n 3"
-  expect normal("len (1, (1, rest))") == "add 1 (add 1 (len rest))"
+  expect normal("(fact 3, fact (id n))", examples()) == "(6, fact n)"
+  expect normal(`\k. fact (add k (add 1 1))`, examples()) == `\k. fact (add k 2)`
+  expect normal("range 1 3", examples()) == "(1, (2, 0))"
+  expect normal("range 1 n", examples()) == "range 1 n"
+  expect normal("range n 3", examples()) == "range n 3"
+  expect normal("len (1, (1, rest))", examples()) == "add 1 (add 1 (len rest))"
 }
 
 test "a call with too few arguments stays, and one with more passes them all on" {
-  expect normal("fact") == "fact"
-  expect normal("Vec (id T)") == "Vec T"
-  expect normal("(Vec T 0 (id a) b, Vec T n (id 1) 2)") == "(Unit a b, Vec T n 1 2)"
+  expect normal("fact", examples()) == "fact"
+  expect normal("Vec (id T)", examples()) == "Vec T"
+  expect normal("(Vec T 0 (id a) b, Vec T n (id 1) 2)", examples()) == "(Unit a b, Vec T n 1 2)"
 }
 
 test "each call is decided by itself, however the name got there" {
-  expect normal(`(\v. (v 2, v n)) (Vec T)`) == "(Prod T (Prod T Unit), Vec T n)"
+  expect normal(`(\v. (v 2, v n)) (Vec T)`, examples()) == "(Prod T (Prod T Unit), Vec T n)"
   callee = each("alias", "(fact, 0).1", "if 1 fact 0")
-  expect normal("({callee} 3, {callee} n)") == "(6, fact n)"
-  expect normal("(fold 3 fact (succ 0), fold n fact (succ 0))") == "(6, fact n)"
+  expect normal("({callee} 3, {callee} n)", examples()) == "(6, fact n)"
+  expect normal("(fold 3 fact (succ 0), fold n fact (succ 0))", examples()) == "(6, fact n)"
 }
 
 test "calls that share their first arguments each apply the body to them again" {
@@ -68,27 +39,29 @@ test "calls that share their first arguments each apply the body to them again" 
 }
 
 test "the name of a call that stays isn't captured" {
-  expect normal(`\fact. alias fact`) == `\fact1. fact fact1`
+  expect normal(`\fact. alias fact`, examples()) == `\fact1. fact fact1`
 }
 
 test "a call that stays is the same only as one with its name and arguments" {
-  expect compared("(fact 3, fact n)", "(6, fact (id n))") == :done(:same)
-  expect compared(`\a. Vec T a`, `\b. Vec (id T) b`) == :done(:same)
-  expect compared("fact 0", "fact 1") == :done(:same)
-  expect compared("alias", "fact") == :done(:same)
-  expect compared("fact n", each("fact m", "len n", fact_of_n)) == :done(:different)
+  expect verdict("(fact 3, fact n)", "(6, fact (id n))", examples()) == :done(:same)
+  expect verdict(`\a. Vec T a`, `\b. Vec (id T) b`, examples()) == :done(:same)
+  expect verdict("fact 0", "fact 1", examples()) == :done(:same)
+  expect verdict("alias", "fact", examples()) == :done(:same)
+  expect verdict("fact n", each("fact m", "len n", fact_of_n), examples()) == :done(:different)
 }
 
 test "functions, pairs and plain data are known, whatever their parts are" {
-  expect normal("peek ({each("7", "succ loop", "(loop, loop)", `\x. loop`, "succ", "3 loop")})")
-    == "1"
+  expect normal(
+    "peek ({each("7", "succ loop", "(loop, loop)", `\x. loop`, "succ", "3 loop")})",
+    examples(),
+  ) == "1"
 }
 
 test "anything else is stuck" {
   argument =
     each("p.1", "(add n 1)", "(add 1)", "add", "(fact n)", "fact", "((1, 2) 3)", "(succ 0).2")
-  expect normal("peek {argument}") == "peek {argument}"
-  expect normal("peek id", :except(Set.of(["id"]))) == "peek id"
+  expect normal("peek {argument}", examples()) == "peek {argument}"
+  expect normal("peek id", examples(), :except(Set.of(["id"]))) == "peek id"
 }
 
 // An outermost form and its ticks, which have to be the same when it's run one step at a time.
@@ -121,7 +94,7 @@ test "a waiting definition that's kept folded waits for nothing" {
   unfold: Unfolding = each(:except(Set.of(["fact"])), :only(Set.of(["Vec"])))
   expect shown(examples().outermost_form(parsed("fact (tick1 3)"), unfold)) == "fact (tick1 3)"
   expect ticks() == []
-  expect normal("(fact 3, Vec T 1)", unfold) == "(fact 3, Prod T Unit)"
+  expect normal("(fact 3, Vec T 1)", examples(), unfold) == "(fact 3, Prod T Unit)"
 }
 
 test "a definition that's refused doesn't wait" {
@@ -139,7 +112,7 @@ test "a definition that's refused doesn't wait" {
 fn with_f(body: Str, waits_for: [Size], text: Str) -> Text {
   var definitions = examples()
   definitions.define("f", parsed(body), waits_for: waits_for)
-  shown(definitions.normal_form(parsed(text)))
+  normal(text, definitions)
 }
 
 test "positions may repeat, come in any order, or be out of any call's reach" {
