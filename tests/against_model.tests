@@ -1,4 +1,5 @@
-import normalize { Evaluation, Outcome, Term, Verdict }
+import normalize { Evaluation, Term, Verdict }
+import ./any_job { run_both_ways }
 import ./constants { Constant, parsed, ticks }
 import ./helpers { plenty }
 import ./model { Model, Plain, plain }
@@ -11,25 +12,12 @@ fn expect_ticks(model: Model, seen: [Int]) {
   expect Set.of(single).size == single.size
 }
 
-// Runs a job in small random pieces, and checks that one run would have done just the same.
-fn run_in_pieces(
-  take job: Evaluation<Constant>,
+fn answer_and_ticks(
+  job: Evaluation<Constant>,
   edit sampler: Sampler,
 ) -> (Term<Constant>, List<Int>) {
-  var whole = copy job, pieces = job
-  start = ticks().size
-  :done(answer) = whole.run(plenty) else panic("the model finished, and the package didn't")
-  seen = copy ticks()[start..]
-
-  var given = 0
-  while given < whole.steps() {
-    fuel = sampler.below(12)
-    given += fuel
-    expect pieces.run(fuel) == if given < whole.steps() { :undecided } else { :done(answer) }
-    expect pieces.steps() == min(given, whole.steps())
-  }
-
-  expect ticks()[start + seen.size..] == seen
+  (outcome, seen) = run_both_ways(:evaluation(job), () => sampler.below(12))
+  :done(:term(answer)) = outcome else panic("the model finished, and the package didn't")
   (answer, seen)
 }
 
@@ -40,7 +28,7 @@ test "normal forms are the model's" (seed: u32) {
     var model = fresh
     term = sampler.term()
     expected = model.normal(plain(term)) catch _ { continue }
-    (answer, seen) = run_in_pieces(definitions.normal_form(term, unfold), edit sampler)
+    (answer, seen) = answer_and_ticks(definitions.normal_form(term, unfold), edit sampler)
     expect plain(answer) == expected
     expect_ticks(model, seen)
     checked += 1
@@ -54,7 +42,7 @@ test "outermost forms are the model's" (seed: u32) {
     var model = fresh
     term = sampler.term()
     expected = model.outermost(plain(term)) catch _ { continue }
-    (answer, seen) = run_in_pieces(definitions.outermost_form(term, unfold), edit sampler)
+    (answer, seen) = answer_and_ticks(definitions.outermost_form(term, unfold), edit sampler)
     expect_ticks(model, seen)
 
     // The model doesn't share, so its parts may be less evaluated. They have to mean the same.
@@ -91,15 +79,8 @@ test "comparisons agree with the model's normal forms" (seed: u32) {
     right_form = model.normal(plain(right)) catch _ { continue }
     expected: Verdict = if left_form == right_form { :same } else { :different }
 
-    var whole = definitions.compare(left, right, unfold)
-    var pieces = copy whole
-    expect whole.run(plenty) == :done(expected)
-    for _ in 1..whole.steps() {
-      expect pieces.run(1) == :undecided and pieces.difference() is none
-    }
-
-    expect pieces.run(1) == :done(expected)
-    expect pieces.difference() == whole.difference()
+    job = definitions.compare(left, right, unfold)
+    expect run_both_ways(:comparison(job), () => 1).0 == :done(:verdict(expected))
     checked += 1
   }
 }

@@ -1,4 +1,5 @@
 import normalize { Outcome, Verdict }
+import ./any_job { run_both_ways }
 import ./constants { parsed, ticks }
 import ./helpers { defined, doubled, forever, verdict }
 
@@ -99,11 +100,8 @@ test "a definition that's compared with itself isn't evaluated" {
 }
 
 test "a comparison that skips a definition can be run a step at a time" {
-  var whole = defined(named).compare(parsed(`\x. \y. loop`), parsed(`\y. \x. loop`))
-  var pieces = copy whole
-  expect whole.run(1000) == :done(:same)
-  for _ in 1..whole.steps() { expect pieces.run(1) == :undecided }
-  expect pieces.run(1) == :done(:same) and pieces.steps() == whole.steps()
+  job = defined(named).compare(parsed(`\x. \y. loop`), parsed(`\y. \x. loop`))
+  expect run_both_ways(:comparison(job), () => 1).0 == :done(:verdict(:same))
 }
 
 test "a difference is found after a definition that's skipped" {

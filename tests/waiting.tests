@@ -1,6 +1,7 @@
 // Definitions that wait for their arguments.
 
 import normalize { AlreadyDefined, TooManyParts, Unfolding }
+import ./any_job { run_both_ways }
 import ./constants { parsed, ticks }
 import ./helpers { defined, examples, fact_of_n, normal, plenty, shown, verdict }
 
@@ -65,20 +66,13 @@ test "anything else is stuck" {
 }
 
 // An outermost form and its ticks, which have to be the same when it's run one step at a time.
-fn outermost(text: Str) -> (Text, List<Int>) {
-  var whole = examples().outermost_form(parsed(text))
-  var pieces = copy whole
-  start = ticks().size
-  :done(answer) = whole.run(plenty) else return ("undecided", copy ticks()[start..])
-  seen = copy ticks()[start..]
-
-  for _ in 1..whole.steps() { expect pieces.run(1) == :undecided }
-  expect pieces.run(1) == :done(answer)
-  expect ticks()[start + seen.size..] == seen
-  ("{answer}", seen)
+fn outermost_and_ticks(text: Str) -> (Text, List<Int>) {
+  job = examples().outermost_form(parsed(text))
+  (outcome, seen) = run_both_ways(:evaluation(job), () => 1)
+  (if outcome is :done(:term(answer)) { "{answer}" } else { "undecided" }, seen)
 }
 
-test outermost {
+test outermost_and_ticks {
   "Vec (id T) (id n)"                  => ("Vec (id T) n", [])
   "pick (tick1 1) (tick2 2) (tick3 3)" => ("7", [1, 3, 0])
   "pick (tick1 n) (tick2 2) (tick3 3)" => ("pick n (tick2 2) (tick3 3)", [1])
