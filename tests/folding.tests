@@ -1,16 +1,24 @@
-// Choosing which of very many definitions may unfold.
+// Choosing which definitions may unfold, and what that costs when there are very many.
 
 import normalize { Names, Unfolding }
 import sim
 import ./any_job { AnyJob }
 import ./constants { parsed }
-import ./helpers { defined, plenty, shown }
+import ./helpers { defined, normal, plenty, shown }
 import ./samples { Sampler }
 
 fn named(texts: [Text]) -> Names {
   var names = Names.new()
   for text in texts { names.add(text) }
   names
+}
+
+test "only the chosen definitions are unfolded" {
+  definitions = defined(["one = 1", `double = \n. add n n`, "two = double one"])
+  expect normal("(two, other)", definitions) == "(2, other)"
+  expect normal("two", definitions, :only(Set())) == "two"
+  expect normal("two", definitions, :only(Set.of(["two", "one"]))) == "double 1"
+  expect normal("two", definitions, :except(Set.of(["one"]))) == "add one one"
 }
 
 test "a job doesn't copy the names that are kept folded, or those that may unfold" {

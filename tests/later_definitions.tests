@@ -1,12 +1,40 @@
-// What defining costs, and what it leaves alone.
+// Defining more while jobs and copies exist, which has to cost little and leave those alone.
 
-import normalize { AlreadyDefined, Definitions, Term, TooManyParts }
-import normalize { apply, first, function, name, pair, second }
+import normalize { AlreadyDefined, Definitions, Term, name, pair }
 import sim
 import ./any_job { AnyJob }
 import ./constants { Constant, parsed }
-import ./helpers { defined, doubled, parts, plenty, shown }
+import ./helpers { defined, parts, plenty, shown }
 import ./samples { Sampler }
+
+test "a paused job doesn't see later definitions" {
+  var definitions = defined(["a = (1, b)"])
+  var job = definitions.normal_form(parsed("a"))
+  expect job.run(3) == :undecided
+  definitions.define("b", parsed("2"))
+  expect job.run(plenty) == :done(parsed("(1, b)"))
+  expect shown(definitions.normal_form(parsed("a"))) == "(1, 2)"
+}
+
+test "a later definition changes neither a paused job's parameters nor its steps" {
+  var definitions = defined()
+  term = parsed(`(later, \y. y)`)
+  var job = definitions.normal_form(term), undisturbed = defined().normal_form(term)
+  expect job.run(1) == :undecided
+  definitions.define("later", parsed("y"))
+  expect job.run(plenty) == :done(term)
+  expect undisturbed.run(plenty) == :done(term) and job.steps() == undisturbed.steps()
+  expect shown(definitions.normal_form(term)) == `(y, \y1. y1)`
+}
+
+test "a copy of the definitions is added to independently" {
+  var original = defined(["a = 1"])
+  var other = copy original
+  original.define("b", parsed("2"))
+  other.define("b", parsed("3"))
+  expect shown(original.normal_form(parsed("(a, b)"))) == "(1, 2)"
+  expect shown(other.normal_form(parsed("(a, b)"))) == "(1, 3)"
+}
 
 test "defining doesn't copy the definitions that a finished job has" {
   var definitions = defined()
@@ -100,72 +128,4 @@ test "a job's answer and steps don't depend on what's defined later, or in a cop
   }
 
   for edit twins in history.jobs { expect twins.0.run(500) == twins.1.run(500) }
-}
-
-fn result_of(text: Str) -> Term<Constant> {
-  :done(term) = defined().normal_form(parsed(text)).run(plenty) else panic("undecided")
-  term
-}
-
-test "a result that's doubled 24 times is refused" {
-  var definitions = defined(), refusal = ""
-  definitions.define("big", result_of(doubled(24))) catch e { refusal = "{e}" }
-  expect refusal == "big has more than 10000000 parts"
-}
-
-test "a body that's refused leaves no trace" {
-  var definitions = defined()
-  (body, term) = (parsed("(y, (y, y))"), parsed(`(d, \y. y)`))
-  expect definitions.define("d", body, 4) fails TooManyParts { name: "d", limit: 4 }
-  expect "{TooManyParts { name: "d", limit: 4 }}" == "d has more than 4 parts"
-  expect shown(definitions.normal_form(term)) == `(d, \y. y)`
-  definitions.define("d", body, 5)
-  expect shown(definitions.normal_form(term)) == `((y, (y, y)), \y1. y1)`
-}
-
-test "each kind of part counts as one" {
-  var definitions = defined()
-  (text, count) = each((`(\p. p.1) (1, q.2)`, 8), ("1", 1))
-  expect definitions.define("d", parsed(text), count - 1) fails TooManyParts { .. }
-  expect definitions.define("d", parsed(text), each(count, Int.max_value())) succeeds
-}
-
-test "a name that's taken fails at once, whatever the body" {
-  var definitions = defined(["big = 1"])
-  limit = each(0, 10_000_000, Int.max_value())
-  expect definitions.define("big", result_of(doubled(200)), limit) fails AlreadyDefined {
-    name: "big",
-  }
-
-  expect shown(definitions.normal_form(parsed("big"))) == "1"
-}
-
-// A term that shares its parts through every kind of term. A copy of its one name would show.
-fn Sampler.shared_term(edit self, levels: Int) -> Term<Constant> {
-  var term = name<Constant>("x".repeat(100_000))
-  for _ in 0..levels {
-    other = match @below(4) {
-      0 => function("y", term)
-      1 => first(term)
-      2 => second(term)
-      else => term
-    }
-
-    term = if @below(2) == 0 { pair(term, other) } else { apply(other, term) }
-  }
-
-  term
-}
-
-test "what refusing allocates goes by the limit, however large the body is" (
-  seed: u32,
-  limit: u16,
-) {
-  var sampler = Sampler.new(seed), definitions = defined()
-  body = sampler.shared_term(16 + sampler.below(5000))
-  bytes = sim.bytes_allocated(() => {
-    expect definitions.define("big", body, limit) fails TooManyParts { .. }
-  })
-
-  expect bytes < 1000 + 50 * Int(limit)
 }
