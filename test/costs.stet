@@ -1,31 +1,10 @@
-// Checks that what a job costs goes by its fuel, or by the limit that was given. Times are CPU
-// times, since other scripts run beside this one.
+// Checks limits on time and memory. Large inputs that only need the right answer are in large.stet.
 
-import normalize { Comparison, Definitions, Names, Term, Verdict, apply, function, name, pair }
-import unix { Process }
+import normalize {
+  Comparison, Definitions, Evaluation, Names, Term, Verdict, apply, function, name, pair,
+}
 import ../demo/arithmetic { Arithmetic, parse }
-
-const million = 1_000_000
-
-fn require_that(holds: Bool, label: Str) {
-  if not holds { panic("failed: {label}") }
-}
-
-data Usage { time: Duration, peak_bytes: Int }
-
-fn usage() -> Usage {
-  :ok(user, system, peak_bytes) = Process.resource_usage() else panic("usage can't be measured")
-  Usage { time: Duration.from_ms((user + system) / 1000), peak_bytes }
-}
-
-// `work` returns whether its answers were right.
-fn time_of<E>(label: Str, work: fn() -> Bool fails E) -> Duration fails E {
-  start = usage().time
-  require_that(work(), label)
-  time = usage().time - start
-  Console.print("{label}: {time}")
-  time
-}
+import ./harness { answer, check, million, plenty, require_that, usage }
 
 fn check_large_pieces() {
   var table = name<Arithmetic>("n")
@@ -41,7 +20,7 @@ fn check_large_pieces() {
   for (label, text) in [("8,000 tables", "gather 8000 0"), ("200 doublings", doubled[..])] {
     var job = definitions.compare(parse(text), parse("0"))
     require_that(job.run(million) == :done(:different), label)
-    time = time_of("refusing {label}", () => {
+    time = check("refusing {label}", () => {
       _ = job.difference_within(million) catch _ { return true }
       false
     })
@@ -50,10 +29,52 @@ fn check_large_pieces() {
   }
 }
 
+fn defining_doubled(times: Size) -> Text {
+  var definitions = Definitions<Arithmetic>.new()
+  result = answer(definitions.normal_form(parse("let x = (x, x); ".repeat(times) + "x")))
+  definitions.define("big", result) catch e { return "{e}" }
+  "accepted"
+}
+
+fn check_defining() {
+  check("100,000 definitions, each with a finished job in scope", () => {
+    var definitions = Definitions<Arithmetic>.new()
+    definitions.define("d0", parse("0"))
+    for n in 1..=100_000 {
+      var job = definitions.compare(parse("add 1 1"), parse("2"))
+      _ = job.run(plenty)
+      definitions.define("d{n}", parse("add 1 d{n - 1}"))
+      if job.run(0) != :done(:same) { return false }
+    }
+
+    answer(definitions.normal_form(parse("d100000"))) == parse("100000")
+  })
+
+  check("20,000 definitions, each with a job that's kept for later", () => {
+    var definitions = Definitions<Arithmetic>.new(), jobs = List<Evaluation<Arithmetic>>()
+    definitions.define("d0", parse("0"))
+    for n in 1..=20_000 {
+      jobs.push(definitions.normal_form(parse("(d{n - 1}, d{n})")))
+      definitions.define("d{n}", parse("{n}"))
+    }
+
+    jobs.map(job => "{answer(job)}") == List.filled_by(20_000, n => "({n}, d{n + 1})")
+  })
+
+  for times in [23, 200] {
+    check("refusing a result that's doubled {times} times", () => {
+      defining_doubled(times) == "big has more than 10000000 parts"
+    })
+  }
+
+  check("defining one that's doubled 22 times", () => defining_doubled(22) == "accepted")
+  require_that(usage().peak_bytes < 700 * million, "all of that takes under 700 MB")
+}
+
 // Does some work without something and then with it, and requires that they cost about the same.
 fn require_alike<E>(label: Str, work: fn(Bool) -> Bool fails E) fails E {
-  usual = time_of("{label}, without", () => work(false))
-  time = time_of("{label}, with", () => work(true))
+  usual = check("{label}, without", () => work(false))
+  time = check("{label}, with", () => work(true))
   require_that(time < usual * 4 + 200ms, "{label} cost little")
 }
 
@@ -128,8 +149,8 @@ fn is_undecided(
 
 // Time that went by the square of the size would be 64 times as long.
 fn require_linear<E>(label: Str, size: Size, work: fn(Size) -> Bool fails E) fails E {
-  short = time_of("{label}, {size / 8}", () => work(size / 8))
-  long = time_of("{label}, {size}", () => work(size))
+  short = check("{label}, {size / 8}", () => work(size / 8))
+  long = check("{label}, {size}", () => work(size))
   require_that(long < short * 30, "{label} takes linear time")
 }
 
@@ -153,7 +174,10 @@ fn check_recursion_under_projections() {
 }
 
 fn main() {
-  check_large_pieces()  // This comes first, since it looks at the peak of memory.
+  // These two come first, since they look at the peak of memory.
+  check_large_pieces()
+  check_defining()
+
   check_folded_names()
   check_numbered_definitions()
   check_recursion_under_projections()

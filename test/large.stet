@@ -1,73 +1,12 @@
-// Runs terms that are deep, wide or long-running. Recursion on the call stack would crash here, and
-// anything quadratic would take hours.
+// Checks the answers for terms that are deep, wide or long-running. Recursion on the call stack
+// would crash here, and anything quadratic would take hours. Limits on time and memory are in
+// costs.stet.
 
 import normalize {
   Definitions, Difference, Evaluation, Term, apply, constant, function, name, pair,
 }
-import unix { Process }
 import ../demo/arithmetic { Arithmetic, parse }
-
-const million = 1_000_000
-const fuel = 1000 * million
-
-fn check<E>(label: Str, holds: fn() -> Bool fails E) fails E {
-  start = Clock.monotonic()
-  if not holds() { panic("wrong answer: {label}") }
-  Console.print("{label}: {Clock.monotonic() - start}")
-}
-
-fn answer(take evaluation: Evaluation<Arithmetic>) -> Term<Arithmetic> {
-  var job = evaluation
-  :done(term) = job.run(fuel) else panic("undecided")
-  term
-}
-
-fn peak_bytes() -> Int {
-  :ok(_, _, bytes) = Process.resource_usage() else panic("memory can't be measured")
-  bytes
-}
-
-fn defining_doubled(times: Size) -> Text {
-  var definitions = Definitions<Arithmetic>.new()
-  result = answer(definitions.normal_form(parse("let x = (x, x); ".repeat(times) + "x")))
-  definitions.define("big", result) catch e { return "{e}" }
-  "accepted"
-}
-
-fn check_defining() {
-  check("100,000 definitions, each with a finished job in scope", () => {
-    var definitions = Definitions<Arithmetic>.new()
-    definitions.define("d0", parse("0"))
-    for n in 1..=100_000 {
-      var job = definitions.compare(parse("add 1 1"), parse("2"))
-      _ = job.run(fuel)
-      definitions.define("d{n}", parse("add 1 d{n - 1}"))
-      if job.run(0) != :done(:same) { return false }
-    }
-
-    answer(definitions.normal_form(parse("d100000"))) == parse("100000")
-  })
-
-  check("20,000 definitions, each with a job that's kept for later", () => {
-    var definitions = Definitions<Arithmetic>.new(), jobs = List<Evaluation<Arithmetic>>()
-    definitions.define("d0", parse("0"))
-    for n in 1..=20_000 {
-      jobs.push(definitions.normal_form(parse("(d{n - 1}, d{n})")))
-      definitions.define("d{n}", parse("{n}"))
-    }
-
-    jobs.map(job => "{answer(job)}") == List.filled_by(20_000, n => "({n}, d{n + 1})")
-  })
-
-  for times in [23, 200] {
-    check("refusing a result that's doubled {times} times", () => {
-      defining_doubled(times) == "big has more than 10000000 parts"
-    })
-  }
-
-  check("defining one that's doubled 22 times", () => defining_doubled(22) == "accepted")
-  check("all of that in under 700 MB", () => peak_bytes() < 700 * million)
-}
+import ./harness { answer, check, million, plenty }
 
 // `fact (fact (… inner))`
 fn nested_facts(inner: Str, depth: Size) -> Term<Arithmetic> {
@@ -110,7 +49,7 @@ fn check_waiting(size: Size) {
 
 fn difference(left: Term<Arithmetic>, right: Term<Arithmetic>) -> Difference<Arithmetic> {
   var job = Definitions<Arithmetic>.new().compare(left, right)
-  _ = job.run(fuel)
+  _ = job.run(plenty)
   job.difference() else panic("no difference")
 }
 
@@ -144,16 +83,11 @@ fn check_differences() {
   })
 }
 
-fn main() {
-  check_defining()  // This comes first, since it looks at the peak of memory.
-  for size in [100_000, million] { check_waiting(size) }
-  check_differences()
-
+fn check_deep_results() {
   var definitions = Definitions<Arithmetic>.new()
   definitions.define("ten", parse(`\f. \x. f (f (f (f (f (f (f (f (f (f x)))))))))`))
   definitions.define("cube", parse(`\n. \f. n (n (n f))`))
   definitions.define("million", parse(`\f. cube ten (cube ten f)`))
-  definitions.define("sum", parse(`\n. \t. if n (if t (sum (add n -1) (add t n)) 0) t`))
 
   numeral = answer(definitions.normal_form(parse("million s z")))
   check("writing a result that's a million deep", () => {
@@ -162,7 +96,7 @@ fn main() {
 
   check("comparing it with its source", () => {
     var job = definitions.compare(numeral, parse("million s z"))
-    job.run(fuel) == :done(:same)
+    job.run(plenty) == :done(:same)
   })
 
   check(
@@ -173,11 +107,10 @@ fn main() {
   check("a million additions that wait for each other", () => {
     answer(definitions.normal_form(parse("million (add 1) 0"))) == constant(:number(million))
   })
+}
 
-  check("a loop of a million turns", () => {
-    answer(definitions.normal_form(parse("sum 1000000 1"))) == constant(:number(500_000_500_001))
-  })
-
+fn check_nested_functions() {
+  var definitions = Definitions<Arithmetic>.new()
   check("a million parameters with one name, and uses of a far one", () => {
     var term = name<Arithmetic>("x")
     for _ in 0..million { term = function("x", apply(name("far"), term)) }
@@ -190,7 +123,16 @@ fn main() {
     var term = name<Arithmetic>("loop")
     for _ in 0..million { term = function("x", term) }
     var job = definitions.compare(term, term)
-    job.run(fuel) == :done(:same)
+    job.run(plenty) == :done(:same)
+  })
+}
+
+fn check_long_runs() {
+  var definitions = Definitions<Arithmetic>.new()
+  definitions.define("sum", parse(`\n. \t. if n (if t (sum (add n -1) (add t n)) 0) t`))
+
+  check("a loop of a million turns", () => {
+    answer(definitions.normal_form(parse("sum 1000000 1"))) == constant(:number(500_000_500_001))
   })
 
   check("a job after each of 200,000 definitions", () => {
@@ -209,4 +151,12 @@ fn main() {
     var job = definitions.normal_form(huge)
     job.run(million) == :undecided
   })
+}
+
+fn main() {
+  for size in [100_000, million] { check_waiting(size) }
+  check_differences()
+  check_deep_results()
+  check_nested_functions()
+  check_long_runs()
 }
