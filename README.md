@@ -1,7 +1,10 @@
 # normalize
-Reduces terms made of functions, pairs, named definitions and your own constants, for type checkers and configuration tools. It can stop at a term's outermost form, normalize it fully, or compare two terms piece by piece. Evaluation is lazy and shared, and runs on fuel, so a term that never ends can't hang your program.
+This package finds out what an expression with functions in it comes to, and whether two expressions come to the same thing. A type checker needs that to compare types such as `Vec T (add 1 1)` and `Vec T 2`, and a configuration tool needs it to simplify what its users write.
 
-Add it with `stet add DIR scope/normalize`, where DIR is this folder.
+You give it *terms*, which are made of functions, applications, pairs, names and your own constants. It evaluates an argument only if that's needed, and then only once. It works in steps, and you say how many it may take, so a term that never ends can't hang your program.
+
+## A first example
+Add the package to your program with `stet add DIR scope/normalize`, where DIR is this folder. Then put this in src/main.stet, and run it with `stet run src/main.stet`. It defines `double`, reduces `double 21`, and compares that with two numbers.
 
 ```stet
 import scope/normalize { Definitions, Operand, Primitive, Reduction, Term }
@@ -46,32 +49,57 @@ fn main() {
 }
 ```
 
-demo/ is a longer tour, with an `if`, recursion and a parser for terms such as `\f. (f x, p.1)`. Build it with `stet build demo/main.stet -o tmp/demo`, and run `tmp/demo`.
+It prints:
+
+```
+number(42)
+the same
+expected number(7), found number(42)
+```
+
+The folder demo/ has a longer tour, with an `if`, recursion and a parser for terms. Build it with `stet build demo/main.stet -o tmp/demo`, and run `tmp/demo`.
+
+## Words used here
+Terms are shown as the package prints them. `\x. body` is a function, `f a` is an application, `(a, b)` is a pair, and `p.1` and `p.2` are the parts of a pair.
+
+- A **job** reduces one term or compares two. Its **fuel** is the number of steps that you let it take. If that runs out, the job is *undecided*, and you can resume it with more.
+- An **unknown** is a name that's neither a parameter nor a definition. Terms may have unknowns in them. Definitions and unknowns are both *global* names.
+- To **unfold** a definition is to replace its name with its body. A definition that you keep **folded** is never replaced, and is treated as an unknown.
+- A term is **stuck** if nothing more can be done to its outside, though it isn't a function, a pair or plain data. If `n` is an unknown, then `n`, `n.1` and `add n 1` are all stuck.
+- A term's **outermost form** is what it comes to when it's reduced just until it's a function, a pair, a constant or something that's stuck. That's also called its weak head normal form. Its **normal form** is what it comes to when it's reduced everywhere.
 
 ## The calls
 | Call | What it does |
 |-|-|
 | `name`, `constant`, `function`, `apply`, `pair`, `first`, `second` | Build a Term. To take one apart, match on the cases with the same names. |
 | `definitions.define(name, body)` | Adds a definition. They may be recursive and come in any order, but a name is defined only once. It fails with `AlreadyDefined` if the name is taken, or else with `TooManyParts` if the body is over the limit. |
-| `definitions.define(name, body, waits_for: [0, 2])` | The same, for a definition that waits for the arguments at those positions. See Recursion, below. |
-| `definitions.outermost_form(term)` | Starts a job that stops at a function, a pair, a constant or something that's stuck (weak head normal form). |
-| `definitions.normal_form(term)` | Starts a job that reduces everywhere. |
+| `definitions.define(name, body, waits_for: [0, 2])` | Does the same, for a definition that waits for the arguments at those positions. See Recursion, below. |
+| `definitions.outermost_form(term)` | Starts a job that finds the term's outermost form. |
+| `definitions.normal_form(term)` | Starts a job that finds the term's normal form. |
 | `definitions.compare(left, right)` | Starts a job whose answer is `:same` or `:different`. It works from the outside in and from left to right, and stops at the first difference. Two pieces that are both written as one definition's name are the same, without evaluating it. |
 | `job.run(fuel)` | Takes at most that many steps, and returns `:done(answer)` or `:undecided`. Call it again to resume. |
-| `job.steps()` | The fuel that it has used. |
-| `comparison.difference_within(limit)` | The two pieces that differ, once a run has said `:different`, and otherwise none. It fails with `PiecesTooLarge` if they have more parts than the limit. See below. |
-| `comparison.difference()` | The same with no limit, for terms that you trust. |
+| `job.steps()` | Returns the fuel that the job has used. |
+| `comparison.difference_within(limit)` | Returns the two pieces that differ, once a run has said `:different`, and otherwise none. It fails with `PiecesTooLarge` if they have more parts than the limit. See below. |
+| `comparison.difference()` | Does the same with no limit, for terms that you trust. |
 
-- **Names.** A name means the nearest parameter that has it, or else the definition, or else an unknown, so terms may be open. A result renames a parameter that would capture another name, as in `\y1. y`. If the definitions have numbered names like it, it may get any number that's free.
-- **Unfolding.** Each of the three jobs can keep some definitions folded. One that's kept folded is treated as an unknown, so it's `:different` from its own body. See below.
+- **Names.** A name means the nearest parameter that has it, or else the definition, or else an unknown. A result renames a parameter that would capture another name, as in `\y1. y`. If the definitions have numbered names like it, it may get any number that's free.
 - **Primitives.** Your constants meet the trait `Primitive`. An operation says which arguments to evaluate, sees which constants they came to, and replies with a constant, one of its arguments, or applications and pairs of those. See core/primitive.stet. Constants are compared by `==`, so a NaN differs from another NaN. They're copied at each use, so keep a large text in a `Frozen`.
-- **Size.** A job takes some 30 to 100 million steps a second, or a few million once it holds millions of parts, and frees what it can't reach any more. Terms may be millions of levels deep, but `==` on those overflows the stack, so use `compare`.
+- **Depth.** Terms may be millions of levels deep, but `==` on those overflows the stack, so use `compare`.
 - **Shared results.** A result holds each shared part once, or a few times if the part contains itself. Printing it, defining it or passing it to another job goes through a part at each use, which can take exponentially longer than finding it did. The job is limited by its fuel and `define` by its limit. Nothing limits printing, though pieces from `difference_within` have no more parts than you allowed.
 - **Defining** takes time and memory by the size of the body and of `waits_for`, and by the logarithm of what's already defined, whatever jobs or copies of the definitions exist. They all share what they have in common, and none of them sees a later definition.
 - **The limit on a body** is 10,000,000 parts, unless you pass another as `define`'s third argument, `limit`. Each name, constant, function, application, pair, `.1` and `.2` is one part, and a shared part counts at each use. A refusal reads `big has more than 10000000 parts`, and takes time and memory at most in proportion to the limit. A body that's accepted takes about 40 bytes for each part, and a copy of each name at each use. So if your users write the terms, limit the length of their names too.
 
+## Choosing fuel
+Fuel is the only limit on a job's time and memory, so choose it by how much of each you can spare. The figures here are measurements from one machine, and not promises.
+
+A job takes some 30 to 100 million steps a second, or a few million once it holds millions of parts.
+
+A job frees what it can't reach any more, but some terms hold more with every step. With `a` defined as `\x. a`, normalizing `a` on 10 million fuel took about 2 GB, or some 200 bytes a step. At that rate, a million fuel buys about 200 MB. What counts is the fuel of all of a job's runs together, and long names or large constants can take more.
+
+An argument that's passed on unevaluated keeps its surroundings alive, which are all the arguments that were in scope where it was written. With `go` defined as `\n. \k. if n (go (add n -1) 0) k`, normalizing `go 10000000 0` took 1.6 GB, because each new `0` keeps the `k` before it. With `k` in place of the inner `0`, it took under 30 MB.
+
 ## Keeping definitions folded
-Import `Names`, and pass one to any of the three jobs as `except` or as `only`:
+A job unfolds every definition that it needs, unless you say otherwise. One that you keep folded is treated as an unknown, so it's `:different` from its own body. To choose them, import `Names`, and pass one to any of the three jobs as `except` or as `only`:
 
 ```
 var lemmas = Names.new()
@@ -94,6 +122,7 @@ lemmas.add("lemma2")  // This changes neither job.
 | `g (f a) 1` | `g (h a) 2` | `f a` | `h a` | |
 | `p.1 a` | `q.1 a` | `p` | `q` | |
 | `\x. \y. f x y` | `\u. \v. f u u` | `y` | `x` | `x`, `y` |
+| `\x. x` | `\y. x` | `x1` | `x` | `x1` |
 
 - **The pieces** are written as outermost forms are, with their parts as they stand. If they're being applied to arguments, you get the whole applications.
 - **The parameters** are those of the functions around the pieces, with the outermost first, whether they're used or not. Each has the left term's name in both pieces, with a number after it if that's also an earlier parameter's, a global name that a term or a body uses, or the name of anything that was defined when the comparison started.
@@ -116,32 +145,38 @@ definitions.define("Vec", parse(`\A. \n. if n (Prod A (Vec A (add n -1))) Unit`)
 - **Waiting doesn't promise that a job ends.** Normalizing `Vec T -1` never does, and nor does a call that waits for an argument that loops. Those stay `:undecided`.
 
 ## What's proved
-The proofs are checked for any type of constants, and suppose that `arity`, `is_strict` and `reduce` return, and depend only on their arguments. They're about the answers that a job gives, so they don't show that it ever finishes, or that it doesn't panic. Time and memory are only tested, including how long a step takes.
+The compiler proves these rules for all terms and any type of constants. It supposes that your `arity`, `is_strict` and `reduce` return, and depend only on their arguments. The rules are about the answers that a job gives, so they don't show that it ever finishes, or that it doesn't panic. To reduce a term "by hand" is to substitute each argument unevaluated, and share nothing.
 
-"By hand" means substituting each argument unevaluated and sharing nothing, as core/meaning.stet does. proved.stet states the first three rules, and their lemmas are in core/proofs/.
 - **A normal form is the one that reducing by hand gives,** with no variable captured and no folded definition unfolded. That covers all that happens between the term that you pass and the term that you get, including your operations' replies and waiting definitions.
-- **Two terms are called the same only if reducing both by hand, piece by piece, would never find a difference.** A piece that loops shows no difference, so it's only tested that `loop` against `1` stays undecided. That `:different` is right is only tested too.
-- **A comparison has pieces just when it has said `:different`,** and asking for them evaluates nothing. That they're the right pieces, with the right parameters and nothing captured, is only tested.
-- **With a limit, you never get pieces that are over it,** and you get either pieces or `PiecesTooLarge` just when the comparison has said `:different`. That it refuses only pieces that are over the limit is only tested.
+- **Two terms are called the same only if reducing both by hand, piece by piece, would never find a difference.**
+- **A comparison has pieces just when it has said `:different`,** and asking for them evaluates nothing. With a limit, you then get either pieces that are within it or `PiecesTooLarge`.
 - **No name in a difference's `parameters` was defined when the comparison started.**
-- **By hand, a waiting definition never unfolds while an argument that it waits for is missing or stuck.** Unless it's kept folded, it always unfolds when all of those are known. So normal forms and `:same` follow that rule too. See core/proofs/waiting.stet.
-- **Every job treats a folded name as an unknown,** whether it's given a Set or a Names. The rest of what an outermost form promises is only tested: that it's right, captures nothing and leaves its parts as they stand.
+- **By hand, a waiting definition never unfolds while an argument that it waits for is missing or stuck.** Unless it's kept folded, it always unfolds when all of those are known. So normal forms and `:same` follow that rule too.
+- **Every job treats a folded name as an unknown,** whether it's given a Set or a Names.
 - **A run never takes more steps than its fuel,** and is undecided only when it has used all of it. A finished job keeps its answer. Two runs leave the same job, and give the same outcome, as one run with all of their fuel.
-- **A stored argument is evaluated at most once.** Every use of a parameter leads to the argument that its function was given, and every use of a definition to one body for the whole job. That nothing stores a second copy of an argument is only tested.
-- **An argument is evaluated only when its value is asked for.** An operation asks only for those that it's strict in, and deciding a call only for those that its definition waits for. That a job as a whole never asks for an unused argument is only tested.
-- **A comparison skips two pieces that are one stored definition,** without evaluating it. That this covers every piece that's written as the definition's name is only tested.
-- **Freeing memory never loses or changes anything that the job can still reach.** That all the rest is freed is only tested.
-- **`define`** fails with `AlreadyDefined` just when the name is taken, and with `TooManyParts` just when the name is free and the body has more parts than the limit. A failure leaves the definitions exactly as they were. A success keeps just the body and the positions that you gave, and changes no other definition.
+- **A stored argument is evaluated at most once.** Every use of a parameter leads to the argument that its function was given, and every use of a definition to one body for the whole job.
+- **An argument is evaluated only when its value is asked for.** An operation asks only for those that it's strict in, and deciding a call only for those that its definition waits for.
+- **A comparison skips two pieces that are one stored definition,** without evaluating it.
+- **Freeing memory never loses or changes anything that the job can still reach.**
+- **`define` refuses just what it should.** It fails with `AlreadyDefined` just when the name is taken, and with `TooManyParts` just when the name is free and the body has more parts than the limit. A failure leaves the definitions exactly as they were. A success keeps just the body and the positions that you gave, and changes no other definition.
+
+To check the proofs, run `stet prove --thorough`. To read them, start with proved.stet, and with core/meaning.stet for what "by hand" means.
 
 ## What's only tested
-Random terms are run against two plain reducers, with some definitions folded and some waiting.
-- tests/model.tests substitutes by hand and shares nothing. It checks the answers of all three jobs, that the first two evaluate just the arguments that they need, and that a comparison evaluates no more than it does. It skips a term that it gives up on.
-- tests/sharing_model.tests remembers what each argument came to, and no term is skipped. All three jobs have to give its answer and evaluate just what it does, in the same order, so nothing twice. Where it gives up, a job with less fuel has to be undecided, and on the same path. An outermost form has to match it part for part, and one that contains itself is unrolled a few times. Values that contain themselves are drawn on purpose, for outermost forms and comparisons, and however they're linked, an outermost form has to take fuel in proportion to their number.
+These are tested and not proved. Most are checked on random terms, against two slow, plain reducers, and the rest by examples.
 
-The pieces that differ, and how many parameters are around them, have to be those that each reducer finds, and match the second's part for part. The rest of what the parameters are called is checked by examples. Random pieces, including ones that contain themselves, have to be given with a limit of just their parts, and refused with one less. What a refusal allocates has to go by the limit and by what the job holds.
+- An outermost form is right, captures nothing and leaves its parts as they stand.
+- Terms that are called `:different` really do differ.
+- A comparison that needs a piece that loops, such as `loop` against `1`, stays undecided. The proof would allow `:same` there, since a loop shows no difference.
+- A comparison skips any two pieces that are both written as one definition's name.
+- The pieces that you get are those of the first difference, with the right parameters and nothing captured. A limit refuses only pieces that are over it.
+- A job as a whole never asks for an unused argument, and never stores a second copy of one. So it evaluates just what it needs, and nothing twice.
+- A job's answer and steps don't depend on what's defined, or added to its Names, after it starts.
+- Parameters are numbered as this page says, and terms are built and printed correctly.
+- A job frees all that it can't reach.
+- Terms that are a million levels deep work, and so do calls with a million arguments.
+- Time and memory grow as this page says. In particular, a job's time goes by its fuel, a refusal's cost goes by its limit, and a job doesn't pay for names that it never meets.
 
-Random jobs are also collected after every step, and random heaps are checked to keep just what their roots lead to. The work of a job's collections has to be in proportion to its steps, and each has to wait in proportion to all that the job holds, whatever kind of work is pending. tests/wide.tests runs operations with 200,000 arguments, test/large.stet runs terms and pieces that are a million levels deep and calls that wait for a million arguments, test/costs.stet times large refusals, 50,000 folded or numbered names and long recursions under `.1` and `.2`, and test/importer.sh releases the first example as a user would. Printing a term, and the functions that build one, are checked by examples.
+To run the tests, use `stet test --thorough --scripts`.
 
-Random histories define names in copies of the definitions while jobs are paused. Each job has to give the answer and take the steps of one whose definitions were left alone. What `define` allocates has to go by its body, or by the limit if it refuses. Others add to a Names between jobs. Each job has to allocate no more than one that's given a Set of just the few names that it could meet, and to give that one's answer and steps. However the definitions' names are numbered, renaming a parameter has to allocate about as much as with none.
-
-The machine's indexes are checked at run time, and so is that it doesn't evaluate a freed cell or add to a freed environment. An operation that names an argument that it doesn't have causes a panic.
+A few things are checked as a job runs, and cause a panic if they fail. One is that your operation names only arguments that it has. The others could fail only through a bug in the package: that its indexes are in range, and that it doesn't evaluate or add to anything that it has freed.
